@@ -1,0 +1,69 @@
+// A piece is one numbered message about a story. This module says what a piece can do, and puts
+// pieces in an order that doesn't depend on when they arrived.
+
+// A story's pieces are numbered from 1, and so are a piece's paragraphs.
+pub type Number = Int where 1 <= it
+
+// Where a wording was sent. A correction's text is paragraph 1 of that correction.
+pub data Address { piece: Number, paragraph: Number }
+
+// What a withdrawal names. `story` is everything with a lower number than the withdrawal.
+pub type Target = story | piece(Number) | paragraph(Address)
+
+pub type Action =
+  // A flash or an addition.
+  | add(List<Text>)
+  // New paragraphs for one piece, or with none, for the whole story so far.
+  | replace(Number?, List<Text>)
+  | correct(Address, Text)
+  | withdraw(Target)
+  // A damaged line, which shows only that a piece with this number was sent.
+  | unreadable
+
+pub data Piece { number: Number, action: Action } where (action.named_piece() else 0) < number
+
+// Returns the earlier piece that this acts on.
+pub fn Action.named_piece(self) -> Number? {
+  match self {
+    :replace(named, _) => named
+    :withdraw(:piece(named)) => named
+    :correct(address, _) | :withdraw(:paragraph(address)) => address.piece
+    :add(_) | :withdraw(:story) | :unreadable => none
+  }
+}
+
+// Returns the paragraphs that this carries.
+pub fn Action.texts(self) -> List<Text> {
+  match self {
+    :add(texts) | :replace(_, texts) => texts
+    :correct(_, text) => [text]
+    :withdraw(_) | :unreadable => []
+  }
+}
+
+// Different actions have different keys.
+fn Action.sort_key(self) -> (Int, Int, Int, List<Text>) {
+  match self {
+    :add(texts) => (0, 0, 0, texts)
+    :replace(named, texts) => (1, named else 0, 0, texts)
+    :correct(address, text) => (2, address.piece, address.paragraph, [text])
+    :withdraw(:story) => (3, 0, 0, [])
+    :withdraw(:piece(named)) => (3, named, 0, [])
+    :withdraw(:paragraph(address)) => (3, address.piece, address.paragraph, [])
+    :unreadable => (4, 0, 0, [])
+  }
+}
+
+fn Piece.is_before(self, other: Piece) -> Bool {
+  if @number != other.number { return @number < other.number }
+  @action.sort_key() < other.action.sort_key()
+}
+
+// Returns the pieces in order of number, without repeats. Different pieces that have one number are
+// all kept, in an order that depends only on what they say.
+pub fn in_order(arrived: [Piece]) -> List<Piece> {
+  var pieces = copy arrived
+  pieces.sort_with((a, b) => a.is_before(b))
+  pieces.dedup()
+  pieces
+}
