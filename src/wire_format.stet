@@ -1,0 +1,100 @@
+// Reads one line of a feed, which is a JSON object. README.md describes its fields.
+import json { Json }
+import unicode
+import ./piece { Action, Address, Number, Piece }
+
+// What the wire says about a piece, which has no effect on the story's text.
+pub data Note { time: Moment? = none, reason: Text = "" }
+
+pub data Arrival { story: Text, piece: Piece, note: Note = Note {} }
+
+// If the line still shows its story and number, `arrival` stands in for the piece that was lost.
+pub data Damaged { reason: Text, arrival: Arrival? }
+
+type Kind = flash | add | replace | correct | withdraw
+
+data Fields is Json {
+  story: Text,
+  number: Number,
+  kind: Kind,
+  piece: Number?,
+  paragraph: Number?,
+  paragraphs: List<Text> = [],
+  text: Text = "",
+  time: Moment?,
+  reason: Text = "",
+}
+
+data Label is Json { story: Text, number: Number }
+
+table Problem   | message: Str {
+  no_story      | "\"story\" is blank"
+  no_paragraphs | "\"paragraphs\" needs at least one paragraph, and none may be blank"
+  no_text       | "a correction needs \"text\""
+  no_address    | "a correction needs \"piece\" and \"paragraph\""
+  no_piece      | "\"paragraph\" needs \"piece\""
+  not_whole     | "a replacement is for a whole piece, so it can't have \"paragraph\""
+  not_earlier   | "\"piece\" has to be less than \"number\""
+}
+
+pub fn read_line(line: [u8]) -> Arrival {
+  json.decode<Fields>(line).arrival() catch e {
+    reason: Text = match e {
+      json.Error(error) => "{error}"
+      Problem(problem) => problem.message
+    }
+
+    fail Damaged { reason, arrival: lost_piece(line) }
+  }
+}
+
+fn lost_piece(line: [u8]) -> Arrival? {
+  label = try json.try_decode<Label>(line.utf8_lossy())
+  story = tidy(label.story)
+  if story.is_empty() { return none }
+  Arrival { story, piece: Piece { number: label.number, action: :unreadable } }
+}
+
+fn Fields.arrival(self) -> Arrival {
+  story = tidy(@story)
+  if story.is_empty() { fail Problem.no_story }
+  action = @action()
+  if action.named_piece() is some(named) and named >= @number { fail Problem.not_earlier }
+
+  Arrival {
+    story,
+    piece: Piece { number: @number, action },
+    note: Note { time: @time, reason: tidy(@reason) },
+  }
+}
+
+fn Fields.action(self) -> Action {
+  match @kind {
+    :flash | :add => :add(@tidy_paragraphs())
+    :replace => {
+      if @paragraph is not none { fail Problem.not_whole }
+      :replace(@piece, @tidy_paragraphs())
+    }
+    :correct => {
+      (some(named), some(paragraph)) = (@piece, @paragraph) else fail Problem.no_address
+      text = tidy(@text)
+      if text.is_empty() { fail Problem.no_text }
+      :correct(Address { piece: named, paragraph }, text)
+    }
+    :withdraw => :withdraw(match (@piece, @paragraph) {
+      (none, none) => :story
+      (some(named), none) => :piece(named)
+      (some(named), some(paragraph)) => :paragraph(Address { piece: named, paragraph })
+      (none, some(_)) => fail Problem.no_piece
+    })
+  }
+}
+
+fn Fields.tidy_paragraphs(self) -> List<Text> {
+  texts = @paragraphs.map(text => tidy(text))
+  if texts.is_empty() or texts.any(text => text.is_empty()) { fail Problem.no_paragraphs }
+  texts
+}
+
+// Texts are compared word for word, so their spacing and the encoding of accents mustn't matter.
+fn tidy(text: Str) -> Text { unicode.words(unicode.nfc(text)).join(" ") }

@@ -1,0 +1,62 @@
+import ./helpers { add, correct, replacement, withdraw, withdraw_paragraph }
+
+// Returns a line for piece 3 of QUAKE that has these other fields.
+fn line_with(fields: Str) -> Text { `{"story":"QUAKE","number":3,` + fields + "}" }
+
+fn piece_with(fields: Str) -> Piece { read_line(line_with(fields)).piece }
+
+test "each kind of piece is read" {
+  expect piece_with(`"kind":"flash","paragraphs":["a"]`) == add(3, ["a"])
+  expect piece_with(`"kind":"add","paragraphs":["a","b"],"desk":"world"`) == add(3, ["a", "b"])
+  expect piece_with(`"kind":"replace","piece":2,"paragraphs":["a"]`) == replacement(3, 2, ["a"])
+  expect piece_with(`"kind":"replace","paragraphs":["a"]`) == replacement(3, none, ["a"])
+  expect piece_with(`"kind":"correct","piece":1,"paragraph":2,"text":"a"`) == correct(3, 1, 2, "a")
+  expect piece_with(`"kind":"withdraw"`) == withdraw(3, :story)
+  expect piece_with(`"kind":"withdraw","piece":2`) == withdraw(3, :piece(2))
+  expect piece_with(`"kind":"withdraw","piece":2,"paragraph":4`) == withdraw_paragraph(3, 2, 4)
+}
+
+test "the time and the reason are kept" {
+  line = line_with(`"kind":"withdraw","time":"1970-01-01T01:01:00+01:00","reason":"Wrong town"`)
+  expect read_line(line).note == Note { time: Moment.epoch() + 1m, reason: "Wrong town" }
+}
+
+test "spacing and accents are made uniform" {
+  expect piece_with(`"kind":"add","paragraphs":[" cafe\u0301\n  shut\u00a0"]`)
+    == add(3, ["caf\u{e9} shut"])
+}
+
+test "a faulty piece is refused, and leaves its number behind" {
+  fields = each(
+    `"kind":"advisory"`,
+    `"kind":"add"`,
+    `"kind":"add","paragraphs":["a"," "]`,
+    `"kind":"replace","piece":1,"paragraph":1,"paragraphs":["a"]`,
+    `"kind":"correct","piece":1,"text":"a"`,
+    `"kind":"correct","piece":1,"paragraph":1`,
+    `"kind":"withdraw","paragraph":1`,
+    `"kind":"withdraw","piece":3`,
+    `"kind":"withdraw","piece":0`,
+    `"kind":"withdraw","time":"noon"`,
+  )
+  expect read_line(line_with(fields)) fails Damaged {
+    arrival: some(Arrival { story: "QUAKE", piece: Piece { number: 3, action: :unreadable }, .. }),
+    ..,
+  }
+}
+
+test "a line with no usable story or number leaves nothing behind" {
+  line = each(
+    `{"story":"QUAKE","num`,
+    `{"story":" ","number":1,"kind":"withdraw"}`,
+    `{"story":"QUAKE","number":0,"kind":"withdraw"}`,
+    "[]",
+  )
+  expect read_line(line) fails Damaged { arrival: none, .. }
+}
+
+test "no damage to a line makes the reader panic" (position: u8, byte: u8) {
+  var line = line_with(`"kind":"correct","piece":1,"paragraph":2,"text":"a"`).into_bytes()
+  line[Int(position) % line.size] = byte
+  _ = read_line(line) catch damaged { expect not damaged.reason.is_empty() }
+}
