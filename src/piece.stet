@@ -7,6 +7,8 @@ pub type Number = Int where 1 <= it
 // Where a wording was sent. A correction's text is paragraph 1 of that correction.
 pub data Address { piece: Number, paragraph: Number }
 
+Address is Ordered
+
 // What a withdrawal names. `story` is everything with a lower number than the withdrawal.
 pub type Target = story | piece(Number) | paragraph(Address)
 

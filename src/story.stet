@@ -10,6 +10,8 @@ pub type Story {
   pub readonly missing: List<Gap>,
   // Numbers that arrived with different contents. There's no telling which is right.
   pub readonly disputed: List<Number>,
+  // Pieces that name a paragraph which the earlier piece doesn't have.
+  pub readonly strays: List<Number>,
 }
 
 pub fn Story.assemble(arrived: [Piece]) -> Story { from_ordered(piece.in_order(arrived)) }
@@ -32,5 +34,6 @@ fn from_ordered(pieces: [Piece]) -> Story {
     paragraphs: story.in_reading_order(),
     missing: gaps.find(readable.map(each => each.number), pieces.last()?.number else 0),
     disputed,
+    strays: story.strays,
   }
 }

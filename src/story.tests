@@ -1,4 +1,4 @@
-import ./helpers { add }
+import ./helpers { add, correct }
 
 fn texts(pieces: [Piece]) -> List<Text> {
   Story.assemble(pieces).current().map(wording => wording.text)
@@ -30,4 +30,37 @@ test "neither of two different pieces with one number is used" {
   story = Story.assemble(pieces)
   expect texts(pieces) == ["a"]
   expect story.disputed == [2] and not story.is_complete()
+}
+
+// Returns every wording of each paragraph, the oldest first.
+fn histories(pieces: [Piece]) -> List<List<Text>> {
+  Story.assemble(pieces).paragraphs.map(each => each.wordings().map(wording => wording.text))
+}
+
+test "a correction rewords one paragraph, which keeps its earlier wording" {
+  expect histories([correct(2, 1, 2, "B"), add(1, ["a", "b", "c"])]) == [["a"], ["b", "B"], ["c"]]
+}
+
+test "the highest-numbered correction wins, whichever wording it names" {
+  pieces = [add(1, ["a", "b"]), correct(4, 1, 2, "z"), correct(3, 2, 1, "y"), correct(2, 1, 2, "x")]
+  expect histories(pieces) == [["a"], ["b", "x", "y", "z"]]
+}
+
+test "corrections to a missing piece stand in its place" {
+  pieces = [
+    add(1, ["a"]),
+    add(3, ["d"]),
+    correct(4, 2, 2, "C"),
+    correct(5, 2, 1, "B"),
+    correct(6, 2, 2, "CC"),
+  ]
+  expect histories(pieces) == [["a"], ["B"], ["C", "CC"], ["d"]]
+  expect Story.assemble(pieces).strays.is_empty()
+  expect histories(pieces + [add(2, ["b", "c"])]) == [["a"], ["b", "B"], ["c", "C", "CC"], ["d"]]
+}
+
+test "a correction to a paragraph that was never sent is shown, and reported" {
+  pieces = [add(1, ["a"]), add(2, ["b"]), correct(3, 1, 9, "x")]
+  expect texts(pieces) == ["a", "x", "b"]
+  expect Story.assemble(pieces).strays == [3]
 }
