@@ -1,4 +1,5 @@
 // A story while its pieces are being applied, which has to be in order of number.
+import ./align
 import ./paragraph { Origin, Paragraph, Wording }
 import ./piece { Address, Number, Piece }
 
@@ -14,6 +15,10 @@ pub type Draft {
   reading_order: List<Id> = [],
   // A paragraph answers to the address of every wording that it has had.
   holders: Map<Address, Id> = Map(),
+  // The paragraphs that each piece gave a wording.
+  worded: Map<Number, List<Id>> = Map(),
+  // The pieces that correct or replace each piece.
+  followers: Map<Number, List<Number>> = Map(),
   applied: Set<Number> = Set(),
   pub readonly strays: List<Number> = [],
 }
@@ -24,7 +29,12 @@ pub fn Draft.apply(edit self, piece: Piece) {
   match piece.action {
     :add(texts) => @add(piece.number, texts)
     :correct(address, text) => @correct(piece.number, address, text)
-    :replace(_, _) | :withdraw(_) | :unreadable => {}
+    :replace(named, texts) => @replace(piece.number, named, texts)
+    :withdraw(_) | :unreadable => {}
+  }
+
+  if piece.action.named_piece() is some(named) {
+    @followers.get_or_insert(named, []).push(piece.number)
   }
 
   @applied.add(piece.number)
@@ -52,6 +62,67 @@ fn Draft.correct(edit self, number: Number, address: Address, text: Str) {
   @reading_order.insert(@position_for(address), stand_in)
 }
 
+fn Draft.replace(edit self, number: Number, named: Number?, texts: [Text]) {
+  scope = if named is some(earlier) { @paragraphs_of(earlier) } else { Set.of(@reading_order) }
+  if scope.is_empty() and named is some(earlier) and @applied.has(earlier) { @strays.push(number) }
+
+  // The new text goes where the old began, or if there's none, where it would have been.
+  first = @reading_order.find_where(id => scope.has(id))
+  place = if first is some(at) {
+    @entries[@reading_order[at]].place
+  } else {
+    Address { piece: named else number, paragraph: 1 }
+  }
+
+  position = first else @position_for(place)
+
+  passage = @rewrite(number, @reading_order.filter(id => scope.has(id)), texts, place)
+  @reading_order.retain(id => not scope.has(id))
+  rest = @reading_order.split_off(position)
+  @reading_order.append(passage + rest)
+}
+
+// Gives a passage its new text. Returns its paragraphs in their new order, followed by those that
+// are no longer part of it.
+fn Draft.rewrite(
+  edit self,
+  number: Number,
+  passage: [Id],
+  texts: [Text],
+  place: Address,
+) -> List<Id> {
+  standing = passage.filter(id => @entries[id].paragraph.status is :current)
+  pairs = align.pair_up(standing.map(id => @entries[id].paragraph.latest.text), texts)
+  var rewritten = List<Id>()
+  for index, wording in wordings_of(number, :replacement, texts) {
+    if pairs[index] is some(at) {
+      @reword(standing[at], wording)
+      rewritten.push(standing[at])
+    } else {
+      rewritten.push(@start_paragraph(wording, place))
+    }
+  }
+
+  kept = Set.of(rewritten)
+  for id in standing {
+    if not kept.has(id) { @entries[id].paragraph.status = :dropped(number) }
+  }
+
+  rewritten + passage.filter(id => not kept.has(id))
+}
+
+// Returns the paragraphs that this piece worded, and those of every piece that has corrected or
+// replaced it, at any remove.
+fn Draft.paragraphs_of(self, number: Number) -> Set<Id> {
+  var found = Set<Id>(), waiting: List<Number> = [number]
+  while waiting.pop() is some(next) {
+    if @worded.get(next) is some(ids) { found.extend(ids) }
+    if @followers.get(next) is some(numbers) { waiting.extend(numbers) }
+  }
+
+  found
+}
+
 // Returns where in the reading order the text that was sent at `place` belongs.
 fn Draft.position_for(self, place: Address) -> Size {
   before = @reading_order.find_last_where(id => @entries[id].place <= place) else return 0
@@ -68,11 +139,16 @@ fn wordings_of(number: Number, origin: Origin, texts: [Text]) -> List<Wording> {
 fn Draft.start_paragraph(edit self, wording: Wording, place: Address) -> Id {
   id = @entries.size
   @entries.push(Entry { paragraph: Paragraph { latest: wording }, place })
-  @holders[wording.address] = id
+  @record(wording.address, id)
   id
 }
 
 fn Draft.reword(edit self, id: Id, wording: Wording) {
   @entries[id].paragraph.reword(wording)
-  @holders[wording.address] = id
+  @record(wording.address, id)
+}
+
+fn Draft.record(edit self, address: Address, id: Id) {
+  @holders[address] = id
+  @worded.get_or_insert(address.piece, []).push(id)
 }

@@ -1,4 +1,4 @@
-import ./helpers { add, correct }
+import ./helpers { add, correct, replacement }
 
 fn texts(pieces: [Piece]) -> List<Text> {
   Story.assemble(pieces).current().map(wording => wording.text)
@@ -63,4 +63,44 @@ test "a correction to a paragraph that was never sent is shown, and reported" {
   pieces = [add(1, ["a"]), add(2, ["b"]), correct(3, 1, 9, "x")]
   expect texts(pieces) == ["a", "x", "b"]
   expect Story.assemble(pieces).strays == [3]
+}
+
+test "a replacement takes one piece's place, and its paragraphs keep their histories" {
+  pieces = [
+    add(1, ["first"]),
+    add(2, ["two are hurt", "roads shut"]),
+    add(3, ["last"]),
+    replacement(4, 2, ["lead", "six are hurt", "more"]),
+  ]
+  expect texts(pieces) == ["first", "lead", "six are hurt", "more", "last"]
+  expect histories(pieces)[2] == ["two are hurt", "six are hurt"]
+  expect Story.assemble(pieces).paragraphs[4].status == :dropped(4)
+}
+
+test "a replacement that names no piece is for the whole story so far" {
+  pieces = [add(1, ["a"]), add(2, ["b"]), replacement(3, none, ["b", "x", "y"]), add(4, ["c"])]
+  expect texts(pieces) == ["b", "x", "y", "c"]
+}
+
+test "replacing a piece again also replaces what the first replacement added" {
+  pieces = [add(1, ["a"]), replacement(2, 1, ["a", "b"]), replacement(3, each(1, 2), ["c"])]
+  expect texts(pieces) == ["c"]
+}
+
+test "replacing a correction leaves the other paragraphs alone" {
+  pieces = [add(1, ["a", "b", "c"]), correct(2, 1, 2, "B"), replacement(3, 2, ["x", "y"])]
+  expect texts(pieces) == ["a", "x", "y", "c"]
+}
+
+test "a correction finds its paragraph after a replacement has moved it" {
+  expect texts([add(1, ["a", "b"]), replacement(2, 1, ["lead", "a", "b"]), correct(3, 1, 1, "A")])
+    == ["lead", "A", "b"]
+}
+
+test "a correction doesn't bring back a paragraph that was dropped" {
+  expect texts([add(1, ["a", "b"]), replacement(2, 1, ["a"]), correct(3, 1, 2, "B")]) == ["a"]
+}
+
+test "a replacement for a missing piece stands in its place" {
+  expect texts([add(1, ["a"]), add(3, ["c"]), replacement(4, 2, ["B"])]) == ["a", "B", "c"]
 }
