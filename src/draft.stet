@@ -1,7 +1,7 @@
 // A story while its pieces are being applied, which has to be in order of number.
 import ./align
 import ./paragraph { Origin, Paragraph, Wording }
-import ./piece { Address, Number, Piece }
+import ./piece { Address, Number, Piece, Withdrawal }
 
 // A position in `Draft.entries`.
 type Id = Size
@@ -20,6 +20,9 @@ pub type Draft {
   // The pieces that correct or replace each piece.
   followers: Map<Number, List<Number>> = Map(),
   applied: Set<Number> = Set(),
+  withdrawals: List<Withdrawal> = [],
+  // The texts that withdrawals have taken out, and the first piece that did so.
+  pub readonly taken_out: Map<Text, Number> = Map(),
   pub readonly strays: List<Number> = [],
 }
 
@@ -30,7 +33,8 @@ pub fn Draft.apply(edit self, piece: Piece) {
     :add(texts) => @add(piece.number, texts)
     :correct(address, text) => @correct(piece.number, address, text)
     :replace(named, texts) => @replace(piece.number, named, texts)
-    :withdraw(_) | :unreadable => {}
+    :withdraw(target) => @withdraw(Withdrawal { number: piece.number, target })
+    :unreadable => {}
   }
 
   if piece.action.named_piece() is some(named) {
@@ -60,6 +64,9 @@ fn Draft.correct(edit self, number: Number, address: Address, text: Str) {
   stand_in = @start_paragraph(wording, address)
   @holders[address] = stand_in
   @reading_order.insert(@position_for(address), stand_in)
+  if @withdrawals.first_where(each => each.names(address)) is some(withdrawal) {
+    @entries[stand_in].paragraph.status = :withdrawn(withdrawal.number)
+  }
 }
 
 fn Draft.replace(edit self, number: Number, named: Number?, texts: [Text]) {
@@ -109,6 +116,49 @@ fn Draft.rewrite(
   }
 
   rewritten + passage.filter(id => not kept.has(id))
+}
+
+pub fn Draft.withdraw(edit self, withdrawal: Withdrawal) {
+  @withdrawals.push(withdrawal)
+  match withdrawal.target {
+    :story => @take_out(Set.of(@reading_order), since: 1, withdrawal.number)
+    :piece(named) => {
+      scope = @paragraphs_of(named)
+      if scope.is_empty() and @applied.has(named) { @strays.push(withdrawal.number) }
+      @take_out(scope, since: named, withdrawal.number)
+    }
+    :paragraph(address) => {
+      if not @holders.has(address) and @applied.has(address.piece) {
+        @strays.push(withdrawal.number)
+      }
+
+      @take_out(@paragraphs_that_may_be(address), since: address.piece, withdrawal.number)
+    }
+  }
+}
+
+// Withdraws these paragraphs. A wording from before `since` isn't what the wire objected to, so it
+// may be sent again, as it would be after a mistaken correction.
+fn Draft.take_out(edit self, ids: Set<Id>, since: Number, number: Number) {
+  for id in ids {
+    edit paragraph = @entries[id].paragraph
+    if paragraph.status is not :withdrawn(_) { paragraph.status = :withdrawn(number) }
+    for wording in paragraph.wordings() {
+      if wording.address.piece >= since { _ = @taken_out.get_or_insert(wording.text, number) }
+    }
+  }
+}
+
+// If nothing has this address, any paragraph of that piece may be the one that's meant, apart from
+// a correction that stands in for another paragraph of a missing piece.
+fn Draft.paragraphs_that_may_be(self, address: Address) -> Set<Id> {
+  if @holders.get(address) is some(id) { return Set.of([id]) }
+  var ids = @paragraphs_of(address.piece)
+  if not @applied.has(address.piece) {
+    ids.retain(id => @entries[id].paragraph.wordings()[0].origin is not :correction)
+  }
+
+  ids
 }
 
 // Returns the paragraphs that this piece worded, and those of every piece that has corrected or

@@ -24,6 +24,20 @@ pub type Action =
 
 pub data Piece { number: Number, action: Action } where (action.named_piece() else 0) < number
 
+pub data Withdrawal { number: Number, target: Target }
+
+pub fn Withdrawal.names(self, address: Address) -> Bool {
+  match @target {
+    :story => address.piece < @number
+    :piece(named) => address.piece == named
+    :paragraph(named) => address == named
+  }
+}
+
+pub fn Piece.withdrawal(self) -> Withdrawal? {
+  if @action is :withdraw(target) { Withdrawal { number: @number, target } } else { none }
+}
+
 // Returns the earlier piece that this acts on.
 pub fn Action.named_piece(self) -> Number? {
   match self {

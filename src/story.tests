@@ -1,4 +1,5 @@
-import ./helpers { add, correct, replacement }
+import ./piece { Target }
+import ./helpers { add, correct, replacement, withdraw, withdraw_paragraph }
 
 fn texts(pieces: [Piece]) -> List<Text> {
   Story.assemble(pieces).current().map(wording => wording.text)
@@ -103,4 +104,69 @@ test "a correction doesn't bring back a paragraph that was dropped" {
 
 test "a replacement for a missing piece stands in its place" {
   expect texts([add(1, ["a"]), add(3, ["c"]), replacement(4, 2, ["B"])]) == ["a", "B", "c"]
+}
+
+test "a withdrawal takes out a paragraph, a piece or the story so far" {
+  sent = [add(1, ["a"]), add(2, ["b", "c"])]
+  expect texts([withdraw_paragraph(3, 2, 1)] + sent) == ["a", "c"]
+  expect texts([withdraw(3, :piece(2))] + sent) == ["a"]
+  expect texts([withdraw(3, :story), add(4, ["d"])] + sent) == ["d"]
+  expect Story.assemble([withdraw(3, :piece(1))] + sent).paragraphs[0].status == :withdrawn(3)
+}
+
+test "withdrawing a piece takes out its corrections and replacements, even while it's missing" {
+  later = [correct(2, 1, 1, "A"), replacement(3, 1, ["x", "y"]), withdraw(4, :piece(1))]
+  expect texts(later).is_empty()
+  expect texts(later + [add(1, ["a"])]).is_empty()
+}
+
+test "withdrawing a correction doesn't bring back the old wording, unless that's sent again" {
+  pieces = [add(1, ["a", "b"]), correct(2, 1, 1, "A"), withdraw(3, :piece(2))]
+  expect texts(pieces) == ["b"]
+  expect texts(pieces + [add(4, ["a", "A"])]) == ["b", "a"]
+}
+
+test "a correction doesn't bring back a withdrawn paragraph, even while that's missing" {
+  later = [withdraw(2, each(Target.story, :piece(1))), correct(3, 1, 1, "A")]
+  expect texts(later).is_empty()
+  expect texts(later + [add(1, ["a"])]).is_empty()
+}
+
+test "a replacement for a withdrawn piece stands, apart from what it repeats" {
+  pieces = [
+    add(1, ["a"]),
+    correct(2, 1, 1, "A"),
+    withdraw(3, :piece(1)),
+    replacement(4, 1, ["a", "A", "new"]),
+  ]
+  expect texts(pieces) == ["new"]
+}
+
+test "a withdrawal follows its paragraph through a rewording" {
+  pieces = [
+    add(1, ["roads shut", "two are hurt"]),
+    replacement(2, none, ["lead", "six are hurt", "roads shut"]),
+    withdraw_paragraph(3, 1, 2),
+  ]
+  expect texts(pieces) == ["lead", "roads shut"]
+}
+
+test "a disputed withdrawal is obeyed" {
+  expect texts([add(1, ["a", "b"]), withdraw_paragraph(2, 1, 1), add(2, ["c"])]) == ["b"]
+}
+
+test "a disputed piece's text stays withdrawn when it's repeated" {
+  expect texts([add(1, ["a"]), add(1, ["b"]), withdraw(2, :piece(1)), add(3, ["a", "c"])]) == ["c"]
+}
+
+test "a withdrawal whose paragraph can't be found takes out whatever it may mean" {
+  beyond_the_end = [add(1, ["a"]), add(2, ["b", "c"]), withdraw_paragraph(3, 2, 9)]
+  expect texts(beyond_the_end) == ["a"] and Story.assemble(beyond_the_end).strays == [3]
+  expect texts([replacement(2, 1, ["x", "y"]), withdraw_paragraph(3, 1, 2)]).is_empty()
+  expect texts([correct(2, 1, 1, "A"), withdraw_paragraph(3, 1, 2)]) == ["A"]
+}
+
+test "a withdrawal can't be withdrawn" {
+  pieces = [add(1, ["a"]), withdraw(2, :piece(1)), withdraw(3, :piece(2))]
+  expect texts(pieces).is_empty() and Story.assemble(pieces).strays == [3]
 }
