@@ -4,10 +4,26 @@ import ./piece { Number }
 
 pub data Gap { first: Number, last: Number }
 
+pub spec fn cover(gaps: [Gap], number: Int) -> Bool {
+  any gap in gaps { gap.first <= number <= gap.last }
+}
+
 // Returns the numbers from 1 to `highest` that aren't in `present`, which is in ascending order.
 pub fn find(present: [Number], highest: Int) -> List<Gap> {
+  proved require present.sorted((a, b) => a < b), every number in present { number <= highest }
+  claim every gap in result { gap.first <= gap.last }
+  claim every n: Int {
+    cover(result, n) == (1 <= n <= highest and not any sent in present { sent == n })
+  }
+
   var gaps = List<Gap>(), previous = 0
-  for number in present {
+  for at, number in present {
+    invariant previous == if at == 0 { 0 } else { present[at - 1] }
+    invariant every gap in gaps { gap.first <= gap.last }
+    invariant every n: Int {
+      cover(gaps, n) == (1 <= n <= previous and not any sent in present { sent == n })
+    }
+
     if number - 1 > previous { gaps.push(Gap { first: previous + 1, last: number - 1 }) }
     previous = number
   }

@@ -70,7 +70,7 @@ fn Action.sort_key(self) -> (Int, Int, Int, List<Text>) {
   }
 }
 
-fn Piece.is_before(self, other: Piece) -> Bool {
+pub fn Piece.is_before(self, other: Piece) -> Bool {
   if @number != other.number { return @number < other.number }
   @action.sort_key() < other.action.sort_key()
 }
@@ -78,8 +78,41 @@ fn Piece.is_before(self, other: Piece) -> Bool {
 // Returns the pieces in order of number, without repeats. Different pieces that have one number are
 // all kept, in an order that depends only on what they say.
 pub fn in_order(arrived: [Piece]) -> List<Piece> {
+  claim result.strictly_sorted((a, b) => a.is_before(b))
+  claim have_same_pieces(result, arrived)
+
   var pieces = copy arrived
+  prove every a in pieces {
+    every b in pieces {
+      every c in pieces {
+        (not a.is_before(c) or a.is_before(b) or b.is_before(c))
+          and not (a.is_before(b) and b.is_before(a))
+      }
+    }
+  } by {
+    order_is_total(a, b, c)
+  }
+
+  prove is_strict_weak_order(pieces, (a, b) => a.is_before(b))
   pieces.sort_with((a, b) => a.is_before(b))
   pieces.dedup()
   pieces
+}
+
+// True if the lists differ only in their order and their repeats.
+pub spec fn have_same_pieces(a: [Piece], b: [Piece]) -> Bool {
+  (every piece in a { b.has(piece) }) and every piece in b { a.has(piece) }
+}
+
+pub proof fn order_ignores_arrival(a: [Piece], b: [Piece]) {
+  require have_same_pieces(a, b)
+  claim identical(in_order(a), in_order(b))
+
+  same_members_sorted(in_order(a), in_order(b), (x, y) => x.is_before(y))
+}
+
+proof fn order_is_total(a: Piece, b: Piece, c: Piece) {
+  claim a.is_before(b) or b.is_before(a) or a == b
+  claim not (a.is_before(b) and b.is_before(a))
+  claim not a.is_before(c) or a.is_before(b) or b.is_before(c)
 }

@@ -2,7 +2,7 @@
 import ./draft { Draft }
 import ./gaps { Gap }
 import ./paragraph { Paragraph, Wording }
-import ./piece { Address, Number, Piece }
+import ./piece { Address, Number, Piece, Withdrawal }
 
 pub type Story {
   // In reading order, including those that are no longer current.
@@ -14,7 +14,57 @@ pub type Story {
   pub readonly strays: List<Number>,
 }
 
-pub fn Story.assemble(arrived: [Piece]) -> Story { from_ordered(piece.in_order(arrived)) }
+pub fn Story.assemble(arrived: [Piece]) -> Story {
+  // **Withdrawn text is never current.**
+  claim every wording in result.current() { not is_withdrawn(arrived, wording.text) }
+
+  // **The missing numbers are named,** and no others.
+  claim every number: Int {
+    gaps.cover(result.missing, number) == is_missing(arrived, number)
+  }
+
+  claim every number: Int {
+    if is_missing(arrived, number) { not result.is_complete() }
+  }
+
+  from_ordered(piece.in_order(arrived))
+}
+
+// **The same pieces give the same story,** in any order and with any repeats.
+pub proof fn arrival_is_ignored(a: [Piece], b: [Piece]) {
+  require piece.have_same_pieces(a, b)
+  claim if Story.assemble(a) returns first {
+    if Story.assemble(b) returns second { identical(first, second) }
+  }
+
+  piece.order_ignores_arrival(a, b)
+}
+
+// True if a withdrawal names a place where this text was sent.
+pub spec fn is_withdrawn(pieces: [Piece], text: Text) -> Bool {
+  any sent in pieces {
+    any index in 0..sent.action.texts().size {
+      sent.action.texts()[index] == text
+        and any notice in pieces { withdraws(notice, sent.number, index + 1) }
+    }
+  }
+}
+
+spec fn withdraws(notice: Piece, number: Int, paragraph_number: Int) -> Bool {
+  match notice.action {
+    :withdraw(:story) => number < notice.number
+    :withdraw(:piece(named)) => named == number
+    :withdraw(:paragraph(named)) => named.piece == number and named.paragraph == paragraph_number
+    else => false
+  }
+}
+
+// True if the wire has got as far as this number, and no readable piece has it.
+spec fn is_missing(pieces: [Piece], number: Int) -> Bool {
+  number >= 1
+    and (any each in pieces { each.number >= number })
+    and not any each in pieces { each.number == number and each.action is not :unreadable }
+}
 
 // Returns the text of the story as it stands.
 pub fn Story.current(self) -> List<Wording> {
@@ -24,6 +74,35 @@ pub fn Story.current(self) -> List<Wording> {
 pub fn Story.is_complete(self) -> Bool { @missing.is_empty() and @disputed.is_empty() }
 
 fn from_ordered(pieces: [Piece]) -> Story {
+  proved require pieces.sorted((a, b) => a.number < b.number)
+  claim every each in result.paragraphs {
+    each.status is not :current or not is_withdrawn(pieces, each.latest.text)
+  }
+
+  claim every number: Int {
+    gaps.cover(result.missing, number) == is_missing(pieces, number)
+  }
+
+  (story, disputed) = apply_all(pieces)
+  withdrawn = with_named_texts(story.taken_out, pieces)
+  Story {
+    paragraphs: withhold(story.in_reading_order(), withdrawn),
+    missing: missing_from(pieces),
+    disputed,
+    strays: story.strays,
+  }
+}
+
+fn missing_from(pieces: [Piece]) -> List<Gap> {
+  proved require pieces.sorted((a, b) => a.number < b.number)
+  claim every number: Int { gaps.cover(result, number) == is_missing(pieces, number) }
+
+  present = pieces.filter(each => each.action is not :unreadable).map(each => each.number)
+  gaps.find(present, pieces.last()?.number else 0)
+}
+
+// Returns the draft, and the numbers that are disputed.
+fn apply_all(pieces: [Piece]) -> (Draft, List<Number>) {
   readable = pieces.filter(each => each.action is not :unreadable)
   var story = Draft.new(), disputed = List<Number>()
   for rivals in readable.chunks_by(each => each.number) {
@@ -36,32 +115,61 @@ fn from_ordered(pieces: [Piece]) -> Story {
     }
   }
 
-  Story {
-    paragraphs: withhold(story.in_reading_order(), with_named_texts(story.taken_out, pieces)),
-    missing: gaps.find(readable.map(each => each.number), pieces.last()?.number else 0),
-    disputed,
-    strays: story.strays,
-  }
+  (story, disputed)
 }
 
 // Adds every text that a withdrawal names. This goes by the pieces alone, so it covers disputed
 // pieces too, and doesn't rely on how paragraphs were matched up.
 fn with_named_texts(take withdrawn: Map<Text, Number>, pieces: [Piece]) -> Map<Text, Number> {
+  claim every text: Text {
+    if is_withdrawn(pieces, text) { result.has(text) }
+  }
+
   withdrawals = pieces.filter_map(each => each.withdrawal())
-  for each in pieces {
-    for index, text in each.action.texts() {
-      address = Address { piece: each.number, paragraph: index + 1 }
-      if withdrawals.first_where(withdrawal => withdrawal.names(address)) is some(first) {
-        _ = withdrawn.get_or_insert(text, first.number)
-      }
-    }
+  for at, sent in pieces {
+    invariant every done in pieces[..at] { has_named_texts(withdrawn, done, pieces) }
+
+    add_named_texts(edit withdrawn, sent, withdrawals)
   }
 
   withdrawn
 }
 
+spec fn has_named_texts(withdrawn: Map<Text, Number>, sent: Piece, pieces: [Piece]) -> Bool {
+  every index in 0..sent.action.texts().size {
+    if any notice in pieces { withdraws(notice, sent.number, index + 1) } {
+      withdrawn.has(sent.action.texts()[index])
+    }
+  }
+}
+
+fn add_named_texts(edit withdrawn: Map<Text, Number>, sent: Piece, withdrawals: [Withdrawal]) {
+  claim every text: Text {
+    if (old withdrawn).has(text) { withdrawn.has(text) }
+  }
+
+  claim every index in 0..sent.action.texts().size {
+    if any each in withdrawals {
+      each.names(Address { piece: sent.number, paragraph: index + 1 })
+    } {
+      withdrawn.has(sent.action.texts()[index])
+    }
+  }
+
+  for index, text in sent.action.texts() {
+    address = Address { piece: sent.number, paragraph: index + 1 }
+    if withdrawals.first_where(withdrawal => withdrawal.names(address)) is some(first) {
+      _ = withdrawn.get_or_insert(text, first.number)
+    }
+  }
+}
+
 // Withdrawn text stays withdrawn when another piece repeats it, as a careless replacement may.
 fn withhold(take paragraphs: List<Paragraph>, withdrawn: Map<Text, Number>) -> List<Paragraph> {
+  claim every each in result {
+    each.status is not :current or not withdrawn.has(each.latest.text)
+  }
+
   for edit each in paragraphs {
     if each.status is not :withdrawn(_) and withdrawn.get(each.latest.text) is some(number) {
       each.status = :withdrawn(number)
