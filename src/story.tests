@@ -1,5 +1,5 @@
 import ./piece { Target }
-import ./helpers { add, correct, replacement, withdraw, withdraw_paragraph }
+import ./helpers { Move, Small, add, correct, replacement, withdraw, withdraw_paragraph }
 
 fn texts(pieces: [Piece]) -> List<Text> {
   Story.assemble(pieces).current().map(wording => wording.text)
@@ -169,4 +169,52 @@ test "a withdrawal whose paragraph can't be found takes out whatever it may mean
 test "a withdrawal can't be withdrawn" {
   pieces = [add(1, ["a"]), withdraw(2, :piece(1)), withdraw(3, :piece(2))]
   expect texts(pieces).is_empty() and Story.assemble(pieces).strays == [3]
+}
+
+test "every undisputed wording is in exactly one history" (moves: List<(Small, Move)>) {
+  pieces = helpers.pieces_from(moves)
+  story = Story.assemble(pieces)
+  sent = piece.in_order(pieces).filter(each => not story.disputed.has(each.number))
+  expect histories(pieces).flat_map(history => history).sorted()
+    == sent.flat_map(each => each.action.texts()).sorted()
+}
+
+// What the editor at the wire's end does. A rewrite sends the whole story with one more paragraph.
+type Edit = add | correct | rewrite | withdraw
+
+data Standing { text: Text, addresses: List<Address> }
+
+test "the desk ends with the story that the wire's editor has" (edits: List<(Edit, u8, u8)>) {
+  var model = List<Standing>(), pieces = List<Piece>()
+  for (step, pick, choice) in edits {
+    number = pieces.size + 1
+    text = "text{number}"
+    here = Address { piece: number, paragraph: 1 }
+    if model.is_empty() or step is :add {
+      pieces.push(add(number, [text]))
+      model.push(Standing { text, addresses: [here] })
+      continue
+    }
+
+    // The editor may name a paragraph by any piece that it has been in.
+    at = Int(pick) % model.size
+    named = model[at].addresses[Int(choice) % model[at].addresses.size]
+    if step is :correct {
+      pieces.push(correct(number, named.piece, named.paragraph, text))
+      model[at].text = text
+      model[at].addresses.push(here)
+    } else if step is :withdraw {
+      pieces.push(withdraw_paragraph(number, named.piece, named.paragraph))
+      _ = model.remove(at)
+    } else {
+      model.insert(at, Standing { text, addresses: [] })
+      pieces.push(replacement(number, none, model.map(each => each.text)))
+      for index, edit each in model {
+        each.addresses.push(Address { piece: number, paragraph: index + 1 })
+      }
+    }
+  }
+
+  expect texts(pieces.reversed()) == model.map(each => each.text)
+  expect Story.assemble(pieces).strays.is_empty()
 }
