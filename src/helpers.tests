@@ -57,3 +57,5 @@ fn Move.action(self) -> Action {
 fn spell(first: Word, second: Word?) -> List<Text> {
   if second is some(word) { [first.name, word.name] } else { [first.name] }
 }
+
+pub const demo_feed: [u8] = embed "../demo/day.jsonl"

@@ -1,0 +1,41 @@
+import random
+import ./helpers { demo_feed }
+
+const flash = `{"story":"A","number":1,"kind":"flash","paragraphs":["one"]}`
+
+fn dispatch_in(feed: Feed, name: Str) -> Dispatch { feed.find(name) else panic("no such story") }
+
+test "stories are listed with the most recent first, and those with no time last" {
+  feed = Feed.read(concat([flash, "\n", demo_feed]))
+  expect feed.dispatches.map(dispatch => dispatch.name)
+    == ["HARBOUR-FIRE", "RAIL-STRIKE", "CENTRAL-BANK", "MINISTER-RESIGNS", "A"]
+  expect feed.damaged.is_empty()
+}
+
+test "shuffling and repeating a feed's lines changes no story" (seed: u64) {
+  resent = demo_feed.replace("T06:", "T09:")
+  var lines = concat([demo_feed, resent]).split('\n').map(line => copy line), rng = random.new(seed)
+  rng.shuffle(edit lines)
+  shuffled = Feed.read(lines.join("\n"))
+  expect shuffled.dispatches.map(each => (each.name, each.story, each.notes))
+    == Feed.read(demo_feed).dispatches.map(each => (each.name, each.story, each.notes))
+}
+
+test "a byte-order mark, CR LF and blank lines are accepted" {
+  feed = Feed.read("\u{feff}{flash}\r\n\r\n{flash}")
+  expect feed.damaged.is_empty() and dispatch_in(feed, "A").pieces.size == 1
+}
+
+test "damaged lines are listed, and the rest is read" {
+  feed = Feed.read(concat([flash, "\n\nstatic\n", `{"story":"A","number":2,"kind":"kill"}`]))
+  expect feed.damaged.map(line => line.line_number) == [3, 4]
+  expect dispatch_in(feed, "A").story.missing.map(gap => (gap.first, gap.last)) == [(2, 2)]
+}
+
+test "a version has what had arrived, and not a correction that came late" {
+  fire = dispatch_in(Feed.read(demo_feed), "HARBOUR-FIRE")
+  expect fire.pieces.map(each => each.number) == [1, 2, 4, 3, 5, 6]
+  expect fire.version(3).current()[0].text.ends_with("two people hurt.")
+  expect fire.version(4).current()[0].text.ends_with("five people hurt.")
+  expect fire.version(6) == fire.story
+}
