@@ -1,5 +1,6 @@
 // A day's feed, divided into stories.
 import ./piece { Number, Piece }
+import ./search { Query, Searchable }
 import ./story { Story }
 import ./wire_format { Arrival, Note }
 
@@ -11,6 +12,7 @@ pub type Dispatch {
   pub readonly story: Story,
   pub readonly last_sent: Moment?,
   notes: Map<Number, Note>,
+  searchable: Searchable,
 }
 
 pub data DamagedLine { line_number: Int, reason: Text }
@@ -53,7 +55,9 @@ fn Dispatch.new(name: Str, arrivals: [Arrival]) -> Dispatch {
 
   pieces = seen.keys()
   last_sent = notes.values().filter_map(note => note.time).max()
-  Dispatch { name, pieces, story: Story.assemble(pieces), last_sent, notes }
+  assembled = Story.assemble(pieces)
+  searchable = Searchable.new(name, assembled)
+  Dispatch { name, pieces, story: assembled, last_sent, notes, searchable }
 }
 
 // A piece that's sent again keeps its first time. The result mustn't depend on which came first.
@@ -69,6 +73,8 @@ fn Dispatch.is_listed_before(self, other: Dispatch) -> Bool {
     else => @name < other.name
   }
 }
+
+pub fn Dispatch.matches(self, query: Query) -> Bool { query.matches(@searchable) }
 
 pub fn Dispatch.note(self, number: Number) -> Note { @notes.get(number) else Note {} }
 
