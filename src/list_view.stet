@@ -1,0 +1,84 @@
+// The first screen: a search box, and the stories that match it.
+import extra/term_ui as ui
+import extra/tui { Run, Style, StyledRange }
+import ./app { App }
+import ./feed { Dispatch }
+import ./look { run }
+import ./search { Query }
+
+const found = Style { color: :yellow, bold: true, underline: true }
+
+// This puts an excerpt under its story's name, past the time.
+const indent = "       "
+
+pub fn show(edit state: App) {
+  total = state.feed.dispatches.size.with_noun("story", "stories")
+  ui.styled_text([run("Wire  ", look.title), run("{state.listed.size} of {total}", look.muted)])
+  search_box(edit state)
+  ui.separator()
+  stories(edit state)
+  look.key_help([("↑↓", "move"), ("Esc", "clear"), ("Ctrl-Q", "quit")])
+  if ui.is_pressed(:escape) { state.search("") }
+}
+
+fn search_box(edit state: App) {
+  var typed = copy state.typed
+  ui.row(() => {
+    ui.label("Search: ")
+    _ = ui.text_input("search", edit typed, placeholder: "type to narrow the stories")
+  })
+
+  if typed != state.typed { state.search(typed) }
+}
+
+fn stories(edit state: App) {
+  if state.listed.is_empty() {
+    ui.text(
+      if state.feed.dispatches.is_empty() {
+        "The feed has no stories."
+      } else {
+        "No story matches."
+      }
+    )
+    return ui.spacer()
+  }
+
+  query = Query.new(state.typed)
+  state.selected = ui.list(
+    "stories",
+    state.listed.size,
+    state.selected,
+    takes_focus: false,
+    row => {
+      dispatch = state.dispatch_at(row) else panic("the list only draws its own rows")
+      ui.styled_text(heading(dispatch, query))
+      ui.styled_text([run(indent)] + excerpt(dispatch, query), wraps: false)
+    },
+  )
+}
+
+fn heading(dispatch: Dispatch, query: Query) -> List<Run> {
+  var runs = [run("{look.clock(dispatch.last_sent)}  ", look.muted)]
+    + highlighted(dispatch.name, query, Style { bold: true })
+  if look.incompleteness(dispatch.story) is some(warning) {
+    runs.push(run("  {warning}", look.caution))
+  }
+
+  runs
+}
+
+fn excerpt(dispatch: Dispatch, query: Query) -> List<Run> {
+  part = query.excerpt(dispatch.story) else {
+    is_withdrawn = dispatch.story.paragraphs.any(each => each.status is :withdrawn(_))
+    return [run(if is_withdrawn { "[Withdrawn]" } else { "[No text]" }, look.alarm)]
+  }
+
+  ellipsis = if part.start > 0 { "…" } else { "" }
+  highlighted("{ellipsis}{part.paragraph[part.start..]}", query, Style {})
+}
+
+fn highlighted(text: Str, query: Query, style: Style) -> List<Run> {
+  marks =
+    query.spans(text).map(span => StyledRange { start: span.start, end: span.end, style: found })
+  tui.styled_runs(text, [StyledRange { start: 0, end: text.size, style }] + marks)
+}
