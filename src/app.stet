@@ -1,5 +1,6 @@
 // The state of the interface, and what the editor can do to it. There are no ports here.
 import ./feed { Dispatch, Feed }
+import ./reading { Reading }
 import ./search { Query }
 
 pub type App {
@@ -9,6 +10,8 @@ pub type App {
   // The positions in the feed of the stories that match.
   pub readonly listed: List<Size> = [],
   pub selected: Size = 0,
+  // The story that's open, if one is.
+  pub reading: Reading? = none,
 }
 
 pub fn App.new(take feed: Feed) -> App {
@@ -28,3 +31,8 @@ pub fn App.search(edit self, typed: Str) {
 }
 
 pub fn App.dispatch_at(self, row: Size) -> read Dispatch? { @feed.dispatches[try @listed.get(row)] }
+
+pub fn App.open_selected(edit self) {
+  dispatch = @dispatch_at(@selected) else return
+  @reading = Reading.new(dispatch)
+}

@@ -17,18 +17,19 @@ pub fn show(edit state: App) {
   search_box(edit state)
   ui.separator()
   stories(edit state)
-  look.key_help([("↑↓", "move"), ("Esc", "clear"), ("Ctrl-Q", "quit")])
+  look.key_help([("↑↓", "move"), ("Enter", "open"), ("Esc", "clear"), ("Ctrl-Q", "quit")])
   if ui.is_pressed(:escape) { state.search("") }
 }
 
 fn search_box(edit state: App) {
-  var typed = copy state.typed
+  var typed = copy state.typed, is_entered = false
   ui.row(() => {
     ui.label("Search: ")
-    _ = ui.text_input("search", edit typed, placeholder: "type to narrow the stories")
+    is_entered = ui.text_input("search", edit typed, placeholder: "type to narrow the stories")
   })
 
   if typed != state.typed { state.search(typed) }
+  if is_entered { state.open_selected() }
 }
 
 fn stories(edit state: App) {

@@ -1,14 +1,19 @@
 // Styles and phrases that the screens share.
+import diff
 import time
 import extra/term_ui as ui
 import extra/tui { Run, Style }
+import ./feed { Dispatch }
 import ./gaps
+import ./piece { Number }
 import ./story { Story }
 
 pub const title = Style { color: :cyan, bold: true }
 pub const muted = Style { dim: true }
 pub const caution = Style { color: :yellow, bold: true }
 pub const alarm = Style { color: :red, bold: true }
+pub const struck = Style { color: :red, strike: true }
+pub const added = Style { color: :green, underline: true }
 
 pub fn run(text: Str, style: Style = Style {}) -> Run { Run { text, style } }
 
@@ -16,6 +21,15 @@ pub fn run(text: Str, style: Style = Style {}) -> Run { Run { text, style } }
 pub fn clock(moment: Moment?) -> Text {
   day_time = time.time_of_day(moment else return "--:--")
   "{day_time.hour.zero_pad(2)}:{day_time.minute.zero_pad(2)}"
+}
+
+// Returns a phrase such as "piece 5 at 07:10: Wrong town".
+pub fn source(dispatch: Dispatch, number: Number) -> Text {
+  note = dispatch.note(number)
+  var phrase = "piece {number}"
+  if note.time is not none { phrase.add(" at {clock(note.time)}") }
+  if not note.reason.is_empty() { phrase.add(": {note.reason}") }
+  phrase
 }
 
 // Returns what makes the story incomplete, if anything does.
@@ -28,6 +42,13 @@ pub fn incompleteness(story: Story) -> Text? {
   }
 
   "INCOMPLETE: {faults.join("; ")}"
+}
+
+// Returns `after`, with the words that differ from `before` marked.
+pub fn with_new_words(before: Str, after: Str) -> List<Run> {
+  diff.words(before, after)
+    .filter(part => part.kind is not :removed)
+    .map(part => run(part.text, if part.kind is :added { added } else { Style {} }))
 }
 
 pub fn numbers(list: [Int]) -> Text { list.map(number => "{number}").join(", ") }

@@ -4,6 +4,7 @@ import ./feed { Feed }
 import ./helpers { demo_feed }
 
 const down = "\x1b[B"
+const up = "\x1b[A"
 const escape = "\x1b"
 
 type Desk { state: App, session: ui.Session }
@@ -54,4 +55,42 @@ test "the arrows move the selection while the search box has the keys" {
 test "an empty feed says so" {
   var desk = Desk.new([])
   expect desk.press("\r").contains("The feed has no stories.")
+}
+
+test "a story opens as it stands, with a mark where text was withdrawn" {
+  screen = screen_after("\r")
+  expect screen.contains("five people hurt") and not screen.contains("two people hurt")
+  expect screen.contains("Withdrawn by piece 5") and not screen.contains("watchman")
+}
+
+test "an open story names its missing piece" {
+  expect screen_after("rail\r").contains("INCOMPLETE: missing piece 2")
+}
+
+test "a paragraph opens into its wordings, the newest first" {
+  (newer, some(older)) = screen_after("\r\r").cut_text("EARLIER") else panic("there's no history")
+  expect newer.contains("CURRENT") and newer.contains("Hospital updates the count")
+  expect newer.contains("five people hurt") and older.contains("two people hurt")
+}
+
+test "a withdrawn paragraph's wordings are labeled, and none is current" {
+  screen = screen_after("\r{down}{down}{down}{up}\r")
+  expect screen.contains("WITHDRAWN  First sent, piece 2") and screen.contains("watchman")
+  expect screen.contains("nobody has been arrested") and not screen.contains("CURRENT")
+}
+
+test "Esc goes back a screen at a time, and the search is kept" {
+  expect screen_after("fire\r\r{escape}").contains("Ferries")
+  expect screen_after("fire\r\r{escape}{escape}").contains("Search: fire")
+}
+
+test "a feed's control characters never reach the terminal" {
+  var desk =
+    Desk.new(`{"story":"A\u001b[2J","number":1,"kind":"add","paragraphs":["\u001b[2J\u202e"]}`)
+  for keys in ["", "\r", "\r"] {
+    screen = desk.press(keys)
+    expect screen.contains("[2J")
+      and not screen.contains("\x1b")
+      and not screen.contains("\u{202e}")
+  }
 }

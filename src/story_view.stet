@@ -1,0 +1,75 @@
+// An open story, one paragraph to an item.
+import extra/term_ui as ui
+import extra/tui { Run }
+import ./feed { Dispatch }
+import ./look { run }
+import ./paragraph { Paragraph }
+import ./reading { Reading }
+
+// Lines longer than this are hard to read.
+const text_width = 90
+
+// Every page of a story begins with this.
+pub fn header(reading: Reading) {
+  ui.label(reading.dispatch.name, style: look.title)
+  story = reading.dispatch.story
+  if look.incompleteness(story) is some(warning) { ui.text(warning, style: look.caution) }
+  if not story.strays.is_empty() {
+    ui.text(
+      "CHECK: piece {look.numbers(story.strays)} names text that was never sent",
+      style: look.caution,
+    )
+  }
+
+  ui.separator()
+}
+
+pub fn show(edit reading: Reading) {
+  paragraphs = reading.dispatch.story.paragraphs
+  selected = ui.list("paragraphs", paragraphs.size, reading.selected, index => {
+    item(paragraphs[index], reading.dispatch)
+  })
+
+  reading.selected = selected
+
+  look.key_help([("↑↓", "move"), ("Enter", "wordings"), ("Esc", "back"), ("q", "quit")])
+  if reading.selected_paragraph() is not none and ui.is_pressed(:enter) { reading.page = :wordings }
+}
+
+fn item(paragraph: Paragraph, dispatch: Dispatch) {
+  ui.row(gap: 1, () => {
+    ui.label(
+      "#{paragraph.latest.address.piece}",
+      style: look.muted,
+      align: :right,
+      width: :fixed(5),
+    )
+    ui.column(
+      width: :fill,
+      () => ui.styled_text(body(paragraph, dispatch), width: :at_most(text_width)),
+    )
+  })
+
+  ui.label("")
+}
+
+// Text that isn't current is left out here. It's only shown among the wordings, under a label.
+fn body(paragraph: Paragraph, dispatch: Dispatch) -> List<Run> {
+  match paragraph.status {
+    :withdrawn(number) => [run("[Withdrawn by {look.source(dispatch, number)}]", look.alarm)]
+    :dropped(number) => [run("[Dropped by {look.source(dispatch, number)}]", look.muted)]
+    :current => {
+      latest = paragraph.latest
+      if paragraph.earlier.all(wording => wording.text == latest.text)
+          and latest.origin is not :correction {
+        return [run(latest.text)]
+      }
+
+      is_corrected = paragraph.wordings().any(wording => wording.origin is :correction)
+      [
+        run(latest.text),
+        run(if is_corrected { " [corrected]" } else { " [reworded]" }, look.caution),
+      ]
+    }
+  }
+}
