@@ -1,0 +1,107 @@
+// The version of a story that went to print, and what has happened to it since.
+import ./paragraph { Paragraph, Wording }
+import ./piece { Address, Number }
+import ./story { Story }
+
+pub data Printed { address: Address, text: Text }
+
+// This holds the printed text itself, so it stays right if the feed is reordered or replaced.
+// `version` is only a label.
+pub data Bookmark { version: Size, paragraphs: List<Printed> }
+
+pub type Fate =
+  // By a correction or a replacement.
+  | corrected(Wording)
+  | withdrawn(Number)
+  | dropped(Number)
+  // The story no longer has it at all, as when its piece has become disputed.
+  | gone
+
+// `index` is the paragraph's position in the bookmark.
+pub data Change { index: Size, fate: Fate }
+
+pub fn Bookmark.new(story: Story, version: Size) -> Bookmark {
+  claim result.paragraphs.map(each => each.text) == story.current().map(each => each.text)
+
+  Bookmark { version, paragraphs: story.current().map(wording => as_printed(wording)) }
+}
+
+// Returns the printed paragraphs that no longer stand, in their printed order.
+pub fn Bookmark.changes(self, story: Story) -> List<Change> {
+  // **No change is missed.** A printed paragraph that isn't listed is still in the story.
+  claim every index in 0..@paragraphs.size {
+    is_current(story, @paragraphs[index].text) or any change in result { change.index == index }
+  }
+
+  // What's listed really differs, and the wording that's offered in its place is current.
+  claim every change in result {
+    change.index < @paragraphs.size and is_fair(change.fate, @paragraphs[change.index], story)
+  }
+
+  holders = holders_in(story)
+  standing = Set.of(story.current().map(wording => wording.text))
+  var changes = List<Change>()
+  for index, printed in @paragraphs {
+    if fate_of(printed, holder_of(printed, story, holders), standing) is some(fate) {
+      changes.push(Change { index, fate })
+    }
+  }
+
+  changes
+}
+
+spec fn is_current(story: Story, text: Text) -> Bool {
+  any each in story.paragraphs { each.status is :current and each.latest.text == text }
+}
+
+spec fn is_fair(fate: Fate, printed: Printed, story: Story) -> Bool {
+  if fate is :corrected(wording) {
+    wording.text != printed.text and is_current(story, wording.text)
+  } else {
+    not is_current(story, printed.text)
+  }
+}
+
+// Returns the current paragraphs that weren't printed in any wording.
+pub fn Bookmark.additions(self, story: Story) -> List<Wording> {
+  printed = Set.of(@paragraphs)
+  texts = Set.of(@paragraphs.map(each => each.text))
+  story.paragraphs
+    .filter(each => each.status is :current and not texts.has(each.latest.text))
+    .filter(each => not each.earlier.any(wording => printed.has(as_printed(wording))))
+    .map(each => each.latest)
+}
+
+fn as_printed(wording: Wording) -> Printed {
+  Printed { address: wording.address, text: wording.text }
+}
+
+// Returns the position of the paragraph that has had each wording.
+fn holders_in(story: Story) -> Map<Printed, Size> {
+  var holders = Map<Printed, Size>()
+  for position, each in story.paragraphs {
+    for wording in each.wordings() { holders[as_printed(wording)] = position }
+  }
+
+  holders
+}
+
+fn holder_of(printed: Printed, story: Story, holders: Map<Printed, Size>) -> read Paragraph? {
+  story.paragraphs[try holders.get(printed)]
+}
+
+// Returns none if the paragraph stands as it was printed.
+fn fate_of(printed: Printed, holder: Paragraph?, standing: Set<Text>) -> Fate? {
+  // This comes first, so that a twin elsewhere in the story can't hide a correction.
+  if holder is some(found) and found.status is :current and found.latest.text != printed.text {
+    return :corrected(found.latest)
+  }
+
+  if standing.has(printed.text) { return none }
+  match holder?.status {
+    some(:withdrawn(number)) => :withdrawn(number)
+    some(:dropped(number)) => :dropped(number)
+    some(:current) => panic("a current paragraph's text is standing")
+    none => :gone
+  }
+}
