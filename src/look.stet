@@ -3,6 +3,7 @@ import diff
 import time
 import extra/term_ui as ui
 import extra/tui { Run, Style }
+import ./bookmark { Fate }
 import ./feed { Dispatch }
 import ./gaps
 import ./piece { Number }
@@ -30,6 +31,18 @@ pub fn source(dispatch: Dispatch, number: Number) -> Text {
   if note.time is not none { phrase.add(" at {clock(note.time)}") }
   if not note.reason.is_empty() { phrase.add(": {note.reason}") }
   phrase
+}
+
+pub fn fate_label(dispatch: Dispatch, fate: Fate) -> Run {
+  match fate {
+    :corrected(wording) => {
+      how = if wording.origin is :correction { "CORRECTED" } else { "REWORDED" }
+      run("{how} by {source(dispatch, wording.address.piece)}", caution)
+    }
+    :withdrawn(number) => run("WITHDRAWN by {source(dispatch, number)}", alarm)
+    :dropped(number) => run("DROPPED by {source(dispatch, number)}", caution)
+    :gone => run("NO LONGER IN THE STORY", alarm)
+  }
 }
 
 // Returns what makes the story incomplete, if anything does.

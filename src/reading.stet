@@ -1,17 +1,62 @@
 // The story that's open, and where the editor is in it.
+import ./bookmark { Bookmark, Fate }
 import ./feed { Dispatch }
 import ./paragraph { Paragraph }
+import ./piece { Address }
+import ./story { Story }
 
 pub type Page = text | wordings
 
+// One version of a story. `outdated` says what has since happened to each wording that it has and
+// the current story doesn't.
+pub data Version { number: Size, story: Story, outdated: Map<Address, Fate> }
+
 pub type Reading {
   pub readonly dispatch: Frozen<Dispatch>,
+  pub readonly shown: Frozen<Version>,
   pub page: Page = :text,
   pub selected: Size = 0,
 }
 
-pub fn Reading.new(dispatch: Dispatch) -> Reading { Reading { dispatch: Frozen.of(dispatch) } }
+pub fn Reading.new(dispatch: Dispatch) -> Reading {
+  Reading { dispatch: Frozen.of(dispatch), shown: version_of(dispatch, dispatch.pieces.size) }
+}
+
+fn version_of(dispatch: Dispatch, number: Size) -> Frozen<Version> {
+  story = dispatch.version(number)
+  mark = Bookmark.new(story, number)
+  outdated = Map.of(
+    mark.changes(dispatch.story),
+    change => (mark.paragraphs[change.index].address, change.fate),
+  )
+  Frozen.of(Version { number, story, outdated })
+}
+
+pub fn Reading.is_latest(self) -> Bool { @shown.number == @dispatch.pieces.size }
+
+// Does nothing if there's no such version.
+pub fn Reading.show_version(edit self, number: Int) {
+  if 1 <= number <= @dispatch.pieces.size { @show(version_of(@dispatch, number)) }
+}
+
+// The selection stays on its paragraph, if that's in both versions.
+fn Reading.show(edit self, take version: Frozen<Version>) {
+  if @selected_paragraph() is some(chosen) {
+    addresses = Set.of(chosen.wordings().map(wording => wording.address))
+    found = version.story.paragraphs.find_where(
+      each => each.wordings().any(wording => addresses.has(wording.address))
+    )
+    if found is some(index) { @selected = index } else { @page = :text }
+  }
+
+  @shown = version
+}
 
 pub fn Reading.selected_paragraph(self) -> read Paragraph? {
-  @dispatch.story.paragraphs.get(@selected)
+  @shown.story.paragraphs.get(@selected)
+}
+
+// Returns what has happened to a paragraph of the version that's shown, if it no longer stands.
+pub fn Reading.fate_of(self, paragraph: Paragraph) -> Fate? {
+  @shown.outdated.get(paragraph.latest.address)
 }

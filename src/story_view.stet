@@ -11,8 +11,16 @@ const text_width = 90
 
 // Every page of a story begins with this.
 pub fn header(reading: Reading) {
-  ui.label(reading.dispatch.name, style: look.title)
-  story = reading.dispatch.story
+  number = reading.shown.number
+  place = "  version {number} of {reading.dispatch.pieces.size}"
+  arrival = look.source(reading.dispatch, reading.dispatch.pieces[number - 1].number)
+  ui.styled_text(
+    [run(reading.dispatch.name, look.title), run(place), run(", after {arrival}", look.muted)],
+    wraps: false,
+  )
+  if not reading.is_latest() { ui.text("EARLIER VERSION, NOT CURRENT", style: look.alarm) }
+
+  story = reading.shown.story
   if look.incompleteness(story) is some(warning) { ui.text(warning, style: look.caution) }
   if not story.strays.is_empty() {
     ui.text(
@@ -25,18 +33,34 @@ pub fn header(reading: Reading) {
 }
 
 pub fn show(edit reading: Reading) {
-  paragraphs = reading.dispatch.story.paragraphs
+  paragraphs = reading.shown.story.paragraphs
   selected = ui.list("paragraphs", paragraphs.size, reading.selected, index => {
-    item(paragraphs[index], reading.dispatch)
+    item(paragraphs[index], reading)
   })
 
   reading.selected = selected
 
-  look.key_help([("↑↓", "move"), ("Enter", "wordings"), ("Esc", "back"), ("q", "quit")])
+  look.key_help([
+    ("↑↓", "move"),
+    ("Enter", "wordings"),
+    ("←→", "version"),
+    ("n", "newest"),
+    ("Esc", "back"),
+    ("q", "quit"),
+  ])
   if reading.selected_paragraph() is not none and ui.is_pressed(:enter) { reading.page = :wordings }
+  if ui.is_pressed(:left) { reading.show_version(reading.shown.number - 1) }
+  if ui.is_pressed(:right) { reading.show_version(reading.shown.number + 1) }
+  if ui.is_pressed(:char('n')) { reading.show_version(reading.dispatch.pieces.size) }
 }
 
-fn item(paragraph: Paragraph, dispatch: Dispatch) {
+fn item(paragraph: Paragraph, reading: Reading) {
+  runs = if reading.fate_of(paragraph) is some(fate) {
+    [look.fate_label(reading.dispatch, fate), run("\n"), run(paragraph.latest.text, look.struck)]
+  } else {
+    body(paragraph, reading.dispatch)
+  }
+
   ui.row(gap: 1, () => {
     ui.label(
       "#{paragraph.latest.address.piece}",
@@ -44,10 +68,7 @@ fn item(paragraph: Paragraph, dispatch: Dispatch) {
       align: :right,
       width: :fixed(5),
     )
-    ui.column(
-      width: :fill,
-      () => ui.styled_text(body(paragraph, dispatch), width: :at_most(text_width)),
-    )
+    ui.column(width: :fill, () => ui.styled_text(runs, width: :at_most(text_width)))
   })
 
   ui.label("")

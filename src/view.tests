@@ -5,6 +5,8 @@ import ./helpers { demo_feed }
 
 const down = "\x1b[B"
 const up = "\x1b[A"
+const left = "\x1b[D"
+const right = "\x1b[C"
 const escape = "\x1b"
 
 type Desk { state: App, session: ui.Session }
@@ -93,4 +95,28 @@ test "a feed's control characters never reach the terminal" {
       and not screen.contains("\x1b")
       and not screen.contains("\u{202e}")
   }
+}
+
+test "the arrows step through the versions, and stop at each end" {
+  expect screen_after("\r{right}").contains("version 6 of 6")
+  expect screen_after("\r{left.repeat(9)}{right}").contains("version 2 of 6")
+  expect not screen_after("\r{left}{left}n").contains("EARLIER VERSION")
+}
+
+test "an earlier version says so, and marks what no longer stands" {
+  screen = screen_after("\r{left.repeat(3)}")
+  expect screen.contains("EARLIER VERSION, NOT CURRENT") and screen.contains("missing piece 3")
+  expect screen.contains("CORRECTED by piece 3") and screen.contains("two people hurt")
+  expect screen.contains("WITHDRAWN by piece 5") and screen.contains("watchman")
+}
+
+test "an earlier version doesn't call a wording current if it has since been withdrawn" {
+  screen = screen_after("\r{down}{down}{left}{left}\r")
+  expect screen.contains("WITHDRAWN  First sent") and not screen.contains("CURRENT  ")
+}
+
+test "the selection follows its paragraph from one version to the next" {
+  var desk = Desk.new()
+  _ = desk.press("bank\r{down}{down}{left}")
+  expect ui.highlighted_text(desk.render()).contains("The board voted")
 }

@@ -1,7 +1,6 @@
 // One paragraph's wordings, the newest first.
 import extra/term_ui as ui
-import extra/tui { Style }
-import ./feed { Dispatch }
+import ./bookmark { Fate }
 import ./look { run }
 import ./paragraph { Origin, Paragraph }
 import ./reading { Reading }
@@ -14,25 +13,36 @@ table describe(origin: Origin) -> Str {
 
 pub fn show(reading: Reading) {
   paragraph = reading.selected_paragraph() else panic("this page only opens on a paragraph")
-  ui.scroll("wordings", () => history(paragraph, reading.dispatch))
+  ui.scroll("wordings", () => history(paragraph, reading))
   look.key_help([("↑↓", "scroll"), ("Esc", "back"), ("q", "quit")])
 }
 
-fn history(paragraph: Paragraph, dispatch: Dispatch) {
-  match paragraph.status {
-    :current => {}
-    :dropped(number) => ui.text("Dropped by {look.source(dispatch, number)}\n", style: look.caution)
-    :withdrawn(number) =>
-      ui.text("Withdrawn by {look.source(dispatch, number)}\n", style: look.alarm)
+fn history(paragraph: Paragraph, reading: Reading) {
+  fate: Fate? = match paragraph.status {
+    :current => reading.fate_of(paragraph)
+    :dropped(number) => :dropped(number)
+    :withdrawn(number) => :withdrawn(number)
   }
 
+  if fate is some(ending) {
+    ui.styled_text([look.fate_label(reading.dispatch, ending), run("\n")])
+  }
+
+  is_withdrawn = fate is some(:withdrawn(_))
   wordings = paragraph.wordings()
   for index, wording in reverse wordings {
-    (label, style) = standing(paragraph, is_latest: index == wordings.size - 1)
-    source = look.source(dispatch, wording.address.piece)
-    ui.styled_text([run(label, style), run("  {describe(wording.origin)}, {source}", look.muted)])
+    label = if is_withdrawn {
+      run("WITHDRAWN", look.alarm)
+    } else if fate is none and index == wordings.size - 1 {
+      run("CURRENT", look.title)
+    } else {
+      run("EARLIER", look.caution)
+    }
+
+    source = look.source(reading.dispatch, wording.address.piece)
+    ui.styled_text([label, run("  {describe(wording.origin)}, {source}", look.muted)])
     ui.styled_text(
-      if paragraph.status is :withdrawn(_) {
+      if is_withdrawn {
         [run(wording.text, look.struck)]
       } else if index > 0 {
         look.with_new_words(wordings[index - 1].text, wording.text)
@@ -41,13 +51,5 @@ fn history(paragraph: Paragraph, dispatch: Dispatch) {
       }
     )
     ui.label("")
-  }
-}
-
-fn standing(paragraph: Paragraph, is_latest: Bool) -> (Str, Style) {
-  match paragraph.status {
-    :withdrawn(_) => ("WITHDRAWN", look.alarm)
-    :current if is_latest => ("CURRENT", look.title)
-    :current | :dropped(_) => ("EARLIER", look.caution)
   }
 }
