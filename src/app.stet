@@ -1,4 +1,6 @@
 // The state of the interface, and what the editor can do to it. There are no ports here.
+import ./bookmark { Review }
+import ./bookmark_file { Bookmarks }
 import ./feed { Dispatch, Feed }
 import ./reading { Reading }
 import ./search { Query }
@@ -6,18 +8,46 @@ import ./search { Query }
 pub type App {
   // The state is copied at each key, so what's large is shared.
   pub readonly feed: Frozen<Feed>,
+  bookmarks: Frozen<Bookmarks>,
+  // For each bookmarked story that the feed has, by its name.
+  pub readonly reviews: Frozen<Map<Text, Review>>,
   pub readonly typed: Text = "",
   // The positions in the feed of the stories that match.
   pub readonly listed: List<Size> = [],
   pub selected: Size = 0,
   // The story that's open, if one is.
   pub reading: Reading? = none,
+  pub notice: Text = "",
 }
 
-pub fn App.new(take feed: Feed) -> App {
-  var app = App { feed: Frozen.of(feed) }
+pub fn App.new(take feed: Feed, take bookmarks: Bookmarks) -> App {
+  reviews = review_all(feed, bookmarks)
+  var app = App { feed: Frozen.of(feed), bookmarks: Frozen.of(bookmarks), reviews }
   app.search("")
   app
+}
+
+fn review_all(feed: Feed, bookmarks: Bookmarks) -> Frozen<Map<Text, Review>> {
+  var reviews = Map<Text, Review>()
+  for dispatch in feed.dispatches {
+    if bookmarks.stories.get(dispatch.name) is some(mark) {
+      reviews[dispatch.name] = Review.new(mark, dispatch.story)
+    }
+  }
+
+  Frozen.of(reviews)
+}
+
+fn App.set_bookmarks(edit self, take bookmarks: Bookmarks) {
+  @reviews = review_all(@feed, bookmarks)
+  @bookmarks = Frozen.of(bookmarks)
+}
+
+// Call this once the open story's bookmark has been set or removed, with what the file then has.
+pub fn App.confirm_saved(edit self, take bookmarks: Bookmarks) {
+  @set_bookmarks(bookmarks)
+  edit open = @reading else return
+  open.page = if @reviews.has(open.dispatch.name) { :changes } else { :text }
 }
 
 pub fn App.search(edit self, typed: Str) {

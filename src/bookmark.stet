@@ -20,6 +20,13 @@ pub type Fate =
 // `index` is the paragraph's position in the bookmark.
 pub data Change { index: Size, fate: Fate }
 
+// A bookmark, set against the story as it stands.
+pub data Review { mark: Bookmark, changes: List<Change>, additions: List<Wording> }
+
+pub fn Review.new(mark: Bookmark, story: Story) -> Review {
+  Review { mark, changes: mark.changes(story), additions: mark.additions(story) }
+}
+
 pub fn Bookmark.new(story: Story, version: Size) -> Bookmark {
   claim result.paragraphs.map(each => each.text) == story.current().map(each => each.text)
 

@@ -2,11 +2,12 @@
 import extra/term_ui as ui
 import extra/tui { Run, Style, StyledRange }
 import ./app { App }
+import ./bookmark { Review }
 import ./feed { Dispatch }
 import ./look { run }
 import ./search { Query }
 
-const found = Style { color: :yellow, bold: true, underline: true }
+const matched = Style { color: :yellow, bold: true, underline: true }
 
 // This puts an excerpt under its story's name, past the time.
 const indent = "       "
@@ -52,15 +53,16 @@ fn stories(edit state: App) {
     takes_focus: false,
     row => {
       dispatch = state.dispatch_at(row) else panic("the list only draws its own rows")
-      ui.styled_text(heading(dispatch, query))
+      ui.styled_text(heading(dispatch, state.reviews.get(dispatch.name), query))
       ui.styled_text([run(indent)] + excerpt(dispatch, query), wraps: false)
     },
   )
 }
 
-fn heading(dispatch: Dispatch, query: Query) -> List<Run> {
+fn heading(dispatch: Dispatch, review: Review?, query: Query) -> List<Run> {
   var runs = [run("{look.clock(dispatch.last_sent)}  ", look.muted)]
     + highlighted(dispatch.name, query, Style { bold: true })
+  if review is some(found) { runs.extend([run("  "), look.bookmark_badge(found)]) }
   if look.incompleteness(dispatch.story) is some(warning) {
     runs.push(run("  {warning}", look.caution))
   }
@@ -80,6 +82,6 @@ fn excerpt(dispatch: Dispatch, query: Query) -> List<Run> {
 
 fn highlighted(text: Str, query: Query, style: Style) -> List<Run> {
   marks =
-    query.spans(text).map(span => StyledRange { start: span.start, end: span.end, style: found })
+    query.spans(text).map(span => StyledRange { start: span.start, end: span.end, style: matched })
   tui.styled_runs(text, [StyledRange { start: 0, end: text.size, style }] + marks)
 }

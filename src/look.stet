@@ -3,7 +3,7 @@ import diff
 import time
 import extra/term_ui as ui
 import extra/tui { Run, Style }
-import ./bookmark { Fate }
+import ./bookmark { Fate, Review }
 import ./feed { Dispatch }
 import ./gaps
 import ./piece { Number }
@@ -15,6 +15,9 @@ pub const caution = Style { color: :yellow, bold: true }
 pub const alarm = Style { color: :red, bold: true }
 pub const struck = Style { color: :red, strike: true }
 pub const added = Style { color: :green, underline: true }
+
+// Lines longer than this are hard to read.
+const text_width = 90
 
 pub fn run(text: Str, style: Style = Style {}) -> Run { Run { text, style } }
 
@@ -59,9 +62,32 @@ pub fn incompleteness(story: Story) -> Text? {
 
 // Returns `after`, with the words that differ from `before` marked.
 pub fn with_new_words(before: Str, after: Str) -> List<Run> {
-  diff.words(before, after)
-    .filter(part => part.kind is not :removed)
-    .map(part => run(part.text, if part.kind is :added { added } else { Style {} }))
+  one_side(diff.words(before, after), :added, added)
+}
+
+// Returns `before`, with the words that differ from `after` marked.
+pub fn with_lost_words(before: Str, after: Str) -> List<Run> {
+  one_side(diff.words(before, after), :removed, struck)
+}
+
+fn one_side(parts: [diff.Segment], side: diff.ChangeKind, style: Style) -> List<Run> {
+  parts
+    .filter(part => part.kind == side or part.kind is :same)
+    .map(part => run(part.text, if part.kind == side { style } else { Style {} }))
+}
+
+// Shows a paragraph with a label in its margin.
+pub fn beside(label: Str, take runs: List<Run>) {
+  ui.row(gap: 1, () => {
+    ui.label(label, style: muted, align: :right, width: :fixed(7))
+    ui.column(width: :fill, () => ui.styled_text(runs, width: :at_most(text_width)))
+  })
+}
+
+pub fn bookmark_badge(review: Review) -> Run {
+  printed = "★ printed version {review.mark.version}"
+  if review.changes.is_empty() { return run(printed, Style { color: :green }) }
+  run("{printed}, {review.changes.size} to fix", alarm)
 }
 
 pub fn numbers(list: [Int]) -> Text { list.map(number => "{number}").join(", ") }

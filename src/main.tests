@@ -1,6 +1,8 @@
 // These tests run the real main on a simulated machine.
 import extra/tui
-import server/scenarios { HostProcess, becomes_true, run_command, start_command, write_file }
+import server/scenarios {
+  HostProcess, becomes_true, read_file, run_command, start_command, write_file,
+}
 import ./helpers { demo_feed }
 
 fn with_desk(scene: fn()) {
@@ -51,5 +53,39 @@ test "it says so if there's no feed or no terminal" with scenarios {
     expect no_feed.exit_code == 1 and no_feed.stderr.contains("can't read the feed")
     no_terminal = run_command("day.jsonl")
     expect no_terminal.exit_code == 1 and no_terminal.stderr.contains("can't use the terminal")
+  })
+}
+
+test "two editors' bookmarks both outlast their programs" with scenarios {
+  with_desk(() => {
+    (first, second) = (start(), start())
+    press(first, "fire\r\x1b[D\x1b[D", "version 4 of 6")
+    press(second, "bank\r", "version 3 of 3")
+    first.type_text("b")
+    press(second, "b", "went to print")
+    press(first, "", "went to print")
+    first.signal(:kill)
+    second.signal(:kill)
+
+    third = start()
+    press(third, "", "HARBOUR-FIRE  ★ printed version 4, 1 to fix")
+    press(third, "", "CENTRAL-BANK  ★ printed version 3")
+  })
+}
+
+test "a bookmark that can't be saved isn't shown as saved" with scenarios {
+  with_desk(() => {
+    program = start("day.jsonl --bookmarks nowhere/marks.json")
+    press(program, "\rb", "NOT SAVED")
+    expect not screen(program).contains("★")
+  })
+}
+
+test "it won't start on a bookmark file that holds something else" with scenarios {
+  with_desk(() => {
+    write_file("bookmarks.json", "shopping list")
+    result = run_command("day.jsonl")
+    expect result.exit_code == 1 and result.stderr.contains("can't read the bookmarks")
+    expect read_file("bookmarks.json") == "shopping list"
   })
 }

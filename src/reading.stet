@@ -5,7 +5,7 @@ import ./paragraph { Paragraph }
 import ./piece { Address }
 import ./story { Story }
 
-pub type Page = text | wordings
+pub type Page = text | wordings | changes
 
 // One version of a story. `outdated` says what has since happened to each wording that it has and
 // the current story doesn't.

@@ -1,26 +1,38 @@
 // An open story, one paragraph to an item.
 import extra/term_ui as ui
 import extra/tui { Run }
+import ./bookmark { Review }
 import ./feed { Dispatch }
 import ./look { run }
 import ./paragraph { Paragraph }
 import ./reading { Reading }
-
-// Lines longer than this are hard to read.
-const text_width = 90
+import ./story { Story }
 
 // Every page of a story begins with this.
-pub fn header(reading: Reading) {
-  number = reading.shown.number
-  place = "  version {number} of {reading.dispatch.pieces.size}"
-  arrival = look.source(reading.dispatch, reading.dispatch.pieces[number - 1].number)
-  ui.styled_text(
-    [run(reading.dispatch.name, look.title), run(place), run(", after {arrival}", look.muted)],
-    wraps: false,
-  )
-  if not reading.is_latest() { ui.text("EARLIER VERSION, NOT CURRENT", style: look.alarm) }
+pub fn header(reading: Reading, review: Review?) {
+  var title: List<Run> = [run(reading.dispatch.name, look.title), run("  ")]
+  if review is some(found) { title.push(look.bookmark_badge(found)) }
+  ui.styled_text(title)
 
-  story = reading.shown.story
+  // The changes always lead up to the current story, whichever version was being read.
+  if reading.page is :changes {
+    warnings(reading.dispatch.story)
+  } else {
+    version_line(reading)
+    warnings(reading.shown.story)
+  }
+
+  ui.separator()
+}
+
+fn version_line(reading: Reading) {
+  number = reading.shown.number
+  arrival = look.source(reading.dispatch, reading.dispatch.pieces[number - 1].number)
+  ui.label("version {number} of {reading.dispatch.pieces.size}, after {arrival}", style: look.muted)
+  if not reading.is_latest() { ui.text("EARLIER VERSION, NOT CURRENT", style: look.alarm) }
+}
+
+fn warnings(story: Story) {
   if look.incompleteness(story) is some(warning) { ui.text(warning, style: look.caution) }
   if not story.strays.is_empty() {
     ui.text(
@@ -28,8 +40,6 @@ pub fn header(reading: Reading) {
       style: look.caution,
     )
   }
-
-  ui.separator()
 }
 
 pub fn show(edit reading: Reading) {
@@ -41,10 +51,11 @@ pub fn show(edit reading: Reading) {
   reading.selected = selected
 
   look.key_help([
-    ("↑↓", "move"),
     ("Enter", "wordings"),
     ("←→", "version"),
     ("n", "newest"),
+    ("b", "bookmark"),
+    ("c", "changes"),
     ("Esc", "back"),
     ("q", "quit"),
   ])
@@ -61,16 +72,7 @@ fn item(paragraph: Paragraph, reading: Reading) {
     body(paragraph, reading.dispatch)
   }
 
-  ui.row(gap: 1, () => {
-    ui.label(
-      "#{paragraph.latest.address.piece}",
-      style: look.muted,
-      align: :right,
-      width: :fixed(5),
-    )
-    ui.column(width: :fill, () => ui.styled_text(runs, width: :at_most(text_width)))
-  })
-
+  look.beside("#{paragraph.latest.address.piece}", runs)
   ui.label("")
 }
 

@@ -1,28 +1,62 @@
 // Chooses the screen to show.
 import extra/term_ui as ui
 import ./app { App }
+import ./bookmark { Bookmark }
+import ./changes_view
 import ./list_view
+import ./look
 import ./story_view
 import ./wordings_view
 
-pub fn show(edit state: App) {
+// The editor wants this story's bookmark to be set, or with none, removed.
+pub data Request { name: Text, mark: Bookmark? }
+
+pub fn show(edit state: App) -> Request? {
+  // A notice lasts until the next key.
+  ui.intercept_keys(_ => {
+    state.notice.clear()
+    false
+  })
+
+  var request: Request? = none
   ui.column(height: :fill, padding: (1, 0), () => {
-    if state.reading is none { list_view.show(edit state) } else { open_story(edit state) }
+    if state.reading is none {
+      list_view.show(edit state)
+    } else {
+      request = open_story(edit state)
+    }
+
+    if not state.notice.is_empty() { ui.text(state.notice, style: look.alarm) }
   })
 
   if ui.is_pressed(:char('q'), mods: :ctrl) { ui.quit() }
+  request
 }
 
-fn open_story(edit state: App) {
-  edit reading = state.reading else return
-  story_view.header(reading)
+fn open_story(edit state: App) -> Request? {
+  edit reading = state.reading else return none
+  name = reading.dispatch.name
+  review = state.reviews.get(name)
+  story_view.header(reading, review)
   match reading.page {
-    :text => story_view.show(edit reading)
+    :text => {
+      story_view.show(edit reading)
+      if ui.is_pressed(:char('c')) { reading.page = :changes }
+      if ui.is_pressed(:char('b')) {
+        return Request { name, mark: Bookmark.new(reading.shown.story, reading.shown.number) }
+      }
+    }
     :wordings => wordings_view.show(reading)
+    :changes => {
+      changes_view.show(review, reading.dispatch)
+      if review is not none and ui.is_pressed(:char('x')) { return Request { name, mark: none } }
+    }
   }
 
   if ui.is_pressed(:char('q')) { ui.quit() }
   if ui.is_pressed(:escape) {
     if reading.page is :text { state.reading = none } else { reading.page = :text }
   }
+
+  none
 }

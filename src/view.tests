@@ -1,5 +1,6 @@
 // A Session runs the view with no terminal.
 import extra/tui { Frame }
+import ./bookmark_file { Bookmarks }
 import ./feed { Feed }
 import ./helpers { demo_feed }
 
@@ -9,14 +10,20 @@ const left = "\x1b[D"
 const right = "\x1b[C"
 const escape = "\x1b"
 
-type Desk { state: App, session: ui.Session }
+type Desk { state: App, session: ui.Session, saved: Bookmarks = Bookmarks {} }
 
 fn Desk.new(contents: [u8] = demo_feed, size: (Int, Int) = (100, 30)) -> Desk {
-  Desk { state: App.new(Feed.read(contents)), session: ui.Session.new(size) }
+  Desk { state: App.new(Feed.read(contents), Bookmarks {}), session: ui.Session.new(size) }
 }
 
 fn Desk.render(edit self) -> Frame {
-  @session.render((edit provider) => with ui.View = edit provider { show(edit @state) })
+  @session.render((edit provider) => with ui.View = edit provider {
+    if show(edit @state) is some(request) {
+      _ = @saved.stories.swap_remove(request.name)
+      if request.mark is some(mark) { @saved.stories[request.name] = mark }
+      @state.confirm_saved(@saved)
+    }
+  })
 }
 
 // Returns the text on the screen after these keys.
@@ -119,4 +126,29 @@ test "the selection follows its paragraph from one version to the next" {
   var desk = Desk.new()
   _ = desk.press("bank\r{down}{down}{left}")
   expect ui.highlighted_text(desk.render()).contains("The board voted")
+}
+
+test "bookmarking the printed version lists what has since been corrected or withdrawn" {
+  screen = screen_after("\r{left.repeat(3)}b")
+  expect screen.contains("Version 3 went to print. 2 paragraphs have changed since.")
+  expect screen.contains("Paragraph 1  CORRECTED by piece 3 at 06:24: Hospital updates the count")
+  expect screen.contains("printed Fire breaks out at Port Ansel grain terminal, two people hurt.")
+  expect screen.contains("now Fire breaks out at Port Ansel grain terminal, five people hurt.")
+  expect screen.contains("Paragraph 3  WITHDRAWN by piece 5")
+  expect screen.contains("new The fire was under control") and not screen.contains("Ferries")
+}
+
+test "the list says how much there is to fix, until the bookmark is moved or removed" {
+  marked = "\r{left.repeat(3)}b{escape}"
+  expect screen_after("{marked}{escape}").contains("HARBOUR-FIRE  ★ printed version 3, 2 to fix")
+  expect screen_after("{marked}nb").contains("Version 6 went to print. All of it still stands.")
+  expect not screen_after("{marked}cx{escape}").contains("★")
+}
+
+test "the changes to an incomplete story come with a warning" {
+  expect screen_after("rail\rb").contains("there may be more")
+}
+
+test "a story with no bookmark says how to make one" {
+  expect screen_after("\rcx").contains("This story has no bookmark.")
 }

@@ -3,11 +3,16 @@
 import shutil
 from pathlib import Path
 
-from terminal import Program
+from terminal import LEFT, Program
 
 shutil.copy(Path(__file__).resolve().parent.parent / "demo/day.jsonl", "day.jsonl")
 
 program = Program("day.jsonl")
 program.press("", "INCOMPLETE: missing piece 2")
 program.press("fire", "1 of 4 stories")
+program.press("\r" + LEFT * 3 + "b", "2 paragraphs have changed since")
+program.quit()
+
+program = Program("day.jsonl")
+program.press("", "printed version 3, 2 to fix")
 program.quit()

@@ -1,0 +1,57 @@
+// What has changed in a story since the version that was bookmarked.
+import extra/term_ui as ui
+import ./bookmark { Change, Review }
+import ./feed { Dispatch }
+import ./look { run }
+import ./paragraph { Wording }
+
+pub fn show(found: Review?, dispatch: Dispatch) {
+  review = found else {
+    ui.text(
+      "This story has no bookmark. Go back, find the version that went to print with ← and →, and press b."
+    )
+    ui.spacer()
+    return look.key_help([("Esc", "back"), ("q", "quit")])
+  }
+
+  changes = review.changes
+  ui.text(summary(review), style: if changes.is_empty() { look.title } else { look.alarm })
+  if not dispatch.story.is_complete() {
+    ui.text("The story is incomplete, so there may be more.", style: look.caution)
+  }
+
+  ui.label("")
+  ui.scroll_list("changes", changes.size + review.additions.size, index => {
+    if index < changes.size {
+      change_item(changes[index], review, dispatch)
+    } else {
+      addition_item(review.additions[index - changes.size], dispatch)
+    }
+
+    ui.label("")
+  })
+
+  look.key_help([("↑↓", "scroll"), ("x", "remove bookmark"), ("Esc", "back"), ("q", "quit")])
+}
+
+fn summary(review: Review) -> Text {
+  printed = "Version {review.mark.version} went to print."
+  if review.changes.is_empty() { return "{printed} All of it still stands." }
+  "{printed} {review.changes.size.with_noun("paragraph has", "paragraphs have")} changed since."
+}
+
+fn change_item(change: Change, review: Review, dispatch: Dispatch) {
+  printed = review.mark.paragraphs[change.index].text
+  ui.styled_text([run("Paragraph {change.index + 1}  "), look.fate_label(dispatch, change.fate)])
+  if change.fate is :corrected(wording) {
+    look.beside("printed", look.with_lost_words(printed, wording.text))
+    look.beside("now", look.with_new_words(printed, wording.text))
+  } else {
+    look.beside("printed", [run(printed, look.struck)])
+  }
+}
+
+fn addition_item(wording: Wording, dispatch: Dispatch) {
+  ui.text("Not in print, from {look.source(dispatch, wording.address.piece)}", style: look.muted)
+  look.beside("new", [run(wording.text)])
+}
