@@ -18,6 +18,8 @@ pub type App {
   // The story that's open, if one is.
   pub reading: Reading? = none,
   pub notice: Text = "",
+  // Why what's on the screen may be out of date, if it may.
+  pub reload_failure: Text = "",
 }
 
 pub fn App.new(take feed: Feed, take bookmarks: Bookmarks) -> App {
@@ -38,7 +40,30 @@ fn review_all(feed: Feed, bookmarks: Bookmarks) -> Frozen<Map<Text, Review>> {
   Frozen.of(reviews)
 }
 
-fn App.set_bookmarks(edit self, take bookmarks: Bookmarks) {
+// Keeps the editor's search, selection and open story.
+pub fn App.set_feed(edit self, take feed: Feed) {
+  chosen: Text? = @dispatch_at(@selected)?.name
+  @reviews = review_all(feed, @bookmarks)
+  @feed = Frozen.of(feed)
+  @search(@typed)
+  @selected = @listed.find_where(position => @feed.dispatches[position].name == chosen) else 0
+  @update_reading()
+}
+
+// The notice warns an editor who is about to bookmark a version that they haven't read.
+fn App.update_reading(edit self) {
+  edit open = @reading else return
+  dispatch = @feed.find(open.dispatch.name) else {
+    @notice = "{open.dispatch.name} is no longer in the feed."
+    @reading = none
+    return
+  }
+
+  if dispatch.pieces != open.dispatch.pieces { @notice = "A new version has arrived." }
+  open.update(dispatch)
+}
+
+pub fn App.set_bookmarks(edit self, take bookmarks: Bookmarks) {
   @reviews = review_all(@feed, bookmarks)
   @bookmarks = Frozen.of(bookmarks)
 }

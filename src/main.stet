@@ -9,6 +9,7 @@ import extra/term_ui as ui
 import ./app { App }
 import ./bookmark_file
 import ./feed { Feed }
+import ./follow { Follower }
 import ./view
 
 // Shows the stories in FEED as they now stand.
@@ -22,6 +23,47 @@ Options is cli.Cli { feed as "FEED", bookmarks as "--bookmarks FILE" }
 // How long the program has to finish after a signal such as SIGTERM.
 const time_to_stop = 5s
 
+const follow_interval = 1s
+
+data Paths { feed: Path, bookmarks: Path }
+
+type State { app: App, feed: Follower, bookmarks: Follower }
+
+type Failure { message: LogLine }
+
+fn load(paths: Paths) -> State {
+  (feed_follower, contents) = (Follower.new(paths.feed), io.read(paths.feed)) catch e {
+    fail Failure { message: "can't read the feed: {e}" }
+  }
+
+  (bookmarks_follower, bookmarks) = (
+    Follower.new(paths.bookmarks),
+    bookmark_file.load(paths.bookmarks),
+  ) catch e {
+    fail Failure { message: "can't read the bookmarks: {e}" }
+  }
+
+  State {
+    app: App.new(Feed.read(contents), bookmarks),
+    feed: feed_follower,
+    bookmarks: bookmarks_follower,
+  }
+}
+
+fn reload(edit state: State, paths: Paths) {
+  state.app.reload_failure.clear()
+  state.bookmarks.check(
+    paths.bookmarks,
+    () => state.app.set_bookmarks(bookmark_file.load(paths.bookmarks)),
+  ) catch e {
+    state.app.reload_failure = "Can't read the bookmarks: {e}"
+  }
+
+  state.feed.check(paths.feed, () => state.app.set_feed(Feed.read(io.read(paths.feed)))) catch e {
+    state.app.reload_failure = "MAY BE OUT OF DATE. Can't read the feed: {e}"
+  }
+}
+
 fn save(edit state: App, path: Path, request: view.Request) {
   saved = bookmark_file.save(path, request.name, request.mark) catch e {
     state.notice = "NOT SAVED: {e}"
@@ -31,12 +73,16 @@ fn save(edit state: App, path: Path, request: view.Request) {
   state.confirm_saved(saved)
 }
 
-fn run_on_screen(edit state: App, bookmarks_path: Path) -> ui.Ending {
+fn run_on_screen(edit state: State, paths: Paths) -> ui.Ending {
   // The mouse is left to the terminal, so that an editor can select and copy text.
   options = ui.Options { uses_mouse: false, uses_alt: false }
   (ending, received) = terminal.full_screen(time_to_stop, screen => with ScreenIo = screen.io() {
     ui.run(edit state, options, (edit draft, edit provider) => with ui.View = edit provider {
-      if view.show(edit draft) is some(request) { save(edit draft, bookmarks_path, request) }
+      if view.show(edit draft.app) is some(request) {
+        save(edit draft.app, paths.bookmarks, request)
+      }
+
+      if ui.every("follow", follow_interval) { reload(edit draft, paths) }
     })
   })
 
@@ -47,22 +93,10 @@ fn run_on_screen(edit state: App, bookmarks_path: Path) -> ui.Ending {
 
 fn main() -> u8 {
   options = cli.read<Options>("wire") catch e { return cli.report(e) }
-  contents = io.read(options.feed.path()) catch e {
-    return io.report(1, "wire: can't read the feed: {e}")
-  }
-
-  bookmarks_path: Path = if options.bookmarks is some(file) {
-    file.path()
-  } else {
-    "bookmarks.json"
-  }
-
-  bookmarks = bookmark_file.load(bookmarks_path) catch e {
-    return io.report(1, "wire: can't read the bookmarks: {e}")
-  }
-
-  var state = App.new(Feed.read(contents), bookmarks)
-  ending = run_on_screen(edit state, bookmarks_path) catch e {
+  bookmarks: Path = if options.bookmarks is some(file) { file.path() } else { "bookmarks.json" }
+  paths = Paths { feed: options.feed.path(), bookmarks }
+  var state = load(paths) catch failure { return io.report(1, "wire: {failure.message}") }
+  ending = run_on_screen(edit state, paths) catch e {
     return io.report(1, "wire: can't use the terminal: {e}")
   }
 

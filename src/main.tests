@@ -89,3 +89,29 @@ test "it won't start on a bookmark file that holds something else" with scenario
     expect read_file("bookmarks.json") == "shopping list"
   })
 }
+
+test "a piece that's added to the file appears, and so does a colleague's bookmark" with scenarios {
+  with_desk(() => {
+    (first, second) = (start(), start())
+    press(second, "rail\rb", "went to print")
+    press(first, "rail", "★ printed version 2  INCOMPLETE")
+    write_file("day.jsonl", concat([
+      demo_feed,
+      `{"story":"RAIL-STRIKE","number":2,"kind":"withdraw"}`,
+    ]))
+    press(first, "", "★ printed version 2, 1 to fix")
+    expect not screen(first).contains("INCOMPLETE") and not screen(first).contains("48-hour")
+  })
+}
+
+test "the screen warns for as long as the feed can't be read" with scenarios {
+  with_desk(() => {
+    program = start()
+    scenarios.main_host().edit_disk(disk => { _ = disk.files.swap_remove("day.jsonl") })
+    press(program, "", "MAY BE OUT OF DATE")
+    press(program, "bank", "1 of 4 stories")
+    expect screen(program).contains("MAY BE OUT OF DATE")
+    write_file("day.jsonl", demo_feed)
+    expect becomes_true(5s, () => not screen(program).contains("MAY BE OUT OF DATE"))
+  })
+}

@@ -39,6 +39,14 @@ pub fn Reading.show_version(edit self, number: Int) {
   if 1 <= number <= @dispatch.pieces.size { @show(version_of(@dispatch, number)) }
 }
 
+// An editor who was reading the newest version moves on to the new newest.
+pub fn Reading.update(edit self, dispatch: Dispatch) {
+  count = dispatch.pieces.size
+  number = if @is_latest() { count } else { min(@shown.number, count) }
+  @dispatch = Frozen.of(dispatch)
+  @show(version_of(dispatch, number))
+}
+
 // The selection stays on its paragraph, if that's in both versions.
 fn Reading.show(edit self, take version: Frozen<Version>) {
   if @selected_paragraph() is some(chosen) {
@@ -46,7 +54,7 @@ fn Reading.show(edit self, take version: Frozen<Version>) {
     found = version.story.paragraphs.find_where(
       each => each.wordings().any(wording => addresses.has(wording.address))
     )
-    if found is some(index) { @selected = index } else { @page = :text }
+    if found is some(index) { @selected = index } else if @page is :wordings { @page = :text }
   }
 
   @shown = version

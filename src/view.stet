@@ -26,6 +26,7 @@ pub fn show(edit state: App) -> Request? {
       request = open_story(edit state)
     }
 
+    if not state.reload_failure.is_empty() { ui.text(state.reload_failure, style: look.alarm) }
     if not state.notice.is_empty() { ui.text(state.notice, style: look.alarm) }
   })
 

@@ -152,3 +152,45 @@ test "the changes to an incomplete story come with a warning" {
 test "a story with no bookmark says how to make one" {
   expect screen_after("\rcx").contains("This story has no bookmark.")
 }
+
+fn Desk.receive(edit self, line: Str) -> Text {
+  @state.set_feed(Feed.read(concat([demo_feed, line])))
+  @render().text()
+}
+
+const bank_killed =
+  `{"story":"CENTRAL-BANK","number":4,"kind":"withdraw","time":"2027-01-08T08:00:00Z"}`
+
+test "a withdrawal reaches a story that's open" {
+  var desk = Desk.new()
+  expect desk.press("bank\r").contains("The crown rose")
+  screen = desk.receive(bank_killed)
+  expect screen.contains("A new version has arrived.") and not screen.contains("The crown rose")
+}
+
+test "an earlier version stays open as the feed grows, and is marked afresh" {
+  var desk = Desk.new()
+  _ = desk.press("bank\r{left}")
+  screen = desk.receive(bank_killed)
+  expect screen.contains("version 2 of 4") and screen.contains("WITHDRAWN by piece 4")
+}
+
+test "the list of changes grows with the feed" {
+  var desk = Desk.new()
+  _ = desk.press("bank\rb")
+  expect desk.receive(bank_killed).contains("3 paragraphs have changed")
+}
+
+test "the selection stays on its story when the list is reordered" {
+  var desk = Desk.new()
+  _ = desk.press(down)
+  _ = desk.receive(bank_killed)
+  expect ui.highlighted_text(desk.render()).contains("RAIL-STRIKE")
+}
+
+test "a story that leaves the feed is closed" {
+  var desk = Desk.new()
+  _ = desk.press("\r\r")
+  desk.state.set_feed(Feed.read([]))
+  expect desk.render().text().contains("HARBOUR-FIRE is no longer in the feed.")
+}

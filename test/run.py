@@ -15,4 +15,7 @@ program.quit()
 
 program = Program("day.jsonl")
 program.press("", "printed version 3, 2 to fix")
+with open("day.jsonl", "a") as feed:
+    feed.write('{"story":"HARBOUR-FIRE","number":7,"kind":"withdraw","piece":4}\n')
+program.wait_for("printed version 3, 3 to fix")
 program.quit()
