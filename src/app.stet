@@ -17,6 +17,7 @@ pub type App {
   pub selected: Size = 0,
   // The story that's open, if one is.
   pub reading: Reading? = none,
+  pub shows_damage: Bool = false,
   pub notice: Text = "",
   // Why what's on the screen may be out of date, if it may.
   pub reload_failure: Text = "",

@@ -3,6 +3,7 @@ import extra/term_ui as ui
 import ./app { App }
 import ./bookmark { Bookmark }
 import ./changes_view
+import ./damage_view
 import ./list_view
 import ./look
 import ./story_view
@@ -20,16 +21,21 @@ pub fn show(edit state: App) -> Request? {
 
   var request: Request? = none
   ui.column(height: :fill, padding: (1, 0), () => {
-    if state.reading is none {
+    if state.shows_damage {
+      damage_view.show(state.feed.damaged)
+      if ui.is_pressed(:escape) { state.shows_damage = false }
+    } else if state.reading is none {
       list_view.show(edit state)
     } else {
       request = open_story(edit state)
     }
 
+    if not state.shows_damage { damage_view.warning(state.feed.damaged) }
     if not state.reload_failure.is_empty() { ui.text(state.reload_failure, style: look.alarm) }
     if not state.notice.is_empty() { ui.text(state.notice, style: look.alarm) }
   })
 
+  if ui.is_pressed(:char('r'), mods: :ctrl) { state.shows_damage = true }
   if ui.is_pressed(:char('q'), mods: :ctrl) { ui.quit() }
   request
 }

@@ -194,3 +194,13 @@ test "a story that leaves the feed is closed" {
   desk.state.set_feed(Feed.read([]))
   expect desk.render().text().contains("HARBOUR-FIRE is no longer in the feed.")
 }
+
+test "damaged lines are warned of on every screen, and Ctrl-R lists them" {
+  var desk = Desk.new()
+  line = `{"story":"HARBOUR-FIRE","number":7,"kind":"correct","text":"x"}`
+  expect desk.receive(line).contains("1 line of the feed couldn't be read")
+  story = desk.press("\r")
+  expect story.contains("couldn't be read") and story.contains("INCOMPLETE: missing piece 7")
+  expect desk.press("\x12").contains(`Line 14  a correction needs "piece" and "paragraph"`)
+  expect desk.press(escape).contains("Ferries")
+}
