@@ -12,6 +12,7 @@ pub type App {
   // For each bookmarked story that the feed has, by its name.
   pub readonly reviews: Frozen<Map<Text, Review>>,
   pub readonly typed: Text = "",
+  pub readonly lists_only_printed: Bool = false,
   // The positions in the feed of the stories that match.
   pub readonly listed: List<Size> = [],
   pub selected: Size = 0,
@@ -43,11 +44,10 @@ fn review_all(feed: Feed, bookmarks: Bookmarks) -> Frozen<Map<Text, Review>> {
 
 // Keeps the editor's search, selection and open story.
 pub fn App.set_feed(edit self, take feed: Feed) {
-  chosen: Text? = @dispatch_at(@selected)?.name
+  chosen = @selected_name()
   @reviews = review_all(feed, @bookmarks)
   @feed = Frozen.of(feed)
-  @search(@typed)
-  @selected = @listed.find_where(position => @feed.dispatches[position].name == chosen) else 0
+  @list_stories(chosen)
   @update_reading()
 }
 
@@ -67,6 +67,7 @@ fn App.update_reading(edit self) {
 pub fn App.set_bookmarks(edit self, take bookmarks: Bookmarks) {
   @reviews = review_all(@feed, bookmarks)
   @bookmarks = Frozen.of(bookmarks)
+  @list_stories(@selected_name())
 }
 
 // Call this once the open story's bookmark has been set or removed, with what the file then has.
@@ -77,14 +78,29 @@ pub fn App.confirm_saved(edit self, take bookmarks: Bookmarks) {
 }
 
 pub fn App.search(edit self, typed: Str) {
-  query = Query.new(typed)
   @typed = typed
+  @list_stories(none)
+}
+
+pub fn App.toggle_only_printed(edit self) {
+  @lists_only_printed = not @lists_only_printed
+  @list_stories(@selected_name())
+}
+
+// Selects the chosen story if it's listed, and otherwise the first.
+fn App.list_stories(edit self, chosen: Text?) {
+  query = Query.new(@typed)
   @selected = 0
   @listed.clear()
   for position, dispatch in @feed.dispatches {
-    if dispatch.matches(query) { @listed.push(position) }
+    if @lists_only_printed and not @reviews.has(dispatch.name) { continue }
+    if not dispatch.matches(query) { continue }
+    if dispatch.name == chosen { @selected = @listed.size }
+    @listed.push(position)
   }
 }
+
+fn App.selected_name(self) -> Text? { @dispatch_at(@selected)?.name }
 
 pub fn App.dispatch_at(self, row: Size) -> read Dispatch? { @feed.dispatches[try @listed.get(row)] }
 

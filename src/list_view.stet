@@ -13,13 +13,35 @@ const matched = Style { color: :yellow, bold: true, underline: true }
 const indent = "       "
 
 pub fn show(edit state: App) {
-  total = state.feed.dispatches.size.with_noun("story", "stories")
-  ui.styled_text([run("Wire  ", look.title), run("{state.listed.size} of {total}", look.muted)])
+  title(state)
   search_box(edit state)
   ui.separator()
   stories(edit state)
-  look.key_help([("↑↓", "move"), ("Enter", "open"), ("Esc", "clear"), ("Ctrl-Q", "quit")])
+  other_list = if state.lists_only_printed { "all stories" } else { "printed only" }
+  look.key_help([
+    ("↑↓", "move"),
+    ("Enter", "open"),
+    ("Tab", other_list),
+    ("Esc", "clear"),
+    ("Ctrl-Q", "quit"),
+  ])
   if ui.is_pressed(:escape) { state.search("") }
+  if ui.is_pressed(:tab) { state.toggle_only_printed() }
+}
+
+fn title(state: App) {
+  total = state.feed.dispatches.size.with_noun("story", "stories")
+  var runs: List<Run> = [
+    run("Wire  ", look.title),
+    run("{state.listed.size} of {total}", look.muted),
+  ]
+  if state.lists_only_printed { runs.push(run(", printed only")) }
+  outdated = state.reviews.value.count((_, review) => not review.changes.is_empty())
+  if outdated > 0 {
+    runs.push(run("  {outdated.with_noun("printed story", "printed stories")} to fix", look.alarm))
+  }
+
+  ui.styled_text(runs)
 }
 
 fn search_box(edit state: App) {

@@ -204,3 +204,11 @@ test "damaged lines are warned of on every screen, and Ctrl-R lists them" {
   expect desk.press("\x12").contains(`Line 14  a correction needs "piece" and "paragraph"`)
   expect desk.press(escape).contains("Ferries")
 }
+
+test "Tab lists only the stories that went to print" {
+  marked = "\r{left.repeat(3)}b{escape}{escape}"
+  screen = screen_after("{marked}\t")
+  expect screen.contains("1 of 4 stories, printed only  1 printed story to fix")
+  expect screen_after("{marked}\t\t").contains("4 of 4 stories")
+  expect screen_after("{marked}\t\rcx{escape}").contains("No story matches.")
+}
