@@ -212,3 +212,55 @@ test "Tab lists only the stories that went to print" {
   expect screen_after("{marked}\t\t").contains("4 of 4 stories")
   expect screen_after("{marked}\t\rcx{escape}").contains("No story matches.")
 }
+
+table Stroke | keys: Str {
+  enter      | "\r"
+  back       | "\x1b"
+  tab        | "\t"
+  up         | "\x1b[A"
+  down       | "\x1b[B"
+  page_down  | "\x1b[6~"
+  left       | "\x1b[D"
+  right      | "\x1b[C"
+  bookmark   | "b"
+  changes    | "c"
+  remove     | "x"
+  newest     | "n"
+  damage     | "\x12"
+  search     | "night"
+}
+
+// `feed` replaces the feed with that many of the demo's lines, so it both grows and shrinks.
+type Step = press(Stroke) | feed(u8)
+
+fn Desk.take_step(edit self, step: Step) -> Text {
+  match step {
+    :press(stroke) => @press(stroke.keys)
+    :feed(count) => {
+      lines = demo_feed.split('\n').map(line => copy line)
+      @state.set_feed(Feed.read(lines.first_items(Int(count) % lines.size).join("\n")))
+      @render().text()
+    }
+  }
+}
+
+test "whatever is pressed, withdrawn text is only ever shown under its label" (
+  strokes: List<Stroke>,
+) {
+  var desk = Desk.new(size: (200, 60))
+  for stroke in strokes.first_items(40) {
+    screen = desk.press(stroke.keys)
+    if screen.contains("watchman") or screen.contains("Transport minister") {
+      expect desk.state.reading is not none and screen.contains("WITHDRAWN by")
+    }
+  }
+}
+
+test "no keys, feed changes or screen size make it panic" (
+  steps: List<Step>,
+  columns: u8,
+  rows: u8,
+) {
+  var desk = Desk.new(size: (Int(columns), Int(rows) / 4))
+  for step in steps.first_items(40) { _ = desk.take_step(step) }
+}
