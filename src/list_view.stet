@@ -33,7 +33,7 @@ fn title(state: App) {
   total = state.feed.dispatches.size.with_noun("story", "stories")
   var runs: List<Run> = [
     run("Wire  ", look.title),
-    run("{state.listed.size} of {total}", look.muted),
+    run("{state.listed.size.with_commas()} of {total}", look.muted),
   ]
   if state.lists_only_printed { runs.push(run(", printed only")) }
   outdated = state.reviews.value.count((_, review) => not review.changes.is_empty())

@@ -32,7 +32,7 @@ class Program:
         output, deadline = b"", time.monotonic() + 60
         wanted = expected.replace(" ", "").encode()
         while wanted not in CONTROL_SEQUENCE.sub(b"", output).replace(b" ", b""):
-            assert time.monotonic() < deadline, f"no {expected!r} in {output[-3000:]!r}"
+            assert time.monotonic() < deadline, f"no {expected!r} in {output[-1500:]!r}"
             if select.select([self.terminal], [], [], 1)[0]:
                 output += os.read(self.terminal, 1 << 16)
             else:

@@ -1,0 +1,64 @@
+#!/usr/bin/env python3
+"""Runs a feed far larger than a day's through each screen, and prints how long the steps take."""
+import json
+import random
+import time
+
+from terminal import LEFT, Program
+
+STORIES = 5000
+LIVE_PIECES = 5000
+
+random.seed(1)
+WORDS = ["".join(random.choices("abcdefghijklmnop", k=6)) for _ in range(5000)]
+
+
+def paragraphs(count):
+    return [" ".join(random.choices(WORDS, k=30)) for _ in range(count)]
+
+
+def piece(story, number, kind, **fields):
+    return json.dumps({"story": story, "number": number, "kind": kind, **fields}) + "\n"
+
+
+def ordinary_story(name):
+    body = paragraphs(8)
+    return [
+        piece(name, 1, "flash", paragraphs=paragraphs(1)),
+        piece(name, 2, "add", paragraphs=body),
+        piece(name, 3, "correct", piece=2, paragraph=3, text=paragraphs(1)[0]),
+        piece(name, 4, "replace", paragraphs=paragraphs(2) + body),
+        piece(name, 5, "withdraw", piece=4, paragraph=4),
+    ]
+
+
+def live_story():
+    for number in range(1, LIVE_PIECES, 4):
+        yield piece("ZLIVE", number, "add", paragraphs=paragraphs(3))
+        yield piece("ZLIVE", number + 1, "correct", piece=number, paragraph=1, text="Corrected")
+        yield piece("ZLIVE", number + 2, "replace", piece=number, paragraphs=paragraphs(3))
+        yield piece("ZLIVE", number + 3, "withdraw", piece=number + 2, paragraph=2)
+
+
+def timed(label, step):
+    start = time.monotonic()
+    result = step()
+    print(f"{label}: {time.monotonic() - start:.2f} s")
+    return result
+
+
+lines = [line for index in range(STORIES) for line in ordinary_story(f"STORY-{index}")]
+lines += live_story()
+random.shuffle(lines)
+with open("day.jsonl", "w") as feed:
+    feed.writelines(lines)
+
+program = timed("load", lambda: Program("day.jsonl"))
+timed("search", lambda: program.press("zlive", f"1 of {STORIES + 1:,} stories"))
+timed("open", lambda: program.press("\r", f"version {LIVE_PIECES} of {LIVE_PIECES}"))
+timed("step back", lambda: program.press(LEFT, f"version {LIVE_PIECES - 1} of"))
+timed("bookmark", lambda: program.press("nb", "All of it still stands"))
+with open("day.jsonl", "a") as feed:
+    feed.write(piece("ZLIVE", LIVE_PIECES + 1, "withdraw"))
+timed("follow", lambda: program.wait_for(f"{LIVE_PIECES // 2:,} paragraphs have changed"))
+program.quit()
