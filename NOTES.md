@@ -14,3 +14,34 @@
 3. If a piece is missing, the story says that it's incomplete, and names the number.
 4. If a paragraph that I printed no longer stands word for word, it's on my list of changes.
 5. A bookmark that I was told is saved is never lost, even if a colleague saves one at the same time.
+
+## Other rules
+- Pieces take effect in order of number, so the highest-numbered correction wins. A paragraph can be
+  named through any piece that has worded it. A correction's own text is its paragraph 1.
+- A version is what had arrived at some point, in the order of the feed's lines. So a correction
+  that came late counts as a change, even if its number is lower than the last one printed.
+- Texts are compared word for word, ignoring only spacing and how accents are encoded. Withdrawn
+  text that's reworded in a new paragraph, quoted inside one or sent in another story isn't caught.
+- A replacement's paragraphs continue the old ones that are identical, or else have half their words
+  in common, or else are left over in equal numbers. Any other old paragraph is dropped.
+- Replacing or withdrawing a piece also covers the corrections and replacements made to it.
+- Withdrawing a correction or a replacement doesn't bring back the older wording, but the wire may
+  send that again. A withdrawal can't be withdrawn.
+- A correction doesn't bring back a paragraph that's withdrawn or dropped. A replacement for a
+  withdrawn piece does stand, apart from any withdrawn text that it repeats.
+- A correction or a replacement for a missing piece is shown where that piece would be.
+- If a piece names text that an earlier piece doesn't have, the open story says CHECK. Its own text
+  is still shown, and a withdrawal of such a paragraph takes out the whole piece.
+- If different pieces have one number, the story is incomplete and none of their text is used. A
+  withdrawal among them is still obeyed.
+- A line that can't be read is skipped, with a warning on every screen. If it still shows its story
+  and number, that piece counts as missing until it's sent again.
+- Withdrawn text can be read only under a WITHDRAWN label: among a paragraph's wordings, in an
+  earlier version, and in the list of changes.
+- A search finds the stories whose name and current text have every word typed, even inside a longer
+  word, in any case and with any accents. The most recent story is listed first.
+- A story has one bookmark, and a new one replaces it. The list of changes also has the paragraphs
+  that a replacement reworded or dropped, and then those that are new.
+- A bookmark whose story isn't in the feed is kept, but not shown.
+- The program won't start if it can't read the feed or an existing bookmark file. If that happens
+  later, it keeps what it had, and warns until the file can be read again.
