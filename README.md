@@ -44,15 +44,16 @@ NOTES.md has the rules for awkward cases.
   excerpt is always taken from a current paragraph.
 - The numbers that a story has as missing are exactly those, up to its highest, with no readable
   piece. A story that has any is incomplete.
-- A bookmark holds exactly the text of its version. Each of its paragraphs is either on the list of
-  changes or still in the story word for word, and a new wording that the list offers is current.
+- A bookmark holds exactly the text of the story that it's made from. Each of its paragraphs is
+  either on the list of changes or still in the story word for word, and a correction that the list
+  offers is current.
 
 ## What's only tested
 - That the right text *is* current: where corrections and replacements land, and that a withdrawal
   also takes out a paragraph's later wordings. This is checked by examples, and against a model.
 - Whether a change is called a correction, a withdrawal or a drop, and which paragraphs are new.
-- Reading the feed, matching a search, and all that the screens draw, including that withdrawn text
-  appears only under its label.
+- Reading and following the feed, finding an earlier version, matching a search, and all that the
+  screens draw, including that withdrawn text appears only under its label.
 - Saving bookmarks, with several editors at once, a failing disk and a power cut.
 - Speed. A feed of 30,000 pieces (25 MB) loads in about 0.6 s. The screen pauses for as long each
   time it's read again, and memory peaks at about 300 MB.

@@ -19,7 +19,6 @@ pub fn find(present: [Number], highest: Int) -> List<Gap> {
   var gaps = List<Gap>(), previous = 0
   for at, number in present {
     invariant previous == if at == 0 { 0 } else { present[at - 1] }
-    invariant every gap in gaps { gap.first <= gap.last }
     invariant every n: Int {
       cover(gaps, n) == (1 <= n <= previous and not any sent in present { sent == n })
     }

@@ -82,6 +82,8 @@ pub fn in_order(arrived: [Piece]) -> List<Piece> {
   claim have_same_pieces(result, arrived)
 
   var pieces = copy arrived
+
+  // No two different pieces tie, so nothing of their arrival order survives the sort.
   prove every a in pieces {
     every b in pieces {
       every c in pieces {
@@ -90,7 +92,7 @@ pub fn in_order(arrived: [Piece]) -> List<Piece> {
       }
     }
   } by {
-    order_is_total(a, b, c)
+    order_is_total(a, b, c)  // This follows from `sort_key`.
   }
 
   prove is_strict_weak_order(pieces, (a, b) => a.is_before(b))
