@@ -151,6 +151,39 @@ test "a withdrawal follows its paragraph through a rewording" {
   expect texts(pieces) == ["lead", "roads shut"]
 }
 
+test "a lone paragraph is continued by a lone replacement, whatever its words" {
+  flash = "Quake hits Ansel."
+  rewrite = "A strong tremor shook the port on Friday."
+  sent = [add(1, [flash]), replacement(2, each(none, 1), [rewrite])]
+  expect histories(sent) == [[flash, rewrite]]
+  expect texts(sent + [withdraw_paragraph(3, 1, 1)]).is_empty()
+}
+
+test "paragraphs that are left over in equal numbers are dropped and new" {
+  sent = [
+    add(1, ["Roads are shut.", "Two people were hurt."]),
+    replacement(2, none, ["Six people were hurt.", "Schools close early."]),
+  ]
+  expect histories(sent) == [
+    ["Two people were hurt.", "Six people were hurt."],
+    ["Schools close early."],
+    ["Roads are shut."],
+  ]
+  expect Story.assemble(sent).paragraphs[2].status == :dropped(2)
+  expect texts(sent + [withdraw_paragraph(3, 1, 2)]) == ["Schools close early."]
+}
+
+test "withdrawing a piece leaves a heavy rewrite that came with the whole story" {
+  rewritten: List<Text> = ["Police now hold a guard.", "Ferries are suspended."]
+  sent = [
+    add(1, ["Watchman arrested."]),
+    add(2, ["Ferries are suspended."]),
+    replacement(3, none, rewritten),
+  ]
+  expect texts(sent + [withdraw(4, :piece(1))]) == rewritten
+  expect texts(sent + [withdraw(4, :story)]).is_empty()
+}
+
 test "a disputed withdrawal is obeyed" {
   expect texts([add(1, ["a", "b"]), withdraw_paragraph(2, 1, 1), add(2, ["c"])]) == ["b"]
 }

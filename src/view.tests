@@ -195,6 +195,53 @@ test "a story that leaves the feed is closed" {
   expect desk.render().text().contains("HARBOUR-FIRE is no longer in the feed.")
 }
 
+const lead = "The central bank held its main rate at 3.25 percent on Friday, and signalled no cut before summer."
+const crown = "The crown rose half a percent after the decision."
+const board = "The board voted seven to two, with the minority favouring a cut."
+
+const remark_withdrawn =
+  `{"story":"CENTRAL-BANK","number":4,"kind":"withdraw","piece":2,"paragraph":2}`
+
+const remark_corrected = `{"story":"CENTRAL-BANK","number":4,"kind":"correct","piece":2,"paragraph":2,"text":"The deputy governor said that inflation was easing."}`
+
+fn Desk.open_text(self) -> List<Text> {
+  open = @state.reading else panic("no story is open")
+  open.shown.story.current().map(wording => wording.text)
+}
+
+test "a new paragraph isn't shown as a rewording of one that was dropped" {
+  var desk = Desk.new()
+  screen = desk.press("bank\r")
+  expect desk.open_text() == [lead, crown, board]
+  expect screen.contains(crown) and not screen.contains("{crown} [reworded]")
+  expect screen.count("[Dropped") == 1 and not screen.contains("CHECK")
+  expect screen.cut_text(board).1 is some(below) and below.contains("[Dropped by piece 3")
+  wordings = desk.press("{down}\r")
+  expect wordings.contains(crown) and not wordings.contains("EARLIER")
+}
+
+test "a printed paragraph that was dropped isn't to be fixed with a new one" {
+  screen = screen_after("bank\r{left}b")
+  expect screen.contains("Paragraph 1  REWORDED by piece 3")
+  expect screen.contains("now The central bank held")
+  expect screen.contains("Paragraph 3  DROPPED by piece 3") and screen.contains("new {crown}")
+}
+
+test "withdrawing a dropped paragraph leaves the new one" {
+  var desk = Desk.new(concat([demo_feed, remark_withdrawn]))
+  expect desk.press("crown").contains("1 of 4 stories")
+  _ = desk.press("\r")
+  expect desk.open_text() == [lead, crown, board]
+  expect desk.press("{left}{left}b").contains("Paragraph 3  WITHDRAWN by piece 4")
+}
+
+test "correcting a dropped paragraph leaves the new one" {
+  var desk = Desk.new(concat([demo_feed, remark_corrected]))
+  expect desk.press("deputy").contains("No story matches.")
+  _ = desk.press("{escape}crown\r")
+  expect desk.open_text() == [lead, crown, board]
+}
+
 test "damaged lines are warned of on every screen, and Ctrl-R lists them" {
   var desk = Desk.new()
   line = `{"story":"HARBOUR-FIRE","number":7,"kind":"correct","text":"x"}`
