@@ -1,12 +1,9 @@
 # Notes
 
 ## Open questions
-- **Which wire format?** SPEC.md names none, so a feed is a file with one JSON object on each line.
-- **May the wire bring withdrawn text back?** SPEC.md says "never", so within a story it can't, even
-  in a later piece. The cost is that if a paragraph was sent twice and one copy is withdrawn, both
-  go. To restore a paragraph, the wire has to reword it or start a new story.
-- **How does a desk learn that the last piece is missing?** It can't from the numbers alone. A gap
-  shows only once a later number has arrived.
+- **Should withdrawing a piece take out a replacement that named it, even one that dropped all its
+  paragraphs?** It does, since that replacement is the piece's new text, and may be a rewrite of
+  what the wire objects to. Rule 6 is taken to cover naming the dropped paragraph itself.
 
 ## Rules that must always hold
 1. The same pieces give me the same story, in whatever order they arrived, and however often.
@@ -14,8 +11,14 @@
 3. If a piece is missing, the story says that it's incomplete, and names the number.
 4. If a paragraph that I printed no longer stands word for word, it's on my list of changes.
 5. A bookmark that I was told is saved is never lost, even if a colleague saves one at the same time.
+6. Correcting or withdrawing a dropped paragraph costs me no current paragraph, unless that repeats
+   the withdrawn text.
 
 ## Other rules
+- Withdrawn text never comes back within its story, even in a later piece. So if a paragraph was sent
+  twice and one copy is withdrawn, both go. To restore it, the wire has to reword it or start a new
+  story.
+- A gap shows only once a later number has arrived, so a missing last piece goes unnoticed.
 - Pieces take effect in order of number, so the highest-numbered correction wins. A paragraph can be
   named through any piece that has worded it. A correction's own text is its paragraph 1.
 - A version is what had arrived at some point, in the order of the feed's lines. So a correction
@@ -23,7 +26,9 @@
 - Texts are compared word for word, ignoring only spacing and how accents are encoded. Withdrawn
   text that's reworded in a new paragraph, quoted inside one or sent in another story isn't caught.
 - A replacement's paragraphs continue the old ones that are identical, or else have half their words
-  in common, or else are left over in equal numbers. Any other old paragraph is dropped.
+  in common. Any other old paragraph is dropped, and any other paragraph of the replacement is new.
+- A replacement of just one paragraph, for a piece or story with just one standing, continues it
+  whatever its words. A repeat of withdrawn text doesn't count as standing.
 - Replacing or withdrawing a piece also covers the corrections and replacements made to it.
 - Withdrawing a correction or a replacement doesn't bring back the older wording, but the wire may
   send that again. A withdrawal can't be withdrawn.

@@ -36,6 +36,11 @@ Each story numbers its pieces from 1, and each piece its paragraphs. Any piece m
 | `replace` | `paragraphs`, and optionally `piece` | Replaces that piece, or else the whole story so far. |
 | `withdraw` | optionally `piece`, and with it `paragraph` | Withdraws that paragraph or piece, or else the whole story so far. |
 
+A feed doesn't say which old paragraph a replacement's paragraph continues, so they're matched by
+their words. **A heavy rewrite counts as a new paragraph, which a correction or a withdrawal of the
+old one may not reach.** That's one with less than half its words in common with the old one, unless
+it alone replaces a piece or story with just one paragraph standing.
+
 NOTES.md has the rules for awkward cases.
 
 ## What's proved

@@ -22,7 +22,6 @@ pub fn pair_up(before: [Text], after: [Text]) -> List<Size?> {
 
   alignment.pair_identical(before, after)
   alignment.pair_alike(before, after)
-  alignment.pair_the_rest()
   alignment.pairs
 }
 
@@ -59,13 +58,6 @@ fn Alignment.pair_alike(edit self, before: [Text], after: [Text]) {
 
   candidates.sort_by_int(candidate => -candidate.likeness)
   for candidate in candidates { @pair(candidate.before, candidate.after) }
-}
-
-// If as many are left on each side, they're taken for rewrites of each other, in order.
-fn Alignment.pair_the_rest(edit self) {
-  (before, after) = @unpaired()
-  if before.size != after.size { return }
-  for at, index in before { @pair(index, after[at]) }
 }
 
 fn Alignment.unpaired(self) -> (List<Size>, List<Size>) {

@@ -99,12 +99,12 @@ fn Draft.rewrite(
   place: Address,
 ) -> List<Id> {
   standing = passage.filter(id => @entries[id].paragraph.status is :current)
-  pairs = align.pair_up(standing.map(id => @entries[id].paragraph.latest.text), texts)
+  continued = @continued_by(standing, texts)
   var rewritten = List<Id>()
   for index, wording in wordings_of(number, :replacement, texts) {
-    if pairs[index] is some(at) {
-      @reword(standing[at], wording)
-      rewritten.push(standing[at])
+    if continued[index] is some(id) {
+      @reword(id, wording)
+      rewritten.push(id)
     } else {
       rewritten.push(@start_paragraph(wording, place))
     }
@@ -116,6 +116,17 @@ fn Draft.rewrite(
   }
 
   rewritten + passage.filter(id => not kept.has(id))
+}
+
+// Returns, for each of a replacement's texts, the paragraph that it continues.
+fn Draft.continued_by(self, standing: [Id], texts: [Text]) -> List<Id?> {
+  // One paragraph for one is a rewrite, whatever its words. A repeat of withdrawn text doesn't
+  // count, since the story withholds it.
+  shown = standing.filter(id => not @taken_out.has(@entries[id].paragraph.latest.text))
+  if texts.size == 1 and shown is [only] { return [only] }
+
+  pairs = align.pair_up(standing.map(id => @entries[id].paragraph.latest.text), texts)
+  pairs.map(pair => pair.map(at => standing[at]))
 }
 
 pub fn Draft.withdraw(edit self, withdrawal: Withdrawal) {

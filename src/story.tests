@@ -159,6 +159,21 @@ test "a lone paragraph is continued by a lone replacement, whatever its words" {
   expect texts(sent + [withdraw_paragraph(3, 1, 1)]).is_empty()
 }
 
+test "a paragraph is lone if no other in its piece or story stands" {
+  expect histories([add(1, ["a"]), add(2, ["b"]), replacement(3, 2, ["x"])]) == [["a"], ["b", "x"]]
+  expect histories([add(1, ["a", "b"]), replacement(2, 1, ["x"])]) == [["x"], ["a"], ["b"]]
+
+  one_left = [add(1, ["a", "b"]), each(withdraw_paragraph(2, 1, 1), replacement(2, 1, ["b"]))]
+  expect texts(one_left + [replacement(3, none, ["x"]), correct(4, 1, 2, "y")]) == ["y"]
+}
+
+test "a repeat of withdrawn text doesn't count as standing" {
+  withdrawn = [add(1, ["a"]), withdraw(2, :piece(1))]
+  rewrite = replacement(4, none, ["x"])
+  expect histories(withdrawn + [add(3, ["a", "b"]), rewrite])[0] == ["b", "x"]
+  expect texts(withdrawn + [add(3, ["a"]), rewrite, withdraw_paragraph(5, 3, 1)]) == ["x"]
+}
+
 test "paragraphs that are left over in equal numbers are dropped and new" {
   sent = [
     add(1, ["Roads are shut.", "Two people were hurt."]),
