@@ -13,6 +13,7 @@
 5. A bookmark that I was told is saved is never lost, even if a colleague saves one at the same time.
 6. Correcting or withdrawing a dropped paragraph costs me no current paragraph, unless that repeats
    the withdrawn text.
+7. I'm told whenever the wire corrects or withdraws a paragraph that had been dropped.
 
 ## Other rules
 - Withdrawn text never comes back within its story, even in a later piece. So if a paragraph was sent
@@ -37,6 +38,10 @@
 - A correction or a replacement for a missing piece is shown where that piece would be.
 - If a piece names text that an earlier piece doesn't have, the open story says CHECK. Its own text
   is still shown, and a withdrawal of such a paragraph takes out the whole piece.
+- If a correction or a withdrawal names a paragraph, or a piece with a paragraph, that a replacement
+  had already dropped, the open story says CHECK, gives its number, and says that a rewrite may still
+  stand. That holds even if the paragraph has since been withdrawn, or the number is disputed.
+  Withdrawing the whole story needs no CHECK, and doesn't clear an earlier one.
 - If different pieces have one number, the story is incomplete and none of their text is used. A
   withdrawal among them is still obeyed.
 - A line that can't be read is skipped, with a warning on every screen. If it still shows its story

@@ -39,7 +39,8 @@ Each story numbers its pieces from 1, and each piece its paragraphs. Any piece m
 A feed doesn't say which old paragraph a replacement's paragraph continues, so they're matched by
 their words. **A heavy rewrite counts as a new paragraph, which a correction or a withdrawal of the
 old one may not reach.** That's one with less than half its words in common with the old one, unless
-it alone replaces a piece or story with just one paragraph standing.
+it alone replaces a piece or story with just one paragraph standing. If the wire then corrects or
+withdraws the old one, the open story says CHECK.
 
 NOTES.md has the rules for awkward cases.
 

@@ -1,7 +1,7 @@
 // A story while its pieces are being applied, which has to be in order of number.
 import ./align
 import ./paragraph { Origin, Paragraph, Wording }
-import ./piece { Address, Number, Piece, Withdrawal }
+import ./piece { Action, Address, Number, Piece, Withdrawal }
 
 // A position in `Draft.entries`.
 type Id = Size
@@ -20,6 +20,8 @@ pub type Draft {
   // The pieces that correct or replace each piece.
   followers: Map<Number, List<Number>> = Map(),
   applied: Set<Number> = Set(),
+  // The paragraphs that replacements have left out, even those that have since been withdrawn.
+  dropped: Set<Id> = Set(),
   withdrawals: List<Withdrawal> = [],
   // The texts that withdrawals have taken out, and the first piece that did so.
   pub readonly taken_out: Map<Text, Number> = Map(),
@@ -46,6 +48,17 @@ pub fn Draft.apply(edit self, piece: Piece) {
 
 pub fn Draft.in_reading_order(self) -> List<Paragraph> {
   @reading_order.map(id => @entries[id].paragraph)
+}
+
+// True if this corrects or withdraws a paragraph that has been dropped, and so may miss a rewrite
+// of it. Withdrawing the whole story misses nothing.
+pub fn Draft.names_dropped(self, action: Action) -> Bool {
+  match action {
+    :correct(address, _) => @holders.get(address) is some(id) and @dropped.has(id)
+    :withdraw(:paragraph(address)) => @paragraphs_that_may_be(address).any(id => @dropped.has(id))
+    :withdraw(:piece(named)) => @paragraphs_of(named).any(id => @dropped.has(id))
+    :withdraw(:story) | :add(_) | :replace(_, _) | :unreadable => false
+  }
 }
 
 fn Draft.add(edit self, number: Number, texts: [Text]) {
@@ -112,7 +125,9 @@ fn Draft.rewrite(
 
   kept = Set.of(rewritten)
   for id in standing {
-    if not kept.has(id) { @entries[id].paragraph.status = :dropped(number) }
+    if kept.has(id) { continue }
+    @entries[id].paragraph.status = :dropped(number)
+    @dropped.add(id)
   }
 
   rewritten + passage.filter(id => not kept.has(id))

@@ -12,6 +12,8 @@ pub type Story {
   pub readonly disputed: List<Number>,
   // Pieces that name a paragraph which the earlier piece doesn't have.
   pub readonly strays: List<Number>,
+  // Pieces that correct or withdraw a paragraph which a replacement had already dropped.
+  pub readonly after_drop: List<Number>,
 }
 
 pub fn Story.assemble(arrived: [Piece]) -> Story {
@@ -83,13 +85,14 @@ fn from_ordered(pieces: [Piece]) -> Story {
     gaps.cover(result.missing, number) == is_missing(pieces, number)
   }
 
-  (story, disputed) = apply_all(pieces)
+  (story, disputed, after_drop) = apply_all(pieces)
   withdrawn = with_named_texts(story.taken_out, pieces)
   Story {
     paragraphs: withhold(story.in_reading_order(), withdrawn),
     missing: missing_from(pieces),
     disputed,
     strays: story.strays,
+    after_drop,
   }
 }
 
@@ -101,11 +104,12 @@ fn missing_from(pieces: [Piece]) -> List<Gap> {
   gaps.find(present, pieces.last()?.number else 0)
 }
 
-// Returns the draft, and the numbers that are disputed.
-fn apply_all(pieces: [Piece]) -> (Draft, List<Number>) {
+// Returns the draft, the numbers that are disputed, and those that name a dropped paragraph.
+fn apply_all(pieces: [Piece]) -> (Draft, List<Number>, List<Number>) {
   readable = pieces.filter(each => each.action is not :unreadable)
-  var story = Draft.new(), disputed = List<Number>()
+  var story = Draft.new(), disputed = List<Number>(), after_drop = List<Number>()
   for rivals in readable.chunks_by(each => each.number) {
+    if rivals.any(each => story.names_dropped(each.action)) { after_drop.push(rivals[0].number) }
     if rivals is [only] {
       story.apply(only)
     } else {
@@ -115,7 +119,7 @@ fn apply_all(pieces: [Piece]) -> (Draft, List<Number>) {
     }
   }
 
-  (story, disputed)
+  (story, disputed, after_drop)
 }
 
 // Adds every text that a withdrawal names. This goes by the pieces alone, so it covers disputed

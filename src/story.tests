@@ -7,6 +7,8 @@ fn texts(pieces: [Piece]) -> List<Text> {
 
 fn missing(pieces: [Piece]) -> Text { gaps.describe(Story.assemble(pieces).missing) }
 
+fn after_drop(pieces: [Piece]) -> List<Number> { Story.assemble(pieces).after_drop }
+
 test "additions are read in order of number, and a repeat counts once" {
   pieces = [add(3, ["d"]), add(1, ["a"]), add(2, ["b", "c"]), add(1, ["a"])]
   expect texts(pieces) == ["a", "b", "c", "d"]
@@ -156,7 +158,8 @@ test "a lone paragraph is continued by a lone replacement, whatever its words" {
   rewrite = "A strong tremor shook the port on Friday."
   sent = [add(1, [flash]), replacement(2, each(none, 1), [rewrite])]
   expect histories(sent) == [[flash, rewrite]]
-  expect texts(sent + [withdraw_paragraph(3, 1, 1)]).is_empty()
+  withdrawn = sent[..] + [withdraw_paragraph(3, 1, 1)]
+  expect texts(withdrawn).is_empty() and after_drop(withdrawn).is_empty()
 }
 
 test "a paragraph is lone if no other in its piece or story stands" {
@@ -185,7 +188,8 @@ test "paragraphs that are left over in equal numbers are dropped and new" {
     ["Roads are shut."],
   ]
   expect Story.assemble(sent).paragraphs[2].status == :dropped(2)
-  expect texts(sent + [withdraw_paragraph(3, 1, 2)]) == ["Schools close early."]
+  withdrawn = sent[..] + [withdraw_paragraph(3, 1, 2)]
+  expect texts(withdrawn) == ["Schools close early."] and after_drop(withdrawn).is_empty()
 }
 
 test "withdrawing a piece leaves a heavy rewrite that came with the whole story" {
@@ -195,8 +199,37 @@ test "withdrawing a piece leaves a heavy rewrite that came with the whole story"
     add(2, ["Ferries are suspended."]),
     replacement(3, none, rewritten),
   ]
-  expect texts(sent + [withdraw(4, :piece(1))]) == rewritten
-  expect texts(sent + [withdraw(4, :story)]).is_empty()
+  flash_withdrawn = sent[..] + [withdraw(4, :piece(1))]
+  expect texts(flash_withdrawn) == rewritten and after_drop(flash_withdrawn) == [4]
+  all_withdrawn = sent[..] + [withdraw(4, :story)]
+  expect texts(all_withdrawn).is_empty() and after_drop(all_withdrawn).is_empty()
+}
+
+test "a dropped paragraph is reported each time that it's named, even once it's withdrawn" {
+  dropped = [add(1, ["a", "b"]), replacement(2, none, ["a", "x"])]
+  notices = [correct(3, 1, 2, "B"), withdraw_paragraph(4, 3, 1), correct(5, 1, 2, "BB")]
+  expect after_drop(dropped[..] + notices + [withdraw(6, :piece(1))]) == [3, 4, 5, 6]
+}
+
+test "nothing is reported if the paragraph stood when it was named, or is only replaced" {
+  first = add(1, ["a", "b"])
+  notice = each(correct(2, 1, 2, "B"), withdraw_paragraph(2, 1, 2))
+  expect after_drop([first, replacement(3, none, ["a", "x"]), notice]).is_empty()
+
+  later = each(correct(3, 1, 1, "A"), withdraw(3, :piece(2)), replacement(3, 1, ["y"]))
+  expect after_drop([first, replacement(2, none, ["a", "x"]), later]).is_empty()
+}
+
+test "a withdrawal that covers a dropped paragraph without naming it is reported" {
+  sent = [add(1, ["a"]), replacement(2, 1, ["a", "b"]), replacement(3, none, ["a", "x"])]
+  pieces = sent[..] + [each(withdraw(4, :piece(1)), withdraw_paragraph(4, 1, 9))]
+  expect texts(pieces) == ["x"] and after_drop(pieces) == [4]
+}
+
+test "a disputed number that names a dropped paragraph is reported once" {
+  dropped = [add(1, ["a", "b"]), replacement(2, none, ["a", "x"])]
+  rival = each(add(3, ["c"]), withdraw_paragraph(3, 1, 2))
+  expect after_drop(dropped + [correct(3, 1, 2, "B"), rival]) == [3]
 }
 
 test "a disputed withdrawal is obeyed" {
@@ -245,7 +278,12 @@ fn Known.new(number: Number, index: Size) -> Known {
 fn Known.text(self) -> Text { "{@topic} {@detail}" }
 
 // The wire's own copy of a story, and the pieces that it has sent.
-type Wire { standing: List<Known> = [], dropped: List<Known> = [], pieces: List<Piece> = [] }
+type Wire {
+  standing: List<Known> = [],
+  dropped: List<Known> = [],
+  pieces: List<Piece> = [],
+  after_drop: List<Number> = [],
+}
 
 fn Wire.take_step(edit self, step: Edit, pick: u8, choice: u8) {
   number = @pieces.size + 1
@@ -264,6 +302,7 @@ fn Wire.take_step(edit self, step: Edit, pick: u8, choice: u8) {
   addresses = known[at].addresses
   named = addresses[Int(choice) % addresses.size]
   is_standing = at < @standing.size
+  if not is_standing { @after_drop.push(number) }
   if step is :correct {
     @pieces.push(correct(number, named.piece, named.paragraph, fresh.text()))
     corrected = Known { ..fresh, addresses: addresses + [here] }
@@ -309,7 +348,7 @@ test "the desk ends with the story that the wire's editor has" (edits: List<(Edi
 
   story = Story.assemble(wire.pieces.reversed())
   expect story.current().map(each => each.text) == wire.standing.map(each => each.text())
-  expect story.strays.is_empty()
+  expect story.strays.is_empty() and story.after_drop == wire.after_drop
 
   // No paragraph has another's wordings, or has lost any of its own.
   current = story.paragraphs.filter(each => each.status is :current)

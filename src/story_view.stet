@@ -40,6 +40,13 @@ fn warnings(story: Story) {
       style: look.caution,
     )
   }
+
+  if not story.after_drop.is_empty() {
+    ui.text(
+      "CHECK: piece {look.numbers(story.after_drop)} corrects or withdraws dropped text. A rewrite of it may still stand.",
+      style: look.caution,
+    )
+  }
 }
 
 pub fn show(edit reading: Reading) {

@@ -227,18 +227,21 @@ test "a printed paragraph that was dropped isn't to be fixed with a new one" {
   expect screen.contains("Paragraph 3  DROPPED by piece 3") and screen.contains("new {crown}")
 }
 
-test "withdrawing a dropped paragraph leaves the new one" {
+const bank_check =
+  "CHECK: piece 4 corrects or withdraws dropped text. A rewrite of it may still stand."
+
+test "withdrawing a dropped paragraph leaves the new one, and says CHECK" {
   var desk = Desk.new(concat([demo_feed, remark_withdrawn]))
   expect desk.press("crown").contains("1 of 4 stories")
-  _ = desk.press("\r")
+  expect desk.press("\r").contains(bank_check)
   expect desk.open_text() == [lead, crown, board]
   expect desk.press("{left}{left}b").contains("Paragraph 3  WITHDRAWN by piece 4")
 }
 
-test "correcting a dropped paragraph leaves the new one" {
+test "correcting a dropped paragraph leaves the new one, and says CHECK" {
   var desk = Desk.new(concat([demo_feed, remark_corrected]))
   expect desk.press("deputy").contains("No story matches.")
-  _ = desk.press("{escape}crown\r")
+  expect desk.press("{escape}crown\r").contains(bank_check)
   expect desk.open_text() == [lead, crown, board]
 }
 
