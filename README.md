@@ -48,6 +48,9 @@ NOTES.md has the rules for awkward cases.
 - The same pieces give the same story, in any order and with any repeats.
 - No current paragraph is, word for word, a text that a withdrawal in that story names. A search
   excerpt is always taken from a current paragraph.
+- Once the paragraph that a correction or a withdrawal names has been found, applying it leaves the
+  other paragraphs alone, and a correction doesn't bring a dropped one back. Repeats of withdrawn
+  text are removed afterwards, and that this removes nothing more is only tested.
 - The numbers that a story has as missing are exactly those, up to its highest, with no readable
   piece. A story that has any is incomplete.
 - A bookmark holds exactly the text of the story that it's made from. Each of its paragraphs is
@@ -57,6 +60,9 @@ NOTES.md has the rules for awkward cases.
 ## What's only tested
 - That the right text *is* current: where corrections and replacements land, and that a withdrawal
   also takes out a paragraph's later wordings. This is checked by examples, and against a model.
+- Which old paragraph a replacement's paragraph continues, that correcting or withdrawing a dropped
+  one costs no current text but its repeats, and that the story then says CHECK. These are checked
+  against the model too, and the last two on generated feeds with missing and disputed pieces.
 - Whether a change is called a correction, a withdrawal or a drop, and which paragraphs are new.
 - Reading and following the feed, finding an earlier version, matching a search, and all that the
   screens draw, including that withdrawn text appears only under its label.

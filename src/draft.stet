@@ -69,6 +69,13 @@ fn Draft.add(edit self, number: Number, texts: [Text]) {
 }
 
 fn Draft.correct(edit self, number: Number, address: Address, text: Str) {
+  // **A correction changes only the paragraph that it names,** and never brings that one back.
+  claim every id, entry in old @entries {
+    id < @entries.size
+      and @entries[id].paragraph.status == entry.paragraph.status
+      and ((old @holders).get(address) == id or @entries[id] == entry)
+  }
+
   wording = Wording { address: Address { piece: number, paragraph: 1 }, origin: :correction, text }
   if @holders.get(address) is some(id) { return @reword(id, wording) }
 
@@ -145,6 +152,11 @@ fn Draft.continued_by(self, standing: [Id], texts: [Text]) -> List<Id?> {
 }
 
 pub fn Draft.withdraw(edit self, withdrawal: Withdrawal) {
+  // **Withdrawing a paragraph takes out no other,** if the story has the one that's named.
+  claim if withdrawal.target is :paragraph(address) and (old @holders).get(address) is some(named) {
+    every id, entry in old @entries { id == named or @entries.get(id) == entry }
+  }
+
   @withdrawals.push(withdrawal)
   match withdrawal.target {
     :story => @take_out(Set.of(@reading_order), since: 1, withdrawal.number)

@@ -260,6 +260,31 @@ test "every undisputed wording is in exactly one history" (moves: List<(Small, M
     == sent.flat_map(each => each.action.texts()).sorted()
 }
 
+// Unlike the model below, this has missing and disputed pieces, and repeated text.
+test "naming a dropped paragraph is reported, and costs only what repeats withdrawn text" (
+  moves: List<Move>,
+  rival: (Small, Move)?,
+) {
+  var numbered = List<(Small, Move)>()
+  for index, move in moves.first_items(8) { numbered.push((index + 1, move)) }
+  if rival is some(found) { numbered.push(found) }
+  sent = helpers.pieces_from(numbered)
+  before = texts(sent)
+  for dropped in Story.assemble(sent).paragraphs.filter(each => each.status is :dropped(_)) {
+    wordings = dropped.wordings()
+    for index, wording in wordings {
+      (named, position) = (wording.address.piece, wording.address.paragraph)
+      corrected = sent + [correct(9, named, position, "new")]
+      expect texts(corrected) == before and after_drop(corrected).has(9)
+
+      withdrawn = sent + [withdraw_paragraph(9, named, position)]
+      unrepeated = before.filter(text => wordings[index..].all(each => each.text != text))
+      expect texts(withdrawn) == unrepeated and after_drop(withdrawn).has(9)
+      expect after_drop(sent + [withdraw(9, :piece(named))]).has(9)
+    }
+  }
+}
+
 // What the editor at the wire's end does. A rewrite sends the whole story again, and keeps any
 // paragraph that it has no treatment for.
 type Edit = add | correct | rewrite(List<Treatment>) | withdraw
