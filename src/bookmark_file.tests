@@ -18,6 +18,12 @@ test "bookmarks are saved, replaced and removed one at a time" {
   expect load("marks").stories.keys() == ["B"]
 }
 
+test "a file in the first layout still opens" {
+  contents = `{"stories":{"A":{"version":1,"paragraphs":[{"address":{"piece":1,"paragraph":1},"text":"a"}]}}}`
+  Fs.files["marks"] = copy contents.bytes
+  expect load("marks").stories == Map.of_pairs([("A", mark_of("a"))])
+}
+
 test "a file that holds something else is left alone" {
   contents = each("shopping list", `{"story":"A"}`)
   Fs.files["marks"] = copy contents.bytes

@@ -59,6 +59,9 @@ timed("open", lambda: program.press("\r", f"version {LIVE_PIECES} of {LIVE_PIECE
 timed("step back", lambda: program.press(LEFT, f"version {LIVE_PIECES - 1} of"))
 timed("bookmark", lambda: program.press("nb", "All of it still stands"))
 with open("day.jsonl", "a") as feed:
-    feed.write(piece("ZLIVE", LIVE_PIECES + 1, "withdraw"))
+    feed.write(piece("ZLIVE", LIVE_PIECES + 1, "withdraw", piece=1, paragraph=2))
+timed("check", lambda: program.wait_for(f"CHECK: piece {LIVE_PIECES + 1} corrects or withdraws"))
+with open("day.jsonl", "a") as feed:
+    feed.write(piece("ZLIVE", LIVE_PIECES + 2, "withdraw"))
 timed("follow", lambda: program.wait_for(f"{LIVE_PIECES // 2:,} paragraphs have changed"))
 program.quit()
