@@ -79,6 +79,7 @@ pub fn Piece.is_before(self, other: Piece) -> Bool {
 // all kept, in an order that depends only on what they say.
 pub fn in_order(arrived: [Piece]) -> List<Piece> {
   claim result.strictly_sorted((a, b) => a.is_before(b))
+  claim is_in_order(result)
   claim have_same_pieces(result, arrived)
 
   var pieces = copy arrived
@@ -99,6 +100,15 @@ pub fn in_order(arrived: [Piece]) -> List<Piece> {
   pieces.sort_with((a, b) => a.is_before(b))
   pieces.dedup()
   pieces
+}
+
+// True if the numbers never fall, and no piece is repeated.
+pub spec fn is_in_order(pieces: [Piece]) -> Bool {
+  every j in 0..pieces.size {
+    every i in 0..j {
+      pieces[i].number <= pieces[j].number and pieces[i] != pieces[j]
+    }
+  }
 }
 
 // True if the lists differ only in their order and their repeats.

@@ -1,8 +1,11 @@
 // Assembles a story from whichever of its pieces have arrived.
+part proofs/story
+
 import ./draft { Draft }
 import ./gaps { Gap }
 import ./paragraph { Paragraph, Wording }
 import ./piece { Address, Number, Piece, Withdrawal }
+import ./terms { is_disputed, is_missing, is_withdrawn, withdraws }
 
 pub type Story {
   // In reading order, including those that are no longer current.
@@ -25,11 +28,21 @@ pub fn Story.assemble(arrived: [Piece]) -> Story {
     gaps.cover(result.missing, number) == is_missing(arrived, number)
   }
 
+  // **So are the disputed numbers.**
   claim every number: Int {
-    if is_missing(arrived, number) { not result.is_complete() }
+    (any each in result.disputed { each == number }) == is_disputed(arrived, number)
   }
 
-  from_ordered(piece.in_order(arrived))
+  // **The story is complete if no number is missing or disputed,** and only then.
+  claim result.is_complete() == every number: Int {
+    not is_missing(arrived, number) and not is_disputed(arrived, number)
+  }
+
+  story = from_ordered(piece.in_order(arrived))
+  prove story.missing.is_empty() or gaps.cover(story.missing, story.missing[0].first)
+  prove story.missing.is_empty() or is_missing(arrived, story.missing[0].first)
+  prove story.disputed.is_empty() or is_disputed(arrived, story.disputed[0])
+  story
 }
 
 // **The same pieces give the same story,** in any order and with any repeats.
@@ -42,32 +55,6 @@ pub proof fn arrival_is_ignored(a: [Piece], b: [Piece]) {
   piece.order_ignores_arrival(a, b)
 }
 
-// True if a withdrawal names a place where this text was sent.
-pub spec fn is_withdrawn(pieces: [Piece], text: Text) -> Bool {
-  any sent in pieces {
-    any index in 0..sent.action.texts().size {
-      sent.action.texts()[index] == text
-        and any notice in pieces { withdraws(notice, sent.number, index + 1) }
-    }
-  }
-}
-
-spec fn withdraws(notice: Piece, number: Int, paragraph_number: Int) -> Bool {
-  match notice.action {
-    :withdraw(:story) => number < notice.number
-    :withdraw(:piece(named)) => named == number
-    :withdraw(:paragraph(named)) => named.piece == number and named.paragraph == paragraph_number
-    else => false
-  }
-}
-
-// True if the wire has got as far as this number, and no readable piece has it.
-spec fn is_missing(pieces: [Piece], number: Int) -> Bool {
-  number >= 1
-    and (any each in pieces { each.number >= number })
-    and not any each in pieces { each.number == number and each.action is not :unreadable }
-}
-
 // Returns the text of the story as it stands.
 pub fn Story.current(self) -> List<Wording> {
   @paragraphs.filter(paragraph => paragraph.status is :current).map(paragraph => paragraph.latest)
@@ -76,7 +63,9 @@ pub fn Story.current(self) -> List<Wording> {
 pub fn Story.is_complete(self) -> Bool { @missing.is_empty() and @disputed.is_empty() }
 
 fn from_ordered(pieces: [Piece]) -> Story {
-  proved require pieces.sorted((a, b) => a.number < b.number)
+  proved require piece.is_in_order(pieces)
+  claim every number: Number { result.disputed.has(number) == is_disputed(pieces, number) }
+  claim every gap in result.missing { gap.first <= gap.last }
   claim every each in result.paragraphs {
     each.status is not :current or not is_withdrawn(pieces, each.latest.text)
   }
@@ -99,6 +88,7 @@ fn from_ordered(pieces: [Piece]) -> Story {
 fn missing_from(pieces: [Piece]) -> List<Gap> {
   proved require pieces.sorted((a, b) => a.number < b.number)
   claim every number: Int { gaps.cover(result, number) == is_missing(pieces, number) }
+  claim every gap in result { gap.first <= gap.last }
 
   present = pieces.filter(each => each.action is not :unreadable).map(each => each.number)
   gaps.find(present, pieces.last()?.number else 0)
@@ -106,9 +96,20 @@ fn missing_from(pieces: [Piece]) -> List<Gap> {
 
 // Returns the draft, the numbers that are disputed, and those that name a dropped paragraph.
 fn apply_all(pieces: [Piece]) -> (Draft, List<Number>, List<Number>) {
+  proved require piece.is_in_order(pieces)
+  claim every number: Number { result.1.has(number) == is_disputed(pieces, number) }
+
   readable = pieces.filter(each => each.action is not :unreadable)
+  groups = readable.chunks_by(each => each.number)
+  proof chunks_are_groups(readable)
+  proof groups_show_disputes(groups, readable, pieces)
   var story = Draft.new(), disputed = List<Number>(), after_drop = List<Number>()
-  for rivals in readable.chunks_by(each => each.number) {
+  for at, rivals in groups {
+    invariant every number: Number {
+      disputed.has(number)
+        == any done in groups[..at] { done.size > 1 and done[0].number == number }
+    }
+
     if rivals.any(each => story.names_dropped(each.action)) { after_drop.push(rivals[0].number) }
     if rivals is [only] {
       story.apply(only)
