@@ -47,7 +47,8 @@
 - A line that can't be read is skipped, with a warning on every screen. If it still shows its story
   and number, that piece counts as missing until it's sent again.
 - Withdrawn text can be read only under a WITHDRAWN label: among a paragraph's wordings, in an
-  earlier version, and in the list of changes.
+  earlier version, and in the list of changes. If its paragraph was corrected, dropped or disputed
+  instead of withdrawn, as a twin may be, it has both labels.
 - A search finds the stories whose name and current text have every word typed, even inside a longer
   word, in any case and with any accents. The most recent story is listed first.
 - A story has one bookmark, and a new one replaces it. The list of changes also has the paragraphs

@@ -42,7 +42,8 @@ fn summary(review: Review) -> Text {
 
 fn change_item(change: Change, review: Review, dispatch: Dispatch) {
   printed = review.mark.paragraphs[change.index].text
-  ui.styled_text([run("Paragraph {change.index + 1}  "), look.fate_label(dispatch, change.fate)])
+  label = look.outdated_label(dispatch, change.fate, printed)
+  ui.styled_text([run("Paragraph {change.index + 1}  ")] + label)
   if change.fate is :corrected(wording) {
     look.beside("printed", look.with_lost_words(printed, wording.text))
     look.beside("now", look.with_new_words(printed, wording.text))

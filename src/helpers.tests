@@ -1,4 +1,5 @@
 // Short ways to write pieces in tests.
+import json
 import ./piece { Action, Address, Number, Piece, Target }
 
 pub fn add(number: Number, texts: List<Text>) -> Piece { Piece { number, action: :add(texts) } }
@@ -56,6 +57,67 @@ fn Move.action(self) -> Action {
 
 fn spell(first: Word, second: Word?) -> List<Text> {
   if second is some(word) { [first.name, word.name] } else { [first.name] }
+}
+
+// How a piece reaches the desk. A `rival` takes the number of the piece before it.
+pub type Delivery = on_time | late | lost | rival
+
+pub type Traffic = List<(Move, Delivery?)> where it.size <= 10
+
+// Returns a story's pieces in the order that they arrive. Each names one that was sent before it,
+// so they act on each other far more often than those of `pieces_from` do.
+pub fn arrivals(traffic: Traffic) -> List<Piece> {
+  var arrived = List<Piece>(), delayed = List<Piece>(), number = 1
+  arrived.push(add(1, ["ash", "birch"]))
+  for (move, delivery) in traffic {
+    if delivery != :rival or number == 1 { number += 1 }
+    sent = Piece { number, action: move.naming_below(number).action() }
+    match delivery else :on_time {
+      :on_time | :rival => arrived.push(sent)
+      :late => delayed.push(sent)
+      :lost => {}
+    }
+  }
+
+  arrived + delayed
+}
+
+fn Move.naming_below(self, number: Int) -> Move {
+  match self {
+    :replace(some(named), first, second) => :replace(below(named, number), first, second)
+    :correct(named, paragraph, word) => :correct(below(named, number), paragraph, word)
+    :withdraw_piece(named) => :withdraw_piece(below(named, number))
+    :withdraw_paragraph(named, paragraph) => :withdraw_paragraph(below(named, number), paragraph)
+    :add(_, _) | :replace(none, _, _) | :withdraw_story | :unreadable => self
+  }
+}
+
+fn below(named: Small, number: Int) -> Small { (named - 1) % (number - 1) + 1 }
+
+// Returns the lines that the wire would send for these pieces.
+pub fn feed_of(name: Str, pieces: [Piece]) -> Text {
+  pieces
+    .map(each => `{"story":"` + name + `","number":` + "{each.number},{fields_of(each.action)}}\n")
+    .join("")
+}
+
+fn fields_of(action: Action) -> Text {
+  match action {
+    :add(texts) => `"kind":"add","paragraphs":` + json.encode(texts)
+    :replace(none, texts) => `"kind":"replace","paragraphs":` + json.encode(texts)
+    :replace(some(named), texts) =>
+      `"kind":"replace","piece":` + "{named}" + `,"paragraphs":` + json.encode(texts)
+    :correct(address, text) =>
+      `"kind":"correct",` + place_of(address) + `,"text":` + json.encode(text)
+    :withdraw(:story) => `"kind":"withdraw"`
+    :withdraw(:piece(named)) => `"kind":"withdraw","piece":` + "{named}"
+    :withdraw(:paragraph(address)) => `"kind":"withdraw",` + place_of(address)
+    :unreadable => `"kind":"static"`
+  }
+}
+
+fn place_of(address: Address) -> Text {
+  "\"piece\":{address.piece},\"paragraph\":{address.paragraph}"
 }
 
 pub const demo_feed: [u8] = embed "../demo/day.jsonl"

@@ -48,6 +48,17 @@ pub fn fate_label(dispatch: Dispatch, fate: Fate) -> Run {
   }
 }
 
+// Returns the label that goes above a text which no longer stands. The wire may have withdrawn that
+// text without withdrawing this paragraph, as when it was sent twice, and that takes a second line.
+pub fn outdated_label(dispatch: Dispatch, fate: Fate, text: Str) -> List<Run> {
+  var runs: List<Run> = [fate_label(dispatch, fate)]
+  if fate is not :withdrawn(_) and dispatch.story.withdrawn.get(text) is some(number) {
+    runs.push(run("\nOld wording WITHDRAWN by {source(dispatch, number)}", alarm))
+  }
+
+  runs
+}
+
 // Returns what makes the story incomplete, if anything does.
 pub fn incompleteness(story: Story) -> Text? {
   if story.is_complete() { return none }

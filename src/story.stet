@@ -17,6 +17,8 @@ pub type Story {
   pub readonly strays: List<Number>,
   // Pieces that correct or withdraw a paragraph which a replacement had already dropped.
   pub readonly after_drop: List<Number>,
+  // Each text that has been withdrawn, and the piece that withdrew it.
+  pub readonly withdrawn: Map<Text, Number>,
 }
 
 pub fn Story.assemble(arrived: [Piece]) -> Story {
@@ -82,6 +84,7 @@ fn from_ordered(pieces: [Piece]) -> Story {
     disputed,
     strays: story.strays,
     after_drop,
+    withdrawn,
   }
 }
 

@@ -74,7 +74,8 @@ pub fn show(edit reading: Reading) {
 
 fn item(paragraph: Paragraph, reading: Reading) {
   runs = if reading.fate_of(paragraph) is some(fate) {
-    [look.fate_label(reading.dispatch, fate), run("\n"), run(paragraph.latest.text, look.struck)]
+    text = paragraph.latest.text
+    look.outdated_label(reading.dispatch, fate, text) + [run("\n"), run(text, look.struck)]
   } else {
     body(paragraph, reading.dispatch)
   }

@@ -2,7 +2,10 @@
 import extra/tui { Frame }
 import ./bookmark_file { Bookmarks }
 import ./feed { Feed }
-import ./helpers { demo_feed }
+import ./helpers {
+  Traffic, Word, add, correct, demo_feed, replacement, withdraw, withdraw_paragraph,
+}
+import ./piece { Piece }
 
 const down = "\x1b[B"
 const up = "\x1b[A"
@@ -303,7 +306,103 @@ test "whatever is pressed, withdrawn text is only ever shown under its label" (
     if screen.contains("watchman") or screen.contains("Transport minister") {
       expect desk.state.reading is not none and screen.contains("WITHDRAWN by")
     }
+
+    expect_labels(screen, ["watchman", "Transport"])
   }
+}
+
+// A row that has one of these words has to be directly below a WITHDRAWN label.
+fn expect_labels(screen: Str, withdrawn: [Text]) {
+  rows = screen.lines()
+  for index, row in rows {
+    if row.contains("Search:") or not row.words().any(word => withdrawn.has(word)) { continue }
+    expect index > 0 and rows[index - 1].contains("WITHDRAWN")
+  }
+}
+
+// Returns the texts that withdrawals name, going by the pieces alone.
+fn named_texts(pieces: [Piece]) -> List<Text> {
+  var named = List<Text>()
+  for sent in pieces {
+    for index, text in sent.action.texts() {
+      is_named = pieces.any(notice => match notice.action {
+        :withdraw(:story) => sent.number < notice.number
+        :withdraw(:piece(number)) => number == sent.number
+        :withdraw(:paragraph(at)) => at.piece == sent.number and at.paragraph == index + 1
+        else => false
+      })
+
+      if is_named { named.push(text) }
+    }
+  }
+
+  named
+}
+
+// Visits every page of every version of a story whose paragraphs are single words. The story is
+// already open when its later pieces arrive.
+fn check_every_page(pieces: [Piece]) {
+  var desk = Desk.new(helpers.feed_of("TREES", pieces[..1]), size: (100, 80))
+  _ = desk.press("\r")
+  desk.state.set_feed(Feed.read(helpers.feed_of("TREES", pieces)))
+  dispatch = copy desk.state.feed.dispatches[0]
+
+  // The story adds the later wordings of the paragraphs that were named.
+  withdrawn = named_texts(pieces) + dispatch.story.withdrawn.keys()
+  newest = desk.press("")
+  expect not newest.words().any(word => withdrawn.has(word))
+  expect dispatch.story.current().all(wording => newest.words().has(wording.text))
+
+  for number in reverse 1..=dispatch.pieces.size {
+    count = dispatch.version(number).paragraphs.size
+    page = desk.press(up.repeat(count))
+    expect page.contains("version {number} of")
+    expect_labels(page, withdrawn)
+    for _ in 0..count {
+      wordings = desk.press("\r")
+      expect wordings.contains("↑↓ scroll")
+      expect_labels(wordings, withdrawn)
+      _ = desk.press("{escape}{down}")
+    }
+
+    changes = desk.press("b")
+    expect changes.contains("Version {number} went to print.")
+    expect_labels(changes, withdrawn)
+    _ = desk.press("{escape}{left}")
+  }
+
+  _ = desk.press(escape)
+  for word in Word.all {
+    list = desk.press("{escape}{word.name}")
+    expect list.contains("1 of 1 story")
+      == dispatch.story.current().any(each => each.text == word.name)
+    expect not list.lines()
+      .any(row => not row.contains("Search:") and row.words().any(shown => withdrawn.has(shown)))
+  }
+}
+
+test "in generated feeds, withdrawn text is on no page but directly below its label" (
+  traffic: Traffic,
+) {
+  set_time_limit(120s)
+  check_every_page(helpers.arrivals(traffic))
+}
+
+test "withdrawn text has its label in a version that had already dropped it" {
+  check_every_page([
+    add(1, ["ash", "oak"]),
+    replacement(2, none, ["oak"]),
+    withdraw_paragraph(3, 1, 1),
+  ])
+}
+
+test "withdrawn text has its label where a twin of it was corrected, or dropped" {
+  later = each(correct(3, 2, 1, "elm"), replacement(3, 2, ["elm", "fir"]))
+  check_every_page([add(1, ["ash"]), add(2, ["ash"]), later, withdraw(4, :piece(1))])
+}
+
+test "withdrawn text has its label once its piece is disputed" {
+  check_every_page([add(1, ["ash"]), add(1, ["oak"]), withdraw(2, :piece(1))])
 }
 
 test "no keys, feed changes or screen size make it panic" (

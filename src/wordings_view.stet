@@ -28,9 +28,10 @@ fn history(paragraph: Paragraph, reading: Reading) {
     ui.styled_text([look.fate_label(reading.dispatch, ending), run("\n")])
   }
 
-  is_withdrawn = fate is some(:withdrawn(_))
   wordings = paragraph.wordings()
   for index, wording in reverse wordings {
+    // The current story knows of withdrawals that came after this version, or named a twin.
+    is_withdrawn = fate is some(:withdrawn(_)) or reading.dispatch.story.withdrawn.has(wording.text)
     label = if is_withdrawn {
       run("WITHDRAWN", look.alarm)
     } else if fate is none and index == wordings.size - 1 {
