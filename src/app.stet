@@ -14,7 +14,7 @@ pub type App {
   pub readonly typed: Text = "",
   pub readonly lists_only_printed: Bool = false,
   // The positions in the feed of the stories that match.
-  pub readonly listed: List<Size> = [],
+  pub readonly listed: List<Size>,
   pub selected: Size = 0,
   // The story that's open, if one is.
   pub reading: Reading? = none,
@@ -23,12 +23,14 @@ pub type App {
   // Why what's on the screen may be out of date, if it may.
   pub reload_failure: Text = "",
 }
+  // **What's listed, and what has changed since print, is never out of date.**
+  claim identical(@reviews, review_all(@feed, @bookmarks))
+  claim @listed == listing(@feed, @reviews, @typed, @lists_only_printed)
 
 pub fn App.new(take feed: Feed, take bookmarks: Bookmarks) -> App {
   reviews = review_all(feed, bookmarks)
-  var app = App { feed: Frozen.of(feed), bookmarks: Frozen.of(bookmarks), reviews }
-  app.search("")
-  app
+  listed = listing(feed, reviews, "", only_printed: false)
+  App { feed: Frozen.of(feed), bookmarks: Frozen.of(bookmarks), reviews, listed }
 }
 
 fn review_all(feed: Feed, bookmarks: Bookmarks) -> Frozen<Map<Text, Review>> {
@@ -42,12 +44,32 @@ fn review_all(feed: Feed, bookmarks: Bookmarks) -> Frozen<Map<Text, Review>> {
   Frozen.of(reviews)
 }
 
+fn listing(feed: Feed, reviews: Map<Text, Review>, typed: Str, only_printed: Bool) -> List<Size> {
+  // **The stories that are listed are those that the search finds.**
+  claim every position in result { position < feed.dispatches.size }
+  claim every position, dispatch in feed.dispatches {
+    result.has(position)
+      == (Query.new(typed).finds(dispatch.name, dispatch.story)
+        and (not only_printed or reviews.has(dispatch.name)))
+  }
+
+  query = Query.new(typed)
+  var listed = List<Size>()
+  for position, dispatch in feed.dispatches {
+    if only_printed and not reviews.has(dispatch.name) { continue }
+    if dispatch.matches(query) { listed.push(position) }
+  }
+
+  listed
+}
+
 // Keeps the editor's search, selection and open story.
 pub fn App.set_feed(edit self, take feed: Feed) {
   chosen = @selected_name()
   @reviews = review_all(feed, @bookmarks)
   @feed = Frozen.of(feed)
-  @list_stories(chosen)
+  @listed = listing(@feed, @reviews, @typed, @lists_only_printed)
+  @select(chosen)
   @update_reading()
 }
 
@@ -65,9 +87,11 @@ fn App.update_reading(edit self) {
 }
 
 pub fn App.set_bookmarks(edit self, take bookmarks: Bookmarks) {
+  chosen = @selected_name()
   @reviews = review_all(@feed, bookmarks)
   @bookmarks = Frozen.of(bookmarks)
-  @list_stories(@selected_name())
+  @listed = listing(@feed, @reviews, @typed, @lists_only_printed)
+  @select(chosen)
 }
 
 // Call this once the open story's bookmark has been set or removed, with what the file then has.
@@ -79,25 +103,20 @@ pub fn App.confirm_saved(edit self, take bookmarks: Bookmarks) {
 
 pub fn App.search(edit self, typed: Str) {
   @typed = typed
-  @list_stories(none)
+  @listed = listing(@feed, @reviews, @typed, @lists_only_printed)
+  @selected = 0
 }
 
 pub fn App.toggle_only_printed(edit self) {
+  chosen = @selected_name()
   @lists_only_printed = not @lists_only_printed
-  @list_stories(@selected_name())
+  @listed = listing(@feed, @reviews, @typed, @lists_only_printed)
+  @select(chosen)
 }
 
 // Selects the chosen story if it's listed, and otherwise the first.
-fn App.list_stories(edit self, chosen: Text?) {
-  query = Query.new(@typed)
-  @selected = 0
-  @listed.clear()
-  for position, dispatch in @feed.dispatches {
-    if @lists_only_printed and not @reviews.has(dispatch.name) { continue }
-    if not dispatch.matches(query) { continue }
-    if dispatch.name == chosen { @selected = @listed.size }
-    @listed.push(position)
-  }
+fn App.select(edit self, chosen: Text?) {
+  @selected = @listed.find_where(position => @feed.dispatches[position].name == chosen) else 0
 }
 
 fn App.selected_name(self) -> Text? { @dispatch_at(@selected)?.name }

@@ -14,6 +14,8 @@ pub type Dispatch {
   notes: Map<Number, Note>,
   searchable: Searchable,
 }
+  claim identical(@story, Story.assemble(@pieces))
+  claim @searchable.is_made_from(@name, @story)
 
 pub data DamagedLine { line_number: Int, reason: Text }
 
@@ -74,7 +76,12 @@ fn Dispatch.is_listed_before(self, other: Dispatch) -> Bool {
   }
 }
 
-pub fn Dispatch.matches(self, query: Query) -> Bool { query.matches(@searchable) }
+pub fn Dispatch.matches(self, query: Query) -> Bool {
+  // **A search matches on the name and the current text,** and on nothing else.
+  claim result == query.finds(@name, @story)
+
+  query.matches(@searchable)
+}
 
 pub fn Dispatch.note(self, number: Number) -> Note { @notes.get(number) else Note {} }
 

@@ -7,10 +7,10 @@ import ./story { Story }
 const lead_in = 30
 
 // The words that were typed, in lower case and without accents.
-pub type Query { words: List<Text> }
+pub type Query { pub readonly words: List<Text> }
 
 // A story's name and current text in the same form, since folding them at each key would be slow.
-pub type Searchable { folded: Text }
+pub type Searchable { name: Text, paragraphs: List<Text> }
 
 // A paragraph, to be shown from byte `start` on.
 pub data Excerpt { paragraph: Text, start: Size }
@@ -21,12 +21,39 @@ pub fn Query.new(typed: Str) -> Query {
 }
 
 pub fn Searchable.new(name: Str, story: Story) -> Searchable {
-  text = story.current().map(wording => wording.text).join("\n")
-  Searchable { folded: text_search.fold("{name}\n{text}") }
+  claim result.is_made_from(name, story)
+
+  Searchable {
+    name: text_search.fold(name),
+    paragraphs: story.current().map(wording => text_search.fold(wording.text)),
+  }
 }
 
-pub fn Query.matches(self, story: Searchable) -> Bool {
-  @words.all(word => story.folded.contains(word))
+pub spec fn Searchable.is_made_from(self, name: Str, story: Story) -> Bool {
+  @name == text_search.fold(name)
+    and (every folded in @paragraphs {
+      any each in story.paragraphs {
+        each.status is :current and folded == text_search.fold(each.latest.text)
+      }
+    })
+    and every each in story.paragraphs {
+      if each.status is :current { @paragraphs.has(text_search.fold(each.latest.text)) }
+    }
+}
+
+// True if every word is in the story's name, or in the latest wording of a current paragraph.
+pub spec fn Query.finds(self, name: Str, story: Story) -> Bool {
+  every word in @words {
+    text_search.fold(name).contains(word) or any each in story.paragraphs {
+      each.status is :current and text_search.fold(each.latest.text).contains(word)
+    }
+  }
+}
+
+pub fn Query.matches(self, folded: Searchable) -> Bool {
+  @words.all(
+    word => folded.name.contains(word) or folded.paragraphs.any(text => text.contains(word))
+  )
 }
 
 // Returns where the words are in this text. The spans may overlap.
