@@ -260,7 +260,7 @@ test "every undisputed wording is in exactly one history" (moves: List<(Small, M
     == sent.flat_map(each => each.action.texts()).sorted()
 }
 
-// Unlike the model below, this has missing and disputed pieces, and repeated text.
+// Unlike the model in editor.tests, this has disputed pieces and repeated text.
 test "naming a dropped paragraph is reported, and costs only what repeats withdrawn text" (
   moves: List<Move>,
   rival: (Small, Move)?,
@@ -283,100 +283,4 @@ test "naming a dropped paragraph is reported, and costs only what repeats withdr
       expect after_drop(sent + [withdraw(9, :piece(named))]).has(9)
     }
   }
-}
-
-// What the editor at the wire's end does. A rewrite sends the whole story again, and keeps any
-// paragraph that it has no treatment for.
-type Edit = add | correct | rewrite(List<Treatment>) | withdraw
-
-// `swap` puts an unrelated paragraph in this one's place, and `precede` puts one before it.
-type Treatment = keep | reword | cut | swap | precede
-
-// A paragraph as the wire's editor knows it. Its text is two words. A rewording keeps the first,
-// and no other paragraph has either.
-data Known { topic: Text, detail: Text, addresses: List<Address> = [] }
-
-fn Known.new(number: Number, index: Size) -> Known {
-  Known { topic: "topic{number}x{index}", detail: "detail{number}x{index}" }
-}
-
-fn Known.text(self) -> Text { "{@topic} {@detail}" }
-
-// The wire's own copy of a story, and the pieces that it has sent.
-type Wire {
-  standing: List<Known> = [],
-  dropped: List<Known> = [],
-  pieces: List<Piece> = [],
-  after_drop: List<Number> = [],
-}
-
-fn Wire.take_step(edit self, step: Edit, pick: u8, choice: u8) {
-  number = @pieces.size + 1
-  here = Address { piece: number, paragraph: 1 }
-  fresh = Known.new(number, 0)
-  if @standing.is_empty() or step is :add {
-    @pieces.push(add(number, [fresh.text()]))
-    return @standing.push(Known { ..fresh, addresses: [here] })
-  }
-
-  if step is :rewrite(treatments) { return @rewrite(number, treatments) }
-
-  // The editor may name a paragraph by any piece that it has been in, even once it's dropped.
-  known = @standing + @dropped
-  at = Int(pick) % known.size
-  addresses = known[at].addresses
-  named = addresses[Int(choice) % addresses.size]
-  is_standing = at < @standing.size
-  if not is_standing { @after_drop.push(number) }
-  if step is :correct {
-    @pieces.push(correct(number, named.piece, named.paragraph, fresh.text()))
-    corrected = Known { ..fresh, addresses: addresses + [here] }
-    if is_standing { @standing[at] = corrected } else { @dropped[at - @standing.size] = corrected }
-  } else {
-    @pieces.push(withdraw_paragraph(number, named.piece, named.paragraph))
-    if is_standing { _ = @standing.remove(at) }
-  }
-}
-
-fn Wire.rewrite(edit self, number: Number, treatments: [Treatment]) {
-  var kept = List<Known>(), left_out = List<Known>()
-  for index, paragraph in @standing {
-    fresh = Known.new(number, index)
-    treatment = treatments.get(index) else :keep
-    if treatment is :swap | :precede { kept.push(fresh) }
-    match treatment {
-      :keep | :precede => kept.push(paragraph)
-      :reword => kept.push(Known { ..paragraph, detail: fresh.detail })
-      :cut | :swap => left_out.push(paragraph)
-    }
-  }
-
-  // A replacement can't be empty.
-  if kept.is_empty() { kept.push(Known.new(number, 0)) }
-  if @standing.size == 1 and kept.size == 1 {
-    kept[0].addresses = @standing[0].addresses
-  } else {
-    @dropped.append(left_out)
-  }
-
-  for index, edit each in kept {
-    each.addresses.push(Address { piece: number, paragraph: index + 1 })
-  }
-
-  @pieces.push(replacement(number, none, kept.map(each => each.text())))
-  @standing = kept
-}
-
-test "the desk ends with the story that the wire's editor has" (edits: List<(Edit, u8, u8)>) {
-  var wire = Wire {}
-  for (step, pick, choice) in edits { wire.take_step(step, pick, choice) }
-
-  story = Story.assemble(wire.pieces.reversed())
-  expect story.current().map(each => each.text) == wire.standing.map(each => each.text())
-  expect story.strays.is_empty() and story.after_drop == wire.after_drop
-
-  // No paragraph has another's wordings, or has lost any of its own.
-  current = story.paragraphs.filter(each => each.status is :current)
-  expect current.map(each => each.wordings().map(wording => wording.address))
-    == wire.standing.map(each => each.addresses)
 }
