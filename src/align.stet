@@ -11,10 +11,22 @@ data Candidate { likeness: Int, before: Size, after: Size }
 // `pairs` has an index into the old paragraphs for each new one, and `is_taken` says which are
 // used.
 type Alignment { pairs: List<Size?>, is_taken: List<Bool> }
+  claim every pair in @pairs {
+    if pair is some(index) { @is_taken.get(index) == true }
+  }
+  claim has_no_repeat(@pairs)
+
+pub spec fn has_no_repeat(pairs: [Size?]) -> Bool {
+  every j in 0..pairs.size {
+    every i in 0..j { pairs[i] is none or pairs[i] != pairs[j] }
+  }
+}
 
 // Returns, for each paragraph of `after`, the paragraph of `before` that it continues. None is used
 // twice.
 pub fn pair_up(before: [Text], after: [Text]) -> List<Size?> {
+  claim result.size == after.size and has_no_repeat(result)
+
   var alignment = Alignment {
     pairs: List.filled(after.size, none),
     is_taken: List.filled(before.size, false),

@@ -1,7 +1,10 @@
 // A story while its pieces are being applied, which has to be in order of number.
+part proofs/draft
+
 import ./align
 import ./paragraph { Origin, Paragraph, Wording }
 import ./piece { Action, Address, Number, Piece, Withdrawal }
+import ./terms { has_place, is_sent, is_used, was_sent }
 
 // A position in `Draft.entries`.
 type Id = Size
@@ -26,11 +29,30 @@ pub type Draft {
   // The texts that withdrawals have taken out, and the first piece that did so.
   pub readonly taken_out: Map<Text, Number> = Map(),
   pub readonly strays: List<Number> = [],
+  // All the story's pieces, whether or not they've been applied yet.
+  pub readonly sent: ProofOnly<List<Piece>>,
 }
+  claim every id in @reading_order { id < @entries.size }
+  claim is_each_once(@reading_order)
+  claim every entry in @entries { entry.paragraph.is_in_order() }
+  claim every id, entry in @entries {
+    every wording in entry.paragraph.history() {
+      was_sent(@sent, wording) and @holders.get(wording.address) == id
+    }
+  }
+  claim every address, id in @holders {
+    id < @entries.size
+      and (@entries[id].paragraph.has_address(address) or not is_sent(@sent, address))
+  }
+  claim every method { @builds_on(old self) }
 
-pub fn Draft.new() -> Draft { Draft {} }
+pub fn Draft.new(sent: ProofOnly<List<Piece>>) -> Draft { Draft { sent } }
 
 pub fn Draft.apply(edit self, piece: Piece) {
+  proved require is_used(@sent, piece), @has_applied_below(piece.number)
+  proved require @is_below(piece.number), @lists_all()
+  claim @has_applied(piece) and @is_below(piece.number + 1) and @lists_all()
+
   match piece.action {
     :add(texts) => @add(piece.number, texts)
     :correct(address, text) => @correct(piece.number, address, text)
@@ -47,7 +69,18 @@ pub fn Draft.apply(edit self, piece: Piece) {
 }
 
 pub fn Draft.in_reading_order(self) -> List<Paragraph> {
-  @reading_order.map(id => @entries[id].paragraph)
+  proved require @is_finished()
+  claim terms.hold_what_was_sent(result, @sent)
+  claim paragraph.are_distinct(result)
+
+  paragraphs = @reading_order.map(id => @entries[id].paragraph)
+  prove every id in @reading_order { paragraphs.has(@entries[id].paragraph) }
+  prove every id in 0..@entries.size { paragraphs.has(@entries[id].paragraph) }
+  prove every address: Address {
+    if is_sent(@sent, address) { @holders.has(address) }
+  }
+
+  paragraphs
 }
 
 // True if this corrects or withdraws a paragraph that has been dropped, and so may miss a rewrite
@@ -62,13 +95,23 @@ pub fn Draft.names_dropped(self, action: Action) -> Bool {
 }
 
 fn Draft.add(edit self, number: Number, texts: [Text]) {
-  for wording in wordings_of(number, :addition, texts) {
+  proved require are_sent(@sent, number, :addition, texts), @is_ready_for(number)
+  claim @lists_all() and @holds_only(number, texts.size) and @holds_first(number, texts.size)
+
+  for index, wording in wordings_of(number, :addition, texts) {
+    invariant @builds_on(old self) and @lists_all()
+    invariant @holds_only(number, index) and @holds_first(number, index)
+
     id = @start_paragraph(wording, wording.address)
     @reading_order.push(id)
   }
 }
 
 fn Draft.correct(edit self, number: Number, address: Address, text: Str) {
+  proved require are_sent(@sent, number, :correction, [text]), @is_ready_for(number)
+  proved require address.piece < number
+  claim @lists_all() and @holds_only(number, 1) and @holds_first(number, 1)
+
   // **A correction changes only the paragraph that it names,** and never brings that one back.
   claim every id, entry in old @entries {
     id < @entries.size
@@ -90,6 +133,9 @@ fn Draft.correct(edit self, number: Number, address: Address, text: Str) {
 }
 
 fn Draft.replace(edit self, number: Number, named: Number?, texts: [Text]) {
+  proved require are_sent(@sent, number, :replacement, texts), @is_ready_for(number)
+  claim @lists_all() and @holds_only(number, texts.size) and @holds_first(number, texts.size)
+
   scope = if named is some(earlier) { @paragraphs_of(earlier) } else { Set.of(@reading_order) }
   if scope.is_empty() and named is some(earlier) and @applied.has(earlier) { @strays.push(number) }
 
@@ -118,10 +164,34 @@ fn Draft.rewrite(
   texts: [Text],
   place: Address,
 ) -> List<Id> {
+  proved require are_sent(@sent, number, :replacement, texts), @is_ready_for(number)
+  proved require is_each_once(passage), every id in passage { id < @entries.size }
+  claim @holds_only(number, texts.size) and @holds_first(number, texts.size)
+  claim @reading_order == old @reading_order
+  claim is_each_once(result)
+  claim every id in result {
+    id < @entries.size and (passage.has(id) or id >= old @entries.size)
+  }
+
+  claim every id in passage { result.has(id) }
+  claim every id in (old @entries.size)..@entries.size { result.has(id) }
+
   standing = passage.filter(id => @entries[id].paragraph.status is :current)
   continued = @continued_by(standing, texts)
   var rewritten = List<Id>()
   for index, wording in wordings_of(number, :replacement, texts) {
+    invariant @builds_on(old self) and @reading_order == old @reading_order
+    invariant @holds_only(number, index) and @holds_first(number, index)
+    invariant is_each_once(rewritten)
+    invariant every id in rewritten {
+      id < @entries.size and (continued[..index].has(id) or id >= old @entries.size)
+    }
+
+    invariant every id in (old @entries.size)..@entries.size { rewritten.has(id) }
+    invariant every id, entry in old @entries {
+      @entries[id] == entry or continued[..index].has(id)
+    }
+
     if continued[index] is some(id) {
       @reword(id, wording)
       rewritten.push(id)
@@ -131,7 +201,10 @@ fn Draft.rewrite(
   }
 
   kept = Set.of(rewritten)
+  spec reworded = self
   for id in standing {
+    invariant @builds_on(old self) and @has_same_layout(reworded)
+
     if kept.has(id) { continue }
     @entries[id].paragraph.status = :dropped(number)
     @dropped.add(id)
@@ -142,6 +215,12 @@ fn Draft.rewrite(
 
 // Returns, for each of a replacement's texts, the paragraph that it continues.
 fn Draft.continued_by(self, standing: [Id], texts: [Text]) -> List<Id?> {
+  proved require is_each_once(standing)
+  claim result.size == texts.size and align.has_no_repeat(result)
+  claim every pair in result {
+    if pair is some(id) { standing.has(id) }
+  }
+
   // One paragraph for one is a rewrite, whatever its words. A repeat of withdrawn text doesn't
   // count, since the story withholds it.
   shown = standing.filter(id => not @taken_out.has(@entries[id].paragraph.latest.text))
@@ -152,6 +231,8 @@ fn Draft.continued_by(self, standing: [Id], texts: [Text]) -> List<Id?> {
 }
 
 pub fn Draft.withdraw(edit self, withdrawal: Withdrawal) {
+  claim @has_same_layout(old self)
+
   // **Withdrawing a paragraph takes out no other,** if the story has the one that's named.
   claim if withdrawal.target is :paragraph(address) and (old @holders).get(address) is some(named) {
     every id, entry in old @entries { id == named or @entries.get(id) == entry }
@@ -178,6 +259,8 @@ pub fn Draft.withdraw(edit self, withdrawal: Withdrawal) {
 // Withdraws these paragraphs. A wording from before `since` isn't what the wire objected to, so it
 // may be sent again, as it would be after a mistaken correction.
 fn Draft.take_out(edit self, ids: Set<Id>, since: Number, number: Number) {
+  claim @has_same_layout(old self)
+
   for id in ids {
     edit paragraph = @entries[id].paragraph
     if paragraph.status is not :withdrawn(_) { paragraph.status = :withdrawn(number) }
@@ -225,18 +308,21 @@ fn wordings_of(number: Number, origin: Origin, texts: [Text]) -> List<Wording> {
 
 // The caller puts the new paragraph in the reading order.
 fn Draft.start_paragraph(edit self, wording: Wording, place: Address) -> Id {
+  proved require was_sent(@sent, wording), not @holders.has(wording.address)
+
   id = @entries.size
   @entries.push(Entry { paragraph: Paragraph { latest: wording }, place })
-  @record(wording.address, id)
+  @holders[wording.address] = id
+  @worded.get_or_insert(wording.address.piece, []).push(id)
   id
 }
 
 fn Draft.reword(edit self, id: Id, wording: Wording) {
-  @entries[id].paragraph.reword(wording)
-  @record(wording.address, id)
-}
+  proved require was_sent(@sent, wording), not @holders.has(wording.address)
+  proved require id < @entries.size,
+    @entries[id].paragraph.latest.address.piece < wording.address.piece
 
-fn Draft.record(edit self, address: Address, id: Id) {
-  @holders[address] = id
-  @worded.get_or_insert(address.piece, []).push(id)
+  @entries[id].paragraph.reword(wording)
+  @holders[wording.address] = id
+  @worded.get_or_insert(wording.address.piece, []).push(id)
 }

@@ -14,5 +14,30 @@ pub data Paragraph { latest: Wording, earlier: List<Wording> = [], status: Statu
 pub fn Paragraph.wordings(self) -> List<Wording> { @earlier + [@latest] }
 
 pub fn Paragraph.reword(edit self, take wording: Wording) {
+  claim @history() == (old self).history() + [old wording] and @status == old @status
+
   @earlier.push(replace(edit @latest, wording))
+}
+
+// True if no two of the paragraphs have an address in common.
+pub spec fn are_distinct(paragraphs: [Paragraph]) -> Bool {
+  every i, one in paragraphs {
+    every j, other in paragraphs {
+      every wording in one.history() { i == j or not other.has_address(wording.address) }
+    }
+  }
+}
+
+pub spec fn Paragraph.history(self) -> [Wording] { @earlier + [@latest] }
+
+// True if one of its wordings was sent at this address.
+pub spec fn Paragraph.has_address(self, address: Address) -> Bool {
+  any wording in @history() { wording.address == address }
+}
+
+// True if each wording is from a higher-numbered piece than those before it.
+pub spec fn Paragraph.is_in_order(self) -> Bool {
+  every j in 0..@history().size {
+    every i in 0..j { @history()[i].address.piece < @history()[j].address.piece }
+  }
 }

@@ -25,6 +25,11 @@ pub fn Story.assemble(arrived: [Piece]) -> Story {
   // **Withdrawn text is never current.**
   claim every wording in result.current() { not is_withdrawn(arrived, wording.text) }
 
+  // **No wording is lost, invented or used twice,** and a paragraph's latest is its
+  // highest-numbered.
+  claim terms.hold_what_was_sent(result.paragraphs, arrived)
+  claim paragraph.are_distinct(result.paragraphs)
+
   // **The missing numbers are named,** and no others.
   claim every number: Int {
     gaps.cover(result.missing, number) == is_missing(arrived, number)
@@ -67,6 +72,8 @@ pub fn Story.is_complete(self) -> Bool { @missing.is_empty() and @disputed.is_em
 fn from_ordered(pieces: [Piece]) -> Story {
   proved require piece.is_in_order(pieces)
   claim every number: Number { result.disputed.has(number) == is_disputed(pieces, number) }
+  claim terms.hold_what_was_sent(result.paragraphs, pieces)
+    and paragraph.are_distinct(result.paragraphs)
   claim every gap in result.missing { gap.first <= gap.last }
   claim every each in result.paragraphs {
     each.status is not :current or not is_withdrawn(pieces, each.latest.text)
@@ -100,27 +107,43 @@ fn missing_from(pieces: [Piece]) -> List<Gap> {
 // Returns the draft, the numbers that are disputed, and those that name a dropped paragraph.
 fn apply_all(pieces: [Piece]) -> (Draft, List<Number>, List<Number>) {
   proved require piece.is_in_order(pieces)
+  claim result.0.sent == pieces and result.0.is_finished()
   claim every number: Number { result.1.has(number) == is_disputed(pieces, number) }
 
   readable = pieces.filter(each => each.action is not :unreadable)
   groups = readable.chunks_by(each => each.number)
   proof chunks_are_groups(readable)
   proof groups_show_disputes(groups, readable, pieces)
-  var story = Draft.new(), disputed = List<Number>(), after_drop = List<Number>()
+  var story = Draft.new(proof_only(pieces)), disputed = List<Number>(), after_drop = List<Number>()
   for at, rivals in groups {
     invariant every number: Number {
       disputed.has(number)
         == any done in groups[..at] { done.size > 1 and done[0].number == number }
     }
 
+    invariant story.sent == pieces and story.lists_all()
+    invariant at == groups.size or story.is_below(groups[at][0].number)
+    invariant every group in groups[..at] {
+      every each in group { story.has_applied(each) }
+    }
+
+    spec before = story
+    prove story.has_applied_below(rivals[0].number)
     if rivals.any(each => story.names_dropped(each.action)) { after_drop.push(rivals[0].number) }
     if rivals is [only] {
       story.apply(only)
     } else {
       // A withdrawal is obeyed even if it's disputed, since that's the safer mistake.
       disputed.push(rivals[0].number)
-      for withdrawal in rivals.filter_map(each => each.withdrawal()) { story.withdraw(withdrawal) }
+      for withdrawal in rivals.filter_map(each => each.withdrawal()) {
+        invariant story.builds_on(before) and story.has_same_layout(before)
+
+        story.withdraw(withdrawal)
+      }
     }
+
+    prove story.builds_on(before)
+    prove every each in rivals { story.has_applied(each) }
   }
 
   (story, disputed, after_drop)
@@ -174,6 +197,8 @@ fn add_named_texts(edit withdrawn: Map<Text, Number>, sent: Piece, withdrawals: 
 
 // Withdrawn text stays withdrawn when another piece repeats it, as a careless replacement may.
 fn withhold(take paragraphs: List<Paragraph>, withdrawn: Map<Text, Number>) -> List<Paragraph> {
+  claim result.size == old paragraphs.size
+  claim every index, each in old paragraphs { result[index].history() == each.history() }
   claim every each in result {
     each.status is not :current or not withdrawn.has(each.latest.text)
   }
