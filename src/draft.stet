@@ -37,7 +37,10 @@ pub type Draft {
   claim every entry in @entries { entry.paragraph.is_in_order() }
   claim every id, entry in @entries {
     every wording in entry.paragraph.history() {
-      was_sent(@sent, wording) and @holders.get(wording.address) == id
+      was_sent(@sent, wording)
+        and @holders.get(wording.address) == id
+        and @worded.get(wording.address.piece) is some(ids)
+        and ids.has(id)
     }
   }
   claim every address, id in @holders {
@@ -49,8 +52,7 @@ pub type Draft {
 pub fn Draft.new(sent: ProofOnly<List<Piece>>) -> Draft { Draft { sent } }
 
 pub fn Draft.apply(edit self, piece: Piece) {
-  proved require is_used(@sent, piece), @has_applied_below(piece.number)
-  proved require @is_below(piece.number), @lists_all()
+  proved require is_used(@sent, piece), @is_ready_for(piece.number)
   claim @has_applied(piece) and @is_below(piece.number + 1) and @lists_all()
 
   match piece.action {
@@ -61,17 +63,30 @@ pub fn Draft.apply(edit self, piece: Piece) {
     :unreadable => {}
   }
 
+  proof gains_only_later_wordings(old self, self, piece.number)
+  prove @obeys(piece)
   if piece.action.named_piece() is some(named) {
     @followers.get_or_insert(named, []).push(piece.number)
   }
 
   @applied.add(piece.number)
+  prove @obeys(piece) and @has_recorded(piece)
+  proof unfold @has_applied(piece)
 }
 
 pub fn Draft.in_reading_order(self) -> List<Paragraph> {
   proved require @is_finished()
   claim terms.hold_what_was_sent(result, @sent)
   claim paragraph.are_distinct(result)
+  claim every each in result {
+    every notice in @sent { terms.obeys(each, notice, @sent, @taken_out) }
+  }
+
+  prove every piece in @sent {
+    @obeys(piece) and (not is_used(@sent, piece) or @has_recorded(piece))
+  } by {
+    unfold @has_applied(piece)
+  }
 
   paragraphs = @reading_order.map(id => @entries[id].paragraph)
   prove every id in @reading_order { paragraphs.has(@entries[id].paragraph) }
@@ -112,6 +127,11 @@ fn Draft.correct(edit self, number: Number, address: Address, text: Str) {
   proved require address.piece < number
   claim @lists_all() and @holds_only(number, 1) and @holds_first(number, 1)
 
+  // **A correction rewords the paragraph that it names.**
+  claim if (old @holders).get(address) is some(id) {
+    @entries[id].paragraph.latest.text == text and @entries[id].paragraph.has_wording_from(number)
+  }
+
   // **A correction changes only the paragraph that it names,** and never brings that one back.
   claim every id, entry in old @entries {
     id < @entries.size
@@ -135,6 +155,9 @@ fn Draft.correct(edit self, number: Number, address: Address, text: Str) {
 fn Draft.replace(edit self, number: Number, named: Number?, texts: [Text]) {
   proved require are_sent(@sent, number, :replacement, texts), @is_ready_for(number)
   claim @lists_all() and @holds_only(number, texts.size) and @holds_first(number, texts.size)
+  claim every id, entry in old @entries {
+    if (old self).is_part_of(entry.paragraph, named) { is_replaced(@entries[id].paragraph, number) }
+  }
 
   scope = if named is some(earlier) { @paragraphs_of(earlier) } else { Set.of(@reading_order) }
   if scope.is_empty() and named is some(earlier) and @applied.has(earlier) { @strays.push(number) }
@@ -173,7 +196,10 @@ fn Draft.rewrite(
     id < @entries.size and (passage.has(id) or id >= old @entries.size)
   }
 
-  claim every id in passage { result.has(id) }
+  claim every id in passage {
+    result.has(id) and is_replaced(@entries[id].paragraph, number)
+  }
+
   claim every id in (old @entries.size)..@entries.size { result.has(id) }
 
   standing = passage.filter(id => @entries[id].paragraph.status is :current)
@@ -183,6 +209,10 @@ fn Draft.rewrite(
     invariant @builds_on(old self) and @reading_order == old @reading_order
     invariant @holds_only(number, index) and @holds_first(number, index)
     invariant is_each_once(rewritten)
+    invariant every id in rewritten {
+      id < @entries.size and @entries[id].paragraph.has_wording_from(number)
+    }
+
     invariant every id in rewritten {
       id < @entries.size and (continued[..index].has(id) or id >= old @entries.size)
     }
@@ -202,8 +232,9 @@ fn Draft.rewrite(
 
   kept = Set.of(rewritten)
   spec reworded = self
-  for id in standing {
-    invariant @builds_on(old self) and @has_same_layout(reworded)
+  for at, id in standing {
+    invariant @builds_on(old self) and @builds_on(reworded) and @has_same_layout(reworded)
+    invariant every done in standing[..at] { is_replaced(@entries[done].paragraph, number) }
 
     if kept.has(id) { continue }
     @entries[id].paragraph.status = :dropped(number)
@@ -231,7 +262,13 @@ fn Draft.continued_by(self, standing: [Id], texts: [Text]) -> List<Id?> {
 }
 
 pub fn Draft.withdraw(edit self, withdrawal: Withdrawal) {
+  proved require @is_ready_for(withdrawal.number)
   claim @has_same_layout(old self)
+
+  // **A withdrawal takes out what it names.**
+  claim every notice in @sent {
+    if notice.withdrawal() == withdrawal { @obeys(notice) }
+  }
 
   // **Withdrawing a paragraph takes out no other,** if the story has the one that's named.
   claim if withdrawal.target is :paragraph(address) and (old @holders).get(address) is some(named) {
@@ -260,13 +297,37 @@ pub fn Draft.withdraw(edit self, withdrawal: Withdrawal) {
 // may be sent again, as it would be after a mistaken correction.
 fn Draft.take_out(edit self, ids: Set<Id>, since: Number, number: Number) {
   claim @has_same_layout(old self)
+  claim every id in ids {
+    id < @entries.size and @has_taken_out(@entries[id].paragraph, since)
+  }
+
+  claim every id, entry in old @entries { ids.has(id) or @entries[id] == entry }
 
   for id in ids {
+    invariant @builds_on(old self) and @has_same_layout(old self)
+    invariant every done in ids {
+      _rest.has(done) or (done < @entries.size and @has_taken_out(@entries[done].paragraph, since))
+    }
+
     edit paragraph = @entries[id].paragraph
     if paragraph.status is not :withdrawn(_) { paragraph.status = :withdrawn(number) }
-    for wording in paragraph.wordings() {
-      if wording.address.piece >= since { _ = @taken_out.get_or_insert(wording.text, number) }
-    }
+    add_wordings(edit @taken_out, paragraph, since, number)
+  }
+}
+
+fn add_wordings(
+  edit taken_out: Map<Text, Number>,
+  paragraph: Paragraph,
+  since: Number,
+  number: Number,
+) {
+  claim every text, first in old taken_out { taken_out.get(text) == first }
+  claim every wording in paragraph.history() {
+    wording.address.piece < since or taken_out.has(wording.text)
+  }
+
+  for wording in paragraph.wordings() {
+    if wording.address.piece >= since { _ = taken_out.get_or_insert(wording.text, number) }
   }
 }
 
@@ -285,10 +346,43 @@ fn Draft.paragraphs_that_may_be(self, address: Address) -> Set<Id> {
 // Returns the paragraphs that this piece worded, and those of every piece that has corrected or
 // replaced it, at any remove.
 fn Draft.paragraphs_of(self, number: Number) -> Set<Id> {
+  claim if @has_all_followers() {
+    every id, entry in @entries {
+      if @is_part_of(entry.paragraph, number) { result.has(id) }
+    }
+  }
+
   var found = Set<Id>(), waiting: List<Number> = [number]
+  spec var met = List<Number>()
   while waiting.pop() is some(next) {
+    invariant met.has(number) or waiting.has(number)
+    invariant every named in met {
+      every other: Number {
+        if @has_follower(named, other) { met.has(other) or waiting.has(other) }
+      }
+    }
+
+    invariant every named in met {
+      if @worded.get(named) is some(ids) {
+        every id in ids { found.has(id) }
+      }
+    }
+
+    spec met = met + [next]
     if @worded.get(next) is some(ids) { found.extend(ids) }
     if @followers.get(next) is some(numbers) { waiting.extend(numbers) }
+  }
+
+  prove if @has_all_followers() {
+    every address, _ in @holders {
+      if terms.follows(@sent, address.piece, number) { met.has(address.piece) }
+    }
+  } by {
+    prove every address, _ in @holders {
+      if terms.follows(@sent, address.piece, number) { met.has(address.piece) }
+    } by {
+      search_is_complete(self, met, number, address.piece)
+    }
   }
 
   found

@@ -41,3 +41,7 @@ pub spec fn Paragraph.is_in_order(self) -> Bool {
     every i in 0..j { @history()[i].address.piece < @history()[j].address.piece }
   }
 }
+
+pub spec fn Paragraph.has_wording_from(self, number: Int) -> Bool {
+  any wording in @history() { wording.address.piece == number }
+}

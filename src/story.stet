@@ -23,12 +23,19 @@ pub type Story {
 
 pub fn Story.assemble(arrived: [Piece]) -> Story {
   // **Withdrawn text is never current.**
+  claim every wording in result.current() { not result.withdrawn.has(wording.text) }
   claim every wording in result.current() { not is_withdrawn(arrived, wording.text) }
 
   // **No wording is lost, invented or used twice,** and a paragraph's latest is its
   // highest-numbered.
   claim terms.hold_what_was_sent(result.paragraphs, arrived)
   claim paragraph.are_distinct(result.paragraphs)
+
+  // **Every correction, replacement and withdrawal has its effect** on each paragraph that it
+  // reaches.
+  claim every each in result.paragraphs {
+    every notice in arrived { terms.obeys(each, notice, arrived, result.withdrawn) }
+  }
 
   // **The missing numbers are named,** and no others.
   claim every number: Int {
@@ -45,7 +52,9 @@ pub fn Story.assemble(arrived: [Piece]) -> Story {
     not is_missing(arrived, number) and not is_disputed(arrived, number)
   }
 
-  story = from_ordered(piece.in_order(arrived))
+  pieces = piece.in_order(arrived)
+  story = from_ordered(pieces)
+  proof terms_ignore_arrival(pieces, arrived)
   prove story.missing.is_empty() or gaps.cover(story.missing, story.missing[0].first)
   prove story.missing.is_empty() or is_missing(arrived, story.missing[0].first)
   prove story.disputed.is_empty() or is_disputed(arrived, story.disputed[0])
@@ -74,6 +83,14 @@ fn from_ordered(pieces: [Piece]) -> Story {
   claim every number: Number { result.disputed.has(number) == is_disputed(pieces, number) }
   claim terms.hold_what_was_sent(result.paragraphs, pieces)
     and paragraph.are_distinct(result.paragraphs)
+  claim every each in result.paragraphs {
+    every notice in pieces { terms.obeys(each, notice, pieces, result.withdrawn) }
+  }
+
+  claim every each in result.paragraphs {
+    each.status is not :current or not result.withdrawn.has(each.latest.text)
+  }
+
   claim every gap in result.missing { gap.first <= gap.last }
   claim every each in result.paragraphs {
     each.status is not :current or not is_withdrawn(pieces, each.latest.text)
@@ -128,32 +145,56 @@ fn apply_all(pieces: [Piece]) -> (Draft, List<Number>, List<Number>) {
     }
 
     spec before = story
-    prove story.has_applied_below(rivals[0].number)
+    proof draft.ready_after_all_below(story, rivals[0].number)
     if rivals.any(each => story.names_dropped(each.action)) { after_drop.push(rivals[0].number) }
     if rivals is [only] {
       story.apply(only)
     } else {
-      // A withdrawal is obeyed even if it's disputed, since that's the safer mistake.
       disputed.push(rivals[0].number)
-      for withdrawal in rivals.filter_map(each => each.withdrawal()) {
-        invariant story.builds_on(before) and story.has_same_layout(before)
-
-        story.withdraw(withdrawal)
-      }
+      withdraw_all(edit story, rivals)
     }
 
     prove story.builds_on(before)
+    prove every group in groups[..at] {
+      every each in group { story.has_applied(each) }
+    } by {
+      draft.stays_applied(before, story, each)
+    }
+
     prove every each in rivals { story.has_applied(each) }
   }
 
   (story, disputed, after_drop)
 }
 
+// A withdrawal is obeyed even if it's disputed, since that's the safer mistake.
+fn withdraw_all(edit story: Draft, rivals: [Piece]) {
+  proved require rivals.size > 0, story.is_ready_for(rivals[0].number)
+  proved require every each in rivals { story.sent.has(each) and each.number == rivals[0].number }
+  proved require is_disputed(story.sent, rivals[0].number)
+  claim story.builds_on(old story) and story.has_same_layout(old story)
+  claim every each in rivals { story.has_applied(each) }
+
+  for at, rival in rivals {
+    invariant story.builds_on(old story) and story.has_same_layout(old story)
+    invariant story.is_ready_for(rivals[0].number)
+    invariant every each in rivals[..at] { story.has_applied(each) }
+
+    spec before = story
+    if rival.withdrawal() is some(withdrawal) { story.withdraw(withdrawal) }
+    prove every each in rivals[..at] { story.has_applied(each) } by {
+      draft.stays_applied(before, story, each)
+    }
+
+    prove story.has_applied(rival) by { unfold story.has_applied(rival) }
+  }
+}
+
 // Adds every text that a withdrawal names. This goes by the pieces alone, so it covers disputed
 // pieces too, and doesn't rely on how paragraphs were matched up.
 fn with_named_texts(take withdrawn: Map<Text, Number>, pieces: [Piece]) -> Map<Text, Number> {
   claim every text: Text {
-    if is_withdrawn(pieces, text) { result.has(text) }
+    if is_withdrawn(pieces, text) or (old withdrawn).has(text) { result.has(text) }
   }
 
   withdrawals = pieces.filter_map(each => each.withdrawal())
@@ -198,6 +239,11 @@ fn add_named_texts(edit withdrawn: Map<Text, Number>, sent: Piece, withdrawals: 
 // Withdrawn text stays withdrawn when another piece repeats it, as a careless replacement may.
 fn withhold(take paragraphs: List<Paragraph>, withdrawn: Map<Text, Number>) -> List<Paragraph> {
   claim result.size == old paragraphs.size
+  claim every index, each in old paragraphs {
+    result[index].status == each.status
+      or (result[index].status is :withdrawn(number) and withdrawn.get(each.latest.text) == number)
+  }
+
   claim every index, each in old paragraphs { result[index].history() == each.history() }
   claim every each in result {
     each.status is not :current or not withdrawn.has(each.latest.text)

@@ -1,7 +1,7 @@
 // The terms that the claims on a story use. They say what the wire has sent, and know nothing of
 // how a story is assembled.
 import ./paragraph { Paragraph, Wording }
-import ./piece { Address, Piece }
+import ./piece { Address, Number, Piece }
 
 // True if a withdrawal names a place where this text was sent.
 pub spec fn is_withdrawn(pieces: [Piece], text: Text) -> Bool {
@@ -81,4 +81,64 @@ pub spec fn hold_what_was_sent(paragraphs: [Paragraph], pieces: [Piece]) -> Bool
     and every each in paragraphs {
       each.is_in_order() and every wording in each.history() { was_sent(pieces, wording) }
     }
+}
+
+pub spec fn acts_on(sent: Piece, number: Int) -> Bool {
+  match sent.action {
+    :replace(some(named), _) | :withdraw(:piece(named)) => named == number
+    :correct(named, _) | :withdraw(:paragraph(named)) => named.piece == number
+    :add(_) | :replace(none, _) | :withdraw(:story) | :unreadable => false
+  }
+}
+
+// True if the piece with this number is `root`, or acts on it at any remove.
+pub spec fn follows(pieces: [Piece], number: Int, root: Int) -> Bool {
+  decreases max(number, 0)
+  claim if result { root <= number }
+
+  number == root or any named in 1..number {
+    is_linked(pieces, number, named) and follows(pieces, named, root)
+  }
+}
+
+pub spec fn is_linked(pieces: [Piece], number: Int, named: Int) -> Bool {
+  any sent in pieces {
+    is_used(pieces, sent) and sent.number == number and acts_on(sent, named)
+  }
+}
+
+// True if the notice is about the paragraph that was sent at this address.
+pub spec fn reaches(pieces: [Piece], notice: Piece, address: Address) -> Bool {
+  address.piece < notice.number and match notice.action {
+    :replace(none, _) | :withdraw(:story) => true
+    :replace(some(named), _) | :withdraw(:piece(named)) => follows(pieces, address.piece, named)
+    :correct(named, _) | :withdraw(:paragraph(named)) => address == named
+    :add(_) | :unreadable => false
+  }
+}
+
+// True if the notice has had its effect on the paragraph, or doesn't reach it. `withdrawn` has the
+// texts that are never to be current.
+pub spec fn obeys(
+  paragraph: Paragraph,
+  notice: Piece,
+  pieces: [Piece],
+  withdrawn: Map<Text, Number>,
+) -> Bool {
+  every reached in paragraph.history() {
+    if reaches(pieces, notice, reached.address) {
+      match notice.action {
+        :correct(_, _) => not is_used(pieces, notice) or paragraph.has_wording_from(notice.number)
+        :replace(_, _) => not is_used(pieces, notice)
+          or paragraph.has_wording_from(notice.number)
+          or paragraph.status is not :current
+        :withdraw(_) => paragraph.status is :withdrawn(_) and every later in paragraph.history() {
+          if reached.address.piece <= later.address.piece < notice.number {
+            withdrawn.has(later.text)
+          }
+        }
+        :add(_) | :unreadable => true
+      }
+    }
+  }
 }

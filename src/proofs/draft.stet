@@ -5,12 +5,61 @@ part of draft
 pub spec fn Draft.builds_on(self, earlier: Draft) -> Bool {
   @sent == earlier.sent
     and @entries.size >= earlier.entries.size
-    and every address, id in earlier.holders { @holders.get(address) == id }
+    and (every id, entry in earlier.entries { grows_into(entry.paragraph, @entries[id].paragraph) })
+    and (every address, id in earlier.holders { @holders.get(address) == id })
+    and (every text, _ in earlier.taken_out { @taken_out.has(text) })
+    and every named, numbers in earlier.followers {
+      every number in numbers { @has_follower(named, number) }
+    }
+}
+
+spec fn grows_into(earlier: Paragraph, later: Paragraph) -> Bool {
+  (every wording in earlier.history() { later.history().has(wording) }) and match earlier.status {
+    :current => true
+    :dropped(_) => later.status is not :current
+    :withdrawn(_) => later.status is :withdrawn(_)
+  }
+}
+
+spec fn Draft.has_follower(self, named: Number, number: Number) -> Bool {
+  @followers.get(named) is some(numbers) and numbers.has(number)
+}
+
+// True if `followers` has the links of every piece up to the last that has a paragraph here.
+spec fn Draft.has_all_followers(self) -> Bool {
+  every address, _ in @holders { @has_followers_up_to(address.piece) }
+}
+
+spec fn Draft.has_followers_up_to(self, last: Int) -> Bool {
+  every number: Number {
+    every named: Number {
+      if number <= last and terms.is_linked(@sent, number, named) { @has_follower(named, number) }
+    }
+  }
+}
+
+// True if one of its wordings is from the named piece or a follower of it. None names them all.
+spec fn Draft.is_part_of(self, paragraph: Paragraph, named: Number?) -> Bool {
+  root = named else return true
+  any wording in paragraph.history() { terms.follows(@sent, wording.address.piece, root) }
+}
+
+spec fn Draft.has_taken_out(self, paragraph: Paragraph, since: Int) -> Bool {
+  paragraph.status is :withdrawn(_) and every wording in paragraph.history() {
+    wording.address.piece < since or @taken_out.has(wording.text)
+  }
 }
 
 // True if the pieces below this number have been applied, and no others.
-spec fn Draft.is_ready_for(self, number: Int) -> Bool {
-  @is_below(number) and @lists_all() and every address: Address {
+pub spec fn Draft.is_ready_for(self, number: Int) -> Bool {
+  @is_below(number)
+    and @lists_all()
+    and @holds_all_below(number)
+    and @has_followers_up_to(number - 1)
+}
+
+spec fn Draft.holds_all_below(self, number: Int) -> Bool {
+  every address: Address {
     if is_sent(@sent, address) and address.piece < number { @holders.has(address) }
   }
 }
@@ -20,13 +69,23 @@ pub spec fn Draft.is_below(self, number: Int) -> Bool {
 }
 
 pub spec fn Draft.has_applied(self, piece: Piece) -> Bool {
-  not is_used(@sent, piece) or every address: Address {
-    if has_place(piece, address) { @holders.has(address) }
-  }
+  opaque
+  @holds_all_below(piece.number)
+    and @obeys(piece)
+    and (not is_used(@sent, piece) or @has_recorded(piece))
 }
 
-pub spec fn Draft.has_applied_below(self, number: Int) -> Bool {
-  every piece in @sent { piece.number >= number or @has_applied(piece) }
+pub spec fn Draft.obeys(self, notice: Piece) -> Bool {
+  every entry in @entries { terms.obeys(entry.paragraph, notice, @sent, @taken_out) }
+}
+
+spec fn Draft.has_recorded(self, piece: Piece) -> Bool {
+  (every address: Address {
+    if has_place(piece, address) { @holders.has(address) }
+  })
+    and every named: Number {
+      if terms.acts_on(piece, named) { @has_follower(named, piece.number) }
+    }
 }
 
 // True if every paragraph is in the reading order.
@@ -66,11 +125,84 @@ spec fn are_sent(pieces: [Piece], number: Int, origin: Origin, texts: [Text]) ->
 }
 
 pub spec fn Draft.is_finished(self) -> Bool {
-  @lists_all() and every piece in @sent { @has_applied(piece) }
+  @lists_all() and every piece in @sent { piece.action is :unreadable or @has_applied(piece) }
 }
 
 spec fn is_each_once(ids: [Id]) -> Bool {
   every j in 0..ids.size {
     every i in 0..j { ids[i] != ids[j] }
   }
+}
+
+pub proof fn ready_after_all_below(draft: Draft, number: Number) {
+  require draft.is_below(number), draft.lists_all()
+  require every piece in draft.sent {
+    piece.number >= number or piece.action is :unreadable or draft.has_applied(piece)
+  }
+
+  claim draft.is_ready_for(number)
+
+  prove every piece in draft.sent {
+    if piece.number < number and is_used(draft.sent, piece) { draft.has_recorded(piece) }
+  } by {
+    unfold draft.has_applied(piece)
+  }
+}
+
+// A draft that has all the wordings below a number gains no more of them.
+proof fn gains_only_later_wordings(earlier: Draft, later: Draft, number: Number) {
+  require later.builds_on(earlier), earlier.holds_all_below(number)
+  claim every id, entry in later.entries {
+    every wording in entry.paragraph.history() {
+      wording.address.piece >= number
+        or (id < earlier.entries.size and earlier.entries[id].paragraph.history().has(wording))
+    }
+  }
+
+  prove every id, entry in later.entries {
+    every wording in entry.paragraph.history() {
+      if wording.address.piece < number {
+        is_sent(later.sent, wording.address) and earlier.holders.get(wording.address) == id
+      }
+    }
+  }
+}
+
+pub proof fn stays_applied(earlier: Draft, later: Draft, piece: Piece) {
+  require later.builds_on(earlier), earlier.has_applied(piece)
+  claim later.has_applied(piece)
+
+  unfold earlier.has_applied(piece)
+  unfold later.has_applied(piece)
+  stays_obeyed(earlier, later, piece)
+}
+
+pub proof fn stays_obeyed(earlier: Draft, later: Draft, notice: Piece) {
+  require later.builds_on(earlier), earlier.holds_all_below(notice.number), earlier.obeys(notice)
+  claim later.obeys(notice)
+
+  gains_only_later_wordings(earlier, later, notice.number)
+}
+
+// A search that has come to an end has met every follower.
+proof fn search_is_complete(draft: Draft, met: [Number], root: Number, number: Number) {
+  require met.has(root), draft.has_followers_up_to(number)
+  require every named in met {
+    every next: Number {
+      if draft.has_follower(named, next) { met.has(next) }
+    }
+  }
+
+  decreases number
+  claim if terms.follows(draft.sent, number, root) { met.has(number) }
+
+  prove every named in 1..number {
+    if terms.follows(draft.sent, named, root) { met.has(named) }
+  } by {
+    search_is_complete(draft, met, root, named)
+  }
+}
+
+spec fn is_replaced(paragraph: Paragraph, number: Number) -> Bool {
+  paragraph.status is not :current or paragraph.has_wording_from(number)
 }

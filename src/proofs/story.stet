@@ -43,3 +43,37 @@ proof fn groups_show_disputes(groups: [List<Piece>], readable: [Piece], pieces: 
     }
   }
 }
+
+proof fn terms_ignore_arrival(a: [Piece], b: [Piece]) {
+  require piece.have_same_pieces(a, b)
+  claim every sent: Piece { terms.is_used(a, sent) == terms.is_used(b, sent) }
+  claim every notice: Piece {
+    every address: Address {
+      terms.reaches(a, notice, address) == terms.reaches(b, notice, address)
+    }
+  }
+
+  prove every number: Int {
+    every root: Int {
+      terms.follows(a, number, root) == terms.follows(b, number, root)
+    }
+  } by {
+    follows_ignores_arrival(a, b, number, root)
+  }
+}
+
+proof fn follows_ignores_arrival(a: [Piece], b: [Piece], number: Int, root: Int) {
+  require piece.have_same_pieces(a, b)
+  decreases max(number, 0)
+  claim terms.follows(a, number, root) == terms.follows(b, number, root)
+
+  prove every named in 1..number {
+    terms.is_linked(a, number, named) == terms.is_linked(b, number, named)
+  }
+
+  prove every named in 1..number {
+    terms.follows(a, named, root) == terms.follows(b, named, root)
+  } by {
+    follows_ignores_arrival(a, b, named, root)
+  }
+}
