@@ -45,7 +45,23 @@ pub type Draft {
   }
   claim every address, id in @holders {
     id < @entries.size
-      and (@entries[id].paragraph.has_address(address) or not is_sent(@sent, address))
+      and (@entries[id].paragraph.has_address(address)
+        or (not is_sent(@sent, address)
+          and is_part_of(@entries[id].paragraph, address.piece, @sent)))
+  }
+  claim every number, ids in @worded {
+    every id in ids {
+      id < @entries.size and @entries[id].paragraph.has_wording_from(number)
+    }
+  }
+  claim every named, numbers in @followers {
+    every number in numbers { terms.is_linked(@sent, number, named) }
+  }
+  claim every each in @withdrawals { is_withdrawal(@sent, each) }
+  claim every entry in @entries { terms.wordings_have_cause(entry.paragraph, @sent) }
+  claim every entry in @entries { terms.status_has_cause(entry.paragraph, @sent) }
+  claim every text, number in @taken_out {
+    any entry in @entries { terms.is_taken_out_by(number, text, entry.paragraph, @sent) }
   }
   claim every method { @builds_on(old self) }
 
@@ -78,6 +94,14 @@ pub fn Draft.in_reading_order(self) -> List<Paragraph> {
   proved require @is_finished()
   claim terms.hold_what_was_sent(result, @sent)
   claim paragraph.are_distinct(result)
+  claim every each in result {
+    terms.wordings_have_cause(each, @sent) and terms.status_has_cause(each, @sent)
+  }
+
+  claim every text, number in @taken_out {
+    any each in result { terms.is_taken_out_by(number, text, each, @sent) }
+  }
+
   claim every each in result {
     every notice in @sent { terms.obeys(each, notice, @sent, @taken_out) }
   }
@@ -124,7 +148,7 @@ fn Draft.add(edit self, number: Number, texts: [Text]) {
 
 fn Draft.correct(edit self, number: Number, address: Address, text: Str) {
   proved require are_sent(@sent, number, :correction, [text]), @is_ready_for(number)
-  proved require address.piece < number
+  proved require is_correction(@sent, number, address)
   claim @lists_all() and @holds_only(number, 1) and @holds_first(number, 1)
 
   // **A correction rewords the paragraph that it names.**
@@ -153,10 +177,11 @@ fn Draft.correct(edit self, number: Number, address: Address, text: Str) {
 }
 
 fn Draft.replace(edit self, number: Number, named: Number?, texts: [Text]) {
+  proved require is_replacement(@sent, number, named)
   proved require are_sent(@sent, number, :replacement, texts), @is_ready_for(number)
   claim @lists_all() and @holds_only(number, texts.size) and @holds_first(number, texts.size)
   claim every id, entry in old @entries {
-    if (old self).is_part_of(entry.paragraph, named) { is_replaced(@entries[id].paragraph, number) }
+    if is_part_of(entry.paragraph, named, @sent) { is_replaced(@entries[id].paragraph, number) }
   }
 
   scope = if named is some(earlier) { @paragraphs_of(earlier) } else { Set.of(@reading_order) }
@@ -189,6 +214,7 @@ fn Draft.rewrite(
 ) -> List<Id> {
   proved require are_sent(@sent, number, :replacement, texts), @is_ready_for(number)
   proved require is_each_once(passage), every id in passage { id < @entries.size }
+  proved require every id in passage { terms.is_replaced_by(number, @entries[id].paragraph, @sent) }
   claim @holds_only(number, texts.size) and @holds_first(number, texts.size)
   claim @reading_order == old @reading_order
   claim is_each_once(result)
@@ -203,26 +229,44 @@ fn Draft.rewrite(
   claim every id in (old @entries.size)..@entries.size { result.has(id) }
 
   standing = passage.filter(id => @entries[id].paragraph.status is :current)
-  continued = @continued_by(standing, texts)
+  prove every id in standing { @may_replace(id, number) }
+  rewritten = @give_wordings(number, @continued_by(standing, texts), texts, place)
+  kept = Set.of(rewritten)
+  prove every id in passage { kept.has(id) or @entries[id] == (old @entries)[id] }
+  prove every id in standing { kept.has(id) or @may_replace(id, number) }
+  prove every id in rewritten { @entries[id].paragraph.has_wording_from(number) }
+  @drop(standing.filter(id => not kept.has(id)), number)
+  prove every id in rewritten { @entries[id].paragraph.has_wording_from(number) }
+  prove every id in passage {
+    kept.has(id) or @entries[id].paragraph.status is not :current
+  }
+
+  rewritten + passage.filter(id => not kept.has(id))
+}
+
+// Gives each of a replacement's texts to the paragraph that it continues, or else to a new one.
+// Returns those paragraphs.
+fn Draft.give_wordings(
+  edit self,
+  number: Number,
+  continued: [Id?],
+  texts: [Text],
+  place: Address,
+) -> List<Id> {
+  proved require are_sent(@sent, number, :replacement, texts), @is_below(number)
+  proved require continued.size == texts.size, align.has_no_repeat(continued)
+  proved require every pair in continued {
+    if pair is some(id) { @may_replace(id, number) }
+  }
+
+  claim @has_given(result, number, continued, old self)
+
   var rewritten = List<Id>()
   for index, wording in wordings_of(number, :replacement, texts) {
-    invariant @builds_on(old self) and @reading_order == old @reading_order
-    invariant @holds_only(number, index) and @holds_first(number, index)
-    invariant is_each_once(rewritten)
-    invariant every id in rewritten {
-      id < @entries.size and @entries[id].paragraph.has_wording_from(number)
-    }
-
-    invariant every id in rewritten {
-      id < @entries.size and (continued[..index].has(id) or id >= old @entries.size)
-    }
-
-    invariant every id in (old @entries.size)..@entries.size { rewritten.has(id) }
-    invariant every id, entry in old @entries {
-      @entries[id] == entry or continued[..index].has(id)
-    }
+    invariant @builds_on(old self) and @has_given(rewritten, number, continued[..index], old self)
 
     if continued[index] is some(id) {
+      prove not rewritten.has(id) and @entries[id] == (old @entries)[id]
       @reword(id, wording)
       rewritten.push(id)
     } else {
@@ -230,18 +274,22 @@ fn Draft.rewrite(
     }
   }
 
-  kept = Set.of(rewritten)
-  spec reworded = self
-  for at, id in standing {
-    invariant @builds_on(old self) and @builds_on(reworded) and @has_same_layout(reworded)
-    invariant every done in standing[..at] { is_replaced(@entries[done].paragraph, number) }
+  rewritten
+}
 
-    if kept.has(id) { continue }
+fn Draft.drop(edit self, ids: [Id], number: Number) {
+  proved require is_each_once(ids), every id in ids { @may_replace(id, number) }
+  claim @has_same_layout(old self)
+  claim every id in ids { @entries[id].paragraph.status is :dropped(_) }
+
+  for at, id in ids {
+    invariant @builds_on(old self) and @has_same_layout(old self)
+    invariant every done in ids[..at] { @entries[done].paragraph.status is :dropped(_) }
+    invariant every left in ids[at..] { @entries[left] == (old @entries)[left] }
+
     @entries[id].paragraph.status = :dropped(number)
     @dropped.add(id)
   }
-
-  rewritten + passage.filter(id => not kept.has(id))
 }
 
 // Returns, for each of a replacement's texts, the paragraph that it continues.
@@ -262,7 +310,7 @@ fn Draft.continued_by(self, standing: [Id], texts: [Text]) -> List<Id?> {
 }
 
 pub fn Draft.withdraw(edit self, withdrawal: Withdrawal) {
-  proved require @is_ready_for(withdrawal.number)
+  proved require is_withdrawal(@sent, withdrawal), @is_ready_for(withdrawal.number)
   claim @has_same_layout(old self)
 
   // **A withdrawal takes out what it names.**
@@ -296,6 +344,11 @@ pub fn Draft.withdraw(edit self, withdrawal: Withdrawal) {
 // Withdraws these paragraphs. A wording from before `since` isn't what the wire objected to, so it
 // may be sent again, as it would be after a mistaken correction.
 fn Draft.take_out(edit self, ids: Set<Id>, since: Number, number: Number) {
+  proved require @is_below(number)
+  proved require every id in ids {
+    id < @entries.size and may_take_out(@sent, number, since, @entries[id].paragraph)
+  }
+
   claim @has_same_layout(old self)
   claim every id in ids {
     id < @entries.size and @has_taken_out(@entries[id].paragraph, since)
@@ -305,6 +358,10 @@ fn Draft.take_out(edit self, ids: Set<Id>, since: Number, number: Number) {
 
   for id in ids {
     invariant @builds_on(old self) and @has_same_layout(old self)
+    invariant every other, entry in old @entries {
+      @entries[other].paragraph.history() == entry.paragraph.history()
+    }
+
     invariant every done in ids {
       _rest.has(done) or (done < @entries.size and @has_taken_out(@entries[done].paragraph, since))
     }
@@ -322,6 +379,13 @@ fn add_wordings(
   number: Number,
 ) {
   claim every text, first in old taken_out { taken_out.get(text) == first }
+  claim every text, first in taken_out {
+    (old taken_out).get(text) == first
+      or (first == number and any wording in paragraph.history() {
+        wording.text == text and wording.address.piece >= since
+      })
+  }
+
   claim every wording in paragraph.history() {
     wording.address.piece < since or taken_out.has(wording.text)
   }
@@ -346,15 +410,24 @@ fn Draft.paragraphs_that_may_be(self, address: Address) -> Set<Id> {
 // Returns the paragraphs that this piece worded, and those of every piece that has corrected or
 // replaced it, at any remove.
 fn Draft.paragraphs_of(self, number: Number) -> Set<Id> {
+  claim every id in result {
+    id < @entries.size and is_part_of(@entries[id].paragraph, number, @sent)
+  }
+
   claim if @has_all_followers() {
     every id, entry in @entries {
-      if @is_part_of(entry.paragraph, number) { result.has(id) }
+      if is_part_of(entry.paragraph, number, @sent) { result.has(id) }
     }
   }
 
   var found = Set<Id>(), waiting: List<Number> = [number]
   spec var met = List<Number>()
   while waiting.pop() is some(next) {
+    invariant every other in waiting { terms.follows(@sent, other, number) }
+    invariant every id in found {
+      id < @entries.size and is_part_of(@entries[id].paragraph, number, @sent)
+    }
+
     invariant met.has(number) or waiting.has(number)
     invariant every named in met {
       every other: Number {
@@ -404,6 +477,10 @@ fn wordings_of(number: Number, origin: Origin, texts: [Text]) -> List<Wording> {
 fn Draft.start_paragraph(edit self, wording: Wording, place: Address) -> Id {
   proved require was_sent(@sent, wording), not @holders.has(wording.address)
 
+  claim result == old @entries.size and @entries.size == result + 1
+  claim @entries[result].paragraph == Paragraph { latest: wording }
+  claim @has_added(wording.address, result, old self)
+
   id = @entries.size
   @entries.push(Entry { paragraph: Paragraph { latest: wording }, place })
   @holders[wording.address] = id
@@ -415,6 +492,11 @@ fn Draft.reword(edit self, id: Id, wording: Wording) {
   proved require was_sent(@sent, wording), not @holders.has(wording.address)
   proved require id < @entries.size,
     @entries[id].paragraph.latest.address.piece < wording.address.piece
+  proved require terms.is_touched_by(wording.address.piece, @entries[id].paragraph, @sent)
+  proved require wording.origin is :correction or @entries[id].paragraph.status is :current
+  claim @entries.size == old @entries.size and @entries[id].paragraph.latest == wording
+  claim @entries[id].paragraph.status == (old @entries)[id].paragraph.status
+  claim @has_added(wording.address, id, old self)
 
   @entries[id].paragraph.reword(wording)
   @holders[wording.address] = id

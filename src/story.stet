@@ -37,6 +37,9 @@ pub fn Story.assemble(arrived: [Piece]) -> Story {
     every notice in arrived { terms.obeys(each, notice, arrived, result.withdrawn) }
   }
 
+  // **Nothing else changes a paragraph,** and no other text counts as withdrawn.
+  claim terms.changes_have_cause(result.paragraphs, result.withdrawn, arrived)
+
   // **The missing numbers are named,** and no others.
   claim every number: Int {
     gaps.cover(result.missing, number) == is_missing(arrived, number)
@@ -55,6 +58,7 @@ pub fn Story.assemble(arrived: [Piece]) -> Story {
   pieces = piece.in_order(arrived)
   story = from_ordered(pieces)
   proof terms_ignore_arrival(pieces, arrived)
+  proof causes_ignore_arrival(story, pieces, arrived)
   prove story.missing.is_empty() or gaps.cover(story.missing, story.missing[0].first)
   prove story.missing.is_empty() or is_missing(arrived, story.missing[0].first)
   prove story.disputed.is_empty() or is_disputed(arrived, story.disputed[0])
@@ -71,8 +75,71 @@ pub proof fn arrival_is_ignored(a: [Piece], b: [Piece]) {
   piece.order_ignores_arrival(a, b)
 }
 
+// **A paragraph that was added, and that no later piece is about, is current,** unless the same
+// text was sent somewhere else and withdrawn there.
+pub proof fn untouched_addition_is_current(arrived: [Piece], wording: Wording) {
+  require terms.was_sent(arrived, wording), wording.origin is :addition
+  require every notice in arrived { not terms.may_reach(arrived, notice, wording.address) }
+  claim if Story.assemble(arrived) returns story {
+    story.has_current(wording)
+      or (story.withdrawn.has(wording.text) and terms.is_sent_elsewhere(arrived, wording))
+  }
+
+  if Story.assemble(arrived) returns story { addition_stands(story, arrived, wording) }
+}
+
+// **Any wording stays its paragraph's latest until a later piece touches that paragraph.** It's
+// also current, unless it repeats withdrawn text, or corrects a paragraph that had already gone.
+pub proof fn untouched_wording_stands(arrived: [Piece], each: Paragraph, wording: Wording) {
+  require each.history().has(wording)
+  require every notice in arrived {
+    notice.number <= wording.address.piece or not terms.touches(arrived, notice, each)
+  }
+
+  claim if Story.assemble(arrived) returns story and story.paragraphs.has(each) {
+    each.latest == wording
+      and (each.status is :current
+        or story.withdrawn.has(wording.text)
+        or wording.origin is :correction)
+  }
+
+  if Story.assemble(arrived) returns story and story.paragraphs.has(each) {
+    wording_stands(each, arrived, wording)
+  }
+}
+
+// **A correction rewords the paragraph that it names, and no other.**
+pub proof fn correction_lands(arrived: [Piece], notice: Piece, named: Address) {
+  require terms.is_used(arrived, notice), terms.is_sent(arrived, named)
+  require notice.action is :correct(address, _) and address == named
+  claim if Story.assemble(arrived) returns story {
+    every each in story.paragraphs {
+      each.has_wording_from(notice.number) == each.has_address(named)
+    }
+  }
+
+  if Story.assemble(arrived) returns story {
+    prove every each in story.paragraphs {
+      if each.has_address(named) { each.has_wording_from(notice.number) }
+    }
+
+    prove any each in story.paragraphs { each.has_address(named) }
+    prove every each in story.paragraphs {
+      every wording in each.history() {
+        wording.address.piece != notice.number or wording.address.paragraph == 1
+      }
+    }
+  }
+}
+
+pub spec fn Story.has_current(self, wording: Wording) -> Bool {
+  any each in @paragraphs { each.status is :current and each.latest == wording }
+}
+
 // Returns the text of the story as it stands.
 pub fn Story.current(self) -> List<Wording> {
+  claim every wording: Wording { result.has(wording) == @has_current(wording) }
+
   @paragraphs.filter(paragraph => paragraph.status is :current).map(paragraph => paragraph.latest)
 }
 
@@ -91,6 +158,7 @@ fn from_ordered(pieces: [Piece]) -> Story {
     each.status is not :current or not result.withdrawn.has(each.latest.text)
   }
 
+  claim terms.changes_have_cause(result.paragraphs, result.withdrawn, pieces)
   claim every gap in result.missing { gap.first <= gap.last }
   claim every each in result.paragraphs {
     each.status is not :current or not is_withdrawn(pieces, each.latest.text)
@@ -197,8 +265,16 @@ fn with_named_texts(take withdrawn: Map<Text, Number>, pieces: [Piece]) -> Map<T
     if is_withdrawn(pieces, text) or (old withdrawn).has(text) { result.has(text) }
   }
 
+  claim every text, number in result {
+    (old withdrawn).get(text) == number or terms.is_named_by(number, text, pieces)
+  }
+
   withdrawals = pieces.filter_map(each => each.withdrawal())
   for at, sent in pieces {
+    invariant every text, number in withdrawn {
+      (old withdrawn).get(text) == number or terms.is_named_by(number, text, pieces)
+    }
+
     invariant every done in pieces[..at] { has_named_texts(withdrawn, done, pieces) }
 
     add_named_texts(edit withdrawn, sent, withdrawals)
@@ -225,6 +301,14 @@ fn add_named_texts(edit withdrawn: Map<Text, Number>, sent: Piece, withdrawals: 
       each.names(Address { piece: sent.number, paragraph: index + 1 })
     } {
       withdrawn.has(sent.action.texts()[index])
+    }
+  }
+
+  claim every text, number in withdrawn {
+    (old withdrawn).get(text) == number or any index in 0..sent.action.texts().size {
+      sent.action.texts()[index] == text and any each in withdrawals {
+        each.number == number and each.names(Address { piece: sent.number, paragraph: index + 1 })
+      }
     }
   }
 

@@ -1,7 +1,7 @@
 // The terms that the claims on a story use. They say what the wire has sent, and know nothing of
 // how a story is assembled.
 import ./paragraph { Paragraph, Wording }
-import ./piece { Address, Number, Piece }
+import ./piece { Address, Number, Piece, Target }
 
 // True if a withdrawal names a place where this text was sent.
 pub spec fn is_withdrawn(pieces: [Piece], text: Text) -> Bool {
@@ -139,6 +139,137 @@ pub spec fn obeys(
         }
         :add(_) | :unreadable => true
       }
+    }
+  }
+}
+
+// If the paragraph that a notice names never arrived, it may mean whatever follows that piece.
+pub spec fn may_reach(pieces: [Piece], notice: Piece, address: Address) -> Bool {
+  reaches(pieces, notice, address) or match notice.action {
+    :correct(named, _) | :withdraw(:paragraph(named)) => address.piece < notice.number
+      and not is_sent(pieces, named)
+      and follows(pieces, address.piece, named.piece)
+    else => false
+  }
+}
+
+pub spec fn touches(pieces: [Piece], notice: Piece, paragraph: Paragraph) -> Bool {
+  any wording in paragraph.history() { may_reach(pieces, notice, wording.address) }
+}
+
+// True if each wording after the first is from a piece that touches the paragraph.
+pub spec fn wordings_have_cause(paragraph: Paragraph, pieces: [Piece]) -> Bool {
+  every wording in paragraph.history()[1..] {
+    is_touched_by(wording.address.piece, paragraph, pieces)
+  }
+}
+
+pub spec fn is_touched_by(number: Int, paragraph: Paragraph, pieces: [Piece]) -> Bool {
+  any notice in pieces {
+    is_used(pieces, notice) and notice.number == number and touches(pieces, notice, paragraph)
+  }
+}
+
+// True if the paragraph is current, or else the piece that its status names has ended it.
+pub spec fn status_has_cause(paragraph: Paragraph, pieces: [Piece]) -> Bool {
+  match paragraph.status {
+    :current => true
+    :dropped(number) =>
+      is_only_corrected_from(number, paragraph) and is_replaced_by(number, paragraph, pieces)
+    :withdrawn(number) => is_only_corrected_from(number, paragraph) and any notice in pieces {
+      notice.number == number
+        and notice.action is :withdraw(_)
+        and (touches(pieces, notice, paragraph) or stands_in(paragraph, notice, pieces))
+    }
+  }
+}
+
+pub spec fn is_only_corrected_from(number: Int, paragraph: Paragraph) -> Bool {
+  every wording in paragraph.history() {
+    wording.address.piece < number or wording.origin is :correction
+  }
+}
+
+pub spec fn is_replaced_by(number: Int, paragraph: Paragraph, pieces: [Piece]) -> Bool {
+  any notice in pieces {
+    is_used(pieces, notice)
+      and notice.number == number
+      and notice.action is :replace(_, _)
+      and touches(pieces, notice, paragraph)
+  }
+}
+
+// True if the paragraph is a correction of one that never arrived, and that the notice withdraws.
+pub spec fn stands_in(paragraph: Paragraph, notice: Piece, pieces: [Piece]) -> Bool {
+  any sent in pieces {
+    is_used(pieces, sent)
+      and paragraph.has_wording_from(sent.number)
+      and sent.action is :correct(named, _)
+      and not is_sent(pieces, named)
+      and withdraws(notice, named.piece, named.paragraph)
+  }
+}
+
+// True if the piece with this number withdraws a place where the text was sent.
+pub spec fn is_named_by(number: Int, text: Text, pieces: [Piece]) -> Bool {
+  any sent in pieces {
+    any index in 0..sent.action.texts().size {
+      sent.action.texts()[index] == text and any notice in pieces {
+        notice.number == number and withdraws(notice, sent.number, index + 1)
+      }
+    }
+  }
+}
+
+// True if the piece with this number withdraws the paragraph, which had this text at some point
+// from the piece that it names until then.
+pub spec fn is_taken_out_by(
+  number: Int,
+  text: Text,
+  paragraph: Paragraph,
+  pieces: [Piece],
+) -> Bool {
+  any notice in pieces {
+    notice.number == number
+      and notice.action is :withdraw(target)
+      and touches(pieces, notice, paragraph)
+      and any wording in paragraph.history() {
+        wording.text == text and first_piece_of(target) <= wording.address.piece < number
+      }
+  }
+}
+
+pub spec fn first_piece_of(target: Target) -> Int {
+  match target {
+    :story => 1
+    :piece(named) => named
+    :paragraph(named) => named.piece
+  }
+}
+
+// True if nothing has been reworded, dropped or withdrawn but by a piece that's about it.
+pub spec fn changes_have_cause(
+  paragraphs: [Paragraph],
+  withdrawn: Map<Text, Number>,
+  pieces: [Piece],
+) -> Bool {
+  (every each in paragraphs {
+    wordings_have_cause(each, pieces)
+      and (status_has_cause(each, pieces)
+        or (each.status is :withdrawn(number) and withdrawn.get(each.latest.text) == number))
+  })
+    and every text, number in withdrawn {
+      is_named_by(number, text, pieces)
+        or any each in paragraphs { is_taken_out_by(number, text, each, pieces) }
+    }
+}
+
+// True if any piece, even a disputed one, has the same text at another address.
+pub spec fn is_sent_elsewhere(pieces: [Piece], wording: Wording) -> Bool {
+  any sent in pieces {
+    any index in 0..sent.action.texts().size {
+      sent.action.texts()[index] == wording.text
+        and (sent.number != wording.address.piece or index + 1 != wording.address.paragraph)
     }
   }
 }

@@ -39,9 +39,9 @@ spec fn Draft.has_followers_up_to(self, last: Int) -> Bool {
 }
 
 // True if one of its wordings is from the named piece or a follower of it. None names them all.
-spec fn Draft.is_part_of(self, paragraph: Paragraph, named: Number?) -> Bool {
+spec fn is_part_of(paragraph: Paragraph, named: Number?, pieces: [Piece]) -> Bool {
   root = named else return true
-  any wording in paragraph.history() { terms.follows(@sent, wording.address.piece, root) }
+  any wording in paragraph.history() { terms.follows(pieces, wording.address.piece, root) }
 }
 
 spec fn Draft.has_taken_out(self, paragraph: Paragraph, since: Int) -> Bool {
@@ -205,4 +205,70 @@ proof fn search_is_complete(draft: Draft, met: [Number], root: Number, number: N
 
 spec fn is_replaced(paragraph: Paragraph, number: Number) -> Bool {
   paragraph.status is not :current or paragraph.has_wording_from(number)
+}
+
+spec fn is_correction(pieces: [Piece], number: Number, address: Address) -> Bool {
+  any sent in pieces {
+    is_used(pieces, sent)
+      and sent.number == number
+      and sent.action is :correct(named, _)
+      and named == address
+  }
+}
+
+spec fn is_replacement(pieces: [Piece], number: Number, named: Number?) -> Bool {
+  any sent in pieces {
+    is_used(pieces, sent)
+      and sent.number == number
+      and sent.action is :replace(earlier, _)
+      and earlier == named
+  }
+}
+
+pub spec fn is_withdrawal(pieces: [Piece], withdrawal: Withdrawal) -> Bool {
+  any sent in pieces {
+    sent.number == withdrawal.number
+      and sent.action is :withdraw(target)
+      and target == withdrawal.target
+  }
+}
+
+// True if the piece with this number withdraws the paragraph, from its wording in `since` on.
+spec fn may_take_out(pieces: [Piece], number: Number, since: Number, paragraph: Paragraph) -> Bool {
+  any notice in pieces {
+    notice.number == number
+      and notice.action is :withdraw(target)
+      and terms.first_piece_of(target) == since
+      and terms.touches(pieces, notice, paragraph)
+  }
+}
+
+// True if the paragraph stands, and the replacement with this number is about it.
+spec fn Draft.may_replace(self, id: Id, number: Number) -> Bool {
+  id < @entries.size
+    and @entries[id].paragraph.status is :current
+    and @entries[id].paragraph.latest.address.piece < number
+    and terms.is_replaced_by(number, @entries[id].paragraph, @sent)
+}
+
+// True if a replacement's first wordings have gone to these paragraphs, and no other has changed.
+spec fn Draft.has_given(self, ids: [Id], number: Number, continued: [Id?], earlier: Draft) -> Bool {
+  @reading_order == earlier.reading_order
+    and @holds_only(number, continued.size)
+    and @holds_first(number, continued.size)
+    and is_each_once(ids)
+    and (every id in ids {
+      id < @entries.size
+        and @entries[id].paragraph.latest.address.piece == number
+        and (continued.has(id) or id >= earlier.entries.size)
+    })
+    and every id, entry in @entries { ids.has(id) or earlier.entries.get(id) == entry }
+}
+
+// True if one paragraph has gained this address, and no other has changed.
+spec fn Draft.has_added(self, address: Address, id: Id, earlier: Draft) -> Bool {
+  @reading_order == earlier.reading_order
+    and @holders.get(address) == id
+    and (every other, _ in @holders { other == address or earlier.holders.has(other) })
+    and every other, entry in @entries { other == id or earlier.entries.get(other) == entry }
 }

@@ -50,6 +50,7 @@ proof fn terms_ignore_arrival(a: [Piece], b: [Piece]) {
   claim every notice: Piece {
     every address: Address {
       terms.reaches(a, notice, address) == terms.reaches(b, notice, address)
+        and terms.may_reach(a, notice, address) == terms.may_reach(b, notice, address)
     }
   }
 
@@ -75,5 +76,135 @@ proof fn follows_ignores_arrival(a: [Piece], b: [Piece], number: Int, root: Int)
     terms.follows(a, named, root) == terms.follows(b, named, root)
   } by {
     follows_ignores_arrival(a, b, named, root)
+  }
+}
+
+proof fn causes_ignore_arrival(story: Story, a: [Piece], b: [Piece]) {
+  require piece.have_same_pieces(a, b)
+  require terms.changes_have_cause(story.paragraphs, story.withdrawn, a)
+  claim terms.changes_have_cause(story.paragraphs, story.withdrawn, b)
+
+  terms_ignore_arrival(a, b)
+  prove every address: Address { terms.is_sent(a, address) == terms.is_sent(b, address) }
+  prove every each in story.paragraphs {
+    every notice in a {
+      terms.touches(a, notice, each) == terms.touches(b, notice, each)
+    }
+  }
+
+  prove every each in story.paragraphs { terms.wordings_have_cause(each, b) }
+  prove every each in story.paragraphs {
+    if terms.status_has_cause(each, a) { terms.status_has_cause(each, b) }
+  }
+
+  prove every text, number in story.withdrawn {
+    if terms.is_named_by(number, text, a) { terms.is_named_by(number, text, b) }
+  }
+
+  prove every text, number in story.withdrawn {
+    every each in story.paragraphs {
+      if terms.is_taken_out_by(number, text, each, a) {
+        terms.is_taken_out_by(number, text, each, b)
+      }
+    }
+  }
+}
+
+proof fn wording_stands(each: Paragraph, pieces: [Piece], wording: Wording) {
+  require each.history().has(wording), each.is_in_order(), terms.wordings_have_cause(each, pieces)
+  require every notice in pieces {
+    notice.number <= wording.address.piece or not terms.touches(pieces, notice, each)
+  }
+
+  claim each.latest == wording
+  claim if terms.status_has_cause(each, pieces) {
+    each.status is :current or wording.origin is :correction
+  }
+
+  last = each.earlier.size
+  prove each.history()[last] == each.latest
+  prove last == 0 or each.history()[1..][last - 1] == each.latest
+  prove each.latest == wording
+  prove every notice in pieces {
+    if notice.number > wording.address.piece { not terms.stands_in(each, notice, pieces) }
+  } by {
+    stand_in_is_touched(each, pieces, notice)
+  }
+}
+
+proof fn stand_in_is_touched(each: Paragraph, pieces: [Piece], notice: Piece) {
+  claim if terms.stands_in(each, notice, pieces)
+      and every wording in each.history() { wording.address.piece < notice.number } {
+    terms.touches(pieces, notice, each)
+  }
+
+  prove every sent in pieces {
+    if terms.is_used(pieces, sent) and sent.action is :correct(named, _) {
+      terms.is_linked(pieces, sent.number, named.piece)
+        and terms.follows(pieces, named.piece, named.piece)
+        and terms.follows(pieces, sent.number, named.piece)
+    }
+  }
+}
+
+// An addition starts its paragraph, and so the first notice to touch that paragraph is about it.
+proof fn addition_is_alone(each: Paragraph, pieces: [Piece], wording: Wording) {
+  require each.history().has(wording), each.is_in_order(), terms.wordings_have_cause(each, pieces)
+  require terms.was_sent(pieces, wording), wording.origin is :addition
+  require every notice in pieces { not terms.may_reach(pieces, notice, wording.address) }
+  claim each.earlier.is_empty() and each.latest == wording
+
+  prove not terms.is_touched_by(wording.address.piece, each, pieces)
+  prove each.history()[0] == wording
+
+  if each.earlier.size > 0 {
+    second = each.history()[1..][0]
+    prove terms.is_touched_by(second.address.piece, each, pieces)
+    prove every other in each.history() {
+      other == wording or other.address.piece >= second.address.piece
+    }
+  }
+}
+
+proof fn addition_stands(story: Story, pieces: [Piece], wording: Wording) {
+  require terms.hold_what_was_sent(story.paragraphs, pieces),
+    paragraph.are_distinct(story.paragraphs)
+  require terms.changes_have_cause(story.paragraphs, story.withdrawn, pieces)
+  require terms.was_sent(pieces, wording), wording.origin is :addition
+  require every notice in pieces { not terms.may_reach(pieces, notice, wording.address) }
+  claim story.has_current(wording)
+    or (story.withdrawn.has(wording.text) and terms.is_sent_elsewhere(pieces, wording))
+
+  prove terms.is_sent(pieces, wording.address)
+  prove every each in story.paragraphs {
+    if each.has_address(wording.address) { each.history().has(wording) }
+  }
+
+  prove every each in story.paragraphs {
+    if each.has_address(wording.address) { each.earlier.is_empty() and each.latest == wording }
+  } by {
+    addition_is_alone(each, pieces, wording)
+  }
+
+  prove every each in story.paragraphs {
+    if each.has_address(wording.address) {
+      every notice in pieces {
+        not terms.touches(pieces, notice, each) and not terms.stands_in(each, notice, pieces)
+      }
+    }
+  }
+
+  prove story.has_current(wording) or story.withdrawn.has(wording.text)
+
+  if story.withdrawn.get(wording.text) is some(number) {
+    prove if terms.is_named_by(number, wording.text, pieces) {
+      terms.is_sent_elsewhere(pieces, wording)
+    }
+
+    prove every each in story.paragraphs {
+      if terms.is_taken_out_by(number, wording.text, each, pieces) {
+        terms.is_sent_elsewhere(pieces, wording)
+      }
+    }
   }
 }
