@@ -34,6 +34,17 @@ pub fn App.new(take feed: Feed, take bookmarks: Bookmarks) -> App {
 }
 
 fn review_all(feed: Feed, bookmarks: Bookmarks) -> Frozen<Map<Text, Review>> {
+  // **Each bookmarked story in the feed is reviewed,** against its own bookmark.
+  claim every dispatch in feed.dispatches {
+    result.has(dispatch.name) == bookmarks.stories.has(dispatch.name)
+  }
+
+  claim every name, review in result.value {
+    bookmarks.stories.get(name) == review.mark and any dispatch in feed.dispatches {
+      dispatch.name == name and review == Review.new(review.mark, dispatch.story)
+    }
+  }
+
   var reviews = Map<Text, Review>()
   for dispatch in feed.dispatches {
     if bookmarks.stories.get(dispatch.name) is some(mark) {

@@ -1,5 +1,5 @@
 // The version of a story that went to print, and what has happened to it since.
-import ./paragraph { Paragraph, Wording }
+import ./paragraph { Paragraph, Status, Wording }
 import ./piece { Address, Number }
 import ./story { Story }
 
@@ -24,11 +24,26 @@ pub data Change { index: Size, fate: Fate }
 pub data Review { mark: Bookmark, changes: List<Change>, additions: List<Wording> }
 
 pub fn Review.new(mark: Bookmark, story: Story) -> Review {
+  claim result.mark == mark and result.changes == mark.changes(story)
+  claim result.additions == mark.additions(story)
+
+  // **All current text is accounted for.** It was printed, or is offered as a correction, or is
+  // new.
+  claim every each in story.paragraphs {
+    each.status is not :current
+      or mark.has_text(each.latest.text)
+      or (any change in result.changes {
+        change.fate is :corrected(wording) and wording == each.latest
+      })
+      or result.additions.has(each.latest)
+  }
+
   Review { mark, changes: mark.changes(story), additions: mark.additions(story) }
 }
 
 pub fn Bookmark.new(story: Story, version: Size) -> Bookmark {
   claim result.paragraphs.map(each => each.text) == story.current().map(each => each.text)
+  claim result.paragraphs.map(each => each.address) == story.current().map(each => each.address)
 
   Bookmark { version, paragraphs: story.current().map(wording => as_printed(wording)) }
 }
@@ -40,7 +55,21 @@ pub fn Bookmark.changes(self, story: Story) -> List<Change> {
     is_current(story, @paragraphs[index].text) or any change in result { change.index == index }
   }
 
-  // What's listed really differs, and the wording that's offered in its place is current.
+  // A correction is listed even if a twin still has the printed text.
+  claim every index, printed in @paragraphs {
+    every each in story.paragraphs {
+      if has_had(each, printed) and each.status is :current and each.latest.text != printed.text {
+        any change in result {
+          change.index == index and change.fate is :corrected(wording) and wording == each.latest
+        }
+      }
+    }
+  }
+
+  // Each is listed once, in its printed order.
+  claim result.strictly_sorted((a, b) => a.index < b.index)
+
+  // **Each change says what has happened to the very paragraph that was printed.**
   claim every change in result {
     change.index < @paragraphs.size and is_fair(change.fate, @paragraphs[change.index], story)
   }
@@ -61,22 +90,61 @@ spec fn is_current(story: Story, text: Text) -> Bool {
   any each in story.paragraphs { each.status is :current and each.latest.text == text }
 }
 
-spec fn is_fair(fate: Fate, printed: Printed, story: Story) -> Bool {
-  if fate is :corrected(wording) {
-    wording.text != printed.text and is_current(story, wording.text)
-  } else {
-    not is_current(story, printed.text)
+spec fn has_had(paragraph: Paragraph, printed: Printed) -> Bool {
+  any wording in paragraph.history() {
+    wording.address == printed.address and wording.text == printed.text
   }
+}
+
+spec fn is_fair(fate: Fate, printed: Printed, story: Story) -> Bool {
+  match fate {
+    :corrected(wording) => wording.text != printed.text and any each in story.paragraphs {
+      has_had(each, printed) and each.status is :current and each.latest == wording
+    }
+    :withdrawn(number) => has_ended(printed, :withdrawn(number), story)
+    :dropped(number) => has_ended(printed, :dropped(number), story)
+    :gone => not is_current(story, printed.text)
+      and not any each in story.paragraphs { has_had(each, printed) }
+  }
+}
+
+spec fn has_ended(printed: Printed, status: Status, story: Story) -> Bool {
+  not is_current(story, printed.text)
+    and any each in story.paragraphs { has_had(each, printed) and each.status == status }
 }
 
 // Returns the current paragraphs that weren't printed in any wording.
 pub fn Bookmark.additions(self, story: Story) -> List<Wording> {
+  // **The new paragraphs are listed,** and no others.
+  claim every wording: Wording {
+    result.has(wording) == any each in story.paragraphs { each.latest == wording and @is_new(each) }
+  }
+
   printed = Set.of(@paragraphs)
   texts = Set.of(@paragraphs.map(each => each.text))
-  story.paragraphs
+  added = story.paragraphs
     .filter(each => each.status is :current and not texts.has(each.latest.text))
     .filter(each => not each.earlier.any(wording => printed.has(as_printed(wording))))
-    .map(each => each.latest)
+  prove every each in added {
+    story.paragraphs.has(each) and not @has_text(each.latest.text)
+  }
+
+  prove every each in added {
+    every wording in each.history() { not @paragraphs.has(as_printed(wording)) }
+  }
+
+  prove every each in added { @is_new(each) }
+  added.map(each => each.latest)
+}
+
+spec fn Bookmark.is_new(self, paragraph: Paragraph) -> Bool {
+  paragraph.status is :current
+    and not @has_text(paragraph.latest.text)
+    and not any printed in @paragraphs { has_had(paragraph, printed) }
+}
+
+spec fn Bookmark.has_text(self, text: Text) -> Bool {
+  any printed in @paragraphs { printed.text == text }
 }
 
 fn as_printed(wording: Wording) -> Printed {
@@ -85,6 +153,16 @@ fn as_printed(wording: Wording) -> Printed {
 
 // Returns the position of the paragraph that has had each wording.
 fn holders_in(story: Story) -> Map<Printed, Size> {
+  claim every printed, position in result {
+    position < story.paragraphs.size and has_had(story.paragraphs[position], printed)
+  }
+
+  claim every printed: Printed {
+    every each in story.paragraphs {
+      if has_had(each, printed) { result.has(printed) }
+    }
+  }
+
   var holders = Map<Printed, Size>()
   for position, each in story.paragraphs {
     for wording in each.wordings() { holders[as_printed(wording)] = position }

@@ -20,16 +20,17 @@ pub type Story {
   // Each text that has been withdrawn, and the piece that withdrew it.
   pub readonly withdrawn: Map<Text, Number>,
 }
+  // **No wording is in two paragraphs.**
+  claim paragraph.are_distinct(@paragraphs)
 
 pub fn Story.assemble(arrived: [Piece]) -> Story {
   // **Withdrawn text is never current.**
   claim every wording in result.current() { not result.withdrawn.has(wording.text) }
   claim every wording in result.current() { not is_withdrawn(arrived, wording.text) }
 
-  // **No wording is lost, invented or used twice,** and a paragraph's latest is its
+  // **No wording is lost or invented,** and a paragraph's latest is its
   // highest-numbered.
   claim terms.hold_what_was_sent(result.paragraphs, arrived)
-  claim paragraph.are_distinct(result.paragraphs)
 
   // **Every correction, replacement and withdrawal has its effect** on each paragraph that it
   // reaches.
@@ -149,7 +150,7 @@ fn from_ordered(pieces: [Piece]) -> Story {
   proved require piece.is_in_order(pieces)
   claim every number: Number { result.disputed.has(number) == is_disputed(pieces, number) }
   claim terms.hold_what_was_sent(result.paragraphs, pieces)
-    and paragraph.are_distinct(result.paragraphs)
+
   claim every each in result.paragraphs {
     every notice in pieces { terms.obeys(each, notice, pieces, result.withdrawn) }
   }

@@ -167,8 +167,7 @@ proof fn addition_is_alone(each: Paragraph, pieces: [Piece], wording: Wording) {
 }
 
 proof fn addition_stands(story: Story, pieces: [Piece], wording: Wording) {
-  require terms.hold_what_was_sent(story.paragraphs, pieces),
-    paragraph.are_distinct(story.paragraphs)
+  require terms.hold_what_was_sent(story.paragraphs, pieces)
   require terms.changes_have_cause(story.paragraphs, story.withdrawn, pieces)
   require terms.was_sent(pieces, wording), wording.origin is :addition
   require every notice in pieces { not terms.may_reach(pieces, notice, wording.address) }
