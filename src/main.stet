@@ -31,6 +31,10 @@ type State { app: App, feed: Follower, bookmarks: Follower }
 
 type Failure { message: LogLine }
 
+// There's one way to write a file, and one way to tell the editor that a bookmark is saved.
+claim never uses files except [files.read, bookmark_file.save]
+claim never uses App.confirm_saved except [save]
+
 fn load(paths: Paths) -> State {
   (feed_follower, contents) = (Follower.new(paths.feed), io.read(paths.feed)) catch e {
     fail Failure { message: "can't read the feed: {e}" }
@@ -65,6 +69,11 @@ fn reload(edit state: State, paths: Paths) {
 }
 
 fn save(edit state: App, path: Path, request: view.Request) {
+  // **A bookmark is only confirmed once it has been saved.**
+  claim before App.confirm_saved(_, confirmed) {
+    last bookmark_file.save returned saved and identical(saved, confirmed)
+  }
+
   saved = bookmark_file.save(path, request.name, request.mark) catch e {
     state.notice = "NOT SAVED: {e}"
     return

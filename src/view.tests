@@ -22,8 +22,7 @@ fn Desk.new(contents: [u8] = demo_feed, size: (Int, Int) = (100, 30)) -> Desk {
 fn Desk.render(edit self) -> Frame {
   @session.render((edit provider) => with ui.View = edit provider {
     if show(edit @state) is some(request) {
-      _ = @saved.stories.swap_remove(request.name)
-      if request.mark is some(mark) { @saved.stories[request.name] = mark }
+      @saved.set(request.name, request.mark)
       @state.confirm_saved(@saved)
     }
   })
