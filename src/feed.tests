@@ -1,5 +1,5 @@
 import random
-import ./helpers { demo_feed }
+import ./helpers { Traffic, demo_feed }
 
 const flash = `{"story":"A","number":1,"kind":"flash","paragraphs":["one"]}`
 
@@ -38,4 +38,21 @@ test "a version has what had arrived, and not a correction that came late" {
   expect fire.version(3).current()[0].text.ends_with("two people hurt.")
   expect fire.version(4).current()[0].text.ends_with("five people hurt.")
   expect fire.version(6) == fire.story
+}
+
+test "each story gets its own pieces, however the lines are mixed and repeated" (
+  a: Traffic,
+  b: Traffic,
+  seed: u64,
+) {
+  sent = [("A", helpers.arrivals(a)), ("B", helpers.arrivals(b))]
+  contents = sent.map(((name, pieces)) => helpers.feed_of(name, pieces)).join("")
+  var lines = contents.repeat(2).lines().map(line => copy line), rng = random.new(seed)
+  rng.shuffle(edit lines)
+  feed = Feed.read(lines.join("\n"))
+  for (name, pieces) in sent {
+    dispatch = dispatch_in(feed, name)
+    expect Set.of(dispatch.pieces) == Set.of(pieces) and dispatch.pieces.size == Set.of(pieces).size
+    expect dispatch.story == Story.assemble(pieces)
+  }
 }

@@ -404,6 +404,40 @@ test "withdrawn text has its label once its piece is disputed" {
   check_every_page([add(1, ["ash"]), add(1, ["oak"]), withdraw(2, :piece(1))])
 }
 
+// Returns the numbers in the phrase that follows `before`, such as "2, 5-7".
+fn numbers_after(before: Str, screen: Str) -> List<Int> {
+  (_, some(rest)) = screen.cut_text(before) else return []
+  var numbers = List<Int>()
+  for part in rest[..rest.skip(0, ascii_set("0123456789-, "))].split(',') {
+    ends = part.trim().split('-').filter_map(digits => digits.to_int())
+    for number in ends[0]..=ends[ends.size - 1] { numbers.push(number) }
+  }
+
+  numbers
+}
+
+test "the list and each page of a story name its missing and disputed pieces" (traffic: Traffic) {
+  pieces = helpers.arrivals(traffic)
+  var missing = List<Int>(), disputed = List<Int>()
+  for number in 1..=(pieces.map(each => each.number).max() else 0) {
+    copies = Set.of(pieces.filter(each => each.number == number and each.action is not :unreadable))
+    if copies.is_empty() { missing.push(number) }
+    if copies.size > 1 { disputed.push(number) }
+  }
+
+  var desk = Desk.new(helpers.feed_of("TREES", pieces), size: (200, 60))
+  after_drop = desk.state.feed.dispatches[0].story.after_drop
+  for keys in ["", "\r", "\r", "{escape}b"] {
+    screen = desk.press(keys)
+    expect screen.contains("INCOMPLETE") == (missing.size + disputed.size > 0)
+    expect numbers_after("missing piece ", screen) == missing
+    expect numbers_after("conflicting copies of piece ", screen) == disputed
+
+    check = screen.lines().filter(row => row.contains("A rewrite of it may still stand")).join("")
+    if desk.state.reading is not none { expect numbers_after("CHECK: piece ", check) == after_drop }
+  }
+}
+
 test "no keys, feed changes or screen size make it panic" (
   steps: List<Step>,
   columns: u8,
