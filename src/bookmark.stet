@@ -125,13 +125,6 @@ pub fn Bookmark.additions(self, story: Story) -> List<Wording> {
   added = story.paragraphs
     .filter(each => each.status is :current and not texts.has(each.latest.text))
     .filter(each => not each.earlier.any(wording => printed.has(as_printed(wording))))
-  prove every each in added {
-    story.paragraphs.has(each) and not @has_text(each.latest.text)
-  }
-
-  prove every each in added {
-    every wording in each.history() { not @paragraphs.has(as_printed(wording)) }
-  }
 
   prove every each in added { @is_new(each) }
   added.map(each => each.latest)

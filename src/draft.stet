@@ -87,7 +87,6 @@ pub fn Draft.apply(edit self, piece: Piece) {
 
   @applied.add(piece.number)
   prove @obeys(piece) and @has_recorded(piece)
-  proof unfold @has_applied(piece)
 }
 
 pub fn Draft.in_reading_order(self) -> List<Paragraph> {
@@ -108,12 +107,9 @@ pub fn Draft.in_reading_order(self) -> List<Paragraph> {
 
   prove every piece in @sent {
     @obeys(piece) and (not is_used(@sent, piece) or @has_recorded(piece))
-  } by {
-    unfold @has_applied(piece)
   }
 
   paragraphs = @reading_order.map(id => @entries[id].paragraph)
-  prove every id in @reading_order { paragraphs.has(@entries[id].paragraph) }
   prove every id in 0..@entries.size { paragraphs.has(@entries[id].paragraph) }
   prove every address: Address {
     if is_sent(@sent, address) { @holders.has(address) }
@@ -283,8 +279,6 @@ fn Draft.drop(edit self, ids: [Id], number: Number) {
   claim every id in ids { @entries[id].paragraph.status is :dropped(_) }
 
   for at, id in ids {
-    invariant @builds_on(old self) and @has_same_layout(old self)
-    invariant every done in ids[..at] { @entries[done].paragraph.status is :dropped(_) }
     invariant every left in ids[at..] { @entries[left] == (old @entries)[left] }
 
     @entries[id].paragraph.status = :dropped(number)
@@ -424,9 +418,6 @@ fn Draft.paragraphs_of(self, number: Number) -> Set<Id> {
   spec var met = List<Number>()
   while waiting.pop() is some(next) {
     invariant every other in waiting { terms.follows(@sent, other, number) }
-    invariant every id in found {
-      id < @entries.size and is_part_of(@entries[id].paragraph, number, @sent)
-    }
 
     invariant met.has(number) or waiting.has(number)
     invariant every named in met {

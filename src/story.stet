@@ -61,8 +61,6 @@ pub fn Story.assemble(arrived: [Piece]) -> Story {
   proof terms_ignore_arrival(pieces, arrived)
   proof causes_ignore_arrival(story, pieces, arrived)
   prove story.missing.is_empty() or gaps.cover(story.missing, story.missing[0].first)
-  prove story.missing.is_empty() or is_missing(arrived, story.missing[0].first)
-  prove story.disputed.is_empty() or is_disputed(arrived, story.disputed[0])
   story
 }
 
@@ -247,7 +245,6 @@ fn withdraw_all(edit story: Draft, rivals: [Piece]) {
   for at, rival in rivals {
     invariant story.builds_on(old story) and story.has_same_layout(old story)
     invariant story.is_ready_for(rivals[0].number)
-    invariant every each in rivals[..at] { story.has_applied(each) }
 
     spec before = story
     if rival.withdrawal() is some(withdrawal) { story.withdraw(withdrawal) }
@@ -255,7 +252,7 @@ fn withdraw_all(edit story: Draft, rivals: [Piece]) {
       draft.stays_applied(before, story, each)
     }
 
-    prove story.has_applied(rival) by { unfold story.has_applied(rival) }
+    prove story.has_applied(rival)
   }
 }
 
@@ -272,10 +269,6 @@ fn with_named_texts(take withdrawn: Map<Text, Number>, pieces: [Piece]) -> Map<T
 
   withdrawals = pieces.filter_map(each => each.withdrawal())
   for at, sent in pieces {
-    invariant every text, number in withdrawn {
-      (old withdrawn).get(text) == number or terms.is_named_by(number, text, pieces)
-    }
-
     invariant every done in pieces[..at] { has_named_texts(withdrawn, done, pieces) }
 
     add_named_texts(edit withdrawn, sent, withdrawals)

@@ -141,12 +141,6 @@ pub proof fn ready_after_all_below(draft: Draft, number: Number) {
   }
 
   claim draft.is_ready_for(number)
-
-  prove every piece in draft.sent {
-    if piece.number < number and is_used(draft.sent, piece) { draft.has_recorded(piece) }
-  } by {
-    unfold draft.has_applied(piece)
-  }
 }
 
 // A draft that has all the wordings below a number gains no more of them.
@@ -172,8 +166,6 @@ pub proof fn stays_applied(earlier: Draft, later: Draft, piece: Piece) {
   require later.builds_on(earlier), earlier.has_applied(piece)
   claim later.has_applied(piece)
 
-  unfold earlier.has_applied(piece)
-  unfold later.has_applied(piece)
   stays_obeyed(earlier, later, piece)
 }
 

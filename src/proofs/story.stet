@@ -91,23 +91,6 @@ proof fn causes_ignore_arrival(story: Story, a: [Piece], b: [Piece]) {
       terms.touches(a, notice, each) == terms.touches(b, notice, each)
     }
   }
-
-  prove every each in story.paragraphs { terms.wordings_have_cause(each, b) }
-  prove every each in story.paragraphs {
-    if terms.status_has_cause(each, a) { terms.status_has_cause(each, b) }
-  }
-
-  prove every text, number in story.withdrawn {
-    if terms.is_named_by(number, text, a) { terms.is_named_by(number, text, b) }
-  }
-
-  prove every text, number in story.withdrawn {
-    every each in story.paragraphs {
-      if terms.is_taken_out_by(number, text, each, a) {
-        terms.is_taken_out_by(number, text, each, b)
-      }
-    }
-  }
 }
 
 proof fn wording_stands(each: Paragraph, pieces: [Piece], wording: Wording) {
@@ -121,10 +104,6 @@ proof fn wording_stands(each: Paragraph, pieces: [Piece], wording: Wording) {
     each.status is :current or wording.origin is :correction
   }
 
-  last = each.earlier.size
-  prove each.history()[last] == each.latest
-  prove last == 0 or each.history()[1..][last - 1] == each.latest
-  prove each.latest == wording
   prove every notice in pieces {
     if notice.number > wording.address.piece { not terms.stands_in(each, notice, pieces) }
   } by {
@@ -153,17 +132,6 @@ proof fn addition_is_alone(each: Paragraph, pieces: [Piece], wording: Wording) {
   require terms.was_sent(pieces, wording), wording.origin is :addition
   require every notice in pieces { not terms.may_reach(pieces, notice, wording.address) }
   claim each.earlier.is_empty() and each.latest == wording
-
-  prove not terms.is_touched_by(wording.address.piece, each, pieces)
-  prove each.history()[0] == wording
-
-  if each.earlier.size > 0 {
-    second = each.history()[1..][0]
-    prove terms.is_touched_by(second.address.piece, each, pieces)
-    prove every other in each.history() {
-      other == wording or other.address.piece >= second.address.piece
-    }
-  }
 }
 
 proof fn addition_stands(story: Story, pieces: [Piece], wording: Wording) {
@@ -174,36 +142,9 @@ proof fn addition_stands(story: Story, pieces: [Piece], wording: Wording) {
   claim story.has_current(wording)
     or (story.withdrawn.has(wording.text) and terms.is_sent_elsewhere(pieces, wording))
 
-  prove terms.is_sent(pieces, wording.address)
-  prove every each in story.paragraphs {
-    if each.has_address(wording.address) { each.history().has(wording) }
-  }
-
   prove every each in story.paragraphs {
     if each.has_address(wording.address) { each.earlier.is_empty() and each.latest == wording }
   } by {
     addition_is_alone(each, pieces, wording)
-  }
-
-  prove every each in story.paragraphs {
-    if each.has_address(wording.address) {
-      every notice in pieces {
-        not terms.touches(pieces, notice, each) and not terms.stands_in(each, notice, pieces)
-      }
-    }
-  }
-
-  prove story.has_current(wording) or story.withdrawn.has(wording.text)
-
-  if story.withdrawn.get(wording.text) is some(number) {
-    prove if terms.is_named_by(number, wording.text, pieces) {
-      terms.is_sent_elsewhere(pieces, wording)
-    }
-
-    prove every each in story.paragraphs {
-      if terms.is_taken_out_by(number, wording.text, each, pieces) {
-        terms.is_sent_elsewhere(pieces, wording)
-      }
-    }
   }
 }
