@@ -32,8 +32,10 @@ pub type Draft {
   // All the story's pieces, whether or not they've been applied yet.
   pub readonly sent: ProofOnly<List<Piece>>,
 }
+  // No paragraph is read twice.
   claim every id in @reading_order { id < @entries.size }
   claim is_each_once(@reading_order)
+  // Each wording was sent, and can be found by its address and by its piece.
   claim every entry in @entries { entry.paragraph.is_in_order() }
   claim every id, entry in @entries {
     every wording in entry.paragraph.history() {
@@ -43,6 +45,7 @@ pub type Draft {
         and ids.has(id)
     }
   }
+  // The tables have nothing else, apart from the addresses that corrections stand in for.
   claim every address, id in @holders {
     id < @entries.size
       and (@entries[id].paragraph.has_address(address)
@@ -58,11 +61,13 @@ pub type Draft {
     every number in numbers { terms.is_linked(@sent, number, named) }
   }
   claim every each in @withdrawals { is_withdrawal(@sent, each) }
+  // Whatever has happened to a paragraph or a text, a piece called for it.
   claim every entry in @entries { terms.wordings_have_cause(entry.paragraph, @sent) }
   claim every entry in @entries { terms.status_has_cause(entry.paragraph, @sent) }
   claim every text, number in @taken_out {
     any entry in @entries { terms.is_taken_out_by(number, text, entry.paragraph, @sent) }
   }
+  // No step undoes an earlier one.
   claim every method { @builds_on(old self) }
 
 pub fn Draft.new(sent: ProofOnly<List<Piece>>) -> Draft { Draft { sent } }
@@ -418,7 +423,6 @@ fn Draft.paragraphs_of(self, number: Number) -> Set<Id> {
   spec var met = List<Number>()
   while waiting.pop() is some(next) {
     invariant every other in waiting { terms.follows(@sent, other, number) }
-
     invariant met.has(number) or waiting.has(number)
     invariant every named in met {
       every other: Number {
@@ -437,11 +441,7 @@ fn Draft.paragraphs_of(self, number: Number) -> Set<Id> {
     if @followers.get(next) is some(numbers) { waiting.extend(numbers) }
   }
 
-  prove if @has_all_followers() {
-    every address, _ in @holders {
-      if terms.follows(@sent, address.piece, number) { met.has(address.piece) }
-    }
-  } by {
+  proof if @has_all_followers() {
     prove every address, _ in @holders {
       if terms.follows(@sent, address.piece, number) { met.has(address.piece) }
     } by {
@@ -467,7 +467,6 @@ fn wordings_of(number: Number, origin: Origin, texts: [Text]) -> List<Wording> {
 // The caller puts the new paragraph in the reading order.
 fn Draft.start_paragraph(edit self, wording: Wording, place: Address) -> Id {
   proved require was_sent(@sent, wording), not @holders.has(wording.address)
-
   claim result == old @entries.size and @entries.size == result + 1
   claim @entries[result].paragraph == Paragraph { latest: wording }
   claim @has_added(wording.address, result, old self)

@@ -11,7 +11,11 @@ pub type Status = current | dropped(Number) | withdrawn(Number)
 // `earlier` has the oldest first.
 pub data Paragraph { latest: Wording, earlier: List<Wording> = [], status: Status = :current }
 
-pub fn Paragraph.wordings(self) -> List<Wording> { @earlier + [@latest] }
+pub fn Paragraph.wordings(self) -> List<Wording> {
+  claim result == @history()
+
+  @earlier + [@latest]
+}
 
 pub fn Paragraph.reword(edit self, take wording: Wording) {
   claim @history() == (old self).history() + [old wording] and @status == old @status
@@ -28,6 +32,7 @@ pub spec fn are_distinct(paragraphs: [Paragraph]) -> Bool {
   }
 }
 
+// What `wordings` returns, for claims to use.
 pub spec fn Paragraph.history(self) -> [Wording] { @earlier + [@latest] }
 
 // True if one of its wordings was sent at this address.

@@ -28,8 +28,7 @@ pub fn Story.assemble(arrived: [Piece]) -> Story {
   claim every wording in result.current() { not result.withdrawn.has(wording.text) }
   claim every wording in result.current() { not is_withdrawn(arrived, wording.text) }
 
-  // **No wording is lost or invented,** and a paragraph's latest is its
-  // highest-numbered.
+  // **No wording is lost or invented,** and a paragraph's latest is its highest-numbered.
   claim terms.hold_what_was_sent(result.paragraphs, arrived)
 
   // **Every correction, replacement and withdrawal has its effect** on each paragraph that it
@@ -74,8 +73,8 @@ pub proof fn arrival_is_ignored(a: [Piece], b: [Piece]) {
   piece.order_ignores_arrival(a, b)
 }
 
-// **A paragraph that was added, and that no later piece is about, is current,** unless the same
-// text was sent somewhere else and withdrawn there.
+// **A paragraph that was added, and that no later piece is about, is current,** unless its text
+// was also sent somewhere else, and is withdrawn.
 pub proof fn untouched_addition_is_current(arrived: [Piece], wording: Wording) {
   require terms.was_sent(arrived, wording), wording.origin is :addition
   require every notice in arrived { not terms.may_reach(arrived, notice, wording.address) }
@@ -87,8 +86,9 @@ pub proof fn untouched_addition_is_current(arrived: [Piece], wording: Wording) {
   if Story.assemble(arrived) returns story { addition_stands(story, arrived, wording) }
 }
 
-// **Any wording stays its paragraph's latest until a later piece touches that paragraph.** It's
-// also current, unless it repeats withdrawn text, or corrects a paragraph that had already gone.
+// **Any wording stays its paragraph's latest until a later piece touches that paragraph.** An
+// addition's or a replacement's is also current, unless it repeats withdrawn text. A correction may
+// be to a paragraph that had already gone.
 pub proof fn untouched_wording_stands(arrived: [Piece], each: Paragraph, wording: Wording) {
   require each.history().has(wording)
   require every notice in arrived {
@@ -148,7 +148,6 @@ fn from_ordered(pieces: [Piece]) -> Story {
   proved require piece.is_in_order(pieces)
   claim every number: Number { result.disputed.has(number) == is_disputed(pieces, number) }
   claim terms.hold_what_was_sent(result.paragraphs, pieces)
-
   claim every each in result.paragraphs {
     every notice in pieces { terms.obeys(each, notice, pieces, result.withdrawn) }
   }

@@ -1,5 +1,6 @@
-// The terms that the claims on a story use. They say what the wire has sent, and know nothing of
-// how a story is assembled.
+// The terms that the claims on a story use. They say what the wire has sent and what that calls
+// for, and know nothing of how a story is assembled. A notice is a correction, a replacement or a
+// withdrawal.
 import ./paragraph { Paragraph, Wording }
 import ./piece { Address, Number, Piece, Target }
 
@@ -63,10 +64,12 @@ pub spec fn carries(sent: Piece, wording: Wording) -> Bool {
   }
 }
 
+// True if a piece that's used has a paragraph here.
 pub spec fn is_sent(pieces: [Piece], address: Address) -> Bool {
   any sent in pieces { is_used(pieces, sent) and has_place(sent, address) }
 }
 
+// True if a piece that's used has this very wording.
 pub spec fn was_sent(pieces: [Piece], wording: Wording) -> Bool {
   any sent in pieces { is_used(pieces, sent) and carries(sent, wording) }
 }
@@ -83,6 +86,7 @@ pub spec fn hold_what_was_sent(paragraphs: [Paragraph], pieces: [Piece]) -> Bool
     }
 }
 
+// True if the piece names the one with this number, or a paragraph of it.
 pub spec fn acts_on(sent: Piece, number: Int) -> Bool {
   match sent.action {
     :replace(some(named), _) | :withdraw(:piece(named)) => named == number
@@ -153,6 +157,7 @@ pub spec fn may_reach(pieces: [Piece], notice: Piece, address: Address) -> Bool 
   }
 }
 
+// True if the notice may be about any of the paragraph's wordings.
 pub spec fn touches(pieces: [Piece], notice: Piece, paragraph: Paragraph) -> Bool {
   any wording in paragraph.history() { may_reach(pieces, notice, wording.address) }
 }
@@ -184,6 +189,7 @@ pub spec fn status_has_cause(paragraph: Paragraph, pieces: [Piece]) -> Bool {
   }
 }
 
+// True if only corrections have reworded the paragraph from this number on.
 pub spec fn is_only_corrected_from(number: Int, paragraph: Paragraph) -> Bool {
   every wording in paragraph.history() {
     wording.address.piece < number or wording.origin is :correction

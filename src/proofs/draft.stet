@@ -1,4 +1,4 @@
-// The terms that a draft's steps use to say what they've done so far.
+// The terms that a draft's steps use to say what they've done so far, and lemmas about them.
 part of draft
 
 // True if nothing that the earlier draft had has been lost or undone.
@@ -64,10 +64,12 @@ spec fn Draft.holds_all_below(self, number: Int) -> Bool {
   }
 }
 
+// True if it has no wording from this piece or a later one.
 pub spec fn Draft.is_below(self, number: Int) -> Bool {
   every address, _ in @holders { address.piece < number }
 }
 
+// True if the piece has had its whole effect. Later steps keep this true.
 pub spec fn Draft.has_applied(self, piece: Piece) -> Bool {
   opaque
   @holds_all_below(piece.number)
