@@ -1,16 +1,18 @@
 // Finds stories by what they say now. Earlier and withdrawn wordings are never searched.
 import text_search { Span }
 import unicode
+import ./paragraph { Paragraph }
 import ./story { Story }
 
 // How many bytes of a paragraph an excerpt keeps before its first match, at most.
 const lead_in = 30
 
 // The words that were typed, in lower case and without accents.
-pub type Query { pub readonly words: List<Text> }
+pub type Query { words: List<Text> } where words.all(word => not word.has('\n'))
 
 // A story's name and current text in the same form, since folding them at each key would be slow.
-pub type Searchable { name: Text, paragraphs: List<Text> }
+// Each is on a line of its own, since one long text is quicker to search than many short ones.
+pub type Searchable { folded: Text }
 
 // A paragraph, to be shown from byte `start` on.
 pub data Excerpt { paragraph: Text, start: Size }
@@ -23,37 +25,57 @@ pub fn Query.new(typed: Str) -> Query {
 pub fn Searchable.new(name: Str, story: Story) -> Searchable {
   claim result.is_made_from(name, story)
 
-  Searchable {
-    name: text_search.fold(name),
-    paragraphs: story.current().map(wording => text_search.fold(wording.text)),
+  var folded = text_search.fold(name)
+  for at, each in story.paragraphs {
+    invariant is_folded_from(folded, name, story.paragraphs[..at])
+
+    if each.status is not :current { continue }
+    line = text_search.fold(each.latest.text)
+    prove every word: Text {
+      if not word.bytes.has('\n') {
+        (folded.bytes + ['\n'] + line.bytes).contains(word)
+          == (folded.contains(word) or line.contains(word))
+      }
+    } by {
+      word_is_on_one_line(folded.bytes, line.bytes, word.bytes)
+    }
+
+    folded.push('\n')
+    folded.add(line)
   }
+
+  Searchable { folded }
 }
 
 pub spec fn Searchable.is_made_from(self, name: Str, story: Story) -> Bool {
-  @name == text_search.fold(name)
-    and (every folded in @paragraphs {
-      any each in story.paragraphs {
-        each.status is :current and folded == text_search.fold(each.latest.text)
-      }
-    })
-    and every each in story.paragraphs {
-      if each.status is :current { @paragraphs.has(text_search.fold(each.latest.text)) }
-    }
+  is_folded_from(@folded, name, story.paragraphs)
 }
 
-// True if every word is in the story's name, or in the latest wording of a current paragraph.
-pub spec fn Query.finds(self, name: Str, story: Story) -> Bool {
-  every word in @words {
-    text_search.fold(name).contains(word) or any each in story.paragraphs {
-      each.status is :current and text_search.fold(each.latest.text).contains(word)
-    }
+spec fn is_folded_from(folded: Str, name: Str, paragraphs: [Paragraph]) -> Bool {
+  every word: Text {
+    if not word.bytes.has('\n') { folded.contains(word) == is_found(word, name, paragraphs) }
   }
 }
 
-pub fn Query.matches(self, folded: Searchable) -> Bool {
-  @words.all(
-    word => folded.name.contains(word) or folded.paragraphs.any(text => text.contains(word))
-  )
+proof fn word_is_on_one_line(first: [u8], second: [u8], word: [u8]) {
+  claim if not word.has('\n') {
+    (first + ['\n'] + second).contains(word) == (first.contains(word) or second.contains(word))
+  }
+}
+
+// True if the word is in the story's name, or in the latest wording of a current paragraph.
+spec fn is_found(word: Str, name: Str, paragraphs: [Paragraph]) -> Bool {
+  text_search.fold(name).contains(word) or any each in paragraphs {
+    each.status is :current and text_search.fold(each.latest.text).contains(word)
+  }
+}
+
+pub spec fn Query.finds(self, name: Str, story: Story) -> Bool {
+  every word in @words { is_found(word, name, story.paragraphs) }
+}
+
+pub fn Query.matches(self, story: Searchable) -> Bool {
+  @words.all(word => story.folded.contains(word))
 }
 
 // Returns where the words are in this text. The spans may overlap.

@@ -39,3 +39,7 @@ test "an excerpt of a text without spaces starts at the match" {
 test "an excerpt never starts inside a character" (text: Text, typed: Text) {
   expect (text + typed).ends_with(shown(typed, Story.assemble([add(1, [text + typed])])))
 }
+
+test "a word doesn't run from one paragraph into the next, and a line break divides a search" {
+  expect not finds("fire.ferries") and not finds("harbourfive") and finds("ferries\nfive")
+}
