@@ -58,11 +58,12 @@ are given. They don't rule out a crash.
   and replacements made to it. No correction brings back what was dropped or taken out.
 - No current paragraph is, word for word, a text that a withdrawal in that story names, or a wording
   that the named paragraph went on to have before it was withdrawn.
-- A paragraph is reworded, dropped or withdrawn only by a piece that covers it, or because it repeats
-  withdrawn text. Text counts as withdrawn only if a withdrawal covers a place or a paragraph that
-  had it. So an added paragraph that no later piece covers is current, unless its text was also sent
-  elsewhere and is withdrawn. Where the paragraph that's named never arrived, all that's proved is
-  that a correction or a withdrawal affects only that piece and what corrects or replaces it.
+- A paragraph is reworded, dropped or withdrawn only by a piece that covers it, or because it
+  repeats withdrawn text. Text counts as withdrawn only if a withdrawal covers a place or a
+  paragraph that had it. So an added paragraph that no later piece covers is current, unless its
+  text was also sent elsewhere and is withdrawn. Where the paragraph that's named never arrived, all
+  that's proved is that a correction or a withdrawal affects only that piece and what corrects or
+  replaces it.
 - The numbers that a story has as missing are exactly those, up to its highest, with no readable
   piece. The disputed ones are exactly those with two different readable pieces. A story is complete
   if it has neither, and only then.
@@ -70,8 +71,8 @@ are given. They don't rule out a crash.
 **A search**
 - The stories that are listed are exactly those that have each word in their name or in a current
   paragraph, or after Tab, the bookmarked ones among those. That holds after any change to the feed,
-  the search or the bookmarks. Splitting a search into words, and ignoring case and accents, are only
-  tested. That a word has no line break in it is checked on every search.
+  the search or the bookmarks. Splitting a search into words, and ignoring case and accents, are
+  only tested. That a word has no line break in it is checked on every search.
 - An excerpt is always taken from a current paragraph.
 
 **A bookmark**
@@ -79,23 +80,23 @@ are given. They don't rule out a crash.
   either on the list of changes or still in the story word for word.
 - A change is called a correction, a withdrawal or a drop by what has happened to the paragraph that
   had the printed wording, and a correction offers that paragraph's current text.
-- The new paragraphs are exactly the current ones that weren't printed in any wording. So all current
-  text was printed, or is offered as a correction, or is listed as new.
+- The new paragraphs are exactly the current ones that weren't printed in any wording. So all
+  current text was printed, or is offered as a correction, or is listed as new.
 - The changes are worked out afresh whenever the feed or the bookmarks change.
 - Setting or removing one bookmark leaves the others alone, and the program only confirms it after
   the save has succeeded. What the file then holds is only tested.
 
 ## What's only tested
 - The order of a story's paragraphs, which old paragraph a replacement's paragraph continues, and
-  when the story says CHECK. These are checked by examples, and against a model of the wire's editor,
-  who sends every kind of piece and may lose some. CHECK is also tried on generated feeds with
-  disputed pieces.
+  when the story says CHECK. These are checked by examples, and against a model of the wire's
+  editor, who sends every kind of piece and may lose some. CHECK is also tried on generated feeds
+  with disputed pieces.
 - Where a correction or a replacement for a missing piece is shown, and what a withdrawal takes out
   if its paragraph never arrived.
 - Reading and following the feed, finding an earlier version, and keeping the open story up to date.
-- All that the screens draw. On generated feeds, every page of every version is checked for withdrawn
-  text that isn't directly below its label. The list and the newest version's pages are checked for
-  the missing and disputed numbers.
+- All that the screens draw. On generated feeds, every page of every version is checked for
+  withdrawn text that isn't directly below its label. The list and the newest version's pages are
+  checked for the missing and disputed numbers.
 - Saving bookmarks, with several editors at once, a failing disk and a power cut.
 - Speed. A feed of 30,000 pieces (25 MB) loads in about 0.6 s. The screen pauses for as long each
   time it's read again, and memory peaks at about 320 MB.

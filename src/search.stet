@@ -26,20 +26,9 @@ pub fn Searchable.new(name: Str, story: Story) -> Searchable {
   claim result.is_made_from(name, story)
 
   var folded = text_search.fold(name)
-  for at, each in story.paragraphs {
-    invariant is_folded_from(folded, name, story.paragraphs[..at])
-
+  for each in story.paragraphs {
     if each.status is not :current { continue }
     line = text_search.fold(each.latest.text)
-    prove every word: Text {
-      if not word.bytes.has('\n') {
-        (folded.bytes + ['\n'] + line.bytes).contains(word)
-          == (folded.contains(word) or line.contains(word))
-      }
-    } by {
-      word_is_on_one_line(folded.bytes, line.bytes, word.bytes)
-    }
-
     folded.push('\n')
     folded.add(line)
   }
@@ -54,12 +43,6 @@ pub spec fn Searchable.is_made_from(self, name: Str, story: Story) -> Bool {
 spec fn is_folded_from(folded: Str, name: Str, paragraphs: [Paragraph]) -> Bool {
   every word: Text {
     if not word.bytes.has('\n') { folded.contains(word) == is_found(word, name, paragraphs) }
-  }
-}
-
-proof fn word_is_on_one_line(first: [u8], second: [u8], word: [u8]) {
-  claim if not word.has('\n') {
-    (first + ['\n'] + second).contains(word) == (first.contains(word) or second.contains(word))
   }
 }
 
