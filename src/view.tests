@@ -140,6 +140,30 @@ test "bookmarking the printed version lists what has since been corrected or wit
   expect screen.contains("new The fire was under control") and not screen.contains("Ferries")
 }
 
+// Returns the changes since a first version of "two hurt" and "roads shut".
+fn changes_after(later: [Piece]) -> Text {
+  var desk = Desk.new(helpers.feed_of("QUAKE", [add(1, ["two hurt", "roads shut"])]))
+  _ = desk.press("\rb")
+  desk.state.set_feed(
+    Feed.read(helpers.feed_of("QUAKE", [add(1, ["two hurt", "roads shut"])] + later))
+  )
+  desk.press("")
+}
+
+test "a correction is still called one after a replacement has carried it" {
+  screen = changes_after([
+    correct(2, 1, 1, "none hurt"),
+    replacement(3, none, ["none hurt", "roads shut"]),
+  ])
+  expect screen.contains("Paragraph 1  CORRECTED by piece 2") and not screen.contains("REWORDED")
+}
+
+test "a correction is still shown after a replacement has dropped its paragraph" {
+  screen = changes_after([correct(2, 1, 1, "none hurt"), replacement(3, none, ["roads shut"])])
+  expect screen.contains("CORRECTED by piece 2") and screen.contains("DROPPED by piece 3")
+  expect screen.contains("became none hurt")
+}
+
 test "the list says how much there is to fix, until the bookmark is moved or removed" {
   marked = "\r{left.repeat(3)}b{escape}"
   expect screen_after("{marked}{escape}").contains("HARBOUR-FIRE  ★ printed version 3, 2 to fix")
