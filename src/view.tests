@@ -428,6 +428,40 @@ test "withdrawn text has its label once its piece is disputed" {
   check_every_page([add(1, ["ash"]), add(1, ["oak"]), withdraw(2, :piece(1))])
 }
 
+// Returns the number that follows each copy of `label`.
+fn pieces_labeled(label: Str, text: Str) -> List<Int> {
+  text.lines().flat_map(row => numbers_after("{label} by piece ", row))
+}
+
+test "each change names all its corrections since print, and the piece that reworded it" (
+  traffic: Traffic,
+) {
+  set_time_limit(120s)
+  var desk = Desk.new(helpers.feed_of("TREES", helpers.arrivals(traffic)), size: (100, 120))
+  dispatch = copy desk.state.feed.dispatches[0]
+  _ = desk.press("\r")
+  for number in reverse 1..=dispatch.pieces.size {
+    screen = desk.press("b")
+    for index, printed in dispatch.version(number).current() {
+      (_, some(rest)) = screen.cut_text("Paragraph {index + 1}  ") else continue
+      labels = rest.cut_text("printed").0
+      holder = dispatch.story.paragraphs.first_where(each => each.wordings().has(printed))
+      since = (holder else continue).wordings()
+        .filter(each => each.address.piece >= printed.address.piece)
+      expect pieces_labeled("CORRECTED", labels)
+        == since[1..].filter(each => each.origin is :correction).map(each => each.address.piece)
+
+      // The text that stands comes from the piece after the last one that said something else.
+      other = since.find_last_where(each => each.text != since[since.size - 1].text)
+      for named in pieces_labeled("REWORDED", labels) {
+        expect other is some(at) and since[at + 1].address.piece == named
+      }
+    }
+
+    _ = desk.press("{escape}{left}")
+  }
+}
+
 // Returns the numbers in the phrase that follows `before`, such as "2, 5-7".
 fn numbers_after(before: Str, screen: Str) -> List<Int> {
   (_, some(rest)) = screen.cut_text(before) else return []
