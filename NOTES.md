@@ -53,6 +53,8 @@
   word, in any case and with any accents. The most recent story is listed first.
 - A story has one bookmark, and a new one replaces it. The list of changes also has the paragraphs
   that a replacement reworded or dropped, and then those that are new.
+- A change names every correction to its paragraph since print, even if a replacement has since
+  carried, reworded or dropped it. A corrected paragraph that was dropped shows its last wording.
 - A bookmark whose story isn't in the feed is kept, but not shown.
 - The program won't start if it can't read the feed or an existing bookmark file. If that happens
   later, it keeps what it had, and warns until the file can be read again.

@@ -17,8 +17,9 @@ pub type Fate =
   // The story no longer has it at all, as when its piece has become disputed.
   | gone
 
-// `index` is the paragraph's position in the bookmark.
-pub data Change { index: Size, fate: Fate }
+// `index` is the paragraph's position in the bookmark. `revisions` has its corrections and
+// rewordings since print, the oldest first.
+pub data Change { index: Size, fate: Fate, revisions: List<Wording> }
 
 // A bookmark, set against the story as it stands.
 pub data Review { mark: Bookmark, changes: List<Change>, additions: List<Wording> }
@@ -74,12 +75,20 @@ pub fn Bookmark.changes(self, story: Story) -> List<Change> {
     change.index < @paragraphs.size and is_fair(change.fate, @paragraphs[change.index], story)
   }
 
+  // **A change has every correction to its paragraph since print,** whatever came after it.
+  claim every change in result {
+    change.index < @paragraphs.size
+      and has_corrections(change.revisions, @paragraphs[change.index], story)
+  }
+
   holders = holders_in(story)
   standing = Set.of(story.current().map(wording => wording.text))
   var changes = List<Change>()
   for index, printed in @paragraphs {
-    if fate_of(printed, holder_of(printed, story, holders), standing) is some(fate) {
-      changes.push(Change { index, fate })
+    holder = holder_of(printed, story, holders)
+    if fate_of(printed, holder, standing) is some(fate) {
+      revisions = holder?.revisions_since(printed.address.piece) else []
+      changes.push(Change { index, fate, revisions })
     }
   }
 
@@ -105,6 +114,18 @@ spec fn is_fair(fate: Fate, printed: Printed, story: Story) -> Bool {
     :dropped(number) => has_ended(printed, :dropped(number), story)
     :gone => not is_current(story, printed.text)
       and not any each in story.paragraphs { has_had(each, printed) }
+  }
+}
+
+spec fn has_corrections(revisions: [Wording], printed: Printed, story: Story) -> Bool {
+  every each in story.paragraphs {
+    if has_had(each, printed) {
+      every wording in each.history() {
+        wording.origin is not :correction
+          or wording.address.piece <= printed.address.piece
+          or revisions.has(wording)
+      }
+    }
   }
 }
 

@@ -42,13 +42,20 @@ fn summary(review: Review) -> Text {
 
 fn change_item(change: Change, review: Review, dispatch: Dispatch) {
   printed = review.mark.paragraphs[change.index].text
-  label = look.outdated_label(dispatch, change.fate, printed)
+  label = look.outdated_label(dispatch, change, printed)
   ui.styled_text([run("Paragraph {change.index + 1}  ")] + label)
   if change.fate is :corrected(wording) {
     look.beside("printed", look.with_lost_words(printed, wording.text))
     look.beside("now", look.with_new_words(printed, wording.text))
   } else {
     look.beside("printed", [run(printed, look.struck)])
+  }
+
+  // What was printed still needs correcting, though the story has moved on.
+  if change.fate is :dropped(_)
+      and change.revisions.any(wording => wording.origin is :correction)
+      and change.revisions.last() is some(last) {
+    look.beside("became", look.with_new_words(printed, last.text))
   }
 }
 

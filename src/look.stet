@@ -3,9 +3,10 @@ import diff
 import time
 import extra/term_ui as ui
 import extra/tui { Run, Style }
-import ./bookmark { Fate, Review }
+import ./bookmark { Change, Fate, Review }
 import ./feed { Dispatch }
 import ./gaps
+import ./paragraph { Wording }
 import ./piece { Number }
 import ./story { Story }
 
@@ -36,23 +37,29 @@ pub fn source(dispatch: Dispatch, number: Number) -> Text {
   phrase
 }
 
-pub fn fate_label(dispatch: Dispatch, fate: Fate) -> Run {
+// Returns a line for each correction, and then one for whatever else has become of the paragraph.
+pub fn fate_label(dispatch: Dispatch, fate: Fate, revisions: [Wording]) -> List<Run> {
+  var lines = revisions
+    .filter(wording => wording.origin is :correction)
+    .map(wording => run("CORRECTED by {source(dispatch, wording.address.piece)}", caution))
+
   match fate {
-    :corrected(wording) => {
-      how = if wording.origin is :correction { "CORRECTED" } else { "REWORDED" }
-      run("{how} by {source(dispatch, wording.address.piece)}", caution)
+    :corrected(_) => if revisions.last() is some(last) and last.origin is :replacement {
+      lines.push(run("REWORDED by {source(dispatch, last.address.piece)}", caution))
     }
-    :withdrawn(number) => run("WITHDRAWN by {source(dispatch, number)}", alarm)
-    :dropped(number) => run("DROPPED by {source(dispatch, number)}", caution)
-    :gone => run("NO LONGER IN THE STORY", alarm)
+    :withdrawn(number) => lines.push(run("WITHDRAWN by {source(dispatch, number)}", alarm))
+    :dropped(number) => lines.push(run("DROPPED by {source(dispatch, number)}", caution))
+    :gone => lines.push(run("NO LONGER IN THE STORY", alarm))
   }
+
+  lines.flat_map(line => [run("\n"), line])[1..]
 }
 
 // Returns the label that goes above a text which no longer stands. The wire may have withdrawn that
-// text without withdrawing this paragraph, as when it was sent twice, and that takes a second line.
-pub fn outdated_label(dispatch: Dispatch, fate: Fate, text: Str) -> List<Run> {
-  var runs: List<Run> = [fate_label(dispatch, fate)]
-  if fate is not :withdrawn(_) and dispatch.story.withdrawn.get(text) is some(number) {
+// text without withdrawing this paragraph, as when it was sent twice, and that takes another line.
+pub fn outdated_label(dispatch: Dispatch, change: Change, text: Str) -> List<Run> {
+  var runs = fate_label(dispatch, change.fate, change.revisions)
+  if change.fate is not :withdrawn(_) and dispatch.story.withdrawn.get(text) is some(number) {
     runs.push(run("\nOld wording WITHDRAWN by {source(dispatch, number)}", alarm))
   }
 

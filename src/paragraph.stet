@@ -23,6 +23,24 @@ pub fn Paragraph.reword(edit self, take wording: Wording) {
   @earlier.push(replace(edit @latest, wording))
 }
 
+// Returns the wordings since this piece's, apart from those in which a replacement changed nothing.
+pub fn Paragraph.revisions_since(self, number: Number) -> List<Wording> {
+  claim every wording in result { @history().has(wording) and wording.address.piece > number }
+  claim every wording in @history() {
+    if wording.origin is :correction and wording.address.piece > number { result.has(wording) }
+  }
+
+  wordings = @wordings()
+  var revisions = List<Wording>()
+  for index, wording in wordings {
+    if wording.address.piece <= number { continue }
+    is_repeat = index > 0 and wording.text == wordings[index - 1].text
+    if wording.origin is :correction or not is_repeat { revisions.push(wording) }
+  }
+
+  revisions
+}
+
 // True if no two of the paragraphs have an address in common.
 pub spec fn are_distinct(paragraphs: [Paragraph]) -> Bool {
   every i, one in paragraphs {

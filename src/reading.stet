@@ -1,5 +1,5 @@
 // The story that's open, and where the editor is in it.
-import ./bookmark { Bookmark, Fate }
+import ./bookmark { Bookmark, Change }
 import ./feed { Dispatch }
 import ./paragraph { Paragraph }
 import ./piece { Address }
@@ -9,7 +9,7 @@ pub type Page = text | wordings | changes
 
 // One version of a story. `outdated` says what has since happened to each wording that it has and
 // the current story doesn't.
-pub data Version { number: Size, story: Story, outdated: Map<Address, Fate> }
+pub data Version { number: Size, story: Story, outdated: Map<Address, Change> }
 
 pub type Reading {
   pub readonly dispatch: Frozen<Dispatch>,
@@ -25,10 +25,8 @@ pub fn Reading.new(dispatch: Dispatch) -> Reading {
 fn version_of(dispatch: Dispatch, number: Size) -> Frozen<Version> {
   story = dispatch.version(number)
   mark = Bookmark.new(story, number)
-  outdated = Map.of(
-    mark.changes(dispatch.story),
-    change => (mark.paragraphs[change.index].address, change.fate),
-  )
+  outdated =
+    Map.of(mark.changes(dispatch.story), change => (mark.paragraphs[change.index].address, change))
   Frozen.of(Version { number, story, outdated })
 }
 
@@ -65,6 +63,6 @@ pub fn Reading.selected_paragraph(self) -> read Paragraph? {
 }
 
 // Returns what has happened to a paragraph of the version that's shown, if it no longer stands.
-pub fn Reading.fate_of(self, paragraph: Paragraph) -> Fate? {
+pub fn Reading.change_to(self, paragraph: Paragraph) -> Change? {
   @shown.outdated.get(paragraph.latest.address)
 }

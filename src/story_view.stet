@@ -73,9 +73,9 @@ pub fn show(edit reading: Reading) {
 }
 
 fn item(paragraph: Paragraph, reading: Reading) {
-  runs = if reading.fate_of(paragraph) is some(fate) {
+  runs = if reading.change_to(paragraph) is some(change) {
     text = paragraph.latest.text
-    look.outdated_label(reading.dispatch, fate, text) + [run("\n"), run(text, look.struck)]
+    look.outdated_label(reading.dispatch, change, text) + [run("\n"), run(text, look.struck)]
   } else {
     body(paragraph, reading.dispatch)
   }

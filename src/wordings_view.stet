@@ -18,14 +18,16 @@ pub fn show(reading: Reading) {
 }
 
 fn history(paragraph: Paragraph, reading: Reading) {
+  change = reading.change_to(paragraph)
   fate: Fate? = match paragraph.status {
-    :current => reading.fate_of(paragraph)
+    :current => change?.fate
     :dropped(number) => :dropped(number)
     :withdrawn(number) => :withdrawn(number)
   }
 
   if fate is some(ending) {
-    ui.styled_text([look.fate_label(reading.dispatch, ending), run("\n")])
+    label = look.fate_label(reading.dispatch, ending, change?.revisions else [])
+    ui.styled_text(label + [run("\n")])
   }
 
   wordings = paragraph.wordings()
