@@ -32,6 +32,11 @@ test "damaged lines are listed, and the rest is read" {
   expect dispatch_in(feed, "A").story.missing.map(gap => (gap.first, gap.last)) == [(2, 2)]
 }
 
+test "a last piece that's cut short leaves its story incomplete" {
+  feed = Feed.read(concat([flash, "\n", `{"story":"A","number":2,"kind":"withdraw","reason":"Fa`]))
+  expect dispatch_in(feed, "A").story.missing.map(gap => (gap.first, gap.last)) == [(2, 2)]
+}
+
 test "a version has what had arrived, and not a correction that came late" {
   fire = dispatch_in(Feed.read(demo_feed), "HARBOUR-FIRE")
   expect fire.pieces.map(each => each.number) == [1, 2, 4, 3, 5, 6]
