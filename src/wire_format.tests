@@ -55,6 +55,31 @@ test "a line with no usable story or number leaves nothing behind" {
   expect read_line(line) fails Damaged { arrival: none, .. }
 }
 
+// Returns the piece, or what a damaged line leaves in its place.
+fn arrival_in(line: [u8]) -> Arrival? {
+  arrival = read_line(line) catch damaged { return damaged.arrival }
+  arrival
+}
+
+test "a line that breaks off names its own piece once it has shown both story and number" {
+  label = each(
+    `{"story":"QUAKE, \"B\"","number":31,`,
+    `{"number":31,"see":[{"story":"FIRE","number":7},"]"],"story":"QUAKE, \"B\"",`,
+  )
+  line = label + `"kind":"add","paragraphs":["Two hurt, \"one\" badly.","Roads shut."]}`
+  lost = Arrival { story: `QUAKE, "B"`, piece: Piece { number: 31, action: :unreadable } }
+  for end in 0..line.size {
+    expect arrival_in(line[..end]) == if end >= label.size { lost } else { none }
+  }
+}
+
+test "no bytes after a line's story and number can hide its piece" (noise: List<u8>, at: u8) {
+  rest = `"kind":"add","paragraphs":["a","b"]}`
+  split = Int(at) % (rest.size + 1)
+  line = concat([`{"story":"QUAKE","number":3,`, rest[..split], noise, rest[split..]])
+  expect arrival_in(line) is some(found) and found.story == "QUAKE" and found.piece.number == 3
+}
+
 test "no damage to a line makes the reader panic" (position: u8, byte: u8) {
   var line = line_with(`"kind":"correct","piece":1,"paragraph":2,"text":"a"`).into_bytes()
   line[Int(position) % line.size] = byte
