@@ -44,8 +44,9 @@
   Withdrawing the whole story needs no CHECK, and doesn't clear an earlier one.
 - If different pieces have one number, the story is incomplete and none of their text is used. A
   withdrawal among them is still obeyed.
-- A line that can't be read is skipped, with a warning on every screen. If it still shows its story
-  and number, that piece counts as missing until it's sent again.
+- A line that can't be read is skipped, with a warning on every screen. If its story and number come
+  before the place where it breaks off or stops being JSON, that piece counts as missing until it's
+  sent again.
 - Withdrawn text can be read only under a WITHDRAWN label: among a paragraph's wordings, in an
   earlier version, and in the list of changes. If its paragraph was corrected, dropped or disputed
   instead of withdrawn, as a twin may be, it has both labels.

@@ -49,10 +49,47 @@ pub fn read_line(line: [u8]) -> Arrival {
 }
 
 fn lost_piece(line: [u8]) -> Arrival? {
-  label = try json.try_decode<Label>(line.utf8_lossy())
+  label = try label_of(line.utf8_lossy())
   story = tidy(label.story)
   if story.is_empty() { return none }
   Arrival { story, piece: Piece { number: label.number, action: :unreadable } }
+}
+
+// The line may break off or stop being JSON anywhere, so this reads only as many fields as it
+// needs.
+fn label_of(line: Str) -> Label? {
+  for end in field_ends(line) {
+    label = json.decode<Label>(line[..end] + "}") catch e {
+      if e.cause is :missing { continue }
+      return none
+    }
+
+    return label
+  }
+
+  none
+}
+
+// Returns the position of the comma or brace that follows each of the outermost object's fields.
+fn field_ends(line: [u8]) -> List<Size> {
+  var ends = List<Size>(), depth = 0, is_quoted = false, is_escaped = false
+  for at, byte in line {
+    if is_quoted {
+      is_quoted = is_escaped or byte != '"'
+      is_escaped = not is_escaped and byte == '\\'
+      continue
+    }
+
+    if depth == 1 and byte is ',' | '}' { ends.push(at) }
+    match byte {
+      '"' => is_quoted = true
+      '{' | '[' => depth += 1
+      '}' | ']' => depth -= 1
+      else => {}
+    }
+  }
+
+  ends
 }
 
 fn Fields.arrival(self) -> Arrival {
