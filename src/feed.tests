@@ -37,6 +37,12 @@ test "a last piece that's cut short leaves its story incomplete" {
   expect dispatch_in(feed, "A").story.missing.map(gap => (gap.first, gap.last)) == [(2, 2)]
 }
 
+test "a withdrawal whose reason is null is obeyed" {
+  feed =
+    Feed.read(concat([flash, "\n", `{"story":"A","number":2,"kind":"withdraw","reason":null}`]))
+  expect dispatch_in(feed, "A").story.current().is_empty() and feed.damaged.is_empty()
+}
+
 test "a version has what had arrived, and not a correction that came late" {
   fire = dispatch_in(Feed.read(demo_feed), "HARBOUR-FIRE")
   expect fire.pieces.map(each => each.number) == [1, 2, 4, 3, 5, 6]
