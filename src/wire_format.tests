@@ -16,6 +16,21 @@ test "each kind of piece is read" {
   expect piece_with(`"kind":"withdraw","piece":2,"paragraph":4`) == withdraw_paragraph(3, 2, 4)
 }
 
+test "a field that's null is the same as one that's left out" {
+  fields = each(
+    `"kind":"add","paragraphs":["a"]`,
+    `"kind":"replace","paragraphs":["a"]`,
+    `"kind":"correct","piece":1,"paragraph":2,"text":"a"`,
+    `"kind":"correct","piece":1,"paragraph":2`,
+    `"kind":"withdraw"`,
+    `"kind":"withdraw","piece":2`,
+  )
+  name = each(`"piece"`, `"paragraph"`, `"paragraphs"`, `"text"`, `"time"`, `"reason"`)
+  if not fields.contains(name) {
+    expect arrival_in(line_with("{fields},{name}:null")) == arrival_in(line_with(fields))
+  }
+}
+
 test "the time and the reason are kept" {
   line = line_with(`"kind":"withdraw","time":"1970-01-01T01:01:00+01:00","reason":"Wrong town"`)
   expect read_line(line).note == Note { time: Moment.epoch() + 1m, reason: "Wrong town" }
