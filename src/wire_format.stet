@@ -20,9 +20,9 @@ data Fields is Json {
   piece: Number?,
   paragraph: Number?,
   paragraphs: List<Text> = [],
-  text: Text = "",
+  text: Text?,
   time: Moment?,
-  reason: Text = "",
+  reason: Text?,
 }
 
 data Label is Json { story: Text, number: Number }
@@ -101,7 +101,7 @@ fn Fields.arrival(self) -> Arrival {
   Arrival {
     story,
     piece: Piece { number: @number, action },
-    note: Note { time: @time, reason: tidy(@reason) },
+    note: Note { time: @time, reason: tidy(@reason else "") },
   }
 }
 
@@ -114,7 +114,7 @@ fn Fields.action(self) -> Action {
     }
     :correct => {
       (some(named), some(paragraph)) = (@piece, @paragraph) else fail Problem.no_address
-      text = tidy(@text)
+      text = tidy(@text else "")
       if text.is_empty() { fail Problem.no_text }
       :correct(Address { piece: named, paragraph }, text)
     }
