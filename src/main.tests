@@ -107,11 +107,30 @@ test "a piece that's added to the file appears, and so does a colleague's bookma
 test "the screen warns for as long as the feed can't be read" with scenarios {
   with_desk(() => {
     program = start()
-    scenarios.main_host().edit_disk(disk => { _ = disk.files.swap_remove("day.jsonl") })
+    remove("day.jsonl")
     press(program, "", "MAY BE OUT OF DATE")
     press(program, "bank", "1 of 4 stories")
     expect screen(program).contains("MAY BE OUT OF DATE")
     write_file("day.jsonl", demo_feed)
     expect becomes_true(5s, () => not screen(program).contains("MAY BE OUT OF DATE"))
+  })
+}
+
+fn remove(path: Str) {
+  scenarios.main_host().edit_disk(disk => { _ = disk.files.swap_remove(path) })
+}
+
+fn replace_with_folder(path: Str) {
+  scenarios.main_host().edit_disk(disk => {
+    _ = disk.files.swap_remove(path)
+    disk.files["{path}/inside"] = []
+  })
+}
+
+test "the screen warns if a folder takes the feed's place" with scenarios {
+  with_desk(() => {
+    program = start()
+    replace_with_folder("day.jsonl")
+    press(program, "", "MAY BE OUT OF DATE")
   })
 }
