@@ -116,15 +116,17 @@ test "the screen warns for as long as the feed can't be read" with scenarios {
   })
 }
 
+// Removes a file or a folder.
 fn remove(path: Str) {
-  scenarios.main_host().edit_disk(disk => { _ = disk.files.swap_remove(path) })
+  scenarios.main_host().edit_disk(disk => {
+    _ = disk.files.swap_remove(path)
+    _ = disk.folders.swap_remove(path)
+  })
 }
 
 fn replace_with_folder(path: Str) {
-  scenarios.main_host().edit_disk(disk => {
-    _ = disk.files.swap_remove(path)
-    disk.files["{path}/inside"] = []
-  })
+  remove(path)
+  scenarios.main_host().edit_disk(disk => disk.folders[path] = true)
 }
 
 test "the screen warns if a folder takes the feed's place" with scenarios {
@@ -132,5 +134,29 @@ test "the screen warns if a folder takes the feed's place" with scenarios {
     program = start()
     replace_with_folder("day.jsonl")
     press(program, "", "MAY BE OUT OF DATE")
+  })
+}
+
+const no_bookmarks = `{"stories":{}}`
+
+test "each file that can't be read has its own warning, until it's back" with scenarios {
+  with_desk(() => {
+    write_file("bookmarks.json", no_bookmarks)
+    program = start()
+    (feed, bookmarks) = (each("fine", "missing", "folder"), each("fine", "garbled", "folder"))
+    if feed == "missing" { remove("day.jsonl") }
+    if feed == "folder" { replace_with_folder("day.jsonl") }
+    if bookmarks == "garbled" { write_file("bookmarks.json", "shopping list") }
+    if bookmarks == "folder" { replace_with_folder("bookmarks.json") }
+    scenarios.wait(3s)
+    expect screen(program).contains("Can't read the feed") == (feed != "fine")
+    expect screen(program).contains("Can't read the bookmarks") == (bookmarks != "fine")
+    expect screen(program).contains("4 of 4 stories")
+
+    remove("day.jsonl")
+    remove("bookmarks.json")
+    write_file("day.jsonl", demo_feed)
+    write_file("bookmarks.json", no_bookmarks)
+    expect becomes_true(5s, () => not screen(program).contains("Can't read"))
   })
 }
