@@ -21,7 +21,7 @@ pub type App {
   pub shows_damage: Bool = false,
   pub notice: Text = "",
   // Why what's on the screen may be out of date, if it may.
-  pub reload_failure: Text = "",
+  pub reload_failures: List<Text> = [],
 }
   // **What's listed, and what has changed since print, is never out of date.**
   claim identical(@reviews, review_all(@feed, @bookmarks))

@@ -10,9 +10,13 @@ pub fn Follower.new(path: Path) -> Follower { Follower { seen: io.stat(path) } }
 // Calls `reload` if the file has changed. If that fails, it's called again next time.
 pub fn Follower.check<E>(edit self, path: Path, reload: fn() fails E | io.Error) {
   now = io.stat(path)
+  if now == @seen { return }
+  if now is some(stat) and stat.kind is not :file {
+    // A pipe can only be read once, and reading a new one could freeze the screen.
+    if @seen is some(before) and before.kind == stat.kind { return }
+    fail io.error(path, :not_file)
+  }
 
-  // A pipe can only be read once.
-  if now == @seen or (now is some(stat) and stat.kind is not :file) { return }
   reload()
   @seen = now
 }

@@ -55,16 +55,16 @@ fn load(paths: Paths) -> State {
 }
 
 fn reload(edit state: State, paths: Paths) {
-  state.app.reload_failure.clear()
+  state.app.reload_failures.clear()
   state.bookmarks.check(
     paths.bookmarks,
     () => state.app.set_bookmarks(bookmark_file.load(paths.bookmarks)),
   ) catch e {
-    state.app.reload_failure = "Can't read the bookmarks: {e}"
+    state.app.reload_failures.push("Can't read the bookmarks: {e}")
   }
 
   state.feed.check(paths.feed, () => state.app.set_feed(Feed.read(io.read(paths.feed)))) catch e {
-    state.app.reload_failure = "MAY BE OUT OF DATE. Can't read the feed: {e}"
+    state.app.reload_failures.push("MAY BE OUT OF DATE. Can't read the feed: {e}")
   }
 }
 

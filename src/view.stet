@@ -31,7 +31,7 @@ pub fn show(edit state: App) -> Request? {
     }
 
     if not state.shows_damage { damage_view.warning(state.feed.damaged) }
-    if not state.reload_failure.is_empty() { ui.text(state.reload_failure, style: look.alarm) }
+    for failure in state.reload_failures { ui.text(failure, style: look.alarm) }
     if not state.notice.is_empty() { ui.text(state.notice, style: look.alarm) }
   })
 
