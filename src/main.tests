@@ -81,6 +81,19 @@ test "a bookmark that can't be saved isn't shown as saved" with scenarios {
   })
 }
 
+test "a piece that arrives doesn't hide that a bookmark wasn't saved" with scenarios {
+  with_desk(() => {
+    program = start("day.jsonl --bookmarks nowhere/marks.json")
+    press(program, "\rb", "NOT SAVED")
+    write_file("day.jsonl", concat([
+      demo_feed,
+      `{"story":"HARBOUR-FIRE","number":7,"kind":"withdraw"}`,
+    ]))
+    press(program, "", "A new version has arrived.")
+    expect screen(program).contains("NOT SAVED")
+  })
+}
+
 test "it won't start on a bookmark file that holds something else" with scenarios {
   with_desk(() => {
     write_file("bookmarks.json", "shopping list")
