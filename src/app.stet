@@ -76,6 +76,9 @@ fn listing(feed: Feed, reviews: Map<Text, Review>, typed: Str, only_printed: Boo
 
 // Keeps the editor's search, selection and open story.
 pub fn App.set_feed(edit self, take feed: Feed) {
+  // **A file that changes never hides a notice.**
+  claim @notice.contains(old @notice)
+
   chosen = @selected_name()
   @reviews = review_all(feed, @bookmarks)
   @feed = Frozen.of(feed)
@@ -98,6 +101,8 @@ fn App.update_reading(edit self) {
 }
 
 pub fn App.set_bookmarks(edit self, take bookmarks: Bookmarks) {
+  claim @notice == old @notice
+
   chosen = @selected_name()
   @reviews = review_all(@feed, bookmarks)
   @bookmarks = Frozen.of(bookmarks)
