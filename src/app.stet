@@ -19,7 +19,8 @@ pub type App {
   // The story that's open, if one is.
   pub reading: Reading? = none,
   pub shows_damage: Bool = false,
-  pub notice: Text = "",
+  // What has happened since the last key.
+  pub readonly notices: List<Text> = [],
   // Why what's on the screen may be out of date, if it may.
   pub reload_failures: List<Text> = [],
 }
@@ -77,7 +78,7 @@ fn listing(feed: Feed, reviews: Map<Text, Review>, typed: Str, only_printed: Boo
 // Keeps the editor's search, selection and open story.
 pub fn App.set_feed(edit self, take feed: Feed) {
   // **A file that changes never hides a notice.**
-  claim @notice.contains(old @notice)
+  claim every notice in old @notices { @notices.has(notice) }
 
   chosen = @selected_name()
   @reviews = review_all(feed, @bookmarks)
@@ -89,19 +90,21 @@ pub fn App.set_feed(edit self, take feed: Feed) {
 
 // The notice warns an editor who is about to bookmark a version that they haven't read.
 fn App.update_reading(edit self) {
+  claim every notice in old @notices { @notices.has(notice) }
+
   edit open = @reading else return
   dispatch = @feed.find(open.dispatch.name) else {
-    @notice = "{open.dispatch.name} is no longer in the feed."
+    @notices.push_unique("{open.dispatch.name} is no longer in the feed.")
     @reading = none
     return
   }
 
-  if dispatch.pieces != open.dispatch.pieces { @notice = "A new version has arrived." }
+  if dispatch.pieces != open.dispatch.pieces { @notices.push_unique("A new version has arrived.") }
   open.update(dispatch)
 }
 
 pub fn App.set_bookmarks(edit self, take bookmarks: Bookmarks) {
-  claim @notice == old @notice
+  claim @notices == old @notices
 
   chosen = @selected_name()
   @reviews = review_all(@feed, bookmarks)
@@ -116,6 +119,10 @@ pub fn App.confirm_saved(edit self, take bookmarks: Bookmarks) {
   edit open = @reading else return
   open.page = if @reviews.has(open.dispatch.name) { :changes } else { :text }
 }
+
+pub fn App.notify(edit self, notice: Str) { @notices.push_unique(notice) }
+
+pub fn App.clear_notices(edit self) { @notices.clear() }
 
 pub fn App.search(edit self, typed: Str) {
   @typed = typed

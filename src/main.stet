@@ -75,7 +75,7 @@ fn save(edit state: App, path: Path, request: view.Request) {
   }
 
   saved = bookmark_file.save(path, request.name, request.mark) catch e {
-    state.notice = "NOT SAVED: {e}"
+    state.notify("NOT SAVED: {e}")
     return
   }
 

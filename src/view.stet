@@ -15,7 +15,7 @@ pub data Request { name: Text, mark: Bookmark? }
 pub fn show(edit state: App) -> Request? {
   // A notice lasts until the next key.
   ui.intercept_keys(_ => {
-    state.notice.clear()
+    state.clear_notices()
     false
   })
 
@@ -32,7 +32,7 @@ pub fn show(edit state: App) -> Request? {
 
     if not state.shows_damage { damage_view.warning(state.feed.damaged) }
     for failure in state.reload_failures { ui.text(failure, style: look.alarm) }
-    if not state.notice.is_empty() { ui.text(state.notice, style: look.alarm) }
+    for notice in state.notices { ui.text(notice, style: look.alarm) }
   })
 
   if ui.is_pressed(:char('r'), mods: :ctrl) { state.shows_damage = true }
