@@ -57,6 +57,17 @@ test "withdrawn text can't be found" {
   expect screen_after(each("watchman", "transport")).contains("No story matches.")
 }
 
+test "withdrawn text can't be found after a replacement has split its paragraph" {
+  var desk = Desk.new(helpers.feed_of("FIRE", [
+    add(1, ["Two died. A watchman has been arrested.", "Roads are shut."]),
+    replacement(2, none, ["Two died.", "A watchman has been arrested.", "Roads are shut."]),
+    withdraw_paragraph(3, 1, 1),
+  ]))
+  list = desk.press("")
+  expect list.contains("Roads are shut.") and not list.contains("Two died.")
+  expect desk.press("died").contains("No story matches.")
+}
+
 test "the arrows move the selection while the search box has the keys" {
   var desk = Desk.new()
   _ = desk.press(down)
