@@ -153,6 +153,64 @@ test "a withdrawal follows its paragraph through a rewording" {
   expect texts(pieces) == ["lead", "roads shut"]
 }
 
+// Each paragraph is a list of sentences, which are true where a replacement breaks it before them.
+type Breaks = List<Bool> where 1 <= it.size <= 6
+type Layout = List<Breaks> where 1 <= it.size <= 4
+
+// Returns a paragraph in the parts that these breaks make. No other paragraph has its words.
+fn parts_of(paragraph: Size, breaks: [Bool]) -> List<Text> {
+  var parts = List<Text>()
+  for index, is_break in breaks {
+    sentence = "Topic{paragraph}x{index} detail{paragraph}x{index}."
+    if index == 0 or is_break {
+      parts.push(sentence)
+    } else {
+      parts[parts.size - 1] += " {sentence}"
+    }
+  }
+
+  parts
+}
+
+test "a withdrawal takes out all the parts that its paragraph was split into, and no others" (
+  layout: Layout,
+  pick: u8,
+  is_for_story: Bool,
+) {
+  parts = List.filled_by(layout.size, index => parts_of(index, layout[index]))
+  sent = [
+    add(1, parts.map(each => each.join(" "))),
+    replacement(2, if is_for_story { none } else { 1 }, parts.flat_map(each => each)),
+  ]
+  named = Int(pick) % parts.size
+  expect texts(sent[..] + [withdraw_paragraph(3, 1, named + 1)])
+    == (parts[..named] + parts[named + 1..]).flat_map(each => each)
+  expect texts(sent[..] + [withdraw(3, :piece(1))]).is_empty()
+
+  // Once it's split, each part can be withdrawn alone.
+  all_parts = parts.flat_map(each => each)
+  alone = Int(pick) % all_parts.size
+  expect texts(sent[..] + [withdraw_paragraph(3, 2, alone + 1)])
+    == all_parts[..alone] + all_parts[alone + 1..]
+}
+
+test "a sentence of a withdrawn paragraph stands if it wasn't split from it" {
+  (sound, both) = ("Roads are shut.", "Roads are shut. A watchman has been arrested.")
+
+  // The wire sends it again afterward.
+  again = each(add(3, [sound]), replacement(3, 1, [sound]))
+  expect texts([add(1, [both]), withdraw(2, :piece(1)), again]) == [sound]
+
+  // It was a paragraph already.
+  first = each(add(1, [sound]), replacement(1, none, [sound]))
+  carried = replacement(3, none, [sound, both])
+  expect texts([first, add(2, [both]), carried, withdraw(4, :piece(2))]) == [sound]
+
+  // A heading only has some of its words.
+  headed = replacement(2, none, ["Roads", both])
+  expect texts([add(1, [both]), headed, withdraw_paragraph(3, 1, 1)]) == ["Roads"]
+}
+
 test "a lone paragraph is continued by a lone replacement, whatever its words" {
   flash = "Quake hits Ansel."
   rewrite = "A strong tremor shook the port on Friday."
