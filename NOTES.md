@@ -28,8 +28,11 @@
   text that's reworded in a new paragraph, quoted inside one or sent in another story isn't caught.
 - A replacement's paragraphs continue the old ones that are identical, or else have half their words
   in common. Any other old paragraph is dropped, and any other paragraph of the replacement is new.
+- If a replacement splits a paragraph between its sentences, withdrawing the original takes out each
+  part that's still word for word. A sentence that's sent after the withdrawal, or that was already
+  a paragraph of its own, stands.
 - A replacement of just one paragraph, for a piece or story with just one standing, continues it
-  whatever its words. A repeat of withdrawn text doesn't count as standing.
+  whatever its words. A repeat of a whole withdrawn paragraph doesn't count as standing.
 - Replacing or withdrawing a piece also covers the corrections and replacements made to it.
 - Withdrawing a correction or a replacement doesn't bring back the older wording, but the wire may
   send that again. A withdrawal can't be withdrawn.

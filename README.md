@@ -60,7 +60,8 @@ are given. They don't rule out a crash.
   that the named paragraph went on to have before it was withdrawn.
 - A paragraph is reworded, dropped or withdrawn only by a piece that covers it, or because it
   repeats withdrawn text. Text counts as withdrawn only if a withdrawal covers a place or a
-  paragraph that had it. So an added paragraph that no later piece covers is current, unless its
+  paragraph that had it, or if a replacement sent it as a new paragraph and it's part of such a
+  text. So an added paragraph that no later piece covers is current, unless its
   text was also sent elsewhere and is withdrawn. Where the paragraph that's named never arrived, all
   that's proved is that a correction or a withdrawal affects only that piece and what corrects or
   replaces it.
@@ -91,6 +92,7 @@ are given. They don't rule out a crash.
   when the story says CHECK. These are checked by examples, and against a model of the wire's
   editor, who sends every kind of piece and may lose some. CHECK is also tried on generated feeds
   with disputed pieces.
+- That withdrawing a paragraph takes out the parts that a replacement split from it.
 - Where a correction or a replacement for a missing piece is shown, and what a withdrawal takes out
   if its paragraph never arrived.
 - Reading and following the feed, finding an earlier version, and keeping the open story up to date.

@@ -5,6 +5,7 @@ import ./draft { Draft }
 import ./gaps { Gap }
 import ./paragraph { Paragraph, Wording }
 import ./piece { Address, Number, Piece, Withdrawal }
+import ./split
 import ./terms { is_disputed, is_missing, is_withdrawn, withdraws }
 
 pub type Story {
@@ -167,9 +168,21 @@ fn from_ordered(pieces: [Piece]) -> Story {
   }
 
   (story, disputed, after_drop) = apply_all(pieces)
-  withdrawn = with_named_texts(story.taken_out, pieces)
+  paragraphs = story.in_reading_order()
+  spec drafted = paragraphs
+  spec taken_out = story.taken_out
+  named = with_named_texts(story.taken_out, pieces)
+  spec unsplit = named
+  withdrawn = with_split_texts(named, paragraphs)
+  shown = withhold(paragraphs, withdrawn)
+  prove every text: Text {
+    if taken_out.has(text) or is_withdrawn(pieces, text) { withdrawn.has(text) }
+  }
+
+  proof still_obeyed(drafted, shown, pieces, taken_out, withdrawn)
+  proof still_split_off(drafted, shown, unsplit, withdrawn)
   Story {
-    paragraphs: withhold(story.in_reading_order(), withdrawn),
+    paragraphs: shown,
     missing: missing_from(pieces),
     disputed,
     strays: story.strays,
@@ -311,6 +324,22 @@ fn add_named_texts(edit withdrawn: Map<Text, Number>, sent: Piece, withdrawals: 
       _ = withdrawn.get_or_insert(text, first.number)
     }
   }
+}
+
+// Adds the texts that replacements had split from the withdrawn ones.
+fn with_split_texts(
+  take withdrawn: Map<Text, Number>,
+  paragraphs: [Paragraph],
+) -> Map<Text, Number> {
+  claim every text, number in old withdrawn { result.get(text) == number }
+  claim every text, number in result {
+    (old withdrawn).get(text) == number
+      or any each in paragraphs { terms.is_split_off(number, text, each, old withdrawn) }
+  }
+
+  parts = split.withdrawn_parts(paragraphs, withdrawn)
+  for text, number in parts { _ = withdrawn.get_or_insert(text, number) }
+  withdrawn
 }
 
 // Withdrawn text stays withdrawn when another piece repeats it, as a careless replacement may.

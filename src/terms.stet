@@ -245,6 +245,21 @@ pub spec fn is_taken_out_by(
   }
 }
 
+// True if a replacement began the paragraph with this text, which is part of a longer one that the
+// piece with this number went on to withdraw.
+pub spec fn is_split_off(
+  number: Int,
+  text: Text,
+  paragraph: Paragraph,
+  withdrawn: Map<Text, Number>,
+) -> Bool {
+  first = paragraph.history()[0]
+  first.text == text
+    and first.origin is :replacement
+    and first.address.piece < number
+    and any whole, by in withdrawn { by == number and whole != text and whole.contains(text) }
+}
+
 pub spec fn first_piece_of(target: Target) -> Int {
   match target {
     :story => 1
@@ -266,7 +281,8 @@ pub spec fn changes_have_cause(
   })
     and every text, number in withdrawn {
       is_named_by(number, text, pieces)
-        or any each in paragraphs { is_taken_out_by(number, text, each, pieces) }
+        or (any each in paragraphs { is_taken_out_by(number, text, each, pieces) })
+        or any each in paragraphs { is_split_off(number, text, each, withdrawn) }
     }
 }
 

@@ -148,3 +148,46 @@ proof fn addition_stands(story: Story, pieces: [Piece], wording: Wording) {
     addition_is_alone(each, pieces, wording)
   }
 }
+
+// Withholding more text undoes no notice.
+proof fn still_obeyed(
+  before: [Paragraph],
+  after: [Paragraph],
+  pieces: [Piece],
+  fewer: Map<Text, Number>,
+  more: Map<Text, Number>,
+) {
+  require after.size == before.size
+  require every index, each in before {
+    after[index].history() == each.history()
+      and (after[index].status == each.status or after[index].status is :withdrawn(_))
+  }
+
+  require every text: Text {
+    if fewer.has(text) { more.has(text) }
+  }
+
+  require every each in before {
+    every notice in pieces { terms.obeys(each, notice, pieces, fewer) }
+  }
+
+  claim every each in after {
+    every notice in pieces { terms.obeys(each, notice, pieces, more) }
+  }
+}
+
+proof fn still_split_off(
+  before: [Paragraph],
+  after: [Paragraph],
+  fewer: Map<Text, Number>,
+  more: Map<Text, Number>,
+) {
+  require after.size == before.size
+  require every index, each in before { after[index].history() == each.history() }
+  require every text, number in fewer { more.get(text) == number }
+  claim every text, number in more {
+    if any each in before { terms.is_split_off(number, text, each, fewer) } {
+      any each in after { terms.is_split_off(number, text, each, more) }
+    }
+  }
+}
