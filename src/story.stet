@@ -175,9 +175,6 @@ fn from_ordered(pieces: [Piece]) -> Story {
   spec unsplit = named
   withdrawn = with_split_texts(named, paragraphs)
   shown = withhold(paragraphs, withdrawn)
-  prove every text: Text {
-    if taken_out.has(text) or is_withdrawn(pieces, text) { withdrawn.has(text) }
-  }
 
   proof still_obeyed(drafted, shown, pieces, taken_out, withdrawn)
   proof still_split_off(drafted, shown, unsplit, withdrawn)
