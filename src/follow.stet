@@ -14,7 +14,7 @@ pub fn Follower.check<E>(edit self, path: Path, reload: fn() fails E | io.Error)
   if now is some(stat) and stat.kind is not :file {
     // A pipe can only be read once, and reading a new one could freeze the screen.
     if @seen is some(before) and before.kind == stat.kind { return }
-    fail io.error(path, :not_file)
+    fail io.error(path, if stat.kind is :folder { :is_folder } else { :not_file })
   }
 
   reload()
