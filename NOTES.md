@@ -4,6 +4,23 @@
 - **Should withdrawing a piece take out a replacement that named it, even one that dropped all its
   paragraphs?** It does, since that replacement is the piece's new text, and may be a rewrite of
   what the wire objects to. Rule 6 is taken to cover naming the dropped paragraph itself.
+- **What if withdrawn text is inside a longer paragraph?** If a later piece joins it to other text,
+  it's current again, even in a search excerpt, and there's no warning. That falls short of rule 2.
+  Hiding the paragraph would lose its good part, and any denial that quotes the false report. It
+  could say CHECK instead.
+- **Should correcting a paragraph that was split say CHECK?** The correction replaces only the part
+  that continues it. The other parts stand with no warning, even if the mistake is in one of them.
+- **Should the list of stories say CHECK too?** Only the open story does. So the list can show a
+  green star on a printed rewrite whose original has been withdrawn.
+- **Should a withdrawal be obeyed if only its `time` can't be read,** as when it has no time zone?
+  The line is skipped, so the text stays current, and the story is marked incomplete.
+- **What if the feed's file loses lines while it's open?** The program believes the file, so losing
+  a withdrawal from its end makes the text current again, with no warning. It could warn, or keep
+  what it has seen, but a new day's feed under the same name looks much the same.
+- **Should a new correction stand after a mistaken one was withdrawn?** It doesn't. The paragraph
+  stays withdrawn with no CHECK, and the new wording is labeled WITHDRAWN.
+- **Should `b` and `x` ask first?** One key replaces or removes a story's bookmark, even a
+  colleague's, and with it the list of what to fix. Rule 5 is taken to be about other stories.
 
 ## Rules that must always hold
 1. The same pieces give me the same story, in whatever order they arrived, and however often.
@@ -16,9 +33,9 @@
 7. I'm told whenever the wire corrects or withdraws a paragraph that had been dropped.
 
 ## Other rules
-- Withdrawn text never comes back within its story, even in a later piece. So if a paragraph was sent
-  twice and one copy is withdrawn, both go. To restore it, the wire has to reword it or start a new
-  story.
+- Withdrawn text never comes back within its story, even in a later piece. So if a paragraph was
+  sent twice and one copy is withdrawn, both go. To restore it, the wire has to reword it or start a
+  new story.
 - A gap shows only once a later number has arrived, so a missing last piece goes unnoticed.
 - Pieces take effect in order of number, so the highest-numbered correction wins. A paragraph can be
   named through any piece that has worded it. A correction's own text is its paragraph 1.
@@ -36,23 +53,25 @@
 - Replacing or withdrawing a piece also covers the corrections and replacements made to it.
 - Withdrawing a correction or a replacement doesn't bring back the older wording, but the wire may
   send that again. A withdrawal can't be withdrawn.
-- A correction doesn't bring back a paragraph that's withdrawn or dropped. A replacement for a
-  withdrawn piece does stand, apart from any withdrawn text that it repeats.
+- A correction doesn't bring back a paragraph that's withdrawn or dropped, unless that was hidden
+  only for repeating withdrawn text or being split from it. A replacement for a withdrawn piece does
+  stand, apart from any withdrawn text that it repeats.
 - A correction or a replacement for a missing piece is shown where that piece would be.
 - If a piece names text that an earlier piece doesn't have, the open story says CHECK. Its own text
   is still shown, and a withdrawal of such a paragraph takes out the whole piece.
 - If a correction or a withdrawal names a paragraph, or a piece with a paragraph, that a replacement
-  had already dropped, the open story says CHECK, gives its number, and says that a rewrite may still
-  stand. That holds even if the paragraph has since been withdrawn, or the number is disputed.
+  had already dropped, the open story says CHECK, gives its number, and says that a rewrite may
+  still stand. That holds even if the paragraph has since been withdrawn, or the number is disputed.
   Withdrawing the whole story needs no CHECK, and doesn't clear an earlier one.
 - If different pieces have one number, the story is incomplete and none of their text is used. A
-  withdrawal among them is still obeyed.
+  withdrawal among them is still obeyed. The time and reason that are shown may be either piece's.
 - A line that can't be read is skipped, with a warning on every screen. If its story and number come
   before the place where it breaks off or stops being JSON, that piece counts as missing until it's
   sent again.
 - Withdrawn text can be read only under a WITHDRAWN label: among a paragraph's wordings, in an
   earlier version, and in the list of changes. If its paragraph was corrected, dropped or disputed
   instead of withdrawn, as a twin may be, it has both labels.
+- A paragraph that's taller than the screen can be read in full only among its wordings.
 - A search finds the stories whose name and current text have every word typed, even inside a longer
   word, in any case and with any accents. The most recent story is listed first.
 - A story has one bookmark, and a new one replaces it. The list of changes also has the paragraphs

@@ -55,9 +55,11 @@ are given. They don't rule out a crash.
 - An undisputed correction rewords the paragraph that it names, and no other. After an undisputed
   replacement, each paragraph that it covers is reworded or no longer current. A withdrawal, even a
   disputed one, takes out each paragraph that it covers. Naming a piece also covers the corrections
-  and replacements made to it. No correction brings back what was dropped or taken out.
+  and replacements made to it. No correction brings back what was dropped or taken out, though it
+  can bring back a paragraph that was hidden only for repeating withdrawn text.
 - No current paragraph is, word for word, a text that a withdrawal in that story names, or a wording
-  that the named paragraph went on to have before it was withdrawn.
+  that the named paragraph went on to have before it was withdrawn. This compares whole paragraphs,
+  so **withdrawn text inside a longer paragraph isn't caught.**
 - A paragraph is reworded, dropped or withdrawn only by a piece that covers it, or because it
   repeats withdrawn text. Text counts as withdrawn only if a withdrawal covers a place or a
   paragraph that had it, or if a replacement sent it as a new paragraph and it's part of such a
@@ -80,7 +82,8 @@ are given. They don't rule out a crash.
 - It holds exactly the current text of the story that it's made from. Each of its paragraphs is
   either on the list of changes or still in the story word for word.
 - A change is called a correction, a withdrawal or a drop by what has happened to the paragraph that
-  had the printed wording, and a correction offers that paragraph's current text.
+  had the printed wording, and a correction offers that paragraph's current text. It has every
+  correction to that paragraph since print. Which piece is named for a rewording is only tested.
 - The new paragraphs are exactly the current ones that weren't printed in any wording. So all
   current text was printed, or is offered as a correction, or is listed as new.
 - The changes are worked out afresh whenever the feed or the bookmarks change.
