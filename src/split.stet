@@ -1,6 +1,6 @@
 // A replacement may break a paragraph into several, of which one at most continues it. This finds
 // the others, so that withdrawing the paragraph leaves none of it behind.
-import extra/ucd/breaks
+import unicode
 import ./paragraph { Paragraph, Wording }
 import ./piece { Number }
 import ./terms
@@ -20,8 +20,8 @@ pub fn withdrawn_parts(paragraphs: [Paragraph], withdrawn: Map<Text, Number>) ->
   for each in paragraphs {
     first = each.earlier.first() else each.latest
     if first.origin is not :replacement { continue }
-    lead = breaks.sentences(first.text).first() else continue
-    candidates = wholes.get(lead.trim()) else continue
+    lead = sentences_of(first.text).first() else continue
+    candidates = wholes.get(lead) else continue
     if candidates.first_where(whole => whole.has_part(first)) is some(found) {
       parts[first.text] = found.withdrawn_by
     }
@@ -49,12 +49,35 @@ fn wholes_by_sentence(
   for each in paragraphs {
     for wording in each.wordings() {
       withdrawn_by = withdrawn.get(wording.text) else continue
-      sentences = breaks.sentences(wording.text).list()
+      sentences = sentences_of(wording.text)
       if sentences.size < 2 { continue }
       whole = Whole { wording: Frozen.of(wording), withdrawn_by }
-      for sentence in sentences { wholes.get_or_insert(sentence.trim(), []).push(whole) }
+      for sentence in sentences { wholes.get_or_insert(sentence, []).push(whole) }
     }
   }
 
   wholes
 }
+
+// A sentence keeps the quotes and brackets that close it. An abbreviation ends one too, which does
+// no harm, since a part and its whole are cut in the same places.
+fn sentences_of(text: Str) -> List<Str> {
+  var sentences = List<Str>(), start = 0, at = 0, has_ended = false
+  for char in text.chars {
+    if has_ended and not unicode.is_punctuation_or_symbol(char) {
+      sentences.push(text[start..at].trim())
+      (start, has_ended) = (at, false)
+    }
+
+    if char is '.' | '!' | '?' | '。' | '！' | '？' { has_ended = true }
+    at += char.utf8_size()
+  }
+
+  sentences.push(text[start..].trim())
+  sentences
+}
+
+expect sentences_of(`“Is it out?” Not yet. "Soon," he said`)
+  == ["“Is it out?”", "Not yet.", `"Soon," he said`]
+
+expect sentences_of("火災です。港は閉鎖。") == ["火災です。", "港は閉鎖。"]
