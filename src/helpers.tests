@@ -20,6 +20,9 @@ pub fn withdraw_paragraph(number: Number, named: Number, paragraph: Number) -> P
   withdraw(number, :paragraph(Address { piece: named, paragraph }))
 }
 
+pub const fire = "The fire began in a paint store on the quay."
+pub const arrest = "Police arrested John Vale at the scene."
+
 // Generated pieces draw on a few numbers and words, so that they often collide.
 pub type Small = Int where 1 <= it <= 8
 pub type Position = Int where 1 <= it <= 3

@@ -3,7 +3,7 @@ import extra/tui { Frame }
 import ./bookmark_file { Bookmarks }
 import ./feed { Feed }
 import ./helpers {
-  Traffic, Word, add, correct, demo_feed, replacement, withdraw, withdraw_paragraph,
+  Traffic, Word, add, arrest, correct, demo_feed, fire, replacement, withdraw, withdraw_paragraph,
 }
 import ./piece { Piece }
 
@@ -280,6 +280,58 @@ test "correcting a dropped paragraph leaves the new one, and says CHECK" {
   expect desk.press("deputy").contains("No story matches.")
   expect desk.press("{escape}crown\r").contains(bank_check)
   expect desk.open_text() == [lead, crown, board]
+}
+
+// Returns a desk whose feed has one story.
+fn desk_with(pieces: [Piece]) -> Desk { Desk.new(helpers.feed_of("QUAY", pieces), size: (80, 30)) }
+
+// Returns the screen once that story's file has these pieces.
+fn Desk.reread(edit self, pieces: [Piece]) -> Text {
+  @state.set_feed(Feed.read(helpers.feed_of("QUAY", pieces)))
+  @press("")
+}
+
+fn Desk.finds(edit self, typed: Str) -> Bool {
+  @press(escape.repeat(3) + typed).contains("1 of 1 story")
+}
+
+test "withdrawn text that's sent again in a longer paragraph is held, until that's corrected" {
+  flash = add(1, [fire, arrest])
+  joined = [flash, withdraw_paragraph(2, 1, 2), replacement(3, none, ["{fire} {arrest}"])]
+  var desk = desk_with([flash])
+  _ = desk.press("\rb")
+  changes = desk.reread(joined)
+  expect desk.open_text().is_empty()
+  expect changes.contains("Paragraph 1  HELD: has text WITHDRAWN by piece 2")
+  expect changes.contains("Paragraph 2  WITHDRAWN by piece 2")
+  story = desk.press(escape)
+  expect story.contains("[Held: has text withdrawn by piece 2]") and not story.contains("paint")
+  expect not desk.finds("vale") and not desk.finds("paint")
+
+  _ = desk.reread(joined + [correct(4, 3, 1, fire)])
+  corrected = desk.press("{escape}\rc")
+  expect desk.open_text() == [fire]
+  expect corrected.contains("Paragraph 2") and not corrected.contains("Paragraph 1")
+}
+
+test "a longer paragraph is held if it was sent before the withdrawal, in any order of arrival" {
+  var pieces: List<Piece> = [add(1, [fire, arrest])]
+  pieces.insert(each(0..2), replacement(2, none, ["{fire} {arrest}"]))
+  pieces.insert(each(0..3), withdraw_paragraph(3, 1, 2))
+  var desk = desk_with(pieces)
+  expect desk.press("\r").contains("[Held: has text withdrawn by piece 3]")
+  expect desk.open_text().is_empty() and not desk.finds("vale")
+}
+
+test "a paragraph is held for whole sentences, and not for a quotation inside one" {
+  denial = `We wrongly said "Police arrested John Vale at the scene." Nobody was arrested.`
+  var desk = desk_with([
+    add(1, [fire, arrest]),
+    withdraw_paragraph(2, 1, 2),
+    add(3, ["Crews stayed all night. {arrest} The quay is shut.", denial]),
+  ])
+  expect desk.press("\r").count("[Held: has text withdrawn by piece 2]") == 1
+  expect desk.open_text() == [fire, denial]
 }
 
 test "damaged lines are warned of on every screen, and Ctrl-R lists them" {
