@@ -211,6 +211,65 @@ test "a sentence of a withdrawn paragraph stands if it wasn't split from it" {
   expect texts([add(1, [both]), headed, withdraw_paragraph(3, 1, 1)]) == ["Roads"]
 }
 
+// Some of these have another's words, but none has another as a sentence.
+table Sentence | text: Str {
+  plain        | "Vale was held."
+  longer       | "Ann Vale was held."
+  denial       | `We wrongly said "Vale was held."`
+  quoted_first | `"Vale was held." was our mistake.`
+  question     | "“Is it out?”"
+  count        | "5 were hurt!"
+  decimal      | "On average 2.5 were hurt!"
+  lower_case   | "eBay shut…"
+}
+
+type Passage = List<Sentence> where 1 <= it.size <= 4
+
+fn text_of(passage: [Sentence]) -> Text { passage.map(each => each.text).join(" ") }
+
+type Carrier = addition | correction | replacement
+
+// Returns a piece that sends this text, if need be as a new wording of piece 2.
+fn Carrier.piece(self, number: Number, text: Str) -> Piece {
+  match self {
+    :addition => add(number, [text])
+    :correction => correct(number, 2, 1, text)
+    :replacement => replacement(number, 2, [text])
+  }
+}
+
+test "a paragraph is current unless it has all of a withdrawn text as sentences" (
+  withdrawn: Passage,
+  around: (Passage?, Passage?),
+  middle: Passage?,
+  carrier: Carrier,
+  is_sent_first: Bool,
+) {
+  passage = (around.0 else []) + (middle else withdrawn) + (around.1 else [])
+  text = text_of(passage)
+  (sent_at, withdrawn_at) = if is_sent_first { (3, 4) } else { (4, 3) }
+  pieces = [
+    add(1, [text_of(withdrawn)]),
+    add(2, ["More follows."]),
+    carrier.piece(sent_at, text),
+    withdraw(withdrawn_at, :piece(1)),
+  ]
+
+  var has_withdrawn = false
+  for start in 0..passage.size {
+    if passage[start..].first_items(withdrawn.size) == withdrawn { has_withdrawn = true }
+  }
+
+  expect texts(pieces).has(text) == not has_withdrawn
+
+  // Its other sentences aren't withdrawn with it.
+  rest = passage.filter(each => not withdrawn.has(each))
+  if not rest.is_empty() {
+    mended = each(correct(5, sent_at, 1, text_of(rest)), replacement(5, sent_at, [text_of(rest)]))
+    expect texts(pieces + [mended]).has(text_of(rest))
+  }
+}
+
 test "a lone paragraph is continued by a lone replacement, whatever its words" {
   flash = "Quake hits Ansel."
   rewrite = "A strong tremor shook the port on Friday."

@@ -425,8 +425,8 @@ fn named_texts(pieces: [Piece]) -> List<Text> {
   named
 }
 
-// Visits every page of every version of a story whose paragraphs are single words. The story is
-// already open when its later pieces arrive.
+// Visits every page of every version of a story in which each text has its own first word. The
+// story is already open when its later pieces arrive.
 fn check_every_page(pieces: [Piece]) {
   var desk = Desk.new(helpers.feed_of("TREES", pieces[..1]), size: (100, 80))
   _ = desk.press("\r")
@@ -434,10 +434,11 @@ fn check_every_page(pieces: [Piece]) {
   dispatch = copy desk.state.feed.dispatches[0]
 
   // The story adds the later wordings of the paragraphs that were named.
-  withdrawn = named_texts(pieces) + dispatch.story.withdrawn.keys()
+  withdrawn =
+    (named_texts(pieces) + dispatch.story.withdrawn.keys()).map(text => copy text.cut(' ').0)
   newest = desk.press("")
   expect not newest.words().any(word => withdrawn.has(word))
-  expect dispatch.story.current().all(wording => newest.words().has(wording.text))
+  expect dispatch.story.current().all(wording => newest.contains(" {wording.text}"))
 
   for number in reverse 1..=dispatch.pieces.size {
     count = dispatch.version(number).paragraphs.size
@@ -461,7 +462,7 @@ fn check_every_page(pieces: [Piece]) {
   for word in Word.all {
     list = desk.press("{escape}{word.name}")
     expect list.contains("1 of 1 story")
-      == dispatch.story.current().any(each => each.text == word.name)
+      == dispatch.story.current().any(each => each.text.contains(word.name))
     expect not list.lines()
       .any(row => not row.contains("Search:") and row.words().any(shown => withdrawn.has(shown)))
   }
@@ -472,6 +473,18 @@ test "in generated feeds, withdrawn text is on no page but directly below its la
 ) {
   set_time_limit(120s)
   check_every_page(helpers.arrivals(traffic))
+}
+
+// Gives two of the words a second sentence, which is another of them.
+fn with_joins(pieces: [Piece]) -> List<Piece> {
+  lines =
+    helpers.feed_of("TREES", pieces).replace("cedar", "cedar. ash").replace("elm", "elm. birch")
+  Feed.read(lines).dispatches[0].pieces
+}
+
+test "withdrawn text has its label as a sentence of a longer paragraph too" (traffic: Traffic) {
+  set_time_limit(120s)
+  check_every_page(with_joins(helpers.arrivals(traffic)))
 }
 
 test "withdrawn text has its label in a version that had already dropped it" {
