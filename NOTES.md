@@ -1,13 +1,10 @@
 # Notes
 
 ## Open questions
-- **Should withdrawing a piece take out a replacement that named it, even one that dropped all its
-  paragraphs?** It does, since that replacement is the piece's new text, and may be a rewrite of
-  what the wire objects to. Rule 6 is taken to cover naming the dropped paragraph itself.
-- **What if withdrawn text is inside a longer paragraph?** If a later piece joins it to other text,
-  it's current again, even in a search excerpt, and there's no warning. That falls short of rule 2.
-  Hiding the paragraph would lose its good part, and any denial that quotes the false report. It
-  could say CHECK instead.
+- **Should a joined paragraph be held, and not withdrawn, if it continues the withdrawn one?** When a
+  replacement joins two paragraphs, the result continues the one that it has more words of. If the
+  wire then withdraws that one, the whole is withdrawn, and it takes a replacement to restore the
+  good part. A correction won't.
 - **Should correcting a paragraph that was split say CHECK?** The correction replaces only the part
   that continues it. The other parts stand with no warning, even if the mistake is in one of them.
 - **Should the list of stories say CHECK too?** Only the open story does. So the list can show a
@@ -19,17 +16,16 @@
   what it has seen, but a new day's feed under the same name looks much the same.
 - **Should a new correction stand after a mistaken one was withdrawn?** It doesn't. The paragraph
   stays withdrawn with no CHECK, and the new wording is labeled WITHDRAWN.
-- **Should `b` and `x` ask first?** One key replaces or removes a story's bookmark, even a
-  colleague's, and with it the list of what to fix. Rule 5 is taken to be about other stories.
 
 ## Rules that must always hold
 1. The same pieces give me the same story, in whatever order they arrived, and however often.
-2. I never see withdrawn text as current, even in a search excerpt.
+2. I never see withdrawn text as current, alone or as whole sentences of a longer paragraph, even in
+   a search excerpt.
 3. If a piece is missing, the story says that it's incomplete, and names the number.
 4. If a paragraph that I printed no longer stands word for word, it's on my list of changes.
 5. A bookmark that I was told is saved is never lost, even if a colleague saves one at the same time.
 6. Correcting or withdrawing a dropped paragraph costs me no current paragraph, unless that repeats
-   the withdrawn text.
+   the withdrawn text, alone or as whole sentences.
 7. I'm told whenever the wire corrects or withdraws a paragraph that had been dropped.
 
 ## Other rules
@@ -42,15 +38,23 @@
 - A version is what had arrived at some point, in the order of the feed's lines. So a correction
   that came late counts as a change, even if its number is lower than the last one printed.
 - Texts are compared word for word, ignoring only spacing and how accents are encoded. Withdrawn
-  text that's reworded in a new paragraph, quoted inside one or sent in another story isn't caught.
+  text that's reworded in a new paragraph, or sent in another story, isn't caught.
+- A paragraph that has the whole of a withdrawn text as one or more of its sentences is held,
+  whichever was sent first. It isn't current and isn't searched. Its other sentences aren't
+  withdrawn, so a correction or a replacement without the withdrawn text stands.
+- A sentence ends at a full stop, a question or exclamation mark or an ellipsis, even after an
+  abbreviation, but not at a decimal point. Withdrawn text is still found if it has gained a last
+  stop, or quotes or brackets, unless a small letter follows them.
 - A replacement's paragraphs continue the old ones that are identical, or else have half their words
   in common. Any other old paragraph is dropped, and any other paragraph of the replacement is new.
 - If a replacement splits a paragraph between its sentences, withdrawing the original takes out each
   part that's still word for word. A sentence that's sent after the withdrawal, or that was already
   a paragraph of its own, stands.
 - A replacement of just one paragraph, for a piece or story with just one standing, continues it
-  whatever its words. A repeat of a whole withdrawn paragraph doesn't count as standing.
-- Replacing or withdrawing a piece also covers the corrections and replacements made to it.
+  whatever its words. A repeat of a whole withdrawn paragraph doesn't count as standing, but a held
+  paragraph does.
+- Replacing or withdrawing a piece also covers the corrections and replacements made to it, even
+  a replacement that dropped all its paragraphs.
 - Withdrawing a correction or a replacement doesn't bring back the older wording, but the wire may
   send that again. A withdrawal can't be withdrawn.
 - A correction doesn't bring back a paragraph that's withdrawn or dropped, unless that was hidden
@@ -70,12 +74,14 @@
   sent again.
 - Withdrawn text can be read only under a WITHDRAWN label: among a paragraph's wordings, in an
   earlier version, and in the list of changes. If its paragraph was corrected, dropped or disputed
-  instead of withdrawn, as a twin may be, it has both labels.
+  instead of withdrawn, as a twin may be, it has both labels. A text that has withdrawn sentences
+  can be read in the same places, under `HELD: has text WITHDRAWN by piece N`.
 - A paragraph that's taller than the screen can be read in full only among its wordings.
 - A search finds the stories whose name and current text have every word typed, even inside a longer
   word, in any case and with any accents. The most recent story is listed first.
-- A story has one bookmark, and a new one replaces it. The list of changes also has the paragraphs
-  that a replacement reworded or dropped, and then those that are new.
+- A story has one bookmark, and a new one replaces it. Neither `b` nor `x` asks first. The list of
+  changes also has the paragraphs that are held, or that a replacement reworded or dropped, and then
+  those that are new.
 - A change names every correction to its paragraph since print, even if a replacement has since
   carried, reworded or dropped it. A corrected paragraph that was dropped shows its last wording.
 - A bookmark whose story isn't in the feed is kept, but not shown.

@@ -42,6 +42,10 @@ old one may not reach.** That's one with less than half its words in common with
 it alone replaces a piece or story with just one paragraph standing. If the wire then corrects or
 withdraws the old one, the open story says CHECK.
 
+A paragraph that has a withdrawn text as one or more of its sentences is held: the story says
+`[Held: has text withdrawn by piece N]` in its place, until the wire sends it without that text.
+**Withdrawn text that's quoted inside a longer sentence isn't caught.**
+
 NOTES.md has the rules for awkward cases.
 
 ## What's proved
@@ -58,15 +62,16 @@ are given. They don't rule out a crash.
   and replacements made to it. No correction brings back what was dropped or taken out, though it
   can bring back a paragraph that was hidden only for repeating withdrawn text.
 - No current paragraph is, word for word, a text that a withdrawal in that story names, or a wording
-  that the named paragraph went on to have before it was withdrawn. This compares whole paragraphs,
-  so **withdrawn text inside a longer paragraph isn't caught.**
+  that the named paragraph went on to have before it was withdrawn. Nor does one have such a text
+  as one or more of its sentences, and a paragraph is held only if it has a withdrawn text in that
+  way. Cutting a text into sentences, and comparing them, are only tested.
 - A paragraph is reworded, dropped or withdrawn only by a piece that covers it, or because it
   repeats withdrawn text. Text counts as withdrawn only if a withdrawal covers a place or a
   paragraph that had it, or if a replacement sent it as a new paragraph and it's part of such a
   text. So an added paragraph that no later piece covers is current, unless its
-  text was also sent elsewhere and is withdrawn. Where the paragraph that's named never arrived, all
-  that's proved is that a correction or a withdrawal affects only that piece and what corrects or
-  replaces it.
+  text was also sent elsewhere and is withdrawn, or it's held. Where the paragraph that's named
+  never arrived, all that's proved is that a correction or a withdrawal affects only that piece and
+  what corrects or replaces it.
 - The numbers that a story has as missing are exactly those, up to its highest, with no readable
   piece. The disputed ones are exactly those with two different readable pieces. A story is complete
   if it has neither, and only then.
@@ -81,9 +86,10 @@ are given. They don't rule out a crash.
 **A bookmark**
 - It holds exactly the current text of the story that it's made from. Each of its paragraphs is
   either on the list of changes or still in the story word for word.
-- A change is called a correction, a withdrawal or a drop by what has happened to the paragraph that
-  had the printed wording, and a correction offers that paragraph's current text. It has every
-  correction to that paragraph since print. Which piece is named for a rewording is only tested.
+- A change is called a correction, a withdrawal, a hold or a drop by what has happened to the
+  paragraph that had the printed wording, and a correction offers that paragraph's current text. It
+  has every correction to that paragraph since print. Which piece is named for a rewording is only
+  tested.
 - The new paragraphs are exactly the current ones that weren't printed in any wording. So all
   current text was printed, or is offered as a correction, or is listed as new.
 - The changes are worked out afresh whenever the feed or the bookmarks change.
@@ -100,8 +106,8 @@ are given. They don't rule out a crash.
   if its paragraph never arrived.
 - Reading and following the feed, finding an earlier version, and keeping the open story up to date.
 - All that the screens draw. On generated feeds, every page of every version is checked for
-  withdrawn text that isn't directly below its label. The list and the newest version's pages are
-  checked for the missing and disputed numbers.
+  withdrawn or held text that isn't directly below its label. The list and the newest version's
+  pages are checked for the missing and disputed numbers.
 - Saving bookmarks, with several editors at once, a failing disk and a power cut.
 - Speed. A feed of 30,000 pieces (25 MB) loads in about 0.6 s. The screen pauses for as long each
   time it's read again, and memory peaks at about 320 MB.

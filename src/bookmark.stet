@@ -13,6 +13,7 @@ pub type Fate =
   // By a correction or a replacement.
   | corrected(Wording)
   | withdrawn(Number)
+  | held(Number)
   | dropped(Number)
   // The story no longer has it at all, as when its piece has become disputed.
   | gone
@@ -111,6 +112,7 @@ spec fn is_fair(fate: Fate, printed: Printed, story: Story) -> Bool {
       has_had(each, printed) and each.status is :current and each.latest == wording
     }
     :withdrawn(number) => has_ended(printed, :withdrawn(number), story)
+    :held(number) => has_ended(printed, :held(number), story)
     :dropped(number) => has_ended(printed, :dropped(number), story)
     :gone => not is_current(story, printed.text)
       and not any each in story.paragraphs { has_had(each, printed) }
@@ -199,6 +201,7 @@ fn fate_of(printed: Printed, holder: Paragraph?, standing: Set<Text>) -> Fate? {
   if standing.has(printed.text) { return none }
   match holder?.status {
     some(:withdrawn(number)) => :withdrawn(number)
+    some(:held(number)) => :held(number)
     some(:dropped(number)) => :dropped(number)
     some(:current) => panic("a current paragraph's text is standing")
     none => :gone

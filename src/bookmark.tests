@@ -10,6 +10,7 @@ fn since(printed: [Piece], later: [Piece]) -> List<Text> {
     match change.fate {
       :corrected(wording) => "{text} is now {wording.text}"
       :withdrawn(number) => "{text} withdrawn by {number}"
+      :held(number) => "{text} held by {number}"
       :dropped(number) => "{text} dropped by {number}"
       :gone => "{text} gone"
     }

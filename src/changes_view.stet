@@ -55,6 +55,7 @@ fn change_item(change: Change, review: Review, dispatch: Dispatch) {
   if change.fate is :dropped(_)
       and change.revisions.any(wording => wording.origin is :correction)
       and change.revisions.last() is some(last) {
+    if look.withheld_label(dispatch, last.text) is some(held) { look.beside("", [held]) }
     look.beside("became", look.with_new_words(printed, last.text))
   }
 }

@@ -94,7 +94,7 @@ fn heading(dispatch: Dispatch, review: Review?, query: Query) -> List<Run> {
 
 fn excerpt(dispatch: Dispatch, query: Query) -> List<Run> {
   part = query.excerpt(dispatch.story) else {
-    is_withdrawn = dispatch.story.paragraphs.any(each => each.status is :withdrawn(_))
+    is_withdrawn = dispatch.story.paragraphs.any(each => each.status is :withdrawn(_) | :held(_))
     return [run(if is_withdrawn { "[Withdrawn]" } else { "[No text]" }, look.alarm)]
   }
 

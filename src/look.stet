@@ -48,6 +48,7 @@ pub fn fate_label(dispatch: Dispatch, fate: Fate, revisions: [Wording]) -> List<
       lines.push(run("REWORDED by {source(dispatch, last.address.piece)}", caution))
     }
     :withdrawn(number) => lines.push(run("WITHDRAWN by {source(dispatch, number)}", alarm))
+    :held(number) => lines.push(held_label(dispatch, number))
     :dropped(number) => lines.push(run("DROPPED by {source(dispatch, number)}", caution))
     :gone => lines.push(run("NO LONGER IN THE STORY", alarm))
   }
@@ -59,11 +60,26 @@ pub fn fate_label(dispatch: Dispatch, fate: Fate, revisions: [Wording]) -> List<
 // text without withdrawing this paragraph, as when it was sent twice, and that takes another line.
 pub fn outdated_label(dispatch: Dispatch, change: Change, text: Str) -> List<Run> {
   var runs = fate_label(dispatch, change.fate, change.revisions)
-  if change.fate is not :withdrawn(_) and dispatch.story.withdrawn.get(text) is some(number) {
-    runs.push(run("\nOld wording WITHDRAWN by {source(dispatch, number)}", alarm))
+  if change.fate is not :withdrawn(_)
+      and withheld_label(dispatch, text) is some(label)
+      and not runs.has(label) {
+    runs.extend([run("\nOld wording ", alarm), label])
   }
 
   runs
+}
+
+// Returns the label that this text needs wherever it's shown, if all or part of it is withdrawn.
+pub fn withheld_label(dispatch: Dispatch, text: Str) -> Run? {
+  if dispatch.story.withdrawn.texts.get(text) is some(number) {
+    return run("WITHDRAWN by {source(dispatch, number)}", alarm)
+  }
+
+  held_label(dispatch, try dispatch.story.withdrawn.find_in(text))
+}
+
+fn held_label(dispatch: Dispatch, number: Number) -> Run {
+  run("HELD: has text WITHDRAWN by {source(dispatch, number)}", alarm)
 }
 
 // Returns what makes the story incomplete, if anything does.

@@ -6,7 +6,8 @@ pub type Origin = addition | replacement | correction
 pub data Wording { address: Address, origin: Origin, text: Text }
 
 // A paragraph is dropped when a replacement leaves it out. The number is the piece that did it.
-pub type Status = current | dropped(Number) | withdrawn(Number)
+// A paragraph is held while its latest wording has sentences that this piece withdrew.
+pub type Status = current | dropped(Number) | withdrawn(Number) | held(Number)
 
 // `earlier` has the oldest first.
 pub data Paragraph { latest: Wording, earlier: List<Wording> = [], status: Status = :current }

@@ -1,8 +1,8 @@
 // A replacement may break a paragraph into several, of which one at most continues it. This finds
 // the others, so that withdrawing the paragraph leaves none of it behind.
-import unicode
 import ./paragraph { Paragraph, Wording }
 import ./piece { Number }
+import ./sentence { sentences_of }
 import ./terms
 
 // A wording with several sentences, and the piece that withdrew it. Its sentences share one copy.
@@ -58,26 +58,3 @@ fn wholes_by_sentence(
 
   wholes
 }
-
-// A sentence keeps the quotes and brackets that close it. An abbreviation ends one too, which does
-// no harm, since a part and its whole are cut in the same places.
-fn sentences_of(text: Str) -> List<Str> {
-  var sentences = List<Str>(), start = 0, at = 0, has_ended = false
-  for char in text.chars {
-    if has_ended and not unicode.is_punctuation_or_symbol(char) {
-      sentences.push(text[start..at].trim())
-      (start, has_ended) = (at, false)
-    }
-
-    if char is '.' | '!' | '?' | '。' | '！' | '？' { has_ended = true }
-    at += char.utf8_size()
-  }
-
-  sentences.push(text[start..].trim())
-  sentences
-}
-
-expect sentences_of(`“Is it out?” Not yet. "Soon," he said`)
-  == ["“Is it out?”", "Not yet.", `"Soon," he said`]
-
-expect sentences_of("火災です。港は閉鎖。") == ["火災です。", "港は閉鎖。"]

@@ -3,10 +3,11 @@ part proofs/story
 
 import ./draft { Draft }
 import ./gaps { Gap }
-import ./paragraph { Paragraph, Wording }
+import ./hold { Withdrawn }
+import ./paragraph { Paragraph, Status, Wording }
 import ./piece { Address, Number, Piece, Withdrawal }
 import ./split
-import ./terms { is_disputed, is_missing, is_withdrawn, withdraws }
+import ./terms { has_withdrawn_sentences, is_disputed, is_missing, is_withdrawn, withdraws }
 
 pub type Story {
   // In reading order, including those that are no longer current.
@@ -18,16 +19,22 @@ pub type Story {
   pub readonly strays: List<Number>,
   // Pieces that correct or withdraw a paragraph which a replacement had already dropped.
   pub readonly after_drop: List<Number>,
-  // Each text that has been withdrawn, and the piece that withdrew it.
-  pub readonly withdrawn: Map<Text, Number>,
+  pub readonly withdrawn: Withdrawn,
 }
   // **No wording is in two paragraphs.**
   claim paragraph.are_distinct(@paragraphs)
 
 pub fn Story.assemble(arrived: [Piece]) -> Story {
-  // **Withdrawn text is never current.**
-  claim every wording in result.current() { not result.withdrawn.has(wording.text) }
+  // **Withdrawn text is never current,** alone or as whole sentences of a longer paragraph.
+  claim every wording in result.current() { not result.withdrawn.texts.has(wording.text) }
   claim every wording in result.current() { not is_withdrawn(arrived, wording.text) }
+  claim every wording in result.current() {
+    not has_withdrawn_sentences(wording.text, result.withdrawn.texts)
+  }
+
+  claim every text: Text {
+    if is_withdrawn(arrived, text) { result.withdrawn.texts.has(text) }
+  }
 
   // **No wording is lost or invented,** and a paragraph's latest is its highest-numbered.
   claim terms.hold_what_was_sent(result.paragraphs, arrived)
@@ -35,11 +42,11 @@ pub fn Story.assemble(arrived: [Piece]) -> Story {
   // **Every correction, replacement and withdrawal has its effect** on each paragraph that it
   // reaches.
   claim every each in result.paragraphs {
-    every notice in arrived { terms.obeys(each, notice, arrived, result.withdrawn) }
+    every notice in arrived { terms.obeys(each, notice, arrived, result.withdrawn.texts) }
   }
 
   // **Nothing else changes a paragraph,** and no other text counts as withdrawn.
-  claim terms.changes_have_cause(result.paragraphs, result.withdrawn, arrived)
+  claim terms.changes_have_cause(result.paragraphs, result.withdrawn.texts, arrived)
 
   // **The missing numbers are named,** and no others.
   claim every number: Int {
@@ -75,21 +82,22 @@ pub proof fn arrival_is_ignored(a: [Piece], b: [Piece]) {
 }
 
 // **A paragraph that was added, and that no later piece is about, is current,** unless its text
-// was also sent somewhere else, and is withdrawn.
+// was also sent somewhere else, and is withdrawn, or it's held for having withdrawn sentences.
 pub proof fn untouched_addition_is_current(arrived: [Piece], wording: Wording) {
   require terms.was_sent(arrived, wording), wording.origin is :addition
   require every notice in arrived { not terms.may_reach(arrived, notice, wording.address) }
   claim if Story.assemble(arrived) returns story {
     story.has_current(wording)
-      or (story.withdrawn.has(wording.text) and terms.is_sent_elsewhere(arrived, wording))
+      or (story.withdrawn.texts.has(wording.text) and terms.is_sent_elsewhere(arrived, wording))
+      or story.has_held(wording)
   }
 
   if Story.assemble(arrived) returns story { addition_stands(story, arrived, wording) }
 }
 
 // **Any wording stays its paragraph's latest until a later piece touches that paragraph.** An
-// addition's or a replacement's is also current, unless it repeats withdrawn text. A correction may
-// be to a paragraph that had already gone.
+// addition's or a replacement's is also current, unless it repeats withdrawn text or is held. A
+// correction may be to a paragraph that had already gone.
 pub proof fn untouched_wording_stands(arrived: [Piece], each: Paragraph, wording: Wording) {
   require each.history().has(wording)
   require every notice in arrived {
@@ -99,7 +107,8 @@ pub proof fn untouched_wording_stands(arrived: [Piece], each: Paragraph, wording
   claim if Story.assemble(arrived) returns story and story.paragraphs.has(each) {
     each.latest == wording
       and (each.status is :current
-        or story.withdrawn.has(wording.text)
+        or story.withdrawn.texts.has(wording.text)
+        or story.has_held(wording)
         or wording.origin is :correction)
   }
 
@@ -136,6 +145,11 @@ pub spec fn Story.has_current(self, wording: Wording) -> Bool {
   any each in @paragraphs { each.status is :current and each.latest == wording }
 }
 
+pub spec fn Story.has_held(self, wording: Wording) -> Bool {
+  has_withdrawn_sentences(wording.text, @withdrawn.texts)
+    and any each in @paragraphs { each.status is :held(_) and each.latest == wording }
+}
+
 // Returns the text of the story as it stands.
 pub fn Story.current(self) -> List<Wording> {
   claim every wording: Wording { result.has(wording) == @has_current(wording) }
@@ -150,17 +164,22 @@ fn from_ordered(pieces: [Piece]) -> Story {
   claim every number: Number { result.disputed.has(number) == is_disputed(pieces, number) }
   claim terms.hold_what_was_sent(result.paragraphs, pieces)
   claim every each in result.paragraphs {
-    every notice in pieces { terms.obeys(each, notice, pieces, result.withdrawn) }
+    every notice in pieces { terms.obeys(each, notice, pieces, result.withdrawn.texts) }
   }
 
   claim every each in result.paragraphs {
-    each.status is not :current or not result.withdrawn.has(each.latest.text)
+    each.status is not :current or not result.withdrawn.texts.has(each.latest.text)
   }
 
-  claim terms.changes_have_cause(result.paragraphs, result.withdrawn, pieces)
+  claim terms.changes_have_cause(result.paragraphs, result.withdrawn.texts, pieces)
   claim every gap in result.missing { gap.first <= gap.last }
   claim every each in result.paragraphs {
-    each.status is not :current or not is_withdrawn(pieces, each.latest.text)
+    each.status is not :current
+      or not has_withdrawn_sentences(each.latest.text, result.withdrawn.texts)
+  }
+
+  claim every text: Text {
+    if is_withdrawn(pieces, text) { result.withdrawn.texts.has(text) }
   }
 
   claim every number: Int {
@@ -173,11 +192,11 @@ fn from_ordered(pieces: [Piece]) -> Story {
   spec taken_out = story.taken_out
   named = with_named_texts(story.taken_out, pieces)
   spec unsplit = named
-  withdrawn = with_split_texts(named, paragraphs)
+  withdrawn = Withdrawn.new(with_split_texts(named, paragraphs))
   shown = withhold(paragraphs, withdrawn)
 
-  proof still_obeyed(drafted, shown, pieces, taken_out, withdrawn)
-  proof still_split_off(drafted, shown, unsplit, withdrawn)
+  proof still_obeyed(drafted, shown, pieces, taken_out, withdrawn.texts)
+  proof still_split_off(drafted, shown, unsplit, withdrawn.texts)
   Story {
     paragraphs: shown,
     missing: missing_from(pieces),
@@ -339,24 +358,27 @@ fn with_split_texts(
   withdrawn
 }
 
-// Withdrawn text stays withdrawn when another piece repeats it, as a careless replacement may.
-fn withhold(take paragraphs: List<Paragraph>, withdrawn: Map<Text, Number>) -> List<Paragraph> {
+fn withhold(take paragraphs: List<Paragraph>, withdrawn: Withdrawn) -> List<Paragraph> {
   claim result.size == old paragraphs.size
   claim every index, each in old paragraphs {
-    result[index].status == each.status
-      or (result[index].status is :withdrawn(number) and withdrawn.get(each.latest.text) == number)
+    result[index].history() == each.history()
+      and is_withheld(each, result[index].status, withdrawn.texts)
   }
 
-  claim every index, each in old paragraphs { result[index].history() == each.history() }
-  claim every each in result {
-    each.status is not :current or not withdrawn.has(each.latest.text)
-  }
-
-  for edit each in paragraphs {
-    if each.status is not :withdrawn(_) and withdrawn.get(each.latest.text) is some(number) {
-      each.status = :withdrawn(number)
-    }
-  }
-
+  for edit each in paragraphs { each.status = withheld_status(each, withdrawn) }
   paragraphs
+}
+
+// Withdrawn text stays withdrawn when another piece repeats it, as a careless replacement may. A
+// paragraph that joins it to other text is held.
+fn withheld_status(each: Paragraph, withdrawn: Withdrawn) -> Status {
+  claim is_withheld(each, result, withdrawn.texts)
+
+  if each.status is not :withdrawn(_) and withdrawn.texts.get(each.latest.text) is some(number) {
+    :withdrawn(number)
+  } else if each.status is :current and withdrawn.find_in(each.latest.text) is some(number) {
+    :held(number)
+  } else {
+    each.status
+  }
 }

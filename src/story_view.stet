@@ -88,6 +88,7 @@ fn item(paragraph: Paragraph, reading: Reading) {
 fn body(paragraph: Paragraph, dispatch: Dispatch) -> List<Run> {
   match paragraph.status {
     :withdrawn(number) => [run("[Withdrawn by {look.source(dispatch, number)}]", look.alarm)]
+    :held(number) => [run("[Held: has text withdrawn by piece {number}]", look.alarm)]
     :dropped(number) => [run("[Dropped by {look.source(dispatch, number)}]", look.muted)]
     :current => {
       latest = paragraph.latest

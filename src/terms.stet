@@ -3,6 +3,7 @@
 // withdrawal.
 import ./paragraph { Paragraph, Wording }
 import ./piece { Address, Number, Piece, Target }
+import ./sentence { has_sentences }
 
 // True if a withdrawal names a place where this text was sent.
 pub spec fn is_withdrawn(pieces: [Piece], text: Text) -> Bool {
@@ -21,6 +22,16 @@ pub spec fn withdraws(notice: Piece, number: Int, paragraph_number: Int) -> Bool
     :withdraw(:paragraph(named)) => named.piece == number and named.paragraph == paragraph_number
     else => false
   }
+}
+
+// True if one or more of the text's sentences are the whole of a withdrawn text.
+pub spec fn has_withdrawn_sentences(text: Str, withdrawn: Map<Text, Number>) -> Bool {
+  any whole, _ in withdrawn { has_sentences(text, whole) }
+}
+
+// The same, for a text that the piece with this number withdrew.
+pub spec fn is_held_by(number: Int, text: Str, withdrawn: Map<Text, Number>) -> Bool {
+  any whole, by in withdrawn { by == number and has_sentences(text, whole) }
 }
 
 // True if the wire has got as far as this number, and no readable piece has it.
@@ -179,6 +190,7 @@ pub spec fn is_touched_by(number: Int, paragraph: Paragraph, pieces: [Piece]) ->
 pub spec fn status_has_cause(paragraph: Paragraph, pieces: [Piece]) -> Bool {
   match paragraph.status {
     :current => true
+    :held(_) => false
     :dropped(number) =>
       is_only_corrected_from(number, paragraph) and is_replaced_by(number, paragraph, pieces)
     :withdrawn(number) => is_only_corrected_from(number, paragraph) and any notice in pieces {
@@ -268,7 +280,7 @@ pub spec fn first_piece_of(target: Target) -> Int {
   }
 }
 
-// True if nothing has been reworded, dropped or withdrawn but by a piece that's about it.
+// True if nothing has been reworded, dropped, withdrawn or held but by a piece that's about it.
 pub spec fn changes_have_cause(
   paragraphs: [Paragraph],
   withdrawn: Map<Text, Number>,
@@ -277,7 +289,8 @@ pub spec fn changes_have_cause(
   (every each in paragraphs {
     wordings_have_cause(each, pieces)
       and (status_has_cause(each, pieces)
-        or (each.status is :withdrawn(number) and withdrawn.get(each.latest.text) == number))
+        or (each.status is :withdrawn(number) and withdrawn.get(each.latest.text) == number)
+        or (each.status is :held(number) and is_held_by(number, each.latest.text, withdrawn)))
   })
     and every text, number in withdrawn {
       is_named_by(number, text, pieces)

@@ -435,7 +435,7 @@ fn check_every_page(pieces: [Piece]) {
 
   // The story adds the later wordings of the paragraphs that were named.
   withdrawn =
-    (named_texts(pieces) + dispatch.story.withdrawn.keys()).map(text => copy text.cut(' ').0)
+    (named_texts(pieces) + dispatch.story.withdrawn.texts.keys()).map(text => copy text.cut(' ').0)
   newest = desk.press("")
   expect not newest.words().any(word => withdrawn.has(word))
   expect dispatch.story.current().all(wording => newest.contains(" {wording.text}"))
@@ -485,6 +485,12 @@ fn with_joins(pieces: [Piece]) -> List<Piece> {
 test "withdrawn text has its label as a sentence of a longer paragraph too" (traffic: Traffic) {
   set_time_limit(120s)
   check_every_page(with_joins(helpers.arrivals(traffic)))
+}
+
+test "a text with withdrawn sentences has its label once its paragraph is corrected or dropped" {
+  later = each(correct(3, 1, 2, "fir"), replacement(3, 1, ["ash", "oak", "fir"]))
+  first = add(1, ["ash", each("birch", "elm. ash")])
+  check_every_page([first, correct(2, 1, 2, "cedar. ash"), later, withdraw_paragraph(4, 1, 1)])
 }
 
 test "withdrawn text has its label in a version that had already dropped it" {

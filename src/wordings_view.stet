@@ -23,6 +23,7 @@ fn history(paragraph: Paragraph, reading: Reading) {
     :current => change?.fate
     :dropped(number) => :dropped(number)
     :withdrawn(number) => :withdrawn(number)
+    :held(number) => :held(number)
   }
 
   if fate is some(ending) {
@@ -33,9 +34,16 @@ fn history(paragraph: Paragraph, reading: Reading) {
   wordings = paragraph.wordings()
   for index, wording in reverse wordings {
     // The current story knows of withdrawals that came after this version, or named a twin.
-    is_withdrawn = fate is some(:withdrawn(_)) or reading.dispatch.story.withdrawn.has(wording.text)
-    label = if is_withdrawn {
+    is_withdrawn =
+      fate is some(:withdrawn(_)) or reading.dispatch.story.withdrawn.texts.has(wording.text)
+    withheld = if is_withdrawn {
       run("WITHDRAWN", look.alarm)
+    } else {
+      look.withheld_label(reading.dispatch, wording.text)
+    }
+
+    label = if withheld is some(warning) {
+      warning
     } else if fate is none and index == wordings.size - 1 {
       run("CURRENT", look.title)
     } else {
@@ -45,7 +53,7 @@ fn history(paragraph: Paragraph, reading: Reading) {
     source = look.source(reading.dispatch, wording.address.piece)
     ui.styled_text([label, run("  {describe(wording.origin)}, {source}", look.muted)])
     ui.styled_text(
-      if is_withdrawn {
+      if withheld is not none {
         [run(wording.text, look.struck)]
       } else if index > 0 {
         look.with_new_words(wordings[index - 1].text, wording.text)

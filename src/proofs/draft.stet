@@ -16,7 +16,7 @@ pub spec fn Draft.builds_on(self, earlier: Draft) -> Bool {
 spec fn grows_into(earlier: Paragraph, later: Paragraph) -> Bool {
   (every wording in earlier.history() { later.history().has(wording) }) and match earlier.status {
     :current => true
-    :dropped(_) => later.status is not :current
+    :dropped(_) | :held(_) => later.status is not :current
     :withdrawn(_) => later.status is :withdrawn(_)
   }
 }

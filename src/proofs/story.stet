@@ -81,8 +81,8 @@ proof fn follows_ignores_arrival(a: [Piece], b: [Piece], number: Int, root: Int)
 
 proof fn causes_ignore_arrival(story: Story, a: [Piece], b: [Piece]) {
   require piece.have_same_pieces(a, b)
-  require terms.changes_have_cause(story.paragraphs, story.withdrawn, a)
-  claim terms.changes_have_cause(story.paragraphs, story.withdrawn, b)
+  require terms.changes_have_cause(story.paragraphs, story.withdrawn.texts, a)
+  claim terms.changes_have_cause(story.paragraphs, story.withdrawn.texts, b)
 
   terms_ignore_arrival(a, b)
   prove every address: Address { terms.is_sent(a, address) == terms.is_sent(b, address) }
@@ -136,16 +136,35 @@ proof fn addition_is_alone(each: Paragraph, pieces: [Piece], wording: Wording) {
 
 proof fn addition_stands(story: Story, pieces: [Piece], wording: Wording) {
   require terms.hold_what_was_sent(story.paragraphs, pieces)
-  require terms.changes_have_cause(story.paragraphs, story.withdrawn, pieces)
+  require terms.changes_have_cause(story.paragraphs, story.withdrawn.texts, pieces)
   require terms.was_sent(pieces, wording), wording.origin is :addition
   require every notice in pieces { not terms.may_reach(pieces, notice, wording.address) }
   claim story.has_current(wording)
-    or (story.withdrawn.has(wording.text) and terms.is_sent_elsewhere(pieces, wording))
+    or (story.withdrawn.texts.has(wording.text) and terms.is_sent_elsewhere(pieces, wording))
+    or story.has_held(wording)
 
   prove every each in story.paragraphs {
     if each.has_address(wording.address) { each.earlier.is_empty() and each.latest == wording }
   } by {
     addition_is_alone(each, pieces, wording)
+  }
+
+  prove every each in story.paragraphs {
+    if each.has_address(wording.address) and each.status is :held(_) { story.has_held(wording) }
+  }
+}
+
+// True if this status keeps withdrawn text out of the story, and is otherwise the paragraph's own.
+spec fn is_withheld(each: Paragraph, status: Status, withdrawn: Map<Text, Number>) -> Bool {
+  text = each.latest.text
+  match status {
+    :current => each.status is :current
+      and not withdrawn.has(text)
+      and not has_withdrawn_sentences(text, withdrawn)
+    :dropped(_) => each.status == status
+    :withdrawn(number) => each.status == status or withdrawn.get(text) == number
+    :held(number) => each.status == status
+      or (each.status is :current and terms.is_held_by(number, text, withdrawn))
   }
 }
 
@@ -160,7 +179,9 @@ proof fn still_obeyed(
   require after.size == before.size
   require every index, each in before {
     after[index].history() == each.history()
-      and (after[index].status == each.status or after[index].status is :withdrawn(_))
+      and (after[index].status == each.status
+        or after[index].status is :withdrawn(_)
+        or (each.status is :current and after[index].status is :held(_)))
   }
 
   require every text: Text {

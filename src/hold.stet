@@ -1,0 +1,48 @@
+// Finds withdrawn text inside a longer paragraph, which the story then has to hold.
+import ./piece { Number }
+import ./sentence { bare, has_sentences, lead_of, sentences_of }
+import ./terms
+
+pub type Withdrawn {
+  // Each text that a story has had withdrawn, and the piece that withdrew it.
+  pub readonly texts: Map<Text, Number>,
+  // The same, by their first sentences. A long story has too many to try each on every paragraph.
+  by_lead: Map<Text, List<Text>>,
+}
+  claim every text, _ in @texts {
+    @by_lead.get(lead_of(text)) is some(group) and group.has(text)
+  }
+  claim every _, group in @by_lead {
+    every text in group { @texts.has(text) }
+  }
+
+pub fn Withdrawn.new(take texts: Map<Text, Number>) -> Withdrawn {
+  claim identical(result.texts, old texts)
+
+  var by_lead = Map<Text, List<Text>>()
+  for text, _ in texts {
+    invariant every _, group in by_lead {
+      every each in group { texts.has(each) }
+    }
+
+    by_lead.get_or_insert(lead_of(text), []).push(text)
+  }
+
+  Withdrawn { texts, by_lead }
+}
+
+// Returns the piece that withdrew some of this text's sentences, if one did.
+pub fn Withdrawn.find_in(self, text: Str) -> Number? {
+  claim (result is not none) == terms.has_withdrawn_sentences(text, @texts)
+  claim if result is some(number) { terms.is_held_by(number, text, @texts) }
+
+  if @texts.is_empty() { return none }
+  for each in sentences_of(text) {
+    candidates = @by_lead.get(bare(each)) else continue
+    if candidates.first_where(candidate => has_sentences(text, candidate)) is some(found) {
+      return @texts.get(found)
+    }
+  }
+
+  none
+}
