@@ -334,6 +334,32 @@ test "a paragraph is held for whole sentences, and not for a quotation inside on
   expect desk.open_text() == [fire, denial]
 }
 
+fn Desk.has_green_star(edit self) -> Bool {
+  runs = @render().runs().flat_map(row => row)
+  star = runs.first_where(run => run.text.contains("★")) else panic("there's no star")
+  star.style.color == :green
+}
+
+// Returns the line of the list that has the story's name.
+fn Desk.row(edit self) -> Text {
+  screen = @press(escape.repeat(3))
+  screen.lines().first_where(row => row.contains("QUAY")) else panic("the story isn't listed")
+}
+
+test "a printed rewrite of withdrawn text says CHECK in the list and among its changes" {
+  custody = "A local man is in custody."
+  printed = [add(1, [fire, arrest]), replacement(2, none, [fire, custody])]
+  var desk = desk_with(printed)
+  _ = desk.press("\rb")
+  changes = desk.reread(printed + [withdraw_paragraph(3, 1, 2)])
+  expect desk.open_text() == [fire, custody]
+  expect changes.contains("there may be more") and not changes.contains("All of it still stands")
+  expect desk.row().contains("CHECK") and not desk.has_green_star()
+
+  _ = desk.reread(printed + [withdraw_paragraph(3, 1, 2), add(5, ["The quay is shut."])])
+  expect desk.row().contains("CHECK  INCOMPLETE: missing piece 4")
+}
+
 test "damaged lines are warned of on every screen, and Ctrl-R lists them" {
   var desk = Desk.new()
   line = `{"story":"HARBOUR-FIRE","number":7,"kind":"correct","text":"x"}`
