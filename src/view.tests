@@ -604,6 +604,28 @@ test "the list and each page of a story name its missing and disputed pieces" (t
   }
 }
 
+test "whatever a story says CHECK for, so do its row, its star and its changes" (
+  traffic: Traffic,
+  steps_back: u8,
+  name_size: u8,
+) {
+  set_time_limit(120s)
+  name = "QUAY" + "-".repeat(Int(name_size))
+  var desk = Desk.new(helpers.feed_of(name, helpers.arrivals(traffic)), size: (80, 24))
+  newest = desk.press("\r")
+  (says_check, is_incomplete) = (newest.contains("CHECK"), newest.contains("INCOMPLETE"))
+
+  changes = desk.press(left.repeat(Int(steps_back) % 4) + "b")
+  is_sound = not says_check and not changes.contains("changed since")
+  expect changes.contains("there may be more") == (says_check or is_incomplete)
+  expect changes.contains("All of it still stands") == is_sound
+  expect desk.has_green_star() == is_sound
+
+  list = desk.press(escape.repeat(2))
+  expect list.contains("CHECK") == says_check and list.contains("INCOMPLETE") == is_incomplete
+  expect desk.has_green_star() == is_sound
+}
+
 test "no keys, feed changes or screen size make it panic" (
   steps: List<Step>,
   columns: u8,
