@@ -7,8 +7,6 @@
   good part. A correction won't.
 - **Should correcting a paragraph that was split say CHECK?** The correction replaces only the part
   that continues it. The other parts stand with no warning, even if the mistake is in one of them.
-- **Should the list of stories say CHECK too?** Only the open story does. So the list can show a
-  green star on a printed rewrite whose original has been withdrawn.
 - **Should a withdrawal be obeyed if only its `time` can't be read,** as when it has no time zone?
   The line is skipped, so the text stays current, and the story is marked incomplete.
 - **What if the feed's file loses lines while it's open?** The program believes the file, so losing
@@ -27,6 +25,7 @@
 6. Correcting or withdrawing a dropped paragraph costs me no current paragraph, unless that repeats
    the withdrawn text, alone or as whole sentences.
 7. I'm told whenever the wire corrects or withdraws a paragraph that had been dropped.
+8. If a story says CHECK, I can see that without opening it.
 
 ## Other rules
 - Withdrawn text never comes back within its story, even in a later piece. So if a paragraph was
@@ -67,6 +66,8 @@
   had already dropped, the open story says CHECK, gives its number, and says that a rewrite may
   still stand. That holds even if the paragraph has since been withdrawn, or the number is disputed.
   Withdrawing the whole story needs no CHECK, and doesn't clear an earlier one.
+- While a story's newest version says CHECK, so does its row in the list. Its star isn't green, and
+  its list of changes says that there may be more, and never that all of it still stands.
 - If different pieces have one number, the story is incomplete and none of their text is used. A
   withdrawal among them is still obeyed. The time and reason that are shown may be either piece's.
 - A line that can't be read is skipped, with a warning on every screen. If its story and number come

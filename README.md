@@ -40,7 +40,7 @@ A feed doesn't say which old paragraph a replacement's paragraph continues, so t
 their words. **A heavy rewrite counts as a new paragraph, which a correction or a withdrawal of the
 old one may not reach.** That's one with less than half its words in common with the old one, unless
 it alone replaces a piece or story with just one paragraph standing. If the wire then corrects or
-withdraws the old one, the open story says CHECK.
+withdraws the old one, the story and its row in the list say CHECK.
 
 A paragraph that has a withdrawn text as one or more of its sentences is held: the story says
 `[Held: has text withdrawn by piece N]` in its place, until the wire sends it without that text.
@@ -107,7 +107,7 @@ are given. They don't rule out a crash.
 - Reading and following the feed, finding an earlier version, and keeping the open story up to date.
 - All that the screens draw. On generated feeds, every page of every version is checked for
   withdrawn or held text that isn't directly below its label. The list and the newest version's
-  pages are checked for the missing and disputed numbers.
+  pages are checked for the missing and disputed numbers, and the list and the changes for CHECK.
 - Saving bookmarks, with several editors at once, a failing disk and a power cut.
 - Speed. A feed of 30,000 pieces (25 MB) loads in about 0.6 s. The screen pauses for as long each
   time it's read again, and memory peaks at about 320 MB.

@@ -4,6 +4,7 @@ import ./bookmark { Change, Review }
 import ./feed { Dispatch }
 import ./look { run }
 import ./paragraph { Wording }
+import ./story { Story }
 
 pub fn show(found: Review?, dispatch: Dispatch) {
   review = found else {
@@ -15,9 +16,16 @@ pub fn show(found: Review?, dispatch: Dispatch) {
   }
 
   changes = review.changes
-  ui.text(summary(review), style: if changes.is_empty() { look.title } else { look.alarm })
+  ui.text(
+    summary(review, dispatch.story),
+    style: if changes.is_empty() { look.title } else { look.alarm },
+  )
   if not dispatch.story.is_complete() {
     ui.text("The story is incomplete, so there may be more.", style: look.caution)
+  }
+
+  if look.says_check(dispatch.story) {
+    ui.text("The story says CHECK, so there may be more.", style: look.caution)
   }
 
   ui.label("")
@@ -34,9 +42,16 @@ pub fn show(found: Review?, dispatch: Dispatch) {
   look.key_help([("↑↓", "scroll"), ("x", "remove bookmark"), ("Esc", "back"), ("q", "quit")])
 }
 
-fn summary(review: Review) -> Text {
+fn summary(review: Review, story: Story) -> Text {
   printed = "Version {review.mark.version} went to print."
-  if review.changes.is_empty() { return "{printed} All of it still stands." }
+  if review.changes.is_empty() {
+    return if look.says_check(story) {
+      "{printed} No change has been found."
+    } else {
+      "{printed} All of it still stands."
+    }
+  }
+
   "{printed} {review.changes.size.with_noun("paragraph has", "paragraphs have")} changed since."
 }
 

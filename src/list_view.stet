@@ -84,7 +84,11 @@ fn stories(edit state: App) {
 fn heading(dispatch: Dispatch, review: Review?, query: Query) -> List<Run> {
   var runs = [run("{look.clock(dispatch.last_sent)}  ", look.muted)]
     + highlighted(dispatch.name, query, Style { bold: true })
-  if review is some(found) { runs.extend([run("  "), look.bookmark_badge(found)]) }
+  if review is some(found) {
+    runs.extend([run("  "), look.bookmark_badge(found, dispatch.story)])
+  }
+
+  if look.says_check(dispatch.story) { runs.push(run("  CHECK", look.caution)) }
   if look.incompleteness(dispatch.story) is some(warning) {
     runs.push(run("  {warning}", look.caution))
   }

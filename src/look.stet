@@ -94,6 +94,19 @@ pub fn incompleteness(story: Story) -> Text? {
   "INCOMPLETE: {faults.join("; ")}"
 }
 
+// Returns each reason that the story has to say CHECK. Every screen goes by this.
+pub fn checks(story: Story) -> List<Text> {
+  causes = [
+    (story.strays, "names text that was never sent"),
+    (story.after_drop, "corrects or withdraws dropped text. A rewrite of it may still stand."),
+  ]
+  causes
+    .filter(((pieces, _)) => not pieces.is_empty())
+    .map(((pieces, fault)) => "piece {numbers(pieces)} {fault}")
+}
+
+pub fn says_check(story: Story) -> Bool { not checks(story).is_empty() }
+
 // Returns `after`, with the words that differ from `before` marked.
 pub fn with_new_words(before: Str, after: Str) -> List<Run> {
   one_side(diff.words(before, after), :added, added)
@@ -118,13 +131,13 @@ pub fn beside(label: Str, take runs: List<Run>) {
   })
 }
 
-pub fn bookmark_badge(review: Review) -> Run {
+pub fn bookmark_badge(review: Review, story: Story) -> Run {
   printed = "★ printed version {review.mark.version}"
-  if review.changes.is_empty() { return run(printed, Style { color: :green }) }
-  run("{printed}, {review.changes.size} to fix", alarm)
+  if not review.changes.is_empty() { return run("{printed}, {review.changes.size} to fix", alarm) }
+  run(printed, if says_check(story) { caution } else { Style { color: :green } })
 }
 
-pub fn numbers(list: [Int]) -> Text { list.map(number => "{number}").join(", ") }
+fn numbers(list: [Int]) -> Text { list.map(number => "{number}").join(", ") }
 
 // Shows each key and what it does. `ui.key_help` would leave out the widgets' own keys.
 pub fn key_help(keys: [(Str, Str)]) {

@@ -11,7 +11,10 @@ import ./story { Story }
 // Every page of a story begins with this.
 pub fn header(reading: Reading, review: Review?) {
   var title: List<Run> = [run(reading.dispatch.name, look.title), run("  ")]
-  if review is some(found) { title.push(look.bookmark_badge(found)) }
+  if review is some(found) {
+    title.push(look.bookmark_badge(found, reading.dispatch.story))
+  }
+
   ui.styled_text(title)
 
   // The changes always lead up to the current story, whichever version was being read.
@@ -34,19 +37,7 @@ fn version_line(reading: Reading) {
 
 fn warnings(story: Story) {
   if look.incompleteness(story) is some(warning) { ui.text(warning, style: look.caution) }
-  if not story.strays.is_empty() {
-    ui.text(
-      "CHECK: piece {look.numbers(story.strays)} names text that was never sent",
-      style: look.caution,
-    )
-  }
-
-  if not story.after_drop.is_empty() {
-    ui.text(
-      "CHECK: piece {look.numbers(story.after_drop)} corrects or withdraws dropped text. A rewrite of it may still stand.",
-      style: look.caution,
-    )
-  }
+  for reason in look.checks(story) { ui.text("CHECK: {reason}", style: look.caution) }
 }
 
 pub fn show(edit reading: Reading) {
