@@ -360,6 +360,20 @@ test "a printed rewrite of withdrawn text says CHECK in the list and among its c
   expect desk.row().contains("CHECK  INCOMPLETE: missing piece 4")
 }
 
+test "correcting a paragraph that was split says CHECK, unless it names one part" {
+  (six, two) = ("Six were hurt.", "Two were hurt.")
+  split = [add(1, ["{fire} {six}"]), replacement(2, none, [fire, six])]
+  var desk = desk_with(split + [correct(3, 1, 1, "{fire} {two}")])
+  story = desk.press("\r")
+  expect desk.open_text() == ["{fire} {two}", six]
+  expect story.contains("CHECK: piece 3") and story.contains("part may still stand")
+  expect desk.row().contains("CHECK")
+
+  desk = desk_with(split + [correct(3, 2, 2, two)])
+  expect not desk.row().contains("CHECK") and not desk.press("\r").contains("CHECK")
+  expect desk.open_text() == [fire, two]
+}
+
 test "damaged lines are warned of on every screen, and Ctrl-R lists them" {
   var desk = Desk.new()
   line = `{"story":"HARBOUR-FIRE","number":7,"kind":"correct","text":"x"}`
