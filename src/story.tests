@@ -1,3 +1,4 @@
+import ./look
 import ./piece { Target }
 import ./helpers { Move, Small, add, correct, replacement, withdraw, withdraw_paragraph }
 
@@ -192,6 +193,27 @@ test "a withdrawal takes out all the parts that its paragraph was split into, an
   alone = Int(pick) % all_parts.size
   expect texts(sent[..] + [withdraw_paragraph(3, 2, alone + 1)])
     == all_parts[..alone] + all_parts[alone + 1..]
+}
+
+test "a correction says CHECK if its paragraph had been split in any way, and only then" (
+  layout: Layout,
+  pick: u8,
+  is_for_story: Bool,
+) {
+  parts = List.filled_by(layout.size, index => parts_of(index, layout[index]))
+  all_parts = parts.flat_map(each => each)
+  first = add(1, parts.map(each => each.join(" ")))
+  split = replacement(3, if is_for_story { none } else { 1 }, all_parts)
+  named = Int(pick) % parts.size
+  checks = look.checks(Story.assemble([first, split, correct(4, 1, named + 1, "New.")]))
+  expect checks.any(
+    check => check.starts_with("piece 4 ") and check.contains("part may still stand")
+  ) == (parts[named].size > 1)
+
+  // There's no doubt if it came before the split, or names one part.
+  clear =
+    each(correct(2, 1, named + 1, "New."), correct(4, 3, Int(pick) % all_parts.size + 1, "New."))
+  expect not look.says_check(Story.assemble([first, split, clear]))
 }
 
 test "a sentence of a withdrawn paragraph stands if it wasn't split from it" {
