@@ -5,8 +5,9 @@
   replacement joins two paragraphs, the result continues the one that it has more words of. If the
   wire then withdraws that one, the whole is withdrawn, and it takes a replacement to restore the
   good part. A correction won't.
-- **Should correcting a paragraph that was split say CHECK?** The correction replaces only the part
-  that continues it. The other parts stand with no warning, even if the mistake is in one of them.
+- **Should a correction say CHECK if it names a wording from before the one that was split?** It does
+  only if the part that was split off is in the named wording, word for word. So if that sentence
+  was reworded in between, or by the replacement itself, it stands with no warning.
 - **Should a withdrawal be obeyed if only its `time` can't be read,** as when it has no time zone?
   The line is skipped, so the text stays current, and the story is marked incomplete.
 - **What if the feed's file loses lines while it's open?** The program believes the file, so losing
@@ -66,6 +67,10 @@
   had already dropped, the open story says CHECK, gives its number, and says that a rewrite may
   still stand. That holds even if the paragraph has since been withdrawn, or the number is disputed.
   Withdrawing the whole story needs no CHECK, and doesn't clear an earlier one.
+- If a correction names a wording from which a replacement had already split a new paragraph, word
+  for word, the story says CHECK, gives its number, and says that another part may still stand. That
+  holds whatever has since become of that part. The correction rewords only the part that continues
+  the paragraph. Correcting one part by its place in the replacement needs no CHECK.
 - While a story's newest version says CHECK, so does its row in the list. Its star isn't green, and
   its list of changes says that there may be more, and never that all of it still stands.
 - If different pieces have one number, the story is incomplete and none of their text is used. A

@@ -40,7 +40,8 @@ A feed doesn't say which old paragraph a replacement's paragraph continues, so t
 their words. **A heavy rewrite counts as a new paragraph, which a correction or a withdrawal of the
 old one may not reach.** That's one with less than half its words in common with the old one, unless
 it alone replaces a piece or story with just one paragraph standing. If the wire then corrects or
-withdraws the old one, the story and its row in the list say CHECK.
+withdraws the old one, the story and its row in the list say CHECK. So they do if it corrects a
+paragraph that a replacement had split.
 
 A paragraph that has a withdrawn text as one or more of its sentences is held: the story says
 `[Held: has text withdrawn by piece N]` in its place, until the wire sends it without that text.
@@ -101,7 +102,8 @@ are given. They don't rule out a crash.
   when the story says CHECK. These are checked by examples, and against a model of the wire's
   editor, who sends every kind of piece and may lose some. CHECK is also tried on generated feeds
   with disputed pieces.
-- That withdrawing a paragraph takes out the parts that a replacement split from it.
+- That withdrawing a paragraph takes out the parts that a replacement split from it, and that
+  correcting it says CHECK.
 - Where a correction or a replacement for a missing piece is shown, and what a withdrawal takes out
   if its paragraph never arrived.
 - Reading and following the feed, finding an earlier version, and keeping the open story up to date.

@@ -99,6 +99,7 @@ pub fn checks(story: Story) -> List<Text> {
   causes = [
     (story.strays, "names text that was never sent"),
     (story.after_drop, "corrects or withdraws dropped text. A rewrite of it may still stand."),
+    (story.after_split, "corrects text that was split, so another part may still stand."),
   ]
   causes
     .filter(((pieces, _)) => not pieces.is_empty())

@@ -19,6 +19,8 @@ pub type Story {
   pub readonly strays: List<Number>,
   // Pieces that correct or withdraw a paragraph which a replacement had already dropped.
   pub readonly after_drop: List<Number>,
+  // Pieces that correct a wording which a replacement had already split.
+  pub readonly after_split: List<Number>,
   pub readonly withdrawn: Withdrawn,
 }
   // **No wording is in two paragraphs.**
@@ -193,6 +195,7 @@ fn from_ordered(pieces: [Piece]) -> Story {
   named = with_named_texts(story.taken_out, pieces)
   spec unsplit = named
   withdrawn = Withdrawn.new(with_split_texts(named, paragraphs))
+  after_split = split.late_corrections(paragraphs, pieces)
   shown = withhold(paragraphs, withdrawn)
 
   proof still_obeyed(drafted, shown, pieces, taken_out, withdrawn.texts)
@@ -203,6 +206,7 @@ fn from_ordered(pieces: [Piece]) -> Story {
     disputed,
     strays: story.strays,
     after_drop,
+    after_split,
     withdrawn,
   }
 }

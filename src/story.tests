@@ -216,6 +216,20 @@ test "a correction says CHECK if its paragraph had been split in any way, and on
   expect not look.says_check(Story.assemble([first, split, clear]))
 }
 
+test "each correction to a split paragraph is reported once, even if it's disputed" {
+  whole = "Two died. Roads are shut. Ferries are off."
+  sent = [
+    add(1, [whole]),
+    replacement(2, 1, [whole]),
+    replacement(3, 1, ["Two died.", "Roads are shut.", "Ferries are off."]),
+    correct(4, 2, 1, "One died."),
+    correct(5, 1, 1, "None died."),
+    correct(5, 1, 1, "Six died."),
+    correct(6, 3, 2, "Roads are open."),
+  ]
+  expect Story.assemble(sent).after_split == [4, 5]
+}
+
 test "a sentence of a withdrawn paragraph stands if it wasn't split from it" {
   (sound, both) = ("Roads are shut.", "Roads are shut. A watchman has been arrested.")
 
