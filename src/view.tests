@@ -374,6 +374,28 @@ test "correcting a paragraph that was split says CHECK, unless it names one part
   expect desk.open_text() == [fire, two]
 }
 
+test "a new correction stands after a mistaken one was withdrawn" {
+  (sixty, seven) = ("Sixty were hurt.", "Seven were hurt.")
+  flash = add(1, [fire, "Six were hurt."])
+  mistaken = [flash, correct(2, 1, 2, sixty)]
+  var desk = desk_with([flash])
+  _ = desk.press("\rb")
+  changes = desk.reread(mistaken[..] + [withdraw(3, :piece(2)), correct(4, 1, 2, seven)])
+  expect desk.open_text() == [fire, seven]
+  expect changes.contains("Paragraph 2  CORRECTED") and changes.contains("now {seven}")
+  expect desk.press("{escape}{down}\r").contains("CURRENT  Correction, piece 4")
+  expect not desk.finds("sixty")
+
+  desk = desk_with(
+    mistaken[..] + each(
+      [withdraw(3, :piece(2)), correct(4, 1, 2, sixty)],
+      [withdraw_paragraph(3, 1, 2), correct(4, 1, 2, seven)],
+    )
+  )
+  _ = desk.press("\r")
+  expect desk.open_text() == [fire]
+}
+
 test "damaged lines are warned of on every screen, and Ctrl-R lists them" {
   var desk = Desk.new()
   line = `{"story":"HARBOUR-FIRE","number":7,"kind":"correct","text":"x"}`
