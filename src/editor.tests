@@ -30,6 +30,9 @@ data Known {
   addresses: List<Address> = [],
   // The pieces that have worded it, and those that they correct or replace, at any remove.
   sources: List<Number> = [],
+  corrections: List<Number> = [],
+  // The piece that each withdrawal of it has named, or none for the whole story.
+  withdrawn_through: List<Number?> = [],
   status: Status = :current,
   was_dropped: Bool = false,
   // True if a lost piece may have left the desk with a different view of it.
@@ -41,6 +44,13 @@ fn Known.new(number: Number, index: Size) -> Known {
 }
 
 fn Known.text(self) -> Text { "{@topic} {@detail}" }
+
+// True if the wire has only taken back corrections to it, and so may yet send the right one.
+fn Known.awaits_correction(self) -> Bool {
+  @status is :withdrawn(_)
+    and not @was_dropped
+    and @withdrawn_through.all(named => named is some(number) and @corrections.has(number))
+}
 
 // The wire's own copy of a story, and the pieces that it has sent.
 type Wire {
@@ -100,7 +110,9 @@ fn Wire.add(edit self, number: Number, count: Size) {
 
 fn Wire.correct(edit self, number: Number, at: Size, named: Address) {
   fresh = Known.new(number, 0)
-  corrected = Known { ..@paragraphs[at], topic: fresh.topic, detail: fresh.detail }
+  var corrected = Known { ..@paragraphs[at], topic: fresh.topic, detail: fresh.detail }
+  if corrected.awaits_correction() { corrected.status = :current }
+  corrected.corrections.push(number)
   if corrected.was_dropped { @after_drop.push(number) }
   @pieces.push(correct(number, named.piece, named.paragraph, fresh.text()))
   carried = @carry(number, named.piece, [corrected])
@@ -116,6 +128,7 @@ fn Wire.send_withdrawal(edit self, notice: Piece, is_meant: fn(Known) -> Bool) {
 
   for edit each in @paragraphs {
     if not is_meant(each) { continue }
+    each.withdrawn_through.push(notice.action.named_piece())
     if each.status is not :withdrawn(_) { each.status = :withdrawn(notice.number) }
     if @lost.has(notice.number) { each.is_in_doubt = true }
   }
@@ -143,6 +156,7 @@ fn Wire.rewrite(edit self, number: Number, named: Number?, treatments: [Treatmen
 
   var left_out = passage.filter(each => kept.all(other => other.addresses != each.addresses))
   for edit each in left_out {
+    if each.awaits_correction() { each.was_dropped = true }
     if each.status is :current { (each.status, each.was_dropped) = (:dropped(number), true) }
   }
 
@@ -172,7 +186,7 @@ fn summary_of(paragraph: Paragraph) -> Summary {
   Summary { addresses, text: paragraph.latest.text, status: paragraph.status }
 }
 
-test "the desk ends with the story that the wire's editor has" (steps: List<Step>) {
+fn check_desk(steps: [Step]) {
   var wire = Wire {}
   for step in steps { wire.take_step(step) }
 
@@ -184,6 +198,23 @@ test "the desk ends with the story that the wire's editor has" (steps: List<Step
   // No paragraph has another's wordings, or has lost any of its own.
   expect story.paragraphs.map(each => summary_of(each))
     == wire.paragraphs.map(each => each.summary())
+}
+
+test "the desk ends with the story that the wire's editor has" (steps: List<Step>) {
+  check_desk(steps)
+}
+
+// Generated steps seldom follow one another in this way.
+test "the two ends agree, whatever comes between withdrawing a correction and sending another" (
+  between: (Step?, Step?),
+  after: List<Step>,
+  choice: u8,
+  names_paragraph: Bool,
+) {
+  withdrawal: Edit = if names_paragraph { :withdraw_paragraph } else { :withdraw_piece }
+  mistake: List<Step> = [(:add, 1, 0), (:correct, 1, 0), (withdrawal, 1, 1)]
+  again: Step = (:correct, 1, choice)
+  check_desk(mistake + [between.0, between.1].filter_map(step => step) + [again] + after)
 }
 
 test "a lost piece is named, and costs only the paragraphs that it bears on" (
