@@ -13,8 +13,9 @@
 - **What if the feed's file loses lines while it's open?** The program believes the file, so losing
   a withdrawal from its end makes the text current again, with no warning. It could warn, or keep
   what it has seen, but a new day's feed under the same name looks much the same.
-- **Should a new correction stand after a mistaken one was withdrawn?** It doesn't. The paragraph
-  stays withdrawn with no CHECK, and the new wording is labeled WITHDRAWN.
+- **Is a paragraph dropped if a replacement leaves it out while its correction is withdrawn?** It's
+  taken to be, since the replacement may have a rewrite of it, and the story would then say both. So
+  a later correction doesn't bring it back, and the story says CHECK.
 
 ## Rules that must always hold
 1. The same pieces give me the same story, in whatever order they arrived, and however often.
@@ -57,9 +58,11 @@
   a replacement that dropped all its paragraphs.
 - Withdrawing a correction or a replacement doesn't bring back the older wording, but the wire may
   send that again. A withdrawal can't be withdrawn.
-- A correction doesn't bring back a paragraph that's withdrawn or dropped, unless that was hidden
-  only for repeating withdrawn text or being split from it. A replacement for a withdrawn piece does
-  stand, apart from any withdrawn text that it repeats.
+- If every withdrawal that took out a paragraph named one of its corrections, a later-numbered
+  correction brings it back, unless it had been dropped, or the new wording is withdrawn or held
+  text. No other withdrawn or dropped paragraph comes back by a correction, unless it was hidden only
+  for repeating withdrawn text or being split from it.
+- A replacement for a withdrawn piece stands, apart from any withdrawn text that it repeats.
 - A correction or a replacement for a missing piece is shown where that piece would be.
 - If a piece names text that an earlier piece doesn't have, the open story says CHECK. Its own text
   is still shown, and a withdrawal of such a paragraph takes out the whole piece.

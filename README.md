@@ -60,8 +60,9 @@ are given. They don't rule out a crash.
 - An undisputed correction rewords the paragraph that it names, and no other. After an undisputed
   replacement, each paragraph that it covers is reworded or no longer current. A withdrawal, even a
   disputed one, takes out each paragraph that it covers. Naming a piece also covers the corrections
-  and replacements made to it. No correction brings back what was dropped or taken out, though it
-  can bring back a paragraph that was hidden only for repeating withdrawn text.
+  and replacements made to it. No correction brings back what was dropped or taken out, unless every
+  withdrawal that covers it named one of its corrections, or it was hidden only for having withdrawn
+  text.
 - No current paragraph is, word for word, a text that a withdrawal in that story names, or a wording
   that the named paragraph went on to have before it was withdrawn. Nor does one have such a text
   as one or more of its sentences, and a paragraph is held only if it has a withdrawn text in that
@@ -102,6 +103,7 @@ are given. They don't rule out a crash.
   when the story says CHECK. These are checked by examples, and against a model of the wire's
   editor, who sends every kind of piece and may lose some. CHECK is also tried on generated feeds
   with disputed pieces.
+- That a new correction does bring back a paragraph after a mistaken one was withdrawn.
 - That withdrawing a paragraph takes out the parts that a replacement split from it, and that
   correcting it says CHECK.
 - Where a correction or a replacement for a missing piece is shown, and what a withdrawal takes out

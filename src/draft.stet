@@ -2,15 +2,19 @@
 part proofs/draft
 
 import ./align
-import ./paragraph { Origin, Paragraph, Wording }
+import ./paragraph { Origin, Paragraph, Status, Wording }
 import ./piece { Action, Address, Number, Piece, Withdrawal }
 import ./terms { has_place, is_sent, is_used, was_sent }
 
 // A position in `Draft.entries`.
 type Id = Size
 
-// `place` is where the paragraph's part of the story was first sent.
-data Entry { paragraph: Paragraph, place: Address }
+// `place` is where the paragraph's part of the story was first sent. A paragraph
+// `awaits_correction` while it's out only because corrections to it were withdrawn.
+data Entry { paragraph: Paragraph, place: Address, awaits_correction: Bool = false }
+
+// True if it will never be current again.
+fn Entry.has_ended(self) -> Bool { @paragraph.status is not :current and not @awaits_correction }
 
 pub type Draft {
   // In the order that they were made, so that their ids never change.
@@ -35,6 +39,9 @@ pub type Draft {
   // No paragraph is read twice.
   claim every id in @reading_order { id < @entries.size }
   claim is_each_once(@reading_order)
+  claim every entry in @entries {
+    not entry.awaits_correction or entry.paragraph.status is :withdrawn(_)
+  }
   // Each wording was sent, and can be found by its address and by its piece.
   claim every entry in @entries { entry.paragraph.is_in_order() }
   claim every id, entry in @entries {
@@ -157,11 +164,15 @@ fn Draft.correct(edit self, number: Number, address: Address, text: Str) {
     @entries[id].paragraph.latest.text == text and @entries[id].paragraph.has_wording_from(number)
   }
 
-  // **A correction changes only the paragraph that it names,** and never brings that one back.
+  // **A correction changes only the paragraph that it names,** and brings that one back just
+  // if it awaits a correction.
   claim every id, entry in old @entries {
     id < @entries.size
-      and @entries[id].paragraph.status == entry.paragraph.status
-      and ((old @holders).get(address) == id or @entries[id] == entry)
+      and if (old @holders).get(address) == id {
+        @entries[id].paragraph.status == status_once_reworded(entry)
+      } else {
+        @entries[id] == entry
+      }
   }
 
   wording = Wording { address: Address { piece: number, paragraph: 1 }, origin: :correction, text }
@@ -182,7 +193,7 @@ fn Draft.replace(edit self, number: Number, named: Number?, texts: [Text]) {
   proved require are_sent(@sent, number, :replacement, texts), @is_ready_for(number)
   claim @lists_all() and @holds_only(number, texts.size) and @holds_first(number, texts.size)
   claim every id, entry in old @entries {
-    if is_part_of(entry.paragraph, named, @sent) { is_replaced(@entries[id].paragraph, number) }
+    if is_part_of(entry.paragraph, named, @sent) { is_replaced(@entries[id], number) }
   }
 
   scope = if named is some(earlier) { @paragraphs_of(earlier) } else { Set.of(@reading_order) }
@@ -223,26 +234,23 @@ fn Draft.rewrite(
     id < @entries.size and (passage.has(id) or id >= old @entries.size)
   }
 
-  claim every id in passage {
-    result.has(id) and is_replaced(@entries[id].paragraph, number)
-  }
+  claim every id in passage { result.has(id) and is_replaced(@entries[id], number) }
 
   claim every id in (old @entries.size)..@entries.size { result.has(id) }
 
   standing = passage.filter(id => @entries[id].paragraph.status is :current)
+  prove every id in passage { @is_covered_by(id, number) }
   prove every id in standing { @may_replace(id, number) }
   rewritten = @give_wordings(number, @continued_by(standing, texts), texts, place)
   kept = Set.of(rewritten)
   prove every id in passage { kept.has(id) or @entries[id] == (old @entries)[id] }
-  prove every id in standing { kept.has(id) or @may_replace(id, number) }
   prove every id in rewritten { @entries[id].paragraph.has_wording_from(number) }
-  @drop(standing.filter(id => not kept.has(id)), number)
+  left_out = passage.filter(id => not kept.has(id))
+  prove is_each_once(left_out) and every id in left_out { @is_covered_by(id, number) }
+  @drop(left_out.filter(id => not @entries[id].has_ended()), number)
   prove every id in rewritten { @entries[id].paragraph.has_wording_from(number) }
-  prove every id in passage {
-    kept.has(id) or @entries[id].paragraph.status is not :current
-  }
-
-  rewritten + passage.filter(id => not kept.has(id))
+  prove every id in passage { kept.has(id) or @entries[id].has_ended() }
+  rewritten + left_out
 }
 
 // Gives each of a replacement's texts to the paragraph that it continues, or else to a new one.
@@ -278,15 +286,18 @@ fn Draft.give_wordings(
   rewritten
 }
 
+// A paragraph that awaited a correction stays withdrawn, and no longer awaits one.
 fn Draft.drop(edit self, ids: [Id], number: Number) {
-  proved require is_each_once(ids), every id in ids { @may_replace(id, number) }
+  proved require is_each_once(ids), every id in ids { @is_covered_by(id, number) }
   claim @has_same_layout(old self)
-  claim every id in ids { @entries[id].paragraph.status is :dropped(_) }
+  claim every id in ids { @entries[id].has_ended() }
 
   for at, id in ids {
     invariant every left in ids[at..] { @entries[left] == (old @entries)[left] }
 
-    @entries[id].paragraph.status = :dropped(number)
+    edit entry = @entries[id]
+    if entry.paragraph.status is :current { entry.paragraph.status = :dropped(number) }
+    entry.awaits_correction = false
     @dropped.add(id)
   }
 }
@@ -349,9 +360,7 @@ fn Draft.take_out(edit self, ids: Set<Id>, since: Number, number: Number) {
   }
 
   claim @has_same_layout(old self)
-  claim every id in ids {
-    id < @entries.size and @has_taken_out(@entries[id].paragraph, since)
-  }
+  claim every id in ids { id < @entries.size and @has_taken_out(@entries[id], since) }
 
   claim every id, entry in old @entries { ids.has(id) or @entries[id] == entry }
 
@@ -362,12 +371,13 @@ fn Draft.take_out(edit self, ids: Set<Id>, since: Number, number: Number) {
     }
 
     invariant every done in ids {
-      _rest.has(done) or (done < @entries.size and @has_taken_out(@entries[done].paragraph, since))
+      _rest.has(done) or (done < @entries.size and @has_taken_out(@entries[done], since))
     }
 
-    edit paragraph = @entries[id].paragraph
-    if paragraph.status is not :withdrawn(_) { paragraph.status = :withdrawn(number) }
-    add_wordings(edit @taken_out, paragraph, since, number)
+    edit entry = @entries[id]
+    entry.awaits_correction = not entry.has_ended() and entry.paragraph.is_corrected_by(since)
+    if entry.paragraph.status is not :withdrawn(_) { entry.paragraph.status = :withdrawn(number) }
+    add_wordings(edit @taken_out, entry.paragraph, since, number)
   }
 }
 
@@ -485,10 +495,15 @@ fn Draft.reword(edit self, id: Id, wording: Wording) {
   proved require terms.is_touched_by(wording.address.piece, @entries[id].paragraph, @sent)
   proved require wording.origin is :correction or @entries[id].paragraph.status is :current
   claim @entries.size == old @entries.size and @entries[id].paragraph.latest == wording
-  claim @entries[id].paragraph.status == (old @entries)[id].paragraph.status
+  claim @entries[id].paragraph.status == status_once_reworded((old @entries)[id])
   claim @has_added(wording.address, id, old self)
 
-  @entries[id].paragraph.reword(wording)
+  edit entry = @entries[id]
+  entry.paragraph.reword(wording)
+  if entry.awaits_correction {
+    (entry.paragraph.status, entry.awaits_correction) = (:current, false)
+  }
+
   @holders[wording.address] = id
   @worded.get_or_insert(wording.address.piece, []).push(id)
 }

@@ -24,6 +24,12 @@ pub fn Paragraph.reword(edit self, take wording: Wording) {
   @earlier.push(replace(edit @latest, wording))
 }
 
+pub fn Paragraph.is_corrected_by(self, number: Number) -> Bool {
+  claim result == @has_correction_from(number)
+
+  @wordings().any(wording => wording.origin is :correction and wording.address.piece == number)
+}
+
 // Returns the wordings since this piece's, apart from those in which a replacement changed nothing.
 pub fn Paragraph.revisions_since(self, number: Number) -> List<Wording> {
   claim every wording in result { @history().has(wording) and wording.address.piece > number }
@@ -68,4 +74,10 @@ pub spec fn Paragraph.is_in_order(self) -> Bool {
 
 pub spec fn Paragraph.has_wording_from(self, number: Int) -> Bool {
   any wording in @history() { wording.address.piece == number }
+}
+
+pub spec fn Paragraph.has_correction_from(self, number: Int) -> Bool {
+  any wording in @history() {
+    wording.origin is :correction and wording.address.piece == number
+  }
 }

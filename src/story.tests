@@ -129,6 +129,27 @@ test "withdrawing a correction doesn't bring back the old wording, unless that's
   expect texts(pieces + [add(4, ["a", "A"])]) == ["b", "a"]
 }
 
+test "a correction after a withdrawn one stands, unless it's withdrawn or held text" {
+  notice = each(withdraw(3, :piece(2)), withdraw_paragraph(3, 2, 1))
+  sent = [add(1, ["a", "Six."]), correct(2, 1, 2, "Sixty."), notice]
+  expect texts(sent[..] + [correct(4, 2, 1, "Six.")]) == ["a", "Six."]
+
+  repeated = sent[..] + [correct(4, 1, 2, each("Sixty.", "Sixty. Roads shut."))]
+  expect texts(repeated) == ["a"]
+  expect texts(repeated + [correct(5, 1, 2, "Seven.")]) == ["a", "Seven."]
+}
+
+test "a replacement that leaves out a paragraph while it's withdrawn keeps it out, with CHECK" {
+  pieces = [
+    add(1, ["a", "Six."]),
+    correct(2, 1, 2, "Sixty."),
+    withdraw(3, :piece(2)),
+    replacement(4, none, ["a", "Six."]),
+    correct(5, 1, 2, "Seven."),
+  ]
+  expect texts(pieces) == ["a", "Six."] and after_drop(pieces) == [5]
+}
+
 test "a correction doesn't bring back a withdrawn paragraph, even while that's missing" {
   later = [withdraw(2, each(Target.story, :piece(1))), correct(3, 1, 1, "A")]
   expect texts(later).is_empty()

@@ -147,14 +147,24 @@ pub spec fn obeys(
         :replace(_, _) => not is_used(pieces, notice)
           or paragraph.has_wording_from(notice.number)
           or paragraph.status is not :current
-        :withdraw(_) => paragraph.status is :withdrawn(_) and every later in paragraph.history() {
-          if reached.address.piece <= later.address.piece < notice.number {
-            withdrawn.has(later.text)
+        :withdraw(target) => (paragraph.status is :withdrawn(_)
+            or is_corrected_anew(paragraph, target, notice.number))
+          and every later in paragraph.history() {
+            if reached.address.piece <= later.address.piece < notice.number {
+              withdrawn.has(later.text)
+            }
           }
-        }
         :add(_) | :unreadable => true
       }
     }
+  }
+}
+
+// True if the withdrawal with this number named one of the paragraph's corrections, and the wire
+// has since sent another.
+pub spec fn is_corrected_anew(paragraph: Paragraph, target: Target, number: Int) -> Bool {
+  paragraph.has_correction_from(first_piece_of(target)) and any wording in paragraph.history() {
+    wording.origin is :correction and wording.address.piece >= number
   }
 }
 

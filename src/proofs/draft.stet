@@ -5,7 +5,7 @@ part of draft
 pub spec fn Draft.builds_on(self, earlier: Draft) -> Bool {
   @sent == earlier.sent
     and @entries.size >= earlier.entries.size
-    and (every id, entry in earlier.entries { grows_into(entry.paragraph, @entries[id].paragraph) })
+    and (every id, entry in earlier.entries { grows_into(entry, @entries[id]) })
     and (every address, id in earlier.holders { @holders.get(address) == id })
     and (every text, _ in earlier.taken_out { @taken_out.has(text) })
     and every named, numbers in earlier.followers {
@@ -13,12 +13,19 @@ pub spec fn Draft.builds_on(self, earlier: Draft) -> Bool {
     }
 }
 
-spec fn grows_into(earlier: Paragraph, later: Paragraph) -> Bool {
-  (every wording in earlier.history() { later.history().has(wording) }) and match earlier.status {
-    :current => true
-    :dropped(_) | :held(_) => later.status is not :current
-    :withdrawn(_) => later.status is :withdrawn(_)
-  }
+spec fn grows_into(earlier: Entry, later: Entry) -> Bool {
+  (before, after) = (earlier.paragraph, later.paragraph)
+  (every wording in before.history() { after.history().has(wording) })
+    and (not earlier.has_ended() or later.has_ended())
+    and (before.status is not :withdrawn(_)
+      or after.status is :withdrawn(_)
+      or (earlier.awaits_correction and any wording in after.history() {
+        wording.origin is :correction and not before.history().has(wording)
+      }))
+}
+
+spec fn status_once_reworded(entry: Entry) -> Status {
+  if entry.awaits_correction { :current } else { entry.paragraph.status }
 }
 
 spec fn Draft.has_follower(self, named: Number, number: Number) -> Bool {
@@ -44,10 +51,13 @@ spec fn is_part_of(paragraph: Paragraph, named: Number?, pieces: [Piece]) -> Boo
   any wording in paragraph.history() { terms.follows(pieces, wording.address.piece, root) }
 }
 
-spec fn Draft.has_taken_out(self, paragraph: Paragraph, since: Int) -> Bool {
-  paragraph.status is :withdrawn(_) and every wording in paragraph.history() {
-    wording.address.piece < since or @taken_out.has(wording.text)
-  }
+spec fn Draft.has_taken_out(self, entry: Entry, since: Int) -> Bool {
+  paragraph = entry.paragraph
+  paragraph.status is :withdrawn(_)
+    and (entry.has_ended() or paragraph.has_correction_from(since))
+    and every wording in paragraph.history() {
+      wording.address.piece < since or @taken_out.has(wording.text)
+    }
 }
 
 // True if the pieces below this number have been applied, and no others.
@@ -78,7 +88,25 @@ pub spec fn Draft.has_applied(self, piece: Piece) -> Bool {
 }
 
 pub spec fn Draft.obeys(self, notice: Piece) -> Bool {
-  every entry in @entries { terms.obeys(entry.paragraph, notice, @sent, @taken_out) }
+  every entry in @entries { entry.obeys(notice, @sent, @taken_out) }
+}
+
+spec fn Entry.obeys(self, notice: Piece, pieces: [Piece], taken_out: Map<Text, Number>) -> Bool {
+  terms.obeys(@paragraph, notice, pieces, taken_out)
+    and (@has_ended() or may_outlast(@paragraph, notice, pieces))
+}
+
+// True if the paragraph may be current, now or later, despite the notice.
+spec fn may_outlast(paragraph: Paragraph, notice: Piece, pieces: [Piece]) -> Bool {
+  every reached in paragraph.history() {
+    if terms.reaches(pieces, notice, reached.address) {
+      match notice.action {
+        :replace(_, _) => not is_used(pieces, notice) or paragraph.has_wording_from(notice.number)
+        :withdraw(target) => paragraph.has_correction_from(terms.first_piece_of(target))
+        :add(_) | :correct(_, _) | :unreadable => true
+      }
+    }
+  }
 }
 
 spec fn Draft.has_recorded(self, piece: Piece) -> Bool {
@@ -176,6 +204,35 @@ pub proof fn stays_obeyed(earlier: Draft, later: Draft, notice: Piece) {
   claim later.obeys(notice)
 
   gains_only_later_wordings(earlier, later, notice.number)
+  prove every id, entry in earlier.entries {
+    later.entries[id].obeys(notice, later.sent, later.taken_out)
+  } by {
+    entry_stays_obedient(
+      entry,
+      later.entries[id],
+      notice,
+      later.sent,
+      earlier.taken_out,
+      later.taken_out,
+    )
+  }
+}
+
+proof fn entry_stays_obedient(
+  earlier: Entry,
+  later: Entry,
+  notice: Piece,
+  pieces: [Piece],
+  fewer: Map<Text, Number>,
+  more: Map<Text, Number>,
+) {
+  require grows_into(earlier, later), earlier.obeys(notice, pieces, fewer)
+  require every text, _ in fewer { more.has(text) }
+  require every wording in later.paragraph.history() {
+    wording.address.piece >= notice.number or earlier.paragraph.history().has(wording)
+  }
+
+  claim later.obeys(notice, pieces, more)
 }
 
 // A search that has come to an end has met every follower.
@@ -197,8 +254,8 @@ proof fn search_is_complete(draft: Draft, met: [Number], root: Number, number: N
   }
 }
 
-spec fn is_replaced(paragraph: Paragraph, number: Number) -> Bool {
-  paragraph.status is not :current or paragraph.has_wording_from(number)
+spec fn is_replaced(entry: Entry, number: Number) -> Bool {
+  entry.has_ended() or entry.paragraph.has_wording_from(number)
 }
 
 spec fn is_correction(pieces: [Piece], number: Number, address: Address) -> Bool {
@@ -239,8 +296,11 @@ spec fn may_take_out(pieces: [Piece], number: Number, since: Number, paragraph: 
 
 // True if the paragraph stands, and the replacement with this number is about it.
 spec fn Draft.may_replace(self, id: Id, number: Number) -> Bool {
+  @is_covered_by(id, number) and @entries[id].paragraph.status is :current
+}
+
+spec fn Draft.is_covered_by(self, id: Id, number: Number) -> Bool {
   id < @entries.size
-    and @entries[id].paragraph.status is :current
     and @entries[id].paragraph.latest.address.piece < number
     and terms.is_replaced_by(number, @entries[id].paragraph, @sent)
 }
