@@ -1,5 +1,5 @@
 import random
-import ./helpers { Traffic, demo_feed }
+import ./helpers { Traffic, add, demo_feed }
 
 const flash = `{"story":"A","number":1,"kind":"flash","paragraphs":["one"]}`
 
@@ -41,6 +41,18 @@ test "a withdrawal whose reason is null is obeyed" {
   feed =
     Feed.read(concat([flash, "\n", `{"story":"A","number":2,"kind":"withdraw","reason":null}`]))
   expect dispatch_in(feed, "A").story.current().is_empty() and feed.damaged.is_empty()
+}
+
+test "a withdrawal whose time can't be read is obeyed, with no warning" {
+  feed = Feed.read(concat([
+    helpers.feed_of("A", [add(1, [helpers.fire, helpers.arrest])]),
+    `{"story":"A","number":2,"kind":"withdraw","piece":1,"paragraph":2,"time":`,
+    each(`"2027-01-08T10:00:00"`, "7"),
+    "}",
+  ]))
+  story = dispatch_in(feed, "A").story
+  expect story.current().map(wording => wording.text) == [helpers.fire]
+  expect story.is_complete() and feed.damaged.is_empty()
 }
 
 test "a version has what had arrived, and not a correction that came late" {
