@@ -36,6 +36,21 @@ test "the time and the reason are kept" {
   expect read_line(line).note == Note { time: Moment.epoch() + 1m, reason: "Wrong town" }
 }
 
+test "whatever its time is, each kind of piece is read as it is with none" (odd: json.Sample) {
+  fields = each(
+    `"kind":"flash","paragraphs":["a"]`,
+    `"kind":"add","paragraphs":["a"]`,
+    `"kind":"replace","paragraphs":["a"]`,
+    `"kind":"correct","piece":1,"paragraph":2,"text":"a"`,
+    `"kind":"withdraw","reason":"Wrong town"`,
+  )
+  time = each(json.encode(odd.tree()), `"noon"`, `"2027-02-30T10:00:00Z"`, "1e999")
+  found = read_line(line_with(`"time":` + "{time},{fields}"))
+  expect found == Arrival { ..read_line(line_with(fields)), note: found.note }
+  expect found.note
+    == Note { ..read_line(line_with(fields)).note, time: json.try_decode<Moment>(time) }
+}
+
 test "spacing and accents are made uniform" {
   expect piece_with(`"kind":"add","paragraphs":[" cafe\u0301\n  shut\u00a0"]`)
     == add(3, ["caf\u{e9} shut"])
@@ -52,7 +67,6 @@ test "a faulty piece is refused, and leaves its number behind" {
     `"kind":"withdraw","paragraph":1`,
     `"kind":"withdraw","piece":3`,
     `"kind":"withdraw","piece":0`,
-    `"kind":"withdraw","time":"noon"`,
   )
   expect read_line(line_with(fields)) fails Damaged {
     arrival: some(Arrival { story: "QUAKE", piece: Piece { number: 3, action: :unreadable }, .. }),
