@@ -8,8 +8,8 @@
 - **Should a correction say CHECK if it names a wording from before the one that was split?** It does
   only if the part that was split off is in the named wording, word for word. So if that sentence
   was reworded in between, or by the replacement itself, it stands with no warning.
-- **Should a withdrawal be obeyed if only its `time` can't be read,** as when it has no time zone?
-  The line is skipped, so the text stays current, and the story is marked incomplete.
+- **Should a withdrawal be obeyed if only its `reason` can't be read,** as when that's a number? The
+  line is skipped, so the text stays current. There's a warning, and the story is marked incomplete.
 - **What if the feed's file loses lines while it's open?** The program believes the file, so losing
   a withdrawal from its end makes the text current again, with no warning. It could warn, or keep
   what it has seen, but a new day's feed under the same name looks much the same.

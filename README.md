@@ -27,7 +27,8 @@ Each line is one piece, as a JSON object, in the order that it arrived:
     {"story":"QUAKE","number":2,"kind":"correct","piece":1,"paragraph":1,"text":"Quake hits Ansel, six hurt."}
 
 Each story numbers its pieces from 1, and each piece its paragraphs. Any piece may have a `time`
-(RFC 3339, shown in UTC) and a `reason`. Other fields are ignored, and so is one that's null.
+(RFC 3339, shown in UTC) and a `reason`. Other fields are ignored, and so is one that's null. A
+`time` that can't be read, such as one with no zone, counts as no time.
 
 | `kind` | Fields | What it does |
 |-|-|-|

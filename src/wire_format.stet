@@ -21,7 +21,8 @@ data Fields is Json {
   paragraph: Number?,
   paragraphs: List<Text> = [],
   text: Text?,
-  time: Moment?,
+  // This is read apart, so that a bad time can't cost the piece.
+  time: json.RawJson?,
   reason: Text?,
 }
 
@@ -101,8 +102,13 @@ fn Fields.arrival(self) -> Arrival {
   Arrival {
     story,
     piece: Piece { number: @number, action },
-    note: Note { time: @time, reason: tidy(@reason else "") },
+    note: Note { time: @moment(), reason: tidy(@reason else "") },
   }
+}
+
+fn Fields.moment(self) -> Moment? {
+  raw = try @time
+  raw.decode<Moment>() catch _ { return none }
 }
 
 fn Fields.action(self) -> Action {
