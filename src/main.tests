@@ -3,7 +3,7 @@ import extra/tui
 import server/scenarios {
   HostProcess, becomes_true, read_file, run_command, start_command, write_file,
 }
-import ./helpers { demo_feed }
+import ./helpers { add, arrest, demo_feed, feed_of, fire, withdraw_paragraph }
 
 fn with_desk(scene: fn()) {
   scenarios.run(main, autostart: false, () => {
@@ -126,6 +126,27 @@ test "the screen warns for as long as the feed can't be read" with scenarios {
     expect screen(program).contains("MAY BE OUT OF DATE")
     write_file("day.jsonl", demo_feed)
     expect becomes_true(5s, () => not screen(program).contains("MAY BE OUT OF DATE"))
+  })
+}
+
+test "a feed that loses its last line is shown as it was, with a warning, until that's back"
+    with scenarios {
+  with_desk(() => {
+    (flash, withdrawal) = (add(1, [fire, arrest]), withdraw_paragraph(2, 1, 2))
+    write_file("day.jsonl", feed_of("QUAY", [flash, withdrawal]))
+    program = start()
+    write_file("day.jsonl", feed_of("QUAY", [flash]))
+    scenarios.wait(3s)
+    press(program, "vale", "No story matches.")
+    expect screen(program).contains("lost pieces")
+    press(program, "\x1b", "1 of 1 story")
+    press(program, "\r", "[Withdrawn by piece 2]")
+    expect screen(program).contains("lost pieces") and screen(program).contains(fire)
+
+    write_file("day.jsonl", feed_of("QUAY", [withdrawal, flash, add(3, ["The quay is shut."])]))
+    press(program, "", "The quay is shut.")
+    expect screen(program).contains(fire) and not screen(program).contains("Vale")
+    expect not screen(program).contains("lost pieces")
   })
 }
 
