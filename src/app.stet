@@ -27,6 +27,8 @@ pub type App {
   // **What's listed, and what has changed since print, is never out of date.**
   claim identical(@reviews, review_all(@feed, @bookmarks))
   claim @listed == listing(@feed, @reviews, @typed, @lists_only_printed)
+  // **A piece that has been read is never forgotten.**
+  claim every method { @feed.keeps(old @feed) }
 
 pub fn App.new(take feed: Feed, take bookmarks: Bookmarks) -> App {
   reviews = review_all(feed, bookmarks)

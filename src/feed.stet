@@ -47,6 +47,16 @@ pub fn Feed.find(self, name: Str) -> read Dispatch? {
   @dispatches.first_where(dispatch => dispatch.name == name)
 }
 
+// True if this has every readable piece of the earlier feed, in the same story.
+pub spec fn Feed.keeps(self, earlier: Feed) -> Bool {
+  every before in earlier.dispatches {
+    every sent in before.pieces {
+      sent.action is :unreadable
+        or any now in @dispatches { now.name == before.name and now.pieces.has(sent) }
+    }
+  }
+}
+
 fn Dispatch.new(name: Str, arrivals: [Arrival]) -> Dispatch {
   var seen = Set<Piece>(), notes = Map<Number, Note>()
   for arrival in arrivals {

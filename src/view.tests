@@ -662,6 +662,62 @@ test "whatever a story says CHECK for, so do its row, its star and its changes" 
   expect desk.has_green_star() == is_sound
 }
 
+// `cut` leaves a line's story and number, and `retime` changes only when it was sent.
+type Damage = remove | cut | reword | rename | retime | repeat | move_to_end
+
+fn Damage.apply(self, edit lines: List<Text>, at: Size) {
+  line = copy lines[at]
+  match self {
+    :remove => _ = lines.remove(at)
+    :cut => lines[at] = line.cut_text(`"kind"`).0
+    :reword => lines[at] = line.replace("the", "a")
+    :rename => lines[at] = line.replace("RAIL-STRIKE", "HARBOUR-FIRE")
+    :retime => lines[at] = line.replace("T06:", "T09:")
+    :repeat => lines.push(line)
+    :move_to_end => lines.push(lines.remove(at))
+  }
+}
+
+fn readable_pieces(feed: Feed) -> Set<(Text, Piece)> {
+  Set.of(
+    feed.dispatches.flat_map(
+      dispatch => dispatch.pieces
+        .filter(each => each.action is not :unreadable)
+        .map(each => (dispatch.name, each))
+    )
+  )
+}
+
+test "each file is followed if it has every piece so far, and otherwise every screen warns" (
+  files: List<List<(Damage, u8)>>,
+) {
+  set_time_limit(120s)
+  var desk = Desk.new([], size: (80, 24)), expected = Feed.read([])
+  for damages in files.first_items(4) {
+    var lines = demo_feed.utf8_lossy().lines().map(line => copy line)
+    for (damage, pick) in damages.first_items(3) {
+      damage.apply(edit lines, Int(pick) % lines.size)
+    }
+
+    file = Feed.read(lines.join("\n"))
+    has_lost = not readable_pieces(file).has_all(readable_pieces(expected))
+    if not has_lost { expected = file }
+
+    desk.state.set_feed(file)
+    expect desk.state.feed.dispatches == expected.dispatches
+    for keys in [escape.repeat(3), "\r", "\r", "{escape}c", "\x12"] {
+      screen = desk.press(keys)
+      for phrase in [
+        "has lost pieces",
+        "nothing new is being shown",
+        "Starting again will read it",
+      ] {
+        expect screen.contains(phrase) == has_lost
+      }
+    }
+  }
+}
+
 test "no keys, feed changes or screen size make it panic" (
   steps: List<Step>,
   columns: u8,
