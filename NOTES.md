@@ -10,9 +10,6 @@
   was reworded in between, or by the replacement itself, it stands with no warning.
 - **Should a withdrawal be obeyed if only its `reason` can't be read,** as when that's a number? The
   line is skipped, so the text stays current. There's a warning, and the story is marked incomplete.
-- **What if the feed's file loses lines while it's open?** The program believes the file, so losing
-  a withdrawal from its end makes the text current again, with no warning. It could warn, or keep
-  what it has seen, but a new day's feed under the same name looks much the same.
 - **Is a paragraph dropped if a replacement leaves it out while its correction is withdrawn?** It's
   taken to be, since the replacement may have a rewrite of it, and the story would then say both. So
   a later correction doesn't bring it back, and the story says CHECK.
@@ -96,3 +93,7 @@
 - A bookmark whose story isn't in the feed is kept, but not shown.
 - The program won't start if it can't read the feed or an existing bookmark file. If that happens
   later, it keeps what it had, and warns until the file can be read again.
+- If the feed's file, when read again, lacks a readable piece that the program has, it keeps what it
+  had. Every screen warns that the feed has lost pieces, that nothing new is being shown, and that
+  starting again will read it as it is. The feed is followed again once they're all back. Reordering
+  lines, removing repeats or damaged lines, and changing a time or a reason lose nothing.

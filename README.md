@@ -9,7 +9,8 @@ shows what has changed since the version that went to print. It runs full screen
 Type `fire` and press Enter to open that story. Press ← three times to reach the version that the
 desk had at 06:31, and `b` to bookmark it. Two of its paragraphs have changed since.
 
-The feed is read again whenever its file changes. Bookmarks are kept by story name in
+The feed is read again whenever its file changes. If the file loses pieces, the program keeps what it
+had and warns, so start it again for a new day's feed. Bookmarks are kept by story name in
 bookmarks.json, or in the file that `--bookmarks FILE` names. Editors can share one. If the wire
 reuses names from day to day, use a file for each day.
 
@@ -79,6 +80,10 @@ are given. They don't rule out a crash.
   piece. The disputed ones are exactly those with two different readable pieces. A story is complete
   if it has neither, and only then.
 
+**The feed**
+- A readable piece is never forgotten while the program runs. A feed that's read again is taken up
+  if it has every such piece, and only then. That the screens warn otherwise is only tested.
+
 **A search**
 - The stories that are listed are exactly those that have each word in their name or in a current
   paragraph, or after Tab, the bookmarked ones among those. That holds after any change to the feed,
@@ -109,7 +114,8 @@ are given. They don't rule out a crash.
   correcting it says CHECK.
 - Where a correction or a replacement for a missing piece is shown, and what a withdrawal takes out
   if its paragraph never arrived.
-- Reading and following the feed, finding an earlier version, and keeping the open story up to date.
+- Reading the feed and noticing that it has changed, finding an earlier version, and keeping the
+  open story up to date.
 - All that the screens draw. On generated feeds, every page of every version is checked for
   withdrawn or held text that isn't directly below its label. The list and the newest version's
   pages are checked for the missing and disputed numbers, and the list and the changes for CHECK.

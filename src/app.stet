@@ -23,6 +23,8 @@ pub type App {
   pub readonly notices: List<Text> = [],
   // Why what's on the screen may be out of date, if it may.
   pub reload_failures: List<Text> = [],
+  // True if `feed` is being kept because its file no longer has all its pieces.
+  pub readonly has_lost_pieces: Bool = false,
 }
   // **What's listed, and what has changed since print, is never out of date.**
   claim identical(@reviews, review_all(@feed, @bookmarks))
@@ -81,6 +83,14 @@ fn listing(feed: Feed, reviews: Map<Text, Review>, typed: Str, only_printed: Boo
 pub fn App.set_feed(edit self, take feed: Feed) {
   // **A file that changes never hides a notice.**
   claim every notice in old @notices { @notices.has(notice) }
+
+  // **A feed is followed if it has lost no piece,** and otherwise there's a warning.
+  claim @has_lost_pieces == not (old feed).keeps(old @feed)
+  claim identical(@feed.value, if @has_lost_pieces { old @feed.value } else { old feed })
+
+  // What's lost may be a withdrawal.
+  @has_lost_pieces = feed.lacks_piece_of(@feed)
+  if @has_lost_pieces { return }
 
   chosen = @selected_name()
   @reviews = review_all(feed, @bookmarks)

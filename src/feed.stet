@@ -47,12 +47,41 @@ pub fn Feed.find(self, name: Str) -> read Dispatch? {
   @dispatches.first_where(dispatch => dispatch.name == name)
 }
 
+pub fn Feed.lacks_piece_of(self, earlier: Feed) -> Bool {
+  claim result == not @keeps(earlier)
+
+  kept = @named_pieces()
+  earlier.dispatches.any(
+    before => before.pieces.any(
+      sent => sent.action is not :unreadable and not kept.has((before.name, sent))
+    )
+  )
+}
+
+fn Feed.named_pieces(self) -> Set<(Text, Piece)> {
+  claim every pair: (Text, Piece) { result.has(pair) == have_piece(@dispatches, pair.0, pair.1) }
+
+  var named = Set<(Text, Piece)>()
+  for at, dispatch in @dispatches {
+    invariant every pair: (Text, Piece) {
+      named.has(pair) == have_piece(@dispatches[..at], pair.0, pair.1)
+    }
+
+    named.extend(dispatch.pieces.map(sent => (dispatch.name, sent)))
+  }
+
+  named
+}
+
+spec fn have_piece(dispatches: [Dispatch], name: Text, sent: Piece) -> Bool {
+  any each in dispatches { each.name == name and each.pieces.has(sent) }
+}
+
 // True if this has every readable piece of the earlier feed, in the same story.
 pub spec fn Feed.keeps(self, earlier: Feed) -> Bool {
   every before in earlier.dispatches {
     every sent in before.pieces {
-      sent.action is :unreadable
-        or any now in @dispatches { now.name == before.name and now.pieces.has(sent) }
+      sent.action is :unreadable or have_piece(@dispatches, before.name, sent)
     }
   }
 }

@@ -12,6 +12,11 @@ import ./wordings_view
 // The editor wants this story's bookmark to be set, or with none, removed.
 pub data Request { name: Text, mark: Bookmark? }
 
+const lost_pieces_warning = """
+  The feed has lost pieces, so nothing new is being shown.
+  Starting again will read it as it is.
+  """
+
 pub fn show(edit state: App) -> Request? {
   // A notice lasts until the next key.
   ui.intercept_keys(_ => {
@@ -31,6 +36,7 @@ pub fn show(edit state: App) -> Request? {
     }
 
     if not state.shows_damage { damage_view.warning(state.feed.damaged) }
+    if state.has_lost_pieces { ui.text(lost_pieces_warning, style: look.alarm) }
     for failure in state.reload_failures { ui.text(failure, style: look.alarm) }
     for notice in state.notices { ui.text(notice, style: look.alarm) }
   })

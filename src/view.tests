@@ -226,10 +226,10 @@ test "the selection stays on its story when the list is reordered" {
 }
 
 test "a story that leaves the feed is closed" {
-  var desk = Desk.new()
+  // Only a story with no readable piece can leave.
+  var desk = desk_with([Piece { number: 1, action: :unreadable }])
   _ = desk.press("\r\r")
-  desk.state.set_feed(Feed.read([]))
-  expect desk.render().text().contains("HARBOUR-FIRE is no longer in the feed.")
+  expect desk.reread([]).contains("QUAY is no longer in the feed.")
 }
 
 const lead = "The central bank held its main rate at 3.25 percent on Friday, and signalled no cut before summer."
@@ -431,7 +431,7 @@ table Stroke | keys: Str {
   search     | "night"
 }
 
-// `feed` replaces the feed with that many of the demo's lines, so it both grows and shrinks.
+// `feed` replaces the file with that many of the demo's lines, so it both grows and shrinks.
 type Step = press(Stroke) | feed(u8)
 
 fn Desk.take_step(edit self, step: Step) -> Text {
@@ -723,6 +723,7 @@ test "no keys, feed changes or screen size make it panic" (
   columns: u8,
   rows: u8,
 ) {
-  var desk = Desk.new(size: (Int(columns), Int(rows) / 4))
+  // A feed that began whole would never change.
+  var desk = Desk.new(each(demo_feed, demo_feed.cut('\n').0), size: (Int(columns), Int(rows) / 4))
   for step in steps.first_items(40) { _ = desk.take_step(step) }
 }
