@@ -121,4 +121,4 @@ are given. They don't rule out a crash.
   pages are checked for the missing and disputed numbers, and the list and the changes for CHECK.
 - Saving bookmarks, with several editors at once, a failing disk and a power cut.
 - Speed. A feed of 30,000 pieces (25 MB) loads in about 0.6 s. The screen pauses for as long each
-  time it's read again, and memory peaks at about 320 MB.
+  time it's read again, and memory peaks at about 340 MB.

@@ -4,10 +4,11 @@ import json
 import random
 import time
 
-from terminal import LEFT, Program
+from terminal import ESCAPE, LEFT, Program
 
 STORIES = 5000
 LIVE_PIECES = 5000
+TANGLED_PIECES = 1000
 
 random.seed(1)
 WORDS = ["".join(random.choices("abcdefghijklmnop", k=6)) for _ in range(5000)]
@@ -40,6 +41,17 @@ def live_story():
         yield piece("ZLIVE", number + 3, "withdraw", piece=number + 2, paragraph=2)
 
 
+def tangled_story():
+    """Its withdrawn texts all begin alike, and each is sent again inside a longer paragraph."""
+    for number in range(1, TANGLED_PIECES, 5):
+        wrong, first, second = (f"Mr. {words.capitalize()}." for words in paragraphs(3))
+        yield piece("ZTANGLE", number, "add", paragraphs=[wrong, f"{first} {second}"])
+        yield piece("ZTANGLE", number + 1, "withdraw", piece=number, paragraph=1)
+        yield piece("ZTANGLE", number + 2, "replace", piece=number, paragraphs=[first, second])
+        yield piece("ZTANGLE", number + 3, "correct", piece=number, paragraph=2, text=first)
+        yield piece("ZTANGLE", number + 4, "add", paragraphs=[f"{second} {wrong}"])
+
+
 def timed(label, step):
     start = time.monotonic()
     result = step()
@@ -49,12 +61,17 @@ def timed(label, step):
 
 lines = [line for index in range(STORIES) for line in ordinary_story(f"STORY-{index}")]
 lines += live_story()
+lines += tangled_story()
 random.shuffle(lines)
 with open("day.jsonl", "w") as feed:
     feed.writelines(lines)
 
 program = timed("load", lambda: Program("day.jsonl"))
-timed("search", lambda: program.press("zlive", f"1 of {STORIES + 1:,} stories"))
+timed("flag", lambda: program.press("ztangle", "ZTANGLE  CHECK"))
+timed("hold", lambda: program.press("\r", "[Held: has text withdrawn by piece 2]"))
+program.press(ESCAPE, "Search:")
+program.press(ESCAPE, f"{STORIES + 2:,} of")
+timed("search", lambda: program.press("zlive", f"1 of {STORIES + 2:,} stories"))
 timed("open", lambda: program.press("\r", f"version {LIVE_PIECES} of {LIVE_PIECES}"))
 timed("step back", lambda: program.press(LEFT, f"version {LIVE_PIECES - 1} of"))
 timed("bookmark", lambda: program.press("nb", "All of it still stands"))
@@ -64,4 +81,7 @@ timed("check", lambda: program.wait_for(f"CHECK: piece {LIVE_PIECES + 1} correct
 with open("day.jsonl", "a") as feed:
     feed.write(piece("ZLIVE", LIVE_PIECES + 2, "withdraw"))
 timed("follow", lambda: program.wait_for(f"{LIVE_PIECES // 2:,} paragraphs have changed"))
+with open("day.jsonl", "w") as feed:
+    feed.writelines(lines)
+timed("lose", lambda: program.wait_for("The feed has lost pieces"))
 program.quit()

@@ -9,6 +9,7 @@ import termios
 import time
 
 CONTROL_SEQUENCE = re.compile(rb"\x1b\[[0-9;?<>=]*[ -/]*[@-~]")
+ESCAPE = "\x1b"
 LEFT = "\x1b[D"
 REDRAW = "\x0c"
 QUIT = "\x11"
