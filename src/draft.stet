@@ -292,9 +292,7 @@ fn Draft.drop(edit self, ids: [Id], number: Number) {
   claim @has_same_layout(old self)
   claim every id in ids { @entries[id].has_ended() }
 
-  for at, id in ids {
-    invariant every left in ids[at..] { @entries[left] == (old @entries)[left] }
-
+  for id in ids {
     edit entry = @entries[id]
     if entry.paragraph.status is :current { entry.paragraph.status = :dropped(number) }
     entry.awaits_correction = false

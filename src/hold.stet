@@ -21,6 +21,7 @@ pub fn Withdrawn.new(take texts: Map<Text, Number>) -> Withdrawn {
 
   var by_lead = Map<Text, List<Text>>()
   for text, _ in texts {
+    // The groups gain only texts that are withdrawn.
     invariant every _, group in by_lead {
       every each in group { texts.has(each) }
     }
