@@ -1,13 +1,13 @@
 # Notes
 
 ## Open questions
-- **Should a joined paragraph be held, and not withdrawn, if it continues the withdrawn one?** When a
-  replacement joins two paragraphs, the result continues the one that it has more words of. If the
+- **Should a joined paragraph be held, and not withdrawn, if it continues the withdrawn one?** When
+  a replacement joins two paragraphs, the result continues the one that it has more words of. If the
   wire then withdraws that one, the whole is withdrawn, and it takes a replacement to restore the
   good part. A correction won't.
-- **Should a correction say CHECK if it names a wording from before the one that was split?** It does
-  only if the part that was split off is in the named wording, word for word. So if that sentence
-  was reworded in between, or by the replacement itself, it stands with no warning.
+- **Should a correction say CHECK if it names a wording from before the one that was split?** It
+  does only if the part that was split off is in the named wording, word for word. So if that
+  sentence was reworded in between, or by the replacement itself, it stands with no warning.
 - **Should a withdrawal be obeyed if only its `reason` can't be read,** as when that's a number? The
   line is skipped, so the text stays current. There's a warning, and the story is marked incomplete.
 - **Is a paragraph dropped if a replacement leaves it out while its correction is withdrawn?** It's
@@ -57,8 +57,8 @@
   send that again. A withdrawal can't be withdrawn.
 - If every withdrawal that took out a paragraph named one of its corrections, a later-numbered
   correction brings it back, unless it had been dropped, or the new wording is withdrawn or held
-  text. No other withdrawn or dropped paragraph comes back by a correction, unless it was hidden only
-  for repeating withdrawn text or being split from it.
+  text. No other withdrawn or dropped paragraph comes back by a correction, unless it was hidden
+  only for repeating withdrawn text or being split from it.
 - A replacement for a withdrawn piece stands, apart from any withdrawn text that it repeats.
 - A correction or a replacement for a missing piece is shown where that piece would be.
 - If a piece names text that an earlier piece doesn't have, the open story says CHECK. Its own text

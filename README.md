@@ -9,8 +9,8 @@ shows what has changed since the version that went to print. It runs full screen
 Type `fire` and press Enter to open that story. Press ← three times to reach the version that the
 desk had at 06:31, and `b` to bookmark it. Two of its paragraphs have changed since.
 
-The feed is read again whenever its file changes. If the file loses pieces, the program keeps what it
-had and warns, so start it again for a new day's feed. Bookmarks are kept by story name in
+The feed is read again whenever its file changes. If the file loses pieces, the program keeps what
+it had and warns, so start it again for a new day's feed. Bookmarks are kept by story name in
 bookmarks.json, or in the file that `--bookmarks FILE` names. Editors can share one. If the wire
 reuses names from day to day, use a file for each day.
 
@@ -72,10 +72,10 @@ are given. They don't rule out a crash.
 - A paragraph is reworded, dropped or withdrawn only by a piece that covers it, or because it
   repeats withdrawn text. Text counts as withdrawn only if a withdrawal covers a place or a
   paragraph that had it, or if a replacement sent it as a new paragraph and it's part of such a
-  text. So an added paragraph that no later piece covers is current, unless its
-  text was also sent elsewhere and is withdrawn, or it's held. Where the paragraph that's named
-  never arrived, all that's proved is that a correction or a withdrawal affects only that piece and
-  what corrects or replaces it.
+  text. So an added paragraph that no later piece covers is current, unless its text was also sent
+  elsewhere and is withdrawn, or it's held. Where the paragraph that's named never arrived, all
+  that's proved is that a correction or a withdrawal affects only that piece and what corrects or
+  replaces it.
 - The numbers that a story has as missing are exactly those, up to its highest, with no readable
   piece. The disputed ones are exactly those with two different readable pieces. A story is complete
   if it has neither, and only then.
