@@ -1,18 +1,12 @@
 # Notes
 
 ## Open questions
-- **Should a joined paragraph be held, and not withdrawn, if it continues the withdrawn one?** When
-  a replacement joins two paragraphs, the result continues the one that it has more words of. If the
-  wire then withdraws that one, the whole is withdrawn, and it takes a replacement to restore the
-  good part. A correction won't.
-- **Should a correction say CHECK if it names a wording from before the one that was split?** It
-  does only if the part that was split off is in the named wording, word for word. So if that
-  sentence was reworded in between, or by the replacement itself, it stands with no warning.
-- **Should a withdrawal be obeyed if only its `reason` can't be read,** as when that's a number? The
-  line is skipped, so the text stays current. There's a warning, and the story is marked incomplete.
-- **Is a paragraph dropped if a replacement leaves it out while its correction is withdrawn?** It's
-  taken to be, since the replacement may have a rewrite of it, and the story would then say both. So
-  a later correction doesn't bring it back, and the story says CHECK.
+- **Should a desk whose copy of the feed is behind be able to replace or remove a bookmark?** `b`
+  and `x` read both files again first, but the bookmark file doesn't say what other desks have
+  received. So they can't refuse for an urgent fix whose piece has reached only a colleague's copy,
+  or is in a file that this desk warns it can't follow. Desks that follow one file have no such gap.
+- **Whose tick counts if two desks with different pieces tick one fix?** The later one, since that
+  was the last thing done about it. At the other desk, the fix may then say CHANGED AGAIN.
 
 ## Rules that must always hold
 1. The same pieces give me the same story, in whatever order they arrived, and however often.
@@ -20,11 +14,15 @@
    a search excerpt.
 3. If a piece is missing, the story says that it's incomplete, and names the number.
 4. If a paragraph that I printed no longer stands word for word, it's on my list of changes.
-5. A bookmark that I was told is saved is never lost, even if a colleague saves one at the same time.
+5. A bookmark or a tick that I was told is saved is never lost, even if a colleague saves another at
+   the same time.
 6. Correcting or withdrawing a dropped paragraph costs me no current paragraph, unless that repeats
    the withdrawn text, alone or as whole sentences.
 7. I'm told whenever the wire corrects or withdraws a paragraph that had been dropped.
 8. If a story says CHECK, I can see that without opening it.
+9. No key that I or a colleague press loses an urgent fix that nobody has ticked.
+10. A tick never hides a change that I hadn't seen.
+11. Work on one edition never alters another's bookmarks or ticks.
 
 ## Other rules
 - Withdrawn text never comes back within its story, even in a later piece. So if a paragraph was
@@ -45,6 +43,8 @@
   stop, or quotes or brackets, unless a small letter follows them.
 - A replacement's paragraphs continue the old ones that are identical, or else have half their words
   in common. Any other old paragraph is dropped, and any other paragraph of the replacement is new.
+- A paragraph that joins two continues the one that it has more words of. If the wire withdraws that
+  one, the whole is withdrawn and not held, so only a replacement can restore the good part.
 - If a replacement splits a paragraph between its sentences, withdrawing the original takes out each
   part that's still word for word. A sentence that's sent after the withdrawal, or that was already
   a paragraph of its own, stands.
@@ -59,6 +59,8 @@
   correction brings it back, unless it had been dropped, or the new wording is withdrawn or held
   text. No other withdrawn or dropped paragraph comes back by a correction, unless it was hidden
   only for repeating withdrawn text or being split from it.
+- A paragraph is dropped if a replacement leaves it out while its correction is withdrawn. A later
+  correction doesn't bring it back, and the story says CHECK.
 - A replacement for a withdrawn piece stands, apart from any withdrawn text that it repeats.
 - A correction or a replacement for a missing piece is shown where that piece would be.
 - If a piece names text that an earlier piece doesn't have, the open story says CHECK. Its own text
@@ -75,22 +77,42 @@
   its list of changes says that there may be more, and never that all of it still stands.
 - If different pieces have one number, the story is incomplete and none of their text is used. A
   withdrawal among them is still obeyed. The time and reason that are shown may be either piece's.
+- A `reason` that can't be read counts as none, and its piece is used.
 - A line that can't be read is skipped, with a warning on every screen. If its story and number come
   before the place where it breaks off or stops being JSON, that piece counts as missing until it's
   sent again.
 - Withdrawn text can be read only under a WITHDRAWN label: among a paragraph's wordings, in an
-  earlier version, and in the list of changes. If its paragraph was corrected, dropped or disputed
-  instead of withdrawn, as a twin may be, it has both labels. A text that has withdrawn sentences
-  can be read in the same places, under `HELD: has text WITHDRAWN by piece N`.
+  earlier version, and in the lists of changes and fixes. If its paragraph was corrected, dropped or
+  disputed instead of withdrawn, as a twin may be, it has both labels. A text that has withdrawn
+  sentences can be read in the same places, under `HELD: has text WITHDRAWN by piece N`.
 - A paragraph that's taller than the screen can be read in full only among its wordings.
 - A search finds the stories whose name and current text have every word typed, even inside a longer
   word, in any case and with any accents. The most recent story is listed first.
-- A story has one bookmark, and a new one replaces it. Neither `b` nor `x` asks first. The list of
-  changes also has the paragraphs that are held, or that a replacement reworded or dropped, and then
-  those that are new.
+- An edition's name is 1 to 12 characters from A-Z, digits and hyphens, typed in any case. The
+  editions in use are mine, and each that has a bookmark in the file.
+- A story has one bookmark in each edition, and a new one replaces it. Neither `b` nor `x` asks
+  first. The list of changes also has the paragraphs that are held, or that a replacement reworded
+  or dropped, and then those that are new.
 - A change names every correction to its paragraph since print, even if a replacement has since
   carried, reworded or dropped it. A corrected paragraph that was dropped shows its last wording.
-- A bookmark whose story isn't in the feed is kept, but not shown.
+- A bookmark whose story isn't in the feed is kept, but not shown, and has no fixes.
+- A fix is one changed paragraph of one bookmark. It's urgent if any of its labels is WITHDRAWN,
+  HELD or CORRECTED, even one on its old wording, or beside DROPPED or REWORDED.
+- Fixes are listed by their gravest label: withdrawn or held, then corrected, then the rest. Ties go
+  by story name, edition and paragraph. The printed stories that are INCOMPLETE or say CHECK follow
+  by name, and Enter opens those too.
+- If the selected fix leaves the list, the one that takes its place is selected. Esc from the fixes
+  returns to the list or the story that I came from. They next open at the top, with none hidden.
+- A ticked fix is open, and says CHANGED AGAIN, while it shows a correction, a fate, a wording, or a
+  WITHDRAWN or HELD label that it didn't when it was ticked. A late correction counts, and so does
+  such a label that names another piece. A different piece for DROPPED or REWORDED doesn't.
+- Every "to fix" count is of open fixes in all editions, and a star with any isn't green.
+- `b` and `x` refuse to replace or remove a bookmark that has an open urgent fix. A new bookmark has
+  no ticks. Bookmarking the same version, with the same number and text, changes nothing.
+- Ticking a fix or opening it again is refused if its bookmark has meanwhile been replaced or
+  removed, even if the same version was then bookmarked again.
+- Bookmarks from before there were editions belong to MAIN. Once their file has been saved again, a
+  program from before editions can't read it, and leaves it alone.
 - The program won't start if it can't read the feed or an existing bookmark file. If that happens
   later, it keeps what it had, and warns until the file can be read again.
 - If the feed's file, when read again, lacks a readable piece that the program has, it keeps what it
