@@ -77,7 +77,6 @@
   its list of changes says that there may be more, and never that all of it still stands.
 - If different pieces have one number, the story is incomplete and none of their text is used. A
   withdrawal among them is still obeyed. The time and reason that are shown may be either piece's.
-- A `reason` that can't be read counts as none, and its piece is used.
 - A line that can't be read is skipped, with a warning on every screen. If its story and number come
   before the place where it breaks off or stops being JSON, that piece counts as missing until it's
   sent again.

@@ -29,7 +29,8 @@ Each line is one piece, as a JSON object, in the order that it arrived:
 
 Each story numbers its pieces from 1, and each piece its paragraphs. Any piece may have a `time`
 (RFC 3339, shown in UTC) and a `reason`. Other fields are ignored, and so is one that's null. A
-`time` that can't be read, such as one with no zone, counts as no time.
+`time` that can't be read, such as one with no zone, counts as no time, and a `reason` that isn't
+text counts as no reason.
 
 | `kind` | Fields | What it does |
 |-|-|-|
@@ -43,7 +44,7 @@ their words. **A heavy rewrite counts as a new paragraph, which a correction or 
 old one may not reach.** That's one with less than half its words in common with the old one, unless
 it alone replaces a piece or story with just one paragraph standing. If the wire then corrects or
 withdraws the old one, the story and its row in the list say CHECK. So they do if it corrects a
-paragraph that a replacement had split.
+paragraph that a replacement had split. **A split part that was also reworded gives no CHECK.**
 
 A paragraph that has a withdrawn text as one or more of its sentences is held: the story says
 `[Held: has text withdrawn by piece N]` in its place, until the wire sends it without that text.

@@ -21,6 +21,7 @@ pub fn withdraw_paragraph(number: Number, named: Number, paragraph: Number) -> P
 }
 
 pub const fire = "The fire began in a paint store on the quay."
+pub const six_hurt = "Six were hurt."
 pub const arrest = "Police arrested John Vale at the scene."
 
 // Generated pieces draw on a few numbers and words, so that they often collide.

@@ -396,6 +396,17 @@ test "a new correction stands after a mistaken one was withdrawn" {
   expect desk.open_text() == [fire]
 }
 
+test "a withdrawal is obeyed though its reason can't be read" {
+  reason = each("7", `{"code":"KILL"}`)
+  lines = helpers.feed_of("QUAY", [add(1, [fire, helpers.six_hurt, arrest])])
+    + `{"story":"QUAY","number":2,"kind":"withdraw","piece":1,"paragraph":3,"reason":`
+    + "{reason}}"
+  var desk = Desk.new(lines, size: (80, 24))
+  screen = desk.press("\r")
+  expect desk.open_text() == [fire, helpers.six_hurt]
+  expect not screen.contains("INCOMPLETE") and not screen.contains("couldn't be read")
+}
+
 test "damaged lines are warned of on every screen, and Ctrl-R lists them" {
   var desk = Desk.new()
   line = `{"story":"HARBOUR-FIRE","number":7,"kind":"correct","text":"x"}`

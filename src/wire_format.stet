@@ -21,9 +21,9 @@ data Fields is Json {
   paragraph: Number?,
   paragraphs: List<Text> = [],
   text: Text?,
-  // This is read apart, so that a bad time can't cost the piece.
+  // These are read apart, so that a bad one can't cost the piece.
   time: json.RawJson?,
-  reason: Text?,
+  reason: json.RawJson?,
 }
 
 data Label is Json { story: Text, number: Number }
@@ -102,13 +102,18 @@ fn Fields.arrival(self) -> Arrival {
   Arrival {
     story,
     piece: Piece { number: @number, action },
-    note: Note { time: @moment(), reason: tidy(@reason else "") },
+    note: Note { time: @moment(), reason: tidy(@reason_text() else "") },
   }
 }
 
 fn Fields.moment(self) -> Moment? {
   raw = try @time
   raw.decode<Moment>() catch _ { return none }
+}
+
+fn Fields.reason_text(self) -> Text? {
+  raw = try @reason
+  raw.decode<Text>() catch _ { return none }
 }
 
 fn Fields.action(self) -> Action {

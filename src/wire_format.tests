@@ -51,6 +51,20 @@ test "whatever its time is, each kind of piece is read as it is with none" (odd:
     == Note { ..read_line(line_with(fields)).note, time: json.try_decode<Moment>(time) }
 }
 
+test "whatever its reason is, each kind of piece is read as it is with none" (odd: json.Sample) {
+  fields = each(
+    `"kind":"flash","paragraphs":["a"]`,
+    `"kind":"replace","paragraphs":["a"]`,
+    `"kind":"correct","piece":1,"paragraph":2,"text":"a"`,
+    `"kind":"withdraw","time":"2027-01-08T06:00:00Z"`,
+  )
+  reason = each(json.encode(odd.tree()), "1e999", `"\ud800"`)
+  found = read_line(line_with(`"reason":` + "{reason},{fields}"))
+  plain = read_line(line_with(fields))
+  expect found.piece == plain.piece and found.note.time == plain.note.time
+  if json.try_decode<Text>(reason) is none { expect found == plain }
+}
+
 test "spacing and accents are made uniform" {
   expect piece_with(`"kind":"add","paragraphs":[" cafe\u0301\n  shut\u00a0"]`)
     == add(3, ["caf\u{e9} shut"])
