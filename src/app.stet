@@ -1,7 +1,8 @@
 // The state of the interface, and what the editor can do to it. There are no ports here.
-import ./bookmark { Review }
 import ./bookmark_file { Bookmarks }
+import ./edition { Edition }
 import ./feed { Dispatch, Feed }
+import ./printing { Printing }
 import ./reading { Reading }
 import ./search { Query }
 
@@ -10,7 +11,9 @@ pub type App {
   pub readonly feed: Frozen<Feed>,
   bookmarks: Frozen<Bookmarks>,
   // For each bookmarked story that the feed has, by its name.
-  pub readonly reviews: Frozen<Map<Text, Review>>,
+  pub readonly printings: Frozen<Map<Text, List<Printing>>>,
+  // The one that the editor is working on.
+  pub edition: Edition,
   pub readonly typed: Text = "",
   pub readonly lists_only_printed: Bool = false,
   // The positions in the feed of the stories that match.
@@ -27,52 +30,58 @@ pub type App {
   pub readonly has_lost_pieces: Bool = false,
 }
   // **What's listed, and what has changed since print, is never out of date.**
-  claim identical(@reviews, review_all(@feed, @bookmarks))
-  claim @listed == listing(@feed, @reviews, @typed, @lists_only_printed)
+  claim identical(@printings, review_all(@feed, @bookmarks))
+  claim @listed == listing(@feed, @printings, @typed, @lists_only_printed)
   // **A piece that has been read is never forgotten.**
   claim every method { @feed.keeps(old @feed) }
 
-pub fn App.new(take feed: Feed, take bookmarks: Bookmarks) -> App {
-  reviews = review_all(feed, bookmarks)
-  listed = listing(feed, reviews, "", only_printed: false)
-  App { feed: Frozen.of(feed), bookmarks: Frozen.of(bookmarks), reviews, listed }
+pub fn App.new(take feed: Feed, take bookmarks: Bookmarks, edition: Edition) -> App {
+  printings = review_all(feed, bookmarks)
+  listed = listing(feed, printings, "", only_printed: false)
+  App { feed: Frozen.of(feed), bookmarks: Frozen.of(bookmarks), printings, edition, listed }
 }
 
-fn review_all(feed: Feed, bookmarks: Bookmarks) -> Frozen<Map<Text, Review>> {
-  // **Each bookmarked story in the feed is reviewed,** against its own bookmark.
+fn review_all(feed: Feed, bookmarks: Bookmarks) -> Frozen<Map<Text, List<Printing>>> {
+  // **Each bookmarked story in the feed is reviewed,** against its own bookmarks.
   claim every dispatch in feed.dispatches {
-    result.has(dispatch.name) == bookmarks.stories.has(dispatch.name)
+    result.has(dispatch.name)
+      == (bookmarks.stories.get(dispatch.name) is some(entries) and not entries.is_empty())
   }
 
-  claim every name, review in result.value {
-    bookmarks.stories.get(name) == review.mark and any dispatch in feed.dispatches {
-      dispatch.name == name and review == Review.new(review.mark, dispatch.story)
+  claim every name, found in result.value {
+    bookmarks.stories.get(name) is some(entries) and any dispatch in feed.dispatches {
+      dispatch.name == name and found == printing.all_of(dispatch.story, entries)
     }
   }
 
-  var reviews = Map<Text, Review>()
+  var printings = Map<Text, List<Printing>>()
   for dispatch in feed.dispatches {
-    if bookmarks.stories.get(dispatch.name) is some(mark) {
-      reviews[dispatch.name] = Review.new(mark, dispatch.story)
+    if bookmarks.stories.get(dispatch.name) is some(entries) and not entries.is_empty() {
+      printings[dispatch.name] = printing.all_of(dispatch.story, entries)
     }
   }
 
-  Frozen.of(reviews)
+  Frozen.of(printings)
 }
 
-fn listing(feed: Feed, reviews: Map<Text, Review>, typed: Str, only_printed: Bool) -> List<Size> {
+fn listing(
+  feed: Feed,
+  printings: Map<Text, List<Printing>>,
+  typed: Str,
+  only_printed: Bool,
+) -> List<Size> {
   // **The stories that are listed are those that the search finds.**
   claim every position in result { position < feed.dispatches.size }
   claim every position, dispatch in feed.dispatches {
     result.has(position)
       == (Query.new(typed).finds(dispatch.name, dispatch.story)
-        and (not only_printed or reviews.has(dispatch.name)))
+        and (not only_printed or printings.has(dispatch.name)))
   }
 
   query = Query.new(typed)
   var listed = List<Size>()
   for position, dispatch in feed.dispatches {
-    if only_printed and not reviews.has(dispatch.name) { continue }
+    if only_printed and not printings.has(dispatch.name) { continue }
     if dispatch.matches(query) { listed.push(position) }
   }
 
@@ -93,9 +102,9 @@ pub fn App.set_feed(edit self, take feed: Feed) {
   if @has_lost_pieces { return }
 
   chosen = @selected_name()
-  @reviews = review_all(feed, @bookmarks)
+  @printings = review_all(feed, @bookmarks)
   @feed = Frozen.of(feed)
-  @listed = listing(@feed, @reviews, @typed, @lists_only_printed)
+  @listed = listing(@feed, @printings, @typed, @lists_only_printed)
   @select(chosen)
   @update_reading()
 }
@@ -119,9 +128,9 @@ pub fn App.set_bookmarks(edit self, take bookmarks: Bookmarks) {
   claim @notices == old @notices
 
   chosen = @selected_name()
-  @reviews = review_all(@feed, bookmarks)
+  @printings = review_all(@feed, bookmarks)
   @bookmarks = Frozen.of(bookmarks)
-  @listed = listing(@feed, @reviews, @typed, @lists_only_printed)
+  @listed = listing(@feed, @printings, @typed, @lists_only_printed)
   @select(chosen)
 }
 
@@ -129,7 +138,7 @@ pub fn App.set_bookmarks(edit self, take bookmarks: Bookmarks) {
 pub fn App.confirm_saved(edit self, take bookmarks: Bookmarks) {
   @set_bookmarks(bookmarks)
   edit open = @reading else return
-  open.page = if @reviews.has(open.dispatch.name) { :changes } else { :text }
+  open.page = if @bookmarks.get(open.dispatch.name, @edition) is none { :text } else { :changes }
 }
 
 pub fn App.notify(edit self, notice: Str) { @notices.push_unique(notice) }
@@ -138,14 +147,14 @@ pub fn App.clear_notices(edit self) { @notices.clear() }
 
 pub fn App.search(edit self, typed: Str) {
   @typed = typed
-  @listed = listing(@feed, @reviews, @typed, @lists_only_printed)
+  @listed = listing(@feed, @printings, @typed, @lists_only_printed)
   @selected = 0
 }
 
 pub fn App.toggle_only_printed(edit self) {
   chosen = @selected_name()
   @lists_only_printed = not @lists_only_printed
-  @listed = listing(@feed, @reviews, @typed, @lists_only_printed)
+  @listed = listing(@feed, @printings, @typed, @lists_only_printed)
   @select(chosen)
 }
 

@@ -2,22 +2,62 @@
 import io
 import json { Json }
 import ./bookmark { Bookmark }
+import ./edition { Edition, main_edition }
 
-// Each story has one bookmark at most, under its name.
-pub data Bookmarks { stories: Map<Text, Bookmark> = Map() }
+// Each story has one bookmark at most in each edition. A story with none isn't listed.
+pub data Bookmarks { stories: Map<Text, Map<Edition, Entry>> = Map() }
 
-pub Bookmarks is Json { is_saved = true }
+pub data Entry { mark: Bookmark }
 
-// Sets one story's bookmark, or with none, removes it.
-pub fn Bookmarks.set(edit self, name: Str, mark: Bookmark?) {
-  claim @stories.get(name) == mark
+pub Bookmarks is Json {
+  is_saved = true
+  version = 2
 
-  // **The other stories keep theirs.**
-  claim every other: Text {
-    other == name or @stories.get(other) == (old @stories).get(other)
+  fn upgrade(take old: BookmarksV1) -> Bookmarks {
+    var stories = Map<Text, Map<Edition, Entry>>()
+    for name, mark in old.stories {
+      stories[name] = Map.of_pairs([(main_edition, Entry { mark })])
+    }
+
+    Bookmarks { stories }
+  }
+}
+
+// The layout from before there were editions.
+data BookmarksV1 { stories: Map<Text, Bookmark> = Map() }
+
+pub BookmarksV1 is Json
+
+// What an editor wants done to one edition's bookmark for one story.
+pub data Request { name: Text, edition: Edition, action: Action }
+
+pub type Action = set(Bookmark) | remove
+
+pub fn Bookmarks.get(self, name: Str, edition: Edition) -> read Entry? {
+  (try @stories.get(name)).get(edition)
+}
+
+pub fn Bookmarks.apply(edit self, request: Request) {
+  match request.action {
+    :set(mark) => @set(request.name, request.edition, Entry { mark })
+    :remove => @set(request.name, request.edition, none)
+  }
+}
+
+// Sets one bookmark, or with none, removes it.
+fn Bookmarks.set(edit self, name: Str, edition: Edition, entry: Entry?) {
+  claim @get(name, edition) == entry
+
+  // **The other stories and editions keep theirs.**
+  claim every story: Text {
+    every other: Edition {
+      (story == name and other == edition) or @get(story, other) == (old self).get(story, other)
+    }
   }
 
-  if mark is some(kept) { @stories[name] = kept } else { _ = @stories.swap_remove(name) }
+  edit entries = @stories.get_or_insert(name, Map())
+  if entry is some(kept) { entries[edition] = kept } else { _ = entries.swap_remove(edition) }
+  if entries.is_empty() { _ = @stories.swap_remove(name) }
 }
 
 // The screen is frozen while a save waits for another editor's.
@@ -28,15 +68,15 @@ pub fn load(path: Path) -> Bookmarks {
   json.decode_saved<Bookmarks>(contents)
 }
 
-// Sets or removes one story's bookmark, and returns all that the file then has. A file that can't
-// be understood is left alone.
-pub fn save(path: Path, name: Str, mark: Bookmark?) -> Bookmarks {
+// Carries out the request, and returns all that the file then has. A file that can't be understood
+// is left alone.
+pub fn save(path: Path, request: Request) -> Bookmarks {
   claim if succeeds { io.update returned _ }
 
   var saved = Bookmarks {}
   io.update(path, wait: longest_wait, f: contents => {
     saved = if contents is some(bytes) { json.decode_saved<Bookmarks>(bytes) } else { Bookmarks {} }
-    saved.set(name, mark)
+    saved.apply(request)
     json.encode(saved).into_bytes()
   })
 

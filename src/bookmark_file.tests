@@ -8,42 +8,60 @@ with Fs, Disk, FileInfo, FileControl = FakeDisk.new()
 
 fn mark_of(text: Str) -> Bookmark { Bookmark.new(Story.assemble([add(1, [text])]), 1) }
 
+fn save_mark(name: Str, edition: Edition, text: Str) -> Bookmarks {
+  save("marks", Request { name, edition, action: :set(mark_of(text)) })
+}
+
+// Returns each bookmark in the file, by its story and edition.
+fn saved_marks() -> Map<Text, Bookmark> {
+  var marks = Map<Text, Bookmark>()
+  for name, entries in load("marks").stories {
+    for edition, entry in entries { marks["{name} {edition}"] = entry.mark }
+  }
+
+  marks
+}
+
 test "bookmarks are saved, replaced and removed one at a time" {
   expect load("marks").stories.is_empty()
-  _ = save("marks", "A", mark_of("a"))
-  _ = save("marks", "B", mark_of("b"))
-  expect save("marks", "A", mark_of("new")) == load("marks")
-  expect load("marks").stories == Map.of_pairs([("A", mark_of("new")), ("B", mark_of("b"))])
-  _ = save("marks", "A", none)
+  _ = save_mark("A", "MAIN", "a")
+  _ = save_mark("B", "MAIN", "b")
+  _ = save_mark("B", "WEB", "c")
+  expect save_mark("A", "MAIN", "new") == load("marks")
+  expect saved_marks()
+    == Map.of_pairs([("A MAIN", mark_of("new")), ("B MAIN", mark_of("b")), ("B WEB", mark_of("c"))])
+  _ = save("marks", Request { name: "A", edition: "MAIN", action: :remove })
   expect load("marks").stories.keys() == ["B"]
 }
 
 test "a file in the first layout still opens" {
   contents = `{"stories":{"A":{"version":1,"paragraphs":[{"address":{"piece":1,"paragraph":1},"text":"a"}]}}}`
   Fs.files["marks"] = copy contents.bytes
-  expect load("marks").stories == Map.of_pairs([("A", mark_of("a"))])
+  expect saved_marks() == Map.of_pairs([("A MAIN", mark_of("a"))])
 }
 
 test "a file that holds something else is left alone" {
   contents = each("shopping list", `{"story":"A"}`)
   Fs.files["marks"] = copy contents.bytes
-  expect save("marks", "A", mark_of("a")) fails json.Error { .. }
+  expect save_mark("A", "MAIN", "a") fails json.Error { .. }
   expect Fs.files["marks"] == contents
 }
 
 test "editors who save at once keep every bookmark that was confirmed, whatever fails" {
-  _ = save("marks", "OLD", mark_of("OLD"))
-  names: List<Text> = ["A", "B", "C"]
-  confirmed = simulate(() => tasks.map(names, name => {
-    _ = save("marks", name, mark_of(name)) catch _ { return false }
+  _ = save_mark("OLD", "MAIN", "OLD")
+  places: List<(Text, Edition)> = [("A", "MAIN"), ("A", "WEB"), ("B", "MAIN")]
+  confirmed = simulate(() => tasks.map(places, ((name, edition)) => {
+    _ = save_mark(name, edition, name + edition) catch _ { return false }
     true
   }))
 
   Disk.restart(Sim.below(9))
 
-  stories = load("marks").stories
-  expect stories.get("OLD") == mark_of("OLD")
-  for index, name in names {
-    if confirmed[index] { expect stories.get(name) == mark_of(name) }
+  marks = saved_marks()
+  expect marks.get("OLD MAIN") == mark_of("OLD")
+  for index, (name, edition) in places {
+    if confirmed[index] {
+      expect marks.get("{name} {edition}") == mark_of(name + edition)
+    }
   }
 }

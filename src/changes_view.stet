@@ -1,20 +1,23 @@
 // What has changed in a story since the version that was bookmarked.
 import extra/term_ui as ui
 import ./bookmark { Change, Review }
+import ./edition { Edition }
 import ./feed { Dispatch }
 import ./look { run }
 import ./paragraph { Wording }
+import ./printing { Printing }
 import ./story { Story }
 
-pub fn show(found: Review?, dispatch: Dispatch) {
-  review = found else {
+pub fn show(found: Printing?, edition: Edition, dispatch: Dispatch) {
+  printing = found else {
     ui.text(
-      "This story has no bookmark. Go back, find the version that went to print with ← and →, and press b."
+      "This story has no bookmark in {edition}. Go back, find the version that went to print with ← and →, and press b."
     )
     ui.spacer()
     return look.key_help([("Esc", "back"), ("q", "quit")])
   }
 
+  review = printing.review
   changes = review.changes
   ui.text(
     summary(review, dispatch.story),

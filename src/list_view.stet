@@ -2,9 +2,9 @@
 import extra/term_ui as ui
 import extra/tui { Run, Style, StyledRange }
 import ./app { App }
-import ./bookmark { Review }
 import ./feed { Dispatch }
 import ./look { run }
+import ./printing { Printing }
 import ./search { Query }
 
 const matched = Style { color: :yellow, bold: true, underline: true }
@@ -31,12 +31,10 @@ pub fn show(edit state: App) {
 
 fn title(state: App) {
   total = state.feed.dispatches.size.with_noun("story", "stories")
-  var runs: List<Run> = [
-    run("Wire  ", look.title),
-    run("{state.listed.size.with_commas()} of {total}", look.muted),
-  ]
+  var runs = look.page_title("Wire", state.edition)
+  runs.push(run("{state.listed.size.with_commas()} of {total}", look.muted))
   if state.lists_only_printed { runs.push(run(", printed only")) }
-  outdated = state.reviews.value.count((_, review) => not review.changes.is_empty())
+  outdated = state.printings.value.count((_, found) => printing.count_to_fix(found) > 0)
   if outdated > 0 {
     runs.push(run("  {outdated.with_noun("printed story", "printed stories")} to fix", look.alarm))
   }
@@ -75,19 +73,16 @@ fn stories(edit state: App) {
     takes_focus: false,
     row => {
       dispatch = state.dispatch_at(row) else panic("the list only draws its own rows")
-      ui.styled_text(heading(dispatch, state.reviews.get(dispatch.name), query))
+      ui.styled_text(heading(dispatch, state.printings.get(dispatch.name) else [], query))
       ui.styled_text([run(indent)] + excerpt(dispatch, query), wraps: false)
     },
   )
 }
 
-fn heading(dispatch: Dispatch, review: Review?, query: Query) -> List<Run> {
+fn heading(dispatch: Dispatch, printings: [Printing], query: Query) -> List<Run> {
   var runs = [run("{look.clock(dispatch.last_sent)}  ", look.muted)]
     + highlighted(dispatch.name, query, Style { bold: true })
-  if review is some(found) {
-    runs.extend([run("  "), look.bookmark_badge(found, dispatch.story)])
-  }
-
+  if look.star(printings, dispatch.story) is some(star) { runs.extend([run("  "), star]) }
   if look.says_check(dispatch.story) { runs.push(run("  CHECK", look.caution)) }
   if look.incompleteness(dispatch.story) is some(warning) {
     runs.push(run("  {warning}", look.caution))

@@ -3,11 +3,13 @@ import diff
 import time
 import extra/term_ui as ui
 import extra/tui { Run, Style }
-import ./bookmark { Change, Fate, Review }
+import ./bookmark { Change, Fate }
+import ./edition { Edition }
 import ./feed { Dispatch }
 import ./gaps
 import ./paragraph { Wording }
 import ./piece { Number }
+import ./printing { Printing }
 import ./story { Story }
 
 pub const title = Style { color: :cyan, bold: true }
@@ -132,9 +134,17 @@ pub fn beside(label: Str, take runs: List<Run>) {
   })
 }
 
-pub fn bookmark_badge(review: Review, story: Story) -> Run {
-  printed = "★ printed version {review.mark.version}"
-  if not review.changes.is_empty() { return run("{printed}, {review.changes.size} to fix", alarm) }
+pub fn page_title(name: Str, edition: Edition) -> List<Run> {
+  [run(name, title), run("  edition {edition}  ")]
+}
+
+// Returns none if no edition has printed the story.
+pub fn star(printings: [Printing], story: Story) -> Run? {
+  if printings.is_empty() { return none }
+  versions = printings.map(each => "{each.edition} version {each.review.mark.version}")
+  printed = "★ {versions.join(", ")}"
+  to_fix = printing.count_to_fix(printings)
+  if to_fix > 0 { return run("{printed}, {to_fix} to fix", alarm) }
   run(printed, if says_check(story) { caution } else { Style { color: :green } })
 }
 

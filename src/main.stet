@@ -1,4 +1,4 @@
-// wire FEED [--bookmarks FILE]
+// wire FEED [--bookmarks FILE] [--edition NAME]
 //
 // Shows a newswire's stories as they now stand.
 import cli
@@ -7,7 +7,8 @@ import screen_io { ScreenIo }
 import terminal
 import extra/term_ui as ui
 import ./app { App }
-import ./bookmark_file
+import ./bookmark_file { Request }
+import ./edition { Edition }
 import ./feed { Feed }
 import ./follow { Follower }
 import ./view
@@ -16,9 +17,12 @@ import ./view
 data Options {
   feed: cli.File,
   bookmarks: cli.File?,  // where to keep bookmarks, if not in bookmarks.json
+  edition: Text?,        // the edition to work on, if not MAIN
 }
 
-Options is cli.Cli { feed as "FEED", bookmarks as "--bookmarks FILE" }
+Options is cli.Cli {
+  feed as "FEED", bookmarks as "--bookmarks FILE", edition as "--edition NAME"
+}
 
 // How long the program has to finish after a signal such as SIGTERM.
 const time_to_stop = 5s
@@ -35,7 +39,7 @@ type Failure { message: LogLine }
 claim never uses files except [files.read, bookmark_file.save]
 claim never uses App.confirm_saved except [save]
 
-fn load(paths: Paths) -> State {
+fn load(paths: Paths, first_edition: Edition) -> State {
   (feed_follower, contents) = (Follower.new(paths.feed), io.read(paths.feed)) catch e {
     fail Failure { message: "can't read the feed: {e}" }
   }
@@ -48,7 +52,7 @@ fn load(paths: Paths) -> State {
   }
 
   State {
-    app: App.new(Feed.read(contents), bookmarks),
+    app: App.new(Feed.read(contents), bookmarks, first_edition),
     feed: feed_follower,
     bookmarks: bookmarks_follower,
   }
@@ -68,13 +72,13 @@ fn reload(edit state: State, paths: Paths) {
   }
 }
 
-fn save(edit state: App, path: Path, request: view.Request) {
+fn save(edit state: App, path: Path, request: Request) {
   // **A bookmark is only confirmed once it has been saved.**
   claim before App.confirm_saved(_, confirmed) {
     last bookmark_file.save returned saved and identical(saved, confirmed)
   }
 
-  saved = bookmark_file.save(path, request.name, request.mark) catch e {
+  saved = bookmark_file.save(path, request) catch e {
     state.notify("NOT SAVED: {e}")
     return
   }
@@ -102,9 +106,15 @@ fn run_on_screen(edit state: State, paths: Paths) -> ui.Ending {
 
 fn main() -> u8 {
   options = cli.read<Options>("wire") catch e { return cli.report(e) }
+  first_edition = edition.parse(options.edition else edition.main_edition)
+    else return cli.report(cli.invalid("wire", "can't use that --edition. {edition.naming_rule}"))
+
   bookmarks: Path = if options.bookmarks is some(file) { file.path() } else { "bookmarks.json" }
   paths = Paths { feed: options.feed.path(), bookmarks }
-  var state = load(paths) catch failure { return io.report(1, "wire: {failure.message}") }
+  var state = load(paths, first_edition) catch failure {
+    return io.report(1, "wire: {failure.message}")
+  }
+
   ending = run_on_screen(edit state, paths) catch e {
     return io.report(1, "wire: can't use the terminal: {e}")
   }

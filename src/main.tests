@@ -68,8 +68,44 @@ test "two editors' bookmarks both outlast their programs" with scenarios {
     second.signal(:kill)
 
     third = start()
-    press(third, "", "HARBOUR-FIRE  ★ printed version 4, 1 to fix")
-    press(third, "", "CENTRAL-BANK  ★ printed version 3")
+    press(third, "", "HARBOUR-FIRE  ★ MAIN version 4, 1 to fix")
+    press(third, "", "CENTRAL-BANK  ★ MAIN version 3")
+  })
+}
+
+test "each edition has its own bookmark, and the star names them all" with scenarios {
+  with_desk(() => {
+    (late, city) = (start("day.jsonl --edition Late"), start("day.jsonl --edition city"))
+    press(late, "", "Wire  edition LATE")
+    press(late, "fire\r\x1b[D\x1b[Db", "Version 4 went to print")
+    press(city, "\t", "1 of 4 stories, printed only")
+    press(city, "\rcx", "This story has no bookmark in CITY.")
+    press(city, "\x1bb", "HARBOUR-FIRE  edition CITY  ★ CITY version 6, LATE version 4, 1 to fix")
+    press(city, "x", "HARBOUR-FIRE  edition CITY  ★ LATE version 4, 1 to fix")
+  })
+}
+
+test "it won't start with an edition whose name isn't allowed" with scenarios {
+  with_desk(() => {
+    result = run_command(`day.jsonl --edition "late city"`)
+    expect result.exit_code == 2
+    expect result.stderr.contains("--edition. An edition's name is 1 to 12 characters")
+  })
+}
+
+// What the program saved for HARBOUR-FIRE's version 3, before there were editions.
+const first_layout = `{"stories":{"HARBOUR-FIRE":{"version":3,"paragraphs":[`
+  + `{"address":{"piece":1,"paragraph":1},"text":"Fire breaks out at Port Ansel grain terminal, two people hurt."},`
+  + `{"address":{"piece":2,"paragraph":1},"text":"The fire began shortly before 5 a.m. in a conveyor tower on the east quay, the harbour authority said."},`
+  + `{"address":{"piece":2,"paragraph":2},"text":"A night watchman has been arrested on suspicion of arson, a police source said."},`
+  + `{"address":{"piece":2,"paragraph":3},"text":"Ferries to the outer islands are suspended until further notice."},`
+  + `{"address":{"piece":4,"paragraph":1},"text":"About 60 firefighters are at the scene, and residents of the Old Town have been told to keep their windows shut."}]}}}`
+
+test "bookmarks from before there were editions are in MAIN" with scenarios {
+  with_desk(() => {
+    write_file("bookmarks.json", first_layout)
+    press(start("day.jsonl --edition web"), "\rb", "★ MAIN version 3, WEB version 6, 2 to fix")
+    press(start(), "\rc", "Version 3 went to print. 2 paragraphs have changed since.")
   })
 }
 
@@ -107,12 +143,12 @@ test "a piece that's added to the file appears, and so does a colleague's bookma
   with_desk(() => {
     (first, second) = (start(), start())
     press(second, "rail\rb", "went to print")
-    press(first, "rail", "★ printed version 2  INCOMPLETE")
+    press(first, "rail", "★ MAIN version 2  INCOMPLETE")
     write_file("day.jsonl", concat([
       demo_feed,
       `{"story":"RAIL-STRIKE","number":2,"kind":"withdraw"}`,
     ]))
-    press(first, "", "★ printed version 2, 1 to fix")
+    press(first, "", "★ MAIN version 2, 1 to fix")
     expect not screen(first).contains("INCOMPLETE") and not screen(first).contains("48-hour")
   })
 }

@@ -1,20 +1,18 @@
 // An open story, one paragraph to an item.
 import extra/term_ui as ui
 import extra/tui { Run }
-import ./bookmark { Review }
+import ./edition { Edition }
 import ./feed { Dispatch }
 import ./look { run }
 import ./paragraph { Paragraph }
+import ./printing { Printing }
 import ./reading { Reading }
 import ./story { Story }
 
 // Every page of a story begins with this.
-pub fn header(reading: Reading, review: Review?) {
-  var title: List<Run> = [run(reading.dispatch.name, look.title), run("  ")]
-  if review is some(found) {
-    title.push(look.bookmark_badge(found, reading.dispatch.story))
-  }
-
+pub fn header(reading: Reading, edition: Edition, printings: [Printing]) {
+  var title = look.page_title(reading.dispatch.name, edition)
+  if look.star(printings, reading.dispatch.story) is some(star) { title.push(star) }
   ui.styled_text(title)
 
   // The changes always lead up to the current story, whichever version was being read.

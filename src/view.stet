@@ -2,15 +2,13 @@
 import extra/term_ui as ui
 import ./app { App }
 import ./bookmark { Bookmark }
+import ./bookmark_file { Request }
 import ./changes_view
 import ./damage_view
 import ./list_view
 import ./look
 import ./story_view
 import ./wordings_view
-
-// The editor wants this story's bookmark to be set, or with none, removed.
-pub data Request { name: Text, mark: Bookmark? }
 
 const lost_pieces_warning = """
   The feed has lost pieces, so nothing new is being shown.
@@ -49,20 +47,25 @@ pub fn show(edit state: App) -> Request? {
 fn open_story(edit state: App) -> Request? {
   edit reading = state.reading else return none
   name = reading.dispatch.name
-  review = state.reviews.get(name)
-  story_view.header(reading, review)
+  edition = state.edition
+  printings = state.printings.get(name) else []
+  story_view.header(reading, edition, printings)
   match reading.page {
     :text => {
       story_view.show(edit reading)
       if ui.is_pressed(:char('c')) { reading.page = :changes }
       if ui.is_pressed(:char('b')) {
-        return Request { name, mark: Bookmark.new(reading.shown.story, reading.shown.number) }
+        mark = Bookmark.new(reading.shown.story, reading.shown.number)
+        return Request { name, edition, action: :set(mark) }
       }
     }
     :wordings => wordings_view.show(reading)
     :changes => {
-      changes_view.show(review, reading.dispatch)
-      if review is not none and ui.is_pressed(:char('x')) { return Request { name, mark: none } }
+      mine = printings.first_where(each => each.edition == edition)
+      changes_view.show(mine, edition, reading.dispatch)
+      if mine is not none and ui.is_pressed(:char('x')) {
+        return Request { name, edition, action: :remove }
+      }
     }
   }
 

@@ -16,13 +16,13 @@ const escape = "\x1b"
 type Desk { state: App, session: ui.Session, saved: Bookmarks = Bookmarks {} }
 
 fn Desk.new(contents: [u8] = demo_feed, size: (Int, Int) = (100, 30)) -> Desk {
-  Desk { state: App.new(Feed.read(contents), Bookmarks {}), session: ui.Session.new(size) }
+  Desk { state: App.new(Feed.read(contents), Bookmarks {}, "MAIN"), session: ui.Session.new(size) }
 }
 
 fn Desk.render(edit self) -> Frame {
   @session.render((edit provider) => with ui.View = edit provider {
     if show(edit @state) is some(request) {
-      @saved.set(request.name, request.mark)
+      @saved.apply(request)
       @state.confirm_saved(@saved)
     }
   })
@@ -177,7 +177,7 @@ test "a correction is still shown after a replacement has dropped its paragraph"
 
 test "the list says how much there is to fix, until the bookmark is moved or removed" {
   marked = "\r{left.repeat(3)}b{escape}"
-  expect screen_after("{marked}{escape}").contains("HARBOUR-FIRE  ★ printed version 3, 2 to fix")
+  expect screen_after("{marked}{escape}").contains("HARBOUR-FIRE  ★ MAIN version 3, 2 to fix")
   expect screen_after("{marked}nb").contains("Version 6 went to print. All of it still stands.")
   expect not screen_after("{marked}cx{escape}").contains("★")
 }
@@ -187,7 +187,7 @@ test "the changes to an incomplete story come with a warning" {
 }
 
 test "a story with no bookmark says how to make one" {
-  expect screen_after("\rcx").contains("This story has no bookmark.")
+  expect screen_after("\rcx").contains("This story has no bookmark in MAIN.")
 }
 
 fn Desk.receive(edit self, line: Str) -> Text {

@@ -14,8 +14,8 @@ program.press("\r" + LEFT * 3 + "b", "2 paragraphs have changed since")
 program.quit()
 
 program = Program("day.jsonl")
-program.press("", "printed version 3, 2 to fix")
+program.press("", "MAIN version 3, 2 to fix")
 with open("day.jsonl", "a") as feed:
     feed.write('{"story":"HARBOUR-FIRE","number":7,"kind":"withdraw","piece":4}\n')
-program.wait_for("printed version 3, 3 to fix")
+program.wait_for("MAIN version 3, 3 to fix")
 program.quit()

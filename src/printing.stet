@@ -1,0 +1,27 @@
+// What one edition printed of a story, set against the story as it stands.
+import ./bookmark { Review }
+import ./bookmark_file { Entry }
+import ./edition { Edition }
+import ./story { Story }
+
+pub data Printing { edition: Edition, review: Review }
+
+pub fn Printing.new(edition: Edition, entry: Entry, story: Story) -> Printing {
+  Printing { edition, review: Review.new(entry.mark, story) }
+}
+
+// Returns a story's printings, in order of edition.
+pub fn all_of(story: Story, entries: Map<Edition, Entry>) -> List<Printing> {
+  // **Each edition's bookmark is reviewed,** and nothing else is.
+  claim result.size == entries.size
+  claim every edition, entry in entries { result.has(Printing.new(edition, entry, story)) }
+
+  var printings = List<Printing>()
+  for edition, entry in entries { printings.push(Printing.new(edition, entry, story)) }
+  printings.sort_by(each => each.edition)
+  printings
+}
+
+pub fn count_to_fix(printings: [Printing]) -> Int {
+  printings.sum(each => each.review.changes.size)
+}
