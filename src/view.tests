@@ -1,38 +1,9 @@
-// A Session runs the view with no terminal.
-import extra/tui { Frame }
-import ./bookmark_file { Bookmarks }
+import ./desks { Desk, desk_with, down, escape, left, right, up }
 import ./feed { Feed }
 import ./helpers {
   Traffic, Word, add, arrest, correct, demo_feed, fire, replacement, withdraw, withdraw_paragraph,
 }
 import ./piece { Piece }
-
-const down = "\x1b[B"
-const up = "\x1b[A"
-const left = "\x1b[D"
-const right = "\x1b[C"
-const escape = "\x1b"
-
-type Desk { state: App, session: ui.Session, saved: Bookmarks = Bookmarks {} }
-
-fn Desk.new(contents: [u8] = demo_feed, size: (Int, Int) = (100, 30)) -> Desk {
-  Desk { state: App.new(Feed.read(contents), Bookmarks {}, "MAIN"), session: ui.Session.new(size) }
-}
-
-fn Desk.render(edit self) -> Frame {
-  @session.render((edit provider) => with ui.View = edit provider {
-    if show(edit @state) is some(request) {
-      @saved.apply(request)
-      @state.confirm_saved(@saved)
-    }
-  })
-}
-
-// Returns the text on the screen after these keys.
-fn Desk.press(edit self, keys: Str) -> Text {
-  @session.send_keys(keys, uses_alt: false)
-  @render().text()
-}
 
 fn screen_after(keys: Str) -> Text {
   var desk = Desk.new()
@@ -282,15 +253,6 @@ test "correcting a dropped paragraph leaves the new one, and says CHECK" {
   expect desk.open_text() == [lead, crown, board]
 }
 
-// Returns a desk whose feed has one story.
-fn desk_with(pieces: [Piece]) -> Desk { Desk.new(helpers.feed_of("QUAY", pieces), size: (80, 30)) }
-
-// Returns the screen once that story's file has these pieces.
-fn Desk.reread(edit self, pieces: [Piece]) -> Text {
-  @state.set_feed(Feed.read(helpers.feed_of("QUAY", pieces)))
-  @press("")
-}
-
 fn Desk.finds(edit self, typed: Str) -> Bool {
   @press(escape.repeat(3) + typed).contains("1 of 1 story")
 }
@@ -332,12 +294,6 @@ test "a paragraph is held for whole sentences, and not for a quotation inside on
   ])
   expect desk.press("\r").count("[Held: has text withdrawn by piece 2]") == 1
   expect desk.open_text() == [fire, denial]
-}
-
-fn Desk.has_green_star(edit self) -> Bool {
-  runs = @render().runs().flat_map(row => row)
-  star = runs.first_where(run => run.text.contains("★")) else panic("there's no star")
-  star.style.color == :green
 }
 
 // Returns the line of the list that has the story's name.

@@ -1,0 +1,53 @@
+// An editor's desk for tests, which runs the view with no terminal and no files.
+import extra/term_ui as ui
+import extra/tui { Frame }
+import ./app { App }
+import ./bookmark_file { Bookmarks }
+import ./feed { Feed }
+import ./helpers { demo_feed }
+import ./piece { Piece }
+import ./view
+
+pub const down = "\x1b[B"
+pub const up = "\x1b[A"
+pub const left = "\x1b[D"
+pub const right = "\x1b[C"
+pub const escape = "\x1b"
+
+pub data Desk { state: App, session: ui.Session, saved: Bookmarks = Bookmarks {} }
+
+pub fn Desk.new(contents: [u8] = demo_feed, size: (Int, Int) = (100, 30)) -> Desk {
+  Desk { state: App.new(Feed.read(contents), Bookmarks {}, "MAIN"), session: ui.Session.new(size) }
+}
+
+pub fn Desk.render(edit self) -> Frame {
+  @session.render((edit provider) => with ui.View = edit provider {
+    if view.show(edit @state) is some(request) {
+      @saved.apply(request)
+      @state.confirm_saved(@saved)
+    }
+  })
+}
+
+// Returns the text on the screen after these keys.
+pub fn Desk.press(edit self, keys: Str) -> Text {
+  @session.send_keys(keys, uses_alt: false)
+  @render().text()
+}
+
+// Returns a desk whose feed has one story.
+pub fn desk_with(pieces: [Piece]) -> Desk {
+  Desk.new(helpers.feed_of("QUAY", pieces), size: (80, 30))
+}
+
+// Returns the screen once that story's file has these pieces.
+pub fn Desk.reread(edit self, pieces: [Piece]) -> Text {
+  @state.set_feed(Feed.read(helpers.feed_of("QUAY", pieces)))
+  @press("")
+}
+
+pub fn Desk.has_green_star(edit self) -> Bool {
+  runs = @render().runs().flat_map(row => row)
+  star = runs.first_where(run => run.text.contains("★")) else panic("there's no star")
+  star.style.color == :green
+}
