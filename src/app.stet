@@ -21,6 +21,8 @@ pub type App {
   pub selected: Size = 0,
   // The story that's open, if one is.
   pub reading: Reading? = none,
+  // What has been typed so far, while another edition is being asked for.
+  pub typed_edition: Text? = none,
   pub shows_damage: Bool = false,
   // What has happened since the last key.
   pub readonly notices: List<Text> = [],
@@ -139,6 +141,12 @@ pub fn App.confirm_saved(edit self, take bookmarks: Bookmarks) {
   @set_bookmarks(bookmarks)
   edit open = @reading else return
   open.page = if @bookmarks.get(open.dispatch.name, @edition) is none { :text } else { :changes }
+}
+
+pub fn App.editions_in_use(self) -> List<Edition> {
+  var editions = Set.of([@edition])
+  for _, entries in @bookmarks.stories { editions.extend(entries.keys()) }
+  editions.keys().sorted()
 }
 
 pub fn App.notify(edit self, notice: Str) { @notices.push_unique(notice) }

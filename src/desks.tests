@@ -13,6 +13,7 @@ pub const up = "\x1b[A"
 pub const left = "\x1b[D"
 pub const right = "\x1b[C"
 pub const escape = "\x1b"
+pub const ctrl_n = "\x0e"
 
 pub data Desk { state: App, session: ui.Session, saved: Bookmarks = Bookmarks {} }
 

@@ -5,6 +5,7 @@ import ./bookmark { Bookmark }
 import ./bookmark_file { Request }
 import ./changes_view
 import ./damage_view
+import ./edition_view
 import ./list_view
 import ./look
 import ./story_view
@@ -24,7 +25,9 @@ pub fn show(edit state: App) -> Request? {
 
   var request: Request? = none
   ui.column(height: :fill, padding: (1, 0), () => {
-    if state.shows_damage {
+    if state.typed_edition is not none {
+      edition_view.show(edit state)
+    } else if state.shows_damage {
       damage_view.show(state.feed.damaged)
       if ui.is_pressed(:escape) { state.shows_damage = false }
     } else if state.reading is none {
@@ -33,15 +36,27 @@ pub fn show(edit state: App) -> Request? {
       request = open_story(edit state)
     }
 
-    if not state.shows_damage { damage_view.warning(state.feed.damaged) }
+    if state.typed_edition is not none or not state.shows_damage {
+      damage_view.warning(state.feed.damaged)
+    }
+
     if state.has_lost_pieces { ui.text(lost_pieces_warning, style: look.alarm) }
     for failure in state.reload_failures { ui.text(failure, style: look.alarm) }
     for notice in state.notices { ui.text(notice, style: look.alarm) }
   })
 
-  if ui.is_pressed(:char('r'), mods: :ctrl) { state.shows_damage = true }
-  if ui.is_pressed(:char('q'), mods: :ctrl) { ui.quit() }
+  handle_shortcuts(edit state)
   request
+}
+
+// These work on every screen.
+fn handle_shortcuts(edit state: App) {
+  if ui.is_pressed(:char('n'), mods: :ctrl) { state.typed_edition = "" }
+  if ui.is_pressed(:char('r'), mods: :ctrl) {
+    (state.shows_damage, state.typed_edition) = (true, none)
+  }
+
+  if ui.is_pressed(:char('q'), mods: :ctrl) { ui.quit() }
 }
 
 fn open_story(edit state: App) -> Request? {

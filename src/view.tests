@@ -395,6 +395,7 @@ table Stroke | keys: Str {
   remove     | "x"
   newest     | "n"
   damage     | "\x12"
+  edition    | "\x0e"
   search     | "night"
 }
 
@@ -672,7 +673,7 @@ test "each file is followed if it has every piece so far, and otherwise every sc
 
     desk.state.set_feed(file)
     expect desk.state.feed.dispatches == expected.dispatches
-    for keys in [escape.repeat(3), "\r", "\r", "{escape}c", "\x12"] {
+    for keys in [escape.repeat(4), "\r", "\r", "{escape}c", "\x12", "\x0e"] {
       screen = desk.press(keys)
       for phrase in [
         "has lost pieces",
