@@ -163,7 +163,7 @@ spec fn Bookmark.has_text(self, text: Text) -> Bool {
   any printed in @paragraphs { printed.text == text }
 }
 
-fn as_printed(wording: Wording) -> Printed {
+pub fn as_printed(wording: Wording) -> Printed {
   Printed { address: wording.address, text: wording.text }
 }
 

@@ -1,8 +1,9 @@
 // What has changed in a story since the version that was bookmarked.
 import extra/term_ui as ui
-import ./bookmark { Change, Review }
+import ./bookmark { Review }
 import ./edition { Edition }
 import ./feed { Dispatch }
+import ./fix { Fix }
 import ./look { run }
 import ./paragraph { Wording }
 import ./printing { Printing }
@@ -34,7 +35,7 @@ pub fn show(found: Printing?, edition: Edition, dispatch: Dispatch) {
   ui.label("")
   ui.scroll_list("changes", changes.size + review.additions.size, index => {
     if index < changes.size {
-      change_item(changes[index], review, dispatch)
+      fix_item(printing.fixes[index], dispatch)
     } else {
       addition_item(review.additions[index - changes.size], dispatch)
     }
@@ -58,24 +59,10 @@ fn summary(review: Review, story: Story) -> Text {
   "{printed} {review.changes.size.with_noun("paragraph has", "paragraphs have")} changed since."
 }
 
-fn change_item(change: Change, review: Review, dispatch: Dispatch) {
-  printed = review.mark.paragraphs[change.index].text
-  label = look.outdated_label(dispatch, change, printed)
-  ui.styled_text([run("Paragraph {change.index + 1}  ")] + label)
-  if change.fate is :corrected(wording) {
-    look.beside("printed", look.with_lost_words(printed, wording.text))
-    look.beside("now", look.with_new_words(printed, wording.text))
-  } else {
-    look.beside("printed", [run(printed, look.struck)])
-  }
-
-  // What was printed still needs correcting, though the story has moved on.
-  if change.fate is :dropped(_)
-      and change.revisions.any(wording => wording.origin is :correction)
-      and change.revisions.last() is some(last) {
-    if look.withheld_label(dispatch, last.text) is some(held) { look.beside("", [held]) }
-    look.beside("became", look.with_new_words(printed, last.text))
-  }
+fn fix_item(owed: Fix, dispatch: Dispatch) {
+  label = look.outdated_label(dispatch, owed.change, owed.printed)
+  ui.styled_text([run("Paragraph {owed.change.index + 1}  ")] + label)
+  for (margin, runs) in look.fix_wordings(dispatch, owed) { look.beside(margin, runs) }
 }
 
 fn addition_item(wording: Wording, dispatch: Dispatch) {

@@ -6,6 +6,7 @@ import extra/tui { Run, Style }
 import ./bookmark { Change, Fate }
 import ./edition { Edition }
 import ./feed { Dispatch }
+import ./fix { Fix, Label }
 import ./gaps
 import ./paragraph { Wording }
 import ./piece { Number }
@@ -49,8 +50,8 @@ pub fn fate_label(dispatch: Dispatch, fate: Fate, revisions: [Wording]) -> List<
     :corrected(_) => if revisions.last() is some(last) and last.origin is :replacement {
       lines.push(run("REWORDED by {source(dispatch, last.address.piece)}", caution))
     }
-    :withdrawn(number) => lines.push(run("WITHDRAWN by {source(dispatch, number)}", alarm))
-    :held(number) => lines.push(held_label(dispatch, number))
+    :withdrawn(number) => lines.push(spell_out(dispatch, :withdrawn(number)))
+    :held(number) => lines.push(spell_out(dispatch, :held(number)))
     :dropped(number) => lines.push(run("DROPPED by {source(dispatch, number)}", caution))
     :gone => lines.push(run("NO LONGER IN THE STORY", alarm))
   }
@@ -58,14 +59,11 @@ pub fn fate_label(dispatch: Dispatch, fate: Fate, revisions: [Wording]) -> List<
   lines.flat_map(line => [run("\n"), line])[1..]
 }
 
-// Returns the label that goes above a text which no longer stands. The wire may have withdrawn that
-// text without withdrawing this paragraph, as when it was sent twice, and that takes another line.
+// Returns the labels that go above a text which no longer stands.
 pub fn outdated_label(dispatch: Dispatch, change: Change, text: Str) -> List<Run> {
   var runs = fate_label(dispatch, change.fate, change.revisions)
-  if change.fate is not :withdrawn(_)
-      and withheld_label(dispatch, text) is some(label)
-      and not runs.has(label) {
-    runs.extend([run("\nOld wording ", alarm), label])
+  if fix.old_wording_label(change.fate, text, dispatch.story) is some(label) {
+    runs.extend([run("\nOld wording ", alarm), spell_out(dispatch, label)])
   }
 
   runs
@@ -73,15 +71,28 @@ pub fn outdated_label(dispatch: Dispatch, change: Change, text: Str) -> List<Run
 
 // Returns the label that this text needs wherever it's shown, if all or part of it is withdrawn.
 pub fn withheld_label(dispatch: Dispatch, text: Str) -> Run? {
-  if dispatch.story.withdrawn.texts.get(text) is some(number) {
-    return run("WITHDRAWN by {source(dispatch, number)}", alarm)
-  }
-
-  held_label(dispatch, try dispatch.story.withdrawn.find_in(text))
+  spell_out(dispatch, try fix.label_for(text, dispatch.story))
 }
 
-fn held_label(dispatch: Dispatch, number: Number) -> Run {
-  run("HELD: has text WITHDRAWN by {source(dispatch, number)}", alarm)
+fn spell_out(dispatch: Dispatch, label: Label) -> Run {
+  match label {
+    :withdrawn(number) => run("WITHDRAWN by {source(dispatch, number)}", alarm)
+    :held(number) => run("HELD: has text WITHDRAWN by {source(dispatch, number)}", alarm)
+  }
+}
+
+// Returns the texts that go below a fix's labels, each with the word for its margin.
+pub fn fix_wordings(dispatch: Dispatch, owed: Fix) -> List<(Text, List<Run>)> {
+  printed = owed.printed
+  var wordings: List<(Text, List<Run>)> = [("printed", [run(printed, struck)])]
+  now = owed.gist.wording else return wordings
+  if owed.gist.outcome is :corrected {
+    return [("printed", with_lost_words(printed, now)), ("now", with_new_words(printed, now))]
+  }
+
+  if owed.gist.wording_label is some(label) { wordings.push(("", [spell_out(dispatch, label)])) }
+  wordings.push(("became", with_new_words(printed, now)))
+  wordings
 }
 
 // Returns what makes the story incomplete, if anything does.

@@ -2,12 +2,19 @@
 import ./bookmark { Review }
 import ./bookmark_file { Entry }
 import ./edition { Edition }
+import ./fix { Fix }
 import ./story { Story }
 
-pub data Printing { edition: Edition, review: Review }
+// There's a fix for each of the review's changes.
+pub data Printing { edition: Edition, review: Review, fixes: List<Fix> }
 
 pub fn Printing.new(edition: Edition, entry: Entry, story: Story) -> Printing {
-  Printing { edition, review: Review.new(entry.mark, story) }
+  review = Review.new(entry.mark, story)
+  fixes = review.changes.map(change => {
+    Fix.new(change, entry.mark.paragraphs[change.index].text, story)
+  })
+
+  Printing { edition, review, fixes }
 }
 
 // Returns a story's printings, in order of edition.
@@ -22,6 +29,4 @@ pub fn all_of(story: Story, entries: Map<Edition, Entry>) -> List<Printing> {
   printings
 }
 
-pub fn count_to_fix(printings: [Printing]) -> Int {
-  printings.sum(each => each.review.changes.size)
-}
+pub fn count_to_fix(printings: [Printing]) -> Int { printings.sum(each => each.fixes.size) }

@@ -1,0 +1,83 @@
+// A printed paragraph that has changed, and what the editor is told about it.
+import ./bookmark { Change, Fate, Printed }
+import ./piece { Number }
+import ./story { Story }
+
+// The label that a text needs wherever it's shown, if all or part of it is withdrawn.
+pub type Label = withdrawn(Number) | held(Number)
+
+// A fate, without the piece that reworded or dropped the paragraph.
+pub type Outcome = corrected | withheld(Label) | dropped | gone
+
+// What a fix asks the editor to act on. `wording` is the text that's shown beside the printed one.
+pub data Gist {
+  outcome: Outcome,
+  corrections: List<Printed>,
+  wording: Text?,
+  printed_label: Label?,
+  wording_label: Label?,
+}
+
+// The gravest first.
+pub type Gravity = withheld | corrected | minor
+
+pub data Fix { change: Change, printed: Text, gist: Gist }
+
+pub fn Fix.new(change: Change, printed: Str, story: Story) -> Fix {
+  Fix { change, printed, gist: Gist.new(change, printed, story) }
+}
+
+fn Gist.new(change: Change, printed: Str, story: Story) -> Gist {
+  corrections = change.revisions
+    .filter(each => each.origin is :correction)
+    .map(each => bookmark.as_printed(each))
+  wording: Text? = match change.fate {
+    :corrected(now) => now.text
+    // What was printed still needs correcting, though the story has moved on.
+    :dropped(_) if not corrections.is_empty() => change.revisions.last()?.text
+    :dropped(_) | :withdrawn(_) | :held(_) | :gone => none
+  }
+
+  Gist {
+    outcome: outcome_of(change.fate),
+    corrections,
+    wording,
+    printed_label: old_wording_label(change.fate, printed, story),
+    wording_label: if wording is some(text) { label_for(text, story) } else { none },
+  }
+}
+
+fn outcome_of(fate: Fate) -> Outcome {
+  match fate {
+    :corrected(_) => :corrected
+    :withdrawn(number) => :withheld(:withdrawn(number))
+    :held(number) => :withheld(:held(number))
+    :dropped(_) => :dropped
+    :gone => :gone
+  }
+}
+
+pub fn label_for(text: Str, story: Story) -> Label? {
+  if story.withdrawn.texts.get(text) is some(number) { return :withdrawn(number) }
+  :held(try story.withdrawn.find_in(text))
+}
+
+// Returns the label that an old wording needs, unless its paragraph's fate says as much. The wire
+// may have withdrawn the text without withdrawing this paragraph, as when it was sent twice.
+pub fn old_wording_label(fate: Fate, text: Str, story: Story) -> Label? {
+  if fate is :withdrawn(_) { return none }
+  label = try label_for(text, story)
+  if outcome_of(fate) == :withheld(label) { none } else { label }
+}
+
+pub fn Fix.gravity(self) -> Gravity {
+  if @gist.outcome is :withheld(_)
+      or @gist.printed_label is not none
+      or @gist.wording_label is not none {
+    return :withheld
+  }
+
+  if @gist.corrections.is_empty() { :minor } else { :corrected }
+}
+
+pub fn Fix.is_urgent(self) -> Bool { @gravity() is not :minor }
