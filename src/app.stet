@@ -1,5 +1,6 @@
 // The state of the interface, and what the editor can do to it. There are no ports here.
 import ./bookmark_file { Bookmarks }
+import ./checklist { Checklist }
 import ./edition { Edition }
 import ./feed { Dispatch, Feed }
 import ./printing { Printing }
@@ -21,6 +22,10 @@ pub type App {
   pub selected: Size = 0,
   // The story that's open, if one is.
   pub reading: Reading? = none,
+  // The list of fixes, while it's on the screen or `reading` was opened from it.
+  pub checklist: Checklist? = none,
+  // The story to return to from the list of fixes.
+  left_open: Reading? = none,
   // What has been typed so far, while another edition is being asked for.
   pub typed_edition: Text? = none,
   pub shows_damage: Bool = false,
@@ -109,6 +114,7 @@ pub fn App.set_feed(edit self, take feed: Feed) {
   @listed = listing(@feed, @printings, @typed, @lists_only_printed)
   @select(chosen)
   @update_reading()
+  @update_checklist()
 }
 
 // The notice warns an editor who is about to bookmark a version that they haven't read.
@@ -134,6 +140,11 @@ pub fn App.set_bookmarks(edit self, take bookmarks: Bookmarks) {
   @bookmarks = Frozen.of(bookmarks)
   @listed = listing(@feed, @printings, @typed, @lists_only_printed)
   @select(chosen)
+  @update_checklist()
+}
+
+fn App.update_checklist(edit self) {
+  if edit @checklist is some(list) { list.update(@feed, @printings) }
 }
 
 // Call this once the open story's bookmark has been set or removed, with what the file then has.
@@ -177,5 +188,27 @@ pub fn App.dispatch_at(self, row: Size) -> read Dispatch? { @feed.dispatches[try
 
 pub fn App.open_selected(edit self) {
   dispatch = @dispatch_at(@selected) else return
+  @reading = Reading.new(dispatch)
+}
+
+pub fn App.open_checklist(edit self) {
+  if @checklist is none {
+    @checklist = Checklist.new(@feed, @printings)
+    @left_open = @reading
+  }
+
+  (@reading, @typed_edition, @shows_damage) = (none, none, false)
+}
+
+pub fn App.close_checklist(edit self) {
+  @checklist = none
+  @reading = @left_open.take()
+  @update_reading()
+}
+
+// Opens the story that's selected in the list of fixes.
+pub fn App.open_fix(edit self) {
+  row = @checklist?.selected_row() else return
+  dispatch = @feed.find(row.name) else return
   @reading = Reading.new(dispatch)
 }

@@ -14,6 +14,7 @@ pub const left = "\x1b[D"
 pub const right = "\x1b[C"
 pub const escape = "\x1b"
 pub const ctrl_n = "\x0e"
+pub const ctrl_t = "\x14"
 
 pub data Desk { state: App, session: ui.Session, saved: Bookmarks = Bookmarks {} }
 

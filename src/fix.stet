@@ -1,5 +1,6 @@
 // A printed paragraph that has changed, and what the editor is told about it.
 import ./bookmark { Change, Fate, Printed }
+import ./edition { Edition }
 import ./piece { Number }
 import ./story { Story }
 
@@ -21,10 +22,10 @@ pub data Gist {
 // The gravest first.
 pub type Gravity = withheld | corrected | minor
 
-pub data Fix { change: Change, printed: Text, gist: Gist }
+pub data Fix { edition: Edition, change: Change, printed: Text, gist: Gist }
 
-pub fn Fix.new(change: Change, printed: Str, story: Story) -> Fix {
-  Fix { change, printed, gist: Gist.new(change, printed, story) }
+pub fn Fix.new(edition: Edition, change: Change, printed: Str, story: Story) -> Fix {
+  Fix { edition, change, printed, gist: Gist.new(change, printed, story) }
 }
 
 fn Gist.new(change: Change, printed: Str, story: Story) -> Gist {

@@ -8,7 +8,7 @@ fn fix_after(later: [Piece]) -> Fix {
   story = Story.assemble([flash] + later)
   [change] = Bookmark.new(Story.assemble([flash]), 1).changes(story)
     else panic("there isn't just one change")
-  Fix.new(change, arrest, story)
+  Fix.new("MAIN", change, arrest, story)
 }
 
 const questioned = "Police questioned John Vale at the scene."

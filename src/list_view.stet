@@ -83,12 +83,7 @@ fn heading(dispatch: Dispatch, printings: [Printing], query: Query) -> List<Run>
   var runs = [run("{look.clock(dispatch.last_sent)}  ", look.muted)]
     + highlighted(dispatch.name, query, Style { bold: true })
   if look.star(printings, dispatch.story) is some(star) { runs.extend([run("  "), star]) }
-  if look.says_check(dispatch.story) { runs.push(run("  CHECK", look.caution)) }
-  if look.incompleteness(dispatch.story) is some(warning) {
-    runs.push(run("  {warning}", look.caution))
-  }
-
-  runs
+  runs + look.flags(dispatch.story)
 }
 
 fn excerpt(dispatch: Dispatch, query: Query) -> List<Run> {

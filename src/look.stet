@@ -121,6 +121,14 @@ pub fn checks(story: Story) -> List<Text> {
 
 pub fn says_check(story: Story) -> Bool { not checks(story).is_empty() }
 
+// Returns the warnings that follow a story's name in a list.
+pub fn flags(story: Story) -> List<Run> {
+  var runs = List<Run>()
+  if says_check(story) { runs.push(run("  CHECK", caution)) }
+  if incompleteness(story) is some(warning) { runs.push(run("  {warning}", caution)) }
+  runs
+}
+
 // Returns `after`, with the words that differ from `before` marked.
 pub fn with_new_words(before: Str, after: Str) -> List<Run> {
   one_side(diff.words(before, after), :added, added)

@@ -11,7 +11,7 @@ pub data Printing { edition: Edition, review: Review, fixes: List<Fix> }
 pub fn Printing.new(edition: Edition, entry: Entry, story: Story) -> Printing {
   review = Review.new(entry.mark, story)
   fixes = review.changes.map(change => {
-    Fix.new(change, entry.mark.paragraphs[change.index].text, story)
+    Fix.new(edition, change, entry.mark.paragraphs[change.index].text, story)
   })
 
   Printing { edition, review, fixes }

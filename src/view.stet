@@ -6,6 +6,7 @@ import ./bookmark_file { Request }
 import ./changes_view
 import ./damage_view
 import ./edition_view
+import ./fixes_view
 import ./list_view
 import ./look
 import ./story_view
@@ -30,10 +31,12 @@ pub fn show(edit state: App) -> Request? {
     } else if state.shows_damage {
       damage_view.show(state.feed.damaged)
       if ui.is_pressed(:escape) { state.shows_damage = false }
-    } else if state.reading is none {
-      list_view.show(edit state)
-    } else {
+    } else if state.reading is not none {
       request = open_story(edit state)
+    } else if state.checklist is not none {
+      fixes_view.show(edit state)
+    } else {
+      list_view.show(edit state)
     }
 
     if state.typed_edition is not none or not state.shows_damage {
@@ -51,6 +54,7 @@ pub fn show(edit state: App) -> Request? {
 
 // These work on every screen.
 fn handle_shortcuts(edit state: App) {
+  if ui.is_pressed(:char('t'), mods: :ctrl) { state.open_checklist() }
   if ui.is_pressed(:char('n'), mods: :ctrl) { state.typed_edition = "" }
   if ui.is_pressed(:char('r'), mods: :ctrl) {
     (state.shows_damage, state.typed_edition) = (true, none)

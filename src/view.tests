@@ -396,6 +396,7 @@ table Stroke | keys: Str {
   newest     | "n"
   damage     | "\x12"
   edition    | "\x0e"
+  fixes      | "\x14"
   search     | "night"
 }
 
@@ -420,7 +421,8 @@ test "whatever is pressed, withdrawn text is only ever shown under its label" (
   for stroke in strokes.first_items(40) {
     screen = desk.press(stroke.keys)
     if screen.contains("watchman") or screen.contains("Transport minister") {
-      expect desk.state.reading is not none and screen.contains("WITHDRAWN by")
+      expect desk.state.reading is not none or desk.state.checklist is not none
+      expect screen.contains("WITHDRAWN by")
     }
 
     expect_labels(screen, ["watchman", "Transport"])
@@ -485,7 +487,8 @@ fn check_every_page(pieces: [Piece]) {
     changes = desk.press("b")
     expect changes.contains("Version {number} went to print.")
     expect_labels(changes, withdrawn)
-    _ = desk.press("{escape}{left}")
+    expect_labels(desk.press(desks.ctrl_t), withdrawn)
+    _ = desk.press("{escape}{escape}{left}")
   }
 
   _ = desk.press(escape)
@@ -673,7 +676,7 @@ test "each file is followed if it has every piece so far, and otherwise every sc
 
     desk.state.set_feed(file)
     expect desk.state.feed.dispatches == expected.dispatches
-    for keys in [escape.repeat(4), "\r", "\r", "{escape}c", "\x12", "\x0e"] {
+    for keys in [escape.repeat(5), "\r", "\r", "{escape}c", "\x14", "\x12", "\x0e"] {
       screen = desk.press(keys)
       for phrase in [
         "has lost pieces",

@@ -1,0 +1,98 @@
+import ./desks { Desk, ctrl_n, ctrl_t, down, escape, left }
+import ./feed { Feed }
+import ./helpers { demo_feed }
+
+const home = "\x1b[H"
+
+// Bookmarks the version that's so many before the newest, and returns to the whole list.
+fn Desk.print(edit self, search: Str, steps_back: Size) {
+  expect @press("{search}\r{left.repeat(steps_back)}b").contains("went to print.")
+  _ = @press(escape.repeat(3))
+}
+
+// Returns a desk in LATE, once two editions have printed from the sample feed.
+fn morning_desk() -> Desk {
+  var desk = Desk.new(size: (80, 24))
+  _ = desk.press("{ctrl_n}city\r")
+  desk.print("harbour", 3)
+  desk.print("bank", 1)
+  desk.print("minister", 1)
+  desk.print("rail", 0)
+  _ = desk.press("{ctrl_n}late\r")
+  desk.print("harbour", 2)
+  desk
+}
+
+// Returns the first line of what's selected.
+fn Desk.selection(edit self) -> Text { ui.highlighted_text(@render()).cut('\n').0.trim() }
+
+// Returns the first line of each item, going down from the top.
+fn Desk.items(edit self) -> List<Text> {
+  var items = List<Text>()
+  _ = @press(home)
+  while items.last() != @selection() {
+    items.push(@selection())
+    _ = @press(down)
+  }
+
+  _ = @press(home)
+  items
+}
+
+const morning_items: List<Text> = [
+  "HARBOUR-FIRE  CITY  Paragraph 3",
+  "HARBOUR-FIRE  LATE  Paragraph 3",
+  "MINISTER-RESIGNS  CITY  Paragraph 1",
+  "HARBOUR-FIRE  CITY  Paragraph 1",
+  "CENTRAL-BANK  CITY  Paragraph 1",
+  "CENTRAL-BANK  CITY  Paragraph 3",
+  "RAIL-STRIKE  may have more  INCOMPLETE: missing piece 2",
+]
+
+test "the fixes of all stories and editions are listed, the gravest first, whatever the search" {
+  var desk = morning_desk()
+  list = desk.press("")
+  expect list.contains("HARBOUR-FIRE  ★ CITY version 3, LATE version 4, 3 to fix")
+  expect list.contains("3 printed stories to fix")
+
+  screen = desk.press("crown{ctrl_t}")
+  expect screen.contains("6 open fixes, 4 urgent, 1 story that may have more")
+  expect screen.count("WITHDRAWN by piece 5") == 2 and screen.count("printed A night watchman") == 2
+  expect screen.contains("CORRECTED by piece 3 at 06:24: Hospital updates the count")
+  expect screen.contains("now Fire breaks out at Port Ansel grain terminal, five people hurt.")
+  expect desk.items() == morning_items
+}
+
+test "with nothing printed, there's nothing to fix or to open" {
+  var desk = Desk.new()
+  expect desk.press("{ctrl_t}{down}\r \t").contains("0 open fixes, 0 urgent, 0 stories")
+}
+
+test "Enter opens a fix's story at its newest version, and Esc goes back the way that I came" {
+  var desk = morning_desk()
+  before = desk.press(each("", "crown", "minister\r{left}", "bank\rc", "\r\r"))
+  fixes = desk.press("{ctrl_t}{down}{down}")
+  story = desk.press("\r")
+  expect story.contains("MINISTER-RESIGNS  edition LATE") and story.contains("version 2 of 2")
+  expect desk.press(each(escape, ctrl_t)) == fixes
+  expect desk.press(escape) == before
+}
+
+test "Ctrl-T works while an edition is asked for, and among the damaged lines" {
+  var desk = morning_desk()
+  expect desk.press(each(ctrl_n, "\x12") + ctrl_t).contains("6 open fixes")
+}
+
+test "the fixes follow the feed, and the selection stays on its fix" {
+  var desk = morning_desk()
+  _ = desk.press("bank\r{ctrl_t}{down.repeat(4)}")
+  killed = `{"story":"CENTRAL-BANK","number":4,"kind":"withdraw","time":"2027-01-08T08:00:00Z"}`
+  desk.state.set_feed(Feed.read(concat([demo_feed, killed])))
+  expect desk.press("").contains("7 open fixes, 7 urgent")
+  expect desk.selection() == "CENTRAL-BANK  CITY  Paragraph 1"
+  expect desk.items()[0] == "CENTRAL-BANK  CITY  Paragraph 1"
+
+  // The story that was left open has kept up too.
+  story = desk.press(escape)
+  expect story.contains("version 4 of 4") and not story.contains("The crown rose")
+}
