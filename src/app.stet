@@ -147,7 +147,7 @@ fn App.update_checklist(edit self) {
   if edit @checklist is some(list) { list.update(@feed, @printings) }
 }
 
-// Call this once the open story's bookmark has been set or removed, with what the file then has.
+// Call this once the editor's request has been saved, with what the file then has.
 pub fn App.confirm_saved(edit self, take bookmarks: Bookmarks) {
   @set_bookmarks(bookmarks)
   edit open = @reading else return

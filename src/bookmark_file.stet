@@ -1,13 +1,16 @@
-// The file that keeps the bookmarks. Several editors may share one.
+// The file that keeps the bookmarks and their ticks. Several editors may share one.
 import io
 import json { Json }
 import ./bookmark { Bookmark }
 import ./edition { Edition, main_edition }
+import ./fix { Gist }
 
 // Each story has one bookmark at most in each edition. A story with none isn't listed.
-pub data Bookmarks { stories: Map<Text, Map<Edition, Entry>> = Map() }
+pub data Bookmarks { stories: Map<Text, Map<Edition, Entry>> = Map(), last_serial: Int = 0 }
 
-pub data Entry { mark: Bookmark }
+// `serial` tells a bookmark from any that had its place before, even for the same version. Each
+// tick is under its paragraph's position in the bookmark.
+pub data Entry { mark: Bookmark, serial: Int = 0, ticks: Map<Size, Gist> = Map() }
 
 pub Bookmarks is Json {
   is_saved = true
@@ -31,16 +34,48 @@ pub BookmarksV1 is Json
 // What an editor wants done to one edition's bookmark for one story.
 pub data Request { name: Text, edition: Edition, action: Action }
 
-pub type Action = set(Bookmark) | remove
+pub type Action = set(Bookmark) | remove | tick(Tick)
+
+// Marks a fix as done, as it was `seen`, or with none, opens it again.
+pub data Tick { serial: Int, index: Size, seen: Gist? }
+
+pub type Refusal = bookmark_changed
+
+pub Refusal is Shown {
+  fn text(self) -> LogLine {
+    match self {
+      :bookmark_changed => "That fix's bookmark has been replaced or removed."
+    }
+  }
+}
 
 pub fn Bookmarks.get(self, name: Str, edition: Edition) -> read Entry? {
   (try @stories.get(name)).get(edition)
 }
 
 pub fn Bookmarks.apply(edit self, request: Request) {
+  (name, edition) = (request.name, request.edition)
   match request.action {
-    :set(mark) => @set(request.name, request.edition, Entry { mark })
-    :remove => @set(request.name, request.edition, none)
+    :set(mark) => {
+      if @get(name, edition)?.mark == mark { return }
+      @last_serial += 1
+      @set(name, edition, Entry { mark, serial: @last_serial })
+    }
+    :remove => @set(name, edition, none)
+    :tick(tick) => {
+      var entry: Entry = @get(name, edition) else fail Refusal.bookmark_changed
+      entry.record(tick)
+      @set(name, edition, entry)
+    }
+  }
+}
+
+fn Entry.record(edit self, tick: Tick) {
+  if @serial != tick.serial { fail Refusal.bookmark_changed }
+  if tick.seen is some(gist) {
+    @ticks[tick.index] = gist
+  } else {
+    _ = @ticks.swap_remove(tick.index)
   }
 }
 

@@ -22,7 +22,7 @@ pub fn show(found: Printing?, edition: Edition, dispatch: Dispatch) {
   changes = review.changes
   ui.text(
     summary(review, dispatch.story),
-    style: if changes.is_empty() { look.title } else { look.alarm },
+    style: if printing.fixes.any(owed => owed.is_open()) { look.alarm } else { look.title },
   )
   if not dispatch.story.is_complete() {
     ui.text("The story is incomplete, so there may be more.", style: look.caution)
@@ -61,7 +61,7 @@ fn summary(review: Review, story: Story) -> Text {
 
 fn fix_item(owed: Fix, dispatch: Dispatch) {
   label = look.outdated_label(dispatch, owed.change, owed.printed)
-  ui.styled_text([run("Paragraph {owed.change.index + 1}  ")] + label)
+  ui.styled_text(look.fix_heading(owed) + label)
   for (margin, runs) in look.fix_wordings(dispatch, owed) { look.beside(margin, runs) }
 }
 

@@ -16,17 +16,22 @@ fn Row.place(self) -> (Text, Text, Size) {
 fn Row.rank(self) -> Int { Int(@owed?.gravity() else return Gravity.all.size) }
 
 pub type Checklist {
-  // The one that the rows were made from.
+  // What the rows were made from.
   feed: Frozen<Feed>,
+  printings: Frozen<Map<Text, List<Printing>>>,
+  pub readonly hides_done: Bool = false,
   pub readonly rows: Frozen<List<Row>>,
   pub selected: Size = 0,
 }
 
-pub fn Checklist.new(feed: Frozen<Feed>, printings: Map<Text, List<Printing>>) -> Checklist {
-  Checklist { feed, rows: Frozen.of(rows_of(feed, printings)) }
+pub fn Checklist.new(
+  feed: Frozen<Feed>,
+  printings: Frozen<Map<Text, List<Printing>>>,
+) -> Checklist {
+  Checklist { feed, printings, rows: Frozen.of(rows_of(feed, printings, hides_done: false)) }
 }
 
-fn rows_of(feed: Feed, printings: Map<Text, List<Printing>>) -> List<Row> {
+fn rows_of(feed: Feed, printings: Map<Text, List<Printing>>, hides_done: Bool) -> List<Row> {
   var rows = List<Row>()
   for position, dispatch in feed.dispatches {
     (name, story) = (dispatch.name, dispatch.story)
@@ -40,15 +45,29 @@ fn rows_of(feed: Feed, printings: Map<Text, List<Printing>>) -> List<Row> {
     }
   }
 
+  if hides_done { rows.retain(row => row.owed?.progress != :done) }
   rows.sort_by(row => (row.rank(), row.place()))
   rows
 }
 
+pub fn Checklist.update(
+  edit self,
+  feed: Frozen<Feed>,
+  printings: Frozen<Map<Text, List<Printing>>>,
+) {
+  (@feed, @printings) = (feed, printings)
+  @list_afresh()
+}
+
+pub fn Checklist.toggle_done(edit self) {
+  @hides_done = not @hides_done
+  @list_afresh()
+}
+
 // The selection stays on its row if that's still there, and otherwise where it was.
-pub fn Checklist.update(edit self, feed: Frozen<Feed>, printings: Map<Text, List<Printing>>) {
+fn Checklist.list_afresh(edit self) {
   chosen = @selected_row()?.place()
-  @feed = feed
-  @rows = Frozen.of(rows_of(feed, printings))
+  @rows = Frozen.of(rows_of(@feed, @printings, @hides_done))
   if @rows.value.find_where(row => row.place() == chosen) is some(found) { @selected = found }
 }
 

@@ -2,7 +2,7 @@
 import extra/term_ui as ui
 import extra/tui { Frame }
 import ./app { App }
-import ./bookmark_file { Bookmarks }
+import ./bookmark_file { Bookmarks, Request }
 import ./feed { Feed }
 import ./helpers { demo_feed }
 import ./piece { Piece }
@@ -24,11 +24,13 @@ pub fn Desk.new(contents: [u8] = demo_feed, size: (Int, Int) = (100, 30)) -> Des
 
 pub fn Desk.render(edit self) -> Frame {
   @session.render((edit provider) => with ui.View = edit provider {
-    if view.show(edit @state) is some(request) {
-      @saved.apply(request)
-      @state.confirm_saved(@saved)
-    }
+    if view.show(edit @state) is some(request) { save(edit @state, edit @saved, request) }
   })
+}
+
+fn save(edit state: App, edit saved: Bookmarks, request: Request) {
+  saved.apply(request) catch refusal { return state.notify("NOT SAVED: {refusal}") }
+  state.confirm_saved(saved)
 }
 
 // Returns the text on the screen after these keys.

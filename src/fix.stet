@@ -1,5 +1,6 @@
 // A printed paragraph that has changed, and what the editor is told about it.
 import ./bookmark { Change, Fate, Printed }
+import ./bookmark_file { Entry }
 import ./edition { Edition }
 import ./piece { Number }
 import ./story { Story }
@@ -11,6 +12,7 @@ pub type Label = withdrawn(Number) | held(Number)
 pub type Outcome = corrected | withheld(Label) | dropped | gone
 
 // What a fix asks the editor to act on. `wording` is the text that's shown beside the printed one.
+// A tick is saved as the gist that was ticked, since desks may have different pieces.
 pub data Gist {
   outcome: Outcome,
   corrections: List<Printed>,
@@ -22,10 +24,38 @@ pub data Gist {
 // The gravest first.
 pub type Gravity = withheld | corrected | minor
 
-pub data Fix { edition: Edition, change: Change, printed: Text, gist: Gist }
+pub type Progress = open | done | changed_again
 
-pub fn Fix.new(edition: Edition, change: Change, printed: Str, story: Story) -> Fix {
-  Fix { edition, change, printed, gist: Gist.new(change, printed, story) }
+// `serial` is its bookmark's.
+pub data Fix {
+  edition: Edition,
+  serial: Int,
+  change: Change,
+  printed: Text,
+  gist: Gist,
+  progress: Progress,
+}
+
+pub fn Fix.new(edition: Edition, entry: Entry, change: Change, story: Story) -> Fix {
+  require change.index < entry.mark.paragraphs.size
+
+  printed = entry.mark.paragraphs[change.index].text
+  gist = Gist.new(change, printed, story)
+  progress: Progress = match entry.ticks.get(change.index) {
+    none => :open
+    some(tick) => if tick.covers(gist) { :done } else { :changed_again }
+  }
+
+  Fix { edition, serial: entry.serial, change, printed, gist, progress }
+}
+
+// True if an editor who saw this has seen all that `now` shows.
+fn Gist.covers(self, now: Gist) -> Bool {
+  now.outcome == @outcome
+    and now.wording == @wording
+    and now.corrections.all(each => @corrections.has(each))
+    and (now.printed_label is none or now.printed_label == @printed_label)
+    and (now.wording_label is none or now.wording_label == @wording_label)
 }
 
 fn Gist.new(change: Change, printed: Str, story: Story) -> Gist {
@@ -82,3 +112,5 @@ pub fn Fix.gravity(self) -> Gravity {
 }
 
 pub fn Fix.is_urgent(self) -> Bool { @gravity() is not :minor }
+
+pub fn Fix.is_open(self) -> Bool { @progress is not :done }

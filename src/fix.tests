@@ -3,12 +3,13 @@ import ./helpers { add, arrest, correct, fire, replacement, withdraw, withdraw_p
 import ./piece { Piece }
 
 // Returns the fix that these pieces bring to a printed arrest.
-fn fix_after(later: [Piece]) -> Fix {
+fn fix_after(later: [Piece], tick: Gist? = none) -> Fix {
   flash = add(1, [fire, arrest])
   story = Story.assemble([flash] + later)
-  [change] = Bookmark.new(Story.assemble([flash]), 1).changes(story)
-    else panic("there isn't just one change")
-  Fix.new("MAIN", change, arrest, story)
+  var entry = Entry { mark: Bookmark.new(Story.assemble([flash]), 1) }
+  if tick is some(seen) { entry.ticks[1] = seen }
+  [change] = entry.mark.changes(story) else panic("there isn't just one change")
+  Fix.new("MAIN", entry, change, story)
 }
 
 const questioned = "Police questioned John Vale at the scene."
@@ -34,4 +35,33 @@ test "a WITHDRAWN or HELD label is gravest, wherever the fix has it" {
   expect fix_after([correct(2, 1, 2, questioned)] + twin_withdrawn).gravity() == :withheld
   expect fix_after(held).gravity() == :withheld
   expect fix_after(held + [replacement(5, none, [fire])]).gravity() == :withheld
+}
+
+fn progress_after(ticked: [Piece], later: [Piece]) -> Progress {
+  fix_after(ticked + later, fix_after(ticked).gist).progress
+}
+
+test "a further correction opens a fix, even if it's late or leaves the wording as it was" {
+  further = each(correct(2, 1, 2, "Police met John Vale."), correct(4, 1, 2, questioned))
+  expect progress_after([correct(3, 1, 2, questioned)], [further]) == :changed_again
+}
+
+test "a replacement opens a fix if it rewords or drops it, but not if it carries it along" {
+  ticked = [each(correct(2, 1, 2, questioned), replacement(2, none, [fire, questioned]))]
+  reworded = replacement(3, none, [fire, "Police met John Vale at the scene."])
+  expect progress_after(ticked, [replacement(3, none, [fire, questioned])]) == :done
+  expect progress_after(ticked, [replacement(3, none, [fire])]) == :changed_again
+  expect progress_after(ticked, [reworded]) == :changed_again
+  expect progress_after(ticked, [reworded, replacement(4, none, [fire, questioned])]) == :done
+}
+
+test "a new label opens a fix, on the printed wording or on what it became" {
+  dropped = [correct(2, 1, 2, "Police came. He fled."), replacement(3, none, [fire])]
+  later = [add(4, [each(arrest, "He fled.")]), withdraw(5, :piece(4))]
+  expect progress_after(dropped, [add(4, ["Rain fell."]), withdraw(5, :piece(4))]) == :done
+  expect progress_after(dropped, later) == :changed_again
+}
+
+test "a fix stays done if it turns out that an earlier piece dropped it" {
+  expect progress_after([replacement(3, none, [fire])], [replacement(2, none, [fire])]) == :done
 }

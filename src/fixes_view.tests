@@ -1,6 +1,9 @@
 import ./desks { Desk, ctrl_n, ctrl_t, down, escape, left }
 import ./feed { Feed }
-import ./helpers { demo_feed }
+import ./helpers {
+  add, arrest, correct, demo_feed, fire, replacement, six_hurt, withdraw_paragraph,
+}
+import ./piece { Piece }
 
 const home = "\x1b[H"
 
@@ -95,4 +98,89 @@ test "the fixes follow the feed, and the selection stays on its fix" {
   // The story that was left open has kept up too.
   story = desk.press(escape)
   expect story.contains("version 4 of 4") and not story.contains("The crown rose")
+}
+
+test "a ticked fix keeps its place, and is no longer counted anywhere" {
+  var desk = morning_desk()
+  expect desk.press("{ctrl_t} {down}{down} ").contains("4 open fixes, 2 urgent")
+  var expected = copy morning_items
+  for at in [0, 2] { expected[at].add("  DONE") }
+  expect desk.items() == expected
+
+  list = desk.press(escape)
+  expect list.contains("LATE version 4, 2 to fix") and list.contains("2 printed stories to fix")
+  _ = desk.press("minister")
+  expect desk.has_green_star()
+  changes = desk.press("{ctrl_n}city\r\rc")
+  expect changes.contains("Paragraph 1  DONE  WITHDRAWN") and not changes.contains("still stands")
+
+  _ = desk.press("{ctrl_t}\t")
+  expect desk.items() == expected.filter(line => not line.contains("DONE"))
+  expect desk.press("\t{home} ").contains("5 open fixes, 3 urgent")
+}
+
+test "while the done ones are hidden, a tick moves on to the next fix" {
+  var desk = morning_desk()
+  expect desk.press("{ctrl_t}\t" + " ".repeat(9)).contains("0 open fixes")
+  expect desk.items() == morning_items[6..]
+}
+
+// Returns a desk that has printed a flash, and is showing the fixes.
+fn printed_flash() -> Desk {
+  var desk = Desk.new(helpers.feed_of("QUAY", [add(1, [fire, six_hurt, arrest])]), size: (80, 24))
+  _ = desk.press("\rb{escape}{ctrl_t}")
+  desk
+}
+
+// Returns the screen once this piece has arrived too.
+fn Desk.receive_piece(edit self, sent: Piece) -> Text {
+  @reread(@state.feed.dispatches[0].pieces + [sent])
+}
+
+test "a tick outlasts a replacement that carries its wording, but not a further change" {
+  var desk = printed_flash()
+  _ = desk.receive_piece(correct(2, 1, 2, "Two were hurt."))
+  _ = desk.press(" ")
+  _ = desk.receive_piece(replacement(3, none, [
+    fire,
+    "Two were hurt.",
+    arrest,
+    "The quay is shut.",
+  ]))
+  expect desk.items() == ["QUAY  MAIN  Paragraph 2  DONE"]
+
+  corrected = desk.receive_piece(correct(4, 1, 2, "Three were hurt."))
+  expect corrected.contains("1 open fix,") and corrected.contains("CHANGED AGAIN")
+  expect corrected.contains("now Three were hurt.")
+  expect desk.press(" ").contains("Paragraph 2  DONE")
+
+  withdrawn = desk.receive_piece(withdraw_paragraph(5, 1, 2))
+  expect withdrawn.contains("1 open fix,") and withdrawn.contains("CHANGED AGAIN")
+  expect withdrawn.contains("WITHDRAWN by piece 5")
+  expect desk.press("\rc").contains("Paragraph 2  CHANGED AGAIN")
+}
+
+test "a dropped paragraph's fix opens again, as urgent, when the paragraph is withdrawn" {
+  var desk = printed_flash()
+  dropped = desk.receive_piece(replacement(2, none, [fire, six_hurt]))
+  expect dropped.contains("1 open fix, 0 urgent") and dropped.contains("DROPPED by piece 2")
+  _ = desk.press(" ")
+
+  expect desk.receive_piece(withdraw_paragraph(3, 1, 3)).contains("1 open fix, 1 urgent, 1 story")
+  expect desk.items() == ["QUAY  MAIN  Paragraph 3  CHANGED AGAIN", "QUAY  may have more  CHECK"]
+  ticked = desk.press(" ")
+  expect ticked.contains("0 open fixes") and ticked.contains("QUAY  may have more  CHECK")
+  expect not desk.press(escape.repeat(2)).contains("to fix") and not desk.has_green_star()
+}
+
+test "a tick is refused if a colleague has meanwhile replaced or removed its bookmark" {
+  var desk = printed_flash(), colleague = printed_flash()
+  shorter = replacement(2, none, [fire, six_hurt])
+  _ = desk.receive_piece(shorter)
+  _ = colleague.receive_piece(shorter)
+  _ = colleague.press(escape + each("b", "cx", "cx{left}b"))
+  desk.saved = colleague.saved
+  screen = desk.press(" ")
+  expect screen.contains("has been replaced or removed") and not screen.contains("DONE")
+  expect desk.saved == colleague.saved
 }

@@ -17,6 +17,7 @@ pub const title = Style { color: :cyan, bold: true }
 pub const muted = Style { dim: true }
 pub const caution = Style { color: :yellow, bold: true }
 pub const alarm = Style { color: :red, bold: true }
+const settled = Style { color: :green }
 pub const struck = Style { color: :red, strike: true }
 pub const added = Style { color: :green, underline: true }
 
@@ -78,6 +79,15 @@ fn spell_out(dispatch: Dispatch, label: Label) -> Run {
   match label {
     :withdrawn(number) => run("WITHDRAWN by {source(dispatch, number)}", alarm)
     :held(number) => run("HELD: has text WITHDRAWN by {source(dispatch, number)}", alarm)
+  }
+}
+
+pub fn fix_heading(owed: Fix) -> List<Run> {
+  number = run("Paragraph {owed.change.index + 1}  ")
+  match owed.progress {
+    :open => [number]
+    :done => [number, run("DONE  ", settled)]
+    :changed_again => [number, run("CHANGED AGAIN  ", alarm)]
   }
 }
 
@@ -164,7 +174,7 @@ pub fn star(printings: [Printing], story: Story) -> Run? {
   printed = "★ {versions.join(", ")}"
   to_fix = printing.count_to_fix(printings)
   if to_fix > 0 { return run("{printed}, {to_fix} to fix", alarm) }
-  run(printed, if says_check(story) { caution } else { Style { color: :green } })
+  run(printed, if says_check(story) { caution } else { settled })
 }
 
 fn numbers(list: [Int]) -> Text { list.map(number => "{number}").join(", ") }

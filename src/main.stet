@@ -73,7 +73,7 @@ fn reload(edit state: State, paths: Paths) {
 }
 
 fn save(edit state: App, path: Path, request: Request) {
-  // **A bookmark is only confirmed once it has been saved.**
+  // **A bookmark or a tick is only confirmed once it has been saved.**
   claim before App.confirm_saved(_, confirmed) {
     last bookmark_file.save returned saved and identical(saved, confirmed)
   }

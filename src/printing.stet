@@ -10,10 +10,7 @@ pub data Printing { edition: Edition, review: Review, fixes: List<Fix> }
 
 pub fn Printing.new(edition: Edition, entry: Entry, story: Story) -> Printing {
   review = Review.new(entry.mark, story)
-  fixes = review.changes.map(change => {
-    Fix.new(edition, change, entry.mark.paragraphs[change.index].text, story)
-  })
-
+  fixes = review.changes.map(change => Fix.new(edition, entry, change, story))
   Printing { edition, review, fixes }
 }
 
@@ -29,4 +26,6 @@ pub fn all_of(story: Story, entries: Map<Edition, Entry>) -> List<Printing> {
   printings
 }
 
-pub fn count_to_fix(printings: [Printing]) -> Int { printings.sum(each => each.fixes.size) }
+pub fn count_to_fix(printings: [Printing]) -> Int {
+  printings.sum(each => each.fixes.count(owed => owed.is_open()))
+}

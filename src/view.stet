@@ -34,7 +34,7 @@ pub fn show(edit state: App) -> Request? {
     } else if state.reading is not none {
       request = open_story(edit state)
     } else if state.checklist is not none {
-      fixes_view.show(edit state)
+      request = fixes_view.show(edit state)
     } else {
       list_view.show(edit state)
     }

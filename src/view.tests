@@ -397,6 +397,7 @@ table Stroke | keys: Str {
   damage     | "\x12"
   edition    | "\x0e"
   fixes      | "\x14"
+  tick       | " "
   search     | "night"
 }
 
