@@ -3,7 +3,9 @@ import io
 import json { Json }
 import ./bookmark { Bookmark }
 import ./edition { Edition, main_edition }
+import ./feed { Feed }
 import ./fix { Gist }
+import ./printing { Printing }
 
 // Each story has one bookmark at most in each edition. A story with none isn't listed.
 pub data Bookmarks { stories: Map<Text, Map<Edition, Entry>> = Map(), last_serial: Int = 0 }
@@ -39,11 +41,12 @@ pub type Action = set(Bookmark) | remove | tick(Tick)
 // Marks a fix as done, as it was `seen`, or with none, opens it again.
 pub data Tick { serial: Int, index: Size, seen: Gist? }
 
-pub type Refusal = bookmark_changed
+pub type Refusal = urgent_fix | bookmark_changed
 
 pub Refusal is Shown {
   fn text(self) -> LogLine {
     match self {
+      :urgent_fix => "An urgent fix is open. Tick it off, or choose another edition."
       :bookmark_changed => "That fix's bookmark has been replaced or removed."
     }
   }
@@ -53,21 +56,33 @@ pub fn Bookmarks.get(self, name: Str, edition: Edition) -> read Entry? {
   (try @stories.get(name)).get(edition)
 }
 
-pub fn Bookmarks.apply(edit self, request: Request) {
+pub fn Bookmarks.apply(edit self, request: Request, feed: Feed) {
   (name, edition) = (request.name, request.edition)
   match request.action {
     :set(mark) => {
       if @get(name, edition)?.mark == mark { return }
+      if @has_urgent_fix(name, edition, feed) { fail Refusal.urgent_fix }
       @last_serial += 1
       @set(name, edition, Entry { mark, serial: @last_serial })
     }
-    :remove => @set(name, edition, none)
+    :remove => {
+      if @has_urgent_fix(name, edition, feed) { fail Refusal.urgent_fix }
+      @set(name, edition, none)
+    }
     :tick(tick) => {
       var entry: Entry = @get(name, edition) else fail Refusal.bookmark_changed
       entry.record(tick)
       @set(name, edition, entry)
     }
   }
+}
+
+// True if this bookmark has an urgent fix that's still open.
+fn Bookmarks.has_urgent_fix(self, name: Str, edition: Edition, feed: Feed) -> Bool {
+  entry = @get(name, edition) else return false
+  dispatch = feed.find(name) else return false
+  Printing.new(edition, entry, dispatch.story).fixes
+    .any(owed => owed.is_open() and owed.is_urgent())
 }
 
 fn Entry.record(edit self, tick: Tick) {
@@ -103,15 +118,16 @@ pub fn load(path: Path) -> Bookmarks {
   json.decode_saved<Bookmarks>(contents)
 }
 
-// Carries out the request, and returns all that the file then has. A file that can't be understood
-// is left alone.
-pub fn save(path: Path, request: Request) -> Bookmarks {
+// Carries out the request, and returns all that the file then has. It's judged by what the file
+// has during this editor's turn, which may be newer than the screen. A file that can't be
+// understood is left alone.
+pub fn save(path: Path, request: Request, feed: Feed) -> Bookmarks {
   claim if succeeds { io.update returned _ }
 
   var saved = Bookmarks {}
   io.update(path, wait: longest_wait, f: contents => {
     saved = if contents is some(bytes) { json.decode_saved<Bookmarks>(bytes) } else { Bookmarks {} }
-    saved.apply(request)
+    saved.apply(request, feed)
     json.encode(saved).into_bytes()
   })
 

@@ -9,7 +9,7 @@ with Fs, Disk, FileInfo, FileControl = FakeDisk.new()
 fn mark_of(text: Str) -> Bookmark { Bookmark.new(Story.assemble([add(1, [text])]), 1) }
 
 fn save_mark(name: Str, edition: Edition, text: Str) -> Bookmarks {
-  save("marks", Request { name, edition, action: :set(mark_of(text)) })
+  save("marks", Request { name, edition, action: :set(mark_of(text)) }, Feed.read([]))
 }
 
 // Returns each bookmark in the file, by its story and edition.
@@ -30,7 +30,7 @@ test "bookmarks are saved, replaced and removed one at a time" {
   expect save_mark("A", "MAIN", "new") == load("marks")
   expect saved_marks()
     == Map.of_pairs([("A MAIN", mark_of("new")), ("B MAIN", mark_of("b")), ("B WEB", mark_of("c"))])
-  _ = save("marks", Request { name: "A", edition: "MAIN", action: :remove })
+  _ = save("marks", Request { name: "A", edition: "MAIN", action: :remove }, Feed.read([]))
   expect load("marks").stories.keys() == ["B"]
 }
 

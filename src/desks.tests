@@ -29,7 +29,7 @@ pub fn Desk.render(edit self) -> Frame {
 }
 
 fn save(edit state: App, edit saved: Bookmarks, request: Request) {
-  saved.apply(request) catch refusal { return state.notify("NOT SAVED: {refusal}") }
+  saved.apply(request, state.feed) catch refusal { return state.notify("NOT SAVED: {refusal}") }
   state.confirm_saved(saved)
 }
 
@@ -54,4 +54,10 @@ pub fn Desk.has_green_star(edit self) -> Bool {
   runs = @render().runs().flat_map(row => row)
   star = runs.first_where(run => run.text.contains("★")) else panic("there's no star")
   star.style.color == :green
+}
+
+// Lets a test try one bookmark after another, whatever each leaves to fix.
+pub fn Desk.forget_bookmarks(edit self) {
+  @saved = Bookmarks {}
+  @state.set_bookmarks(@saved)
 }

@@ -184,3 +184,31 @@ test "a tick is refused if a colleague has meanwhile replaced or removed its boo
   expect screen.contains("has been replaced or removed") and not screen.contains("DONE")
   expect desk.saved == colleague.saved
 }
+
+test "a bookmark with an open urgent fix is neither replaced nor removed" {
+  var desk = printed_flash()
+  _ = desk.receive_piece(withdraw_paragraph(2, 1, 3))
+  for keys in ["{escape}b", "cx"] {
+    refused = desk.press(keys)
+    expect refused.contains("Tick it off, or choose another edition.")
+    expect refused.contains("★ MAIN version 1, 1 to fix")
+  }
+
+  again = desk.press("{escape}{left}b")
+  expect again.contains("Version 1 went to print.") and again.contains("1 to fix")
+  expect desk.press("{escape}n{ctrl_n}web\rb").contains("★ MAIN version 1, WEB version 2, 1 to fix")
+  expect desk.press("x").contains("★ MAIN version 1, 1 to fix")
+
+  _ = desk.press("{ctrl_t} {escape}{ctrl_n}main\r")
+  expect desk.press("{left}b").contains("Paragraph 3  DONE")
+  expect desk.press("{escape}nb").contains("Version 2 went to print. All of it still stands.")
+
+  // A new bookmark has no ticks.
+  expect desk.press("{escape}{left}b").contains("★ MAIN version 1, 1 to fix")
+}
+
+test "an open fix that isn't urgent doesn't keep its bookmark" {
+  var desk = printed_flash()
+  _ = desk.receive_piece(replacement(2, none, [fire, six_hurt]))
+  expect desk.press("{escape}b").contains("Version 2 went to print. All of it still stands.")
+}

@@ -72,18 +72,20 @@ fn reload(edit state: State, paths: Paths) {
   }
 }
 
-fn save(edit state: App, path: Path, request: Request) {
+fn save(edit state: State, paths: Paths, request: Request) {
   // **A bookmark or a tick is only confirmed once it has been saved.**
   claim before App.confirm_saved(_, confirmed) {
     last bookmark_file.save returned saved and identical(saved, confirmed)
   }
 
-  saved = bookmark_file.save(path, request) catch e {
-    state.notify("NOT SAVED: {e}")
+  // An urgent fix may have arrived since the feed was last read.
+  reload(edit state, paths)
+  saved = bookmark_file.save(paths.bookmarks, request, state.app.feed) catch e {
+    state.app.notify("NOT SAVED: {e}")
     return
   }
 
-  state.confirm_saved(saved)
+  state.app.confirm_saved(saved)
 }
 
 fn run_on_screen(edit state: State, paths: Paths) -> ui.Ending {
@@ -91,9 +93,7 @@ fn run_on_screen(edit state: State, paths: Paths) -> ui.Ending {
   options = ui.Options { uses_mouse: false, uses_alt: false }
   (ending, received) = terminal.full_screen(time_to_stop, screen => with ScreenIo = screen.io() {
     ui.run(edit state, options, (edit draft, edit provider) => with ui.View = edit provider {
-      if view.show(edit draft.app) is some(request) {
-        save(edit draft.app, paths.bookmarks, request)
-      }
+      if view.show(edit draft.app) is some(request) { save(edit draft, paths, request) }
 
       if ui.every("follow", follow_interval) { reload(edit draft, paths) }
     })

@@ -3,7 +3,8 @@ import extra/tui
 import server/scenarios {
   HostProcess, becomes_true, read_file, run_command, start_command, write_file,
 }
-import ./helpers { add, arrest, demo_feed, feed_of, fire, withdraw_paragraph }
+import ./desks { ctrl_t, down, left }
+import ./helpers { add, arrest, correct, demo_feed, feed_of, fire, six_hurt, withdraw_paragraph }
 
 fn with_desk(scene: fn()) {
   scenarios.run(main, autostart: false, () => {
@@ -183,6 +184,68 @@ test "a feed that loses its last line is shown as it was, with a warning, until 
     press(program, "", "The quay is shut.")
     expect screen(program).contains(fire) and not screen(program).contains("Vale")
     expect not screen(program).contains("lost pieces")
+  })
+}
+
+test "two desks with their own feeds tick at once, and a tick hides only what was seen"
+    with scenarios {
+  with_desk(() => {
+    pieces = [
+      add(1, [fire, six_hurt, arrest]),
+      correct(2, 1, 2, "Two were hurt."),
+      withdraw_paragraph(3, 1, 3),
+    ]
+    for name in ["day.jsonl", "copy.jsonl"] { write_file(name, feed_of("QUAY", pieces)) }
+    (first, second) = (start(), start("copy.jsonl"))
+    press(first, "\r{left}{left}b{ctrl_t}{down}", "2 open fixes")
+    press(second, ctrl_t, "2 open fixes")
+    first.type_text(" ")
+    press(second, " ", "0 open fixes")
+    press(first, "", "0 open fixes")
+    expect screen(first).count("DONE") == 2 and screen(second).count("DONE") == 2
+
+    write_file("copy.jsonl", feed_of("QUAY", pieces + [correct(4, 1, 2, "Three were hurt.")]))
+    press(first, " ", "1 open fix")
+    press(first, " ", "Paragraph 2  DONE")
+    scenarios.wait(3s)
+    press(second, "", "Paragraph 2  CHANGED AGAIN")
+    expect screen(second).contains("1 open fix") and screen(first).contains("0 open fixes")
+
+    first.signal(:kill)
+    press(start(), "\rc", "Paragraph 3  DONE  WITHDRAWN")
+  })
+}
+
+test "a tick that can't be saved isn't shown" with scenarios {
+  with_desk(() => {
+    write_file("bookmarks.json", first_layout)
+    program = start()
+    press(program, "{ctrl_t} ", "1 open fix")
+    replace_with_folder("bookmarks.json")
+    press(program, each(" ", "{down} "), "NOT SAVED")
+    expect screen(program).contains("1 open fix") and screen(program).count("DONE") == 1
+  })
+}
+
+test "an urgent fix keeps its bookmark before either has reached my screen" with scenarios {
+  with_desk(() => {
+    pieces = [add(1, [fire, arrest]), add(2, [six_hurt]), withdraw_paragraph(3, 1, 2)]
+    write_file("day.jsonl", concat([demo_feed, feed_of("QUAY", pieces[..2])]))
+    is_from_colleague = each(true, false)
+    program = start()
+    press(program, if is_from_colleague { "harbour\rb" } else { "vale\rb" }, "still stands")
+    key = each("x", "b")
+    if key == "b" { press(program, "\x1b{left}", "EARLIER VERSION") }
+
+    if is_from_colleague {
+      write_file("bookmarks.json", first_layout)
+    } else {
+      write_file("day.jsonl", concat([demo_feed, feed_of("QUAY", pieces)]))
+    }
+
+    before = read_file("bookmarks.json")
+    press(program, key, "NOT SAVED: An urgent fix is open.")
+    expect read_file("bookmarks.json") == before and screen(program).contains("to fix")
   })
 }
 

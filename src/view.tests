@@ -149,8 +149,10 @@ test "a correction is still shown after a replacement has dropped its paragraph"
 test "the list says how much there is to fix, until the bookmark is moved or removed" {
   marked = "\r{left.repeat(3)}b{escape}"
   expect screen_after("{marked}{escape}").contains("HARBOUR-FIRE  ★ MAIN version 3, 2 to fix")
-  expect screen_after("{marked}nb").contains("Version 6 went to print. All of it still stands.")
-  expect not screen_after("{marked}cx{escape}").contains("★")
+
+  ticked = "{marked}{desks.ctrl_t} {down} {escape}"
+  expect screen_after("{ticked}nb").contains("Version 6 went to print. All of it still stands.")
+  expect not screen_after("{ticked}cx{escape}").contains("★")
 }
 
 test "the changes to an incomplete story come with a warning" {
@@ -378,7 +380,9 @@ test "Tab lists only the stories that went to print" {
   screen = screen_after("{marked}\t")
   expect screen.contains("1 of 4 stories, printed only  1 printed story to fix")
   expect screen_after("{marked}\t\t").contains("4 of 4 stories")
-  expect screen_after("{marked}\t\rcx{escape}").contains("No story matches.")
+
+  ticked = "{marked}{desks.ctrl_t} {down} {escape}"
+  expect screen_after("{ticked}\t\rcx{escape}").contains("No story matches.")
 }
 
 table Stroke | keys: Str {
@@ -485,6 +489,7 @@ fn check_every_page(pieces: [Piece]) {
       _ = desk.press("{escape}{down}")
     }
 
+    desk.forget_bookmarks()
     changes = desk.press("b")
     expect changes.contains("Version {number} went to print.")
     expect_labels(changes, withdrawn)
@@ -557,6 +562,7 @@ test "each change names all its corrections since print, and the piece that rewo
   dispatch = copy desk.state.feed.dispatches[0]
   _ = desk.press("\r")
   for number in reverse 1..=dispatch.pieces.size {
+    desk.forget_bookmarks()
     screen = desk.press("b")
     for index, printed in dispatch.version(number).current() {
       (_, some(rest)) = screen.cut_text("Paragraph {index + 1}  ") else continue
