@@ -21,7 +21,9 @@ pub type Checklist {
   printings: Frozen<Map<Text, List<Printing>>>,
   pub readonly hides_done: Bool = false,
   pub readonly rows: Frozen<List<Row>>,
-  pub selected: Size = 0,
+  pub readonly selected: Size = 0,
+  // How many lines the selected row has scrolled, if it's taller than the screen.
+  pub readonly scrolled: Size = 0,
 }
 
 pub fn Checklist.new(
@@ -66,9 +68,27 @@ pub fn Checklist.toggle_done(edit self) {
 
 // The selection stays on its row if that's still there, and otherwise where it was.
 fn Checklist.list_afresh(edit self) {
-  chosen = @selected_row()?.place()
+  chosen: Row? = @selected_row()
+  place = chosen?.place()
   @rows = Frozen.of(rows_of(@feed, @printings, @hides_done))
-  if @rows.value.find_where(row => row.place() == chosen) is some(found) { @selected = found }
+  if @rows.value.find_where(row => row.place() == place) is some(found) { @selected = found }
+
+  // A fix that has changed is shown from the top, where its labels are.
+  if @selected_row()?.owed?.gist != chosen?.owed?.gist or @selected_row()?.place() != place {
+    @scrolled = 0
+  }
+}
+
+pub fn Checklist.select(edit self, index: Size) {
+  if index != @selected { (@selected, @scrolled) = (index, 0) }
+}
+
+// Scrolls a row that's `overflow` lines too tall. Returns false if it can't go that way.
+pub fn Checklist.scroll(edit self, distance: Int, overflow: Size) -> Bool {
+  // The screen may have grown.
+  before = min(@scrolled, overflow)
+  @scrolled = (before + distance).clamp(0, overflow)
+  @scrolled != before
 }
 
 pub fn Checklist.selected_row(self) -> read Row? { @rows.value.get(@selected) }

@@ -3,21 +3,17 @@ import extra/term_ui as ui
 import extra/tui { Run }
 import ./app { App }
 import ./bookmark_file { Request, Tick }
-import ./checklist { Row }
+import ./checklist { Checklist, Row }
 import ./feed { Dispatch }
 import ./look { run }
+
+const scrollbar_width = 2
 
 pub fn show(edit state: App) -> Request? {
   edit list = state.checklist else panic("this page only opens with a checklist")
   heading(list.rows.value)
   ui.separator()
-  selected = ui.list("fixes", list.rows.value.size, list.selected, index => {
-    row = list.rows.value[index]
-    item(row, list.dispatch_of(row))
-    ui.label("")
-  })
-
-  list.selected = selected
+  ui.with_size((columns, height) => items(edit list, max(columns - scrollbar_width, 1), height))
   look.key_help([
     ("↑↓", "move"),
     ("Space", "tick or untick"),
@@ -55,11 +51,54 @@ fn heading(rows: [Row]) {
   ])
 }
 
-fn item(row: Row, dispatch: Dispatch) {
-  owed = row.owed else return ui.styled_text(doubt(dispatch))
-  ui.styled_text([run(row.name, look.title), run("  {owed.edition}  ")] + look.fix_heading(owed))
-  ui.styled_text(look.outdated_label(dispatch, owed.change, owed.printed))
-  for (margin, runs) in look.fix_wordings(dispatch, owed) { look.beside(margin, runs) }
+fn items(edit list: Checklist, columns: Size, height: Size) {
+  // An item that's too tall scrolls between its first line and a last one that says what's left.
+  room = max(height - 2, 1)
+  ui.intercept_keys(event => {
+    distance = match event {
+      :key(:down, :plain) => 1
+      :key(:up, :plain) => -1
+      :key(:page_down, :plain) => room
+      :key(:page_up, :plain) => -room
+      else => return false
+    }
+
+    row = list.selected_row() else return false
+    overflow = max(lines_of(row, list.dispatch_of(row), columns).size - 1 - room, 0)
+    list.scroll(distance, overflow)
+  })
+
+  selected = ui.list("fixes", list.rows.value.size, list.selected, index => {
+    row = list.rows.value[index]
+    scrolled = if index == list.selected { list.scrolled } else { 0 }
+    item(lines_of(row, list.dispatch_of(row), columns), scrolled, room)
+  })
+
+  list.select(selected)
+}
+
+fn item(lines: [List<Run>], scrolled: Size, room: Size) {
+  body = lines[1..]
+  reached = body.first_items(scrolled + room)
+  ui.styled_text(lines[0], wraps: false)
+  for line in reached.last_items(room) { ui.styled_text(line, wraps: false) }
+
+  unread = body.size - reached.size
+  hint = if unread > 0 { "↓ {unread.with_noun("more line", "more lines")}" } else { "" }
+  ui.label(hint, style: look.caution)
+}
+
+// The list can't scroll within an item, so the text is wrapped here.
+fn lines_of(row: Row, dispatch: Dispatch, columns: Size) -> List<List<Run>> {
+  owed = row.owed else return tui.wrap(doubt(dispatch), columns)
+  title = [run(row.name, look.title), run("  {owed.edition}  ")] + look.fix_heading(owed)
+  var lines = tui.wrap(title, columns)
+  lines.append(tui.wrap(look.outdated_label(dispatch, owed.change, owed.printed), columns))
+  for (margin, runs) in look.fix_wordings(dispatch, owed) {
+    lines.append(look.lines_beside(margin, runs, columns))
+  }
+
+  lines
 }
 
 fn doubt(dispatch: Dispatch) -> List<Run> {

@@ -1,4 +1,4 @@
-import ./desks { Desk, ctrl_n, ctrl_t, down, escape, left }
+import ./desks { Desk, ctrl_n, ctrl_t, down, escape, left, up }
 import ./feed { Feed }
 import ./helpers {
   add, arrest, correct, demo_feed, fire, replacement, six_hurt, withdraw_paragraph,
@@ -211,4 +211,44 @@ test "an open fix that isn't urgent doesn't keep its bookmark" {
   var desk = printed_flash()
   _ = desk.receive_piece(replacement(2, none, [fire, six_hurt]))
   expect desk.press("{escape}b").contains("Version 2 went to print. All of it still stands.")
+}
+
+fn long_text(prefix: Str, count: Size) -> Text {
+  List.filled_by(count, index => "{prefix}{index}x").join(" ")
+}
+
+test "all of a fix can be read, however tall it is, on the way to the next" {
+  count = each(80, 90, 100, 400)
+  (printed, now) = (long_text("old", count), long_text("new", count + each(0, 10)))
+  pieces = [add(1, [printed, fire]), correct(2, 1, 1, now), correct(3, 1, 2, "It's out.")]
+  var desk = Desk.new(helpers.feed_of("QUAY", pieces), size: (80, 24))
+  top = desk.press("\r{left}{left}b{ctrl_t}")
+
+  (forward, back) = each((down, up), ("\x1b[6~", "\x1b[5~"))
+  var seen = copy top, presses = 0
+  while desk.selection() == "QUAY  MAIN  Paragraph 1" {
+    seen.add(desk.press(forward))
+    presses += 1
+  }
+
+  expect "{printed} {now}".words().all(word => seen.contains(word))
+  expect desk.press("").contains("now It's out.")
+  expect desk.press(back.repeat(presses)) == top
+}
+
+test "a tall fix keeps its heading as it scrolls, and returns to its labels if it changes" {
+  var desk = printed_flash()
+  top = desk.receive_piece(correct(2, 1, 2, long_text("new", 400)))
+  expect top.contains("more lines") and desk.press("{down}{down}{up}{up}") == top
+  ticked = desk.press("{down.repeat(99)} ")
+  expect ticked.contains("Paragraph 2  DONE") and ticked.contains("new399x")
+  changed = desk.receive_piece(correct(3, 1, 2, long_text("newer", 400)))
+  expect changed.contains("CHANGED AGAIN") and changed.contains("CORRECTED by piece 3")
+}
+
+test "a feed's control characters never reach the terminal from a fix" {
+  var desk = printed_flash()
+  screen = desk.receive_piece(correct(2, 1, 2, "\x1b[2J\u{202e} ".repeat(40)))
+  expect screen.count("[2J") == 40
+  expect not screen.contains("\x1b") and not screen.contains("\u{202e}")
 }

@@ -24,6 +24,8 @@ pub const added = Style { color: :green, underline: true }
 // Lines longer than this are hard to read.
 const text_width = 90
 
+const margin_width = 7
+
 pub fn run(text: Str, style: Style = Style {}) -> Run { Run { text, style } }
 
 // Returns the hours and minutes in UTC.
@@ -158,9 +160,20 @@ fn one_side(parts: [diff.Segment], side: diff.ChangeKind, style: Style) -> List<
 // Shows a paragraph with a label in its margin.
 pub fn beside(label: Str, take runs: List<Run>) {
   ui.row(gap: 1, () => {
-    ui.label(label, style: muted, align: :right, width: :fixed(7))
+    ui.label(label, style: muted, align: :right, width: :fixed(margin_width))
     ui.column(width: :fill, () => ui.styled_text(runs, width: :at_most(text_width)))
   })
+}
+
+// Returns the lines that `beside` would draw.
+pub fn lines_beside(label: Str, runs: [Run], columns: Size) -> List<List<Run>> {
+  var lines = tui.wrap(runs, (columns - margin_width - 1).clamp(1, text_width))
+  for index, edit line in lines {
+    margin = if index == 0 { label } else { "" }
+    line.insert(0, run("{margin.pad_start(margin_width)} ", muted))
+  }
+
+  lines
 }
 
 pub fn page_title(name: Str, edition: Edition) -> List<Run> {
