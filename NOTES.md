@@ -105,6 +105,8 @@
 - A ticked fix is open, and says CHANGED AGAIN, while it shows a correction, a fate, a wording, or a
   WITHDRAWN or HELD label that it didn't when it was ticked. A late correction counts, and so does
   such a label that names another piece. A different piece for DROPPED or REWORDED doesn't.
+- A Space that I press while the screen is paused, to read or save a file, ticks the fix as it was
+  shown before the pause.
 - Every "to fix" count is of open fixes in all editions, and a star with any isn't green.
 - `b` and `x` refuse to replace or remove a bookmark that has an open urgent fix. A new bookmark has
   no ticks. Bookmarking the same version, with the same number and text, changes nothing.

@@ -1,5 +1,5 @@
 // The state of the interface, and what the editor can do to it. There are no ports here.
-import ./bookmark_file { Bookmarks }
+import ./bookmark_file { Action, Bookmarks }
 import ./checklist { Checklist }
 import ./edition { Edition }
 import ./feed { Dispatch, Feed }
@@ -114,7 +114,7 @@ pub fn App.set_feed(edit self, take feed: Feed) {
   @listed = listing(@feed, @printings, @typed, @lists_only_printed)
   @select(chosen)
   @update_reading()
-  @update_checklist()
+  @outdate_checklist()
 }
 
 // The notice warns an editor who is about to bookmark a version that they haven't read.
@@ -140,16 +140,27 @@ pub fn App.set_bookmarks(edit self, take bookmarks: Bookmarks) {
   @bookmarks = Frozen.of(bookmarks)
   @listed = listing(@feed, @printings, @typed, @lists_only_printed)
   @select(chosen)
-  @update_checklist()
+  @outdate_checklist()
 }
 
-fn App.update_checklist(edit self) {
+// While the list of fixes is on the screen, its page chooses when to update it.
+fn App.outdate_checklist(edit self) {
+  is_covered = @reading is not none or @typed_edition is not none or @shows_damage
+  if is_covered { return @update_checklist() }
+  if edit @checklist is some(list) { list.freshness = :behind }
+}
+
+pub fn App.update_checklist(edit self) {
   if edit @checklist is some(list) { list.update(@feed, @printings) }
 }
 
 // Call this once the editor's request has been saved, with what the file then has.
-pub fn App.confirm_saved(edit self, take bookmarks: Bookmarks) {
+pub fn App.confirm_saved(edit self, take bookmarks: Bookmarks, action: Action) {
   @set_bookmarks(bookmarks)
+  if action is :tick(tick) and edit @checklist is some(list) {
+    list.mark_selected(if tick.seen is none { :open } else { :done })
+  }
+
   edit open = @reading else return
   open.page = if @bookmarks.get(open.dispatch.name, @edition) is none { :text } else { :changes }
 }

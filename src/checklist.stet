@@ -1,6 +1,6 @@
 // The fixes of all stories and editions, and where the editor is among them.
 import ./feed { Dispatch, Feed }
-import ./fix { Fix, Gravity }
+import ./fix { Fix, Gravity, Progress }
 import ./look
 import ./printing { Printing }
 
@@ -15,25 +15,28 @@ fn Row.place(self) -> (Text, Text, Size) {
 
 fn Row.rank(self) -> Int { Int(@owed?.gravity() else return Gravity.all.size) }
 
+// The rows are `behind` once the feed or the bookmarks change, and then `due` for an update.
+pub type Freshness = current | behind | due
+
 pub type Checklist {
-  // What the rows were made from.
+  // The one that the rows were made from.
   feed: Frozen<Feed>,
-  printings: Frozen<Map<Text, List<Printing>>>,
+  all_rows: Frozen<List<Row>>,
   pub readonly hides_done: Bool = false,
+  // Those that aren't hidden.
   pub readonly rows: Frozen<List<Row>>,
   pub readonly selected: Size = 0,
   // How many lines the selected row has scrolled, if it's taller than the screen.
   pub readonly scrolled: Size = 0,
+  pub freshness: Freshness = :current,
 }
 
-pub fn Checklist.new(
-  feed: Frozen<Feed>,
-  printings: Frozen<Map<Text, List<Printing>>>,
-) -> Checklist {
-  Checklist { feed, printings, rows: Frozen.of(rows_of(feed, printings, hides_done: false)) }
+pub fn Checklist.new(feed: Frozen<Feed>, printings: Map<Text, List<Printing>>) -> Checklist {
+  rows = Frozen.of(rows_of(feed, printings))
+  Checklist { feed, all_rows: rows, rows }
 }
 
-fn rows_of(feed: Feed, printings: Map<Text, List<Printing>>, hides_done: Bool) -> List<Row> {
+fn rows_of(feed: Feed, printings: Map<Text, List<Printing>>) -> List<Row> {
   var rows = List<Row>()
   for position, dispatch in feed.dispatches {
     (name, story) = (dispatch.name, dispatch.story)
@@ -47,17 +50,27 @@ fn rows_of(feed: Feed, printings: Map<Text, List<Printing>>, hides_done: Bool) -
     }
   }
 
-  if hides_done { rows.retain(row => row.owed?.progress != :done) }
   rows.sort_by(row => (row.rank(), row.place()))
   rows
 }
 
-pub fn Checklist.update(
-  edit self,
-  feed: Frozen<Feed>,
-  printings: Frozen<Map<Text, List<Printing>>>,
-) {
-  (@feed, @printings) = (feed, printings)
+pub fn Checklist.update(edit self, feed: Frozen<Feed>, printings: Map<Text, List<Printing>>) {
+  @feed = feed
+  @all_rows = Frozen.of(rows_of(feed, printings))
+  @freshness = :current
+  @list_afresh()
+}
+
+// Shows the editor's own tick on the selected fix, without waiting for an update.
+pub fn Checklist.mark_selected(edit self, progress: Progress) {
+  place = @selected_row()?.place()
+  @all_rows.edit_value(rows => {
+    for edit row in rows {
+      if row.place() != place { continue }
+      if edit row.owed is some(owed) { owed.progress = progress }
+    }
+  })
+
   @list_afresh()
 }
 
@@ -70,7 +83,12 @@ pub fn Checklist.toggle_done(edit self) {
 fn Checklist.list_afresh(edit self) {
   chosen: Row? = @selected_row()
   place = chosen?.place()
-  @rows = Frozen.of(rows_of(@feed, @printings, @hides_done))
+  @rows = if @hides_done {
+    Frozen.of(@all_rows.value.filter(row => row.owed?.progress != :done))
+  } else {
+    @all_rows
+  }
+
   if @rows.value.find_where(row => row.place() == place) is some(found) { @selected = found }
 
   // A fix that has changed is shown from the top, where its labels are.

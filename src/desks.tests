@@ -4,6 +4,7 @@ import extra/tui { Frame }
 import ./app { App }
 import ./bookmark_file { Bookmarks, Request }
 import ./feed { Feed }
+import ./fixes_view
 import ./helpers { demo_feed }
 import ./piece { Piece }
 import ./view
@@ -30,13 +31,20 @@ pub fn Desk.render(edit self) -> Frame {
 
 fn save(edit state: App, edit saved: Bookmarks, request: Request) {
   saved.apply(request, state.feed) catch refusal { return state.notify("NOT SAVED: {refusal}") }
-  state.confirm_saved(saved)
+  state.confirm_saved(saved, request.action)
 }
 
-// Returns the text on the screen after these keys.
+// Returns the text on the screen after these keys, once it has settled.
 pub fn Desk.press(edit self, keys: Str) -> Text {
   @session.send_keys(keys, uses_alt: false)
-  @render().text()
+  var frame = @render()
+  for _ in 0..2 {
+    if @state.checklist?.freshness is none | some(:current) { break }
+    @session.advance(fixes_view.update_delay)
+    frame = @render()
+  }
+
+  frame.text()
 }
 
 // Returns a desk whose feed has one story.

@@ -9,6 +9,8 @@ import ./look { run }
 
 const scrollbar_width = 2
 
+pub const update_delay = 20ms
+
 pub fn show(edit state: App) -> Request? {
   edit list = state.checklist else panic("this page only opens with a checklist")
   heading(list.rows.value)
@@ -23,9 +25,18 @@ pub fn show(edit state: App) -> Request? {
   ])
   if ui.is_pressed(:char(' ')) { return toggle_tick(try list.selected_row()) }
   if ui.is_pressed(:tab) { list.toggle_done() }
+  if is_time_to_update(edit list) { state.update_checklist() }
   if ui.is_pressed(:enter) { state.open_fix() }
   if ui.is_pressed(:escape) { state.close_checklist() }
   none
+}
+
+// Keys wait while a file is read or saved. The list stays as it was for a moment afterward, so that
+// a Space among them ticks what the editor was looking at.
+fn is_time_to_update(edit list: Checklist) -> Bool {
+  // A timer counts from the start of its event, so after a slow read, the first is already over.
+  if list.freshness is :behind and ui.after("resume", 1ms) { list.freshness = :due }
+  list.freshness is :due and ui.after("update", update_delay)
 }
 
 fn toggle_tick(row: Row) -> Request? {

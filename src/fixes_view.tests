@@ -252,3 +252,13 @@ test "a feed's control characters never reach the terminal from a fix" {
   expect screen.count("[2J") == 40
   expect not screen.contains("\x1b") and not screen.contains("\u{202e}")
 }
+
+test "keys that were waiting when the feed changed tick only what had been on the screen" {
+  var desk = printed_flash()
+  _ = desk.receive_piece(correct(2, 1, 2, "Two were hurt."))
+  unseen = [correct(3, 1, 2, "Three were hurt."), withdraw_paragraph(4, 1, 3)]
+  pieces = desk.state.feed.dispatches[0].pieces + unseen
+  desk.state.set_feed(Feed.read(helpers.feed_of("QUAY", pieces)))
+  _ = desk.press(each(" ", "\t  "))
+  expect desk.items() == ["QUAY  MAIN  Paragraph 3", "QUAY  MAIN  Paragraph 2  CHANGED AGAIN"]
+}

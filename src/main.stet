@@ -74,18 +74,18 @@ fn reload(edit state: State, paths: Paths) {
 
 fn save(edit state: State, paths: Paths, request: Request) {
   // **A bookmark or a tick is only confirmed once it has been saved.**
-  claim before App.confirm_saved(_, confirmed) {
+  claim before App.confirm_saved(_, confirmed, _) {
     last bookmark_file.save returned saved and identical(saved, confirmed)
   }
 
   // An urgent fix may have arrived since the feed was last read.
-  reload(edit state, paths)
+  if request.action is not :tick(_) { reload(edit state, paths) }
   saved = bookmark_file.save(paths.bookmarks, request, state.app.feed) catch e {
     state.app.notify("NOT SAVED: {e}")
     return
   }
 
-  state.app.confirm_saved(saved)
+  state.app.confirm_saved(saved, request.action)
 }
 
 fn run_on_screen(edit state: State, paths: Paths) -> ui.Ending {
