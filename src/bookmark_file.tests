@@ -65,3 +65,30 @@ test "editors who save at once keep every bookmark that was confirmed, whatever 
     }
   }
 }
+
+test "editors who tick at once keep every tick that was confirmed, whatever fails" {
+  serial = save_mark("A", "MAIN", "a").last_serial
+  seen = Gist {
+    outcome: :dropped,
+    corrections: mark_of("b").paragraphs,
+    wording: "b",
+    printed_label: :withdrawn(3),
+    wording_label: :held(4),
+  }
+
+  indexes: List<Size> = [0, 1]
+  confirmed = simulate(() => tasks.map(indexes, index => {
+    request = Request { name: "A", edition: "MAIN", action: :tick(Tick { serial, index, seen }) }
+    _ = save("marks", request, Feed.read([])) catch _ { return false }
+    true
+  }))
+
+  Disk.restart(Sim.below(9))
+
+  saved = load("marks")
+  entry = saved.get("A", "MAIN") else panic("the bookmark was lost")
+  expect entry.mark == mark_of("a")
+  for index in indexes {
+    if confirmed[index] { expect entry.ticks.get(index) == seen }
+  }
+}

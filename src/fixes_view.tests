@@ -1,7 +1,9 @@
+import ./bookmark_file { Bookmarks }
 import ./desks { Desk, ctrl_n, ctrl_t, down, escape, left, up }
+import ./edition { Edition }
 import ./feed { Feed }
 import ./helpers {
-  add, arrest, correct, demo_feed, fire, replacement, six_hurt, withdraw_paragraph,
+  Traffic, add, arrest, correct, demo_feed, fire, replacement, six_hurt, withdraw_paragraph,
 }
 import ./piece { Piece }
 
@@ -261,4 +263,125 @@ test "keys that were waiting when the feed changed tick only what had been on th
   desk.state.set_feed(Feed.read(helpers.feed_of("QUAY", pieces)))
   _ = desk.press(each(" ", "\t  "))
   expect desk.items() == ["QUAY  MAIN  Paragraph 3", "QUAY  MAIN  Paragraph 2  CHANGED AGAIN"]
+}
+
+// A fix as an editor reads it, in the ticket's terms. `body` is its labels and wordings.
+data OnScreen { edition: Text, paragraph: Int, mark: Text, body: List<Text> }
+
+fn OnScreen.rank(self) -> Int {
+  if @body.any(line => line.contains("WITHDRAWN") or line.contains("HELD")) { return 0 }
+  if @body.any(line => line.contains("CORRECTED")) { 1 } else { 2 }
+}
+
+fn OnScreen.fate_and_wording(self) -> List<Text> {
+  fates: List<Text> = ["WITHDRAWN", "HELD", "DROPPED", "NO LONGER"]
+  labels = @body[..@body.find_where(line => line.starts_with("printed")) else panic("no wording")]
+  fates.filter(fate => labels.any(line => line.starts_with(fate)))
+    + @body.filter(line => line.starts_with("now ") or line.starts_with("became "))
+}
+
+fn OnScreen.has_news_since(self, seen: OnScreen) -> Bool {
+  @fate_and_wording() != seen.fate_and_wording() or @body.any(line => {
+    (line.contains("CORRECTED") or line.contains("WITHDRAWN")) and not seen.body.has(line)
+  })
+}
+
+fn read_fixes(screen: Str) -> List<OnScreen> {
+  screen.cut_text("─\n").1.map(rest => rest.split_text("\n\n").filter_map(block => {
+    lines = block.lines().map(line => copy line.trim())
+    [_, edition, "Paragraph", number, ..] = (try lines.first()).words().list() else return none
+    mark = (try lines[0].cut_text("Paragraph {number}").1).trim()
+    OnScreen { edition, paragraph: try number.to_int(), mark, body: lines[1..] }
+  })) else panic("there's no heading")
+}
+
+type Paper = city | late
+type Job = receive | receive_two | print(Paper, u8) | remove(Paper) | tick(u8) | tick_first
+
+test "whatever is sent and pressed, the fixes are what the changes and my ticks call for" (
+  traffic: Traffic,
+  jobs: List<Job>,
+) {
+  set_time_limit(120s)
+  lines = helpers.feed_of("TREES", helpers.arrivals(traffic)).replace("cedar", "cedar. ash")
+  var desk = Desk.new(lines.cut('\n').0, size: (80, 200)), arrived = 1
+  var ticks = Map<(Text, Int), OnScreen>()
+  var fixes = read_fixes(desk.press("{ctrl_n}city\r\rb{escape}{ctrl_t}"))
+  closing: List<Job> = List.filled_by(8, at => if at % 2 == 0 { :tick_first } else { :receive })
+  for job in jobs.first_items(12) + closing {
+    before = copy desk.saved
+    var touched = ""
+    match job {
+      :receive | :receive_two => {
+        arrived += if job is :receive { 1 } else { 2 }
+        desk.state.set_feed(Feed.read(lines.lines().first_items(arrived).join("\n")))
+      }
+      :print(paper, _) | :remove(paper) => {
+        keys = if job is :print(_, back) { left.repeat(Int(back) % 3) + "b" } else { "cx" }
+        _ = desk.press("{escape.repeat(3)}{ctrl_n}{paper.name}\r\r{keys}{ctrl_t}")
+        edition = desk.state.edition
+        touched = edition
+        if desk.saved.get("TREES", edition) != before.get("TREES", edition) {
+          expect fixes.all(
+            each => each.edition != edition or each.mark == "DONE" or each.rank() == 2
+          )
+          ticks.retain((place, _) => place.0 != edition)
+        }
+      }
+      :tick(_) | :tick_first => {
+        if fixes.is_empty() { continue }
+        at = if job is :tick(pick) { Int(pick) % fixes.size } else { 0 }
+        _ = desk.press("{home}{down.repeat(at)} ")
+        touched = fixes[at].edition
+        place = (fixes[at].edition, fixes[at].paragraph)
+        if fixes[at].mark == "DONE" {
+          _ = ticks.swap_remove(place)
+        } else {
+          ticks[place] = fixes[at]
+        }
+      }
+    }
+
+    expect_others_alone(before, desk.saved, touched)
+    screen = desk.press("")
+    fixes = read_fixes(screen)
+    expect_marks(screen, ticks)
+  }
+
+  desk.expect_same_as_changes(fixes)
+}
+
+const papers: List<Edition> = ["CITY", "LATE"]
+
+fn expect_others_alone(before: Bookmarks, after: Bookmarks, touched: Str) {
+  expect papers.all(
+    name => name == touched or after.get("TREES", name) == before.get("TREES", name)
+  )
+}
+
+fn expect_marks(screen: Str, ticks: Map<(Text, Int), OnScreen>) {
+  fixes = read_fixes(screen)
+  expect fixes.map(each => (each.rank(), each.edition, each.paragraph)).is_sorted()
+  for shown in fixes {
+    expect shown.mark == match ticks.get((shown.edition, shown.paragraph)) {
+      none => ""
+      some(seen) => if shown.has_news_since(seen) { "CHANGED AGAIN" } else { "DONE" }
+    }
+  }
+
+  open = fixes.filter(each => each.mark != "DONE")
+  expect screen.contains(" {open.size} open fix")
+  expect screen.contains(" {open.count(each => each.rank() < 2)} urgent")
+}
+
+fn Desk.expect_same_as_changes(edit self, fixes: [OnScreen]) {
+  for name in papers {
+    changes = @press("{escape.repeat(3)}{ctrl_n}{name}\r\rc").words().list().join(" ")
+    mine = fixes.filter(each => each.edition == name)
+    expect changes.count("Paragraph ") == mine.size
+    for shown in mine {
+      whole = "Paragraph {shown.paragraph} {shown.mark} {shown.body.join(" ")}"
+      expect changes.contains(whole.words().list().join(" "))
+    }
+  }
 }
