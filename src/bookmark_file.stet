@@ -4,7 +4,7 @@ import json { Json }
 import ./bookmark { Bookmark }
 import ./edition { Edition, main_edition }
 import ./feed { Feed }
-import ./fix { Gist }
+import ./fix { Fix, Gist }
 import ./printing { Printing }
 
 // Each story has one bookmark at most in each edition. A story with none isn't listed.
@@ -57,16 +57,58 @@ pub fn Bookmarks.get(self, name: Str, edition: Edition) -> read Entry? {
 }
 
 pub fn Bookmarks.apply(edit self, request: Request, feed: Feed) {
+  spec before = (old self).get(request.name, request.edition)
+
+  // **Work on one bookmark never alters another, or another's ticks.**
+  claim every story: Text {
+    every other: Edition {
+      (story == request.name and other == request.edition)
+        or @get(story, other) == (old self).get(story, other)
+    }
+  }
+
+  // **No request costs a bookmark that has an open urgent fix.**
+  claim if has_urgent_fix(before, request, feed) {
+    @get(request.name, request.edition)?.mark == before?.mark
+  }
+
+  // **Nothing else is refused,** but a tick for a bookmark that has gone.
+  claim fails == match request.action {
+    :set(mark) => before?.mark != mark and has_urgent_fix(before, request, feed)
+    :remove => has_urgent_fix(before, request, feed)
+    :tick(tick) => before?.serial != tick.serial
+  }
+
+  claim if fails { identical(self, old self) }
+
+  // **A new bookmark has no ticks,** and the same one again changes nothing.
+  claim if succeeds and request.action is :set(mark) {
+    if before?.mark == mark {
+      identical(self, old self)
+    } else {
+      @get(request.name, request.edition) is some(entry)
+        and entry.mark == mark
+        and entry.ticks.is_empty()
+    }
+  }
+
+  claim if succeeds and request.action is :remove { @get(request.name, request.edition) is none }
+  claim if succeeds and request.action is :tick(tick) {
+    before is some(was)
+      and @get(request.name, request.edition) is some(entry)
+      and entry.differs_by(tick, was)
+  }
+
   (name, edition) = (request.name, request.edition)
   match request.action {
     :set(mark) => {
       if @get(name, edition)?.mark == mark { return }
-      if @has_urgent_fix(name, edition, feed) { fail Refusal.urgent_fix }
+      if has_urgent_fix(@get(name, edition), request, feed) { fail Refusal.urgent_fix }
       @last_serial += 1
       @set(name, edition, Entry { mark, serial: @last_serial })
     }
     :remove => {
-      if @has_urgent_fix(name, edition, feed) { fail Refusal.urgent_fix }
+      if has_urgent_fix(@get(name, edition), request, feed) { fail Refusal.urgent_fix }
       @set(name, edition, none)
     }
     :tick(tick) => {
@@ -77,12 +119,25 @@ pub fn Bookmarks.apply(edit self, request: Request, feed: Feed) {
   }
 }
 
-// True if this bookmark has an urgent fix that's still open.
-fn Bookmarks.has_urgent_fix(self, name: Str, edition: Edition, feed: Feed) -> Bool {
-  entry = @get(name, edition) else return false
-  dispatch = feed.find(name) else return false
-  Printing.new(edition, entry, dispatch.story).fixes
-    .any(owed => owed.is_open() and owed.is_urgent())
+// True if the bookmark that's found for a request has an urgent fix that's still open.
+fn has_urgent_fix(found: Entry?, request: Request, feed: Feed) -> Bool {
+  claim result
+    == (found is some(entry)
+      and feed.find(request.name) is some(dispatch)
+      and any change in entry.mark.changes(dispatch.story) {
+        Fix.new(request.edition, entry, change, dispatch.story).is_open_and_urgent()
+      })
+
+  entry = found else return false
+  dispatch = feed.find(request.name) else return false
+  Printing.new(request.edition, entry, dispatch.story).fixes.any(owed => owed.is_open_and_urgent())
+}
+
+// True if this is `was`, with just that one tick made or taken off.
+spec fn Entry.differs_by(self, tick: Tick, was: Entry) -> Bool {
+  @mark == was.mark and @serial == was.serial and every index: Size {
+    @ticks.get(index) == if index == tick.index { tick.seen } else { was.ticks.get(index) }
+  }
 }
 
 fn Entry.record(edit self, tick: Tick) {

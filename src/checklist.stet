@@ -37,6 +37,17 @@ pub fn Checklist.new(feed: Frozen<Feed>, printings: Map<Text, List<Printing>>) -
 }
 
 fn rows_of(feed: Feed, printings: Map<Text, List<Printing>>) -> List<Row> {
+  // **Every fix is listed,** whatever its story and edition.
+  claim every dispatch in feed.dispatches {
+    if printings.get(dispatch.name) is some(printed) {
+      every each in printed {
+        every owed in each.fixes {
+          any row in result { row.name == dispatch.name and row.owed == owed }
+        }
+      }
+    }
+  }
+
   var rows = List<Row>()
   for position, dispatch in feed.dispatches {
     (name, story) = (dispatch.name, dispatch.story)

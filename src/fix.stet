@@ -4,6 +4,7 @@ import ./bookmark_file { Entry }
 import ./edition { Edition }
 import ./piece { Number }
 import ./story { Story }
+import ./terms
 
 // The label that a text needs wherever it's shown, if all or part of it is withdrawn.
 pub type Label = withdrawn(Number) | held(Number)
@@ -39,6 +40,24 @@ pub data Fix {
 pub fn Fix.new(edition: Edition, entry: Entry, change: Change, story: Story) -> Fix {
   require change.index < entry.mark.paragraphs.size
 
+  // **A fix is urgent if its paragraph is withdrawn, held or corrected,** or the printed text is
+  // withdrawn or has withdrawn sentences, or the text that's offered does.
+  claim result.is_urgent()
+    == (change.fate is :withdrawn(_) | :held(_)
+      or (any each in change.revisions { each.origin is :correction })
+      or is_withheld(entry.mark.paragraphs[change.index].text, story)
+      or (change.fate is :corrected(now) and is_withheld(now.text, story)))
+
+  // **A tick hides only what it records.**
+  claim result.is_open() or (entry.ticks.get(change.index) is some(tick) and tick.records(change))
+  claim if not result.is_open() and is_withheld(result.printed, story) {
+    entry.ticks.get(change.index) is some(tick)
+      and (tick.outcome is :withheld(_) or tick.printed_label is not none)
+  }
+
+  // **A fix is done if it was ticked as it now is.**
+  claim if entry.ticks.get(change.index) == result.gist { not result.is_open() }
+
   printed = entry.mark.paragraphs[change.index].text
   gist = Gist.new(change, printed, story)
   progress: Progress = match entry.ticks.get(change.index) {
@@ -47,6 +66,25 @@ pub fn Fix.new(edition: Edition, entry: Entry, change: Change, story: Story) -> 
   }
 
   Fix { edition, serial: entry.serial, change, printed, gist, progress }
+}
+
+spec fn is_withheld(text: Text, story: Story) -> Bool {
+  story.withdrawn.texts.has(text) or terms.has_withdrawn_sentences(text, story.withdrawn.texts)
+}
+
+// True if this has the change's fate, the wording that it offers and all its corrections.
+spec fn Gist.records(self, change: Change) -> Bool {
+  (every each in change.revisions {
+    each.origin is not :correction
+      or any seen in @corrections { seen.address == each.address and seen.text == each.text }
+  })
+    and match change.fate {
+      :corrected(now) => @outcome is :corrected and @wording == now.text
+      :withdrawn(number) => @outcome == :withheld(:withdrawn(number))
+      :held(number) => @outcome == :withheld(:held(number))
+      :dropped(_) => @outcome is :dropped
+      :gone => @outcome is :gone
+    }
 }
 
 // True if an editor who saw this has seen all that `now` shows.
@@ -114,3 +152,5 @@ pub fn Fix.gravity(self) -> Gravity {
 pub fn Fix.is_urgent(self) -> Bool { @gravity() is not :minor }
 
 pub fn Fix.is_open(self) -> Bool { @progress is not :done }
+
+pub fn Fix.is_open_and_urgent(self) -> Bool { @is_open() and @is_urgent() }

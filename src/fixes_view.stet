@@ -52,7 +52,7 @@ fn toggle_tick(row: Row) -> Request? {
 
 fn heading(rows: [Row]) {
   open = rows.count(row => row.owed is some(owed) and owed.is_open())
-  urgent = rows.count(row => row.owed is some(owed) and owed.is_open() and owed.is_urgent())
+  urgent = rows.count(row => row.owed is some(owed) and owed.is_open_and_urgent())
   doubtful = rows.count(row => row.owed is none)
   ui.styled_text([
     run("Fixes  ", look.title),

@@ -5,10 +5,17 @@ import ./edition { Edition }
 import ./fix { Fix }
 import ./story { Story }
 
-// There's a fix for each of the review's changes.
 pub data Printing { edition: Edition, review: Review, fixes: List<Fix> }
 
 pub fn Printing.new(edition: Edition, entry: Entry, story: Story) -> Printing {
+  claim result.edition == edition and result.review == Review.new(entry.mark, story)
+
+  // **Each change is a fix,** and nothing else is.
+  claim result.fixes.size == entry.mark.changes(story).size
+  claim every at, change in entry.mark.changes(story) {
+    result.fixes[at] == Fix.new(edition, entry, change, story)
+  }
+
   review = Review.new(entry.mark, story)
   fixes = review.changes.map(change => Fix.new(edition, entry, change, story))
   Printing { edition, review, fixes }
