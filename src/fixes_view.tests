@@ -3,7 +3,7 @@ import ./desks { Desk, ctrl_n, ctrl_t, down, escape, left, up }
 import ./edition { Edition }
 import ./feed { Feed }
 import ./helpers {
-  Traffic, add, arrest, correct, demo_feed, fire, replacement, six_hurt, withdraw_paragraph,
+  Move, Traffic, add, arrest, correct, demo_feed, fire, replacement, six_hurt, withdraw_paragraph,
 }
 import ./piece { Piece }
 
@@ -303,6 +303,28 @@ test "whatever is sent and pressed, the fixes are what the changes and my ticks 
   jobs: List<Job>,
 ) {
   set_time_limit(120s)
+  check_jobs(traffic, jobs)
+}
+
+// Generated traffic seldom changes one paragraph twice, as these do.
+const clashing: List<Move> = [
+  :correct(1, 1, :elm),
+  :correct(1, 2, :cedar),
+  :replace(none, :ash, none),
+  :replace(none, :fir, none),
+  :replace(2, :oak, none),
+  :add(:ash, none),
+  :withdraw_paragraph(1, 1),
+  :withdraw_piece(2),
+]
+
+test "the fixes are what they should be after any three pieces that act on each other" {
+  set_time_limit(120s)
+  check_jobs([(each(clashing), none), (each(clashing), none), (each(clashing), none)], [])
+}
+
+// Does the jobs, and then ticks the first fix after each of a few more pieces.
+fn check_jobs(traffic: Traffic, jobs: [Job]) {
   lines = helpers.feed_of("TREES", helpers.arrivals(traffic)).replace("cedar", "cedar. ash")
   var desk = Desk.new(lines.cut('\n').0, size: (80, 200)), arrived = 1
   var ticks = Map<(Text, Int), OnScreen>()
