@@ -261,6 +261,8 @@ test "keys that were waiting when the feed changed tick only what had been on th
   unseen = [correct(3, 1, 2, "Three were hurt."), withdraw_paragraph(4, 1, 3)]
   pieces = desk.state.feed.dispatches[0].pieces + unseen
   desk.state.set_feed(Feed.read(helpers.feed_of("QUAY", pieces)))
+  _ = desk.render()
+  desk.session.advance(each(0s, 600ms))  // how long the feed took to read
   _ = desk.press(each(" ", "\t  "))
   expect desk.items() == ["QUAY  MAIN  Paragraph 3", "QUAY  MAIN  Paragraph 2  CHANGED AGAIN"]
 }

@@ -4,7 +4,7 @@ import json
 import random
 import time
 
-from terminal import ESCAPE, LEFT, Program
+from terminal import END, ESCAPE, FIXES, LEFT, Program
 
 STORIES = 5000
 LIVE_PIECES = 5000
@@ -81,7 +81,26 @@ timed("check", lambda: program.wait_for(f"CHECK: piece {LIVE_PIECES + 1} correct
 with open("day.jsonl", "a") as feed:
     feed.write(piece("ZLIVE", LIVE_PIECES + 2, "withdraw"))
 timed("follow", lambda: program.wait_for(f"{LIVE_PIECES // 2:,} paragraphs have changed"))
+timed("refuse", lambda: program.press("x" + FIXES, f"{LIVE_PIECES // 2:,} open fixes"))
 with open("day.jsonl", "w") as feed:
     feed.writelines(lines)
 timed("lose", lambda: program.wait_for("The feed has lost pieces"))
+program.quit()
+
+# Every ordinary story was printed, before there were editions, with the paragraph it withdrew.
+marks = {}
+for sent in map(json.loads, lines):
+    if sent["story"].startswith("STORY") and sent["number"] == 2:
+        printed = [
+            {"address": {"piece": 2, "paragraph": number}, "text": text}
+            for number, text in enumerate(sent["paragraphs"], 1)
+        ]
+        marks[sent["story"]] = {"version": 2, "paragraphs": printed}
+with open("bookmarks.json", "w") as file:
+    json.dump({"stories": marks}, file)
+
+program = timed("load all printed", lambda: Program("day.jsonl"))
+timed("all fixes", lambda: program.press(FIXES, f"{STORIES:,} open fixes"))
+timed("tick", lambda: program.press(END + " ", f"{STORIES - 1:,} open fixes"))
+timed("hide", lambda: program.press("\t", "show ticked"))
 program.quit()

@@ -11,6 +11,9 @@ import time
 CONTROL_SEQUENCE = re.compile(rb"\x1b\[[0-9;?<>=]*[ -/]*[@-~]")
 ESCAPE = "\x1b"
 LEFT = "\x1b[D"
+END = "\x1b[F"
+EDITION = "\x0e"
+FIXES = "\x14"
 REDRAW = "\x0c"
 QUIT = "\x11"
 
