@@ -7,19 +7,29 @@ shows what has changed since the version that went to print. It runs full screen
     tmp/main demo/day.jsonl
 
 Type `fire` and press Enter to open that story. Press ← three times to reach the version that the
-desk had at 06:31, and `b` to bookmark it. Two of its paragraphs have changed since.
+desk had at 06:31, and `b` to bookmark it. Two of its paragraphs have changed since. Ctrl-T
+lists them as fixes, and Space ticks one off.
 
 The feed is read again whenever its file changes. If the file loses pieces, the program keeps what
-it had and warns, so start it again for a new day's feed. Bookmarks are kept by story name in
-bookmarks.json, or in the file that `--bookmarks FILE` names. Editors can share one. If the wire
+it had and warns, so start it again for a new day's feed. Bookmarks and ticks are kept by story name
+in bookmarks.json, or in the file that `--bookmarks FILE` names. Editors can share one. If the wire
 reuses names from day to day, use a file for each day.
+
+You work on one edition at a time, which is `MAIN` unless you start with `--edition NAME`. A story
+has one bookmark in each edition, and `b`, `c` and `x` act on yours.
+
+A fix is a printed paragraph that has changed. It's urgent if it's labeled WITHDRAWN, HELD or
+CORRECTED. A fix that changes after it was ticked is open again, and says CHANGED AGAIN. A bookmark
+can't be replaced or removed while it has an open urgent fix. **That goes by your own copy of the
+feed, so it doesn't cover a piece that only a colleague's copy has.**
 
 | Screen | Keys |
 |-|-|
-| Stories | Type to narrow them. ↑ ↓ move, Enter opens, Tab lists only the bookmarked ones, Esc clears the search. |
+| Stories | Type to narrow them. ↑ ↓ move, Enter opens, Tab lists only those printed in any edition, Esc clears the search. |
 | A story | ↑ ↓ move, Enter opens a paragraph's wordings, ← → step through the versions, `n` goes to the newest, `b` bookmarks the version that's shown, `c` lists the changes since the bookmark. |
 | Changes | `x` removes the bookmark. |
-| Anywhere | Esc goes back, Ctrl-R lists lines that couldn't be read, Ctrl-Q quits. So does `q`, in a story. |
+| Fixes | ↑ ↓ move, and scroll through a fix that's taller than the screen. Space marks one DONE or opens it again, Tab hides or shows the done ones, Enter opens its story. |
+| Anywhere | Esc goes back, Ctrl-T lists the fixes of all stories and editions, Ctrl-N changes edition, Ctrl-R lists lines that couldn't be read, Ctrl-Q quits. So does `q`, in a story. |
 
 ## The feed
 Each line is one piece, as a JSON object, in the order that it arrived:
@@ -102,8 +112,23 @@ are given. They don't rule out a crash.
 - The new paragraphs are exactly the current ones that weren't printed in any wording. So all
   current text was printed, or is offered as a correction, or is listed as new.
 - The changes are worked out afresh whenever the feed or the bookmarks change.
-- Setting or removing one bookmark leaves the others alone, and the program only confirms it after
-  the save has succeeded. What the file then holds is only tested.
+- Setting, removing or ticking one bookmark leaves those of other stories and editions alone, with
+  their ticks. The program only confirms it after the save has succeeded. What the file then holds
+  is only tested.
+
+**A fix**
+- Each change to a bookmark is one fix, and the list of fixes has them all when it's made. Keeping
+  that list up to date, its order and its counts are only tested.
+- A fix is urgent if its paragraph is withdrawn, held or has had a correction, or if the printed or
+  the current text is withdrawn or has withdrawn sentences. No other is.
+- A fix is done only if its tick records its fate, its current wording and all its corrections, and
+  a WITHDRAWN or HELD label if the printed text needs one. It is done if it was ticked as it now is.
+  That the tick records what was on the screen is only tested. So is a change to the old wording's
+  label, or to what a dropped paragraph became.
+- A bookmark with an open urgent fix, by this desk's feed, is neither replaced nor removed. Any
+  other can be. A new bookmark has no ticks, and making the same one again changes nothing. That
+  this goes by what the files have at that moment is only tested, and so is refusing a tick whose
+  bookmark has been replaced.
 
 ## What's only tested
 - The order of a story's paragraphs, which old paragraph a replacement's paragraph continues, and
@@ -120,6 +145,8 @@ are given. They don't rule out a crash.
 - All that the screens draw. On generated feeds, every page of every version is checked for
   withdrawn or held text that isn't directly below its label. The list and the newest version's
   pages are checked for the missing and disputed numbers, and the list and the changes for CHECK.
-- Saving bookmarks, with several editors at once, a failing disk and a power cut.
+- Editions' names, and opening bookmarks from before there were editions.
+- Saving bookmarks and ticks, with several editors at once, a failing disk and a power cut.
 - Speed. A feed of 30,000 pieces (25 MB) loads in about 0.6 s. The screen pauses for as long each
-  time it's read again, and memory peaks at about 340 MB.
+  time it's read again, and memory peaks at about 350 MB. With 5,000 stories printed, a tick takes
+  about 0.1 s.

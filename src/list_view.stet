@@ -23,6 +23,8 @@ pub fn show(edit state: App) {
     ("Enter", "open"),
     ("Tab", other_list),
     ("Esc", "clear"),
+    ("Ctrl-T", "fixes"),
+    ("Ctrl-N", "edition"),
     ("Ctrl-Q", "quit"),
   ])
   if ui.is_pressed(:escape) { state.search("") }
