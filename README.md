@@ -126,9 +126,9 @@ are given. They don't rule out a crash.
   That the tick records what was on the screen is only tested. So is a change to the old wording's
   label, or to what a dropped paragraph became.
 - A bookmark with an open urgent fix, by this desk's feed, is neither replaced nor removed. Any
-  other can be. A new bookmark has no ticks, and making the same one again changes nothing. That
-  this goes by what the files have at that moment is only tested, and so is refusing a tick whose
-  bookmark has been replaced.
+  other can be, unless the file is damaged or can't be saved. A new bookmark has no ticks, and
+  making the same one again changes nothing. That this goes by what the files have at that moment is
+  only tested, and so is refusing a tick whose bookmark has been replaced.
 
 ## What's only tested
 - The order of a story's paragraphs, which old paragraph a replacement's paragraph continues, and

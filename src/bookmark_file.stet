@@ -41,13 +41,14 @@ pub type Action = set(Bookmark) | remove | tick(Tick)
 // Marks a fix as done, as it was `seen`, or with none, opens it again.
 pub data Tick { serial: Int, index: Size, seen: Gist? }
 
-pub type Refusal = urgent_fix | bookmark_changed
+pub type Refusal = urgent_fix | bookmark_changed | out_of_serials
 
 pub Refusal is Shown {
   fn text(self) -> LogLine {
     match self {
       :urgent_fix => "An urgent fix is open. Tick it off, or choose another edition."
       :bookmark_changed => "That fix's bookmark has been replaced or removed."
+      :out_of_serials => "The bookmark file is damaged: its last_serial is too large."
     }
   }
 }
@@ -72,9 +73,11 @@ pub fn Bookmarks.apply(edit self, request: Request, feed: Feed) {
     @get(request.name, request.edition)?.mark == before?.mark
   }
 
-  // **Nothing else is refused,** but a tick for a bookmark that has gone.
+  // **Nothing else is refused,** but a tick for a bookmark that has gone, or a new bookmark in a
+  // file whose count is damaged.
   claim fails == match request.action {
-    :set(mark) => before?.mark != mark and has_urgent_fix(before, request, feed)
+    :set(mark) => before?.mark != mark
+      and (has_urgent_fix(before, request, feed) or old @last_serial == Int.max_value())
     :remove => has_urgent_fix(before, request, feed)
     :tick(tick) => before?.serial != tick.serial
   }
@@ -104,7 +107,7 @@ pub fn Bookmarks.apply(edit self, request: Request, feed: Feed) {
     :set(mark) => {
       if @get(name, edition)?.mark == mark { return }
       if has_urgent_fix(@get(name, edition), request, feed) { fail Refusal.urgent_fix }
-      @last_serial += 1
+      @last_serial = @last_serial.checked_add(1) else fail Refusal.out_of_serials
       @set(name, edition, Entry { mark, serial: @last_serial })
     }
     :remove => {

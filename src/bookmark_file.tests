@@ -47,6 +47,13 @@ test "a file that holds something else is left alone" {
   expect Fs.files["marks"] == contents
 }
 
+test "a file whose count of bookmarks is damaged is left alone" {
+  contents = `{"stet_version":2,"stories":{},"last_serial":9223372036854775807}`
+  Fs.files["marks"] = copy contents.bytes
+  expect save_mark("A", "MAIN", "a") fails Refusal.out_of_serials
+  expect Fs.files["marks"] == contents
+}
+
 test "editors who save at once keep every bookmark that was confirmed, whatever fails" {
   _ = save_mark("OLD", "MAIN", "OLD")
   places: List<(Text, Edition)> = [("A", "MAIN"), ("A", "WEB"), ("B", "MAIN")]
