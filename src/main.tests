@@ -1,10 +1,12 @@
 // These tests run the real main on a simulated machine.
+import extra/term_ui as ui
 import extra/tui
 import server/scenarios {
   HostProcess, becomes_true, read_file, run_command, start_command, write_file,
 }
 import ./desks { ctrl_t, down, left }
 import ./helpers { add, arrest, correct, demo_feed, feed_of, fire, six_hurt, withdraw_paragraph }
+import ./piece { Piece }
 
 fn with_desk(scene: fn()) {
   scenarios.run(main, autostart: false, () => {
@@ -13,11 +15,13 @@ fn with_desk(scene: fn()) {
   })
 }
 
-fn screen(program: HostProcess) -> Text {
+fn frame(program: HostProcess) -> tui.Frame {
   var pane = tui.Pane.new(80, 24, 0)
   _ = pane.push(program.terminal_output().bytes)
-  pane.frame(0).text()
+  pane.frame(0)
 }
+
+fn screen(program: HostProcess) -> Text { frame(program).text() }
 
 // Types the keys, and waits for the screen to show the text.
 fn press(program: HostProcess, keys: Str, expected: Str) {
@@ -291,5 +295,116 @@ test "each file that can't be read has its own warning, until it's back" with sc
     write_file("day.jsonl", demo_feed)
     write_file("bookmarks.json", no_bookmarks)
     expect becomes_true(5s, () => not screen(program).contains("Can't read"))
+  })
+}
+
+// Adds a piece to FIRE.
+fn send(sent: Piece) {
+  write_file("day.jsonl", concat([read_file("day.jsonl") else "", feed_of("FIRE", [sent])]))
+}
+
+// Returns a desk that has printed FIRE's flash, and is showing the fix to its paragraph 2.
+fn start_on_fix() -> HostProcess {
+  write_file("day.jsonl", "")
+  send(add(1, [fire, six_hurt, arrest]))
+  send(correct(2, 1, 2, "Two were hurt."))
+  program = start()
+  press(program, "\r{left}b{ctrl_t}", "1 open fix, 1 urgent")
+  program
+}
+
+// Returns the first line of each fix, without its story and edition.
+fn fixes(program: HostProcess) -> List<Text> {
+  screen(program).lines().filter_map(line => copy (try line.cut_text("FIRE  MAIN").1).trim())
+}
+
+fn is_selected(program: HostProcess, fix: Str) -> Bool {
+  ui.highlighted_text(frame(program)).contains(fix)
+}
+
+fn expect_fixes(program: HostProcess, expected: [Text], heading: Str) {
+  scenarios.wait(3s)
+  expect fixes(program) == expected
+  expect screen(program).contains(heading)
+}
+
+fn tap_space(program: HostProcess) {
+  scenarios.set_disk_fault(:slow(each(5ms, 20ms, 60ms)))
+  for at in 0..41 {
+    program.type_text(" ")
+    scenarios.wait(200ms + 1ms * (at * 97 % 301))
+  }
+}
+
+fn hold_space(program: HostProcess, time: Duration) {
+  for _ in 0..time.ms() * 30 / 1000 {
+    program.type_text(" ")
+    scenarios.wait(33ms)
+  }
+}
+
+// Sends the pieces, and types the keys while the screen is paused to read them.
+fn type_during_read(program: HostProcess, pieces: [Piece], keys: Str) {
+  scenarios.set_disk_fault(:stalled("day.jsonl"))
+  scenarios.wait(1.6s)
+  for sent in pieces { send(sent) }
+  program.type_text(keys)
+  scenarios.set_disk_fault(:ok)
+}
+
+test "a withdrawal reaches the list of fixes after many ticks" with scenarios {
+  with_desk(() => {
+    program = start_on_fix()
+    tap_space(program)
+    send(withdraw_paragraph(3, 1, 3))
+    expect_fixes(program, ["Paragraph 3", "Paragraph 2  DONE"], "1 open fix, 1 urgent")
+    expect screen(program).contains("WITHDRAWN by piece 3") and is_selected(program, "Paragraph 2")
+  })
+}
+
+test "a withdrawal reaches the list of fixes while Space is held, and isn't ticked" with scenarios {
+  with_desk(() => {
+    program = start_on_fix()
+    scenarios.set_disk_fault(:slow(each(1ms, 10ms)))
+    hold_space(program, 5s)
+    send(withdraw_paragraph(3, 1, 3))
+    hold_space(program, 3s)
+    for _ in 0..7 {
+      expect fixes(program)[0] == "Paragraph 3" and is_selected(program, "Paragraph 2")
+      hold_space(program, 1s)
+    }
+
+    send(withdraw_paragraph(4, 1, 1))
+    expect_fixes(program, ["Paragraph 1", "Paragraph 3", "Paragraph 2"], "3 open fixes, 3 urgent")
+    expect screen(program).count("WITHDRAWN") == 2
+  })
+}
+
+test "a colleague's save and a missing piece reach the list of fixes after many ticks"
+    with scenarios {
+  with_desk(() => {
+    first = start_on_fix()
+    tap_space(first)
+    second = start()
+    press(second, ctrl_t, "Paragraph 2  DONE")
+    press(second, " ", "1 open fix")
+    expect_fixes(first, ["Paragraph 2"], "1 open fix, 1 urgent")
+
+    send(add(4, ["The quay is shut."]))
+    for program in [first, second] {
+      expect_fixes(program, ["Paragraph 2"], "1 story that may have more")
+      expect screen(program).contains("FIRE  may have more  INCOMPLETE: missing piece 3")
+    }
+  })
+}
+
+test "the list of fixes goes on following after a Space that waited on a read" with scenarios {
+  with_desk(() => {
+    program = start_on_fix()
+    type_during_read(program, [correct(3, 1, 2, "Three were hurt.")], " ")
+    expect_fixes(program, ["Paragraph 2  CHANGED AGAIN"], "1 open fix, 1 urgent")
+    expect screen(program).contains("now Three were hurt.")
+    send(withdraw_paragraph(4, 1, 3))
+    expect_fixes(program, ["Paragraph 3", "Paragraph 2  CHANGED AGAIN"], "2 open fixes, 2 urgent")
   })
 }
