@@ -4,8 +4,10 @@ import extra/tui
 import server/scenarios {
   HostProcess, becomes_true, read_file, run_command, start_command, write_file,
 }
-import ./desks { ctrl_t, down, left }
-import ./helpers { add, arrest, correct, demo_feed, feed_of, fire, six_hurt, withdraw_paragraph }
+import ./desks { ctrl_t, down, escape, left, up }
+import ./helpers {
+  Traffic, add, arrest, correct, demo_feed, feed_of, fire, six_hurt, withdraw_paragraph,
+}
 import ./piece { Piece }
 
 fn with_desk(scene: fn()) {
@@ -15,8 +17,11 @@ fn with_desk(scene: fn()) {
   })
 }
 
+// The height of a terminal that has room for all of a story's fixes.
+const tall = 60
+
 fn frame(program: HostProcess) -> tui.Frame {
-  var pane = tui.Pane.new(80, 24, 0)
+  var pane = tui.Pane.new(80, tall, 0)
   _ = pane.push(program.terminal_output().bytes)
   pane.frame(0)
 }
@@ -407,4 +412,75 @@ test "the list of fixes goes on following after a Space that waited on a read" w
     send(withdraw_paragraph(4, 1, 3))
     expect_fixes(program, ["Paragraph 3", "Paragraph 2  CHANGED AGAIN"], "2 open fixes, 2 urgent")
   })
+}
+
+type Keystroke = space | up | down | home | end | page_up | page_down
+
+table bytes_of(key: Keystroke) -> Str {
+  :space     => " "
+  :up        => up
+  :down      => down
+  :home      => "\x1b[H"
+  :end       => "\x1b[F"
+  :page_up   => "\x1b[5~"
+  :page_down => "\x1b[6~"
+}
+
+type Gap = Int where 0 <= it <= 1000
+type SyncTime = Int where 1 <= it <= 15
+
+// What can happen while the list of fixes is open.
+type Happening =
+  | wait(ms: Gap)
+  | key(Keystroke)
+  | space_held
+  | piece
+  | slow_piece(Keystroke?)
+  | colleague_ticks
+  | colleague_prints
+
+type Shift = List<Happening> where it.size <= 8
+
+test "whatever happens, the list of fixes soon shows what a desk that's just started would" (
+  traffic: Traffic,
+  shift: Shift,
+  sync_time: SyncTime,
+) with scenarios {
+  set_time_limit(120s)
+  with_desk(() => {
+    (mine, colleague) = (start_on_fix(), start("day.jsonl --edition late"))
+    mine.resize(80, tall)
+    scenarios.set_disk_fault(:slow(1ms * sync_time), optional: true)
+    var unsent =
+      helpers.arrivals(traffic)[1..].map(each => Piece { ..each, number: each.number + 1 })
+    unsent.reverse()
+    for happening in shift {
+      match happening {
+        :wait(ms) => scenarios.wait(1ms * ms)
+        :key(key) => mine.type_text(bytes_of(key))
+        :space_held => hold_space(mine, 1s)
+        :piece => if unsent.pop() is some(sent) { send(sent) }
+        :slow_piece(key) => {
+          keys = if key is some(typed) { bytes_of(typed) } else { "" }
+          if unsent.pop() is some(sent) { type_during_read(mine, [sent], keys) }
+          scenarios.set_disk_fault(:slow(1ms * sync_time), optional: true)
+        }
+        :colleague_ticks => colleague.type_text("{ctrl_t} ")
+        :colleague_prints => colleague.type_text("{escape.repeat(4)}\r{left}b")
+      }
+    }
+
+    expect_up_to_date(mine)
+    send(withdraw_paragraph(13, 1, 3))
+    expect_up_to_date(mine)
+  })
+}
+
+fn expect_up_to_date(program: HostProcess) {
+  scenarios.wait(3s)
+  shown = screen(program)
+  fresh = start()
+  fresh.resize(80, tall)
+  press(fresh, ctrl_t, "may have more")
+  expect shown == screen(fresh)
 }
