@@ -23,6 +23,7 @@
 9. No key that I or a colleague press loses an urgent fix that nobody has ticked.
 10. A tick never hides a change that I hadn't seen.
 11. Work on one edition never alters another's bookmarks or ticks.
+12. The list of fixes never stays out of date without a warning.
 
 ## Other rules
 - Withdrawn text never comes back within its story, even in a later piece. So if a paragraph was
@@ -105,8 +106,10 @@
 - A ticked fix is open, and says CHANGED AGAIN, while it shows a correction, a fate, a wording, or a
   WITHDRAWN or HELD label that it didn't when it was ticked. A late correction counts, and so does
   such a label that names another piece. A different piece for DROPPED or REWORDED doesn't.
-- A Space that I press while the screen is paused, to read or save a file, ticks the fix as it was
-  shown before the pause.
+- The list of fixes shows a piece or a colleague's save within three seconds, plus the time that it
+  takes to read the files, even while keys and pieces keep coming.
+- Keys that I press while the screen is paused, to read or save a file, act on the list of fixes as
+  it was shown before the pause. So a Space among them ticks the fix as it was then.
 - Every "to fix" count is of open fixes in all editions, and a star with any isn't green.
 - `b` and `x` refuse to replace or remove a bookmark that has an open urgent fix. A new bookmark has
   no ticks. Bookmarking the same version, with the same number and text, changes nothing.

@@ -117,8 +117,9 @@ are given. They don't rule out a crash.
   is only tested.
 
 **A fix**
-- Each change to a bookmark is one fix, and the list of fixes has them all when it's made. Keeping
-  that list up to date, its order and its counts are only tested.
+- Each change to a bookmark is one fix, and the list of fixes always has them all, by the feed and
+  the bookmarks that were last read. Tab hides only the done ones. How soon the files are read
+  again, and the list's order and counts, are only tested.
 - A fix is urgent if its paragraph is withdrawn, held or has had a correction, or if the printed or
   the current text is withdrawn or has withdrawn sentences. No other is.
 - A fix is done only if its tick records its fate, its current wording and all its corrections, and

@@ -1,6 +1,6 @@
 // The state of the interface, and what the editor can do to it. There are no ports here.
 import ./bookmark_file { Action, Bookmarks }
-import ./checklist { Checklist }
+import ./checklist { Checklist, Step }
 import ./edition { Edition }
 import ./feed { Dispatch, Feed }
 import ./printing { Printing }
@@ -23,7 +23,10 @@ pub type App {
   // The story that's open, if one is.
   pub reading: Reading? = none,
   // The list of fixes, while it's on the screen or `reading` was opened from it.
-  pub checklist: Checklist? = none,
+  pub readonly checklist: Checklist? = none,
+  // That list as it was before the screen paused to read or save a file. The keys that were typed
+  // meanwhile act on this one, so that a Space ticks what the editor was looking at.
+  earlier_checklist: Checklist? = none,
   // The story to return to from the list of fixes.
   left_open: Reading? = none,
   // What has been typed so far, while another edition is being asked for.
@@ -39,6 +42,8 @@ pub type App {
   // **What's listed, and what has changed since print, is never out of date.**
   claim identical(@printings, review_all(@feed, @bookmarks))
   claim @listed == listing(@feed, @printings, @typed, @lists_only_printed)
+  // **Nor is the list of fixes.**
+  claim if @checklist is some(list) { list.is_made_from(@feed, @printings) }
   // **A piece that has been read is never forgotten.**
   claim every method { @feed.keeps(old @feed) }
 
@@ -111,10 +116,10 @@ pub fn App.set_feed(edit self, take feed: Feed) {
   chosen = @selected_name()
   @printings = review_all(feed, @bookmarks)
   @feed = Frozen.of(feed)
+  update_checklist(edit @checklist, edit @earlier_checklist, @feed, @printings)
   @listed = listing(@feed, @printings, @typed, @lists_only_printed)
   @select(chosen)
   @update_reading()
-  @outdate_checklist()
 }
 
 // The notice warns an editor who is about to bookmark a version that they haven't read.
@@ -138,27 +143,47 @@ pub fn App.set_bookmarks(edit self, take bookmarks: Bookmarks) {
   chosen = @selected_name()
   @printings = review_all(@feed, bookmarks)
   @bookmarks = Frozen.of(bookmarks)
+  update_checklist(edit @checklist, edit @earlier_checklist, @feed, @printings)
   @listed = listing(@feed, @printings, @typed, @lists_only_printed)
   @select(chosen)
-  @outdate_checklist()
 }
 
-// While the list of fixes is on the screen, its page chooses when to update it.
-fn App.outdate_checklist(edit self) {
-  is_covered = @reading is not none or @typed_edition is not none or @shows_damage
-  if is_covered { return @update_checklist() }
-  if edit @checklist is some(list) { list.freshness = :behind }
+// Makes the list afresh, and keeps what it was before the first pause that has keys waiting.
+fn update_checklist(
+  edit shown: Checklist?,
+  edit earlier: Checklist?,
+  feed: Frozen<Feed>,
+  printings: Map<Text, List<Printing>>,
+) {
+  edit list = shown else return
+  previous = replace(edit list, Checklist.new(feed, printings))
+  before = earlier.take() else previous
+  list.follow(before)
+  earlier = before
 }
 
-pub fn App.update_checklist(edit self) {
-  if edit @checklist is some(list) { list.update(@feed, @printings) }
+// Returns the list of fixes that the next key was meant for.
+pub fn App.keyed_checklist(self) -> read Checklist? { @earlier_checklist else @checklist }
+
+pub fn App.steer(edit self, step: Step) {
+  edit list = @checklist else return
+  edit earlier = @earlier_checklist else return list.apply(step)
+  earlier.apply(step)
+  list.follow(earlier)
 }
+
+// True from a pause until `resume`.
+pub fn App.is_catching_up(self) -> Bool { @earlier_checklist is not none }
+
+// Call this once the keys that were typed during a pause have all been handled.
+pub fn App.resume(edit self) { @earlier_checklist = none }
 
 // Call this once the editor's request has been saved, with what the file then has.
 pub fn App.confirm_saved(edit self, take bookmarks: Bookmarks, action: Action) {
   @set_bookmarks(bookmarks)
-  if action is :tick(tick) and edit @checklist is some(list) {
-    list.mark_selected(if tick.seen is none { :open } else { :done })
+  if action is :tick(tick) and edit @earlier_checklist is some(earlier) {
+    earlier.mark_selected(if tick.seen is none { :open } else { :done })
+    if edit @checklist is some(list) { list.follow(earlier) }
   }
 
   edit open = @reading else return
@@ -212,14 +237,14 @@ pub fn App.open_checklist(edit self) {
 }
 
 pub fn App.close_checklist(edit self) {
-  @checklist = none
+  (@checklist, @earlier_checklist) = (none, none)
   @reading = @left_open.take()
   @update_reading()
 }
 
 // Opens the story that's selected in the list of fixes.
 pub fn App.open_fix(edit self) {
-  row = @checklist?.selected_row() else return
+  row = @keyed_checklist()?.selected_row() else return
   dispatch = @feed.find(row.name) else return
   @reading = Reading.new(dispatch)
 }

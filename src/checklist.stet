@@ -15,9 +15,6 @@ fn Row.place(self) -> (Text, Text, Size) {
 
 fn Row.rank(self) -> Int { Int(@owed?.gravity() else return Gravity.all.size) }
 
-// The rows are `behind` once the feed or the bookmarks change, and then `due` for an update.
-pub type Freshness = current | behind | due
-
 pub type Checklist {
   // The one that the rows were made from.
   feed: Frozen<Feed>,
@@ -28,7 +25,15 @@ pub type Checklist {
   pub readonly selected: Size = 0,
   // How many lines the selected row has scrolled, if it's taller than the screen.
   pub readonly scrolled: Size = 0,
-  pub freshness: Freshness = :current,
+}
+  // **Only a fix that's done is ever hidden.**
+  claim @rows.value == if @hides_done { not_done(@all_rows.value) } else { @all_rows.value }
+
+// What a key does to the list.
+pub type Step = select(index: Int) | scroll_to(line: Size) | toggle_done
+
+pub spec fn Checklist.is_made_from(self, feed: Feed, printings: Map<Text, List<Printing>>) -> Bool {
+  identical(@feed.value, feed) and @all_rows.value == rows_of(feed, printings)
 }
 
 pub fn Checklist.new(feed: Frozen<Feed>, printings: Map<Text, List<Printing>>) -> Checklist {
@@ -65,42 +70,42 @@ fn rows_of(feed: Feed, printings: Map<Text, List<Printing>>) -> List<Row> {
   rows
 }
 
-pub fn Checklist.update(edit self, feed: Frozen<Feed>, printings: Map<Text, List<Printing>>) {
-  @feed = feed
-  @all_rows = Frozen.of(rows_of(feed, printings))
-  @freshness = :current
-  @list_afresh()
+fn not_done(rows: [Row]) -> List<Row> { rows.filter(row => row.owed?.progress != :done) }
+
+// Keeps these rows, and puts the editor where they are in the earlier list.
+pub fn Checklist.follow(edit self, earlier: Checklist) {
+  all_rows = @all_rows
+  self = Checklist { ..earlier, feed: @feed }
+  @list_afresh(all_rows, earlier.hides_done)
 }
 
-// Shows the editor's own tick on the selected fix, without waiting for an update.
+// Records the editor's own tick on the selected fix, and no other change.
 pub fn Checklist.mark_selected(edit self, progress: Progress) {
   place = @selected_row()?.place()
-  @all_rows.edit_value(rows => {
-    for edit row in rows {
-      if row.place() != place { continue }
-      if edit row.owed is some(owed) { owed.progress = progress }
-    }
-  })
+  var rows = copy @all_rows.value
+  for edit row in rows {
+    if row.place() != place { continue }
+    if edit row.owed is some(owed) { owed.progress = progress }
+  }
 
-  @list_afresh()
+  @list_afresh(Frozen.of(rows), @hides_done)
 }
 
-pub fn Checklist.toggle_done(edit self) {
-  @hides_done = not @hides_done
-  @list_afresh()
+pub fn Checklist.apply(edit self, step: Step) {
+  match step {
+    :select(index) => @select(index)
+    :scroll_to(line) => @scrolled = line
+    :toggle_done => @list_afresh(@all_rows, not @hides_done)
+  }
 }
 
 // The selection stays on its row if that's still there, and otherwise where it was.
-fn Checklist.list_afresh(edit self) {
+fn Checklist.list_afresh(edit self, all_rows: Frozen<List<Row>>, hides_done: Bool) {
   chosen: Row? = @selected_row()
   place = chosen?.place()
-  @rows = if @hides_done {
-    Frozen.of(@all_rows.value.filter(row => row.owed?.progress != :done))
-  } else {
-    @all_rows
-  }
-
-  if @rows.value.find_where(row => row.place() == place) is some(found) { @selected = found }
+  (@all_rows, @hides_done) = (all_rows, hides_done)
+  @rows = if hides_done { Frozen.of(not_done(all_rows.value)) } else { all_rows }
+  @selected = @rows.value.find_where(row => row.place() == place) else @nearest(@selected)
 
   // A fix that has changed is shown from the top, where its labels are.
   if @selected_row()?.owed?.gist != chosen?.owed?.gist or @selected_row()?.place() != place {
@@ -108,16 +113,19 @@ fn Checklist.list_afresh(edit self) {
   }
 }
 
-pub fn Checklist.select(edit self, index: Size) {
-  if index != @selected { (@selected, @scrolled) = (index, 0) }
+// The selection stops at each end of the list.
+fn Checklist.nearest(self, index: Int) -> Size { max(min(index, @rows.value.size - 1), 0) }
+
+fn Checklist.select(edit self, index: Int) {
+  if @nearest(index) != @selected { (@selected, @scrolled) = (@nearest(index), 0) }
 }
 
-// Scrolls a row that's `overflow` lines too tall. Returns false if it can't go that way.
-pub fn Checklist.scroll(edit self, distance: Int, overflow: Size) -> Bool {
+// Returns where a row that's `overflow` lines too tall scrolls to, or none if it can't go that way.
+pub fn Checklist.scrolled_by(self, distance: Int, overflow: Size) -> Size? {
   // The screen may have grown.
   before = min(@scrolled, overflow)
-  @scrolled = (before + distance).clamp(0, overflow)
-  @scrolled != before
+  after = (before + distance).clamp(0, overflow)
+  if after == before { none } else { after }
 }
 
 pub fn Checklist.selected_row(self) -> read Row? { @rows.value.get(@selected) }

@@ -4,7 +4,6 @@ import extra/tui { Frame }
 import ./app { App }
 import ./bookmark_file { Bookmarks, Request }
 import ./feed { Feed }
-import ./fixes_view
 import ./helpers { demo_feed }
 import ./piece { Piece }
 import ./view
@@ -34,16 +33,11 @@ fn save(edit state: App, edit saved: Bookmarks, request: Request) {
   state.confirm_saved(saved, request.action)
 }
 
-// Returns the text on the screen after these keys, once it has settled.
+// Returns the text on the screen after these keys.
 pub fn Desk.press(edit self, keys: Str) -> Text {
   @session.send_keys(keys, uses_alt: false)
-  var frame = @render()
-  for _ in 0..2 {
-    if @state.checklist?.freshness is none | some(:current) { break }
-    @session.advance(fixes_view.update_delay)
-    frame = @render()
-  }
-
+  frame = @render()
+  @state.resume()
   frame.text()
 }
 

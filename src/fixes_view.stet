@@ -3,19 +3,22 @@ import extra/term_ui as ui
 import extra/tui { Run }
 import ./app { App }
 import ./bookmark_file { Request, Tick }
-import ./checklist { Checklist, Row }
+import ./checklist { Checklist, Row, Step }
 import ./feed { Dispatch }
 import ./look { run }
 
 const scrollbar_width = 2
 
-pub const update_delay = 20ms
-
 pub fn show(edit state: App) -> Request? {
-  edit list = state.checklist else panic("this page only opens with a checklist")
+  list = state.checklist else panic("this page only opens with a checklist")
+  keyed = state.keyed_checklist() else panic("this page only opens with a checklist")
   heading(list.rows.value)
   ui.separator()
-  ui.with_size((columns, height) => items(edit list, max(columns - scrollbar_width, 1), height))
+  var step: Step? = none
+  ui.with_size((columns, height) => {
+    step = items(list, keyed, max(columns - scrollbar_width, 1), height)
+  })
+
   look.key_help([
     ("↑↓", "move"),
     ("Space", "tick or untick"),
@@ -23,20 +26,12 @@ pub fn show(edit state: App) -> Request? {
     ("Tab", if list.hides_done { "show ticked" } else { "hide ticked" }),
     ("Esc", "back"),
   ])
-  if ui.is_pressed(:char(' ')) { return toggle_tick(try list.selected_row()) }
-  if ui.is_pressed(:tab) { list.toggle_done() }
-  if is_time_to_update(edit list) { state.update_checklist() }
+  if ui.is_pressed(:char(' ')) { return toggle_tick(try keyed.selected_row()) }
+  if ui.is_pressed(:tab) { step = :toggle_done }
+  if step is some(taken) { state.steer(taken) }
   if ui.is_pressed(:enter) { state.open_fix() }
   if ui.is_pressed(:escape) { state.close_checklist() }
   none
-}
-
-// Keys wait while a file is read or saved. The list stays as it was for a moment afterward, so that
-// a Space among them ticks what the editor was looking at.
-fn is_time_to_update(edit list: Checklist) -> Bool {
-  // A timer counts from the start of its event, so after a slow read, the first is already over.
-  if list.freshness is :behind and ui.after("resume", 1ms) { list.freshness = :due }
-  list.freshness is :due and ui.after("update", update_delay)
 }
 
 fn toggle_tick(row: Row) -> Request? {
@@ -62,21 +57,24 @@ fn heading(rows: [Row]) {
   ])
 }
 
-fn items(edit list: Checklist, columns: Size, height: Size) {
+// Draws `list`, and returns what a key does to `keyed`, which may have other rows.
+fn items(list: Checklist, keyed: Checklist, columns: Size, height: Size) -> Step? {
   // An item that's too tall scrolls between its first line and a last one that says what's left.
   room = max(height - 2, 1)
+  var step: Step? = none
   ui.intercept_keys(event => {
-    distance = match event {
-      :key(:down, :plain) => 1
-      :key(:up, :plain) => -1
-      :key(:page_down, :plain) => room
-      :key(:page_up, :plain) => -room
-      else => return false
+    :key(key, :plain) = event else return false
+    step = match key {
+      :down => scrolling(keyed, 1, columns, room) else :select(keyed.selected + 1)
+      :up => scrolling(keyed, -1, columns, room) else :select(keyed.selected - 1)
+      :page_down => scrolling(keyed, room, columns, room)
+      :page_up => scrolling(keyed, -room, columns, room)
+      :home => :select(0)
+      :end => :select(keyed.rows.value.size - 1)
+      else => none
     }
 
-    row = list.selected_row() else return false
-    overflow = max(lines_of(row, list.dispatch_of(row), columns).size - 1 - room, 0)
-    list.scroll(distance, overflow)
+    step is not none
   })
 
   selected = ui.list("fixes", list.rows.value.size, list.selected, index => {
@@ -85,7 +83,15 @@ fn items(edit list: Checklist, columns: Size, height: Size) {
     item(lines_of(row, list.dispatch_of(row), columns), scrolled, room)
   })
 
-  list.select(selected)
+  // Only the widget knows how many rows make a page.
+  if selected == list.selected { step } else { :select(keyed.selected + selected - list.selected) }
+}
+
+// Returns none if the selected row can't scroll that way.
+fn scrolling(list: Checklist, distance: Int, columns: Size, room: Size) -> Step? {
+  row = try list.selected_row()
+  overflow = max(lines_of(row, list.dispatch_of(row), columns).size - 1 - room, 0)
+  :scroll_to(try list.scrolled_by(distance, overflow))
 }
 
 fn item(lines: [List<Run>], scrolled: Size, room: Size) {

@@ -11,6 +11,7 @@ import ./bookmark_file { Request }
 import ./edition { Edition }
 import ./feed { Feed }
 import ./follow { Follower }
+import ./keyboard { Backlog, Keyboard, Waiting }
 import ./view
 
 // Shows the stories in FEED as they now stand.
@@ -88,15 +89,25 @@ fn save(edit state: State, paths: Paths, request: Request) {
   state.app.confirm_saved(saved, request.action)
 }
 
+fn show(edit state: State, paths: Paths) {
+  if Backlog.take_lull() { state.app.resume() }
+  if view.show(edit state.app) is some(request) { save(edit state, paths, request) }
+
+  if ui.every("follow", follow_interval) { reload(edit state, paths) }
+
+  // A lull shows only when a timer ends the wait for a key.
+  if state.app.is_catching_up() { _ = ui.every("lull", 1ms) }
+}
+
 fn run_on_screen(edit state: State, paths: Paths) -> ui.Ending {
   // The mouse is left to the terminal, so that an editor can select and copy text.
   options = ui.Options { uses_mouse: false, uses_alt: false }
-  (ending, received) = terminal.full_screen(time_to_stop, screen => with ScreenIo = screen.io() {
-    ui.run(edit state, options, (edit draft, edit provider) => with ui.View = edit provider {
-      if view.show(edit draft.app) is some(request) { save(edit draft, paths, request) }
-
-      if ui.every("follow", follow_interval) { reload(edit draft, paths) }
-    })
+  (ending, received) = terminal.full_screen(time_to_stop, screen => {
+    with Backlog = Waiting {}, ScreenIo = screen.io(), ScreenIo = Keyboard {} {
+      ui.run(edit state, options, (edit draft, edit provider) => with ui.View = edit provider {
+        show(edit draft, paths)
+      })
+    }
   })
 
   // If a signal stopped the program, it exits by that signal once main has returned.

@@ -1,0 +1,25 @@
+// Keys wait while the screen is paused to read or save a file. This tells when none is left.
+import screen_io { ScreenIo }
+
+pub shared port Backlog = Waiting { note_lull, take_lull }
+
+pub data Waiting { has_lull: Bool = false }
+
+pub fn Waiting.note_lull(edit self) { @has_lull = true }
+
+// Returns true once, after the screen has been drawn and no key was found waiting. Any later key
+// was typed with that screen in view.
+pub fn Waiting.take_lull(edit self) -> Bool { replace(edit @has_lull, false) }
+
+// Stands between the terminal and `ui.run`, which reads after it draws, until a timer is due.
+pub data Keyboard {}
+
+pub Keyboard is ScreenIo {
+  fn read(self, max_bytes: Size) -> ScreenIo.read {
+    answer = ScreenIo.read(max_bytes)
+    if answer is :canceled | :timed_out { Backlog.note_lull() }
+    answer
+  }
+
+  forward size, palette, is_full_screen, hold, release, draw, write, wait_for_resize, suspend
+}
