@@ -385,6 +385,23 @@ test "a withdrawal reaches the list of fixes while Space is held, and isn't tick
   })
 }
 
+test "a withdrawal reaches the list of fixes while Spaces come faster than they're saved"
+    with scenarios {
+  with_desk(() => {
+    program = start_on_fix()
+    scenarios.set_disk_fault(:slow(each(50ms, 100ms, 200ms)))
+    hold_space(program, 5s)
+    send(withdraw_paragraph(3, 1, 3))
+    hold_space(program, 3s)
+    expect fixes(program)[0] == "Paragraph 3"
+
+    // Every Space still counts, and none is for the new fix.
+    program.type_text(" ")
+    scenarios.wait(120s)
+    expect_fixes(program, ["Paragraph 3", "Paragraph 2  DONE"], "1 open fix, 1 urgent")
+  })
+}
+
 test "a colleague's save and a missing piece reach the list of fixes after many ticks"
     with scenarios {
   with_desk(() => {

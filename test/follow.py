@@ -35,9 +35,7 @@ class Desk(Program):
             feed.write(line("FIRE", 1, "flash", paragraphs=FLASH))
             feed.write(line("FIRE", 2, "correct", piece=1, paragraph=2, text="Two were hurt."))
             feed.writelines(addition(f"S{at // 10}", at % 10 + 1) for at in range(other_pieces))
-        start = time.monotonic()
         super().__init__(self.feed, "--bookmarks", "marks.json")
-        self.load_time = time.monotonic() - start
         self.press("\r" + LEFT + "b" + FIXES, "1 open fix, 1 urgent")
 
     def quit(self):

@@ -104,3 +104,20 @@ timed("all fixes", lambda: program.press(FIXES, f"{STORIES:,} open fixes"))
 timed("tick", lambda: program.press(END + " ", f"{STORIES - 1:,} open fixes"))
 timed("hide", lambda: program.press("\t", "show ticked"))
 program.quit()
+
+
+def hold_space(seconds):
+    for _ in range(round(seconds * 30)):
+        program.type(" ")
+        program.watch(1 / 30)
+
+
+# With so many bookmarks, Spaces come faster than they can be saved.
+program = Program("day.jsonl")
+program.press(FIXES, "urgent, 0 stories that may have more")
+hold_space(4)
+with open("day.jsonl", "a") as feed:
+    feed.write(piece("STORY-0", 9, "add", paragraphs=paragraphs(1)))
+hold_space(3 + 2 * program.load_time)
+assert "1 story that may have more" in program.screen(), program.screen()
+program.kill()

@@ -4,6 +4,7 @@ import os
 import pty
 import re
 import select
+import signal
 import struct
 import termios
 import time
@@ -30,12 +31,14 @@ def blank_screen():
 class Program:
     def __init__(self, *arguments):
         self.cells, self.undrawn = blank_screen(), b""
+        start = time.monotonic()
         self.pid, self.terminal = pty.fork()
         if self.pid == 0:
             fcntl.ioctl(0, termios.TIOCSWINSZ, struct.pack("HHHH", ROWS, COLUMNS, 0, 0))
             program = os.environ["PROGRAM"]
             os.execve(program, [program, *arguments], {**os.environ, "TERM": "xterm"})
         self.wait_for("Search:")
+        self.load_time = time.monotonic() - start
 
     def type(self, keys):
         os.write(self.terminal, keys.encode())
@@ -88,6 +91,10 @@ class Program:
                 output += self.read()
             else:
                 self.type(REDRAW)
+
+    def kill(self):
+        os.kill(self.pid, signal.SIGKILL)
+        os.waitpid(self.pid, 0)
 
     def quit(self):
         self.type(QUIT)
