@@ -501,3 +501,27 @@ fn expect_up_to_date(program: HostProcess) {
   press(fresh, ctrl_t, "may have more")
   expect shown == screen(fresh)
 }
+
+type Repeat = Int where 10 <= it <= 200
+type LongSyncTime = Int where 1 <= it <= 400
+
+test "whatever keys keep coming, and however slow the disk, a withdrawal shows in three seconds" (
+  keys: [Keystroke; 3],
+  repeat: Repeat,
+  sync_time: LongSyncTime,
+  lead: Gap,
+) with scenarios {
+  set_time_limit(120s)
+  with_desk(() => {
+    program = start_on_fix()
+    scenarios.set_disk_fault(:slow(1ms * sync_time), optional: true)
+    sent_at = 5 * lead / repeat
+    for at in 0..sent_at + 3000 / repeat {
+      if at == sent_at { send(withdraw_paragraph(3, 1, 3)) }
+      program.type_text(bytes_of(keys[at % 3]))
+      scenarios.wait(1ms * repeat)
+    }
+
+    expect screen(program).contains("WITHDRAWN by piece 3")
+  })
+}
