@@ -30,9 +30,12 @@ const time_to_stop = 5s
 
 const follow_interval = 1s
 
+// How long keys have to themselves between two reads, if those are slow.
+const time_for_keys = 500ms
+
 data Paths { feed: Path, bookmarks: Path }
 
-type State { app: App, feed: Follower, bookmarks: Follower }
+type State { app: App, feed: Follower, bookmarks: Follower, interval: Duration = follow_interval }
 
 type Failure { message: LogLine }
 
@@ -92,8 +95,14 @@ fn save(edit state: State, paths: Paths, request: Request) {
 fn show(edit state: State, paths: Paths) {
   if Backlog.take_lull() { state.app.resume() }
   if view.show(edit state.app) is some(request) { save(edit state, paths, request) }
+  Backlog.set_paced(state.app.checklist is not none)
 
-  if ui.every("follow", follow_interval) { reload(edit state, paths) }
+  // A timer's next beat can't be put off, so each interval has its own timer.
+  if ui.every("follow {state.interval}", state.interval) {
+    start = Clock.monotonic()
+    reload(edit state, paths)
+    state.interval = max(follow_interval, Clock.monotonic() - start + time_for_keys)
+  }
 
   // A lull shows only when a timer ends the wait for a key.
   if state.app.is_catching_up() { _ = ui.every("lull", 1ms) }

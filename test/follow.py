@@ -5,7 +5,7 @@ import os
 import random
 import time
 
-from terminal import FIXES, LEFT, Program
+from terminal import FIXES, LEFT, UP, Program
 
 FLASH = [
     "The fire began in a paint store on the quay.",
@@ -63,13 +63,26 @@ class Desk(Program):
         print(f"{label}: {time.monotonic() - start:.2f} s")
 
 
-def withdrawal_while_growing(other_pieces, keys, heading):
-    desk = Desk(other_pieces)
+def withdraw_while_growing(desk, keys, heading):
     for _ in range(75):
         desk.grow(keys)
     desk.send(line("FIRE", 3, "withdraw", piece=1, paragraph=3))
-    wanted = ["Paragraph 3\n", "WITHDRAWN by piece 3", heading]
-    desk.expect_soon(f"withdrawal among {other_pieces:,} pieces", wanted, desk.grow)
+    desk.expect_soon("withdrawal", ["Paragraph 3\n", "WITHDRAWN by piece 3", heading], desk.grow)
+
+
+def ticks_while_growing():
+    desk = Desk(30_000)
+    withdraw_while_growing(desk, " ", "1 open fix, 1 urgent")
+    desk.quit()
+
+
+def reads_without_end():
+    desk = Desk(120_000)
+    withdraw_while_growing(desk, "", "2 open fixes, 2 urgent")
+
+    # The feed is always due to be read again, but waiting keys still have their turn.
+    desk.type(UP * 9 + " ")
+    desk.expect_soon("tick", ["Paragraph 3  DONE", "1 open fix, 1 urgent"], desk.grow)
     desk.quit()
 
 
@@ -86,6 +99,6 @@ def space_during_read():
     desk.quit()
 
 
-withdrawal_while_growing(30_000, " ", "1 open fix, 1 urgent")
-withdrawal_while_growing(120_000, "", "2 open fixes, 2 urgent")
+ticks_while_growing()
+reads_without_end()
 space_during_read()

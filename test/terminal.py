@@ -16,6 +16,7 @@ CLEAR_LINE = b"\x1b[2K"
 FRAME_END = b"\x1b[?2026l"
 ROWS, COLUMNS = 30, 100
 ESCAPE = "\x1b"
+UP = "\x1b[A"
 LEFT = "\x1b[D"
 END = "\x1b[F"
 EDITION = "\x0e"
