@@ -95,7 +95,6 @@ fn save(edit state: State, paths: Paths, request: Request) {
 fn show(edit state: State, paths: Paths) {
   if Backlog.take_lull() { state.app.resume() }
   if view.show(edit state.app) is some(request) { save(edit state, paths, request) }
-  Backlog.set_paced(state.app.checklist is not none)
 
   // A timer's next beat can't be put off, so each interval has its own timer.
   if ui.every("follow {state.interval}", state.interval) {
@@ -104,8 +103,11 @@ fn show(edit state: State, paths: Paths) {
     state.interval = max(follow_interval, Clock.monotonic() - start + time_for_keys)
   }
 
-  // A lull shows only when a timer ends the wait for a key.
-  if state.app.is_catching_up() { _ = ui.every("lull", 1ms) }
+  is_catching_up = state.app.is_catching_up()
+  Backlog.set_needs(paces: state.app.checklist is not none, wants_lull: is_catching_up)
+
+  // This brings the next event forward, so that an earlier feed is soon freed.
+  if is_catching_up { _ = ui.every("resume", 1ms) }
 }
 
 fn run_on_screen(edit state: State, paths: Paths) -> ui.Ending {

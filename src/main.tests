@@ -350,9 +350,9 @@ fn hold_space(program: HostProcess, time: Duration) {
 
 // Sends the pieces, and types the keys while the screen is paused to read them.
 fn type_during_read(program: HostProcess, pieces: [Piece], keys: Str) {
+  for sent in pieces { send(sent) }
   scenarios.set_disk_fault(:stalled("day.jsonl"))
   scenarios.wait(1.6s)
-  for sent in pieces { send(sent) }
   program.type_text(keys)
   scenarios.set_disk_fault(:ok)
 }
