@@ -525,3 +525,13 @@ test "whatever keys keep coming, and however slow the disk, a withdrawal shows i
     expect screen(program).contains("WITHDRAWN by piece 3")
   })
 }
+
+test "a Space that waited on a read ticks nothing new, even if it had to open the list first"
+    with scenarios {
+  with_desk(() => {
+    program = start_on_fix()
+    press(program, escape, "now Two were hurt.")
+    type_during_read(program, [withdraw_paragraph(3, 1, 2)], "{ctrl_t} ")
+    expect_fixes(program, ["Paragraph 2  CHANGED AGAIN"], "1 open fix, 1 urgent")
+  })
+}
