@@ -16,6 +16,17 @@ pub const escape = "\x1b"
 pub const ctrl_n = "\x0e"
 pub const ctrl_t = "\x14"
 
+// The keys that move or tick in the list of fixes.
+pub table Keystroke | bytes: Str {
+  space             | " "
+  up                | up
+  down              | down
+  home              | "\x1b[H"
+  end               | "\x1b[F"
+  page_up           | "\x1b[5~"
+  page_down         | "\x1b[6~"
+}
+
 pub data Desk { state: App, session: ui.Session, saved: Bookmarks = Bookmarks {} }
 
 pub fn Desk.new(contents: [u8] = demo_feed, size: (Int, Int) = (100, 30)) -> Desk {

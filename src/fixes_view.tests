@@ -1,5 +1,5 @@
 import ./bookmark_file { Bookmarks }
-import ./desks { Desk, ctrl_n, ctrl_t, down, escape, left, up }
+import ./desks { Desk, Keystroke, ctrl_n, ctrl_t, down, escape, left, up }
 import ./edition { Edition }
 import ./feed { Feed }
 import ./helpers {
@@ -408,4 +408,47 @@ fn Desk.expect_same_as_changes(edit self, fixes: [OnScreen]) {
       expect changes.contains(whole.words().list().join(" "))
     }
   }
+}
+
+type Press = key(Keystroke) | tab | enter | escape | ctrl_t
+type Typing = List<Press> where it.size <= 6
+
+fn bytes_of(typing: Typing) -> Text {
+  var bytes = ""
+  for press in typing {
+    bytes.add(match press {
+      :key(key) => key.bytes
+      :tab => "\t"
+      :enter => "\r"
+      :escape => escape
+      :ctrl_t => ctrl_t
+    })
+  }
+
+  bytes
+}
+
+test "keys that wait on a read make the ticks that they would have made just before it" (
+  traffic: Traffic,
+  already: u8,
+  before: Typing,
+  waiting: Typing,
+) {
+  set_time_limit(120s)
+  pieces = helpers.arrivals(traffic)
+  var saves = List<Bookmarks>()
+  for is_late in [false, true] {
+    var desk = desks.desk_with(pieces[..1])
+    _ = desk.press("\rb{escape}{ctrl_t}")
+    _ = desk.reread(pieces[..1 + Int(already) % pieces.size])
+    _ = desk.press(bytes_of(before))
+    if is_late {
+      desk.state.set_feed(Feed.read(helpers.feed_of("QUAY", pieces)))
+    }
+
+    _ = desk.press("{bytes_of(waiting)}{ctrl_t} ")
+    saves.push(desk.saved)
+  }
+
+  expect saves[0] == saves[1]
 }

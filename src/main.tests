@@ -4,7 +4,7 @@ import extra/tui
 import server/scenarios {
   HostProcess, becomes_true, read_file, run_command, start_command, write_file,
 }
-import ./desks { ctrl_t, down, escape, left, up }
+import ./desks { Keystroke, ctrl_t, down, escape, left }
 import ./helpers {
   Traffic, add, arrest, correct, demo_feed, feed_of, fire, six_hurt, withdraw_paragraph,
 }
@@ -431,18 +431,6 @@ test "the list of fixes goes on following after a Space that waited on a read" w
   })
 }
 
-type Keystroke = space | up | down | home | end | page_up | page_down
-
-table bytes_of(key: Keystroke) -> Str {
-  :space     => " "
-  :up        => up
-  :down      => down
-  :home      => "\x1b[H"
-  :end       => "\x1b[F"
-  :page_up   => "\x1b[5~"
-  :page_down => "\x1b[6~"
-}
-
 type Gap = Int where 0 <= it <= 1000
 type SyncTime = Int where 1 <= it <= 15
 
@@ -474,11 +462,11 @@ test "whatever happens, the list of fixes soon shows what a desk that's just sta
     for happening in shift {
       match happening {
         :wait(ms) => scenarios.wait(1ms * ms)
-        :key(key) => mine.type_text(bytes_of(key))
+        :key(key) => mine.type_text(key.bytes)
         :space_held => hold_space(mine, 1s)
         :piece => if unsent.pop() is some(sent) { send(sent) }
         :slow_piece(key) => {
-          keys = if key is some(typed) { bytes_of(typed) } else { "" }
+          keys = if key is some(typed) { typed.bytes } else { "" }
           if unsent.pop() is some(sent) { type_during_read(mine, [sent], keys) }
           scenarios.set_disk_fault(:slow(1ms * sync_time), optional: true)
         }
@@ -518,7 +506,7 @@ test "whatever keys keep coming, and however slow the disk, a withdrawal shows i
     sent_at = 5 * lead / repeat
     for at in 0..sent_at + 3000 / repeat {
       if at == sent_at { send(withdraw_paragraph(3, 1, 3)) }
-      program.type_text(bytes_of(keys[at % 3]))
+      program.type_text(keys[at % 3].bytes)
       scenarios.wait(1ms * repeat)
     }
 
