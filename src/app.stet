@@ -7,6 +7,24 @@ import ./printing { Printing }
 import ./reading { Reading }
 import ./search { Query }
 
+// What the editor had before the screen paused to read or save a file. The keys that were typed
+// meanwhile act on its list of fixes, so that a Space ticks nothing that came with the pause.
+data Earlier { feed: Frozen<Feed>, bookmarks: Frozen<Bookmarks>, checklist: Checklist? }
+
+fn Earlier.new_checklist(self) -> Checklist { Checklist.new(@feed, review_all(@feed, @bookmarks)) }
+
+// The keys that follow the editor's own request expect it to have been carried out.
+fn Earlier.take_in(edit self, saved: Frozen<Bookmarks>, action: Action) {
+  @bookmarks = saved
+  var keyed = @checklist.take() else return
+  if action is :tick(tick) {
+    keyed.mark_selected(if tick.seen is none { :open } else { :done })
+    @checklist = keyed
+  } else {
+    @checklist = @new_checklist().following(keyed)
+  }
+}
+
 pub type App {
   // The state is copied at each key, so what's large is shared.
   pub readonly feed: Frozen<Feed>,
@@ -24,9 +42,8 @@ pub type App {
   pub reading: Reading? = none,
   // The list of fixes, while it's on the screen or `reading` was opened from it.
   pub readonly checklist: Checklist? = none,
-  // That list as it was before the screen paused to read or save a file. The keys that were typed
-  // meanwhile act on this one, so that a Space ticks what the editor was looking at.
-  earlier_checklist: Checklist? = none,
+  // Kept from a pause until no key is waiting.
+  earlier: Earlier? = none,
   // The story to return to from the list of fixes.
   left_open: Reading? = none,
   // What has been typed so far, while another edition is being asked for.
@@ -113,10 +130,11 @@ pub fn App.set_feed(edit self, take feed: Feed) {
   @has_lost_pieces = feed.lacks_piece_of(@feed)
   if @has_lost_pieces { return }
 
+  @pause()
   chosen = @selected_name()
   @printings = review_all(feed, @bookmarks)
   @feed = Frozen.of(feed)
-  update_checklist(edit @checklist, edit @earlier_checklist, @feed, @printings)
+  @checklist = checklist_of(@feed, @printings, @earlier)
   @listed = listing(@feed, @printings, @typed, @lists_only_printed)
   @select(chosen)
   @update_reading()
@@ -140,50 +158,56 @@ fn App.update_reading(edit self) {
 pub fn App.set_bookmarks(edit self, take bookmarks: Bookmarks) {
   claim @notices == old @notices
 
+  @pause()
   chosen = @selected_name()
   @printings = review_all(@feed, bookmarks)
   @bookmarks = Frozen.of(bookmarks)
-  update_checklist(edit @checklist, edit @earlier_checklist, @feed, @printings)
+  @checklist = checklist_of(@feed, @printings, @earlier)
   @listed = listing(@feed, @printings, @typed, @lists_only_printed)
   @select(chosen)
 }
 
-// Makes the list afresh, and keeps what it was before the first pause that has keys waiting.
-fn update_checklist(
-  edit shown: Checklist?,
-  edit earlier: Checklist?,
+fn App.pause(edit self) {
+  if @earlier is not none { return }
+  @earlier = Earlier { feed: @feed, bookmarks: @bookmarks, checklist: @checklist }
+}
+
+pub fn App.is_catching_up(self) -> Bool { @earlier is not none }
+
+// Call this once the keys that were typed during a pause have all been handled.
+pub fn App.resume(edit self) { @earlier = none }
+
+// Returns the list of fixes as it now is, with the editor where they are in the earlier one.
+fn checklist_of(
   feed: Frozen<Feed>,
   printings: Map<Text, List<Printing>>,
-) {
-  edit list = shown else return
-  previous = replace(edit list, Checklist.new(feed, printings))
-  before = earlier.take() else previous
-  list.follow(before)
-  earlier = before
+  earlier: Earlier?,
+) -> Checklist? {
+  keyed = try earlier?.checklist
+  Checklist.new(feed, printings).following(keyed)
 }
 
 // Returns the list of fixes that the next key was meant for.
-pub fn App.keyed_checklist(self) -> read Checklist? { @earlier_checklist else @checklist }
+pub fn App.keyed_checklist(self) -> read Checklist? {
+  if @earlier is some(earlier) { earlier.checklist } else { @checklist }
+}
 
 pub fn App.steer(edit self, step: Step) {
   edit list = @checklist else return
-  edit earlier = @earlier_checklist else return list.apply(step)
-  earlier.apply(step)
-  list.follow(earlier)
+  edit earlier = @earlier else return list.apply(step)
+  edit keyed = earlier.checklist else panic("both lists open and close together")
+  keyed.apply(step)
+  list = list.following(keyed)
 }
-
-// True from a pause until `resume`.
-pub fn App.is_catching_up(self) -> Bool { @earlier_checklist is not none }
-
-// Call this once the keys that were typed during a pause have all been handled.
-pub fn App.resume(edit self) { @earlier_checklist = none }
 
 // Call this once the editor's request has been saved, with what the file then has.
 pub fn App.confirm_saved(edit self, take bookmarks: Bookmarks, action: Action) {
   @set_bookmarks(bookmarks)
-  if action is :tick(tick) and edit @earlier_checklist is some(earlier) {
-    earlier.mark_selected(if tick.seen is none { :open } else { :done })
-    if edit @checklist is some(list) { list.follow(earlier) }
+  if edit @earlier is some(earlier) {
+    earlier.take_in(@bookmarks, action)
+    if edit @checklist is some(list) and earlier.checklist is some(keyed) {
+      list = list.following(keyed)
+    }
   }
 
   edit open = @reading else return
@@ -229,7 +253,8 @@ pub fn App.open_selected(edit self) {
 
 pub fn App.open_checklist(edit self) {
   if @checklist is none {
-    @checklist = Checklist.new(@feed, @printings)
+    if edit @earlier is some(earlier) { earlier.checklist = earlier.new_checklist() }
+    @checklist = checklist_of(@feed, @printings, @earlier) else Checklist.new(@feed, @printings)
     @left_open = @reading
   }
 
@@ -237,7 +262,8 @@ pub fn App.open_checklist(edit self) {
 }
 
 pub fn App.close_checklist(edit self) {
-  (@checklist, @earlier_checklist) = (none, none)
+  @checklist = none
+  if edit @earlier is some(earlier) { earlier.checklist = none }
   @reading = @left_open.take()
   @update_reading()
 }

@@ -72,11 +72,11 @@ fn rows_of(feed: Feed, printings: Map<Text, List<Printing>>) -> List<Row> {
 
 fn not_done(rows: [Row]) -> List<Row> { rows.filter(row => row.owed?.progress != :done) }
 
-// Keeps these rows, and puts the editor where they are in the earlier list.
-pub fn Checklist.follow(edit self, earlier: Checklist) {
-  all_rows = @all_rows
-  self = Checklist { ..earlier, feed: @feed }
-  @list_afresh(all_rows, earlier.hides_done)
+// Returns these rows, with the editor where they are in the earlier list.
+pub fn Checklist.following(self, earlier: Checklist) -> Checklist {
+  var list = Checklist { ..earlier, feed: @feed }
+  list.list_afresh(@all_rows, earlier.hides_done)
+  list
 }
 
 // Records the editor's own tick on the selected fix, and no other change.

@@ -61,14 +61,16 @@ fn heading(rows: [Row]) {
 fn items(list: Checklist, keyed: Checklist, columns: Size, height: Size) -> Step? {
   // An item that's too tall scrolls between its first line and a last one that says what's left.
   room = max(height - 2, 1)
+  (first, end) = ui.visible_items("fixes")
+  page = max(end - first - 1, 1)
   var step: Step? = none
   ui.intercept_keys(event => {
     :key(key, :plain) = event else return false
     step = match key {
       :down => scrolling(keyed, 1, columns, room) else :select(keyed.selected + 1)
       :up => scrolling(keyed, -1, columns, room) else :select(keyed.selected - 1)
-      :page_down => scrolling(keyed, room, columns, room)
-      :page_up => scrolling(keyed, -room, columns, room)
+      :page_down => scrolling(keyed, room, columns, room) else :select(keyed.selected + page)
+      :page_up => scrolling(keyed, -room, columns, room) else :select(keyed.selected - page)
       :home => :select(0)
       :end => :select(keyed.rows.value.size - 1)
       else => none
@@ -77,14 +79,13 @@ fn items(list: Checklist, keyed: Checklist, columns: Size, height: Size) -> Step
     step is not none
   })
 
-  selected = ui.list("fixes", list.rows.value.size, list.selected, index => {
+  _ = ui.list("fixes", list.rows.value.size, list.selected, index => {
     row = list.rows.value[index]
     scrolled = if index == list.selected { list.scrolled } else { 0 }
     item(lines_of(row, list.dispatch_of(row), columns), scrolled, room)
   })
 
-  // Only the widget knows how many rows make a page.
-  if selected == list.selected { step } else { :select(keyed.selected + selected - list.selected) }
+  step
 }
 
 // Returns none if the selected row can't scroll that way.

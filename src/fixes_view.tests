@@ -267,6 +267,28 @@ test "keys that were waiting when the feed changed tick only what had been on th
   expect desk.items() == ["QUAY  MAIN  Paragraph 3", "QUAY  MAIN  Paragraph 2  CHANGED AGAIN"]
 }
 
+test "keys that were waiting move among the fixes that had been on the screen" {
+  var desk = printed_flash()
+  _ = desk.receive_piece(correct(2, 1, 2, "Two were hurt."))
+  _ = desk.receive_piece(correct(3, 1, 3, "Nobody was arrested."))
+  pieces = desk.state.feed.dispatches[0].pieces
+  unseen = [withdraw_paragraph(4, 1, 3), withdraw_paragraph(5, 1, 1)]
+  desk.state.set_feed(Feed.read(helpers.feed_of("QUAY", pieces + unseen)))
+  expect desk.render().text().contains("3 open fixes")
+
+  // Paragraph 2 was the first, and is now the last.
+  _ = desk.press(each(down, Keystroke.page_down.bytes, Keystroke.end.bytes) + " ")
+  expect desk.selection() == "QUAY  MAIN  Paragraph 3  CHANGED AGAIN"
+}
+
+test "keys that wait on my own bookmark find its fixes in the list" {
+  var desk = printed_flash()
+  _ = desk.receive_piece(correct(2, 1, 2, "Two were hurt."))
+  _ = desk.press("{ctrl_n}web\r" + each("\r", escape))
+  _ = desk.press("{left}b{ctrl_t}{down} ")
+  expect desk.items() == ["QUAY  MAIN  Paragraph 2", "QUAY  WEB  Paragraph 2  DONE"]
+}
+
 // A fix as an editor reads it, in the ticket's terms. `body` is its labels and wordings.
 data OnScreen { edition: Text, paragraph: Int, mark: Text, body: List<Text> }
 
