@@ -26,7 +26,6 @@ pub type Checklist {
   // How many lines the selected row has scrolled, if it's taller than the screen.
   pub readonly scrolled: Size = 0,
 }
-  // **Only a fix that's done is ever hidden.**
   claim @rows.value == if @hides_done { not_done(@all_rows.value) } else { @all_rows.value }
 
 // What a key does to the list.
@@ -70,7 +69,14 @@ fn rows_of(feed: Feed, printings: Map<Text, List<Printing>>) -> List<Row> {
   rows
 }
 
-fn not_done(rows: [Row]) -> List<Row> { rows.filter(row => row.owed?.progress != :done) }
+fn not_done(rows: [Row]) -> List<Row> {
+  // **Only a fix that's done is ever hidden.**
+  claim every row in rows {
+    result.has(row) or (row.owed is some(owed) and not owed.is_open())
+  }
+
+  rows.filter(row => row.owed?.progress != :done)
+}
 
 // Returns these rows, with the editor where they are in the earlier list.
 pub fn Checklist.following(self, earlier: Checklist) -> Checklist {
