@@ -1,12 +1,10 @@
 # Notes
 
 ## Open questions
-- **Should a desk whose copy of the feed is behind be able to replace or remove a bookmark?** `b`
-  and `x` read both files again first, but the bookmark file doesn't say what other desks have
-  received. So they can't refuse for an urgent fix whose piece has reached only a colleague's copy,
-  or is in a file that this desk warns it can't follow. Desks that follow one file have no such gap.
-- **Whose tick counts if two desks with different pieces tick one fix?** The later one, since that
-  was the last thing done about it. At the other desk, the fix may then say CHANGED AGAIN.
+- **Should a save give up sooner on a colleague's?** A save waits up to five seconds for its turn at
+  the bookmark file, with the screen paused, and then says NOT SAVED. So if a colleague's program
+  hangs in the middle of a save, a change can take longer than three seconds to show after each
+  Space. A shorter wait would refuse ticks that are saved today.
 
 ## Rules that must always hold
 1. The same pieces give me the same story, in whatever order they arrived, and however often.
@@ -20,7 +18,9 @@
    the withdrawn text, alone or as whole sentences.
 7. I'm told whenever the wire corrects or withdraws a paragraph that had been dropped.
 8. If a story says CHECK, I can see that without opening it.
-9. No key that I or a colleague press loses an urgent fix that nobody has ticked.
+9. No key that I or a colleague press loses an urgent fix that nobody has ticked, by that desk's own
+   copy of the feed. `b` and `x` read both files again first, but can't refuse for a piece that only
+   another copy has, or that's in a file which the desk warns it can't follow.
 10. A tick never hides a change that I hadn't seen.
 11. Work on one edition never alters another's bookmarks or ticks.
 12. The list of fixes never stays out of date without a warning.
@@ -109,7 +109,10 @@
 - The list of fixes shows a piece or a colleague's save within three seconds, plus the time that it
   takes to read the files, even while keys and pieces keep coming.
 - Keys that I press while the screen is paused, to read or save a file, act on the list of fixes as
-  it was shown before the pause. So a Space among them ticks the fix as it was then.
+  it was before the pause, even if they open it. So a Space among them ticks the fix as it was then.
+  The pause lasts until no key is waiting, though the screen shows what's new meanwhile.
+- If two desks tick one fix, the later tick counts. If they have different pieces, the fix may then
+  say CHANGED AGAIN at the other desk.
 - Every "to fix" count is of open fixes in all editions, and a star with any isn't green.
 - `b` and `x` refuse to replace or remove a bookmark that has an open urgent fix. A new bookmark has
   no ticks. Bookmarking the same version, with the same number and text, changes nothing.

@@ -21,7 +21,12 @@ has one bookmark in each edition, and `b`, `c` and `x` act on yours.
 A fix is a printed paragraph that has changed. It's urgent if it's labeled WITHDRAWN, HELD or
 CORRECTED. A fix that changes after it was ticked is open again, and says CHANGED AGAIN. A bookmark
 can't be replaced or removed while it has an open urgent fix. **That goes by your own copy of the
-feed, so it doesn't cover a piece that only a colleague's copy has.**
+feed, so it doesn't cover a piece that only a colleague's copy has. Desks that share bookmarks
+should follow one feed file.**
+
+The list of fixes follows the feed and your colleagues' saves while it's open. A change shows within
+three seconds, plus the time that it takes to read the files. A Space that you type while the screen
+is paused ticks the fix as it was before the pause.
 
 | Screen | Keys |
 |-|-|
@@ -118,7 +123,7 @@ are given. They don't rule out a crash.
 
 **A fix**
 - Each change to a bookmark is one fix, and the list of fixes always has them all, by the feed and
-  the bookmarks that were last read. Tab hides only the done ones. How soon the files are read
+  the bookmarks that the program has. Tab hides only the done ones. How soon the files are read
   again, and the list's order and counts, are only tested.
 - A fix is urgent if its paragraph is withdrawn, held or has had a correction, or if the printed or
   the current text is withdrawn or has withdrawn sentences. No other is.
@@ -146,6 +151,9 @@ are given. They don't rule out a crash.
 - All that the screens draw. On generated feeds, every page of every version is checked for
   withdrawn or held text that isn't directly below its label. The list and the newest version's
   pages are checked for the missing and disputed numbers, and the list and the changes for CHECK.
+- That a change reaches the list of fixes in time, with generated keys, pieces, slow disks and
+  colleagues' saves, and with a growing feed of 120,000 pieces. That keys which wait on a read make
+  the ticks that they would have made just before it.
 - Editions' names, and opening bookmarks from before there were editions.
 - Saving bookmarks and ticks, with several editors at once, a failing disk and a power cut.
 - Speed. A feed of 30,000 pieces (25 MB) loads in about 0.6 s. The screen pauses for as long each
