@@ -1,5 +1,5 @@
 // The state of the interface, and what the editor can do to it. There are no ports here.
-import ./bookmark_file { Action, Bookmarks }
+import ./bookmark_file { Bookmarks, Request }
 import ./checklist { Checklist, Step }
 import ./edition { Edition }
 import ./feed { Dispatch, Feed }
@@ -14,10 +14,11 @@ data Earlier { feed: Frozen<Feed>, bookmarks: Frozen<Bookmarks>, checklist: Chec
 fn Earlier.new_checklist(self) -> Checklist { Checklist.new(@feed, review_all(@feed, @bookmarks)) }
 
 // The keys that follow the editor's own request expect it to have been carried out.
-fn Earlier.take_in(edit self, saved: Frozen<Bookmarks>, action: Action) {
-  @bookmarks = saved
+fn Earlier.take_in(edit self, request: Request, saved: Bookmarks) {
+  (name, edition) = (request.name, request.edition)
+  @bookmarks.edit_value(known => known.set(name, edition, saved.get(name, edition)))
   var keyed = @checklist.take() else return
-  if action is :tick(tick) {
+  if request.action is :tick(tick) {
     keyed.mark_selected(if tick.seen is none { :open } else { :done })
     @checklist = keyed
   } else {
@@ -201,10 +202,10 @@ pub fn App.steer(edit self, step: Step) {
 }
 
 // Call this once the editor's request has been saved, with what the file then has.
-pub fn App.confirm_saved(edit self, take bookmarks: Bookmarks, action: Action) {
+pub fn App.confirm_saved(edit self, take bookmarks: Bookmarks, request: Request) {
   @set_bookmarks(bookmarks)
   if edit @earlier is some(earlier) {
-    earlier.take_in(@bookmarks, action)
+    earlier.take_in(request, @bookmarks)
     if edit @checklist is some(list) and earlier.checklist is some(keyed) {
       list = list.following(keyed)
     }

@@ -153,7 +153,7 @@ fn Entry.record(edit self, tick: Tick) {
 }
 
 // Sets one bookmark, or with none, removes it.
-fn Bookmarks.set(edit self, name: Str, edition: Edition, entry: Entry?) {
+pub fn Bookmarks.set(edit self, name: Str, edition: Edition, entry: Entry?) {
   claim @get(name, edition) == entry
 
   // **The other stories and editions keep theirs.**

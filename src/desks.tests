@@ -41,7 +41,7 @@ pub fn Desk.render(edit self) -> Frame {
 
 fn save(edit state: App, edit saved: Bookmarks, request: Request) {
   saved.apply(request, state.feed) catch refusal { return state.notify("NOT SAVED: {refusal}") }
-  state.confirm_saved(saved, request.action)
+  state.confirm_saved(saved, request)
 }
 
 // Returns the text on the screen after these keys.

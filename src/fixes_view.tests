@@ -289,6 +289,15 @@ test "keys that wait on my own bookmark find its fixes in the list" {
   expect desk.items() == ["QUAY  MAIN  Paragraph 2", "QUAY  WEB  Paragraph 2  DONE"]
 }
 
+test "keys that wait on my own save don't tick a colleague's fix that it brought" {
+  var desk = printed_flash(), colleague = printed_flash()
+  _ = desk.receive_piece(correct(2, 1, 2, "Two were hurt."))
+  _ = colleague.press("{ctrl_n}city\r{escape}b")
+  desk.saved = colleague.saved
+  _ = desk.press(" {escape}{ctrl_t} ")
+  expect desk.items() == ["QUAY  CITY  Paragraph 2", "QUAY  MAIN  Paragraph 2"]
+}
+
 // A fix as an editor reads it, in the ticket's terms. `body` is its labels and wordings.
 data OnScreen { edition: Text, paragraph: Int, mark: Text, body: List<Text> }
 

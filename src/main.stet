@@ -89,7 +89,7 @@ fn save(edit state: State, paths: Paths, request: Request) {
     return
   }
 
-  state.app.confirm_saved(saved, request.action)
+  state.app.confirm_saved(saved, request)
 }
 
 fn show(edit state: State, paths: Paths) {
