@@ -110,7 +110,8 @@
   takes to read the files, even while keys and pieces keep coming.
 - Keys that I press while the screen is paused, to read or save a file, act on the list of fixes as
   it was before the pause, even if they open it. So a Space among them ticks the fix as it was then.
-  The pause lasts until no key is waiting, though the screen shows what's new meanwhile.
+  The pause lasts until no key is waiting, though the screen shows what's new meanwhile. In a list
+  that's taller than the screen, a waiting Page Up or Page Down moves by as many rows as now fit.
 - If two desks tick one fix, the later tick counts. If they have different pieces, the fix may then
   say CHANGED AGAIN at the other desk.
 - Every "to fix" count is of open fixes in all editions, and a star with any isn't green.

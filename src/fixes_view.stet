@@ -61,8 +61,11 @@ fn heading(rows: [Row]) {
 fn items(list: Checklist, keyed: Checklist, columns: Size, height: Size) -> Step? {
   // An item that's too tall scrolls between its first line and a last one that says what's left.
   room = max(height - 2, 1)
+
+  // A page key moves by the rows in view, or to the end if that's all of them.
   (first, end) = ui.visible_items("fixes")
-  page = max(end - first - 1, 1)
+  in_view = if end - first == list.rows.value.size { keyed.rows.value.size } else { end - first }
+  page = max(in_view - 1, 1)
   var step: Step? = none
   ui.intercept_keys(event => {
     :key(key, :plain) = event else return false

@@ -281,6 +281,16 @@ test "keys that were waiting move among the fixes that had been on the screen" {
   expect desk.selection() == "QUAY  MAIN  Paragraph 3  CHANGED AGAIN"
 }
 
+test "a Page Down that was waiting reaches the end of a list that has since lost a row" {
+  var desk = printed_flash()
+  _ = desk.receive_piece(helpers.withdraw(3, :story))
+  pieces = desk.state.feed.dispatches[0].pieces + [helpers.withdraw(2, :story)]
+  desk.state.set_feed(Feed.read(helpers.feed_of("QUAY", pieces)))
+
+  // The last row was the story that may have more, which can't be ticked.
+  expect desk.press("{Keystroke.page_down.bytes} ").contains("3 open fixes")
+}
+
 test "keys that wait on my own bookmark find its fixes in the list" {
   var desk = printed_flash()
   _ = desk.receive_piece(correct(2, 1, 2, "Two were hurt."))
