@@ -291,6 +291,17 @@ test "a Page Down that was waiting reaches the end of a list that has since lost
   expect desk.press("{Keystroke.page_down.bytes} ").contains("3 open fixes")
 }
 
+test "a Space that was waiting ticks nothing new, though the read closed a paragraph's wordings" {
+  var desk = printed_flash()
+  _ = desk.receive_piece(correct(2, 1, 1, "It began in a shed."))
+  _ = desk.press("\r\r")
+  expect desk.state.reading?.page == :wordings
+  pieces = desk.state.feed.dispatches[0].pieces + [add(1, ["A rival flash."]), add(2, [fire])]
+  desk.state.set_feed(Feed.read(helpers.feed_of("QUAY", pieces)))
+  expect desk.state.reading?.page == :text
+  expect desk.press("{escape} ").contains("Paragraph 1  CHANGED AGAIN")
+}
+
 test "keys that wait on my own bookmark find its fixes in the list" {
   var desk = printed_flash()
   _ = desk.receive_piece(correct(2, 1, 2, "Two were hurt."))
@@ -484,7 +495,11 @@ test "keys that wait on a read make the ticks that they would have made just bef
     _ = desk.reread(pieces[..1 + Int(already) % pieces.size])
     _ = desk.press(bytes_of(before))
     if is_late {
+      page = desk.state.reading?.page
       desk.state.set_feed(Feed.read(helpers.feed_of("QUAY", pieces)))
+
+      // A paragraph's wordings close if it goes, so it takes one Esc fewer to reach the fixes.
+      if desk.state.reading?.page != page { return }
     }
 
     _ = desk.press("{bytes_of(waiting)}{ctrl_t} ")
