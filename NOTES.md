@@ -1,16 +1,19 @@
 # Notes
 
 ## Open questions
-- **Should a save give up sooner on a colleague's?** A save waits up to five seconds for its turn at
-  the bookmark file, with the screen paused, and then says NOT SAVED. So if a colleague's program
-  hangs in the middle of a save, a change can take longer than three seconds to show after each
-  Space. A shorter wait would refuse ticks that are saved today.
+- **Should an earlier version that has withdrawn text be saved as copy at all?** The ticket asks for
+  the version's paragraphs with no tags, which would put withdrawn text on the page as if it stood.
+  Rule 2 outranks that, so those paragraphs are left out, and the heading and the screen say so. The
+  other choice is NOT SAVED.
+- **Does the layout system take all the lines before the first blank one as the heading?** The ticket
+  gives only the first. A copy that's incomplete, says CHECK or isn't the newest says so below that.
 
 ## Rules that must always hold
 1. The same pieces give me the same story, in whatever order they arrived, and however often.
 2. I never see withdrawn text as current, alone or as whole sentences of a longer paragraph, even in
-   a search excerpt.
-3. If a piece is missing, the story says that it's incomplete, and names the number.
+   a search excerpt or in copy that I save.
+3. If a piece is missing, the story says that it's incomplete, and names the number. So does its
+   copy.
 4. If a paragraph that I printed no longer stands word for word, it's on my list of changes.
 5. A bookmark or a tick that I was told is saved is never lost, even if a colleague saves another at
    the same time.
@@ -24,6 +27,9 @@
 10. A tick never hides a change that I hadn't seen.
 11. Work on one edition never alters another's bookmarks or ticks.
 12. The list of fixes never stays out of date without a warning.
+13. I'm told that copy is saved only once all of it is in the file, and the file never holds half a
+    copy.
+14. Each paragraph in the copy is the wire's wording, word for word, whatever the size of my screen.
 
 ## Other rules
 - Withdrawn text never comes back within its story, even in a later piece. So if a paragraph was
@@ -107,7 +113,8 @@
   WITHDRAWN or HELD label that it didn't when it was ticked. A late correction counts, and so does
   such a label that names another piece. A different piece for DROPPED or REWORDED doesn't.
 - The list of fixes shows a piece or a colleague's save within three seconds, plus the time that it
-  takes to read the files, even while keys and pieces keep coming.
+  takes to read the files, even while keys and pieces keep coming. A save of bookmarks or ticks can
+  add up to five seconds, as it waits that long for a colleague's before it says NOT SAVED.
 - Keys that I press while the screen is paused, to read or save a file, act on the list of fixes as
   it was before the pause, even if they open it. So a Space among them ticks the fix as it was then.
   The pause lasts until no key is waiting, though the screen shows what's new meanwhile. In a list
@@ -127,3 +134,15 @@
   had. Every screen warns that the feed has lost pieces, that nothing new is being shown, and that
   starting again will read it as it is. The feed is followed again once they're all back. Reordering
   lines, removing repeats or damaged lines, and changing a time or a reason lose nothing.
+- A copy's heading has the warnings that the screen gives for that version, one to a line: EARLIER
+  VERSION, INCOMPLETE and CHECK. Warnings about the feed as a whole are only on the screen.
+- A copy of an earlier version leaves out each paragraph that the screen labels WITHDRAWN or HELD.
+  Its heading and the screen say LEFT OUT, and how many. A paragraph that has only been corrected,
+  reworded or dropped since is saved as that version had it.
+- A copy has the wire's words with one space between them, and accents in their composed form (NFC).
+  Any other character is saved as it was sent, even one that the screen can't show.
+- `s` reads the feed again first, to leave out what has just been withdrawn. If a new version arrives
+  then, or in a pause that `s` waited on, the copy is still the version that I had, and I'm told.
+- A piece that arrives after a save doesn't change the copy.
+- Copy is never saved over this desk's feed or bookmark file. If desks share a copy file, the last
+  save wins.
