@@ -25,8 +25,9 @@ feed, so it doesn't cover a piece that only a colleague's copy has. Desks that s
 should follow one feed file.**
 
 The list of fixes follows the feed and your colleagues' saves while it's open. A change shows within
-three seconds, plus the time that it takes to read the files. A Space that you type while the screen
-is paused ticks the fix as it was before the pause.
+three seconds, plus the time that it takes to read the files. Each save of bookmarks or ticks can add
+up to five seconds to that, since it waits that long for a colleague's, with the screen paused. A
+Space that you type while the screen is paused ticks the fix as it was before the pause.
 
 | Screen | Keys |
 |-|-|
