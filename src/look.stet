@@ -21,6 +21,8 @@ const settled = Style { color: :green }
 pub const struck = Style { color: :red, strike: true }
 pub const added = Style { color: :green, underline: true }
 
+pub const earlier_version = "EARLIER VERSION, NOT CURRENT"
+
 // Lines longer than this are hard to read.
 const text_width = 90
 
@@ -129,6 +131,13 @@ pub fn checks(story: Story) -> List<Text> {
   causes
     .filter(((pieces, _)) => not pieces.is_empty())
     .map(((pieces, fault)) => "piece {numbers(pieces)} {fault}")
+}
+
+// Returns the lines that go above a story's text, on the screen and in its copy.
+pub fn warnings(story: Story) -> List<Text> {
+  var lines = checks(story).map(reason => "CHECK: {reason}")
+  if incompleteness(story) is some(warning) { lines.insert(0, warning) }
+  lines
 }
 
 pub fn says_check(story: Story) -> Bool { not checks(story).is_empty() }

@@ -30,12 +30,11 @@ fn version_line(reading: Reading) {
   number = reading.shown.number
   arrival = look.source(reading.dispatch, reading.dispatch.pieces[number - 1].number)
   ui.label("version {number} of {reading.dispatch.pieces.size}, after {arrival}", style: look.muted)
-  if not reading.is_latest() { ui.text("EARLIER VERSION, NOT CURRENT", style: look.alarm) }
+  if not reading.is_latest() { ui.text(look.earlier_version, style: look.alarm) }
 }
 
 fn warnings(story: Story) {
-  if look.incompleteness(story) is some(warning) { ui.text(warning, style: look.caution) }
-  for reason in look.checks(story) { ui.text("CHECK: {reason}", style: look.caution) }
+  for warning in look.warnings(story) { ui.text(warning, style: look.caution) }
 }
 
 pub fn show(edit reading: Reading) {

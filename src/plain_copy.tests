@@ -1,0 +1,47 @@
+import ./feed { Feed }
+import ./helpers { add, arrest, correct, fire, replacement, six_hurt, withdraw_paragraph }
+import ./piece { Piece }
+import ./reading { Reading }
+
+fn copy_of(pieces: [Piece], version: Int) -> PlainCopy {
+  feed = Feed.read(helpers.feed_of("QUAY", pieces))
+  var open = Reading.new(feed.dispatches[0])
+  open.show_version(version)
+  PlainCopy.new(open.shown, open.dispatch)
+}
+
+test "a copy has the current paragraphs, with no tags or placeholders" {
+  pieces = [
+    add(1, [fire, arrest, six_hurt]),
+    add(2, ["Roads are shut.", "Gulls circled overhead."]),
+    correct(3, 1, 3, "Two were hurt."),
+    withdraw_paragraph(4, 1, 2),
+    replacement(5, 2, ["Roads are shut today."]),
+    add(6, ["{arrest} He is 41."]),
+  ]
+  expect copy_of(pieces, 6).text()
+    == "QUAY, version 6 of 6\n\n{fire}\n\nTwo were hurt.\n\nRoads are shut today.\n"
+}
+
+test "a paragraph is one line, and keeps what only looks like a tag" {
+  line_break = each("\n", "\r\n", "\n\n", "\u{85}", "\u{2028}", "\u{2029}", "\x0b", "\x0c")
+  expect copy_of([add(1, ["#1 The sum{line_break}was [corrected]"])], 1).text()
+    == "QUAY, version 1 of 1\n\n#1 The sum was [corrected]\n"
+}
+
+test "an earlier version has its own wordings, and its heading says that it isn't current" {
+  expect copy_of([add(1, [six_hurt]), correct(2, 1, 1, "Two were hurt.")], 1).text()
+    == "QUAY, version 1 of 2\nEARLIER VERSION, NOT CURRENT\n\nSix were hurt.\n"
+}
+
+test "the heading names the missing and disputed pieces" {
+  pieces = [add(1, [fire]), add(3, [six_hurt]), add(3, [arrest])]
+  expect copy_of(pieces, 3).heading
+    == ["QUAY, version 3 of 3", "INCOMPLETE: missing piece 2; conflicting copies of piece 3"]
+}
+
+test "the heading says CHECK if the story does" {
+  pieces = [add(1, [fire]), correct(2, 1, 5, six_hurt)]
+  expect copy_of(pieces, 2).heading
+    == ["QUAY, version 2 of 2", "CHECK: piece 2 names text that was never sent"]
+}
