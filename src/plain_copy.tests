@@ -45,3 +45,26 @@ test "the heading says CHECK if the story does" {
   expect copy_of(pieces, 2).heading
     == ["QUAY, version 2 of 2", "CHECK: piece 2 names text that was never sent"]
 }
+
+test "an earlier version leaves out what has since been withdrawn, and says so" {
+  expect copy_of([add(1, [fire, arrest]), withdraw_paragraph(2, 1, 2)], 1).text()
+    == "QUAY, version 1 of 2\nEARLIER VERSION, NOT CURRENT\n"
+      + "LEFT OUT: 1 paragraph since withdrawn or held\n\n{fire}\n"
+}
+
+test "so it does if the text was withdrawn from a twin, whatever became of its own paragraph" {
+  text = each(arrest, "{arrest} He is 41.")
+  later = each(add(4, [six_hurt]), correct(4, 1, 2, six_hurt), replacement(4, 1, [fire]))
+  made = copy_of([add(1, [fire, text]), add(2, [arrest]), withdraw_paragraph(3, 2, 1), later], 1)
+  expect made.paragraphs == [fire] and made.left_out == 1
+}
+
+test "so it does if the paragraph was withdrawn in a later wording" {
+  pieces = [add(1, [fire, arrest]), correct(2, 1, 2, "Vale was held."), withdraw_paragraph(3, 2, 1)]
+  expect copy_of(pieces, 1).paragraphs == [fire]
+}
+
+test "an earlier version keeps a paragraph that has only been dropped" {
+  made = copy_of([add(1, [fire, arrest]), replacement(2, none, [fire])], 1)
+  expect made.paragraphs == [fire, arrest] and made.left_out == 0
+}
