@@ -3,6 +3,7 @@ import ./bookmark_file { Bookmarks, Request }
 import ./checklist { Checklist, Step }
 import ./edition { Edition }
 import ./feed { Dispatch, Feed }
+import ./plain_copy { PlainCopy }
 import ./printing { Printing }
 import ./reading { Reading }
 import ./search { Query }
@@ -52,6 +53,8 @@ pub type App {
   pub shows_damage: Bool = false,
   // What has happened since the last key.
   pub readonly notices: List<Text> = [],
+  // What the last key saved as copy, if it did.
+  pub readonly copy_receipt: Text? = none,
   // Why what's on the screen may be out of date, if it may.
   pub reload_failures: List<Text> = [],
   // True if `feed` is being kept because its file no longer has all its pieces.
@@ -215,6 +218,12 @@ pub fn App.confirm_saved(edit self, take bookmarks: Bookmarks, request: Request)
   open.page = if @bookmarks.get(open.dispatch.name, @edition) is none { :text } else { :changes }
 }
 
+// Call this once the copy is in the file.
+pub fn App.confirm_copied(edit self, made: PlainCopy, file: Str) {
+  @copy_receipt = "Saved {made.paragraphs.size.with_noun("paragraph", "paragraphs")} to {file}"
+  if made.left_out > 0 { @notify(plain_copy.left_out_warning(made.left_out)) }
+}
+
 pub fn App.editions_in_use(self) -> List<Edition> {
   var editions = Set.of([@edition])
   for _, entries in @bookmarks.stories { editions.extend(entries.keys()) }
@@ -223,7 +232,10 @@ pub fn App.editions_in_use(self) -> List<Edition> {
 
 pub fn App.notify(edit self, notice: Str) { @notices.push_unique(notice) }
 
-pub fn App.clear_notices(edit self) { @notices.clear() }
+pub fn App.clear_notices(edit self) {
+  @notices.clear()
+  @copy_receipt = none
+}
 
 pub fn App.search(edit self, typed: Str) {
   @typed = typed

@@ -35,7 +35,9 @@ pub fn Desk.new(contents: [u8] = demo_feed, size: (Int, Int) = (100, 30)) -> Des
 
 pub fn Desk.render(edit self) -> Frame {
   @session.render((edit provider) => with ui.View = edit provider {
-    if view.show(edit @state) is some(request) { save(edit @state, edit @saved, request) }
+    if view.show(edit @state) is some(:bookmarks(request)) {
+      save(edit @state, edit @saved, request)
+    }
   })
 }
 

@@ -17,7 +17,7 @@ pub const title = Style { color: :cyan, bold: true }
 pub const muted = Style { dim: true }
 pub const caution = Style { color: :yellow, bold: true }
 pub const alarm = Style { color: :red, bold: true }
-const settled = Style { color: :green }
+pub const settled = Style { color: :green }
 pub const struck = Style { color: :red, strike: true }
 pub const added = Style { color: :green, underline: true }
 

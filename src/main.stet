@@ -1,4 +1,4 @@
-// wire FEED [--bookmarks FILE] [--edition NAME]
+// wire FEED [--bookmarks FILE] [--copy FILE] [--edition NAME]
 //
 // Shows a newswire's stories as they now stand.
 import cli
@@ -8,21 +8,27 @@ import terminal
 import extra/term_ui as ui
 import ./app { App }
 import ./bookmark_file { Request }
+import ./copy_file
 import ./edition { Edition }
 import ./feed { Feed }
 import ./follow { Follower }
 import ./keyboard { Backlog, Keyboard, Waiting }
+import ./plain_copy { PlainCopy }
 import ./view
 
 // Shows the stories in FEED as they now stand.
 data Options {
   feed: cli.File,
   bookmarks: cli.File?,  // where to keep bookmarks, if not in bookmarks.json
+  copy_file: cli.File?,  // where to save a story's copy, if not in copy.txt
   edition: Text?,        // the edition to work on, if not MAIN
 }
 
 Options is cli.Cli {
-  feed as "FEED", bookmarks as "--bookmarks FILE", edition as "--edition NAME"
+  feed as "FEED",
+  bookmarks as "--bookmarks FILE",
+  copy_file as "--copy FILE",
+  edition as "--edition NAME"
 }
 
 // How long the program has to finish after a signal such as SIGTERM.
@@ -33,14 +39,14 @@ const follow_interval = 1s
 // How long keys have to themselves between two reads, if those are slow.
 const time_for_keys = 500ms
 
-data Paths { feed: Path, bookmarks: Path }
+data Paths { feed: Path, bookmarks: Path, copy_file: Path }
 
 type State { app: App, feed: Follower, bookmarks: Follower, interval: Duration = follow_interval }
 
 type Failure { message: LogLine }
 
-// There's one way to write a file, and one way to tell the editor that a bookmark is saved.
-claim never uses files except [files.read, bookmark_file.save]
+// There's one way to write each file, and one way to tell the editor that a bookmark is saved.
+claim never uses files except [files.read, bookmark_file.save, copy_file.save]
 claim never uses App.confirm_saved except [save]
 
 fn load(paths: Paths, first_edition: Edition) -> State {
@@ -92,9 +98,24 @@ fn save(edit state: State, paths: Paths, request: Request) {
   state.app.confirm_saved(saved, request)
 }
 
+fn save_copy(edit state: State, paths: Paths) {
+  open = state.app.reading else panic("copy is only saved from an open story")
+  made = PlainCopy.new(open.shown, open.dispatch)
+  copy_file.save(paths.copy_file, made) catch e {
+    state.app.notify("NOT SAVED: {e}")
+    return
+  }
+
+  state.app.confirm_copied(made, paths.copy_file.display())
+}
+
 fn show(edit state: State, paths: Paths) {
   if Backlog.take_lull() { state.app.resume() }
-  if view.show(edit state.app) is some(request) { save(edit state, paths, request) }
+  match view.show(edit state.app) {
+    some(:bookmarks(request)) => save(edit state, paths, request)
+    some(:plain_copy) => save_copy(edit state, paths)
+    none => {}
+  }
 
   // A timer's next beat can't be put off, so each interval has its own timer.
   if ui.every("follow {state.interval}", state.interval) {
@@ -132,7 +153,8 @@ fn main() -> u8 {
     else return cli.report(cli.invalid("wire", "can't use that --edition. {edition.naming_rule}"))
 
   bookmarks: Path = if options.bookmarks is some(file) { file.path() } else { "bookmarks.json" }
-  paths = Paths { feed: options.feed.path(), bookmarks }
+  copy_path: Path = if options.copy_file is some(file) { file.path() } else { "copy.txt" }
+  paths = Paths { feed: options.feed.path(), bookmarks, copy_file: copy_path }
   var state = load(paths, first_edition) catch failure {
     return io.report(1, "wire: {failure.message}")
   }

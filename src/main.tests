@@ -523,3 +523,134 @@ test "a Space that waited on a read ticks nothing new, even if it had to open th
     expect_fixes(program, ["Paragraph 2  CHANGED AGAIN"], "1 open fix, 1 urgent")
   })
 }
+
+const harbour_copy = """
+  HARBOUR-FIRE, version 6 of 6
+
+  Fire breaks out at Port Ansel grain terminal, five people hurt.
+
+  The fire began shortly before 5 a.m. in a conveyor tower on the east quay, the harbour authority said.
+
+  Ferries to the outer islands are suspended until further notice.
+
+  About 60 firefighters are at the scene, and residents of the Old Town have been told to keep their windows shut.
+
+  The fire was under control by 7:15 a.m., the fire service said. Its cause isn't yet known.
+
+  """
+
+const bank_copy = """
+  CENTRAL-BANK, version 3 of 3
+
+  The central bank held its main rate at 3.25 percent on Friday, and signalled no cut before summer.
+
+  The crown rose half a percent after the decision.
+
+  The board voted seven to two, with the minority favouring a cut.
+
+  """
+
+// Goes from a story's text to the list, and opens the first story that the search finds.
+fn open_other(program: HostProcess, search: Str) {
+  press(program, escape, "Search:")
+  press(program, escape, "4 of 4 stories")
+  press(program, "{search}\r", "s save as copy")
+}
+
+test "each copy replaces the last, unless there's nothing to save" with scenarios {
+  with_desk(() => {
+    program = start()
+    press(program, "harbour\rs", "Saved 5 paragraphs to copy.txt")
+    expect read_file("copy.txt") == harbour_copy
+    expect read_file("bookmarks.json") is none and not screen(program).contains("★")
+
+    open_other(program, "bank")
+    expect not screen(program).contains("Saved")
+    press(program, "s", "Saved 3 paragraphs to copy.txt")
+    expect read_file("copy.txt") == bank_copy
+
+    open_other(program, "resigns")
+    press(program, "s", "NOT SAVED: There's nothing to save")
+    expect read_file("copy.txt") == bank_copy and not screen(program).contains("Saved")
+  })
+}
+
+test "the copy is of the version that's shown, and I stay where I was" with scenarios {
+  with_desk(() => {
+    pieces = [add(1, ["The quay is shut."]), add(2, ["Ferries are diverted."])]
+    write_file("day.jsonl", feed_of("QUAY", pieces))
+    program = start()
+    press(program, "\r{left}s", "Saved 1 paragraph to copy.txt")
+    expect screen(program).contains("version 1 of 2")
+    expect read_file("copy.txt")
+      == "QUAY, version 1 of 2\nEARLIER VERSION, NOT CURRENT\n\nThe quay is shut.\n"
+
+    press(program, "n{down}s", "Saved 2 paragraphs to copy.txt")
+    expect is_selected(program, "Ferries are diverted.")
+    expect read_file("copy.txt")
+      == "QUAY, version 2 of 2\n\nThe quay is shut.\n\nFerries are diverted.\n"
+  })
+}
+
+test "a long story is saved whole from a small screen, to the file that --copy names"
+    with scenarios {
+  with_desk(() => {
+    lead = List.filled(50, "“Prices won’t fall,” Inés Marchetti said [in Zürich].").join(" ")
+    paragraphs = [lead] + List.filled_by(39, at => "Point {at + 2}.")
+    write_file("day.jsonl", feed_of("SPEECH", [add(1, paragraphs)]))
+    program = start("day.jsonl --copy late.txt")
+    program.resize(60, 20)
+    press(program, "\rs", "Saved 40 paragraphs to late.txt")
+
+    saved = read_file("late.txt") else ""
+    lines = saved.lines()
+    expect lines.size == 81 and lines[2] == lead and lines[80] == "Point 40."
+    expect read_file("copy.txt") is none
+  })
+}
+
+test "copy that can't be saved says why, and is saved once its folder is there" with scenarios {
+  with_desk(() => {
+    program = start("day.jsonl --copy nowhere/copy.txt")
+    press(program, "harbour\rs", `NOT SAVED: "nowhere/copy.txt": no such file or folder`)
+    expect screen(program).contains("version 6 of 6") and not screen(program).contains("Saved")
+
+    scenarios.main_host().edit_disk(disk => disk.folders["nowhere"] = true)
+    press(program, "s", "Saved 5 paragraphs to nowhere/copy.txt")
+    expect read_file("nowhere/copy.txt") == harbour_copy
+    expect not screen(program).contains("NOT SAVED")
+  })
+}
+
+test "in the list of stories, s is part of the search" with scenarios {
+  with_desk(() => {
+    program = start()
+    press(program, "strike", "Search: strike")
+    expect screen(program).contains("1 of 4 stories") and screen(program).contains("RAIL-STRIKE")
+    expect read_file("copy.txt") is none
+  })
+}
+
+test "s saves nothing from the other screens" with scenarios {
+  with_desk(() => {
+    program = start()
+    press(program, "harbour\r", "s save as copy")
+    program.type_text(each("\r", "c", ctrl_t, desks.ctrl_n, "\x12") + "s")
+    scenarios.wait(1s)
+    expect read_file("copy.txt") is none and not screen(program).contains("save as copy")
+  })
+}
+
+test "the screen says what an earlier version's copy leaves out" with scenarios {
+  with_desk(() => {
+    program = start()
+    press(program, "harbour\r{left}{left}s", "Saved 4 paragraphs to copy.txt")
+    expect screen(program).contains("LEFT OUT: 1 paragraph since withdrawn or held")
+    saved = read_file("copy.txt")
+    expect saved is some(text) and text.contains("LEFT OUT") and not text.contains("watchman")
+
+    open_other(program, "resigns")
+    press(program, "{left}s", "NOT SAVED: There's nothing to save")
+    expect read_file("copy.txt") == saved
+  })
+}

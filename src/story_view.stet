@@ -51,6 +51,7 @@ pub fn show(edit reading: Reading) {
     ("n", "newest"),
     ("b", "bookmark"),
     ("c", "changes"),
+    ("s", "save as copy"),
     ("Esc", "back"),
     ("q", "quit"),
   ])

@@ -17,14 +17,17 @@ const lost_pieces_warning = """
   Starting again will read it as it is.
   """
 
-pub fn show(edit state: App) -> Request? {
+// What the editor has asked to have saved.
+pub type Save = bookmarks(Request) | plain_copy
+
+pub fn show(edit state: App) -> Save? {
   // A notice lasts until the next key.
   ui.intercept_keys(_ => {
     state.clear_notices()
     false
   })
 
-  var request: Request? = none
+  var save: Save? = none
   ui.column(height: :fill, padding: (1, 0), () => {
     if state.typed_edition is not none {
       edition_view.show(edit state)
@@ -32,9 +35,9 @@ pub fn show(edit state: App) -> Request? {
       damage_view.show(state.feed.damaged)
       if ui.is_pressed(:escape) { state.shows_damage = false }
     } else if state.reading is not none {
-      request = open_story(edit state)
+      save = open_story(edit state)
     } else if state.checklist is not none {
-      request = fixes_view.show(edit state)
+      if fixes_view.show(edit state) is some(request) { save = :bookmarks(request) }
     } else {
       list_view.show(edit state)
     }
@@ -45,11 +48,12 @@ pub fn show(edit state: App) -> Request? {
 
     if state.has_lost_pieces { ui.text(lost_pieces_warning, style: look.alarm) }
     for failure in state.reload_failures { ui.text(failure, style: look.alarm) }
+    if state.copy_receipt is some(receipt) { ui.text(receipt, style: look.settled) }
     for notice in state.notices { ui.text(notice, style: look.alarm) }
   })
 
   handle_shortcuts(edit state)
-  request
+  save
 }
 
 // These work on every screen.
@@ -63,7 +67,7 @@ fn handle_shortcuts(edit state: App) {
   if ui.is_pressed(:char('q'), mods: :ctrl) { ui.quit() }
 }
 
-fn open_story(edit state: App) -> Request? {
+fn open_story(edit state: App) -> Save? {
   edit reading = state.reading else return none
   name = reading.dispatch.name
   edition = state.edition
@@ -73,9 +77,10 @@ fn open_story(edit state: App) -> Request? {
     :text => {
       story_view.show(edit reading)
       if ui.is_pressed(:char('c')) { reading.page = :changes }
+      if ui.is_pressed(:char('s')) { return :plain_copy }
       if ui.is_pressed(:char('b')) {
         mark = Bookmark.new(reading.shown.story, reading.shown.number)
-        return Request { name, edition, action: :set(mark) }
+        return :bookmarks(Request { name, edition, action: :set(mark) })
       }
     }
     :wordings => wordings_view.show(reading)
@@ -83,7 +88,7 @@ fn open_story(edit state: App) -> Request? {
       mine = printings.first_where(each => each.edition == edition)
       changes_view.show(mine, edition, reading.dispatch)
       if mine is not none and ui.is_pressed(:char('x')) {
-        return Request { name, edition, action: :remove }
+        return :bookmarks(Request { name, edition, action: :remove })
       }
     }
   }
