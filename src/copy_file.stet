@@ -2,18 +2,27 @@
 import io
 import ./plain_copy { PlainCopy }
 
-pub type Refusal = no_paragraphs
+pub type Refusal = no_paragraphs | is_feed | is_bookmarks
 
 pub Refusal is Shown {
   fn text(self) -> LogLine {
     match self {
       :no_paragraphs => "There's nothing to save, as this version has no paragraph left."
+      :is_feed => "The copy would replace the feed. Name another file with --copy."
+      :is_bookmarks => "The copy would replace the bookmarks. Name another file with --copy."
     }
   }
 }
 
 // Replaces the file all at once.
-pub fn save(path: Path, made: PlainCopy) {
+pub fn save(path: Path, made: PlainCopy, feed: Path, bookmarks: Path) {
   if made.paragraphs.is_empty() { fail Refusal.no_paragraphs }
+  if leads_to(path, feed) { fail Refusal.is_feed }
+  if leads_to(path, bookmarks) { fail Refusal.is_bookmarks }
   io.save(path, made.text())
+}
+
+// `is_within` also knows a file that hasn't been made yet.
+fn leads_to(path: Path, other: Path) -> Bool {
+  io.is_same_file(path, other) or io.is_within(path, other)
 }

@@ -101,7 +101,7 @@ fn save(edit state: State, paths: Paths, request: Request) {
 fn save_copy(edit state: State, paths: Paths) {
   open = state.app.reading else panic("copy is only saved from an open story")
   made = PlainCopy.new(open.shown, open.dispatch)
-  copy_file.save(paths.copy_file, made) catch e {
+  copy_file.save(paths.copy_file, made, paths.feed, paths.bookmarks) catch e {
     state.app.notify("NOT SAVED: {e}")
     return
   }

@@ -654,3 +654,23 @@ test "the screen says what an earlier version's copy leaves out" with scenarios 
     expect read_file("copy.txt") == saved
   })
 }
+
+test "copy never replaces the feed" with scenarios {
+  with_desk(() => {
+    write_file("copy.txt", demo_feed)
+    program = start(each("copy.txt", "day.jsonl --copy day.jsonl", "day.jsonl --copy ./day.jsonl"))
+    press(program, "\rs", "NOT SAVED: The copy would replace the feed.")
+    for name in ["day.jsonl", "copy.txt"] { expect read_file(name) == demo_feed.utf8_lossy() }
+  })
+}
+
+test "copy never takes the place of the bookmarks, even before there are any" with scenarios {
+  with_desk(() => {
+    (option, name) = each(("--copy ./", "bookmarks.json"), ("--bookmarks ", "copy.txt"))
+    if each(true, false) { write_file(name, first_layout) }
+    before = read_file(name)
+    program = start("day.jsonl {option}{name}")
+    press(program, "\rs", "NOT SAVED: The copy would replace the bookmarks.")
+    expect read_file(name) == before
+  })
+}
