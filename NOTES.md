@@ -143,6 +143,8 @@
   Any other character is saved as it was sent, even one that the screen can't show.
 - `s` reads the feed again first, to leave out what has just been withdrawn. If a new version arrives
   then, or in a pause that `s` waited on, the copy is still the version that I had, and I'm told.
+- If the disk fails when the new copy has already replaced the last, the screen says that it's saved,
+  and warns that it may not survive a power cut.
 - A piece that arrives after a save doesn't change the copy.
 - Copy is never saved over this desk's feed or bookmark file. If desks share a copy file, the last
   save wins.

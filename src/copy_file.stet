@@ -14,12 +14,23 @@ pub Refusal is Shown {
   }
 }
 
+// A copy that's `unsynced` is all in the file, but the disk failed before it was sure to last.
+pub type Saved = durable | unsynced
+
 // Replaces the file all at once.
-pub fn save(path: Path, made: PlainCopy, feed: Path, bookmarks: Path) {
+pub fn save(path: Path, made: PlainCopy, feed: Path, bookmarks: Path) -> Saved {
   if made.paragraphs.is_empty() { fail Refusal.no_paragraphs }
   if leads_to(path, feed) { fail Refusal.is_feed }
   if leads_to(path, bookmarks) { fail Refusal.is_bookmarks }
-  io.save(path, made.text())
+
+  (text, before) = (made.text(), io.stat(path))
+  io.save(path, text) catch e {
+    // A save can fail after its rename, and by then the earlier copy has gone.
+    if io.stat(path) != before and io.read(path) == text.bytes { return :unsynced }
+    fail e
+  }
+
+  :durable
 }
 
 // `is_within` also knows a file that hasn't been made yet.

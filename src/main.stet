@@ -101,12 +101,15 @@ fn save(edit state: State, paths: Paths, request: Request) {
 fn save_copy(edit state: State, paths: Paths) {
   open = state.app.reading else panic("copy is only saved from an open story")
   made = PlainCopy.new(open.shown, open.dispatch)
-  copy_file.save(paths.copy_file, made, paths.feed, paths.bookmarks) catch e {
+  saved = copy_file.save(paths.copy_file, made, paths.feed, paths.bookmarks) catch e {
     state.app.notify("NOT SAVED: {e}")
     return
   }
 
   state.app.confirm_copied(made, paths.copy_file.display())
+  if saved is :unsynced {
+    state.app.notify("The disk failed, so it may not survive a power cut.")
+  }
 }
 
 fn show(edit state: State, paths: Paths) {

@@ -674,3 +674,32 @@ test "copy never takes the place of the bookmarks, even before there are any" wi
     expect read_file(name) == before
   })
 }
+
+test "a full or failing disk leaves the earlier copy as it was" with scenarios {
+  with_desk(() => {
+    earlier = each(bank_copy, harbour_copy)
+    write_file("copy.txt", earlier)
+    program = start()
+    scenarios.set_disk_fault(each(:full, :error))
+    press(program, "harbour\rs", "NOT SAVED")
+    expect read_file("copy.txt") == earlier and not screen(program).contains("Saved")
+
+    scenarios.set_disk_fault(:ok)
+    press(program, "s", "Saved 5 paragraphs")
+    expect read_file("copy.txt") == harbour_copy
+  })
+}
+
+test "if the disk fails once the new copy is in place, it isn't called NOT SAVED" with scenarios {
+  with_desk(() => {
+    write_file("copy.txt", bank_copy)
+    program = start()
+    scenarios.set_disk_fault(:error_after(1))
+    program.type_text("harbour\rs")
+    scenarios.wait(3s)
+    expect read_file("copy.txt") == harbour_copy
+    expect not screen(program).contains("NOT SAVED")
+    expect screen(program).contains("Saved 5 paragraphs to copy.txt")
+    expect screen(program).contains("may not survive a power cut")
+  })
+}
