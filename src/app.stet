@@ -5,12 +5,18 @@ import ./edition { Edition }
 import ./feed { Dispatch, Feed }
 import ./plain_copy { PlainCopy }
 import ./printing { Printing }
-import ./reading { Reading }
+import ./reading { Reading, Version }
 import ./search { Query }
 
 // What the editor had before the screen paused to read or save a file. The keys that were typed
 // meanwhile act on its list of fixes, so that a Space ticks nothing that came with the pause.
-data Earlier { feed: Frozen<Feed>, bookmarks: Frozen<Bookmarks>, checklist: Checklist? }
+// Nor does `s` save a version that did.
+data Earlier {
+  feed: Frozen<Feed>,
+  bookmarks: Frozen<Bookmarks>,
+  checklist: Checklist?,
+  reading: Reading?,
+}
 
 fn Earlier.new_checklist(self) -> Checklist { Checklist.new(@feed, review_all(@feed, @bookmarks)) }
 
@@ -173,7 +179,12 @@ pub fn App.set_bookmarks(edit self, take bookmarks: Bookmarks) {
 
 fn App.pause(edit self) {
   if @earlier is not none { return }
-  @earlier = Earlier { feed: @feed, bookmarks: @bookmarks, checklist: @checklist }
+  @earlier = Earlier {
+    feed: @feed,
+    bookmarks: @bookmarks,
+    checklist: @checklist,
+    reading: @reading,
+  }
 }
 
 pub fn App.is_catching_up(self) -> Bool { @earlier is not none }
@@ -194,6 +205,15 @@ fn checklist_of(
 // Returns the list of fixes that the next key was meant for.
 pub fn App.keyed_checklist(self) -> read Checklist? {
   if @earlier is some(earlier) { earlier.checklist } else { @checklist }
+}
+
+// Returns the version of the open story that the next key was meant for. A pause only moves an
+// editor on if they were reading the newest.
+pub fn App.keyed_version(self) -> Frozen<Version>? {
+  open = try @reading
+  before = @earlier?.reading else return open.shown
+  is_same_story = before.dispatch.name == open.dispatch.name
+  if is_same_story and before.is_latest() and open.is_latest() { before.shown } else { open.shown }
 }
 
 pub fn App.steer(edit self, step: Step) {
@@ -222,6 +242,9 @@ pub fn App.confirm_saved(edit self, take bookmarks: Bookmarks, request: Request)
 pub fn App.confirm_copied(edit self, made: PlainCopy, file: Str) {
   @copy_receipt = "Saved {made.paragraphs.size.with_noun("paragraph", "paragraphs")} to {file}"
   if made.left_out > 0 { @notify(plain_copy.left_out_warning(made.left_out)) }
+  if @reading?.shown.number != made.version {
+    @notify("The copy is of version {made.version}, from before this one arrived.")
+  }
 }
 
 pub fn App.editions_in_use(self) -> List<Edition> {

@@ -5,7 +5,7 @@ import tasks
 with Fs, Disk, FileInfo, FileControl = FakeDisk.new()
 
 fn copy_of(word: Str) -> PlainCopy {
-  PlainCopy { heading: [word], paragraphs: List.filled(2000, word), left_out: 0 }
+  PlainCopy { version: 1, heading: [word], paragraphs: List.filled(2000, word), left_out: 0 }
 }
 
 fn save_word(word: Str) -> Saved { save("copy.txt", copy_of(word), "day.jsonl", "marks") }

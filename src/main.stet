@@ -99,8 +99,12 @@ fn save(edit state: State, paths: Paths, request: Request) {
 }
 
 fn save_copy(edit state: State, paths: Paths) {
-  open = state.app.reading else panic("copy is only saved from an open story")
-  made = PlainCopy.new(open.shown, open.dispatch)
+  shown = state.app.keyed_version() else panic("copy is only saved from an open story")
+
+  // A withdrawal may have arrived since the feed was last read.
+  reload(edit state, paths)
+  open = state.app.reading else return state.app.notify("NOT SAVED: There's nothing to save.")
+  made = PlainCopy.new(shown, open.dispatch)
   saved = copy_file.save(paths.copy_file, made, paths.feed, paths.bookmarks) catch e {
     state.app.notify("NOT SAVED: {e}")
     return

@@ -703,3 +703,68 @@ test "if the disk fails once the new copy is in place, it isn't called NOT SAVED
     expect screen(program).contains("may not survive a power cut")
   })
 }
+
+test "the copy is the version that I had, less what was withdrawn just before I pressed s"
+    with scenarios {
+  with_desk(() => {
+    write_file("day.jsonl", feed_of("FIRE", [add(1, [fire, arrest])]))
+    program = start()
+    press(program, "\r", "version 1 of 1")
+    unseen = [withdraw_paragraph(2, 1, 2), add(3, [six_hurt])]
+    is_during_read = each(true, false)
+    if is_during_read {
+      type_during_read(program, unseen, "s")
+    } else {
+      for sent in unseen { send(sent) }
+      program.type_text("s")
+    }
+
+    press(program, "", "Saved 1 paragraph to copy.txt")
+    expect screen(program).contains("The copy is of version 1, from before this one arrived.")
+    expect read_file("copy.txt")
+      == "FIRE, version 1 of 3\nEARLIER VERSION, NOT CURRENT\n"
+        + "LEFT OUT: 1 paragraph since withdrawn or held\n\n{fire}\n"
+
+    press(program, "s", "Saved 2 paragraphs to copy.txt")
+    expect read_file("copy.txt") == "FIRE, version 3 of 3\n\n{fire}\n\n{six_hurt}\n"
+    expect not screen(program).contains("The copy is of")
+  })
+}
+
+test "an s that waited on a read goes by the story and version that earlier keys chose"
+    with scenarios {
+  with_desk(() => {
+    write_file("day.jsonl", concat([
+      demo_feed,
+      feed_of("FIRE", [add(1, [fire]), add(2, [arrest])]),
+    ]))
+    program = start()
+    press(program, "vale\r", "version 2 of 2")
+    (keys, heading) = each(
+      ("{left}{left}s", "FIRE, version 1 of 3"),
+      ("{escape}{escape}bank\rs", "CENTRAL-BANK, version 3 of 3"),
+    )
+    type_during_read(program, [add(3, [six_hurt])], keys)
+    press(program, "", "Saved")
+    expect read_file("copy.txt") is some(text) and text.starts_with("{heading}\n")
+  })
+}
+
+test "s copes with a damaged line that has just left the feed" with scenarios {
+  with_desk(() => {
+    (flash, damaged) = (add(1, [fire]), Piece { number: 2, action: :unreadable })
+    kept: List<Piece> = each([flash], [])
+    write_file("day.jsonl", feed_of("FIRE", kept + [damaged]))
+    program = start()
+    press(program, "\r", "INCOMPLETE")
+    write_file("day.jsonl", feed_of("FIRE", kept))
+    if kept.is_empty() {
+      press(program, "s", "NOT SAVED: There's nothing to save")
+      expect read_file("copy.txt") is none
+    } else {
+      press(program, "s", "Saved 1 paragraph")
+      expect read_file("copy.txt")
+        == "FIRE, version 2 of 2\nINCOMPLETE: missing piece 2\n\n{fire}\n"
+    }
+  })
+}

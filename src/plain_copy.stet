@@ -7,7 +7,7 @@ import ./reading { Version }
 import ./story { Story }
 
 // `heading` has an item for each line. `left_out` counts the version's paragraphs that it lacks.
-pub data PlainCopy { heading: List<Text>, paragraphs: List<Text>, left_out: Size }
+pub data PlainCopy { version: Size, heading: List<Text>, paragraphs: List<Text>, left_out: Size }
 
 // `dispatch` may have pieces that came after the version.
 pub fn PlainCopy.new(shown: Version, dispatch: Dispatch) -> PlainCopy {
@@ -15,12 +15,13 @@ pub fn PlainCopy.new(shown: Version, dispatch: Dispatch) -> PlainCopy {
   paragraphs = printable_texts(mark, dispatch.story)
   left_out = mark.paragraphs.size - paragraphs.size
 
-  newest = dispatch.pieces.size
+  // A story has fewer versions than it had if a damaged line has since been removed.
+  newest = max(dispatch.pieces.size, shown.number)
   var heading: List<Text> = ["{dispatch.name}, version {shown.number} of {newest}"]
   if shown.number < newest { heading.push(look.earlier_version) }
   heading.extend(look.warnings(shown.story))
   if left_out > 0 { heading.push(left_out_warning(left_out)) }
-  PlainCopy { heading, paragraphs, left_out }
+  PlainCopy { version: shown.number, heading, paragraphs, left_out }
 }
 
 // Copy has no labels, so it can't have what the screen shows only under WITHDRAWN or HELD.
