@@ -132,7 +132,8 @@ fn show(edit state: State, paths: Paths) {
   }
 
   is_catching_up = state.app.is_catching_up()
-  Backlog.set_needs(paces: state.app.checklist is not none, wants_lull: is_catching_up)
+  keys_may_be_slow = state.app.checklist is not none or state.app.copy_receipt is not none
+  Backlog.set_needs(paces: keys_may_be_slow, wants_lull: is_catching_up)
 
   // This brings the next event forward, so that an earlier feed is soon freed.
   if is_catching_up { _ = ui.every("resume", 1ms) }

@@ -341,9 +341,11 @@ fn tap_space(program: HostProcess) {
   }
 }
 
-fn hold_space(program: HostProcess, time: Duration) {
+fn hold_space(program: HostProcess, time: Duration) { hold_key(program, " ", time) }
+
+fn hold_key(program: HostProcess, key: Str, time: Duration) {
   for _ in 0..time.ms() * 30 / 1000 {
-    program.type_text(" ")
+    program.type_text(key)
     scenarios.wait(33ms)
   }
 }
@@ -766,5 +768,20 @@ test "s copes with a damaged line that has just left the feed" with scenarios {
       expect read_file("copy.txt")
         == "FIRE, version 2 of 2\nINCOMPLETE: missing piece 2\n\n{fire}\n"
     }
+  })
+}
+
+test "a withdrawal reaches the story and its copy while s comes faster than it's saved"
+    with scenarios {
+  with_desk(() => {
+    write_file("day.jsonl", feed_of("FIRE", [add(1, [fire, arrest])]))
+    program = start()
+    press(program, "\r", "version 1 of 1")
+    scenarios.set_disk_fault(:slow(each(50ms, 100ms, 200ms)))
+    hold_key(program, "s", each(3s, 8s))
+    send(withdraw_paragraph(2, 1, 2))
+    hold_key(program, "s", 3s)
+    expect screen(program).contains("[Withdrawn by piece 2]")
+    expect read_file("copy.txt") is some(text) and not text.contains("Vale")
   })
 }
