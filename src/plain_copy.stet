@@ -27,10 +27,10 @@ pub fn PlainCopy.new(shown: Version, dispatch: Dispatch) -> PlainCopy {
 // Copy has no labels, so it can't have what the screen shows only under WITHDRAWN or HELD.
 fn printable_texts(mark: Bookmark, now: Story) -> List<Text> {
   ended = mark.changes(now).filter(change => change.fate is :withdrawn(_) | :held(_))
-  taken_out = Set.of(ended.map(change => mark.paragraphs[change.index].text))
+  taken_out = Set.of(ended.map(change => mark.paragraphs[change.index]))
   mark.paragraphs
+    .filter(each => not taken_out.has(each) and fix.label_for(each.text, now) is none)
     .map(each => each.text)
-    .filter(text => not taken_out.has(text) and fix.label_for(text, now) is none)
 }
 
 pub fn left_out_warning(count: Size) -> Text {

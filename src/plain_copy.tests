@@ -68,3 +68,14 @@ test "an earlier version keeps a paragraph that has only been dropped" {
   made = copy_of([add(1, [fire, arrest]), replacement(2, none, [fire])], 1)
   expect made.paragraphs == [fire, arrest] and made.left_out == 0
 }
+
+test "a twin that has only been corrected is kept, though the other's paragraph was withdrawn" {
+  pieces = [
+    add(1, [six_hurt, six_hurt]),
+    correct(2, 1, 1, "Two were hurt."),
+    correct(3, 1, 2, "Nine were hurt."),
+    withdraw_paragraph(4, 3, 1),
+  ]
+  made = copy_of(pieces, 1)
+  expect made.paragraphs == [six_hurt] and made.left_out == 1
+}

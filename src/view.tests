@@ -4,6 +4,7 @@ import ./helpers {
   Traffic, Word, add, arrest, correct, demo_feed, fire, replacement, withdraw, withdraw_paragraph,
 }
 import ./piece { Piece }
+import ./plain_copy { PlainCopy }
 
 fn screen_after(keys: Str) -> Text {
   var desk = Desk.new()
@@ -398,6 +399,7 @@ table Stroke | keys: Str {
   changes    | "c"
   remove     | "x"
   newest     | "n"
+  save_copy  | "s"
   damage     | "\x12"
   edition    | "\x0e"
   fixes      | "\x14"
@@ -524,6 +526,47 @@ fn with_joins(pieces: [Piece]) -> List<Piece> {
 test "withdrawn text has its label as a sentence of a longer paragraph too" (traffic: Traffic) {
   set_time_limit(120s)
   check_every_page(with_joins(helpers.arrivals(traffic)))
+}
+
+// Returns what an editor would take from the screen by hand, if each text fits on one row.
+fn stripped_by_hand(screen: Str) -> List<Text> {
+  var texts = List<Text>()
+  for item in screen.cut_text("Enter wordings").0.split('#').list()[1..] {
+    rows = (item.cut(' ').1 else "").trim().lines()
+    text = rows[rows.size - 1].trim()
+    if item.contains("WITHDRAWN") or text.starts_with("[") { continue }
+    texts.push(text.trim_suffix(" [corrected]").trim_suffix(" [reworded]"))
+  }
+
+  texts
+}
+
+fn check_every_copy(pieces: [Piece]) {
+  var desk = Desk.new(helpers.feed_of("TREES", pieces), size: (200, 120))
+  var screen = desk.press("\r")
+  for _ in 0..desk.state.feed.dispatches[0].pieces.size {
+    open = desk.state.reading else panic("the story has closed")
+    made = PlainCopy.new(open.shown, open.dispatch)
+    expect made.paragraphs == stripped_by_hand(screen)
+    for text in named_texts(pieces) {
+      expect not made.paragraphs.any(each => each == text or each.split_text(". ").has(text))
+    }
+
+    for warning in ["EARLIER VERSION", "INCOMPLETE", "CHECK"] {
+      expect made.heading.filter(line => line.contains(warning))
+        == screen.lines().filter(row => row.contains(warning)).map(row => copy row.trim())
+    }
+
+    screen = desk.press(left)
+  }
+}
+
+test "each version's copy has the screen's text and warnings, and nothing that's withdrawn" (
+  traffic: Traffic,
+) {
+  set_time_limit(120s)
+  pieces = helpers.arrivals(traffic)
+  check_every_copy(each(pieces, with_joins(pieces)))
 }
 
 test "a text with withdrawn sentences has its label once its paragraph is corrected or dropped" {
