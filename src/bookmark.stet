@@ -96,11 +96,11 @@ pub fn Bookmark.changes(self, story: Story) -> List<Change> {
   changes
 }
 
-spec fn is_current(story: Story, text: Text) -> Bool {
+pub spec fn is_current(story: Story, text: Text) -> Bool {
   any each in story.paragraphs { each.status is :current and each.latest.text == text }
 }
 
-spec fn has_had(paragraph: Paragraph, printed: Printed) -> Bool {
+pub spec fn has_had(paragraph: Paragraph, printed: Printed) -> Bool {
   any wording in paragraph.history() {
     wording.address == printed.address and wording.text == printed.text
   }

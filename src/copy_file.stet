@@ -19,6 +19,22 @@ pub type Saved = durable | unsynced
 
 // Replaces the file all at once.
 pub fn save(path: Path, made: PlainCopy, feed: Path, bookmarks: Path) -> Saved {
+  // **It succeeds only once the whole copy has been saved, or read back from the file.**
+  claim if succeeds {
+    (any io.save(to, contents, _) returned _ {
+      identical(to, path) and contents == made.text().bytes
+    })
+      or any io.read(from, _) returned contents {
+        identical(from, path) and contents == made.text().bytes
+      }
+  }
+
+  // **Nothing but a whole copy is ever written,** and not one with no paragraphs.
+  claim never uses files except [files.read, io.save]
+  claim before io.save(_, contents, _) {
+    contents == made.text().bytes and not made.paragraphs.is_empty()
+  }
+
   if made.paragraphs.is_empty() { fail Refusal.no_paragraphs }
   if leads_to(path, feed) { fail Refusal.is_feed }
   if leads_to(path, bookmarks) { fail Refusal.is_bookmarks }

@@ -68,7 +68,7 @@ pub fn Fix.new(edition: Edition, entry: Entry, change: Change, story: Story) -> 
   Fix { edition, serial: entry.serial, change, printed, gist, progress }
 }
 
-spec fn is_withheld(text: Text, story: Story) -> Bool {
+pub spec fn is_withheld(text: Text, story: Story) -> Bool {
   story.withdrawn.texts.has(text) or terms.has_withdrawn_sentences(text, story.withdrawn.texts)
 }
 

@@ -45,9 +45,10 @@ type State { app: App, feed: Follower, bookmarks: Follower, interval: Duration =
 
 type Failure { message: LogLine }
 
-// There's one way to write each file, and one way to tell the editor that a bookmark is saved.
+// There's one way to write each file, and one way to tell the editor that it's saved.
 claim never uses files except [files.read, bookmark_file.save, copy_file.save]
 claim never uses App.confirm_saved except [save]
+claim never uses App.confirm_copied except [save_copy]
 
 fn load(paths: Paths, first_edition: Edition) -> State {
   (feed_follower, contents) = (Follower.new(paths.feed), io.read(paths.feed)) catch e {
@@ -99,6 +100,11 @@ fn save(edit state: State, paths: Paths, request: Request) {
 }
 
 fn save_copy(edit state: State, paths: Paths) {
+  // **Copy is only confirmed once it has been saved.**
+  claim before App.confirm_copied(_, confirmed, _) {
+    any copy_file.save(_, made, _, _) returned _ { made == confirmed }
+  }
+
   shown = state.app.keyed_version() else panic("copy is only saved from an open story")
 
   // A withdrawal may have arrived since the feed was last read.

@@ -1,5 +1,5 @@
 // One version of a story as plain text, for the page layout system.
-import ./bookmark { Bookmark }
+import ./bookmark { Bookmark, Printed }
 import ./feed { Dispatch }
 import ./fix
 import ./look
@@ -11,8 +11,19 @@ pub data PlainCopy { version: Size, heading: List<Text>, paragraphs: List<Text>,
 
 // `dispatch` may have pieces that came after the version.
 pub fn PlainCopy.new(shown: Version, dispatch: Dispatch) -> PlainCopy {
+  // **Withdrawn text is never in copy,** alone or as whole sentences of a longer paragraph.
+  claim every text in result.paragraphs { not fix.is_withheld(text, dispatch.story) }
+
+  // **It has the version's paragraphs, word for word and in order,** but for those that have since
+  // been withdrawn or held, which are counted.
+  claim result.paragraphs
+    == Bookmark.new(shown.story, shown.number).paragraphs
+      .filter(each => is_printable(each, dispatch.story))
+      .map(each => each.text)
+  claim result.paragraphs.size + result.left_out == shown.story.current().size
+
   mark = Bookmark.new(shown.story, shown.number)
-  paragraphs = printable_texts(mark, dispatch.story)
+  paragraphs = printable(mark, dispatch.story).map(each => each.text)
   left_out = mark.paragraphs.size - paragraphs.size
 
   // A story has fewer versions than it had if a damaged line has since been removed.
@@ -25,12 +36,29 @@ pub fn PlainCopy.new(shown: Version, dispatch: Dispatch) -> PlainCopy {
 }
 
 // Copy has no labels, so it can't have what the screen shows only under WITHDRAWN or HELD.
-fn printable_texts(mark: Bookmark, now: Story) -> List<Text> {
+fn printable(mark: Bookmark, now: Story) -> List<Printed> {
+  claim result == mark.paragraphs.filter(each => is_printable(each, now))
+
+  taken_out = taken_out_of(mark, now)
+  mark.paragraphs.filter(each => not taken_out.has(each) and fix.label_for(each.text, now) is none)
+}
+
+fn taken_out_of(mark: Bookmark, now: Story) -> Set<Printed> {
+  claim every each in mark.paragraphs { result.has(each) == is_taken_out(each, now) }
+
   ended = mark.changes(now).filter(change => change.fate is :withdrawn(_) | :held(_))
-  taken_out = Set.of(ended.map(change => mark.paragraphs[change.index]))
-  mark.paragraphs
-    .filter(each => not taken_out.has(each) and fix.label_for(each.text, now) is none)
-    .map(each => each.text)
+  Set.of(ended.map(change => mark.paragraphs[change.index]))
+}
+
+spec fn is_printable(printed: Printed, now: Story) -> Bool {
+  not fix.is_withheld(printed.text, now) and not is_taken_out(printed, now)
+}
+
+// True if its paragraph is now withdrawn or held, and no twin of it stands.
+spec fn is_taken_out(printed: Printed, now: Story) -> Bool {
+  not bookmark.is_current(now, printed.text) and any each in now.paragraphs {
+    each.status is :withdrawn(_) | :held(_) and bookmark.has_had(each, printed)
+  }
 }
 
 pub fn left_out_warning(count: Size) -> Text {
