@@ -1,4 +1,5 @@
 // The file that the page layout system takes its copy from.
+import file_details
 import io
 import ./plain_copy { PlainCopy }
 
@@ -36,8 +37,8 @@ pub fn save(path: Path, made: PlainCopy, feed: Path, bookmarks: Path) -> Saved {
   }
 
   if made.paragraphs.is_empty() { fail Refusal.no_paragraphs }
-  if leads_to(path, feed) { fail Refusal.is_feed }
-  if leads_to(path, bookmarks) { fail Refusal.is_bookmarks }
+  if io.is_same_file(path, feed) { fail Refusal.is_feed }
+  if is_same_place(path, bookmarks) { fail Refusal.is_bookmarks }
 
   (text, before) = (made.text(), io.stat(path))
   io.save(path, text) catch e {
@@ -49,7 +50,9 @@ pub fn save(path: Path, made: PlainCopy, feed: Path, bookmarks: Path) -> Saved {
   :durable
 }
 
-// `is_within` also knows a file that hasn't been made yet.
-fn leads_to(path: Path, other: Path) -> Bool {
-  io.is_same_file(path, other) or io.is_within(path, other)
+// True if saving to either would make or replace the other. There may be no bookmarks yet, and a
+// save follows a link to a missing file.
+fn is_same_place(a: Path, b: Path) -> Bool {
+  if io.stat(a) is not none or io.stat(b) is not none { return io.is_same_file(a, b) }
+  io.is_within(file_details.resolve_link(a), file_details.resolve_link(b))
 }

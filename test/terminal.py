@@ -83,6 +83,14 @@ class Program:
         self.type(keys + REDRAW)
         self.wait_for(expected)
 
+    def press_for_notice(self, keys, notice):
+        """A notice only lasts until the next key, so this can't ask for the whole screen."""
+        self.type(keys)
+        deadline = time.monotonic() + 60
+        while notice not in self.screen():
+            assert time.monotonic() < deadline, f"no {notice!r} in\n{self.screen()}"
+            self.watch(0.01)
+
     def wait_for(self, expected):
         output, deadline = b"", time.monotonic() + 60
         wanted = expected.replace(" ", "").encode()
