@@ -3,6 +3,7 @@
 import json
 import random
 import time
+from pathlib import Path
 
 from terminal import END, ESCAPE, FIXES, LEFT, Program
 
@@ -74,6 +75,11 @@ program.press(ESCAPE, f"{STORIES + 2:,} of")
 timed("search", lambda: program.press("zlive", f"1 of {STORIES + 2:,} stories"))
 timed("open", lambda: program.press("\r", f"version {LIVE_PIECES} of {LIVE_PIECES}"))
 timed("step back", lambda: program.press(LEFT, f"version {LIVE_PIECES - 1} of"))
+timed("copy earlier", lambda: program.press_for_notice("s", "paragraphs to copy.txt"))
+program.press_for_notice("n", f"version {LIVE_PIECES} of")
+timed("copy", lambda: program.press_for_notice("s", f"Saved {LIVE_PIECES // 2:,} paragraphs"))
+heading, *body = Path("copy.txt").read_text().split("\n\n")
+assert heading == f"ZLIVE, version {LIVE_PIECES} of {LIVE_PIECES}" and len(body) == LIVE_PIECES // 2
 timed("bookmark", lambda: program.press("nb", "All of it still stands"))
 with open("day.jsonl", "a") as feed:
     feed.write(piece("ZLIVE", LIVE_PIECES + 1, "withdraw", piece=1, paragraph=2))
