@@ -5,8 +5,9 @@
   the version's paragraphs with no tags, which would put withdrawn text on the page as if it stood.
   Rule 2 outranks that, so those paragraphs are left out, and the heading and the screen say so. The
   other choice is NOT SAVED.
-- **Does the layout system take all the lines before the first blank one as the heading?** The ticket
-  gives only the first. A copy that's incomplete, says CHECK or isn't the newest says so below that.
+- **Does the layout system take all the lines before the first blank one as the heading?** The
+  ticket gives only the first. A copy that's incomplete, says CHECK or isn't the newest says so
+  below that.
 
 ## Rules that must always hold
 1. The same pieces give me the same story, in whatever order they arrived, and however often.
@@ -141,10 +142,11 @@
   reworded or dropped since is saved as that version had it.
 - A copy has the wire's words with one space between them, and accents in their composed form (NFC).
   Any other character is saved as it was sent, even one that the screen can't show.
-- `s` reads the feed again first, to leave out what has just been withdrawn. If a new version arrives
-  then, or in a pause that `s` waited on, the copy is still the version that I had, and I'm told.
-- If the disk fails when the new copy has already replaced the last, the screen says that it's saved,
-  and warns that it may not survive a power cut.
+- `s` reads the feed again first, to leave out what has just been withdrawn. If a new version
+  arrives then, or in a pause that `s` waited on, the copy is still the version that I had, and I'm
+  told.
+- If the disk fails when the new copy has already replaced the last, the screen says that it's
+  saved, and warns that it may not survive a power cut.
 - A piece that arrives after a save doesn't change the copy.
 - Copy is never saved over this desk's feed or bookmark file. If desks share a copy file, the last
   save wins.

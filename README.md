@@ -25,14 +25,30 @@ feed, so it doesn't cover a piece that only a colleague's copy has. Desks that s
 should follow one feed file.**
 
 The list of fixes follows the feed and your colleagues' saves while it's open. A change shows within
-three seconds, plus the time that it takes to read the files. Each save of bookmarks or ticks can add
-up to five seconds to that, since it waits that long for a colleague's, with the screen paused. A
-Space that you type while the screen is paused ticks the fix as it was before the pause.
+three seconds, plus the time that it takes to read the files. Each save of bookmarks or ticks can
+add up to five seconds to that, since it waits that long for a colleague's, with the screen paused.
+A Space that you type while the screen is paused ticks the fix as it was before the pause.
+
+On a story's text, `s` saves the version that's shown as plain copy, in copy.txt or the file that
+`--copy FILE` names. Each save replaces the last without asking, and doesn't bookmark the version.
+The file is UTF-8, and has a heading and then each paragraph on one line, with blank lines between:
+
+    RAIL-STRIKE, version 2 of 2
+    INCOMPLETE: missing piece 2
+
+    Rail union calls a 48-hour strike from Monday.
+
+    The operator said that it would run one train in four, and urged people to work from home.
+
+**The heading runs to the first blank line.** Below the story and the version, it has a line for
+each warning: EARLIER VERSION, INCOMPLETE, CHECK and LEFT OUT. A copy of an earlier version leaves
+out the paragraphs that have since been withdrawn or held, and LEFT OUT says how many. If there's no
+paragraph to save, or the file can't be saved, the screen says NOT SAVED and the last copy stays.
 
 | Screen | Keys |
 |-|-|
 | Stories | Type to narrow them. ↑ ↓ move, Enter opens, Tab lists only those printed in any edition, Esc clears the search. |
-| A story | ↑ ↓ move, Enter opens a paragraph's wordings, ← → step through the versions, `n` goes to the newest, `b` bookmarks the version that's shown, `c` lists the changes since the bookmark. |
+| A story | ↑ ↓ move, Enter opens a paragraph's wordings, ← → step through the versions, `n` goes to the newest, `b` bookmarks the version that's shown, `c` lists the changes since the bookmark, `s` saves the version that's shown as copy. |
 | Changes | `x` removes the bookmark. |
 | Fixes | ↑ ↓ move, and scroll through a fix that's taller than the screen. Space marks one DONE or opens it again, Tab hides or shows the done ones, Enter opens its story. |
 | Anywhere | Esc goes back, Ctrl-T lists the fixes of all stories and editions, Ctrl-N changes edition, Ctrl-R lists lines that couldn't be read, Ctrl-Q quits. So does `q`, in a story. |
@@ -70,7 +86,7 @@ NOTES.md has the rules for awkward cases.
 
 ## What's proved
 The proofs start from the pieces that were read from the feed, and end at the data that the screens
-are given. They don't rule out a crash.
+are given, or that's saved as copy. They don't rule out a crash.
 
 **A story**
 - The same pieces give the same story, in any order and with any repeats.
@@ -137,6 +153,15 @@ are given. They don't rule out a crash.
   making the same one again changes nothing. That this goes by what the files have at that moment is
   only tested, and so is refusing a tick whose bookmark has been replaced.
 
+**Copy**
+- It has the version's current paragraphs, word for word and in order, except those that have since
+  been withdrawn or held, which are counted. None of them is a withdrawn text, or has one as one or
+  more of its sentences. Which version is saved, reading the feed again first, the heading, and
+  laying all that out as lines of text are only tested.
+- The program only confirms it after that whole text has been saved or read back from the file. It
+  never saves a part of it, or a copy with no paragraphs. That a save goes through, and replaces the
+  file all at once, is only tested.
+
 ## What's only tested
 - The order of a story's paragraphs, which old paragraph a replacement's paragraph continues, and
   when the story says CHECK. These are checked by examples, and against a model of the wire's
@@ -157,6 +182,8 @@ are given. They don't rule out a crash.
   the ticks that they would have made just before it.
 - Editions' names, and opening bookmarks from before there were editions.
 - Saving bookmarks and ticks, with several editors at once, a failing disk and a power cut.
+- Saving copy with two desks at once, a failing disk and a power cut, and refusing to save it over
+  the feed or the bookmarks. On generated feeds, each version's copy is checked against its screen.
 - Speed. A feed of 30,000 pieces (25 MB) loads in about 0.6 s. The screen pauses for as long each
   time it's read again, and memory peaks at about 350 MB. With 5,000 stories printed, a tick takes
   about 0.1 s.
