@@ -86,32 +86,38 @@ NOTES.md has the rules for awkward cases.
 
 ## What's proved
 The proofs start from the pieces that were read from the feed, and end at the data that the screens
-are given, or that's saved as copy. They don't rule out a crash.
+are given, or that's saved as copy. They don't rule out a crash. Two gaps are shared by several
+rules:
+- **Only the whole of a withdrawn paragraph is proved to stay out** of the story, the search and the
+  copy. Taking out the parts that it was split into is only tested, and can fail (REVIEWS.md, bugs 1
+  and 2).
+- **That `b` and `s` act on the version that you saw is only tested.** A `b` that's pressed while
+  the screen is paused can bookmark a newer one (REVIEWS.md, bug 3).
 
 **A story**
 - The same pieces give the same story, in any order and with any repeats.
+- A story's missing numbers are exactly those, up to its highest, with no readable piece. A number
+  is disputed if two different readable pieces have it. A story is complete if it has neither kind,
+  and only then.
 - Every text of an undisputed piece is in exactly one paragraph's history, and nothing else is. A
   paragraph's latest wording is its highest-numbered.
-- An undisputed correction rewords the paragraph that it names, and no other. After an undisputed
-  replacement, each paragraph that it covers is reworded or no longer current. A withdrawal, even a
-  disputed one, takes out each paragraph that it covers. Naming a piece also covers the corrections
-  and replacements made to it. No correction brings back what was dropped or taken out, unless every
-  withdrawal that covers it named one of its corrections, or it was hidden only for having withdrawn
-  text.
+- An undisputed correction rewords the paragraph that it names, and no other.
+- After an undisputed replacement, each paragraph that it covers is reworded or no longer current. A
+  withdrawal, even a disputed one, takes out each paragraph that it covers. Naming a piece also
+  covers the corrections and replacements made to it.
+- A correction can bring a paragraph back in just two cases: the wire had only withdrawn corrections
+  to it, or it was hidden only for having withdrawn text.
 - No current paragraph is, word for word, a text that a withdrawal in that story names, or a wording
   that the named paragraph went on to have before it was withdrawn. Nor does one have such a text
   as one or more of its sentences, and a paragraph is held only if it has a withdrawn text in that
   way. Cutting a text into sentences, and comparing them, are only tested.
 - A paragraph is reworded, dropped or withdrawn only by a piece that covers it, or because it
-  repeats withdrawn text. Text counts as withdrawn only if a withdrawal covers a place or a
-  paragraph that had it, or if a replacement sent it as a new paragraph and it's part of such a
-  text. So an added paragraph that no later piece covers is current, unless its text was also sent
-  elsewhere and is withdrawn, or it's held. Where the paragraph that's named never arrived, all
-  that's proved is that a correction or a withdrawal affects only that piece and what corrects or
-  replaces it.
-- The numbers that a story has as missing are exactly those, up to its highest, with no readable
-  piece. The disputed ones are exactly those with two different readable pieces. A story is complete
-  if it has neither, and only then.
+  repeats withdrawn text. So an added paragraph that no later piece covers is current, unless it's
+  held, or its text was also sent elsewhere and is withdrawn.
+- Text counts as withdrawn only if a withdrawal covers a paragraph that had it, or if it's a part of
+  such a text that a replacement sent as a new paragraph.
+- If a correction or a withdrawal names a paragraph that never arrived, it affects only the piece
+  that it names, and what corrects or replaces that piece. What it does there is only tested.
 
 **The feed**
 - A readable piece is never forgotten while the program runs. A feed that's read again is taken up
@@ -125,8 +131,8 @@ are given, or that's saved as copy. They don't rule out a crash.
 - An excerpt is always taken from a current paragraph.
 
 **A bookmark**
-- It holds exactly the current text of the story that it's made from. Each of its paragraphs is
-  either on the list of changes or still in the story word for word.
+- It holds exactly the paragraphs that stood in the version that it's made from. Each is either on
+  the list of changes or still in the story word for word.
 - A change is called a correction, a withdrawal, a hold or a drop by what has happened to the
   paragraph that had the printed wording, and a correction offers that paragraph's current text. It
   has every correction to that paragraph since print. Which piece is named for a rewording is only
@@ -142,8 +148,8 @@ are given, or that's saved as copy. They don't rule out a crash.
 - Each change to a bookmark is one fix, and the list of fixes always has them all, by the feed and
   the bookmarks that the program has. Tab hides only the done ones. How soon the files are read
   again, and the list's order and counts, are only tested.
-- A fix is urgent if its paragraph is withdrawn, held or has had a correction, or if the printed or
-  the current text is withdrawn or has withdrawn sentences. No other is.
+- A fix is urgent if its paragraph is withdrawn or held, or its change lists a correction. So is one
+  whose printed or current text is withdrawn or has withdrawn sentences. No other is.
 - A fix is done only if its tick records its fate, its current wording and all its corrections, and
   a WITHDRAWN or HELD label if the printed text needs one. It is done if it was ticked as it now is.
   That the tick records what was on the screen is only tested. So is a change to the old wording's
@@ -156,11 +162,11 @@ are given, or that's saved as copy. They don't rule out a crash.
 **Copy**
 - It has the version's current paragraphs, word for word and in order, except those that have since
   been withdrawn or held, which are counted. None of them is a withdrawn text, or has one as one or
-  more of its sentences. Which version is saved, reading the feed again first, the heading, and
-  laying all that out as lines of text are only tested.
-- The program only confirms it after that whole text has been saved or read back from the file. It
-  never saves a part of it, or a copy with no paragraphs. That a save goes through, and replaces the
-  file all at once, is only tested.
+  more of its sentences. Reading the feed again first, to catch a fresh withdrawal, is only tested.
+- The program says Saved only after the copy's text has been written, or read back from the file. It
+  never saves a copy with no paragraphs.
+- That the file then has the heading and every paragraph is only tested. So is that it's the file
+  you named, and that it's replaced all at once, so that it never holds half a copy.
 
 ## What's only tested
 - The order of a story's paragraphs, which old paragraph a replacement's paragraph continues, and
@@ -169,7 +175,7 @@ are given, or that's saved as copy. They don't rule out a crash.
   with disputed pieces.
 - That a new correction does bring back a paragraph after a mistaken one was withdrawn.
 - That withdrawing a paragraph takes out the parts that a replacement split from it, and that
-  correcting it says CHECK.
+  correcting it says CHECK. REVIEWS.md has cases where each fails.
 - Where a correction or a replacement for a missing piece is shown, and what a withdrawal takes out
   if its paragraph never arrived.
 - Reading the feed and noticing that it has changed, finding an earlier version, and keeping the
@@ -186,4 +192,5 @@ are given, or that's saved as copy. They don't rule out a crash.
   the feed or the bookmarks. On generated feeds, each version's copy is checked against its screen.
 - Speed. A feed of 30,000 pieces (25 MB) loads in about 0.6 s. The screen pauses for as long each
   time it's read again, and memory peaks at about 350 MB. With 5,000 stories printed, a tick takes
-  about 0.1 s.
+  about 0.1 s. Long stories that are often reworded throughout are slower: 650 paragraphs replaced
+  200 times take about 7 s to load.
