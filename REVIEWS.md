@@ -99,3 +99,106 @@ Speed:
 11. A results table of 650 paragraphs, replaced 200 times with new figures (10 MB), takes 7 s to
     load, 7 s to open and 7 s for each ←. With it open, `s` took 14 s after another story had gained
     a piece.
+
+## 2027-01-09, second review, at 1a7b095
+The code is the same as above, and the numbers go on from there. I ran the built program on a
+pseudo-terminal, and looked where that review didn't:
+- What happens to a printed or ticked paragraph that the wire then splits, joins, restores or
+  corrects a second time, and sentences with other styles of quotes and stops.
+- Odd JSON (repeated fields, wrong types, lone surrogates), a bookmark file that holds something
+  else, and a colleague who stalls in a save.
+- Pasted text, unknown keys, a stopped process, a closed terminal, tall paragraphs, 749 gaps,
+  searches with ø, ß and curly quotes, and arrows held for 40 s on a growing feed of 30,000 pieces.
+- Stories with 10,000 pieces, 3,000 corrections or replacements, or 20,000 words in a paragraph.
+  Each of those loaded in under half a second. Nothing panicked.
+
+### Bugs, worst first
+**4. A correction to a printed sentence never reaches the fixes if its paragraph had been split.**
+
+    {"story":"S","number":1,"kind":"flash","paragraphs":["Fire shut the port on Friday, the harbour authority said. Six people died."]}
+    {"story":"S","number":2,"kind":"replace","paragraphs":["Fire shut the port on Friday, the harbour authority said.","Six people died."]}
+    {"story":"S","number":3,"kind":"correct","piece":2,"paragraph":2,"text":"Nobody died."}
+
+Bookmark version 1. After piece 2, tick its fix, which is only REWORDED. Then append piece 3.
+
+- Right: the fix is open, urgent and CHANGED AGAIN, or at least the story is named as one that may
+  have more. The paper printed "Six people died.", and the wire has corrected those very words.
+  SPEC.md promises a list of what has "since been corrected", and rule 10 that a tick never hides a
+  change. If piece 3 withdraws that part instead, the fix does open again, as urgent.
+- Seen: "0 open fixes, 0 urgent, 0 stories that may have more", and the fix is still DONE. The
+  story's row has nothing to fix, and no CHECK. The changes have "Nobody died." only as "Not in
+  print". Without the tick, the fix isn't urgent, and `x` removes the bookmark.
+- The same goes for a paragraph that was dropped and sent again. Print "Six people died." as a
+  paragraph of its own, let a replacement drop it, and tick that. Let the next replacement restore
+  it word for word, and then correct it by its new place. The fix says DONE and DROPPED.
+- It also goes for the withdrawal of a join. Print the "Fire shut" sentence and "Police arrested
+  John Vale." as two paragraphs. Let piece 2 join them, and piece 3 withdraw the joined one. Only
+  the first is WITHDRAWN. The arrest is DROPPED, isn't urgent, and stays DONE if it was ticked. `s`
+  on version 1 saves the arrest as the copy's only paragraph.
+
+**5. Correcting a split paragraph gives no CHECK if it had been corrected before the split.**
+
+    {"story":"S","number":1,"kind":"flash","paragraphs":["Fire shut the port on Friday, the harbour authority said. Two people died."]}
+    {"story":"S","number":2,"kind":"correct","piece":1,"paragraph":1,"text":"Fire shut the port on Friday, the harbour authority said. Six people died."}
+    {"story":"S","number":3,"kind":"replace","paragraphs":["Fire shut the port on Friday, the harbour authority said.","Six people died."]}
+    {"story":"S","number":4,"kind":"correct","piece":1,"paragraph":1,"text":"Fire shut the port on Friday, the harbour authority said. Nobody died."}
+
+- Right: CHECK. README.md promises it if the wire "corrects a paragraph that a replacement had
+  split", and the split was word for word. NOTES.md has the narrower "names a wording", but also
+  says that a paragraph can be named through any piece that has worded it. If piece 4 names it
+  through piece 2, there is a CHECK.
+- Seen: no CHECK. `s` saves both "Nobody died." and "Six people died." under a clean `S, version 4
+  of 4`.
+
+**6. Withdrawn text stays current if there's a space before a closing quote.** That's how wire
+style closes a quotation within a quotation, and how French closes every one.
+
+    {"story":"S","number":1,"kind":"flash","paragraphs":["Fire shut the port on Friday, the harbour authority said.","\"He told me, 'Vale lit the fire.' \""]}
+    {"story":"S","number":2,"kind":"withdraw","piece":1,"paragraph":2}
+    {"story":"S","number":3,"kind":"add","paragraphs":["\"He told me, 'Vale lit the fire.' \" Roads are shut."]}
+
+- Right: piece 3's paragraph is held, by rule 2. Its first sentence is the whole withdrawn text,
+  character for character. It is held if the space between the two quotes is taken out.
+- Seen: it's current, with no warning. A search for `vale` shows it as the excerpt, and `s` saves
+  it. So it is with `« Vale a mis le feu. »`, and with a sentence that ends in Urdu's full stop (۔).
+- A split is missed too. Send `"He told me, 'The port is shut until Monday.' " Police arrested John
+  Vale.`, split it into those two sentences, and withdraw the original. The arrest stays current,
+  with no CHECK. Without the space, both parts go.
+
+**7. A fix that's done vanishes if the wire corrects it back.**
+
+    {"story":"S","number":1,"kind":"flash","paragraphs":["Two people died."]}
+    {"story":"S","number":2,"kind":"correct","piece":1,"paragraph":1,"text":"Six people died."}
+    {"story":"S","number":3,"kind":"correct","piece":1,"paragraph":1,"text":"Two people died."}
+
+Bookmark version 1. After piece 2, tick its fix. Then append piece 3.
+
+- Right: the fix is open, and says CHANGED AGAIN. README.md says so of any "fix that changes after
+  it was ticked", and the editions ticket of a paragraph with "a further correction". The desk has
+  acted on "Six", which is now wrong. A test says that what has been put back isn't a change, which
+  is fair where nobody has ticked it.
+- Seen: the list of fixes is empty, with no notice. The changes say "Version 1 went to print. All of
+  it still stands."
+
+### For the owner to decide
+I saw each of these. The documents allow them or don't say, but they could hurt.
+
+12. A `replace` for a piece that had been split or heavily rewritten gives no CHECK, though a
+    `correct` would. Take pieces 1 and 2 of bug 4, and replace piece 1 with its first sentence and
+    "Nobody died." The copy has that and "Six people died.", under a clean heading.
+13. A death toll that's changed by a `replace` isn't urgent, even with the reason "Corrects the
+    toll". `b` replaces the bookmark while that fix is open.
+14. A held paragraph's good sentences are missing from the newest version's copy, and the heading
+    doesn't say so. Only an earlier version gets LEFT OUT.
+15. A withdrawal that has `piece`, and one paragraph's text in `paragraphs`, takes out the whole
+    piece for good, with no CHECK.
+16. Names differ by case. A withdrawal for `Fire` makes a second story, and `FIRE` stands with no
+    warning.
+17. One byte that isn't UTF-8 in a withdrawal's `reason` costs the withdrawal, where other bad
+    reasons are ignored. The text stays current, and the story says INCOMPLETE.
+18. A flash with no `time` is listed below all the stories that have one, though it arrived last.
+19. ← and `s`, typed on version 3 of 3 while a fourth piece is being read, save version 3 and not
+    version 2. The screen shows which, but gives no notice. This is akin to bug 3.
+20. If a withdrawal arrives while `x` waits for a colleague's save, the bookmark is still removed.
+21. A table of 5,000 similar rows that's replaced once (0.6 MB) takes 3 s to load, and memory peaks
+    at 1.2 GB.
