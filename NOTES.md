@@ -1,13 +1,7 @@
 # Notes
 
 ## Open questions
-- **Should an earlier version that has withdrawn text be saved as copy at all?** The ticket asks for
-  the version's paragraphs with no tags, which would put withdrawn text on the page as if it stood.
-  Rule 2 outranks that, so those paragraphs are left out, and the heading and the screen say so. The
-  other choice is NOT SAVED.
-- **Does the layout system take all the lines before the first blank one as the heading?** The
-  ticket gives only the first. A copy that's incomplete, says CHECK or isn't the newest says so
-  below that.
+None.
 
 ## Rules that must always hold
 1. The same pieces give me the same story, in whatever order they arrived, and however often.
