@@ -785,3 +785,29 @@ test "a withdrawal reaches the story and its copy while s comes faster than it's
     expect read_file("copy.txt") is some(text) and not text.contains("Vale")
   })
 }
+
+test "b bookmarks the version that was shown, though a correction came while it waited"
+    with scenarios {
+  with_desk(() => {
+    write_file("day.jsonl", feed_of("FIRE", [add(1, [six_hurt, arrest])]))
+    program = start()
+    press(program, "\r", "version 1 of 1")
+    unseen = correct(2, 1, 1, "Two were hurt.")
+    is_during_read = each(true, false)
+    if is_during_read {
+      type_during_read(program, [unseen], "b")
+    } else {
+      send(unseen)
+      program.type_text("sb")
+    }
+
+    press(program, "", "went to print.")
+    expect screen(program).contains("Version 1 went to print. 1 paragraph has changed since.")
+    if not is_during_read {
+      expect read_file("copy.txt") is some(text) and text.starts_with("FIRE, version 1 of 2\n")
+    }
+
+    press(program, ctrl_t, "1 open fix, 1 urgent")
+    expect screen(program).contains("CORRECTED by piece 2")
+  })
+}
