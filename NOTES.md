@@ -25,6 +25,7 @@ None.
 13. I'm told that copy is saved only once all of it is in the file, and the file never holds half a
     copy.
 14. Each paragraph in the copy is the wire's wording, word for word, whatever the size of my screen.
+15. `b` never bookmarks a piece that arrived unseen while my key was waiting.
 
 ## Other rules
 - Withdrawn text never comes back within its story, even in a later piece. So if a paragraph was
@@ -114,6 +115,9 @@ None.
   it was before the pause, even if they open it. So a Space among them ticks the fix as it was then.
   The pause lasts until no key is waiting, though the screen shows what's new meanwhile. In a list
   that's taller than the screen, a waiting Page Up or Page Down moves by as many rows as now fit.
+- Keys that wait on a pause also choose among a story's versions as they were before it, even if
+  they open the story. So `b` and `s` take the version that they would have then. For a story that
+  first arrived in the pause, they say NOT SAVED. `b` is still refused for a fix that came with it.
 - If two desks tick one fix, the later tick counts. If they have different pieces, the fix may then
   say CHANGED AGAIN at the other desk.
 - Every "to fix" count is of open fixes in all editions, and a star with any isn't green.

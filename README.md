@@ -27,7 +27,8 @@ should follow one feed file.**
 The list of fixes follows the feed and your colleagues' saves while it's open. A change shows within
 three seconds, plus the time that it takes to read the files. Each save of bookmarks or ticks can
 add up to five seconds to that, since it waits that long for a colleague's, with the screen paused.
-A Space that you type while the screen is paused ticks the fix as it was before the pause.
+A Space that you type while the screen is paused ticks the fix as it was before the pause, and
+`b` bookmarks the version that you had then.
 
 On a story's text, `s` saves the version that's shown as plain copy, in copy.txt or the file that
 `--copy FILE` names. Each save replaces the last without asking, and doesn't bookmark the version.
@@ -91,8 +92,7 @@ rules:
 - **Only the whole of a withdrawn paragraph is proved to stay out** of the story, the search and the
   copy. Taking out the parts that it was split into is only tested, and can fail (REVIEWS.md, bugs 1
   and 2).
-- **That `b` and `s` act on the version that you saw is only tested.** A `b` that's pressed while
-  the screen is paused can bookmark a newer one (REVIEWS.md, bug 3).
+- **That `b` and `s` act on the version that you saw is only tested.**
 
 **A story**
 - The same pieces give the same story, in any order and with any repeats.
@@ -185,7 +185,7 @@ rules:
   pages are checked for the missing and disputed numbers, and the list and the changes for CHECK.
 - That a change reaches the list of fixes in time, with generated keys, pieces, slow disks and
   colleagues' saves, and with a growing feed of 120,000 pieces. That keys which wait on a read make
-  the ticks that they would have made just before it.
+  the ticks and the bookmark that they would have made just before it.
 - Editions' names, and opening bookmarks from before there were editions.
 - Saving bookmarks and ticks, with several editors at once, a failing disk and a power cut.
 - Saving copy with two desks at once, a failing disk and a power cut, and refusing to save it over

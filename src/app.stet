@@ -5,12 +5,12 @@ import ./edition { Edition }
 import ./feed { Dispatch, Feed }
 import ./plain_copy { PlainCopy }
 import ./printing { Printing }
-import ./reading { Reading, Version }
+import ./reading { Reading, Turn, Version }
 import ./search { Query }
 
 // What the editor had before the screen paused to read or save a file. The keys that were typed
 // meanwhile act on its list of fixes, so that a Space ticks nothing that came with the pause.
-// Nor does `s` save a version that did.
+// They also choose among its versions of a story, so that neither `b` nor `s` takes one that did.
 data Earlier {
   feed: Frozen<Feed>,
   bookmarks: Frozen<Bookmarks>,
@@ -19,6 +19,12 @@ data Earlier {
 }
 
 fn Earlier.new_checklist(self) -> Checklist { Checklist.new(@feed, review_all(@feed, @bookmarks)) }
+
+fn Earlier.open(edit self, take chosen: Reading) {
+  @reading = none
+  chosen.update(@feed.find(chosen.dispatch.name) else return)
+  @reading = chosen
+}
 
 // The keys that follow the editor's own request expect it to have been carried out.
 fn Earlier.take_in(edit self, request: Request, saved: Bookmarks) {
@@ -207,13 +213,18 @@ pub fn App.keyed_checklist(self) -> read Checklist? {
   if @earlier is some(earlier) { earlier.checklist } else { @checklist }
 }
 
-// Returns the version of the open story that the next key was meant for. A pause only moves an
-// editor on if they were reading the newest.
+// Returns the version of the open story that the next key was meant for, or none if the whole story
+// came with the pause.
 pub fn App.keyed_version(self) -> Frozen<Version>? {
-  open = try @reading
-  before = @earlier?.reading else return open.shown
-  is_same_story = before.dispatch.name == open.dispatch.name
-  if is_same_story and before.is_latest() and open.is_latest() { before.shown } else { open.shown }
+  if @earlier is some(earlier) { earlier.reading?.shown } else { @reading?.shown }
+}
+
+pub fn App.turn(edit self, turn: Turn) {
+  edit open = @reading else return
+  edit earlier = @earlier else return open.turn(turn)
+  edit keyed = earlier.reading else return open.turn(turn)
+  keyed.turn(turn)
+  open.follow(keyed)
 }
 
 pub fn App.steer(edit self, step: Step) {
@@ -284,7 +295,12 @@ pub fn App.dispatch_at(self, row: Size) -> read Dispatch? { @feed.dispatches[try
 
 pub fn App.open_selected(edit self) {
   dispatch = @dispatch_at(@selected) else return
-  @reading = Reading.new(dispatch)
+  @open(Reading.new(dispatch))
+}
+
+fn App.open(edit self, take chosen: Reading) {
+  if edit @earlier is some(earlier) { earlier.open(chosen) }
+  @reading = chosen
 }
 
 pub fn App.open_checklist(edit self) {
@@ -300,7 +316,7 @@ pub fn App.open_checklist(edit self) {
 pub fn App.close_checklist(edit self) {
   @checklist = none
   if edit @earlier is some(earlier) { earlier.checklist = none }
-  @reading = @left_open.take()
+  if @left_open.take() is some(left) { @open(left) }
   @update_reading()
 }
 
@@ -308,5 +324,5 @@ pub fn App.close_checklist(edit self) {
 pub fn App.open_fix(edit self) {
   row = @keyed_checklist()?.selected_row() else return
   dispatch = @feed.find(row.name) else return
-  @reading = Reading.new(dispatch)
+  @open(Reading.new(dispatch))
 }

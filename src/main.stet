@@ -14,6 +14,7 @@ import ./feed { Feed }
 import ./follow { Follower }
 import ./keyboard { Backlog, Keyboard, Waiting }
 import ./plain_copy { PlainCopy }
+import ./reading { Version }
 import ./view
 
 // Shows the stories in FEED as they now stand.
@@ -99,13 +100,11 @@ fn save(edit state: State, paths: Paths, request: Request) {
   state.app.confirm_saved(saved, request)
 }
 
-fn save_copy(edit state: State, paths: Paths) {
+fn save_copy(edit state: State, paths: Paths, shown: Version) {
   // **Copy is only confirmed once it has been saved.**
   claim before App.confirm_copied(_, confirmed, _) {
     any copy_file.save(_, made, _, _) returned _ { made == confirmed }
   }
-
-  shown = state.app.keyed_version() else panic("copy is only saved from an open story")
 
   // A withdrawal may have arrived since the feed was last read.
   reload(edit state, paths)
@@ -126,7 +125,7 @@ fn show(edit state: State, paths: Paths) {
   if Backlog.take_lull() { state.app.resume() }
   match view.show(edit state.app) {
     some(:bookmarks(request)) => save(edit state, paths, request)
-    some(:plain_copy) => save_copy(edit state, paths)
+    some(:plain_copy(shown)) => save_copy(edit state, paths, shown)
     none => {}
   }
 

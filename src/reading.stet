@@ -7,6 +7,9 @@ import ./story { Story }
 
 pub type Page = text | wordings | changes
 
+// What a key does to the version that's shown.
+pub type Turn = back | forward | newest
+
 // One version of a story. `outdated` says what has since happened to each wording that it has and
 // the current story doesn't.
 pub data Version { number: Size, story: Story, outdated: Map<Address, Change> }
@@ -37,12 +40,28 @@ pub fn Reading.show_version(edit self, number: Int) {
   if 1 <= number <= @dispatch.pieces.size { @show(version_of(@dispatch, number)) }
 }
 
-// An editor who was reading the newest version moves on to the new newest.
+pub fn Reading.turn(edit self, turn: Turn) {
+  @show_version(match turn {
+    :back => @shown.number - 1
+    :forward => @shown.number + 1
+    :newest => @dispatch.pieces.size
+  })
+}
+
 pub fn Reading.update(edit self, dispatch: Dispatch) {
-  count = dispatch.pieces.size
-  number = if @is_latest() { count } else { min(@shown.number, count) }
+  number = @version_among(dispatch.pieces.size)
   @dispatch = Frozen.of(dispatch)
   @show(version_of(dispatch, number))
+}
+
+// Goes to where the editor is in the same story, as it was read earlier.
+pub fn Reading.follow(edit self, earlier: Reading) {
+  @show_version(earlier.version_among(@dispatch.pieces.size))
+}
+
+// An editor who was reading the newest version moves on to the new newest.
+fn Reading.version_among(self, count: Size) -> Size {
+  if @is_latest() { count } else { min(@shown.number, count) }
 }
 
 // The selection stays on its paragraph, if that's in both versions.

@@ -6,7 +6,7 @@ import ./feed { Dispatch }
 import ./look { run }
 import ./paragraph { Paragraph }
 import ./printing { Printing }
-import ./reading { Reading }
+import ./reading { Reading, Turn }
 import ./story { Story }
 
 // Every page of a story begins with this.
@@ -37,7 +37,7 @@ fn warnings(story: Story) {
   for warning in look.warnings(story) { ui.text(warning, style: look.caution) }
 }
 
-pub fn show(edit reading: Reading) {
+pub fn show(edit reading: Reading) -> Turn? {
   paragraphs = reading.shown.story.paragraphs
   selected = ui.list("paragraphs", paragraphs.size, reading.selected, index => {
     item(paragraphs[index], reading)
@@ -56,9 +56,10 @@ pub fn show(edit reading: Reading) {
     ("q", "quit"),
   ])
   if reading.selected_paragraph() is not none and ui.is_pressed(:enter) { reading.page = :wordings }
-  if ui.is_pressed(:left) { reading.show_version(reading.shown.number - 1) }
-  if ui.is_pressed(:right) { reading.show_version(reading.shown.number + 1) }
-  if ui.is_pressed(:char('n')) { reading.show_version(reading.dispatch.pieces.size) }
+  if ui.is_pressed(:left) { return :back }
+  if ui.is_pressed(:right) { return :forward }
+  if ui.is_pressed(:char('n')) { return :newest }
+  none
 }
 
 fn item(paragraph: Paragraph, reading: Reading) {

@@ -9,6 +9,7 @@ import ./edition_view
 import ./fixes_view
 import ./list_view
 import ./look
+import ./reading { Version }
 import ./story_view
 import ./wordings_view
 
@@ -18,7 +19,7 @@ const lost_pieces_warning = """
   """
 
 // What the editor has asked to have saved.
-pub type Save = bookmarks(Request) | plain_copy
+pub type Save = bookmarks(Request) | plain_copy(Frozen<Version>)
 
 pub fn show(edit state: App) -> Save? {
   // A notice lasts until the next key.
@@ -75,11 +76,16 @@ fn open_story(edit state: App) -> Save? {
   story_view.header(reading, edition, printings)
   match reading.page {
     :text => {
-      story_view.show(edit reading)
+      if story_view.show(edit reading) is some(turn) {
+        state.turn(turn)
+        return none
+      }
+
       if ui.is_pressed(:char('c')) { reading.page = :changes }
-      if ui.is_pressed(:char('s')) { return :plain_copy }
+      if ui.is_pressed(:char('s')) { return :plain_copy(try version_to_save(edit state)) }
       if ui.is_pressed(:char('b')) {
-        mark = Bookmark.new(reading.shown.story, reading.shown.number)
+        seen = try version_to_save(edit state)
+        mark = Bookmark.new(seen.story, seen.number)
         return :bookmarks(Request { name, edition, action: :set(mark) })
       }
     }
@@ -99,4 +105,14 @@ fn open_story(edit state: App) -> Save? {
   }
 
   none
+}
+
+// Tells the editor if there's none.
+fn version_to_save(edit state: App) -> Frozen<Version>? {
+  seen = state.keyed_version()
+  if seen is none {
+    state.notify("NOT SAVED: This story arrived while the screen was paused.")
+  }
+
+  seen
 }
