@@ -23,6 +23,8 @@ pub fn withdraw_paragraph(number: Number, named: Number, paragraph: Number) -> P
 pub const fire = "The fire began in a paint store on the quay."
 pub const six_hurt = "Six were hurt."
 pub const arrest = "Police arrested John Vale at the scene."
+pub const port_shut = "Fire shut the port on Friday, the harbour authority said."
+pub const vale = "Police arrested John Vale."
 
 // Generated pieces draw on a few numbers and words, so that they often collide.
 pub type Small = Int where 1 <= it <= 8

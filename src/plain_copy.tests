@@ -1,5 +1,7 @@
 import ./feed { Feed }
-import ./helpers { add, arrest, correct, fire, replacement, six_hurt, withdraw_paragraph }
+import ./helpers {
+  add, arrest, correct, fire, port_shut, replacement, six_hurt, vale, withdraw_paragraph,
+}
 import ./piece { Piece }
 import ./reading { Reading }
 
@@ -78,4 +80,27 @@ test "a twin that has only been corrected is kept, though the other's paragraph 
   ]
   made = copy_of(pieces, 1)
   expect made.paragraphs == [six_hurt] and made.left_out == 1
+}
+
+test "withdrawn text isn't saved when it's sent again with other quotes, stops or a dateline" {
+  (quoted, french, urdu) =
+    (`"He told me, 'Vale lit the fire.' "`, "« Vale a mis le feu. »", "ویل نے آگ لگائی۔")
+  (withdrawn, added): (Text, Text) = each(
+    (quoted, "{quoted} Roads are shut."),
+    (french, "{french} Roads are shut."),
+    (urdu, "{urdu} Roads are shut."),
+    (vale, "PORT ANSEL (Wire) - {vale}"),
+    (vale, "Police ar\u{200b}rested John Vale."),
+    (vale, "Police ar\u{ad}rested John Vale."),
+  )
+  pieces = [add(1, [port_shut, withdrawn]), withdraw_paragraph(2, 1, 2), add(3, [added])]
+  expect Story.assemble(pieces).current().map(each => each.text) == [port_shut]
+  expect copy_of(pieces, 3).paragraphs == [port_shut]
+}
+
+test "a longer sentence after a dateline is saved, as it was sent" {
+  brother = "PORT ANSEL (Wire) - Police ar\u{ad}rested John Vale's brother."
+  added: Text = each(brother, brother.replace("\u{ad}", ""))
+  pieces = [add(1, [port_shut, vale]), withdraw_paragraph(2, 1, 2), add(3, [added])]
+  expect copy_of(pieces, 3).paragraphs == [port_shut, added]
 }
