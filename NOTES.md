@@ -41,9 +41,13 @@ None.
 - A paragraph that has the whole of a withdrawn text as one or more of its sentences is held,
   whichever was sent first. It isn't current and isn't searched. Its other sentences aren't
   withdrawn, so a correction or a replacement without the withdrawn text stands.
-- A sentence ends at a full stop, a question or exclamation mark or an ellipsis, even after an
-  abbreviation, but not at a decimal point. Withdrawn text is still found if it has gained a last
-  stop, or quotes or brackets, unless a small letter follows them.
+- A sentence ends at a full stop, Urdu's (۔) included, a question or exclamation mark or an
+  ellipsis, even after an abbreviation, but not at a decimal point. It keeps its closing quotes,
+  even after a space. Text that follows a dash (-, – or —) with a space on each side starts a
+  sentence, though the text before the dash doesn't end one. Withdrawn text is still found if it has
+  gained a last stop, or quotes or brackets, unless a small letter follows them.
+- Zero-width spaces (U+200B, U+2060 and U+FEFF) and soft hyphens are ignored in finding withdrawn
+  text and split parts. A paragraph that differs from withdrawn text only by those is held.
 - A replacement's paragraphs continue the old ones that are identical, or else have half their words
   in common. Any other old paragraph is dropped, and any other paragraph of the replacement is new.
 - A paragraph that joins two continues the one that it has more words of. If the wire withdraws that

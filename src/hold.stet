@@ -1,6 +1,6 @@
 // Finds withdrawn text inside a longer paragraph, which the story then has to hold.
 import ./piece { Number }
-import ./sentence { bare, has_sentences, lead_of, sentences_of }
+import ./sentence { has_sentences, lead_of, leads_in }
 import ./terms
 
 pub type Withdrawn {
@@ -38,8 +38,8 @@ pub fn Withdrawn.find_in(self, text: Str) -> Number? {
   claim if result is some(number) { terms.is_held_by(number, text, @texts) }
 
   if @texts.is_empty() { return none }
-  for each in sentences_of(text) {
-    candidates = @by_lead.get(bare(each)) else continue
+  for lead in leads_in(text) {
+    candidates = @by_lead.get(lead) else continue
     if candidates.first_where(candidate => has_sentences(text, candidate)) is some(found) {
       return @texts.get(found)
     }

@@ -1,9 +1,23 @@
 // Cuts a text into sentences, and finds one text among the sentences of another.
 import unicode
 
-// A sentence keeps the quotes and brackets that close it. An abbreviation ends one too, which errs
-// on the side of finding withdrawn text.
-pub fn sentences_of(text: Str) -> List<Str> {
+// The zero-width spaces, and the soft hyphen. Joiners aren't among them, since they change a word.
+const invisibles: List<Text> = ["\u{200b}", "\u{2060}", "\u{feff}", "\u{ad}"]
+
+// Returns the text as a reader sees it, which is how texts are compared here.
+pub fn visible(text: Str) -> Text {
+  var seen = copy text
+  if text.is_ascii() { return seen }
+  for each in invisibles { seen = seen.replace(each, "") }
+  while seen.contains("  ") { seen = seen.replace("  ", " ") }
+  seen.trim()
+}
+
+expect visible("\u{feff} Ré\u{ad}my \u{200b} \u{200b} fled.") == "Rémy fled."
+
+// A sentence keeps the quotes and brackets that close it, even after a space. An abbreviation ends
+// one too, which errs on the side of finding withdrawn text.
+fn sentences_of(text: Str) -> List<Str> {
   claim not result.is_empty()
   claim never panics
 
@@ -12,7 +26,7 @@ pub fn sentences_of(text: Str) -> List<Str> {
     invariant start <= at and text.is_boundary(start) and text.is_boundary(at)
     invariant text[at..] == _rest
 
-    if has_ended and not unicode.is_punctuation_or_symbol(char) {
+    if has_ended and not unicode.is_punctuation_or_symbol(char) and not is_closing(text[at..]) {
       sentences.push(text[start..at].trim())
       (start, has_ended) = (at, false)
     }
@@ -32,7 +46,17 @@ expect sentences_of("火災です。港は閉鎖。") == ["火災です。", "�
 expect sentences_of("It was 3.25. 4 is next.") == ["It was 3.25.", "4 is next."]
 
 fn is_stop(char: Char) -> Bool {
-  char is '.' | '!' | '?' | '…' | '。' | '！' | '？' | '।' | '؟'
+  char is '.' | '!' | '?' | '…' | '。' | '！' | '？' | '।' | '؟' | '۔'
+}
+
+// True if this begins with a space and a closing quote. A quote that leads into a word opens one.
+fn is_closing(rest: Str) -> Bool {
+  word = (rest.strip_prefix(" ") else return false).cut(' ').0
+  (quotes, after) = unicode.split_prefix_where(word, char => {
+    char is '"' | '\'' or unicode.category(char) is :close_punctuation | :final_punctuation
+  })
+
+  not quotes.is_empty() and after is "" | "." | "," | ";" | ":"
 }
 
 fn is_decimal_point(text: [u8], at: Size) -> Bool {
@@ -43,7 +67,7 @@ fn is_decimal_point(text: [u8], at: Size) -> Bool {
 
 // Leaves out the stop, quotes and brackets around a sentence, which it may gain when it's joined to
 // others.
-pub fn bare(sentence: Str) -> Str {
+fn bare(sentence: Str) -> Str {
   unicode.trim_where(
     sentence,
     char => is_stop(char) or char is ' ' | '"' | '\'' or is_bracket_or_curly_quote(char),
@@ -55,35 +79,65 @@ fn is_bracket_or_curly_quote(char: Char) -> Bool {
     | :final_punctuation
 }
 
+// Where a text may begin among the sentences of another: at sentence `at`, or after a dash in it.
+// `text` runs from there to the end of that sentence.
+data Opening { at: Size, text: Str }
+
+fn openings_of(sentences: [Str]) -> List<Opening> {
+  claim every each in result { each.at < sentences.size }
+
+  var openings = List<Opening>()
+  for at, sentence in sentences {
+    openings.push(Opening { at, text: sentence })
+
+    // There was a space before a later sentence, or its dash would have closed the one before.
+    if at > 0 and after_dash(sentence) is some(text) { openings.push(Opening { at, text }) }
+    var rest = sentence
+    while rest.cut(' ').1 is some(next) {
+      if after_dash(next) is some(text) { openings.push(Opening { at, text }) }
+      rest = next
+    }
+  }
+
+  openings
+}
+
+fn after_dash(text: Str) -> Str? {
+  text.strip_prefix("- ") else text.strip_prefix("– ") else text.strip_prefix("— ")
+}
+
 // Returns the first sentence, bare.
-pub fn lead_of(text: Str) -> Str { bare(sentences_of(text)[0]) }
+pub fn lead_of(text: Str) -> Text {
+  seen = visible(text)
+  bare(sentences_of(seen)[0])
+}
+
+// Returns the lead of whatever this text has as sentences.
+pub fn leads_in(text: Str) -> List<Text> {
+  seen = visible(text)
+  openings_of(sentences_of(seen)).map(each => copy bare(each.text))
+}
 
 // True if the whole of `part` is, word for word, one or more of the text's sentences.
 pub fn has_sentences(text: Str, part: Str) -> Bool {
   claim never panics
-  claim if result {
-    any each in sentences_of(text) { bare(each) == lead_of(part) }
-  }
+  claim if result { leads_in(text).has(lead_of(part)) }
 
-  if not text.contains(part) { return false }
-  (sentences, wanted) = (sentences_of(text), sentences_of(part))
-  for at in 0..sentences.size {
-    if starts_with(sentences[at..], wanted) { return true }
-  }
-
-  false
+  (seen, sought) = (visible(text), visible(part))
+  if sought.is_empty() or not seen.contains(sought) { return false }
+  (sentences, wanted) = (sentences_of(seen), sentences_of(sought))
+  openings_of(sentences).any(each => starts_with(each.text, sentences[each.at + 1..], wanted))
 }
 
-fn starts_with(sentences: [Str], wanted: [Str]) -> Bool {
-  run = sentences.first_items(wanted.size)
-  if run == wanted { return true }
+fn starts_with(first: Str, rest: [Str], wanted: [Str]) -> Bool {
+  if bare(first) != bare(wanted[0]) { return false }
+  others = rest.first_items(wanted.size - 1)
+  if others.map(each => bare(each)) != wanted[1..].map(each => bare(each)) { return false }
 
   // A quotation that's followed by a small letter is inside a longer sentence.
-  if sentences.get(wanted.size)?.chars.first() is some(next) and unicode.is_lower(next) {
-    return false
-  }
-
-  run.map(each => bare(each)) == wanted.map(each => bare(each))
+  has_gained_nothing = wanted[0].contains(first) and others == wanted[1..]
+  has_gained_nothing
+    or not (rest.get(others.size)?.chars.first() is some(next) and unicode.is_lower(next))
 }
 
 expect has_sentences("Fire at quay. Vale held. Roads shut.", "Vale held")
@@ -92,3 +146,5 @@ expect has_sentences("Fire at quay. (Vale was held. Roads shut.)", "Vale was hel
 expect has_sentences("火災です。「港は閉鎖。」", "「港は閉鎖。」")
 expect not has_sentences("Fire at quay. Vale held talks.", "Vale held")
 expect not has_sentences("It was cold. -5 was the low.", "5 was the low.")
+expect not has_sentences("It was Ansel- Vale held.", "Vale held.")
+expect not has_sentences("Fire at quay... ...", "\u{200b}")

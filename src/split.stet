@@ -3,7 +3,7 @@
 // warning.
 import ./paragraph { Paragraph, Wording }
 import ./piece { Address, Number, Piece }
-import ./sentence { sentences_of }
+import ./sentence { lead_of, leads_in, visible }
 import ./terms
 
 // A wording, and a piece that withdraws or corrects it. Its sentences share one copy.
@@ -40,7 +40,7 @@ pub fn late_corrections(paragraphs: [Paragraph], pieces: [Piece]) -> List<Number
 // Returns the wholes from which a paragraph that began with this wording was split.
 fn sources_of(first: Wording, wholes: Map<Text, List<Whole>>) -> List<Whole> {
   if wholes.is_empty() or first.origin is not :replacement { return [] }
-  candidates = wholes.get(sentences_of(first.text)[0]) else return []
+  candidates = wholes.get(lead_of(first.text)) else return []
   candidates.filter(whole => whole.has_part(first))
 }
 
@@ -48,7 +48,7 @@ fn sources_of(first: Wording, wholes: Map<Text, List<Whole>>) -> List<Whole> {
 fn Whole.has_part(self, part: Wording) -> Bool {
   @wording.address.piece < part.address.piece < @notice
     and @wording.text != part.text
-    and @wording.text.contains(part.text)
+    and visible(@wording.text).contains(visible(part.text))
 }
 
 fn withdrawn_wholes(paragraphs: [Paragraph], withdrawn: Map<Text, Number>) -> List<Whole> {
@@ -90,9 +90,9 @@ fn by_sentence(wholes: [Whole]) -> Map<Text, List<Whole>> {
 
   var groups = Map<Text, List<Whole>>()
   for whole in wholes {
-    sentences = sentences_of(whole.wording.text)
-    if sentences.size < 2 { continue }
-    for sentence in sentences { groups.get_or_insert(sentence, []).push(whole) }
+    leads = leads_in(whole.wording.text)
+    if leads.size < 2 { continue }
+    for lead in leads { groups.get_or_insert(lead, []).push(whole) }
   }
 
   groups

@@ -3,7 +3,7 @@
 // withdrawal.
 import ./paragraph { Paragraph, Wording }
 import ./piece { Address, Number, Piece, Target }
-import ./sentence { has_sentences }
+import ./sentence { has_sentences, visible }
 
 // True if a withdrawal names a place where this text was sent.
 pub spec fn is_withdrawn(pieces: [Piece], text: Text) -> Bool {
@@ -279,7 +279,9 @@ pub spec fn is_split_off(
   first.text == text
     and first.origin is :replacement
     and first.address.piece < number
-    and any whole, by in withdrawn { by == number and whole != text and whole.contains(text) }
+    and any whole, by in withdrawn {
+      by == number and whole != text and visible(whole).contains(visible(text))
+    }
 }
 
 pub spec fn first_piece_of(target: Target) -> Int {
