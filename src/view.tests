@@ -2,7 +2,8 @@ import ./bookmark_file { Bookmarks }
 import ./desks { Desk, desk_with, down, escape, left, right, up }
 import ./feed { Feed }
 import ./helpers {
-  Traffic, Word, add, arrest, correct, demo_feed, fire, replacement, withdraw, withdraw_paragraph,
+  Traffic, Word, add, arrest, correct, demo_feed, fire, port_shut, replacement, withdraw,
+  withdraw_paragraph,
 }
 import ./piece { Piece }
 import ./plain_copy { PlainCopy }
@@ -332,6 +333,51 @@ test "correcting a paragraph that was split says CHECK, unless it names one part
   desk = desk_with(split + [correct(3, 2, 2, two)])
   expect not desk.row().contains("CHECK") and not desk.press("\r").contains("CHECK")
   expect desk.open_text() == [fire, two]
+}
+
+const watchman = "Police have arrested the night watchman."
+
+fn Desk.plain_copy(self) -> PlainCopy {
+  open = @state.reading else panic("no story is open")
+  PlainCopy.new(open.shown, open.dispatch)
+}
+
+test "no part of a withdrawn paragraph stands after two replacements have split it" {
+  var desk = desk_with([
+    add(1, ["{port_shut} {watchman} He is 54."]),
+    replacement(2, none, [port_shut, "{watchman} He is 54."]),
+    replacement(3, none, [port_shut, watchman, "He is 54."]),
+    each(withdraw_paragraph(4, 1, 1), withdraw(4, :piece(1))),
+  ])
+  _ = desk.press("\r")
+  expect desk.open_text().is_empty() and desk.plain_copy().paragraphs.is_empty()
+  expect not desk.finds("arrested")
+}
+
+test "a split part is withdrawn or checked, though it resembles another paragraph" {
+  shut = "Fire shut the port on Friday."
+  split = [
+    add(1, ["{shut} {watchman}", "Police have searched the night watchman's hut."]),
+    replacement(2, none, [shut, watchman]),
+  ]
+  var desk = desk_with(split + [withdraw_paragraph(3, 1, 1)])
+  _ = desk.press("\r")
+  expect desk.open_text().is_empty()
+
+  desk = desk_with(split + [correct(3, 1, 1, "{shut} Nobody has been arrested.")])
+  expect desk.press("\r").contains("CHECK: piece 3")
+  expect desk.plain_copy().heading.any(line => line.starts_with("CHECK: piece 3"))
+  expect desk.row().contains("CHECK")
+}
+
+test "correcting a split paragraph by an address from before its last correction says CHECK" {
+  var desk = desk_with([
+    add(1, ["{port_shut} Two people died."]),
+    correct(2, 1, 1, "{port_shut} Six people died."),
+    replacement(3, none, [port_shut, "Six people died."]),
+    correct(4, 1, 1, "{port_shut} Nobody died."),
+  ])
+  expect desk.press("\r").contains("CHECK: piece 4")
 }
 
 test "a new correction stands after a mistaken one was withdrawn" {
