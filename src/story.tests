@@ -1,6 +1,6 @@
 import ./look
 import ./piece { Target }
-import ./helpers { Move, Small, add, correct, replacement, withdraw, withdraw_paragraph }
+import ./helpers { Move, Small, Word, add, correct, replacement, withdraw, withdraw_paragraph }
 
 fn texts(pieces: [Piece]) -> List<Text> {
   Story.assemble(pieces).current().map(wording => wording.text)
@@ -237,6 +237,80 @@ test "a correction says CHECK if its paragraph had been split in any way, and on
   expect not look.says_check(Story.assemble([first, split, clear]))
 }
 
+// A sentence that's in no other paragraph, though it may be very like another. The replacement of
+// this round is the first to break the paragraph before it.
+data Clause { likeness: Word, is_long: Bool, round: Round }
+
+type Round = Int where 1 <= it <= 4
+type Clauses = List<Clause> where 1 <= it.size <= 4
+type Splitting = List<Clauses> where 1 <= it.size <= 3
+
+// Returns a paragraph in the parts that it has after this many replacements.
+fn parts_after(round: Int, paragraph: Size, clauses: [Clause]) -> List<Text> {
+  var parts = List<Text>()
+  for index, clause in clauses {
+    padding = if clause.is_long { " in the old harbour town" } else { "" }
+    sentence = "Item{paragraph}x{index} was {clause.likeness.name}{padding}."
+    if index == 0 or clause.round <= round {
+      parts.push(sentence)
+    } else {
+      parts[parts.size - 1] += " {sentence}"
+    }
+  }
+
+  parts
+}
+
+// `cut` has the paragraphs that the replacements leave out, which a part may be taken to continue.
+test "a notice reaches every part, however many replacements made it and whatever it resembles" (
+  named: Clauses,
+  cut: Splitting?,
+  is_corrected_first: Bool,
+  is_for_story: Bool,
+) {
+  whole = parts_after(0, 0, named)[0]
+  others = cut else []
+  flash = [if is_corrected_first { "Wrong." } else { whole }]
+    + List.filled_by(others.size, index => parts_after(0, index + 1, others[index])[0])
+  var sent: List<Piece> = [add(1, flash), add(2, ["Roads are shut."])]
+  if is_corrected_first { sent.push(correct(3, 1, 1, whole)) }
+  for round in 1..=3 {
+    parts = parts_after(round, 0, named)
+    sent.push(
+      if is_for_story {
+        replacement(3 + round, none, parts + ["Roads are shut."])
+      } else {
+        replacement(3 + round, 1, parts)
+      }
+    )
+  }
+
+  withdrawal = each(withdraw_paragraph(7, 1, 1), withdraw(7, :piece(1)))
+  expect texts(sent + [withdrawal]) == ["Roads are shut."]
+
+  // The story says CHECK if any of the old sentences outlasts the correction.
+  corrected = sent + [correct(7, 1, 1, "New.")]
+  if texts(corrected).any(text => text.starts_with("Item")) {
+    expect look.says_check(Story.assemble(corrected))
+  }
+
+  if parts_after(3, 0, named).size == 1 { expect not look.says_check(Story.assemble(corrected)) }
+}
+
+test "a paragraph that repeats withdrawn text loses its parts if it's withdrawn itself" {
+  (first, second) = ("Two people died in the fire.", "Roads are shut.")
+  whole = "{first} {second}"
+  split = [
+    add(1, [whole]),
+    withdraw(2, :piece(1)),
+    add(3, [whole]),
+    replacement(4, 3, [first, second]),
+  ]
+  expect texts(split + [withdraw_paragraph(5, 3, 1)]).is_empty()
+  expect texts(split + [withdraw_paragraph(5, 4, 1)]) == [second]
+  expect texts(split + [withdraw_paragraph(5, 1, 1)]) == [first, second]
+}
+
 test "each correction to a split paragraph is reported once, even if it's disputed" {
   whole = "Two died. Roads are shut. Ferries are off."
   sent = [
@@ -262,6 +336,12 @@ test "a sentence of a withdrawn paragraph stands if it wasn't split from it" {
   first = each(add(1, [sound]), replacement(1, none, [sound]))
   carried = replacement(3, none, [sound, both])
   expect texts([first, add(2, [both]), carried, withdraw(4, :piece(2))]) == [sound]
+
+  // It's what is left of another paragraph, and the withdrawn one was never broken up.
+  shorter = each(replacement(3, 1, [sound]), replacement(3, none, [sound, both]))
+  other = [add(1, ["{sound} Go home."]), add(2, [both]), shorter]
+  expect texts(other + [withdraw(4, :piece(2))]) == [sound]
+  expect not look.says_check(Story.assemble(other + [correct(4, 2, 1, "New.")]))
 
   // A heading only has some of its words.
   headed = replacement(2, none, ["Roads", both])
