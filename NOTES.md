@@ -1,7 +1,10 @@
 # Notes
 
 ## Open questions
-None.
+- **Should a sentence that was a paragraph of its own stand, if it was also split from a withdrawn
+  one?** That happens if it was sent twice, or was joined to that paragraph and split off again. The
+  ticket says both that it stands and that every part goes. It goes, by rules 2 and 16, as it did
+  before the ticket.
 
 ## Rules that must always hold
 1. The same pieces give me the same story, in whatever order they arrived, and however often.
@@ -26,6 +29,8 @@ None.
     copy.
 14. Each paragraph in the copy is the wire's wording, word for word, whatever the size of my screen.
 15. `b` never bookmarks a piece that arrived unseen while my key was waiting.
+16. No word-for-word part that was split from a paragraph stays current once that paragraph is
+    withdrawn.
 
 ## Other rules
 - Withdrawn text never comes back within its story, even in a later piece. So if a paragraph was
@@ -52,9 +57,10 @@ None.
   in common. Any other old paragraph is dropped, and any other paragraph of the replacement is new.
 - A paragraph that joins two continues the one that it has more words of. If the wire withdraws that
   one, the whole is withdrawn and not held, so only a replacement can restore the good part.
-- If a replacement splits a paragraph between its sentences, withdrawing the original takes out each
-  part that's still word for word. A sentence that's sent after the withdrawal, or that was already
-  a paragraph of its own, stands.
+- If replacements split a paragraph between its sentences, withdrawing the original takes out each
+  part that's still word for word, however many it took, and whatever paragraph the part continues.
+  A sentence that's sent after the withdrawal, or that was already a paragraph of its own, stands,
+  unless it was also split off.
 - A replacement of just one paragraph, for a piece or story with just one standing, continues it
   whatever its words. A repeat of a whole withdrawn paragraph doesn't count as standing, but a held
   paragraph does.
@@ -76,10 +82,10 @@ None.
   had already dropped, the open story says CHECK, gives its number, and says that a rewrite may
   still stand. That holds even if the paragraph has since been withdrawn, or the number is disputed.
   Withdrawing the whole story needs no CHECK, and doesn't clear an earlier one.
-- If a correction names a wording from which a replacement had already split a new paragraph, word
-  for word, the story says CHECK, gives its number, and says that another part may still stand. That
-  holds whatever has since become of that part. The correction rewords only the part that continues
-  the paragraph. Correcting one part by its place in the replacement needs no CHECK.
+- If a correction names a wording, and a replacement had already split a part from that or a later
+  one, word for word, the story says CHECK, gives its number, and says that another part may still
+  stand. That holds whatever has since become of that part. The correction rewords only the part
+  that continues the paragraph. Correcting one part by its place in the replacement needs no CHECK.
 - While a story's newest version says CHECK, so does its row in the list. Its star isn't green, and
   its list of changes says that there may be more, and never that all of it still stands.
 - If different pieces have one number, the story is incomplete and none of their text is used. A

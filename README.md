@@ -90,8 +90,7 @@ The proofs start from the pieces that were read from the feed, and end at the da
 are given, or that's saved as copy. They don't rule out a crash. Two gaps are shared by several
 rules:
 - **Only the whole of a withdrawn paragraph is proved to stay out** of the story, the search and the
-  copy. Taking out the parts that it was split into is only tested, and can fail (REVIEWS.md, bugs 1
-  and 2).
+  copy. Taking out the parts that it was split into is only tested.
 - **That `b` and `s` act on the version that you saw is only tested.**
 
 **A story**
@@ -115,7 +114,7 @@ rules:
   repeats withdrawn text. So an added paragraph that no later piece covers is current, unless it's
   held, or its text was also sent elsewhere and is withdrawn.
 - Text counts as withdrawn only if a withdrawal covers a paragraph that had it, or if it's a part of
-  such a text that a replacement sent as a new paragraph.
+  such a text that a replacement sent as a new paragraph or a new wording.
 - If a correction or a withdrawal names a paragraph that never arrived, it affects only the piece
   that it names, and what corrects or replaces that piece. What it does there is only tested.
 
@@ -174,8 +173,8 @@ rules:
   editor, who sends every kind of piece and may lose some. CHECK is also tried on generated feeds
   with disputed pieces.
 - That a new correction does bring back a paragraph after a mistaken one was withdrawn.
-- That withdrawing a paragraph takes out the parts that a replacement split from it, and that
-  correcting it says CHECK. REVIEWS.md has cases where each fails.
+- That withdrawing a paragraph takes out the parts that replacements split from it, and that
+  correcting it says CHECK. Both are tried on generated splits, among paragraphs that are alike.
 - Where a correction or a replacement for a missing piece is shown, and what a withdrawal takes out
   if its paragraph never arrived.
 - Reading the feed and noticing that it has changed, finding an earlier version, and keeping the

@@ -27,8 +27,6 @@ pub type Draft {
   // The pieces that correct or replace each piece.
   followers: Map<Number, List<Number>> = Map(),
   applied: Set<Number> = Set(),
-  // The paragraphs that replacements have left out, even those that have since been withdrawn.
-  dropped: Set<Id> = Set(),
   withdrawals: List<Withdrawal> = [],
   // The texts that withdrawals have taken out, and the first piece that did so.
   pub readonly taken_out: Map<Text, Number> = Map(),
@@ -134,12 +132,14 @@ pub fn Draft.in_reading_order(self) -> List<Paragraph> {
 // of it. Withdrawing the whole story misses nothing.
 pub fn Draft.names_dropped(self, action: Action) -> Bool {
   match action {
-    :correct(address, _) => @holders.get(address) is some(id) and @dropped.has(id)
-    :withdraw(:paragraph(address)) => @paragraphs_that_may_be(address).any(id => @dropped.has(id))
-    :withdraw(:piece(named)) => @paragraphs_of(named).any(id => @dropped.has(id))
+    :correct(address, _) => @holders.get(address) is some(id) and @was_dropped(id)
+    :withdraw(:paragraph(address)) => @paragraphs_that_may_be(address).any(id => @was_dropped(id))
+    :withdraw(:piece(named)) => @paragraphs_of(named).any(id => @was_dropped(id))
     :withdraw(:story) | :add(_) | :replace(_, _) | :unreadable => false
   }
 }
+
+fn Draft.was_dropped(self, id: Id) -> Bool { @entries[id].paragraph.dropped_by is not none }
 
 fn Draft.add(edit self, number: Number, texts: [Text]) {
   proved require are_sent(@sent, number, :addition, texts), @is_ready_for(number)
@@ -295,8 +295,8 @@ fn Draft.drop(edit self, ids: [Id], number: Number) {
   for id in ids {
     edit entry = @entries[id]
     if entry.paragraph.status is :current { entry.paragraph.status = :dropped(number) }
+    entry.paragraph.dropped_by = number
     entry.awaits_correction = false
-    @dropped.add(id)
   }
 }
 

@@ -9,8 +9,14 @@ pub data Wording { address: Address, origin: Origin, text: Text }
 // A paragraph is held while its latest wording has sentences that this piece withdrew.
 pub type Status = current | dropped(Number) | withdrawn(Number) | held(Number)
 
-// `earlier` has the oldest first.
-pub data Paragraph { latest: Wording, earlier: List<Wording> = [], status: Status = :current }
+pub data Paragraph {
+  latest: Wording,
+  // The oldest first.
+  earlier: List<Wording> = [],
+  status: Status = :current,
+  // The replacement that left it out, even if it has since been withdrawn.
+  dropped_by: Number? = none,
+}
 
 pub fn Paragraph.wordings(self) -> List<Wording> {
   claim result == @history()
@@ -48,6 +54,27 @@ pub fn Paragraph.revisions_since(self, number: Number) -> List<Wording> {
   revisions
 }
 
+// Returns the wordings that replacements gave it, apart from those in which they changed nothing.
+pub fn Paragraph.replaced_wordings(self) -> List<Wording> {
+  claim every wording in result { @is_replaced_with(wording.text, wording.address.piece) }
+
+  wordings = @wordings()
+  var replaced = List<Wording>()
+  for index, wording in wordings {
+    is_repeat = index > 0 and wording.text == wordings[index - 1].text
+    if wording.origin is :replacement and not is_repeat { replaced.push(wording) }
+  }
+
+  replaced
+}
+
+// Returns the wording that it had after this piece, or none if it was dropped or not yet begun.
+pub fn Paragraph.wording_after(self, number: Number) -> read Wording? {
+  if @dropped_by is some(drop) and drop <= number { return none }
+  if @latest.address.piece <= number { return @latest }
+  @earlier.get(@earlier.partition_point(wording => wording.address.piece <= number) - 1)
+}
+
 // True if no two of the paragraphs have an address in common.
 pub spec fn are_distinct(paragraphs: [Paragraph]) -> Bool {
   every i, one in paragraphs {
@@ -79,5 +106,15 @@ pub spec fn Paragraph.has_wording_from(self, number: Int) -> Bool {
 pub spec fn Paragraph.has_correction_from(self, number: Int) -> Bool {
   any wording in @history() {
     wording.origin is :correction and wording.address.piece == number
+  }
+}
+
+// True if the replacement with this number began it with this text, or reworded it to that.
+pub spec fn Paragraph.is_replaced_with(self, text: Text, number: Int) -> Bool {
+  any index, wording in @history() {
+    wording.text == text
+      and wording.origin is :replacement
+      and wording.address.piece == number
+      and (index == 0 or @history()[index - 1].text != text)
   }
 }

@@ -5,7 +5,7 @@ import unicode
 const invisibles: List<Text> = ["\u{200b}", "\u{2060}", "\u{feff}", "\u{ad}"]
 
 // Returns the text as a reader sees it, which is how texts are compared here.
-pub fn visible(text: Str) -> Text {
+fn visible(text: Str) -> Text {
   var seen = copy text
   if text.is_ascii() { return seen }
   for each in invisibles { seen = seen.replace(each, "") }
@@ -14,6 +14,9 @@ pub fn visible(text: Str) -> Text {
 }
 
 expect visible("\u{feff} Ré\u{ad}my \u{200b} \u{200b} fled.") == "Rémy fled."
+
+// True if the text has `part`, word for word, whether or not as whole sentences.
+pub fn has_words(text: Str, part: Str) -> Bool { visible(text).contains(visible(part)) }
 
 // A sentence keeps the quotes and brackets that close it, even after a space. An abbreviation ends
 // one too, which errs on the side of finding withdrawn text.

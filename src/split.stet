@@ -1,82 +1,149 @@
 // A replacement may break a paragraph into several, of which one at most continues it. This finds
 // the others, so that withdrawing the paragraph leaves none of it behind, and correcting it gives a
-// warning.
+// warning. A part is known by its words, whichever paragraph it was taken to continue.
 import ./paragraph { Paragraph, Wording }
-import ./piece { Address, Number, Piece }
-import ./sentence { lead_of, leads_in, visible }
+import ./piece { Address, Number, Piece, Withdrawal }
+import ./sentence { has_words, lead_of, leads_in }
 import ./terms
 
-// A wording, and a piece that withdraws or corrects it. Its sentences share one copy.
-data Whole { wording: Frozen<Wording>, notice: Number }
+// A wording, and the position of its paragraph. Its sentences share one copy.
+data Whole { wording: Frozen<Wording>, holder: Size }
 
 // Returns the texts that were split from withdrawn ones, and the piece that withdrew each.
-pub fn withdrawn_parts(paragraphs: [Paragraph], withdrawn: Map<Text, Number>) -> Map<Text, Number> {
+pub fn withdrawn_parts(
+  paragraphs: [Paragraph],
+  withdrawn: Map<Text, Number>,
+  pieces: [Piece],
+) -> Map<Text, Number> {
+  proved require terms.hold_what_was_sent(paragraphs, pieces)
   claim every text, number in result {
-    any each in paragraphs { terms.is_split_off(number, text, each, withdrawn) }
+    any each in paragraphs { terms.is_split_off(number, text, each, withdrawn, pieces) }
   }
 
-  wholes = by_sentence(withdrawn_wholes(paragraphs, withdrawn))
   var parts = Map<Text, Number>()
+  wholes = by_sentence(withdrawn_wholes(paragraphs, withdrawn))
+  if wholes.is_empty() { return parts }
+  withdrawals = pieces.filter_map(each => each.withdrawal())
   for each in paragraphs {
-    first = each.earlier.first() else each.latest
-    if sources_of(first, wholes).first() is some(found) { parts[first.text] = found.notice }
+    for part in each.replaced_wordings() {
+      for whole in sources_of(part, each, wholes, paragraphs) {
+        parts[part.text] =
+          withdrawal_after(part.address.piece, whole.wording, withdrawn, withdrawals) else continue
+        break
+      }
+    }
   }
 
   parts
 }
 
-// Returns the corrections that name a wording from which a new paragraph had already been split.
+// A part that's sent after the withdrawal is one that the wire stands by. But text that had been
+// withdrawn elsewhere may be split, and then withdrawn itself.
+fn withdrawal_after(
+  split: Number,
+  whole: Wording,
+  withdrawn: Map<Text, Number>,
+  withdrawals: [Withdrawal],
+) -> Number? {
+  if withdrawn.get(whole.text) is some(first) and split < first { return first }
+  own = try withdrawals.first_where(each => each.names(whole.address))
+  if split < own.number { own.number } else { none }
+}
+
+// Returns the corrections that came after a split of the wording that they name, or of a later one.
 pub fn late_corrections(paragraphs: [Paragraph], pieces: [Piece]) -> List<Number> {
-  wholes = by_sentence(corrected_wholes(paragraphs, pieces))
-  var late = Set<Number>()
+  var corrections = Map<Address, List<Number>>(), late = Set<Number>()
+  for each in pieces {
+    if each.action is :correct(named, _) { corrections.get_or_insert(named, []).push(each.number) }
+  }
+
+  if corrections.is_empty() { return [] }
+  splits = first_splits(corrected_wholes(paragraphs, corrections), paragraphs)
+  if splits.is_empty() { return [] }
   for each in paragraphs {
-    first = each.earlier.first() else each.latest
-    for found in sources_of(first, wholes) { late.add(found.notice) }
+    var earliest: Number? = none
+    for wording in reverse each.wordings() {
+      if splits.get(wording.address) is some(split) { earliest = min(split, earliest else split) }
+      if earliest is some(split) and corrections.get(wording.address) is some(notices) {
+        late.extend(notices.filter(notice => split < notice))
+      }
+    }
   }
 
   late.keys().sorted()
 }
 
-// Returns the wholes from which a paragraph that began with this wording was split.
-fn sources_of(first: Wording, wholes: Map<Text, List<Whole>>) -> List<Whole> {
-  if wholes.is_empty() or first.origin is not :replacement { return [] }
-  candidates = wholes.get(lead_of(first.text)) else return []
-  candidates.filter(whole => whole.has_part(first))
+// Returns the first piece that moved a part of each whole into another paragraph, if one did.
+fn first_splits(candidates: [Whole], paragraphs: [Paragraph]) -> Map<Address, Number> {
+  var splits = Map<Address, Number>()
+  wholes = by_sentence(candidates)
+  if wholes.is_empty() { return splits }
+  for position, each in paragraphs {
+    for part in each.replaced_wordings() {
+      for whole in sources_of(part, each, wholes, paragraphs) {
+        if whole.holder == position { continue }
+        edit first = splits.get_or_insert(whole.wording.address, part.address.piece)
+        first = min(first, part.address.piece)
+      }
+    }
+  }
+
+  splits
 }
 
-// A part that's sent after the notice is one that the wire stands by.
+// Returns the wholes from which this wording of `owner` was split.
+fn sources_of(
+  part: Wording,
+  owner: Paragraph,
+  wholes: Map<Text, List<Whole>>,
+  paragraphs: [Paragraph],
+) -> List<Whole> {
+  candidates = wholes.get(lead_of(part.text)) else return []
+
+  // An old paragraph may have come by these words itself, if the whole's still has them.
+  is_new = (owner.earlier.first() else owner.latest).address == part.address
+  candidates.filter(whole => {
+    whole.has_part(part) and (is_new or not still_has(paragraphs[whole.holder], part))
+  })
+}
+
 fn Whole.has_part(self, part: Wording) -> Bool {
-  @wording.address.piece < part.address.piece < @notice
+  @wording.address.piece < part.address.piece
     and @wording.text != part.text
-    and visible(@wording.text).contains(visible(part.text))
+    and has_words(@wording.text, part.text)
+}
+
+fn still_has(holder: Paragraph, part: Wording) -> Bool {
+  holder.wording_after(part.address.piece) is some(kept)
+    and kept.address != part.address
+    and has_words(kept.text, part.text)
 }
 
 fn withdrawn_wholes(paragraphs: [Paragraph], withdrawn: Map<Text, Number>) -> List<Whole> {
-  claim every whole in result { withdrawn.get(whole.wording.text) == whole.notice }
+  claim every whole in result {
+    withdrawn.has(whole.wording.text)
+      and any each in paragraphs { each.history().has(whole.wording) }
+  }
 
   var wholes = List<Whole>()
-  for each in paragraphs {
+  for holder, each in paragraphs {
     for wording in each.wordings() {
-      notice = withdrawn.get(wording.text) else continue
-      wholes.push(Whole { wording: Frozen.of(wording), notice })
+      if withdrawn.has(wording.text) { wholes.push(Whole { wording: Frozen.of(wording), holder }) }
     }
   }
 
   wholes
 }
 
-fn corrected_wholes(paragraphs: [Paragraph], pieces: [Piece]) -> List<Whole> {
-  var corrections = Map<Address, List<Number>>(), wholes = List<Whole>()
-  for each in pieces {
-    if each.action is :correct(named, _) { corrections.get_or_insert(named, []).push(each.number) }
-  }
-
-  if corrections.is_empty() { return wholes }
-  for each in paragraphs {
-    for wording in each.wordings() {
-      notices = corrections.get(wording.address) else continue
-      for notice in notices { wholes.push(Whole { wording: Frozen.of(wording), notice }) }
-    }
+fn corrected_wholes(
+  paragraphs: [Paragraph],
+  corrections: Map<Address, List<Number>>,
+) -> List<Whole> {
+  var wholes = List<Whole>()
+  for holder, each in paragraphs {
+    wordings = each.wordings()
+    named = wordings.find_where(wording => corrections.has(wording.address)) else continue
+    for wording in wordings[named..] { wholes.push(Whole { wording: Frozen.of(wording), holder }) }
   }
 
   wholes

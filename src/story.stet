@@ -19,7 +19,7 @@ pub type Story {
   pub readonly strays: List<Number>,
   // Pieces that correct or withdraw a paragraph which a replacement had already dropped.
   pub readonly after_drop: List<Number>,
-  // Pieces that correct a wording which a replacement had already split.
+  // Pieces that correct a paragraph which a replacement had already split.
   pub readonly after_split: List<Number>,
   pub readonly withdrawn: Withdrawn,
 }
@@ -194,12 +194,12 @@ fn from_ordered(pieces: [Piece]) -> Story {
   spec taken_out = story.taken_out
   named = with_named_texts(story.taken_out, pieces)
   spec unsplit = named
-  withdrawn = Withdrawn.new(with_split_texts(named, paragraphs))
+  withdrawn = Withdrawn.new(with_split_texts(named, paragraphs, pieces))
   after_split = split.late_corrections(paragraphs, pieces)
   shown = withhold(paragraphs, withdrawn)
 
   proof still_obeyed(drafted, shown, pieces, taken_out, withdrawn.texts)
-  proof still_split_off(drafted, shown, unsplit, withdrawn.texts)
+  proof still_split_off(drafted, shown, pieces, unsplit, withdrawn.texts)
   Story {
     paragraphs: shown,
     missing: missing_from(pieces),
@@ -350,14 +350,17 @@ fn add_named_texts(edit withdrawn: Map<Text, Number>, sent: Piece, withdrawals: 
 fn with_split_texts(
   take withdrawn: Map<Text, Number>,
   paragraphs: [Paragraph],
+  pieces: [Piece],
 ) -> Map<Text, Number> {
+  proved require terms.hold_what_was_sent(paragraphs, pieces)
   claim every text, number in old withdrawn { result.get(text) == number }
   claim every text, number in result {
-    (old withdrawn).get(text) == number
-      or any each in paragraphs { terms.is_split_off(number, text, each, old withdrawn) }
+    (old withdrawn).get(text) == number or any each in paragraphs {
+      terms.is_split_off(number, text, each, old withdrawn, pieces)
+    }
   }
 
-  parts = split.withdrawn_parts(paragraphs, withdrawn)
+  parts = split.withdrawn_parts(paragraphs, withdrawn, pieces)
   for text, number in parts { _ = withdrawn.get_or_insert(text, number) }
   withdrawn
 }

@@ -3,7 +3,7 @@
 // withdrawal.
 import ./paragraph { Paragraph, Wording }
 import ./piece { Address, Number, Piece, Target }
-import ./sentence { has_sentences, visible }
+import ./sentence { has_sentences, has_words }
 
 // True if a withdrawal names a place where this text was sent.
 pub spec fn is_withdrawn(pieces: [Piece], text: Text) -> Bool {
@@ -267,20 +267,20 @@ pub spec fn is_taken_out_by(
   }
 }
 
-// True if a replacement began the paragraph with this text, which is part of a longer one that the
-// piece with this number went on to withdraw.
+// True if a replacement changed the paragraph to this text, or began it so, and that's part of a
+// longer one that the piece with this number went on to withdraw.
 pub spec fn is_split_off(
   number: Int,
   text: Text,
   paragraph: Paragraph,
   withdrawn: Map<Text, Number>,
+  pieces: [Piece],
 ) -> Bool {
-  first = paragraph.history()[0]
-  first.text == text
-    and first.origin is :replacement
-    and first.address.piece < number
+  (any split in 1..number { paragraph.is_replaced_with(text, split) })
     and any whole, by in withdrawn {
-      by == number and whole != text and visible(whole).contains(visible(text))
+      (by == number or is_named_by(number, whole, pieces))
+        and whole != text
+        and has_words(whole, text)
     }
 }
 
@@ -307,7 +307,7 @@ pub spec fn changes_have_cause(
     and every text, number in withdrawn {
       is_named_by(number, text, pieces)
         or (any each in paragraphs { is_taken_out_by(number, text, each, pieces) })
-        or any each in paragraphs { is_split_off(number, text, each, withdrawn) }
+        or any each in paragraphs { is_split_off(number, text, each, withdrawn, pieces) }
     }
 }
 

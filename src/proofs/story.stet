@@ -200,6 +200,7 @@ proof fn still_obeyed(
 proof fn still_split_off(
   before: [Paragraph],
   after: [Paragraph],
+  pieces: [Piece],
   fewer: Map<Text, Number>,
   more: Map<Text, Number>,
 ) {
@@ -207,8 +208,8 @@ proof fn still_split_off(
   require every index, each in before { after[index].history() == each.history() }
   require every text, number in fewer { more.get(text) == number }
   claim every text, number in more {
-    if any each in before { terms.is_split_off(number, text, each, fewer) } {
-      any each in after { terms.is_split_off(number, text, each, more) }
+    if any each in before { terms.is_split_off(number, text, each, fewer, pieces) } {
+      any each in after { terms.is_split_off(number, text, each, more, pieces) }
     }
   }
 }
