@@ -215,6 +215,34 @@ test "an open fix that isn't urgent doesn't keep its bookmark" {
   expect desk.press("{escape}b").contains("Version 2 went to print. All of it still stands.")
 }
 
+// Returns a desk that has printed these paragraphs, and is showing the fixes.
+fn printed_desk(paragraphs: List<Text>) -> Desk {
+  var desk = Desk.new(helpers.feed_of("QUAY", [add(1, paragraphs)]), size: (80, 24))
+  _ = desk.press("\rb{escape}{ctrl_t}")
+  desk
+}
+
+const two_died = "Two people died."
+const six_died = "Six people died."
+
+test "a fix stays urgent when the wire corrects it back, whether or not it was ticked" {
+  var desk = printed_desk([two_died])
+  _ = desk.receive_piece(correct(2, 1, 1, six_died))
+  is_ticked = each(true, false)
+  if is_ticked { _ = desk.press(" ") }
+  back = desk.receive_piece(correct(3, 1, 1, two_died))
+  expect back.contains("1 open fix, 1 urgent") and back.contains("CHANGED AGAIN") == is_ticked
+  expect back.contains("CORRECTED by piece 2") and back.contains("CORRECTED by piece 3")
+  expect back.contains("The printed wording is back.")
+  expect desk.press(" ").contains("Paragraph 1  DONE")
+  expect desk.press(" ").contains("1 open fix, 1 urgent")
+}
+
+test "a correction to the same words is no fix" {
+  var desk = printed_desk([two_died])
+  expect desk.receive_piece(correct(2, 1, 1, two_died)).contains("0 open fixes")
+}
+
 fn long_text(prefix: Str, count: Size) -> Text {
   List.filled_by(count, index => "{prefix}{index}x").join(" ")
 }
