@@ -68,6 +68,15 @@ pub fn Bookmark.changes(self, story: Story) -> List<Change> {
     }
   }
 
+  // **No later piece takes a corrected paragraph off the list,** once it has read differently.
+  claim every index, printed in @paragraphs {
+    every each in story.paragraphs {
+      if has_had(each, printed) and was_revised(each, printed) {
+        any change in result { change.index == index }
+      }
+    }
+  }
+
   // Each is listed once, in its printed order.
   claim result.strictly_sorted((a, b) => a.index < b.index)
 
@@ -104,6 +113,16 @@ pub spec fn has_had(paragraph: Paragraph, printed: Printed) -> Bool {
   any wording in paragraph.history() {
     wording.address == printed.address and wording.text == printed.text
   }
+}
+
+// True if it has had both a correction and a different wording since print.
+spec fn was_revised(paragraph: Paragraph, printed: Printed) -> Bool {
+  (any wording in paragraph.history() {
+    wording.address.piece > printed.address.piece and wording.origin is :correction
+  })
+    and any wording in paragraph.history() {
+      wording.address.piece > printed.address.piece and wording.text != printed.text
+    }
 }
 
 spec fn is_fair(fate: Fate, printed: Printed, story: Story) -> Bool {
