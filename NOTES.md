@@ -107,6 +107,9 @@
   or dropped, and then those that are new.
 - A change names every correction to its paragraph since print, even if a replacement has since
   carried, reworded or dropped it. A corrected paragraph that was dropped shows its last wording.
+- A paragraph that has had both a correction and a different wording since print stays an urgent
+  fix, ticked or not, even once the story has the printed text again, in that paragraph or another.
+  The fix then says that the printed wording is back. An earlier version doesn't mark such a text.
 - A bookmark whose story isn't in the feed is kept, but not shown, and has no fixes.
 - A fix is one changed paragraph of one bookmark. It's urgent if any of its labels is WITHDRAWN,
   HELD or CORRECTED, even one on its old wording, or beside DROPPED or REWORDED.

@@ -19,10 +19,11 @@ You work on one edition at a time, which is `MAIN` unless you start with `--edit
 has one bookmark in each edition, and `b`, `c` and `x` act on yours.
 
 A fix is a printed paragraph that has changed. It's urgent if it's labeled WITHDRAWN, HELD or
-CORRECTED. A fix that changes after it was ticked is open again, and says CHANGED AGAIN. A bookmark
-can't be replaced or removed while it has an open urgent fix. **That goes by your own copy of the
-feed, so it doesn't cover a piece that only a colleague's copy has. Desks that share bookmarks
-should follow one feed file.**
+CORRECTED. A fix that changes after it was ticked is open again, and says CHANGED AGAIN. One that
+was corrected stays, even if the wire goes back to the printed wording. A bookmark can't be replaced
+or removed while it has an open urgent fix. **That goes by your own copy of the feed, so it doesn't
+cover a piece that only a colleague's copy has. Desks that share bookmarks should follow one feed
+file.**
 
 The list of fixes follows the feed and your colleagues' saves while it's open. A change shows within
 three seconds, plus the time that it takes to read the files. Each save of bookmarks or ticks can
@@ -131,7 +132,8 @@ rules:
 
 **A bookmark**
 - It holds exactly the paragraphs that stood in the version that it's made from. Each is either on
-  the list of changes or still in the story word for word.
+  the list of changes or still in the story word for word. One that has had both a correction and a
+  different wording since print is always on the list.
 - A change is called a correction, a withdrawal, a hold or a drop by what has happened to the
   paragraph that had the printed wording, and a correction offers that paragraph's current text. It
   has every correction to that paragraph since print. Which piece is named for a rewording is only

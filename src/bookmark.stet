@@ -12,6 +12,8 @@ pub data Bookmark { version: Size, paragraphs: List<Printed> }
 pub type Fate =
   // By a correction or a replacement.
   | corrected(Wording)
+  // It has been corrected and has read differently, but the story has the printed text again.
+  | restored
   | withdrawn(Number)
   | held(Number)
   | dropped(Number)
@@ -50,7 +52,7 @@ pub fn Bookmark.new(story: Story, version: Size) -> Bookmark {
   Bookmark { version, paragraphs: story.current().map(wording => as_printed(wording)) }
 }
 
-// Returns the printed paragraphs that no longer stand, in their printed order.
+// Returns the printed paragraphs that no longer stand or were corrected, in their printed order.
 pub fn Bookmark.changes(self, story: Story) -> List<Change> {
   // **No change is missed.** A printed paragraph that isn't listed is still in the story.
   claim every index in 0..@paragraphs.size {
@@ -130,6 +132,8 @@ spec fn is_fair(fate: Fate, printed: Printed, story: Story) -> Bool {
     :corrected(wording) => wording.text != printed.text and any each in story.paragraphs {
       has_had(each, printed) and each.status is :current and each.latest == wording
     }
+    :restored => is_current(story, printed.text)
+      and any each in story.paragraphs { has_had(each, printed) and was_revised(each, printed) }
     :withdrawn(number) => has_ended(printed, :withdrawn(number), story)
     :held(number) => has_ended(printed, :held(number), story)
     :dropped(number) => has_ended(printed, :dropped(number), story)
@@ -217,7 +221,17 @@ fn fate_of(printed: Printed, holder: Paragraph?, standing: Set<Text>) -> Fate? {
     return :corrected(found.latest)
   }
 
-  if standing.has(printed.text) { return none }
+  if standing.has(printed.text) {
+    // The desk may have run a correction that's now wrong.
+    since = (try holder).wordings().filter(each => each.address.piece > printed.address.piece)
+    was_corrected = since.any(each => each.origin is :correction)
+    return if was_corrected and since.any(each => each.text != printed.text) {
+      :restored
+    } else {
+      none
+    }
+  }
+
   match holder?.status {
     some(:withdrawn(number)) => :withdrawn(number)
     some(:held(number)) => :held(number)

@@ -9,6 +9,7 @@ fn since(printed: [Piece], later: [Piece]) -> List<Text> {
     text = mark.paragraphs[change.index].text
     match change.fate {
       :corrected(wording) => "{text} is now {wording.text}"
+      :restored => "{text} restored"
       :withdrawn(number) => "{text} withdrawn by {number}"
       :held(number) => "{text} held by {number}"
       :dropped(number) => "{text} dropped by {number}"
@@ -40,9 +41,27 @@ test "a printed correction is followed once the piece that it corrects arrives" 
   expect since(printed, [add(1, ["a", "b"]), correct(3, 1, 2, "BB")]) == ["B is now BB", "a added"]
 }
 
-test "what was never printed, or has been put back, isn't a change" {
+test "what was never printed isn't a change" {
   expect since([add(1, ["a"])], [add(2, ["b"]), withdraw(3, :piece(2))]).is_empty()
-  expect since([add(1, ["a"])], [correct(2, 1, 1, "A"), correct(3, 1, 1, "a")]).is_empty()
+}
+
+test "what has been put back is a change if it had both a correction and another wording" {
+  away = each(correct(2, 1, 1, "A"), replacement(2, none, ["A"]))
+  back = each(correct(3, 1, 1, "a"), replacement(3, none, ["a"]))
+  was_corrected = [away, back].any(each => each.action is :correct(_, _))
+  expect since([add(1, ["a"])], [away, back]) == if was_corrected { ["a restored"] } else { [] }
+}
+
+test "so it is if it's sent again after its correction was dropped or withdrawn" {
+  ended = each(replacement(3, none, ["b"]), withdraw(3, :piece(2)))
+  later = [correct(2, 1, 1, "A"), ended, each(add(4, ["a"]), replacement(4, none, ["a", "b"]))]
+  expect since([add(1, ["a", "b"])], later) == ["a restored"]
+}
+
+test "what was dropped and restored isn't a change, if it never read differently" {
+  dropped = [replacement(3, none, ["b"]), replacement(4, none, ["a", "b"])]
+  expect since([add(1, ["a", "b"])], dropped).is_empty()
+  expect since([add(1, ["a", "b"])], [correct(2, 1, 1, "a")] + dropped).is_empty()
 }
 
 test "a twin doesn't hide a correction" {

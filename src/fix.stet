@@ -49,7 +49,8 @@ pub fn Fix.new(edition: Edition, entry: Entry, change: Change, story: Story) -> 
       or (change.fate is :corrected(now) and is_withheld(now.text, story)))
 
   // **A tick hides only what it records.**
-  claim result.is_open() or (entry.ticks.get(change.index) is some(tick) and tick.records(change))
+  claim result.is_open()
+    or (entry.ticks.get(change.index) is some(tick) and tick.records(change, result.printed))
   claim if not result.is_open() and is_withheld(result.printed, story) {
     entry.ticks.get(change.index) is some(tick)
       and (tick.outcome is :withheld(_) or tick.printed_label is not none)
@@ -73,13 +74,14 @@ pub spec fn is_withheld(text: Text, story: Story) -> Bool {
 }
 
 // True if this has the change's fate, the wording that it offers and all its corrections.
-spec fn Gist.records(self, change: Change) -> Bool {
+spec fn Gist.records(self, change: Change, printed: Text) -> Bool {
   (every each in change.revisions {
     each.origin is not :correction
       or any seen in @corrections { seen.address == each.address and seen.text == each.text }
   })
     and match change.fate {
       :corrected(now) => @outcome is :corrected and @wording == now.text
+      :restored => @outcome is :corrected and @wording == printed
       :withdrawn(number) => @outcome == :withheld(:withdrawn(number))
       :held(number) => @outcome == :withheld(:held(number))
       :dropped(_) => @outcome is :dropped
@@ -102,6 +104,7 @@ fn Gist.new(change: Change, printed: Str, story: Story) -> Gist {
     .map(each => bookmark.as_printed(each))
   wording: Text? = match change.fate {
     :corrected(now) => now.text
+    :restored => printed
     // What was printed still needs correcting, though the story has moved on.
     :dropped(_) if not corrections.is_empty() => change.revisions.last()?.text
     :dropped(_) | :withdrawn(_) | :held(_) | :gone => none
@@ -118,7 +121,7 @@ fn Gist.new(change: Change, printed: Str, story: Story) -> Gist {
 
 fn outcome_of(fate: Fate) -> Outcome {
   match fate {
-    :corrected(_) => :corrected
+    :corrected(_) | :restored => :corrected
     :withdrawn(number) => :withheld(:withdrawn(number))
     :held(number) => :withheld(:held(number))
     :dropped(_) => :dropped

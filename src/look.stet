@@ -55,6 +55,7 @@ pub fn fate_label(dispatch: Dispatch, fate: Fate, revisions: [Wording]) -> List<
     :corrected(_) => if revisions.last() is some(last) and last.origin is :replacement {
       lines.push(run("REWORDED by {source(dispatch, last.address.piece)}", caution))
     }
+    :restored => lines.push(run("The printed wording is back.", caution))
     :withdrawn(number) => lines.push(spell_out(dispatch, :withdrawn(number)))
     :held(number) => lines.push(spell_out(dispatch, :held(number)))
     :dropped(number) => lines.push(run("DROPPED by {source(dispatch, number)}", caution))

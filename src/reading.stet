@@ -28,8 +28,8 @@ pub fn Reading.new(dispatch: Dispatch) -> Reading {
 fn version_of(dispatch: Dispatch, number: Size) -> Frozen<Version> {
   story = dispatch.version(number)
   mark = Bookmark.new(story, number)
-  outdated =
-    Map.of(mark.changes(dispatch.story), change => (mark.paragraphs[change.index].address, change))
+  changes = mark.changes(dispatch.story).filter(change => change.fate is not :restored)
+  outdated = Map.of(changes, change => (mark.paragraphs[change.index].address, change))
   Frozen.of(Version { number, story, outdated })
 }
 

@@ -104,6 +104,11 @@ test "an earlier version says so, and marks what no longer stands" {
   expect screen.contains("WITHDRAWN by piece 5") and screen.contains("watchman")
 }
 
+test "an earlier version doesn't mark a wording that the wire has gone back to" {
+  var desk = desk_with([add(1, [fire]), correct(2, 1, 1, arrest), correct(3, 1, 1, fire)])
+  expect not desk.press("\r{left}{left}").contains("CORRECTED")
+}
+
 test "an earlier version doesn't call a wording current if it has since been withdrawn" {
   screen = screen_after("\r{down}{down}{left}{left}\r")
   expect screen.contains("WITHDRAWN  First sent") and not screen.contains("CURRENT  ")
@@ -278,7 +283,8 @@ test "withdrawn text that's sent again in a longer paragraph is held, until that
   _ = desk.reread(joined + [correct(4, 3, 1, fire)])
   corrected = desk.press("{escape}\rc")
   expect desk.open_text() == [fire]
-  expect corrected.contains("Paragraph 2") and not corrected.contains("Paragraph 1")
+  expect corrected.contains("Paragraph 2") and not corrected.contains("HELD")
+  expect corrected.contains("Paragraph 1  CORRECTED by piece 4\n The printed wording is back.")
 }
 
 test "a longer paragraph is held if it was sent before the withdrawal, in any order of arrival" {
