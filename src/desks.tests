@@ -6,6 +6,7 @@ import ./bookmark_file { Bookmarks, Request }
 import ./feed { Feed }
 import ./helpers { demo_feed }
 import ./piece { Piece }
+import ./plain_copy { PlainCopy }
 import ./view
 
 pub const down = "\x1b[B"
@@ -63,6 +64,12 @@ pub fn desk_with(pieces: [Piece]) -> Desk {
 pub fn Desk.reread(edit self, pieces: [Piece]) -> Text {
   @state.set_feed(Feed.read(helpers.feed_of("QUAY", pieces)))
   @press("")
+}
+
+// Returns what `s` would save.
+pub fn Desk.plain_copy(self) -> PlainCopy {
+  open = @state.reading else panic("no story is open")
+  PlainCopy.new(open.shown, open.dispatch)
 }
 
 pub fn Desk.has_green_star(edit self) -> Bool {

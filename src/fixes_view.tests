@@ -3,7 +3,8 @@ import ./desks { Desk, Keystroke, ctrl_n, ctrl_t, down, escape, left, up }
 import ./edition { Edition }
 import ./feed { Feed }
 import ./helpers {
-  Move, Traffic, add, arrest, correct, demo_feed, fire, replacement, six_hurt, withdraw_paragraph,
+  Move, Traffic, add, arrest, correct, demo_feed, fire, port_shut, replacement, six_hurt, vale,
+  withdraw_paragraph,
 }
 import ./piece { Piece }
 
@@ -241,6 +242,54 @@ test "a fix stays urgent when the wire corrects it back, whether or not it was t
 test "a correction to the same words is no fix" {
   var desk = printed_desk([two_died])
   expect desk.receive_piece(correct(2, 1, 1, two_died)).contains("0 open fixes")
+}
+
+test "a correction to a printed sentence opens its fix, after a split has moved it" {
+  var desk = printed_desk(["{port_shut} {six_died}"])
+  split = desk.receive_piece(replacement(2, none, [port_shut, six_died, "Roads are shut."]))
+  expect split.contains("REWORDED by piece 2")
+  _ = desk.press(" ")
+  expect desk.receive_piece(correct(3, 2, 3, "Roads are open.")).contains("Paragraph 1  DONE")
+
+  fixes = desk.receive_piece(correct(4, 2, 2, "Nobody died."))
+  expect fixes.contains("1 open fix, 1 urgent, 0 stories") and fixes.contains("CHANGED AGAIN")
+  expect fixes.contains("CORRECTED by piece 4") and fixes.contains("now Nobody died.")
+  refused = desk.press("\rcx")
+  expect refused.contains("NOT SAVED: An urgent fix is open.") and not refused.contains("CHECK")
+
+  expect desk.press("{ctrl_t} ").contains("Paragraph 1  DONE")
+  again = desk.receive_piece(correct(5, 4, 1, "One person died."))
+  expect again.contains("CHANGED AGAIN") and again.contains("now One person died.")
+}
+
+test "a correction opens the fix of a paragraph that was dropped and restored" {
+  var desk = printed_desk([port_shut, six_died])
+  expect desk.receive_piece(replacement(2, none, [port_shut])).contains("DROPPED by piece 2")
+  _ = desk.press(" ")
+  _ = desk.receive_piece(replacement(3, none, [port_shut, six_died]))
+  expect not desk.press("").contains("Paragraph")
+
+  fixes = desk.receive_piece(correct(4, 3, 2, "Nobody died."))
+  expect fixes.contains("1 open fix, 1 urgent") and fixes.contains("Paragraph 2  CHANGED AGAIN")
+  expect fixes.contains("CORRECTED by piece 4") and fixes.contains("now Nobody died.")
+  expect not fixes.contains("DROPPED")
+}
+
+test "withdrawing a join opens the fixes of both its paragraphs, unless it names just one" {
+  var desk = printed_desk([port_shut, vale])
+  _ = desk.receive_piece(replacement(2, none, ["{port_shut} {vale}"]))
+  expect desk.press(" {down} ").contains("0 open fixes")
+  names_join = each(true, false)
+  fixes = desk.receive_piece(withdraw_paragraph(3, if names_join { 2 } else { 1 }, 1))
+  expect fixes.contains(if names_join { "2 open fixes, 2 urgent" } else { "1 open fix, 1 urgent" })
+  expect fixes.count("WITHDRAWN by piece 3") == if names_join { 2 } else { 1 }
+  expect desk.items() == [
+    "QUAY  MAIN  Paragraph 1  CHANGED AGAIN",
+    "QUAY  MAIN  Paragraph 2  " + if names_join { "CHANGED AGAIN" } else { "DONE" },
+  ]
+
+  expect desk.press("\r{left}{left}").contains("version 1 of 3")
+  expect desk.plain_copy().paragraphs == if names_join { [] } else { [vale] }
 }
 
 fn long_text(prefix: Str, count: Size) -> Text {

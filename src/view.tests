@@ -343,11 +343,6 @@ test "correcting a paragraph that was split says CHECK, unless it names one part
 
 const watchman = "Police have arrested the night watchman."
 
-fn Desk.plain_copy(self) -> PlainCopy {
-  open = @state.reading else panic("no story is open")
-  PlainCopy.new(open.shown, open.dispatch)
-}
-
 test "no part of a withdrawn paragraph stands after two replacements have split it" {
   var desk = desk_with([
     add(1, ["{port_shut} {watchman} He is 54."]),
