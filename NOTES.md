@@ -5,6 +5,10 @@
   one?** That happens if it was sent twice, or was joined to that paragraph and split off again. The
   ticket says both that it stands and that every part goes. It goes, by rules 2 and 16, as it did
   before the ticket.
+- **Should words that moved before print be followed back?** If I print a join, and the wire then
+  corrects one half by its address from before the join, the story doesn't change. It says CHECK and
+  is listed as one that may have more, but I have no fix. Rule 17 is read as covering moves after
+  print, as the ticket's details do.
 
 ## Rules that must always hold
 1. The same pieces give me the same story, in whatever order they arrived, and however often.
@@ -31,6 +35,8 @@
 15. `b` never bookmarks a piece that arrived unseen while my key was waiting.
 16. No word-for-word part that was split from a paragraph stays current once that paragraph is
     withdrawn.
+17. If the wire corrects or withdraws words that I printed, and that it had split, joined or
+    restored word for word, I have an urgent fix.
 
 ## Other rules
 - Withdrawn text never comes back within its story, even in a later piece. So if a paragraph was
@@ -107,6 +113,14 @@
   or dropped, and then those that are new.
 - A change names every correction to its paragraph since print, even if a replacement has since
   carried, reworded or dropped it. A corrected paragraph that was dropped shows its last wording.
+- An heir of a printed paragraph is another one to which a replacement brought its words, or those
+  of a correction to it, once it no longer had them itself. A correction or a withdrawal that names
+  an heir through that replacement or a later piece is named in the printed paragraph's fix, which
+  is then urgent. The story itself is unchanged. A part that's split from an heir without any of
+  those words isn't one.
+- A fix with a corrected heir shows that wording, and those of its other heirs that stand. It says
+  DROPPED only if none stands or is withdrawn. An heir's withdrawal stays in the fix even if the
+  printed text is sent again, unless it only took back a correction that's since been put right.
 - A paragraph that has had both a correction and a different wording since print stays an urgent
   fix, ticked or not, even once the story has the printed text again, in that paragraph or another.
   The fix then says that the printed wording is back. An earlier version doesn't mark such a text.
@@ -148,9 +162,9 @@
   lines, removing repeats or damaged lines, and changing a time or a reason lose nothing.
 - A copy's heading has the warnings that the screen gives for that version, one to a line: EARLIER
   VERSION, INCOMPLETE and CHECK. Warnings about the feed as a whole are only on the screen.
-- A copy of an earlier version leaves out each paragraph that the screen labels WITHDRAWN or HELD.
-  Its heading and the screen say LEFT OUT, and how many. A paragraph that has only been corrected,
-  reworded or dropped since is saved as that version had it.
+- A copy of an earlier version leaves out each paragraph that the screen labels WITHDRAWN or HELD,
+  even for an heir. Its heading and the screen say LEFT OUT, and how many. A paragraph that has only
+  been corrected, reworded or dropped since is saved as that version had it.
 - A copy has the wire's words with one space between them, and accents in their composed form (NFC).
   Any other character is saved as it was sent, even one that the screen can't show.
 - `s` reads the feed again first, to leave out what has just been withdrawn. If a new version

@@ -25,6 +25,12 @@ or removed while it has an open urgent fix. **That goes by your own copy of the 
 cover a piece that only a colleague's copy has. Desks that share bookmarks should follow one feed
 file.**
 
+A replacement may carry printed words into another paragraph, word for word, by splitting the
+printed one between its sentences, joining it to another or restoring it after a drop. If the wire
+corrects or withdraws that other paragraph, naming it through that replacement or a later piece, the
+printed paragraph's fix says so. **Words that moved in any other way may not be followed,** as when
+they're reworded as they move, or come back in an `add` or a `correct`. Nor are moves before print.
+
 The list of fixes follows the feed and your colleagues' saves while it's open. A change shows within
 three seconds, plus the time that it takes to read the files. Each save of bookmarks or ticks can
 add up to five seconds to that, since it waits that long for a colleague's, with the screen paused.
@@ -88,10 +94,12 @@ NOTES.md has the rules for awkward cases.
 
 ## What's proved
 The proofs start from the pieces that were read from the feed, and end at the data that the screens
-are given, or that's saved as copy. They don't rule out a crash. Two gaps are shared by several
+are given, or that's saved as copy. They don't rule out a crash. Three gaps are shared by several
 rules:
 - **Only the whole of a withdrawn paragraph is proved to stay out** of the story, the search and the
   copy. Taking out the parts that it was split into is only tested.
+- **Following printed words into another paragraph is only tested.** The rules on fixes and copy are
+  proved for the corrections and withdrawals that were found there.
 - **That `b` and `s` act on the version that you saw is only tested.**
 
 **A story**
@@ -149,12 +157,14 @@ rules:
 - Each change to a bookmark is one fix, and the list of fixes always has them all, by the feed and
   the bookmarks that the program has. Tab hides only the done ones. How soon the files are read
   again, and the list's order and counts, are only tested.
-- A fix is urgent if its paragraph is withdrawn or held, or its change lists a correction. So is one
-  whose printed or current text is withdrawn or has withdrawn sentences. No other is.
-- A fix is done only if its tick records its fate, its current wording and all its corrections, and
-  a WITHDRAWN or HELD label if the printed text needs one. It is done if it was ticked as it now is.
-  That the tick records what was on the screen is only tested. So is a change to the old wording's
-  label, or to what a dropped paragraph became.
+- A fix is urgent if its paragraph is withdrawn or held, or its change lists a correction, or the
+  withdrawal of a paragraph that took its words. So is one whose printed or current text is
+  withdrawn or has withdrawn sentences. No other is.
+- A fix is done only if its tick records its fate, its current wording and all the corrections and
+  withdrawals that it lists, and a WITHDRAWN or HELD label if the printed text needs one. It is done
+  if it was ticked as it now is. That the tick records what was on the screen is only tested. So is
+  a change to the old wording's label, to what a dropped paragraph became, or to the wording of a
+  paragraph that took its words.
 - A bookmark with an open urgent fix, by this desk's feed, is neither replaced nor removed. Any
   other can be, unless the file is damaged or can't be saved. A new bookmark has no ticks, and
   making the same one again changes nothing. That this goes by what the files have at that moment is
@@ -162,8 +172,9 @@ rules:
 
 **Copy**
 - It has the version's current paragraphs, word for word and in order, except those that have since
-  been withdrawn or held, which are counted. None of them is a withdrawn text, or has one as one or
-  more of its sentences. Reading the feed again first, to catch a fresh withdrawal, is only tested.
+  been withdrawn or held, or whose words were withdrawn with another paragraph, which are counted.
+  None of them is a withdrawn text, or has one as one or more of its sentences. Reading the feed
+  again first, to catch a fresh withdrawal, is only tested.
 - The program says Saved only after the copy's text has been written, or read back from the file. It
   never saves a copy with no paragraphs.
 - That the file then has the heading and every paragraph is only tested. So is that it's the file
@@ -177,6 +188,8 @@ rules:
 - That a new correction does bring back a paragraph after a mistaken one was withdrawn.
 - That withdrawing a paragraph takes out the parts that replacements split from it, and that
   correcting it says CHECK. Both are tried on generated splits, among paragraphs that are alike.
+- That a correction or a withdrawal reaches the fixes of the printed words that it covers, and no
+  others. That's checked against a model of a wire that splits, joins, drops and restores paragraphs.
 - Where a correction or a replacement for a missing piece is shown, and what a withdrawal takes out
   if its paragraph never arrived.
 - Reading the feed and noticing that it has changed, finding an earlier version, and keeping the

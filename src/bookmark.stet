@@ -1,4 +1,5 @@
 // The version of a story that went to print, and what has happened to it since.
+import ./heir { Heir, Moves }
 import ./paragraph { Paragraph, Status, Wording }
 import ./piece { Address, Number }
 import ./story { Story }
@@ -17,12 +18,31 @@ pub type Fate =
   | withdrawn(Number)
   | held(Number)
   | dropped(Number)
+  // Its words went on in its heirs, so what has happened to those is all there is to say.
+  | moved
   // The story no longer has it at all, as when its piece has become disputed.
   | gone
 
 // `index` is the paragraph's position in the bookmark. `revisions` has its corrections and
-// rewordings since print, the oldest first.
-pub data Change { index: Size, fate: Fate, revisions: List<Wording> }
+// rewordings since print, the oldest first. `heirs` is empty unless one was corrected or withdrawn.
+pub data Change { index: Size, fate: Fate, revisions: List<Wording>, heirs: List<Heir> = [] }
+
+// Returns the corrections to the paragraph and to its heirs, the oldest first.
+pub fn Change.corrections(self) -> List<Wording> {
+  own = @revisions.filter(each => each.origin is :correction)
+  (own + @heirs.flat_map(each => each.corrections)).sorted_by(each => each.address.piece)
+}
+
+// Returns the pieces that have withdrawn its heirs, apart from the one that its fate names.
+pub fn Change.withdrawals(self) -> List<Number> {
+  numbers = @heirs.filter_map(each => each.withdrawn_by)
+  Set.of(numbers.filter(number => @fate != :withdrawn(number))).keys().sorted()
+}
+
+// True if the paragraph is withdrawn or held, or an heir of it is withdrawn.
+pub fn Change.is_taken_out(self) -> Bool {
+  @fate is :withdrawn(_) | :held(_) or @heirs.any(each => each.withdrawn_by is not none)
+}
 
 // A bookmark, set against the story as it stands.
 pub data Review { mark: Bookmark, changes: List<Change>, additions: List<Wording> }
@@ -84,7 +104,7 @@ pub fn Bookmark.changes(self, story: Story) -> List<Change> {
 
   // **Each change says what has happened to the very paragraph that was printed.**
   claim every change in result {
-    change.index < @paragraphs.size and is_fair(change.fate, @paragraphs[change.index], story)
+    change.index < @paragraphs.size and is_fair(change, @paragraphs[change.index], story)
   }
 
   // **A change has every correction to its paragraph since print,** whatever came after it.
@@ -95,12 +115,14 @@ pub fn Bookmark.changes(self, story: Story) -> List<Change> {
 
   holders = holders_in(story)
   standing = Set.of(story.current().map(wording => wording.text))
+  moves = Moves.new(story)
   var changes = List<Change>()
   for index, printed in @paragraphs {
     holder = holder_of(printed, story, holders)
-    if fate_of(printed, holder, standing) is some(fate) {
+    heirs = if holder is some(found) { moves.heirs_of(printed.address, found, story) } else { [] }
+    if fate_of(printed, holder, heirs, standing) is some(fate) {
       revisions = holder?.revisions_since(printed.address.piece) else []
-      changes.push(Change { index, fate, revisions })
+      changes.push(Change { index, fate, revisions, heirs })
     }
   }
 
@@ -127,13 +149,17 @@ spec fn was_revised(paragraph: Paragraph, printed: Printed) -> Bool {
     }
 }
 
-spec fn is_fair(fate: Fate, printed: Printed, story: Story) -> Bool {
-  match fate {
+spec fn is_fair(change: Change, printed: Printed, story: Story) -> Bool {
+  match change.fate {
     :corrected(wording) => wording.text != printed.text and any each in story.paragraphs {
       has_had(each, printed) and each.status is :current and each.latest == wording
     }
-    :restored => is_current(story, printed.text)
-      and any each in story.paragraphs { has_had(each, printed) and was_revised(each, printed) }
+    :restored => is_current(story, printed.text) and any each in story.paragraphs {
+      has_had(each, printed) and (was_revised(each, printed) or not change.heirs.is_empty())
+    }
+    :moved => not change.heirs.is_empty()
+      and (is_current(story, printed.text)
+        or any each in story.paragraphs { has_had(each, printed) and each.status is :dropped(_) })
     :withdrawn(number) => has_ended(printed, :withdrawn(number), story)
     :held(number) => has_ended(printed, :held(number), story)
     :dropped(number) => has_ended(printed, :dropped(number), story)
@@ -215,28 +241,37 @@ fn holder_of(printed: Printed, story: Story, holders: Map<Printed, Size>) -> rea
 }
 
 // Returns none if the paragraph stands as it was printed.
-fn fate_of(printed: Printed, holder: Paragraph?, standing: Set<Text>) -> Fate? {
+fn fate_of(printed: Printed, holder: Paragraph?, heirs: [Heir], standing: Set<Text>) -> Fate? {
   // This comes first, so that a twin elsewhere in the story can't hide a correction.
   if holder is some(found) and found.status is :current and found.latest.text != printed.text {
     return :corrected(found.latest)
   }
 
-  if standing.has(printed.text) {
-    // The desk may have run a correction that's now wrong.
-    since = (try holder).wordings().filter(each => each.address.piece > printed.address.piece)
-    was_corrected = since.any(each => each.origin is :correction)
-    return if was_corrected and since.any(each => each.text != printed.text) {
-      :restored
-    } else {
-      none
-    }
-  }
-
+  if standing.has(printed.text) { return fate_if_standing(printed, try holder, heirs) }
+  goes_on = heirs.any(each => each.status is :current or each.withdrawn_by is not none)
   match holder?.status {
     some(:withdrawn(number)) => :withdrawn(number)
     some(:held(number)) => :held(number)
-    some(:dropped(number)) => :dropped(number)
+    some(:dropped(number)) => if goes_on { :moved } else { :dropped(number) }
     some(:current) => panic("a current paragraph's text is standing")
     none => :gone
   }
+}
+
+// The desk may have run a correction or a withdrawal that's now wrong.
+fn fate_if_standing(printed: Printed, holder: Paragraph, heirs: [Heir]) -> Fate? {
+  corrected = heirs.filter(each => not each.corrections.is_empty())
+
+  // Nor can a twin hide a correction to an heir.
+  if corrected.any(each => each.status is :current and each.text() != printed.text) {
+    return :moved
+  }
+
+  if heirs.any(each => each.withdrawn_by is not none) { return :restored }
+
+  own = holder.wordings().filter(each => each.address.piece > printed.address.piece)
+  was_corrected = own.any(each => each.origin is :correction) or not corrected.is_empty()
+  has_differed = own.any(each => each.text != printed.text)
+    or heirs.any(heir => heir.wordings.any(each => each.text != printed.text))
+  if was_corrected and has_differed { :restored } else { none }
 }

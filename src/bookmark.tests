@@ -13,6 +13,7 @@ fn since(printed: [Piece], later: [Piece]) -> List<Text> {
       :withdrawn(number) => "{text} withdrawn by {number}"
       :held(number) => "{text} held by {number}"
       :dropped(number) => "{text} dropped by {number}"
+      :moved => "{text} moved"
       :gone => "{text} gone"
     }
   })

@@ -2,6 +2,8 @@
 import ./bookmark { Change, Fate, Printed }
 import ./bookmark_file { Entry }
 import ./edition { Edition }
+import ./heir { Heir }
+import ./paragraph { Wording }
 import ./piece { Number }
 import ./story { Story }
 import ./terms
@@ -20,7 +22,13 @@ pub data Gist {
   wording: Text?,
   printed_label: Label?,
   wording_label: Label?,
+  heirs: List<Offer> = [],
+  // The pieces that withdrew an heir.
+  withdrawals: List<Number> = [],
 }
+
+// A text that's shown below the printed one.
+pub data Offer { text: Text, is_current: Bool, label: Label? }
 
 // The gravest first.
 pub type Gravity = withheld | corrected | minor
@@ -40,11 +48,13 @@ pub data Fix {
 pub fn Fix.new(edition: Edition, entry: Entry, change: Change, story: Story) -> Fix {
   require change.index < entry.mark.paragraphs.size
 
-  // **A fix is urgent if its paragraph is withdrawn, held or corrected,** or the printed text is
-  // withdrawn or has withdrawn sentences, or the text that's offered does.
+  // **A fix is urgent if its paragraph is withdrawn, held or corrected,** or an heir is withdrawn
+  // or corrected, or the printed text is withdrawn or has withdrawn sentences, or the text that's
+  // offered does.
   claim result.is_urgent()
     == (change.fate is :withdrawn(_) | :held(_)
       or (any each in change.revisions { each.origin is :correction })
+      or (any each in change.heirs { each.withdrawn_by is not none or each.corrections.size > 0 })
       or is_withheld(entry.mark.paragraphs[change.index].text, story)
       or (change.fate is :corrected(now) and is_withheld(now.text, story)))
 
@@ -73,20 +83,34 @@ pub spec fn is_withheld(text: Text, story: Story) -> Bool {
   story.withdrawn.texts.has(text) or terms.has_withdrawn_sentences(text, story.withdrawn.texts)
 }
 
-// True if this has the change's fate, the wording that it offers and all its corrections.
+// True if this has the change's fate, the wording that it offers and all its corrections, and each
+// correction and withdrawal of an heir.
 spec fn Gist.records(self, change: Change, printed: Text) -> Bool {
-  (every each in change.revisions {
-    each.origin is not :correction
-      or any seen in @corrections { seen.address == each.address and seen.text == each.text }
-  })
+  (every each in change.revisions { each.origin is not :correction or @has_correction(each) })
+    and (every heir in change.heirs {
+      (every each in heir.corrections { @has_correction(each) })
+        and if heir.withdrawn_by is some(number) { @names_withdrawal(number) }
+    })
     and match change.fate {
       :corrected(now) => @outcome is :corrected and @wording == now.text
       :restored => @outcome is :corrected and @wording == printed
       :withdrawn(number) => @outcome == :withheld(:withdrawn(number))
       :held(number) => @outcome == :withheld(:held(number))
-      :dropped(_) => @outcome is :dropped
+      :dropped(_) | :moved => @outcome is :dropped
       :gone => @outcome is :gone
     }
+}
+
+spec fn Gist.has_correction(self, wording: Wording) -> Bool {
+  any seen in @corrections {
+    seen.address == wording.address and seen.text == wording.text
+  }
+}
+
+fn Gist.names_withdrawal(self, number: Number) -> Bool {
+  @withdrawals.has(number)
+    or @outcome == :withheld(:withdrawn(number))
+    or @printed_label == :held(number)
 }
 
 // True if an editor who saw this has seen all that `now` shows.
@@ -96,27 +120,42 @@ fn Gist.covers(self, now: Gist) -> Bool {
     and now.corrections.all(each => @corrections.has(each))
     and (now.printed_label is none or now.printed_label == @printed_label)
     and (now.wording_label is none or now.wording_label == @wording_label)
+    and now.heirs.all(each => @heirs.has(each))
+    and now.withdrawals.all(number => @names_withdrawal(number))
 }
 
 fn Gist.new(change: Change, printed: Str, story: Story) -> Gist {
-  corrections = change.revisions
-    .filter(each => each.origin is :correction)
-    .map(each => bookmark.as_printed(each))
+  was_corrected = change.revisions.any(each => each.origin is :correction)
   wording: Text? = match change.fate {
     :corrected(now) => now.text
     :restored => printed
     // What was printed still needs correcting, though the story has moved on.
-    :dropped(_) if not corrections.is_empty() => change.revisions.last()?.text
-    :dropped(_) | :withdrawn(_) | :held(_) | :gone => none
+    :dropped(_) if was_corrected => change.revisions.last()?.text
+    :dropped(_) | :moved | :withdrawn(_) | :held(_) | :gone => none
   }
 
   Gist {
     outcome: outcome_of(change.fate),
-    corrections,
+    corrections: change.corrections().map(each => bookmark.as_printed(each)),
     wording,
     printed_label: old_wording_label(change.fate, printed, story),
     wording_label: if wording is some(text) { label_for(text, story) } else { none },
+    heirs: shown_heirs(change.heirs, story),
+    withdrawals: change.withdrawals(),
   }
+}
+
+// A correction to one part is shown among the others that stand, so that they don't look lost.
+fn shown_heirs(heirs: [Heir], story: Story) -> List<Offer> {
+  if heirs.all(each => each.corrections.is_empty()) { return [] }
+  heirs
+    .filter(each => each.withdrawn_by is none)
+    .filter(each => each.status is :current or not each.corrections.is_empty())
+    .map(each => Offer {
+      text: each.text(),
+      is_current: each.status is :current,
+      label: label_for(each.text(), story),
+    })
 }
 
 fn outcome_of(fate: Fate) -> Outcome {
@@ -124,7 +163,7 @@ fn outcome_of(fate: Fate) -> Outcome {
     :corrected(_) | :restored => :corrected
     :withdrawn(number) => :withheld(:withdrawn(number))
     :held(number) => :withheld(:held(number))
-    :dropped(_) => :dropped
+    :dropped(_) | :moved => :dropped
     :gone => :gone
   }
 }
@@ -145,7 +184,9 @@ pub fn old_wording_label(fate: Fate, text: Str, story: Story) -> Label? {
 pub fn Fix.gravity(self) -> Gravity {
   if @gist.outcome is :withheld(_)
       or @gist.printed_label is not none
-      or @gist.wording_label is not none {
+      or @gist.wording_label is not none
+      or @gist.heirs.any(each => each.label is not none)
+      or not @gist.withdrawals.is_empty() {
     return :withheld
   }
 

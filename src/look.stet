@@ -6,9 +6,8 @@ import extra/tui { Run, Style }
 import ./bookmark { Change, Fate }
 import ./edition { Edition }
 import ./feed { Dispatch }
-import ./fix { Fix, Label }
+import ./fix { Fix, Label, Offer }
 import ./gaps
-import ./paragraph { Wording }
 import ./piece { Number }
 import ./printing { Printing }
 import ./story { Story }
@@ -45,20 +44,25 @@ pub fn source(dispatch: Dispatch, number: Number) -> Text {
   phrase
 }
 
-// Returns a line for each correction, and then one for whatever else has become of the paragraph.
-pub fn fate_label(dispatch: Dispatch, fate: Fate, revisions: [Wording]) -> List<Run> {
-  var lines = revisions
-    .filter(wording => wording.origin is :correction)
-    .map(wording => run("CORRECTED by {source(dispatch, wording.address.piece)}", caution))
+// Returns a line for each correction and each heir's withdrawal, and then one for whatever else has
+// become of the paragraph.
+pub fn fate_label(dispatch: Dispatch, fate: Fate, change: Change?) -> List<Run> {
+  var lines = (change?.corrections() else []).map(
+    wording => run("CORRECTED by {source(dispatch, wording.address.piece)}", caution)
+  )
+  for number in change?.withdrawals() else [] {
+    lines.push(spell_out(dispatch, :withdrawn(number)))
+  }
 
   match fate {
-    :corrected(_) => if revisions.last() is some(last) and last.origin is :replacement {
+    :corrected(_) => if change?.revisions.last() is some(last) and last.origin is :replacement {
       lines.push(run("REWORDED by {source(dispatch, last.address.piece)}", caution))
     }
     :restored => lines.push(run("The printed wording is back.", caution))
     :withdrawn(number) => lines.push(spell_out(dispatch, :withdrawn(number)))
     :held(number) => lines.push(spell_out(dispatch, :held(number)))
     :dropped(number) => lines.push(run("DROPPED by {source(dispatch, number)}", caution))
+    :moved => {}
     :gone => lines.push(run("NO LONGER IN THE STORY", alarm))
   }
 
@@ -67,7 +71,7 @@ pub fn fate_label(dispatch: Dispatch, fate: Fate, revisions: [Wording]) -> List<
 
 // Returns the labels that go above a text which no longer stands.
 pub fn outdated_label(dispatch: Dispatch, change: Change, text: Str) -> List<Run> {
-  var runs = fate_label(dispatch, change.fate, change.revisions)
+  var runs = fate_label(dispatch, change.fate, change)
   if fix.old_wording_label(change.fate, text, dispatch.story) is some(label) {
     runs.extend([run("\nOld wording ", alarm), spell_out(dispatch, label)])
   }
@@ -98,15 +102,31 @@ pub fn fix_heading(owed: Fix) -> List<Run> {
 
 // Returns the texts that go below a fix's labels, each with the word for its margin.
 pub fn fix_wordings(dispatch: Dispatch, owed: Fix) -> List<(Text, List<Run>)> {
-  printed = owed.printed
-  var wordings: List<(Text, List<Run>)> = [("printed", [run(printed, struck)])]
-  now = owed.gist.wording else return wordings
-  if owed.gist.outcome is :corrected {
-    return [("printed", with_lost_words(printed, now)), ("now", with_new_words(printed, now))]
+  (printed, gist) = (owed.printed, owed.gist)
+  var offers = copy gist.heirs
+  if gist.wording is some(text) {
+    offers.insert(0, Offer {
+      text,
+      is_current: gist.outcome is :corrected,
+      label: gist.wording_label,
+    })
   }
 
-  if owed.gist.wording_label is some(label) { wordings.push(("", [spell_out(dispatch, label)])) }
-  wordings.push(("became", with_new_words(printed, now)))
+  now = offers.filter(each => each.is_current).map(each => each.text).join(" ")
+  was: List<Run> = if now.is_empty() {
+    [run(printed, struck)]
+  } else {
+    with_lost_words(printed, now)
+  }
+
+  var wordings: List<(Text, List<Run>)> = [("printed", was)]
+  for offer in offers {
+    if offer.label is some(label) { wordings.push(("", [spell_out(dispatch, label)])) }
+    wordings.push(
+      (if offer.is_current { "now" } else { "became" }, with_new_words(printed, offer.text))
+    )
+  }
+
   wordings
 }
 

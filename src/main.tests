@@ -119,6 +119,30 @@ test "bookmarks from before there were editions are in MAIN" with scenarios {
   })
 }
 
+// What the program saved for two ticks, before a fix had heirs.
+const ticks_without_heirs =
+  `{"stet_version":2,"stories":{"FIRE":{"MAIN":{"mark":{"version":1,"paragraphs":[`
+    + `{"address":{"piece":1,"paragraph":1},"text":"The fire began in a paint store on the quay. Police arrested John Vale."},`
+    + `{"address":{"piece":1,"paragraph":2},"text":"Six were hurt."}]},"serial":1,"ticks":[`
+    + `[0,{"outcome":"corrected","corrections":[],"wording":"The fire began in a paint store on the quay.","printed_label":{"held":3}}],`
+    + `[1,{"outcome":"corrected","corrections":[{"address":{"piece":4,"paragraph":1},"text":"Two were hurt."}],"wording":"Two were hurt."}]`
+    + `]}}},"last_serial":1}`
+
+test "ticks from before split parts were followed still cover what they did" with scenarios {
+  with_desk(() => {
+    write_file("day.jsonl", feed_of("FIRE", [
+      add(1, ["{fire} {helpers.vale}", six_hurt]),
+      helpers.replacement(2, none, [fire, helpers.vale, six_hurt]),
+      withdraw_paragraph(3, 2, 2),
+      correct(4, 1, 2, "Two were hurt."),
+    ]))
+    write_file("bookmarks.json", ticks_without_heirs)
+    program = start()
+    press(program, ctrl_t, "0 open fixes")
+    expect fixes(program) == ["Paragraph 1  DONE", "Paragraph 2  DONE"]
+  })
+}
+
 test "a bookmark that can't be saved isn't shown as saved" with scenarios {
   with_desk(() => {
     program = start("day.jsonl --bookmarks nowhere/marks.json")

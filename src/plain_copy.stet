@@ -1,5 +1,5 @@
 // One version of a story as plain text, for the page layout system.
-import ./bookmark { Bookmark, Printed }
+import ./bookmark { Bookmark, Change, Printed }
 import ./feed { Dispatch }
 import ./fix
 import ./look
@@ -15,11 +15,16 @@ pub fn PlainCopy.new(shown: Version, dispatch: Dispatch) -> PlainCopy {
   claim every text in result.paragraphs { not fix.is_withheld(text, dispatch.story) }
 
   // **It has the version's paragraphs, word for word and in order,** but for those that have since
-  // been withdrawn or held, which are counted.
-  claim result.paragraphs
-    == Bookmark.new(shown.story, shown.number).paragraphs
-      .filter(each => is_printable(each, dispatch.story))
-      .map(each => each.text)
+  // been withdrawn or held, or have an heir that's withdrawn, which are counted.
+  claim if Bookmark.new(shown.story, shown.number) returns whole {
+    if whole.changes(dispatch.story) returns changes {
+      result.paragraphs
+        == whole.paragraphs
+          .filter(each => is_printable(each, whole, changes, dispatch.story))
+          .map(each => each.text)
+    }
+  }
+
   claim result.paragraphs.size + result.left_out == shown.story.current().size
 
   mark = Bookmark.new(shown.story, shown.number)
@@ -37,21 +42,33 @@ pub fn PlainCopy.new(shown: Version, dispatch: Dispatch) -> PlainCopy {
 
 // Copy has no labels, so it can't have what the screen shows only under WITHDRAWN or HELD.
 fn printable(mark: Bookmark, now: Story) -> List<Printed> {
-  claim result == mark.paragraphs.filter(each => is_printable(each, now))
+  claim result == mark.paragraphs.filter(each => is_printable(each, mark, mark.changes(now), now))
 
   taken_out = taken_out_of(mark, now)
   mark.paragraphs.filter(each => not taken_out.has(each) and fix.label_for(each.text, now) is none)
 }
 
 fn taken_out_of(mark: Bookmark, now: Story) -> Set<Printed> {
-  claim every each in mark.paragraphs { result.has(each) == is_taken_out(each, now) }
+  claim every each in mark.paragraphs {
+    result.has(each)
+      == (is_taken_out(each, now) or has_withdrawn_heir(each, mark, mark.changes(now)))
+  }
 
-  ended = mark.changes(now).filter(change => change.fate is :withdrawn(_) | :held(_))
+  ended = mark.changes(now).filter(change => change.is_taken_out())
   Set.of(ended.map(change => mark.paragraphs[change.index]))
 }
 
-spec fn is_printable(printed: Printed, now: Story) -> Bool {
-  not fix.is_withheld(printed.text, now) and not is_taken_out(printed, now)
+spec fn is_printable(printed: Printed, mark: Bookmark, changes: [Change], now: Story) -> Bool {
+  not fix.is_withheld(printed.text, now)
+    and not is_taken_out(printed, now)
+    and not has_withdrawn_heir(printed, mark, changes)
+}
+
+spec fn has_withdrawn_heir(printed: Printed, mark: Bookmark, changes: [Change]) -> Bool {
+  any change in changes {
+    mark.paragraphs.get(change.index) == printed
+      and any heir in change.heirs { heir.withdrawn_by is not none }
+  }
 }
 
 // True if its paragraph is now withdrawn or held, and no twin of it stands.

@@ -18,6 +18,29 @@ expect visible("\u{feff} Ré\u{ad}my \u{200b} \u{200b} fled.") == "Rémy fled."
 // True if the text has `part`, word for word, whether or not as whole sentences.
 pub fn has_words(text: Str, part: Str) -> Bool { visible(text).contains(visible(part)) }
 
+// Returns the words that two parts of a text share, where each first comes in it.
+pub fn overlap(text: Str, one: Str, other: Str) -> Text {
+  seen = visible(text)
+  ((start, end), (other_start, other_end)) = (span_in(seen, one), span_in(seen, other))
+  (seen.slice(max(start, other_start), min(end, other_end)) else "").trim()
+}
+
+fn span_in(seen: Str, part: Str) -> (Int, Int) {
+  sought = visible(part)
+  start = seen.bytes.find_bytes(sought) else panic("it's a part of the text")
+  (start, start + sought.size)
+}
+
+expect overlap("A. B. C. D.", "A. B. C.", "B. C. D.") == "B. C."
+expect overlap("A. B. C.", "A.", "C.") == ""
+
+// Returns the text's words before this part of it and after it, if there are any.
+pub fn around(text: Str, part: Str) -> List<Text> {
+  seen = visible(text)
+  (start, end) = span_in(seen, part)
+  [seen[..start], seen[end..]].map(side => copy side.trim()).filter(side => not side.is_empty())
+}
+
 // A sentence keeps the quotes and brackets that close it, even after a space. An abbreviation ends
 // one too, which errs on the side of finding withdrawn text.
 fn sentences_of(text: Str) -> List<Str> {

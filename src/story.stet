@@ -22,6 +22,10 @@ pub type Story {
   // Pieces that correct a paragraph which a replacement had already split.
   pub readonly after_split: List<Number>,
   pub readonly withdrawn: Withdrawn,
+  // The address that each correction names.
+  pub readonly corrected: Map<Number, Address>,
+  // In order of number.
+  pub readonly withdrawals: List<Withdrawal>,
 }
   // **No wording is in two paragraphs.**
   claim paragraph.are_distinct(@paragraphs)
@@ -208,7 +212,18 @@ fn from_ordered(pieces: [Piece]) -> Story {
     after_drop,
     after_split,
     withdrawn,
+    corrected: corrected_addresses(pieces),
+    withdrawals: pieces.filter_map(each => each.withdrawal()),
   }
+}
+
+fn corrected_addresses(pieces: [Piece]) -> Map<Number, Address> {
+  var corrected = Map<Number, Address>()
+  for each in pieces {
+    if each.action is :correct(named, _) { corrected[each.number] = named }
+  }
+
+  corrected
 }
 
 fn missing_from(pieces: [Piece]) -> List<Gap> {

@@ -27,7 +27,7 @@ fn history(paragraph: Paragraph, reading: Reading) {
   }
 
   if fate is some(ending) {
-    label = look.fate_label(reading.dispatch, ending, change?.revisions else [])
+    label = look.fate_label(reading.dispatch, ending, change)
     ui.styled_text(label + [run("\n")])
   }
 
