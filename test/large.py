@@ -93,7 +93,8 @@ with open("day.jsonl", "w") as feed:
 timed("lose", lambda: program.wait_for("The feed has lost pieces"))
 program.quit()
 
-# Every ordinary story was printed, before there were editions, with the paragraph it withdrew.
+# Every ordinary story was printed, before there were editions, with the paragraph it withdrew
+# and the one that it corrected and then put back.
 marks = {}
 for sent in map(json.loads, lines):
     if sent["story"].startswith("STORY") and sent["number"] == 2:
@@ -106,8 +107,8 @@ with open("bookmarks.json", "w") as file:
     json.dump({"stories": marks}, file)
 
 program = timed("load all printed", lambda: Program("day.jsonl"))
-timed("all fixes", lambda: program.press(FIXES, f"{STORIES:,} open fixes"))
-timed("tick", lambda: program.press(END + " ", f"{STORIES - 1:,} open fixes"))
+timed("all fixes", lambda: program.press(FIXES, f"{2 * STORIES:,} open fixes"))
+timed("tick", lambda: program.press(END + " ", f"{2 * STORIES - 1:,} open fixes"))
 timed("hide", lambda: program.press("\t", "show ticked"))
 program.quit()
 
