@@ -3,7 +3,7 @@
 // since done to them.
 import ./paragraph { Paragraph, Status, Wording }
 import ./piece { Address, Number }
-import ./sentence { has_sentences, has_words, lead_of, leads_in }
+import ./sentence { has_sentences, has_words, leads_in, rarest_lead }
 import ./story { Story }
 
 // `wordings` has those from when it took the words, until any replacement split them off again,
@@ -20,19 +20,28 @@ pub fn Heir.text(self) -> Str { @wordings[@wordings.size - 1].text }
 // A wording, and the position of its paragraph. Its sentences share one copy.
 data Placed { wording: Frozen<Wording>, position: Size }
 
-// The wordings that a story's replacements brought, under each of their sentences.
-pub type Moves { by_lead: Map<Text, List<Placed>> }
+// The wordings that a story's replacements brought. One map has each under all its sentences, to
+// find joins, and the other under its rarest, to find parts.
+pub type Moves { by_lead: Map<Text, List<Placed>>, by_rarest: Map<Text, List<Placed>> }
 
 pub fn Moves.new(story: Story) -> Moves {
-  var by_lead = Map<Text, List<Placed>>()
+  var placed = List<Placed>()
   for position, each in story.paragraphs {
     for wording in each.replaced_wordings() {
-      placed = Placed { wording: Frozen.of(wording), position }
-      for lead in leads_in(wording.text) { by_lead.get_or_insert(lead, []).push(placed) }
+      placed.push(Placed { wording: Frozen.of(wording), position })
     }
   }
 
-  Moves { by_lead }
+  var by_lead = Map<Text, List<Placed>>(), by_rarest = Map<Text, List<Placed>>()
+  for each in placed {
+    for lead in leads_in(each.wording.text) { by_lead.get_or_insert(lead, []).push(each) }
+  }
+
+  for each in placed {
+    by_rarest.get_or_insert(rarest_lead(each.wording.text, by_lead), []).push(each)
+  }
+
+  Moves { by_lead, by_rarest }
 }
 
 // Returns the heirs of a wording that `holder` has had, in reading order, or none of them unless
@@ -54,10 +63,9 @@ data Trail {
   others: Set<Address> = Set(),
 }
 
-// A search for what these printed words were joined to, or for the parts of a wording that has
-// them. Whole texts are followed, since an abbreviation makes a sentence that many paragraphs
-// share.
-type Search = joins(words: Text) | parts(words: Text, whole: Wording)
+// A search for what some printed words were joined to, or for the parts of a text that has them.
+// Single sentences aren't sought, since an abbreviation makes one that many paragraphs share.
+type Search = joins(words: Text) | parts(words: Text, whole: Text)
 
 fn Moves.trail_from(self, printed: Address, holder: Paragraph) -> Trail {
   var trail = Trail {}, searches = Set<Search>(), waiting = List<Search>()
@@ -66,7 +74,7 @@ fn Moves.trail_from(self, printed: Address, holder: Paragraph) -> Trail {
   for wording in holder.wordings() {
     is_later = wording.address.piece > printed.piece
     if wording.address == printed or (is_later and wording.origin is :correction) {
-      waiting.extend([:joins(wording.text), :parts(wording.text, wording)])
+      waiting.extend([:joins(wording.text), :parts(wording.text, wording.text)])
     }
   }
 
@@ -87,7 +95,7 @@ fn Moves.trail_from(self, printed: Address, holder: Paragraph) -> Trail {
         trail.positions.add(found.position)
       }
 
-      waiting.extend([:joins(words), :parts(words, found.wording.value)])
+      waiting.extend([:joins(words), :parts(words, found.wording.text)])
       if search is :parts(sought, _) {
         waiting.extend(sentence.around(sought, words).map(rest => :joins(rest)))
       }
@@ -100,19 +108,19 @@ fn Moves.trail_from(self, printed: Address, holder: Paragraph) -> Trail {
 // Returns each wording that's found, with the printed words that it has.
 fn Moves.find(self, search: Search, printed: Number) -> List<(Placed, Text)> {
   match search {
-    :joins(words) => @with_lead(lead_of(words), after: printed)
+    :joins(words) => sent_after(printed, @by_lead.get(rarest_lead(words, @by_lead)) else [])
       .filter(each => has_sentences(each.wording.text, words))
       .map(each => (each, words))
-    :parts(words, whole) => Set.of(leads_in(whole.text))
+    :parts(words, whole) => Set.of(leads_in(whole))
       .keys()
-      .flat_map(lead => @with_lead(lead, after: whole.address.piece))
-      .filter(each => has_words(whole.text, each.wording.text))
-      .map(each => (each, sentence.overlap(whole.text, words, each.wording.text)))
+      .flat_map(lead => sent_after(printed, @by_rarest.get(lead) else []))
+      .filter(each => has_words(whole, each.wording.text))
+      .map(each => (each, sentence.overlap(whole, words, each.wording.text)))
   }
 }
 
-fn Moves.with_lead(self, lead: Str, after: Number) -> List<Placed> {
-  (@by_lead.get(lead) else return []).filter(each => each.wording.address.piece > after)
+fn sent_after(number: Number, group: [Placed]) -> List<Placed> {
+  group.filter(each => each.wording.address.piece > number)
 }
 
 fn Trail.heir_in(self, paragraph: Paragraph, story: Story) -> Heir {

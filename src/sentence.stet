@@ -144,6 +144,12 @@ pub fn leads_in(text: Str) -> List<Text> {
   openings_of(sentences_of(seen)).map(each => copy bare(each.text))
 }
 
+// `groups` has texts under each of their leads. Returns the lead of the smallest group that has all
+// those with `part` as sentences. Its first wouldn't do, since a thousand rows may begin with "Mr."
+pub fn rarest_lead<T>(part: Str, groups: Map<Text, List<T>>) -> Text {
+  leads_in(part).min_by(lead => groups.get(lead)?.size else 0) else panic("a text has a sentence")
+}
+
 // True if the whole of `part` is, word for word, one or more of the text's sentences.
 pub fn has_sentences(text: Str, part: Str) -> Bool {
   claim never panics

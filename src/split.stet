@@ -3,7 +3,7 @@
 // warning. A part is known by its words, whichever paragraph it was taken to continue.
 import ./paragraph { Paragraph, Wording }
 import ./piece { Address, Number, Piece, Withdrawal }
-import ./sentence { has_words, lead_of, leads_in }
+import ./sentence { has_words, leads_in, rarest_lead }
 import ./terms
 
 // A wording, and the position of its paragraph. Its sentences share one copy.
@@ -98,7 +98,7 @@ fn sources_of(
   wholes: Map<Text, List<Whole>>,
   paragraphs: [Paragraph],
 ) -> List<Whole> {
-  candidates = wholes.get(lead_of(part.text)) else return []
+  candidates = wholes.get(rarest_lead(part.text, wholes)) else return []
 
   // An old paragraph may have come by these words itself, if the whole's still has them.
   is_new = (owner.earlier.first() else owner.latest).address == part.address

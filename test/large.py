@@ -10,6 +10,7 @@ from terminal import END, ESCAPE, FIXES, LEFT, Program
 STORIES = 5000
 LIVE_PIECES = 5000
 TANGLED_PIECES = 1000
+TABLE_ROWS, TABLE_PIECES = 400, 100
 
 random.seed(1)
 WORDS = ["".join(random.choices("abcdefghijklmnop", k=6)) for _ in range(5000)]
@@ -51,6 +52,15 @@ def tangled_story():
         yield piece("ZTANGLE", number + 2, "replace", piece=number, paragraphs=[first, second])
         yield piece("ZTANGLE", number + 3, "correct", piece=number, paragraph=2, text=first)
         yield piece("ZTANGLE", number + 4, "add", paragraphs=[f"{second} {wrong}"])
+
+
+def results_table():
+    """Its rows all begin alike, and each replacement rewords them all."""
+    names = [" ".join(random.choices(WORDS, k=6)) for _ in range(TABLE_ROWS)]
+    for number in range(1, TABLE_PIECES):
+        rows = [f"Mr. {name.capitalize()}. He has {number} votes." for name in names]
+        yield piece("ZTABLE", number, "replace", paragraphs=rows)
+    yield piece("ZTABLE", TABLE_PIECES, "withdraw")
 
 
 def timed(label, step):
@@ -128,3 +138,9 @@ with open("day.jsonl", "a") as feed:
 hold_space(3 + 2 * program.load_time)
 assert "1 story that may have more" in program.screen(), program.screen()
 program.kill()
+
+with open("table.jsonl", "w") as feed:
+    feed.writelines(results_table())
+program = timed("load table", lambda: Program("table.jsonl"))
+timed("print table", lambda: program.press("\r" + LEFT + "b", f"{TABLE_ROWS} paragraphs have"))
+program.quit()
