@@ -29,12 +29,26 @@ pub data Change { index: Size, fate: Fate, revisions: List<Wording>, heirs: List
 
 // Returns the corrections to the paragraph and to its heirs, the oldest first.
 pub fn Change.corrections(self) -> List<Wording> {
+  claim every each in @revisions { each.origin is not :correction or result.has(each) }
+  claim every heir in @heirs {
+    every each in heir.corrections { result.has(each) }
+  }
+
+  claim result.is_empty()
+    == (not (any each in @revisions { each.origin is :correction })
+      and every heir in @heirs { heir.corrections.is_empty() })
+
   own = @revisions.filter(each => each.origin is :correction)
   (own + @heirs.flat_map(each => each.corrections)).sorted_by(each => each.address.piece)
 }
 
 // Returns the pieces that have withdrawn its heirs, apart from the one that its fate names.
 pub fn Change.withdrawals(self) -> List<Number> {
+  claim every number: Number {
+    result.has(number)
+      == (@fate != :withdrawn(number) and any heir in @heirs { heir.withdrawn_by == number })
+  }
+
   numbers = @heirs.filter_map(each => each.withdrawn_by)
   Set.of(numbers.filter(number => @fate != :withdrawn(number))).keys().sorted()
 }
@@ -118,15 +132,49 @@ pub fn Bookmark.changes(self, story: Story) -> List<Change> {
   moves = Moves.new(story)
   var changes = List<Change>()
   for index, printed in @paragraphs {
+    invariant every done, earlier in @paragraphs[..index] {
+      is_listed(done, earlier, changes, story)
+    }
+
+    invariant changes.strictly_sorted((a, b) => a.index < b.index)
+    invariant every change in changes {
+      change.index < index
+        and is_fair(change, @paragraphs[change.index], story)
+        and has_corrections(change.revisions, @paragraphs[change.index], story)
+    }
+
     holder = holder_of(printed, story, holders)
     heirs = if holder is some(found) { moves.heirs_of(printed.address, found, story) } else { [] }
+    prove every each in story.paragraphs {
+      if has_had(each, printed) { holder == each }
+    }
+
     if fate_of(printed, holder, heirs, standing) is some(fate) {
       revisions = holder?.revisions_since(printed.address.piece) else []
+      prove has_corrections(revisions, printed, story)
+      prove is_fair(Change { index, fate, revisions, heirs }, printed, story)
       changes.push(Change { index, fate, revisions, heirs })
     }
   }
 
   changes
+}
+
+// True if the changes have this printed paragraph wherever the claims above call for it.
+spec fn is_listed(index: Int, printed: Printed, changes: [Change], story: Story) -> Bool {
+  (is_current(story, printed.text) or any change in changes { change.index == index })
+    and every each in story.paragraphs {
+      if has_had(each, printed) {
+        (not was_revised(each, printed) or any change in changes { change.index == index })
+          and (each.status is not :current
+            or each.latest.text == printed.text
+            or any change in changes {
+              change.index == index
+                and change.fate is :corrected(wording)
+                and wording == each.latest
+            })
+      }
+    }
 }
 
 pub spec fn is_current(story: Story, text: Text) -> Bool {
@@ -260,6 +308,14 @@ fn fate_of(printed: Printed, holder: Paragraph?, heirs: [Heir], standing: Set<Te
 
 // The desk may have run a correction or a withdrawal that's now wrong.
 fn fate_if_standing(printed: Printed, holder: Paragraph, heirs: [Heir]) -> Fate? {
+  claim if was_revised(holder, printed) { result is not none }
+  claim match result {
+    none => true
+    some(:restored) => was_revised(holder, printed) or not heirs.is_empty()
+    some(:moved) => not heirs.is_empty()
+    some(_) => false
+  }
+
   corrected = heirs.filter(each => not each.corrections.is_empty())
 
   // Nor can a twin hide a correction to an heir.

@@ -2,21 +2,31 @@
 import unicode
 
 // The zero-width spaces, and the soft hyphen. Joiners aren't among them, since they change a word.
-const invisibles: List<Text> = ["\u{200b}", "\u{2060}", "\u{feff}", "\u{ad}"]
+fn is_invisible(char: Char) -> Bool { char is '\u{200b}' | '\u{2060}' | '\u{feff}' | '\u{ad}' }
 
 // Returns the text as a reader sees it, which is how texts are compared here.
 fn visible(text: Str) -> Text {
-  var seen = copy text
-  if text.is_ascii() { return seen }
-  for each in invisibles { seen = seen.replace(each, "") }
-  while seen.contains("  ") { seen = seen.replace("  ", " ") }
+  if text.is_ascii() or not text.chars.any(char => is_invisible(char)) { return text }
+  var seen = ""
+  for char in text.chars {
+    invariant seen.size + _rest.size <= text.size
+
+    // One may have stood between two spaces.
+    if not is_invisible(char) and not (char == ' ' and seen.ends_with(" ")) { seen.push_char(char) }
+  }
+
   seen.trim()
 }
 
 expect visible("\u{feff} Ré\u{ad}my \u{200b} \u{200b} fled.") == "Rémy fled."
 
 // True if the text has `part`, word for word, whether or not as whole sentences.
-pub fn has_words(text: Str, part: Str) -> Bool { visible(text).contains(visible(part)) }
+pub fn has_words(text: Str, part: Str) -> Bool {
+  claim never panics
+  claim terminates
+
+  visible(text).contains(visible(part))
+}
 
 // Returns the words that two parts of a text share, where each first comes in it.
 pub fn overlap(text: Str, one: Str, other: Str) -> Text {

@@ -27,8 +27,14 @@ pub fn withdrawn_parts(
   for each in paragraphs {
     for part in each.replaced_wordings() {
       for whole in sources_of(part, each, wholes, paragraphs) {
-        parts[part.text] =
+        number =
           withdrawal_after(part.address.piece, whole.wording, withdrawn, withdrawals) else continue
+        prove withdrawn.has(whole.wording.text) and terms.was_sent(pieces, whole.wording)
+        prove withdrawn.get(whole.wording.text) == number
+          or terms.is_named_by(number, whole.wording.text, pieces)
+        prove each.is_replaced_with(part.text, part.address.piece) and part.address.piece < number
+        prove terms.is_split_off(number, part.text, each, withdrawn, pieces)
+        parts[part.text] = number
         break
       }
     }
@@ -98,6 +104,12 @@ fn sources_of(
   wholes: Map<Text, List<Whole>>,
   paragraphs: [Paragraph],
 ) -> List<Whole> {
+  claim every whole in result {
+    whole.wording.text != part.text
+      and has_words(whole.wording.text, part.text)
+      and any _, group in wholes { group.has(whole) }
+  }
+
   candidates = wholes.get(rarest_lead(part.text, wholes)) else return []
 
   // An old paragraph may have come by these words itself, if the whole's still has them.
