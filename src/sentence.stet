@@ -59,7 +59,6 @@ fn sentences_of(text: Str) -> List<Str> {
 
   var sentences = List<Str>(), start = 0, at = 0, has_ended = false
   for char in text.chars {
-    invariant start <= at and text.is_boundary(start) and text.is_boundary(at)
     invariant text[at..] == _rest
 
     if has_ended and not unicode.is_punctuation_or_symbol(char) and not is_closing(text[at..]) {

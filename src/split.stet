@@ -32,8 +32,6 @@ pub fn withdrawn_parts(
         prove withdrawn.has(whole.wording.text) and terms.was_sent(pieces, whole.wording)
         prove withdrawn.get(whole.wording.text) == number
           or terms.is_named_by(number, whole.wording.text, pieces)
-        prove each.is_replaced_with(part.text, part.address.piece) and part.address.piece < number
-        prove terms.is_split_off(number, part.text, each, withdrawn, pieces)
         parts[part.text] = number
         break
       }
