@@ -5,7 +5,7 @@ import os
 import random
 import time
 
-from terminal import FIXES, LEFT, UP, Program
+from terminal import EDITION, ESCAPE, FIXES, LEFT, UP, Program
 
 FLASH = [
     "The fire began in a paint store on the quay.",
@@ -99,6 +99,22 @@ def space_during_read():
     desk.quit()
 
 
+def bookmark_during_read():
+    desk = Desk(30_000)
+    desk.press(EDITION + "late\r", "1 open fix")
+    desk.press(ESCAPE, "no bookmark in LATE")
+    desk.press(ESCAPE, "EARLIER VERSION")
+    desk.press("n", "version 2 of 2")
+    desk.watch(1.5)
+    desk.send(line("FIRE", 3, "correct", piece=1, paragraph=1, text="The fire began in a shed."))
+    desk.wait_until_busy()
+    desk.type("b")
+    wanted = ["Version 2 went to print. 1 paragraph has changed", "CORRECTED by piece 3"]
+    desk.expect_soon("bookmark", wanted, lambda: desk.watch(0.05))
+    desk.quit()
+
+
 ticks_while_growing()
 reads_without_end()
 space_during_read()
+bookmark_during_read()
