@@ -120,7 +120,9 @@
   those words isn't one.
 - A fix with a corrected heir shows that wording, and those of its other heirs that stand. It says
   DROPPED only if none stands or is withdrawn. An heir's withdrawal stays in the fix even if the
-  printed text is sent again, unless it only took back a correction that's since been put right.
+  printed text is sent again, unless it only took back a correction that's since been put right. If
+  the printed paragraph was itself withdrawn in a later wording, and never corrected, its fix goes
+  once the printed text stands again.
 - A paragraph that has had both a correction and a different wording since print stays an urgent
   fix, ticked or not, even once the story has the printed text again, in that paragraph or another.
   The fix then says that the printed wording is back. An earlier version doesn't mark such a text.

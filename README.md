@@ -99,7 +99,7 @@ rules:
 - **Only the whole of a withdrawn paragraph is proved to stay out** of the story, the search and the
   copy. Taking out the parts that it was split into is only tested.
 - **Following printed words into another paragraph is only tested.** The rules on fixes and copy are
-  proved for the corrections and withdrawals that were found there.
+  proved for the corrections and withdrawals that a change lists, which may not be all of them.
 - **That `b` and `s` act on the version that you saw is only tested.**
 
 **A story**
@@ -144,8 +144,8 @@ rules:
   different wording since print is always on the list.
 - A change is called a correction, a withdrawal, a hold or a drop by what has happened to the
   paragraph that had the printed wording, and a correction offers that paragraph's current text. It
-  has every correction to that paragraph since print. Which piece is named for a rewording is only
-  tested.
+  has every correction to that paragraph since print. It says that the printed wording is back only
+  if the story has that text. Which piece is named for a rewording is only tested.
 - The new paragraphs are exactly the current ones that weren't printed in any wording. So all
   current text was printed, or is offered as a correction, or is listed as new.
 - The changes are worked out afresh whenever the feed or the bookmarks change.
@@ -189,7 +189,7 @@ rules:
 - That withdrawing a paragraph takes out the parts that replacements split from it, and that
   correcting it says CHECK. Both are tried on generated splits, among paragraphs that are alike.
 - That a correction or a withdrawal reaches the fixes of the printed words that it covers, and no
-  others. That's checked against a model of a wire that splits, joins, drops and restores paragraphs.
+  others. That's checked against a model of a wire that splits, joins, drops and restores text.
 - Where a correction or a replacement for a missing piece is shown, and what a withdrawal takes out
   if its paragraph never arrived.
 - Reading the feed and noticing that it has changed, finding an earlier version, and keeping the
@@ -205,6 +205,6 @@ rules:
 - Saving copy with two desks at once, a failing disk and a power cut, and refusing to save it over
   the feed or the bookmarks. On generated feeds, each version's copy is checked against its screen.
 - Speed. A feed of 30,000 pieces (25 MB) loads in about 0.6 s. The screen pauses for as long each
-  time it's read again, and memory peaks at about 350 MB. With 5,000 stories printed, a tick takes
-  about 0.1 s. Long stories that are often reworded throughout are slower: 650 paragraphs replaced
+  time it's read again, and memory peaks at about 350 MB. With 10,000 fixes listed, a tick takes
+  about 0.2 s. Long stories that are often reworded throughout are slower: 650 paragraphs replaced
   200 times take about 7 s to load.
