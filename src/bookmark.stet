@@ -13,7 +13,8 @@ pub data Bookmark { version: Size, paragraphs: List<Printed> }
 pub type Fate =
   // By a correction or a replacement.
   | corrected(Wording)
-  // It has been corrected and has read differently, but the story has the printed text again.
+  // The story has the printed text again, after both a correction and a different wording, or after
+  // an heir's withdrawal.
   | restored
   | withdrawn(Number)
   | held(Number)

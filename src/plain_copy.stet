@@ -42,7 +42,9 @@ pub fn PlainCopy.new(shown: Version, dispatch: Dispatch) -> PlainCopy {
 
 // Copy has no labels, so it can't have what the screen shows only under WITHDRAWN or HELD.
 fn printable(mark: Bookmark, now: Story) -> List<Printed> {
-  claim result == mark.paragraphs.filter(each => is_printable(each, mark, mark.changes(now), now))
+  claim if mark.changes(now) returns changes {
+    result == mark.paragraphs.filter(each => is_printable(each, mark, changes, now))
+  }
 
   taken_out = taken_out_of(mark, now)
   mark.paragraphs.filter(each => not taken_out.has(each) and fix.label_for(each.text, now) is none)

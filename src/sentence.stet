@@ -32,7 +32,8 @@ pub fn has_words(text: Str, part: Str) -> Bool {
 pub fn overlap(text: Str, one: Str, other: Str) -> Text {
   seen = visible(text)
   ((start, end), (other_start, other_end)) = (span_in(seen, one), span_in(seen, other))
-  (seen.slice(max(start, other_start), min(end, other_end)) else "").trim()
+  if end <= other_start or other_end <= start { return "" }
+  seen[max(start, other_start)..min(end, other_end)].trim()
 }
 
 fn span_in(seen: Str, part: Str) -> (Int, Int) {
