@@ -1,10 +1,11 @@
 import ./bookmark_file { Bookmarks }
 import ./desks { Desk, desk_with, down, escape, left, right, up }
-import ./feed { Feed }
+import ./feed { Dispatch, Feed }
 import ./helpers {
   Traffic, Word, add, arrest, correct, demo_feed, fire, port_shut, replacement, withdraw,
   withdraw_paragraph,
 }
+import ./paragraph { Paragraph, Wording }
 import ./piece { Piece }
 import ./plain_copy { PlainCopy }
 
@@ -645,10 +646,51 @@ fn pieces_labeled(label: Str, text: Str) -> List<Int> {
   text.lines().flat_map(row => numbers_after("{label} by piece ", row))
 }
 
+// Returns the corrections to the other paragraphs in which a replacement restored one of these
+// texts of `holder`. Each text is one word, so none is split or joined.
+fn corrections_once_restored(
+  texts: [Text],
+  printed: Wording,
+  holder: Paragraph,
+  dispatch: Dispatch,
+) -> List<Int> {
+  var numbers = List<Int>()
+  for other in dispatch.story.paragraphs.filter(each => each != holder) {
+    restored = other.replaced_wordings().first_where(each => {
+      each.address.piece > printed.address.piece
+        and texts.has(each.text)
+        and holder.wording_after(each.address.piece)?.text != each.text
+    }) else continue
+
+    for sent in dispatch.pieces {
+      if sent.action is :correct(named, _)
+          and named.piece >= restored.address.piece
+          and other.is_corrected_by(sent.number) {
+        numbers.push(sent.number)
+      }
+    }
+  }
+
+  numbers
+}
+
 test "each change names all its corrections since print, and the piece that reworded it" (
   traffic: Traffic,
 ) {
   set_time_limit(120s)
+  check_named_pieces(traffic)
+}
+
+test "so it does if its text is sent again after the whole story was withdrawn" {
+  check_named_pieces([
+    (:correct(1, 2, :fir), none),
+    (:withdraw_story, none),
+    (:replace(none, :fir, :birch), none),
+    (:correct(4, 2, :elm), none),
+  ])
+}
+
+fn check_named_pieces(traffic: Traffic) {
   var desk = Desk.new(helpers.feed_of("TREES", helpers.arrivals(traffic)), size: (100, 120))
   dispatch = copy desk.state.feed.dispatches[0]
   _ = desk.press("\r")
@@ -658,11 +700,14 @@ test "each change names all its corrections since print, and the piece that rewo
     for index, printed in dispatch.version(number).current() {
       (_, some(rest)) = screen.cut_text("Paragraph {index + 1}  ") else continue
       labels = rest.cut_text("printed").0
-      holder = dispatch.story.paragraphs.first_where(each => each.wordings().has(printed))
-      since = (holder else continue).wordings()
-        .filter(each => each.address.piece >= printed.address.piece)
+      holder =
+        dispatch.story.paragraphs.first_where(each => each.wordings().has(printed)) else continue
+      since = holder.wordings().filter(each => each.address.piece >= printed.address.piece)
+      own = since[1..].filter(each => each.origin is :correction)
+      texts = [printed.text] + own.map(each => each.text)
+      elsewhere = corrections_once_restored(texts, printed, holder, dispatch)
       expect pieces_labeled("CORRECTED", labels)
-        == since[1..].filter(each => each.origin is :correction).map(each => each.address.piece)
+        == (own.map(each => Int(each.address.piece)) + elsewhere).sorted()
 
       // The text that stands comes from the piece after the last one that said something else.
       other = since.find_last_where(each => each.text != since[since.size - 1].text)
