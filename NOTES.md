@@ -1,15 +1,5 @@
 # Notes
 
-## Open questions
-- **Should a sentence that was a paragraph of its own stand, if it was also split from a withdrawn
-  one?** That happens if it was sent twice, or was joined to that paragraph and split off again. The
-  ticket says both that it stands and that every part goes. It goes, by rules 2 and 16, as it did
-  before the ticket.
-- **Should words that moved before print be followed back?** If I print a join, and the wire then
-  corrects one half by its address from before the join, the story doesn't change. It says CHECK and
-  is listed as one that may have more, but I have no fix. Rule 17 is read as covering moves after
-  print, as the ticket's details do.
-
 ## Rules that must always hold
 1. The same pieces give me the same story, in whatever order they arrived, and however often.
 2. I never see withdrawn text as current, alone or as whole sentences of a longer paragraph, even in
@@ -35,8 +25,8 @@
 15. `b` never bookmarks a piece that arrived unseen while my key was waiting.
 16. No word-for-word part that was split from a paragraph stays current once that paragraph is
     withdrawn.
-17. If the wire corrects or withdraws words that I printed, and that it had split, joined or
-    restored word for word, I have an urgent fix.
+17. If the wire corrects or withdraws words that I printed, and that it has split, joined or
+    restored word for word since print, I have an urgent fix.
 
 ## Other rules
 - Withdrawn text never comes back within its story, even in a later piece. So if a paragraph was
@@ -66,7 +56,7 @@
 - If replacements split a paragraph between its sentences, withdrawing the original takes out each
   part that's still word for word, however many it took, and whatever paragraph the part continues.
   A sentence that's sent after the withdrawal, or that was already a paragraph of its own, stands,
-  unless it was also split off.
+  unless it was also split off, as it is if it was joined to the original and then split off again.
 - A replacement of just one paragraph, for a piece or story with just one standing, continues it
   whatever its words. A repeat of a whole withdrawn paragraph doesn't count as standing, but a held
   paragraph does.
@@ -118,6 +108,8 @@
   an heir through that replacement or a later piece is named in the printed paragraph's fix, which
   is then urgent. The story itself is unchanged. A part that's split from an heir without any of
   those words isn't one.
+- Words that moved before print aren't followed back. If I print a join, and the wire corrects one
+  half by its address from before the join, the story says CHECK, but I have no fix.
 - A fix with a corrected heir shows that wording, and those of its other heirs that stand. It says
   DROPPED only if none stands or is withdrawn. An heir's withdrawal stays in the fix even if the
   printed text is sent again, unless it only took back a correction that's since been put right. If
