@@ -3,8 +3,8 @@ import ./desks { Desk, Keystroke, ctrl_n, ctrl_t, down, escape, left, up }
 import ./edition { Edition }
 import ./feed { Feed }
 import ./helpers {
-  Move, Traffic, add, arrest, correct, demo_feed, fire, port_shut, replacement, six_hurt, vale,
-  withdraw_paragraph,
+  Move, Traffic, add, arrest, correct, demo_feed, fire, port_shut, replacement, six_died, six_hurt,
+  vale, withdraw_paragraph,
 }
 import ./piece { Piece }
 
@@ -224,7 +224,6 @@ fn printed_desk(paragraphs: List<Text>) -> Desk {
 }
 
 const two_died = "Two people died."
-const six_died = "Six people died."
 
 test "a fix stays urgent when the wire corrects it back, whether or not it was ticked" {
   var desk = printed_desk([two_died])
@@ -290,6 +289,24 @@ test "withdrawing a join opens the fixes of both its paragraphs, unless it names
 
   expect desk.press("\r{left}{left}").contains("version 1 of 3")
   expect desk.plain_copy().paragraphs == if names_join { [] } else { [vale] }
+}
+
+test "once a withdrawn join is sent again, only the half that moved keeps its fix" {
+  var desk = printed_desk([port_shut, vale])
+  _ = desk.receive_piece(replacement(2, none, ["{port_shut} {vale}"]))
+  _ = desk.receive_piece(withdraw_paragraph(3, 2, 1))
+  fixes = desk.receive_piece(replacement(4, none, [port_shut, vale]))
+  expect fixes.contains("1 open fix, 1 urgent") and desk.items() == ["QUAY  MAIN  Paragraph 2"]
+  expect fixes.contains("WITHDRAWN by piece 3") and fixes.contains("The printed wording is back.")
+}
+
+test "correcting half of a printed join by its first address gives CHECK, and no fix" {
+  joined = [add(1, [port_shut, six_died]), replacement(2, none, ["{port_shut} {six_died}"])]
+  var desk = desks.desk_with(joined)
+  _ = desk.press("\rb{ctrl_t}")
+  fixes = desk.reread(joined + [correct(3, 1, 2, "Nobody died.")])
+  expect fixes.contains("0 open fixes, 0 urgent, 1 story that may have more")
+  expect desk.items() == ["QUAY  may have more  CHECK"]
 }
 
 fn long_text(prefix: Str, count: Size) -> Text {

@@ -2,12 +2,12 @@ import ./bookmark { Bookmark }
 import ./bookmark_file { Entry }
 import ./feed { Feed }
 import ./fix { Fix }
-import ./helpers { add, correct, port_shut, replacement, vale, withdraw, withdraw_paragraph }
+import ./helpers {
+  add, correct, port_shut, replacement, six_died, vale, withdraw, withdraw_paragraph,
+}
 import ./look
 import ./piece { Piece }
 import ./printing { Printing }
-
-const six_died = "Six people died."
 
 // Returns the fix to the last printed paragraph, once it has been ticked after so many later
 // pieces.

@@ -25,6 +25,8 @@ pub const six_hurt = "Six were hurt."
 pub const arrest = "Police arrested John Vale at the scene."
 pub const port_shut = "Fire shut the port on Friday, the harbour authority said."
 pub const vale = "Police arrested John Vale."
+pub const six_died = "Six people died."
+pub const roads_shut = "Roads are shut."
 
 // Generated pieces draw on a few numbers and words, so that they often collide.
 pub type Small = Int where 1 <= it <= 8

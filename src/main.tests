@@ -6,7 +6,8 @@ import server/scenarios {
 }
 import ./desks { Keystroke, ctrl_t, down, escape, left }
 import ./helpers {
-  Traffic, add, arrest, correct, demo_feed, feed_of, fire, six_hurt, withdraw_paragraph,
+  Traffic, add, arrest, correct, demo_feed, feed_of, fire, port_shut, replacement, roads_shut,
+  six_died, six_hurt, vale, withdraw_paragraph,
 }
 import ./piece { Piece }
 
@@ -131,8 +132,8 @@ const ticks_without_heirs =
 test "ticks from before split parts were followed still cover what they did" with scenarios {
   with_desk(() => {
     write_file("day.jsonl", feed_of("FIRE", [
-      add(1, ["{fire} {helpers.vale}", six_hurt]),
-      helpers.replacement(2, none, [fire, helpers.vale, six_hurt]),
+      add(1, ["{fire} {vale}", six_hurt]),
+      replacement(2, none, [fire, vale, six_hurt]),
       withdraw_paragraph(3, 2, 2),
       correct(4, 1, 2, "Two were hurt."),
     ]))
@@ -140,6 +141,46 @@ test "ticks from before split parts were followed still cover what they did" wit
     program = start()
     press(program, ctrl_t, "0 open fixes")
     expect fixes(program) == ["Paragraph 1  DONE", "Paragraph 2  DONE"]
+  })
+}
+
+// What the program saves for a tick on a split paragraph, which has a corrected and a withdrawn
+// heir.
+const tick_with_heirs =
+  `{"stet_version":2,"stories":{"QUAY":{"MAIN":{"mark":{"version":1,"paragraphs":[`
+    + `{"address":{"piece":1,"paragraph":1},"text":"Fire shut the port on Friday, the harbour authority said. Six people died. Police arrested John Vale."}`
+    + `]},"serial":1,"ticks":[[0,{"outcome":"corrected",`
+    + `"corrections":[{"address":{"piece":3,"paragraph":1},"text":"Nobody died."}],`
+    + `"wording":"Fire shut the port on Friday, the harbour authority said.","printed_label":{"held":4},`
+    + `"heirs":[{"text":"Nobody died.","is_current":true}],"withdrawals":[4]}]]}}},"last_serial":1}`
+
+test "a tick on a fix with heirs is read and saved in the same layout as ever" with scenarios {
+  with_desk(() => {
+    write_file("day.jsonl", feed_of("QUAY", [
+      add(1, ["{port_shut} {six_died} {vale}"]),
+      replacement(2, none, [port_shut, six_died, vale]),
+      correct(3, 2, 2, "Nobody died."),
+      withdraw_paragraph(4, 2, 3),
+    ]))
+    write_file("bookmarks.json", tick_with_heirs)
+    program = start()
+    press(program, ctrl_t, "0 open fixes")
+    expect screen(program).lines()[2..12].map(line => copy line.trim()) == [
+      "QUAY  MAIN  Paragraph 1  DONE",
+      "CORRECTED by piece 3",
+      "WITHDRAWN by piece 4",
+      "REWORDED by piece 2",
+      "Old wording HELD: has text WITHDRAWN by piece 4",
+      "printed {port_shut} Six people",
+      "died. {vale}",
+      "now {port_shut}",
+      "now Nobody died.",
+      "",
+    ]
+
+    press(program, " ", "1 open fix, 1 urgent")
+    press(program, " ", "0 open fixes")
+    expect read_file("bookmarks.json") == tick_with_heirs
   })
 }
 
@@ -598,6 +639,22 @@ test "each copy replaces the last, unless there's nothing to save" with scenario
     open_other(program, "resigns")
     press(program, "s", "NOT SAVED: There's nothing to save")
     expect read_file("copy.txt") == bank_copy and not screen(program).contains("Saved")
+  })
+}
+
+test "a paragraph that was joined to a withdrawn one and split off again isn't saved"
+    with scenarios {
+  with_desk(() => {
+    apart: List<Text> = ["{port_shut} {vale}", roads_shut]
+    write_file("day.jsonl", feed_of("QUAY", [
+      add(1, apart),
+      replacement(2, none, [apart.join(" ")]),
+      replacement(3, none, apart),
+      withdraw_paragraph(4, 1, 1),
+    ]))
+    program = start()
+    press(program, "\rs", "NOT SAVED: There's nothing to save")
+    expect not screen(program).contains(roads_shut) and read_file("copy.txt") is none
   })
 }
 

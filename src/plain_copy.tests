@@ -1,6 +1,7 @@
 import ./feed { Feed }
 import ./helpers {
-  add, arrest, correct, fire, port_shut, replacement, six_hurt, vale, withdraw_paragraph,
+  add, arrest, correct, fire, port_shut, replacement, roads_shut, six_died, six_hurt, vale,
+  withdraw_paragraph,
 }
 import ./piece { Piece }
 import ./reading { Reading }
@@ -46,6 +47,29 @@ test "the heading says CHECK if the story does" {
   pieces = [add(1, [fire]), correct(2, 1, 5, six_hurt)]
   expect copy_of(pieces, 2).heading
     == ["QUAY, version 2 of 2", "CHECK: piece 2 names text that was never sent"]
+}
+
+test "the heading has every warning, in order" {
+  pieces = [
+    add(1, ["{port_shut} {six_died}", vale]),
+    replacement(2, none, [port_shut, six_died]),
+    correct(3, 1, 1, "{port_shut} Nobody died."),
+    withdraw_paragraph(4, 1, 2),
+    correct(5, 2, 9, roads_shut),
+    add(7, ["Ferries are suspended."]),
+  ]
+  expect copy_of(pieces, 6).heading == [
+    "QUAY, version 6 of 6",
+    "INCOMPLETE: missing piece 6",
+    "CHECK: piece 5 names text that was never sent",
+    "CHECK: piece 4 corrects or withdraws dropped text. A rewrite of it may still stand.",
+    "CHECK: piece 3 corrects text that was split, so another part may still stand.",
+  ]
+}
+
+test "the newest version leaves out a held paragraph, with no warning" {
+  pieces = [add(1, [port_shut, vale]), withdraw_paragraph(2, 1, 2), add(3, ["{roads_shut} {vale}"])]
+  expect copy_of(pieces, 3).text() == "QUAY, version 3 of 3\n\n{port_shut}\n"
 }
 
 test "an earlier version leaves out what has since been withdrawn, and says so" {

@@ -2,7 +2,7 @@ import ./bookmark_file { Bookmarks }
 import ./desks { Desk, desk_with, down, escape, left, right, up }
 import ./feed { Dispatch, Feed }
 import ./helpers {
-  Traffic, Word, add, arrest, correct, demo_feed, fire, port_shut, replacement, withdraw,
+  Traffic, Word, add, arrest, correct, demo_feed, fire, port_shut, replacement, six_died, withdraw,
   withdraw_paragraph,
 }
 import ./paragraph { Paragraph, Wording }
@@ -113,6 +113,18 @@ test "an earlier version doesn't mark a wording that the wire has gone back to" 
 test "an earlier version doesn't call a wording current if it has since been withdrawn" {
   screen = screen_after("\r{down}{down}{left}{left}\r")
   expect screen.contains("WITHDRAWN  First sent") and not screen.contains("CURRENT  ")
+}
+
+test "an earlier wording that was restored and then corrected isn't called dropped" {
+  var desk = desk_with([
+    add(1, [port_shut, six_died]),
+    replacement(2, none, [port_shut]),
+    replacement(3, none, [port_shut, six_died]),
+    correct(4, 3, 2, "Nobody died."),
+  ])
+  page = desk.press("\r{left.repeat(3)}{down}\r")
+  expect page.contains("CORRECTED by piece 4\n EARLIER  First sent, piece 1\n {six_died}\n")
+  expect not page.contains("DROPPED")
 }
 
 test "the selection follows its paragraph from one version to the next" {
