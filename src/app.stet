@@ -3,41 +3,11 @@ import ./bookmark_file { Bookmarks, Request }
 import ./checklist { Checklist, Step }
 import ./edition { Edition }
 import ./feed { Dispatch, Feed }
+import ./pause { Pausable, Pause }
 import ./plain_copy { PlainCopy }
-import ./printing { Printing }
+import ./printing { Printing, review_all }
 import ./reading { Reading, Turn, Version }
 import ./search { Query }
-
-// What the editor had before the screen paused to read or save a file. The keys that were typed
-// meanwhile act on its list of fixes, so that a Space ticks nothing that came with the pause.
-// They also choose among its versions of a story, so that neither `b` nor `s` takes one that did.
-data Earlier {
-  feed: Frozen<Feed>,
-  bookmarks: Frozen<Bookmarks>,
-  checklist: Checklist?,
-  reading: Reading?,
-}
-
-fn Earlier.new_checklist(self) -> Checklist { Checklist.new(@feed, review_all(@feed, @bookmarks)) }
-
-fn Earlier.open(edit self, take chosen: Reading) {
-  @reading = none
-  chosen.update(@feed.find(chosen.dispatch.name) else return)
-  @reading = chosen
-}
-
-// The keys that follow the editor's own request expect it to have been carried out.
-fn Earlier.take_in(edit self, request: Request, saved: Bookmarks) {
-  (name, edition) = (request.name, request.edition)
-  @bookmarks.edit_value(known => known.set(name, edition, saved.get(name, edition)))
-  var keyed = @checklist.take() else return
-  if request.action is :tick(tick) {
-    keyed.mark_selected(if tick.seen is none { :open } else { :done })
-    @checklist = keyed
-  } else {
-    @checklist = @new_checklist().following(keyed)
-  }
-}
 
 pub type App {
   // The state is copied at each key, so what's large is shared.
@@ -53,11 +23,11 @@ pub type App {
   pub readonly listed: List<Size>,
   pub selected: Size = 0,
   // The story that's open, if one is.
-  pub reading: Reading? = none,
+  pub reading: Pausable<Reading>? = none,
   // The list of fixes, while it's on the screen or `reading` was opened from it.
-  pub readonly checklist: Checklist? = none,
-  // Kept from a pause until no key is waiting.
-  earlier: Earlier? = none,
+  pub readonly checklist: Pausable<Checklist>? = none,
+  // Kept from a read or a save until no key is waiting. pause.stet says why.
+  pause: Pause? = none,
   // The story to return to from the list of fixes.
   left_open: Reading? = none,
   // What has been typed so far, while another edition is being asked for.
@@ -76,7 +46,9 @@ pub type App {
   claim identical(@printings, review_all(@feed, @bookmarks))
   claim @listed == listing(@feed, @printings, @typed, @lists_only_printed)
   // **Nor is the list of fixes.**
-  claim if @checklist is some(list) { list.is_made_from(@feed, @printings) }
+  claim if @checklist is some(list) { list.live.is_made_from(@feed, @printings) }
+  // Throughout a pause, and only then, the keys have their own list to act on.
+  claim if @checklist is some(list) { (list.before is none) == (@pause is none) }
   // **A piece that has been read is never forgotten.**
   claim every method { @feed.keeps(old @feed) }
 
@@ -84,29 +56,6 @@ pub fn App.new(take feed: Feed, take bookmarks: Bookmarks, edition: Edition) -> 
   printings = review_all(feed, bookmarks)
   listed = listing(feed, printings, "", only_printed: false)
   App { feed: Frozen.of(feed), bookmarks: Frozen.of(bookmarks), printings, edition, listed }
-}
-
-fn review_all(feed: Feed, bookmarks: Bookmarks) -> Frozen<Map<Text, List<Printing>>> {
-  // **Each bookmarked story in the feed is reviewed,** against its own bookmarks.
-  claim every dispatch in feed.dispatches {
-    result.has(dispatch.name)
-      == (bookmarks.stories.get(dispatch.name) is some(entries) and not entries.is_empty())
-  }
-
-  claim every name, found in result.value {
-    bookmarks.stories.get(name) is some(entries) and any dispatch in feed.dispatches {
-      dispatch.name == name and found == printing.all_of(dispatch.story, entries)
-    }
-  }
-
-  var printings = Map<Text, List<Printing>>()
-  for dispatch in feed.dispatches {
-    if bookmarks.stories.get(dispatch.name) is some(entries) and not entries.is_empty() {
-      printings[dispatch.name] = printing.all_of(dispatch.story, entries)
-    }
-  }
-
-  Frozen.of(printings)
 }
 
 fn listing(
@@ -146,21 +95,35 @@ pub fn App.set_feed(edit self, take feed: Feed) {
   @has_lost_pieces = feed.lacks_piece_of(@feed)
   if @has_lost_pieces { return }
 
-  @pause()
+  @refresh(Frozen.of(feed), @bookmarks)
+  @update_reading()
+}
+
+pub fn App.set_bookmarks(edit self, take bookmarks: Bookmarks) {
+  claim @notices == old @notices
+
+  @refresh(@feed, Frozen.of(bookmarks))
+}
+
+// Begins a pause, unless one is under way, and works out afresh all that comes from the files.
+fn App.refresh(edit self, take feed: Frozen<Feed>, take bookmarks: Frozen<Bookmarks>) {
+  proved require feed.keeps(@feed)
+  claim identical(@feed.value, old feed.value)
+
+  if @pause is none { @begin_pause() }
   chosen = @selected_name()
-  @printings = review_all(feed, @bookmarks)
-  @feed = Frozen.of(feed)
-  @checklist = checklist_of(@feed, @printings, @earlier)
+  @printings = review_all(feed, bookmarks)
+  (@feed, @bookmarks) = (feed, bookmarks)
+  if edit @checklist is some(list) { list.show(Checklist.new(@feed, @printings)) }
   @listed = listing(@feed, @printings, @typed, @lists_only_printed)
   @select(chosen)
-  @update_reading()
 }
 
 // The notice warns an editor who is about to bookmark a version that they haven't read.
 fn App.update_reading(edit self) {
   claim every notice in old @notices { @notices.has(notice) }
 
-  edit open = @reading else return
+  edit open = (@reading else return).live
   dispatch = @feed.find(open.dispatch.name) else {
     @notices.push_unique("{open.dispatch.name} is no longer in the feed.")
     @reading = none
@@ -171,81 +134,46 @@ fn App.update_reading(edit self) {
   open.update(dispatch)
 }
 
-pub fn App.set_bookmarks(edit self, take bookmarks: Bookmarks) {
-  claim @notices == old @notices
-
-  @pause()
-  chosen = @selected_name()
-  @printings = review_all(@feed, bookmarks)
-  @bookmarks = Frozen.of(bookmarks)
-  @checklist = checklist_of(@feed, @printings, @earlier)
-  @listed = listing(@feed, @printings, @typed, @lists_only_printed)
-  @select(chosen)
+fn App.begin_pause(edit self) {
+  @pause = Pause { feed: @feed, bookmarks: @bookmarks }
+  if edit @reading is some(open) { open.pause() }
+  if edit @checklist is some(list) { list.pause() }
 }
 
-fn App.pause(edit self) {
-  if @earlier is not none { return }
-  @earlier = Earlier {
-    feed: @feed,
-    bookmarks: @bookmarks,
-    checklist: @checklist,
-    reading: @reading,
-  }
-}
-
-pub fn App.is_catching_up(self) -> Bool { @earlier is not none }
+pub fn App.is_paused(self) -> Bool { @pause is not none }
 
 // Call this once the keys that were typed during a pause have all been handled.
-pub fn App.resume(edit self) { @earlier = none }
-
-// Returns the list of fixes as it now is, with the editor where they are in the earlier one.
-fn checklist_of(
-  feed: Frozen<Feed>,
-  printings: Map<Text, List<Printing>>,
-  earlier: Earlier?,
-) -> Checklist? {
-  keyed = try earlier?.checklist
-  Checklist.new(feed, printings).following(keyed)
-}
-
-// Returns the list of fixes that the next key was meant for.
-pub fn App.keyed_checklist(self) -> read Checklist? {
-  if @earlier is some(earlier) { earlier.checklist } else { @checklist }
+pub fn App.resume(edit self) {
+  @pause = none
+  if edit @reading is some(open) { open.resume() }
+  if edit @checklist is some(list) { list.resume() }
 }
 
 // Returns the version of the open story that the next key was meant for, or none if the whole story
 // came with the pause.
 pub fn App.keyed_version(self) -> Frozen<Version>? {
-  if @earlier is some(earlier) { earlier.reading?.shown } else { @reading?.shown }
+  open = try @reading
+  if @is_paused() { open.before?.shown } else { open.live.shown }
 }
 
 pub fn App.turn(edit self, turn: Turn) {
-  edit open = @reading else return
-  edit earlier = @earlier else return open.turn(turn)
-  edit keyed = earlier.reading else return open.turn(turn)
-  keyed.turn(turn)
-  open.follow(keyed)
+  if edit @reading is some(open) { open.act(keyed => keyed.turn(turn)) }
 }
 
 pub fn App.steer(edit self, step: Step) {
-  edit list = @checklist else return
-  edit earlier = @earlier else return list.apply(step)
-  edit keyed = earlier.checklist else panic("both lists open and close together")
-  keyed.apply(step)
-  list = list.following(keyed)
+  if edit @checklist is some(list) { list.act(keyed => keyed.apply(step)) }
 }
 
 // Call this once the editor's request has been saved, with what the file then has.
 pub fn App.confirm_saved(edit self, take bookmarks: Bookmarks, request: Request) {
   @set_bookmarks(bookmarks)
-  if edit @earlier is some(earlier) {
-    earlier.take_in(request, @bookmarks)
-    if edit @checklist is some(list) and earlier.checklist is some(keyed) {
-      list = list.following(keyed)
-    }
+  edit pause = @pause else panic("a save begins a pause")
+  pause.take_in(request, @bookmarks)
+  if edit @checklist is some(list) {
+    list.act(keyed => pause.update_checklist(request, edit keyed))
   }
 
-  edit open = @reading else return
+  edit open = (@reading else return).live
   open.page = if @bookmarks.get(open.dispatch.name, @edition) is none { :text } else { :changes }
 }
 
@@ -253,7 +181,7 @@ pub fn App.confirm_saved(edit self, take bookmarks: Bookmarks, request: Request)
 pub fn App.confirm_copied(edit self, made: PlainCopy, file: Str) {
   @copy_receipt = "Saved {made.paragraphs.size.with_noun("paragraph", "paragraphs")} to {file}"
   if made.left_out > 0 { @notify(plain_copy.left_out_warning(made.left_out)) }
-  if @reading?.shown.number != made.version {
+  if @reading?.live.shown.number != made.version {
     @notify("The copy is of version {made.version}, from before this one arrived.")
   }
 }
@@ -299,15 +227,17 @@ pub fn App.open_selected(edit self) {
 }
 
 fn App.open(edit self, take chosen: Reading) {
-  if edit @earlier is some(earlier) { earlier.open(chosen) }
-  @reading = chosen
+  before = @pause?.reading(chosen)
+  @reading = Pausable.new(chosen, before)
 }
 
 pub fn App.open_checklist(edit self) {
   if @checklist is none {
-    if edit @earlier is some(earlier) { earlier.checklist = earlier.new_checklist() }
-    @checklist = checklist_of(@feed, @printings, @earlier) else Checklist.new(@feed, @printings)
-    @left_open = @reading
+    var live = Checklist.new(@feed, @printings)
+    before = @pause?.checklist()
+    if before is some(keyed) { live.follow(keyed) }
+    @checklist = Pausable.new(live, before)
+    @left_open = @reading?.live
   }
 
   (@reading, @typed_edition, @shows_damage) = (none, none, false)
@@ -315,14 +245,13 @@ pub fn App.open_checklist(edit self) {
 
 pub fn App.close_checklist(edit self) {
   @checklist = none
-  if edit @earlier is some(earlier) { earlier.checklist = none }
   if @left_open.take() is some(left) { @open(left) }
   @update_reading()
 }
 
 // Opens the story that's selected in the list of fixes.
 pub fn App.open_fix(edit self) {
-  row = @keyed_checklist()?.selected_row() else return
+  row = @checklist?.keyed().selected_row() else return
   dispatch = @feed.find(row.name) else return
   @open(Reading.new(dispatch))
 }

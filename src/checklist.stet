@@ -2,6 +2,7 @@
 import ./feed { Dispatch, Feed }
 import ./fix { Fix, Gravity, Progress }
 import ./look
+import ./pause { Following }
 import ./printing { Printing }
 
 // A fix, or with none, a printed story that may have more. `position` is the story's in the feed.
@@ -78,11 +79,12 @@ fn not_done(rows: [Row]) -> List<Row> {
   rows.filter(row => row.owed?.progress != :done)
 }
 
-// Returns these rows, with the editor where they are in the earlier list.
-pub fn Checklist.following(self, earlier: Checklist) -> Checklist {
-  var list = Checklist { ..earlier, feed: @feed }
-  list.list_afresh(@all_rows, earlier.hides_done)
-  list
+pub Checklist is Following {
+  fn follow(edit self, keyed: Checklist) {
+    var list = Checklist { ..keyed, feed: @feed }
+    list.list_afresh(@all_rows, keyed.hides_done)
+    self = list
+  }
 }
 
 // Records the editor's own tick on the selected fix, and no other change.

@@ -68,7 +68,7 @@ pub fn Desk.reread(edit self, pieces: [Piece]) -> Text {
 
 // Returns what `s` would save.
 pub fn Desk.plain_copy(self) -> PlainCopy {
-  open = @state.reading else panic("no story is open")
+  open = @state.reading?.live else panic("no story is open")
   PlainCopy.new(open.shown, open.dispatch)
 }
 

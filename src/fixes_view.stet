@@ -10,8 +10,8 @@ import ./look { run }
 const scrollbar_width = 2
 
 pub fn show(edit state: App) -> Request? {
-  list = state.checklist else panic("this page only opens with a checklist")
-  keyed = state.keyed_checklist() else panic("this page only opens with a checklist")
+  open = state.checklist else panic("this page only opens with a checklist")
+  (list, keyed) = (open.live, open.keyed())
   heading(list.rows.value)
   ui.separator()
   var step: Step? = none

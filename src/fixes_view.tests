@@ -389,10 +389,10 @@ test "a Space that was waiting ticks nothing new, though the read closed a parag
   var desk = printed_flash()
   _ = desk.receive_piece(correct(2, 1, 1, "It began in a shed."))
   _ = desk.press("\r\r")
-  expect desk.state.reading?.page == :wordings
+  expect desk.state.reading?.live.page == :wordings
   pieces = desk.state.feed.dispatches[0].pieces + [add(1, ["A rival flash."]), add(2, [fire])]
   desk.state.set_feed(Feed.read(helpers.feed_of("QUAY", pieces)))
-  expect desk.state.reading?.page == :text
+  expect desk.state.reading?.live.page == :text
   expect desk.press("{escape} ").contains("Paragraph 1  CHANGED AGAIN")
 }
 
@@ -589,11 +589,11 @@ test "keys that wait on a read make the ticks that they would have made just bef
     _ = desk.reread(pieces[..1 + Int(already) % pieces.size])
     _ = desk.press(bytes_of(before))
     if is_late {
-      page = desk.state.reading?.page
+      page = desk.state.reading?.live.page
       desk.state.set_feed(Feed.read(helpers.feed_of("QUAY", pieces)))
 
       // A paragraph's wordings close if it goes, so it takes one Esc fewer to reach the fixes.
-      if desk.state.reading?.page != page { return }
+      if desk.state.reading?.live.page != page { return }
     }
 
     _ = desk.press("{bytes_of(waiting)}{ctrl_t} ")

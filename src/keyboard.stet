@@ -1,5 +1,5 @@
 // Keys wait while the screen is paused to read or save a file. This hands them over, and finds the
-// lull when none is left.
+// lull when none is left, which ends the pause (see pause.stet).
 import screen_io { ScreenIo }
 import tasks
 

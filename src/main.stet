@@ -108,7 +108,7 @@ fn save_copy(edit state: State, paths: Paths, shown: Version) {
 
   // A withdrawal may have arrived since the feed was last read.
   reload(edit state, paths)
-  open = state.app.reading else return state.app.notify("NOT SAVED: There's nothing to save.")
+  open = state.app.reading?.live else return state.app.notify("NOT SAVED: There's nothing to save.")
   made = PlainCopy.new(shown, open.dispatch)
   saved = copy_file.save(paths.copy_file, made, paths.feed, paths.bookmarks) catch e {
     state.app.notify("NOT SAVED: {e}")
@@ -121,6 +121,8 @@ fn save_copy(edit state: State, paths: Paths, shown: Version) {
   }
 }
 
+// Draws one frame, saves what its key asked for, and reads the files again if it's time to. A read
+// or a save begins a pause, which ends here too. pause.stet has the whole course of one.
 fn show(edit state: State, paths: Paths) {
   if Backlog.take_lull() { state.app.resume() }
   match view.show(edit state.app) {
@@ -136,12 +138,12 @@ fn show(edit state: State, paths: Paths) {
     state.interval = max(follow_interval, Clock.monotonic() - start + time_for_keys)
   }
 
-  is_catching_up = state.app.is_catching_up()
+  is_paused = state.app.is_paused()
   keys_may_be_slow = state.app.checklist is not none or state.app.copy_receipt is not none
-  Backlog.set_needs(paces: keys_may_be_slow, wants_lull: is_catching_up)
+  Backlog.set_needs(paces: keys_may_be_slow, wants_lull: is_paused)
 
-  // This brings the next event forward, so that an earlier feed is soon freed.
-  if is_catching_up { _ = ui.every("resume", 1ms) }
+  // This brings the next event forward, so that the feed from before the pause is soon freed.
+  if is_paused { _ = ui.every("resume", 1ms) }
 }
 
 fn run_on_screen(edit state: State, paths: Paths) -> ui.Ending {

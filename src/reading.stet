@@ -2,6 +2,7 @@
 import ./bookmark { Bookmark, Change }
 import ./feed { Dispatch }
 import ./paragraph { Paragraph }
+import ./pause { Following }
 import ./piece { Address }
 import ./story { Story }
 
@@ -55,9 +56,8 @@ pub fn Reading.update(edit self, dispatch: Dispatch) {
   @show(version_of(dispatch, number))
 }
 
-// Goes to where the editor is in the same story, as it was read earlier.
-pub fn Reading.follow(edit self, earlier: Reading) {
-  @show_version(earlier.version_among(@dispatch.pieces.size))
+pub Reading is Following {
+  fn follow(edit self, keyed: Reading) { @show_version(keyed.version_among(@dispatch.pieces.size)) }
 }
 
 // An editor who was reading the newest version moves on to the new newest.

@@ -69,7 +69,7 @@ fn handle_shortcuts(edit state: App) {
 }
 
 fn open_story(edit state: App) -> Save? {
-  edit reading = state.reading else return none
+  edit reading = (try state.reading).live
   name = reading.dispatch.name
   edition = state.edition
   printings = state.printings.get(name) else []

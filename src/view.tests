@@ -236,7 +236,7 @@ const remark_withdrawn =
 const remark_corrected = `{"story":"CENTRAL-BANK","number":4,"kind":"correct","piece":2,"paragraph":2,"text":"The deputy governor said that inflation was easing."}`
 
 fn Desk.open_text(self) -> List<Text> {
-  open = @state.reading else panic("no story is open")
+  open = @state.reading?.live else panic("no story is open")
   open.shown.story.current().map(wording => wording.text)
 }
 
@@ -606,7 +606,7 @@ fn check_every_copy(pieces: [Piece]) {
   var desk = Desk.new(helpers.feed_of("TREES", pieces), size: (200, 120))
   var screen = desk.press("\r")
   for _ in 0..desk.state.feed.dispatches[0].pieces.size {
-    open = desk.state.reading else panic("the story has closed")
+    open = desk.state.reading?.live else panic("the story has closed")
     made = PlainCopy.new(open.shown, open.dispatch)
     expect made.paragraphs == stripped_by_hand(screen)
     for text in named_texts(pieces) {
