@@ -11,8 +11,8 @@ pub data Printed { address: Address, text: Text }
 pub data Bookmark { version: Size, paragraphs: List<Printed> }
 
 pub type Fate =
-  // By a correction or a replacement.
-  | corrected(Wording)
+  // A correction or a replacement has given it this other wording.
+  | revised(Wording)
   // The story has the printed text again, after both a correction and a different wording, or after
   // an heir's withdrawal.
   | restored
@@ -55,7 +55,7 @@ pub fn Change.withdrawals(self) -> List<Number> {
 }
 
 // True if the paragraph is withdrawn or held, or an heir of it is withdrawn.
-pub fn Change.is_taken_out(self) -> Bool {
+pub fn Change.has_withdrawal(self) -> Bool {
   @fate is :withdrawn(_) | :held(_) or @heirs.any(each => each.withdrawn_by is not none)
 }
 
@@ -72,7 +72,7 @@ pub fn Review.new(mark: Bookmark, story: Story) -> Review {
     each.status is not :current
       or mark.has_text(each.latest.text)
       or (any change in result.changes {
-        change.fate is :corrected(wording) and wording == each.latest
+        change.fate is :revised(wording) and wording == each.latest
       })
       or result.additions.has(each.latest)
   }
@@ -99,7 +99,7 @@ pub fn Bookmark.changes(self, story: Story) -> List<Change> {
     every each in story.paragraphs {
       if has_had(each, printed) and each.status is :current and each.latest.text != printed.text {
         any change in result {
-          change.index == index and change.fate is :corrected(wording) and wording == each.latest
+          change.index == index and change.fate is :revised(wording) and wording == each.latest
         }
       }
     }
@@ -170,9 +170,7 @@ spec fn is_listed(index: Int, printed: Printed, changes: [Change], story: Story)
           and (each.status is not :current
             or each.latest.text == printed.text
             or any change in changes {
-              change.index == index
-                and change.fate is :corrected(wording)
-                and wording == each.latest
+              change.index == index and change.fate is :revised(wording) and wording == each.latest
             })
       }
     }
@@ -200,7 +198,7 @@ spec fn was_revised(paragraph: Paragraph, printed: Printed) -> Bool {
 
 spec fn is_fair(change: Change, printed: Printed, story: Story) -> Bool {
   match change.fate {
-    :corrected(wording) => wording.text != printed.text and any each in story.paragraphs {
+    :revised(wording) => wording.text != printed.text and any each in story.paragraphs {
       has_had(each, printed) and each.status is :current and each.latest == wording
     }
     :restored => is_current(story, printed.text) and any each in story.paragraphs {
@@ -293,7 +291,7 @@ fn holder_of(printed: Printed, story: Story, holders: Map<Printed, Size>) -> rea
 fn fate_of(printed: Printed, holder: Paragraph?, heirs: [Heir], standing: Set<Text>) -> Fate? {
   // This comes first, so that a twin elsewhere in the story can't hide a correction.
   if holder is some(found) and found.status is :current and found.latest.text != printed.text {
-    return :corrected(found.latest)
+    return :revised(found.latest)
   }
 
   if standing.has(printed.text) { return fate_if_standing(printed, try holder, heirs) }

@@ -8,7 +8,7 @@ fn since(printed: [Piece], later: [Piece]) -> List<Text> {
   changes = mark.changes(now).map(change => {
     text = mark.paragraphs[change.index].text
     match change.fate {
-      :corrected(wording) => "{text} is now {wording.text}"
+      :revised(wording) => "{text} is now {wording.text}"
       :restored => "{text} restored"
       :withdrawn(number) => "{text} withdrawn by {number}"
       :held(number) => "{text} held by {number}"

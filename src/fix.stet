@@ -56,7 +56,7 @@ pub fn Fix.new(edition: Edition, entry: Entry, change: Change, story: Story) -> 
       or (any each in change.revisions { each.origin is :correction })
       or (any each in change.heirs { each.withdrawn_by is not none or each.corrections.size > 0 })
       or is_withheld(entry.mark.paragraphs[change.index].text, story)
-      or (change.fate is :corrected(now) and is_withheld(now.text, story)))
+      or (change.fate is :revised(now) and is_withheld(now.text, story)))
 
   // **A tick hides only what it records.**
   claim result.is_open()
@@ -92,7 +92,7 @@ spec fn Gist.records(self, change: Change, printed: Text) -> Bool {
         and if heir.withdrawn_by is some(number) { @names_withdrawal(number) }
     })
     and match change.fate {
-      :corrected(now) => @outcome is :corrected and @wording == now.text
+      :revised(now) => @outcome is :corrected and @wording == now.text
       :restored => @outcome is :corrected and @wording == printed
       :withdrawn(number) => @outcome == :withheld(:withdrawn(number))
       :held(number) => @outcome == :withheld(:held(number))
@@ -127,7 +127,7 @@ fn Gist.covers(self, now: Gist) -> Bool {
 fn Gist.new(change: Change, printed: Str, story: Story) -> Gist {
   was_corrected = change.revisions.any(each => each.origin is :correction)
   wording: Text? = match change.fate {
-    :corrected(now) => now.text
+    :revised(now) => now.text
     :restored => printed
     // What was printed still needs correcting, though the story has moved on.
     :dropped(_) if was_corrected => change.revisions.last()?.text
@@ -160,7 +160,7 @@ fn shown_heirs(heirs: [Heir], story: Story) -> List<Offer> {
 
 fn outcome_of(fate: Fate) -> Outcome {
   match fate {
-    :corrected(_) | :restored => :corrected
+    :revised(_) | :restored => :corrected
     :withdrawn(number) => :withheld(:withdrawn(number))
     :held(number) => :withheld(:held(number))
     :dropped(_) | :moved => :dropped

@@ -55,7 +55,7 @@ pub fn fate_label(dispatch: Dispatch, fate: Fate, change: Change?) -> List<Run> 
   }
 
   match fate {
-    :corrected(_) => if change?.revisions.last() is some(last) and last.origin is :replacement {
+    :revised(_) => if change?.revisions.last() is some(last) and last.origin is :replacement {
       lines.push(run("REWORDED by {source(dispatch, last.address.piece)}", caution))
     }
     :restored => lines.push(run("The printed wording is back.", caution))

@@ -46,23 +46,23 @@ fn printable(mark: Bookmark, now: Story) -> List<Printed> {
     result == mark.paragraphs.filter(each => is_printable(each, mark, changes, now))
   }
 
-  taken_out = taken_out_of(mark, now)
-  mark.paragraphs.filter(each => not taken_out.has(each) and fix.label_for(each.text, now) is none)
+  barred = with_withdrawals(mark, now)
+  mark.paragraphs.filter(each => not barred.has(each) and fix.label_for(each.text, now) is none)
 }
 
-fn taken_out_of(mark: Bookmark, now: Story) -> Set<Printed> {
+fn with_withdrawals(mark: Bookmark, now: Story) -> Set<Printed> {
   claim every each in mark.paragraphs {
     result.has(each)
-      == (is_taken_out(each, now) or has_withdrawn_heir(each, mark, mark.changes(now)))
+      == (is_withdrawn_or_held(each, now) or has_withdrawn_heir(each, mark, mark.changes(now)))
   }
 
-  ended = mark.changes(now).filter(change => change.is_taken_out())
+  ended = mark.changes(now).filter(change => change.has_withdrawal())
   Set.of(ended.map(change => mark.paragraphs[change.index]))
 }
 
 spec fn is_printable(printed: Printed, mark: Bookmark, changes: [Change], now: Story) -> Bool {
   not fix.is_withheld(printed.text, now)
-    and not is_taken_out(printed, now)
+    and not is_withdrawn_or_held(printed, now)
     and not has_withdrawn_heir(printed, mark, changes)
 }
 
@@ -74,7 +74,7 @@ spec fn has_withdrawn_heir(printed: Printed, mark: Bookmark, changes: [Change]) 
 }
 
 // True if its paragraph is now withdrawn or held, and no twin of it stands.
-spec fn is_taken_out(printed: Printed, now: Story) -> Bool {
+spec fn is_withdrawn_or_held(printed: Printed, now: Story) -> Bool {
   not bookmark.is_current(now, printed.text) and any each in now.paragraphs {
     each.status is :withdrawn(_) | :held(_) and bookmark.has_had(each, printed)
   }

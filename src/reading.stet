@@ -30,7 +30,7 @@ fn version_of(dispatch: Dispatch, number: Size) -> Frozen<Version> {
   story = dispatch.version(number)
   mark = Bookmark.new(story, number)
   changes = mark.changes(dispatch.story)
-    .filter(change => change.fate is not :restored or change.is_taken_out())
+    .filter(change => change.fate is not :restored or change.has_withdrawal())
   outdated = Map.of(changes, change => (mark.paragraphs[change.index].address, change))
   Frozen.of(Version { number, story, outdated })
 }

@@ -384,17 +384,17 @@ fn withhold(take paragraphs: List<Paragraph>, withdrawn: Withdrawn) -> List<Para
   claim result.size == old paragraphs.size
   claim every index, each in old paragraphs {
     result[index].history() == each.history()
-      and is_withheld(each, result[index].status, withdrawn.texts)
+      and is_safe_status(each, result[index].status, withdrawn.texts)
   }
 
-  for edit each in paragraphs { each.status = withheld_status(each, withdrawn) }
+  for edit each in paragraphs { each.status = safe_status(each, withdrawn) }
   paragraphs
 }
 
 // Withdrawn text stays withdrawn when another piece repeats it, as a careless replacement may. A
 // paragraph that joins it to other text is held.
-fn withheld_status(each: Paragraph, withdrawn: Withdrawn) -> Status {
-  claim is_withheld(each, result, withdrawn.texts)
+fn safe_status(each: Paragraph, withdrawn: Withdrawn) -> Status {
+  claim is_safe_status(each, result, withdrawn.texts)
 
   if each.status is not :withdrawn(_) and withdrawn.texts.get(each.latest.text) is some(number) {
     :withdrawn(number)

@@ -155,7 +155,7 @@ proof fn addition_stands(story: Story, pieces: [Piece], wording: Wording) {
 }
 
 // True if this status keeps withdrawn text out of the story, and is otherwise the paragraph's own.
-spec fn is_withheld(each: Paragraph, status: Status, withdrawn: Map<Text, Number>) -> Bool {
+spec fn is_safe_status(each: Paragraph, status: Status, withdrawn: Map<Text, Number>) -> Bool {
   text = each.latest.text
   match status {
     :current => each.status is :current
