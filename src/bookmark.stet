@@ -10,15 +10,17 @@ pub data Printed { address: Address, text: Text }
 // `version` is only a label.
 pub data Bookmark { version: Size, paragraphs: List<Printed> }
 
+pub type Ending = Status where it is not :current
+
+// What has become of a printed paragraph, going by its status, its wording and its heirs.
 pub type Fate =
   // A correction or a replacement has given it this other wording.
   | revised(Wording)
   // The story has the printed text again, after both a correction and a different wording, or after
   // an heir's withdrawal.
   | restored
-  | withdrawn(Number)
-  | held(Number)
-  | dropped(Number)
+  // It's dropped, withdrawn or held, and no other paragraph has the printed text.
+  | ended(Ending)
   // Its words went on in its heirs, so what has happened to those is all there is to say.
   | moved
   // The story no longer has it at all, as when its piece has become disputed.
@@ -47,37 +49,17 @@ pub fn Change.corrections(self) -> List<Wording> {
 pub fn Change.withdrawals(self) -> List<Number> {
   claim every number: Number {
     result.has(number)
-      == (@fate != :withdrawn(number) and any heir in @heirs { heir.withdrawn_by == number })
+      == (@fate != :ended(:withdrawn(number))
+        and any heir in @heirs { heir.withdrawn_by == number })
   }
 
   numbers = @heirs.filter_map(each => each.withdrawn_by)
-  Set.of(numbers.filter(number => @fate != :withdrawn(number))).keys().sorted()
+  Set.of(numbers.filter(number => @fate != :ended(:withdrawn(number)))).keys().sorted()
 }
 
 // True if the paragraph is withdrawn or held, or an heir of it is withdrawn.
 pub fn Change.has_withdrawal(self) -> Bool {
-  @fate is :withdrawn(_) | :held(_) or @heirs.any(each => each.withdrawn_by is not none)
-}
-
-// A bookmark, set against the story as it stands.
-pub data Review { mark: Bookmark, changes: List<Change>, additions: List<Wording> }
-
-pub fn Review.new(mark: Bookmark, story: Story) -> Review {
-  claim result.mark == mark and result.changes == mark.changes(story)
-  claim result.additions == mark.additions(story)
-
-  // **All current text is accounted for.** It was printed, or is offered as a correction, or is
-  // new.
-  claim every each in story.paragraphs {
-    each.status is not :current
-      or mark.has_text(each.latest.text)
-      or (any change in result.changes {
-        change.fate is :revised(wording) and wording == each.latest
-      })
-      or result.additions.has(each.latest)
-  }
-
-  Review { mark, changes: mark.changes(story), additions: mark.additions(story) }
+  @fate is :ended(:withdrawn(_) | :held(_)) or @heirs.any(each => each.withdrawn_by is not none)
 }
 
 pub fn Bookmark.new(story: Story, version: Size) -> Bookmark {
@@ -207,9 +189,8 @@ spec fn is_fair(change: Change, printed: Printed, story: Story) -> Bool {
     :moved => not change.heirs.is_empty()
       and (is_current(story, printed.text)
         or any each in story.paragraphs { has_had(each, printed) and each.status is :dropped(_) })
-    :withdrawn(number) => has_ended(printed, :withdrawn(number), story)
-    :held(number) => has_ended(printed, :held(number), story)
-    :dropped(number) => has_ended(printed, :dropped(number), story)
+    :ended(status) => not is_current(story, printed.text)
+      and any each in story.paragraphs { has_had(each, printed) and each.status == status }
     :gone => not is_current(story, printed.text)
       and not any each in story.paragraphs { has_had(each, printed) }
   }
@@ -225,11 +206,6 @@ spec fn has_corrections(revisions: [Wording], printed: Printed, story: Story) ->
       }
     }
   }
-}
-
-spec fn has_ended(printed: Printed, status: Status, story: Story) -> Bool {
-  not is_current(story, printed.text)
-    and any each in story.paragraphs { has_had(each, printed) and each.status == status }
 }
 
 // Returns the current paragraphs that weren't printed in any wording.
@@ -255,7 +231,7 @@ spec fn Bookmark.is_new(self, paragraph: Paragraph) -> Bool {
     and not any printed in @paragraphs { has_had(paragraph, printed) }
 }
 
-spec fn Bookmark.has_text(self, text: Text) -> Bool {
+pub spec fn Bookmark.has_text(self, text: Text) -> Bool {
   any printed in @paragraphs { printed.text == text }
 }
 
@@ -297,10 +273,9 @@ fn fate_of(printed: Printed, holder: Paragraph?, heirs: [Heir], standing: Set<Te
   if standing.has(printed.text) { return fate_if_standing(printed, try holder, heirs) }
   goes_on = heirs.any(each => each.status is :current or each.withdrawn_by is not none)
   match holder?.status {
-    some(:withdrawn(number)) => :withdrawn(number)
-    some(:held(number)) => :held(number)
-    some(:dropped(number)) => if goes_on { :moved } else { :dropped(number) }
     some(:current) => panic("a current paragraph's text is standing")
+    some(:dropped(_)) if goes_on => :moved
+    some(status) => :ended(status)
     none => :gone
   }
 }

@@ -10,9 +10,7 @@ fn since(printed: [Piece], later: [Piece]) -> List<Text> {
     match change.fate {
       :revised(wording) => "{text} is now {wording.text}"
       :restored => "{text} restored"
-      :withdrawn(number) => "{text} withdrawn by {number}"
-      :held(number) => "{text} held by {number}"
-      :dropped(number) => "{text} dropped by {number}"
+      :ended(status) => "{text} {status}"
       :moved => "{text} moved"
       :gone => "{text} gone"
     }
@@ -23,13 +21,13 @@ fn since(printed: [Piece], later: [Piece]) -> List<Text> {
 
 test "corrected, withdrawn and new paragraphs are told apart" {
   later = [withdraw_paragraph(2, 1, 3), correct(3, 1, 1, "A"), add(4, ["d"])]
-  expect since([add(1, ["a", "b", "c"])], later) == ["a is now A", "c withdrawn by 2", "d added"]
+  expect since([add(1, ["a", "b", "c"])], later) == ["a is now A", "c withdrawn(2)", "d added"]
 }
 
 test "a replacement lists only the paragraphs that it changed" {
   printed = [add(1, ["same", "two are hurt", "cut"])]
   expect since(printed, [replacement(2, 1, ["x", "y", "six are hurt", "same"])])
-    == ["two are hurt is now six are hurt", "cut dropped by 2", "x added", "y added"]
+    == ["two are hurt is now six are hurt", "cut dropped(2)", "x added", "y added"]
 }
 
 test "a correction that arrives late is listed, though its number is lower" {

@@ -1,6 +1,5 @@
 // What has changed in a story since the version that was bookmarked.
 import extra/term_ui as ui
-import ./bookmark { Review }
 import ./edition { Edition }
 import ./feed { Dispatch }
 import ./fix { Fix }
@@ -18,11 +17,10 @@ pub fn show(found: Printing?, edition: Edition, dispatch: Dispatch) {
     return look.key_help([("Esc", "back"), ("q", "quit")])
   }
 
-  review = printing.review
-  changes = review.changes
+  (fixes, additions) = (printing.fixes, printing.additions)
   ui.text(
-    summary(review, dispatch.story),
-    style: if printing.fixes.any(owed => owed.is_open()) { look.alarm } else { look.title },
+    summary(printing, dispatch.story),
+    style: if fixes.any(owed => owed.is_open()) { look.alarm } else { look.title },
   )
   if not dispatch.story.is_complete() {
     ui.text("The story is incomplete, so there may be more.", style: look.caution)
@@ -33,11 +31,11 @@ pub fn show(found: Printing?, edition: Edition, dispatch: Dispatch) {
   }
 
   ui.label("")
-  ui.scroll_list("changes", changes.size + review.additions.size, index => {
-    if index < changes.size {
-      fix_item(printing.fixes[index], dispatch)
+  ui.scroll_list("changes", fixes.size + additions.size, index => {
+    if index < fixes.size {
+      fix_item(fixes[index], dispatch)
     } else {
-      addition_item(review.additions[index - changes.size], dispatch)
+      addition_item(additions[index - fixes.size], dispatch)
     }
 
     ui.label("")
@@ -46,9 +44,9 @@ pub fn show(found: Printing?, edition: Edition, dispatch: Dispatch) {
   look.key_help([("↑↓", "scroll"), ("x", "remove bookmark"), ("Esc", "back"), ("q", "quit")])
 }
 
-fn summary(review: Review, story: Story) -> Text {
-  printed = "Version {review.mark.version} went to print."
-  if review.changes.is_empty() {
+fn summary(printing: Printing, story: Story) -> Text {
+  printed = "Version {printing.version} went to print."
+  if printing.fixes.is_empty() {
     return if look.says_check(story) {
       "{printed} No change has been found."
     } else {
@@ -56,7 +54,7 @@ fn summary(review: Review, story: Story) -> Text {
     }
   }
 
-  "{printed} {review.changes.size.with_noun("paragraph has", "paragraphs have")} changed since."
+  "{printed} {printing.fixes.size.with_noun("paragraph has", "paragraphs have")} changed since."
 }
 
 fn fix_item(owed: Fix, dispatch: Dispatch) {

@@ -52,7 +52,7 @@ pub fn Fix.new(edition: Edition, entry: Entry, change: Change, story: Story) -> 
   // or corrected, or the printed text is withdrawn or has withdrawn sentences, or the text that's
   // offered does.
   claim result.is_urgent()
-    == (change.fate is :withdrawn(_) | :held(_)
+    == (change.fate is :ended(:withdrawn(_) | :held(_))
       or (any each in change.revisions { each.origin is :correction })
       or (any each in change.heirs { each.withdrawn_by is not none or each.corrections.size > 0 })
       or is_withheld(entry.mark.paragraphs[change.index].text, story)
@@ -94,9 +94,9 @@ spec fn Gist.records(self, change: Change, printed: Text) -> Bool {
     and match change.fate {
       :revised(now) => @outcome is :corrected and @wording == now.text
       :restored => @outcome is :corrected and @wording == printed
-      :withdrawn(number) => @outcome == :withheld(:withdrawn(number))
-      :held(number) => @outcome == :withheld(:held(number))
-      :dropped(_) | :moved => @outcome is :dropped
+      :ended(:withdrawn(number)) => @outcome == :withheld(:withdrawn(number))
+      :ended(:held(number)) => @outcome == :withheld(:held(number))
+      :ended(_) | :moved => @outcome is :dropped
       :gone => @outcome is :gone
     }
 }
@@ -130,8 +130,8 @@ fn Gist.new(change: Change, printed: Str, story: Story) -> Gist {
     :revised(now) => now.text
     :restored => printed
     // What was printed still needs correcting, though the story has moved on.
-    :dropped(_) if was_corrected => change.revisions.last()?.text
-    :dropped(_) | :moved | :withdrawn(_) | :held(_) | :gone => none
+    :ended(:dropped(_)) if was_corrected => change.revisions.last()?.text
+    :ended(_) | :moved | :gone => none
   }
 
   Gist {
@@ -161,9 +161,9 @@ fn shown_heirs(heirs: [Heir], story: Story) -> List<Offer> {
 fn outcome_of(fate: Fate) -> Outcome {
   match fate {
     :revised(_) | :restored => :corrected
-    :withdrawn(number) => :withheld(:withdrawn(number))
-    :held(number) => :withheld(:held(number))
-    :dropped(_) | :moved => :dropped
+    :ended(:withdrawn(number)) => :withheld(:withdrawn(number))
+    :ended(:held(number)) => :withheld(:held(number))
+    :ended(_) | :moved => :dropped
     :gone => :gone
   }
 }
@@ -176,7 +176,7 @@ pub fn label_for(text: Str, story: Story) -> Label? {
 // Returns the label that an old wording needs, unless its paragraph's fate says as much. The wire
 // may have withdrawn the text without withdrawing this paragraph, as when it was sent twice.
 pub fn old_wording_label(fate: Fate, text: Str, story: Story) -> Label? {
-  if fate is :withdrawn(_) { return none }
+  if fate is :ended(:withdrawn(_)) { return none }
   label = try label_for(text, story)
   if outcome_of(fate) == :withheld(label) { none } else { label }
 }

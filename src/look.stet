@@ -3,11 +3,12 @@ import diff
 import time
 import extra/term_ui as ui
 import extra/tui { Run, Style }
-import ./bookmark { Change, Fate }
+import ./bookmark { Change }
 import ./edition { Edition }
 import ./feed { Dispatch }
 import ./fix { Fix, Label, Offer }
 import ./gaps
+import ./paragraph { Status }
 import ./piece { Number }
 import ./printing { Printing }
 import ./story { Story }
@@ -46,22 +47,17 @@ pub fn source(dispatch: Dispatch, number: Number) -> Text {
 
 // Returns a line for each correction and each heir's withdrawal, and then one for whatever else has
 // become of the paragraph.
-pub fn fate_label(dispatch: Dispatch, fate: Fate, change: Change?) -> List<Run> {
-  var lines = (change?.corrections() else []).map(
-    wording => run("CORRECTED by {source(dispatch, wording.address.piece)}", caution)
-  )
-  for number in change?.withdrawals() else [] {
-    lines.push(spell_out(dispatch, :withdrawn(number)))
-  }
+pub fn change_label(dispatch: Dispatch, change: Change) -> List<Run> {
+  var lines = change.corrections()
+    .map(wording => run("CORRECTED by {source(dispatch, wording.address.piece)}", caution))
+  for number in change.withdrawals() { lines.push(spell_out(dispatch, :withdrawn(number))) }
 
-  match fate {
-    :revised(_) => if change?.revisions.last() is some(last) and last.origin is :replacement {
+  match change.fate {
+    :revised(_) => if change.revisions.last() is some(last) and last.origin is :replacement {
       lines.push(run("REWORDED by {source(dispatch, last.address.piece)}", caution))
     }
     :restored => lines.push(run("The printed wording is back.", caution))
-    :withdrawn(number) => lines.push(spell_out(dispatch, :withdrawn(number)))
-    :held(number) => lines.push(spell_out(dispatch, :held(number)))
-    :dropped(number) => lines.push(run("DROPPED by {source(dispatch, number)}", caution))
+    :ended(status) => lines.extend(status_label(dispatch, status))
     :moved => {}
     :gone => lines.push(run("NO LONGER IN THE STORY", alarm))
   }
@@ -69,9 +65,19 @@ pub fn fate_label(dispatch: Dispatch, fate: Fate, change: Change?) -> List<Run> 
   lines.flat_map(line => [run("\n"), line])[1..]
 }
 
+// A current paragraph needs none.
+pub fn status_label(dispatch: Dispatch, status: Status) -> List<Run> {
+  match status {
+    :current => []
+    :dropped(number) => [run("DROPPED by {source(dispatch, number)}", caution)]
+    :withdrawn(number) => [spell_out(dispatch, :withdrawn(number))]
+    :held(number) => [spell_out(dispatch, :held(number))]
+  }
+}
+
 // Returns the labels that go above a text which no longer stands.
 pub fn outdated_label(dispatch: Dispatch, change: Change, text: Str) -> List<Run> {
-  var runs = fate_label(dispatch, change.fate, change)
+  var runs = change_label(dispatch, change)
   if fix.old_wording_label(change.fate, text, dispatch.story) is some(label) {
     runs.extend([run("\nOld wording ", alarm), spell_out(dispatch, label)])
   }
@@ -213,7 +219,7 @@ pub fn page_title(name: Str, edition: Edition) -> List<Run> {
 // Returns none if no edition has printed the story.
 pub fn star(printings: [Printing], story: Story) -> Run? {
   if printings.is_empty() { return none }
-  versions = printings.map(each => "{each.edition} version {each.review.mark.version}")
+  versions = printings.map(each => "{each.edition} version {each.version}")
   printed = "★ {versions.join(", ")}"
   to_fix = printing.count_to_fix(printings)
   if to_fix > 0 { return run("{printed}, {to_fix} to fix", alarm) }

@@ -1,15 +1,17 @@
 // What one edition printed of a story, set against the story as it stands.
-import ./bookmark { Review }
 import ./bookmark_file { Bookmarks, Entry }
 import ./edition { Edition }
 import ./feed { Feed }
 import ./fix { Fix }
+import ./paragraph { Wording }
 import ./story { Story }
 
-pub data Printing { edition: Edition, review: Review, fixes: List<Fix> }
+// `additions` has the current paragraphs that weren't printed in any wording.
+pub data Printing { edition: Edition, version: Size, fixes: List<Fix>, additions: List<Wording> }
 
 pub fn Printing.new(edition: Edition, entry: Entry, story: Story) -> Printing {
-  claim result.edition == edition and result.review == Review.new(entry.mark, story)
+  claim result.edition == edition and result.version == entry.mark.version
+  claim result.additions == entry.mark.additions(story)
 
   // **Each change is a fix,** and nothing else is.
   claim result.fixes.size == entry.mark.changes(story).size
@@ -17,9 +19,20 @@ pub fn Printing.new(edition: Edition, entry: Entry, story: Story) -> Printing {
     result.fixes[at] == Fix.new(edition, entry, change, story)
   }
 
-  review = Review.new(entry.mark, story)
-  fixes = review.changes.map(change => Fix.new(edition, entry, change, story))
-  Printing { edition, review, fixes }
+  // **All current text is accounted for.** It was printed, or is offered as a correction, or is
+  // new.
+  claim every each in story.paragraphs {
+    each.status is not :current
+      or entry.mark.has_text(each.latest.text)
+      or (any owed in result.fixes {
+        owed.change.fate is :revised(wording) and wording == each.latest
+      })
+      or result.additions.has(each.latest)
+  }
+
+  mark = entry.mark
+  fixes = mark.changes(story).map(change => Fix.new(edition, entry, change, story))
+  Printing { edition, version: mark.version, fixes, additions: mark.additions(story) }
 }
 
 // Returns a story's printings, in order of edition.

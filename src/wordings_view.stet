@@ -1,6 +1,5 @@
 // One paragraph's wordings, the newest first.
 import extra/term_ui as ui
-import ./bookmark { Fate }
 import ./look { run }
 import ./paragraph { Origin, Paragraph }
 import ./reading { Reading }
@@ -18,24 +17,22 @@ pub fn show(reading: Reading) {
 }
 
 fn history(paragraph: Paragraph, reading: Reading) {
+  // Only a paragraph that's current in the version that's shown can have changed since.
   change = reading.change_to(paragraph)
-  fate: Fate? = match paragraph.status {
-    :current => change?.fate
-    :dropped(number) => :dropped(number)
-    :withdrawn(number) => :withdrawn(number)
-    :held(number) => :held(number)
+  heading = if change is some(found) {
+    look.change_label(reading.dispatch, found)
+  } else {
+    look.status_label(reading.dispatch, paragraph.status)
   }
 
-  if fate is some(ending) {
-    label = look.fate_label(reading.dispatch, ending, change)
-    ui.styled_text(label + [run("\n")])
-  }
+  stands = paragraph.status is :current and change is none
+  if not stands { ui.styled_text(heading + [run("\n")]) }
 
+  was_withdrawn = paragraph.status is :withdrawn(_) or change?.fate is some(:ended(:withdrawn(_)))
   wordings = paragraph.wordings()
   for index, wording in reverse wordings {
     // The current story knows of withdrawals that came after this version, or named a twin.
-    is_withdrawn =
-      fate is some(:withdrawn(_)) or reading.dispatch.story.withdrawn.texts.has(wording.text)
+    is_withdrawn = was_withdrawn or reading.dispatch.story.withdrawn.texts.has(wording.text)
     withheld = if is_withdrawn {
       run("WITHDRAWN", look.alarm)
     } else {
@@ -44,7 +41,7 @@ fn history(paragraph: Paragraph, reading: Reading) {
 
     label = if withheld is some(warning) {
       warning
-    } else if fate is none and index == wordings.size - 1 {
+    } else if stands and index == wordings.size - 1 {
       run("CURRENT", look.title)
     } else {
       run("EARLIER", look.caution)
