@@ -57,6 +57,12 @@ pub fn Change.withdrawals(self) -> List<Number> {
   Set.of(numbers.filter(number => @fate != :ended(:withdrawn(number)))).keys().sorted()
 }
 
+// True if the paragraph or an heir of it has been corrected since print.
+pub fn Change.has_correction(self) -> Bool {
+  @revisions.any(each => each.origin is :correction)
+    or @heirs.any(each => not each.corrections.is_empty())
+}
+
 // True if the paragraph is withdrawn or held, or an heir of it is withdrawn.
 pub fn Change.has_withdrawal(self) -> Bool {
   @fate is :ended(:withdrawn(_) | :held(_)) or @heirs.any(each => each.withdrawn_by is not none)

@@ -4,7 +4,8 @@ import json { Json }
 import ./bookmark { Bookmark }
 import ./edition { Edition, main_edition }
 import ./feed { Feed }
-import ./fix { Fix, Gist }
+import ./fix { Fix }
+import ./gist { Gist }
 import ./printing { Printing }
 
 // Each story has one bookmark at most in each edition. A story with none isn't listed.

@@ -1,6 +1,7 @@
 // The fixes of all stories and editions, and where the editor is among them.
 import ./feed { Dispatch, Feed }
 import ./fix { Fix, Gravity, Progress }
+import ./gist { Gist }
 import ./look
 import ./pause { Following }
 import ./printing { Printing }
@@ -13,6 +14,8 @@ fn Row.place(self) -> (Text, Text, Size) {
   found = @owed else return (@name, "", 0)
   (@name, found.edition, found.change.index)
 }
+
+fn Row.gist(self) -> Gist? { Gist.new(try @owed) }
 
 fn Row.rank(self) -> Int { Int(@owed?.gravity() else return Gravity.all.size) }
 
@@ -116,7 +119,7 @@ fn Checklist.list_afresh(edit self, all_rows: Frozen<List<Row>>, hides_done: Boo
   @selected = @rows.value.find_where(row => row.place() == place) else @nearest(@selected)
 
   // A fix that has changed is shown from the top, where its labels are.
-  if @selected_row()?.owed?.gist != chosen?.owed?.gist or @selected_row()?.place() != place {
+  if @selected_row()?.gist() != chosen?.gist() or @selected_row()?.place() != place {
     @scrolled = 0
   }
 }

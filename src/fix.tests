@@ -38,7 +38,7 @@ test "a WITHDRAWN or HELD label is gravest, wherever the fix has it" {
 }
 
 fn progress_after(ticked: [Piece], later: [Piece]) -> Progress {
-  fix_after(ticked + later, fix_after(ticked).gist).progress
+  fix_after(ticked + later, Gist.new(fix_after(ticked))).progress
 }
 
 test "a further correction opens a fix, even if it's late or leaves the wording as it was" {

@@ -5,6 +5,7 @@ import ./app { App }
 import ./bookmark_file { Request, Tick }
 import ./checklist { Checklist, Row, Step }
 import ./feed { Dispatch }
+import ./gist { Gist }
 import ./look { run }
 
 const scrollbar_width = 2
@@ -39,7 +40,7 @@ fn toggle_tick(row: Row) -> Request? {
   tick = Tick {
     serial: owed.serial,
     index: owed.change.index,
-    seen: if owed.is_open() { owed.gist } else { none },
+    seen: if owed.is_open() { Gist.new(owed) } else { none },
   }
 
   Request { name: row.name, edition: owed.edition, action: :tick(tick) }

@@ -2,6 +2,7 @@ import ./bookmark { Bookmark }
 import ./bookmark_file { Entry }
 import ./feed { Feed }
 import ./fix { Fix }
+import ./gist { Gist }
 import ./helpers {
   add, correct, port_shut, replacement, six_died, vale, withdraw, withdraw_paragraph,
 }
@@ -15,7 +16,7 @@ fn last_fix(printed: List<Text>, later: [Piece], ticked_after: Size = 0) -> Fix?
   flash = add(1, printed)
   var entry = Entry { mark: Bookmark.new(Story.assemble([flash]), 1) }
   for owed in Printing.new("MAIN", entry, Story.assemble([flash] + later[..ticked_after])).fixes {
-    entry.ticks[owed.change.index] = owed.gist
+    entry.ticks[owed.change.index] = Gist.new(owed)
   }
 
   fixes = Printing.new("MAIN", entry, Story.assemble([flash] + later)).fixes

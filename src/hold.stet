@@ -3,6 +3,10 @@ import ./piece { Number }
 import ./sentence { has_sentences, lead_of, leads_in }
 import ./terms
 
+// What a text needs above it wherever it's shown, if all or part of it is withdrawn. A text can
+// need one whatever the status of its paragraph, as when the wire withdraws a twin.
+pub type Label = withdrawn(Number) | held(Number)
+
 pub type Withdrawn {
   // Each text that a story has had withdrawn, and the piece that withdrew it.
   pub readonly texts: Map<Text, Number>,
@@ -30,6 +34,11 @@ pub fn Withdrawn.new(take texts: Map<Text, Number>) -> Withdrawn {
   }
 
   Withdrawn { texts, by_lead }
+}
+
+pub fn Withdrawn.label_for(self, text: Str) -> Label? {
+  if @texts.get(text) is some(number) { return :withdrawn(number) }
+  :held(try @find_in(text))
 }
 
 // Returns the piece that withdrew some of this text's sentences, if one did.

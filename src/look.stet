@@ -6,8 +6,9 @@ import extra/tui { Run, Style }
 import ./bookmark { Change }
 import ./edition { Edition }
 import ./feed { Dispatch }
-import ./fix { Fix, Label, Offer }
+import ./fix { Fix }
 import ./gaps
+import ./hold { Label }
 import ./paragraph { Status }
 import ./piece { Number }
 import ./printing { Printing }
@@ -87,7 +88,7 @@ pub fn outdated_label(dispatch: Dispatch, change: Change, text: Str) -> List<Run
 
 // Returns the label that this text needs wherever it's shown, if all or part of it is withdrawn.
 pub fn withheld_label(dispatch: Dispatch, text: Str) -> Run? {
-  spell_out(dispatch, try fix.label_for(text, dispatch.story))
+  spell_out(dispatch, try dispatch.story.withdrawn.label_for(text))
 }
 
 fn spell_out(dispatch: Dispatch, label: Label) -> Run {
@@ -108,16 +109,7 @@ pub fn fix_heading(owed: Fix) -> List<Run> {
 
 // Returns the texts that go below a fix's labels, each with the word for its margin.
 pub fn fix_wordings(dispatch: Dispatch, owed: Fix) -> List<(Text, List<Run>)> {
-  (printed, gist) = (owed.printed, owed.gist)
-  var offers = copy gist.heirs
-  if gist.wording is some(text) {
-    offers.insert(0, Offer {
-      text,
-      is_current: gist.outcome is :corrected,
-      label: gist.wording_label,
-    })
-  }
-
+  (printed, offers) = (owed.printed, owed.offers)
   now = offers.filter(each => each.is_current).map(each => each.text).join(" ")
   was: List<Run> = if now.is_empty() {
     [run(printed, struck)]

@@ -47,7 +47,9 @@ fn printable(mark: Bookmark, now: Story) -> List<Printed> {
   }
 
   barred = with_withdrawals(mark, now)
-  mark.paragraphs.filter(each => not barred.has(each) and fix.label_for(each.text, now) is none)
+  mark.paragraphs.filter(
+    each => not barred.has(each) and now.withdrawn.label_for(each.text) is none
+  )
 }
 
 fn with_withdrawals(mark: Bookmark, now: Story) -> Set<Printed> {

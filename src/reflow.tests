@@ -4,6 +4,7 @@ import ./bookmark { Bookmark }
 import ./bookmark_file { Entry }
 import ./feed { Feed }
 import ./fix { Fix }
+import ./gist { Gist }
 import ./helpers { add, correct, replacement, withdraw_paragraph }
 import ./look
 import ./piece { Piece }
@@ -91,7 +92,7 @@ test "a notice opens an urgent fix for each printed paragraph that it has words 
   // Moving words is never urgent.
   for owed in fixes_of(entry, wire.pieces) {
     expect not owed.is_urgent()
-    entry.ticks[owed.change.index] = owed.gist
+    entry.ticks[owed.change.index] = Gist.new(owed)
   }
 
   (last, number) = (wire.pieces.size, wire.pieces.size + 1)
