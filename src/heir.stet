@@ -3,7 +3,7 @@
 // since done to them.
 import ./paragraph { Paragraph, Status, Wording }
 import ./piece { Address, Number }
-import ./sentence { has_sentences, has_words, leads_in, rarest_lead }
+import ./sentence { has_sentences, has_substring, bare_sentences, rarest_sentence }
 import ./story { Story }
 
 // `wordings` has those from when it took the words, until any replacement split them off again,
@@ -22,7 +22,7 @@ data Placed { wording: Frozen<Wording>, position: Size }
 
 // The wordings that a story's replacements brought. One map has each under all its sentences, to
 // find joins, and the other under its rarest, to find parts.
-pub type Moves { by_lead: Map<Text, List<Placed>>, by_rarest: Map<Text, List<Placed>> }
+pub type Moves { by_sentence: Map<Text, List<Placed>>, by_rarest: Map<Text, List<Placed>> }
 
 pub fn Moves.new(story: Story) -> Moves {
   var placed = List<Placed>()
@@ -32,16 +32,16 @@ pub fn Moves.new(story: Story) -> Moves {
     }
   }
 
-  var by_lead = Map<Text, List<Placed>>(), by_rarest = Map<Text, List<Placed>>()
+  var by_sentence = Map<Text, List<Placed>>(), by_rarest = Map<Text, List<Placed>>()
   for each in placed {
-    for lead in leads_in(each.wording.text) { by_lead.get_or_insert(lead, []).push(each) }
+    for bare in bare_sentences(each.wording.text) { by_sentence.get_or_insert(bare, []).push(each) }
   }
 
   for each in placed {
-    by_rarest.get_or_insert(rarest_lead(each.wording.text, by_lead), []).push(each)
+    by_rarest.get_or_insert(rarest_sentence(each.wording.text, by_sentence), []).push(each)
   }
 
-  Moves { by_lead, by_rarest }
+  Moves { by_sentence, by_rarest }
 }
 
 // Returns the heirs of a wording that `holder` has had, in reading order, or none of them unless
@@ -89,7 +89,8 @@ fn Moves.trail_from(self, printed: Address, holder: Paragraph) -> Trail {
       }
 
       // Words that the paragraph still has were repeated, and not moved.
-      is_kept = holder.wording_after(address.piece) is some(kept) and has_words(kept.text, words)
+      is_kept =
+        holder.wording_after(address.piece) is some(kept) and has_substring(kept.text, words)
       if not is_kept {
         trail.arrivals.add(address)
         trail.positions.add(found.position)
@@ -108,13 +109,16 @@ fn Moves.trail_from(self, printed: Address, holder: Paragraph) -> Trail {
 // Returns each wording that's found, with the printed words that it has.
 fn Moves.find(self, search: Search, printed: Number) -> List<(Placed, Text)> {
   match search {
-    :joins(words) => sent_after(printed, @by_lead.get(rarest_lead(words, @by_lead)) else [])
+    :joins(words) => sent_after(
+      printed,
+      @by_sentence.get(rarest_sentence(words, @by_sentence)) else [],
+    )
       .filter(each => has_sentences(each.wording.text, words))
       .map(each => (each, words))
-    :parts(words, whole) => Set.of(leads_in(whole))
+    :parts(words, whole) => Set.of(bare_sentences(whole))
       .keys()
-      .flat_map(lead => sent_after(printed, @by_rarest.get(lead) else []))
-      .filter(each => has_words(whole, each.wording.text))
+      .flat_map(bare => sent_after(printed, @by_rarest.get(bare) else []))
+      .filter(each => has_substring(whole, each.wording.text))
       .map(each => (each, sentence.overlap(whole, words, each.wording.text)))
   }
 }

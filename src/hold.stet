@@ -1,6 +1,6 @@
 // Finds withdrawn text inside a longer paragraph, which the story then has to hold.
 import ./piece { Number }
-import ./sentence { has_sentences, lead_of, leads_in }
+import ./sentence { has_sentences, first_bare_sentence, bare_sentences }
 import ./terms
 
 // What a text needs above it wherever it's shown, if all or part of it is withdrawn. A text can
@@ -11,29 +11,29 @@ pub type Withdrawn {
   // Each text that a story has had withdrawn, and the piece that withdrew it.
   pub readonly texts: Map<Text, Number>,
   // The same, by their first sentences. A long story has too many to try each on every paragraph.
-  by_lead: Map<Text, List<Text>>,
+  by_first_sentence: Map<Text, List<Text>>,
 }
   claim every text, _ in @texts {
-    @by_lead.get(lead_of(text)) is some(group) and group.has(text)
+    @by_first_sentence.get(first_bare_sentence(text)) is some(group) and group.has(text)
   }
-  claim every _, group in @by_lead {
+  claim every _, group in @by_first_sentence {
     every text in group { @texts.has(text) }
   }
 
 pub fn Withdrawn.new(take texts: Map<Text, Number>) -> Withdrawn {
   claim identical(result.texts, old texts)
 
-  var by_lead = Map<Text, List<Text>>()
+  var by_first_sentence = Map<Text, List<Text>>()
   for text, _ in texts {
     // The groups gain only texts that are withdrawn.
-    invariant every _, group in by_lead {
+    invariant every _, group in by_first_sentence {
       every each in group { texts.has(each) }
     }
 
-    by_lead.get_or_insert(lead_of(text), []).push(text)
+    by_first_sentence.get_or_insert(first_bare_sentence(text), []).push(text)
   }
 
-  Withdrawn { texts, by_lead }
+  Withdrawn { texts, by_first_sentence }
 }
 
 pub fn Withdrawn.label_for(self, text: Str) -> Label? {
@@ -47,8 +47,8 @@ pub fn Withdrawn.find_in(self, text: Str) -> Number? {
   claim if result is some(number) { terms.is_held_by(number, text, @texts) }
 
   if @texts.is_empty() { return none }
-  for lead in leads_in(text) {
-    candidates = @by_lead.get(lead) else continue
+  for bare in bare_sentences(text) {
+    candidates = @by_first_sentence.get(bare) else continue
     if candidates.first_where(candidate => has_sentences(text, candidate)) is some(found) {
       return @texts.get(found)
     }

@@ -20,8 +20,8 @@ fn visible(text: Str) -> Text {
 
 expect visible("\u{feff} Ré\u{ad}my \u{200b} \u{200b} fled.") == "Rémy fled."
 
-// True if the text has `part`, word for word, whether or not as whole sentences.
-pub fn has_words(text: Str, part: Str) -> Bool {
+// True if the text has `part` anywhere, even if that begins or ends inside a word.
+pub fn has_substring(text: Str, part: Str) -> Bool {
   claim never panics
   claim terminates
 
@@ -142,28 +142,29 @@ fn after_dash(text: Str) -> Str? {
   text.strip_prefix("- ") else text.strip_prefix("– ") else text.strip_prefix("— ")
 }
 
-// Returns the first sentence, bare.
-pub fn lead_of(text: Str) -> Text {
+pub fn first_bare_sentence(text: Str) -> Text {
   seen = visible(text)
   bare(sentences_of(seen)[0])
 }
 
-// Returns the lead of whatever this text has as sentences.
-pub fn leads_in(text: Str) -> List<Text> {
+// Returns each of the text's sentences, and what follows each dash in one. Any text that this has
+// as sentences begins with one of them, so they're what texts are looked up by.
+pub fn bare_sentences(text: Str) -> List<Text> {
   seen = visible(text)
   openings_of(sentences_of(seen)).map(each => copy bare(each.text))
 }
 
-// `groups` has texts under each of their leads. Returns the lead of the smallest group that has all
+// `groups` has texts under each of their sentences. Returns the key of the smallest that has all
 // those with `part` as sentences. Its first wouldn't do, since a thousand rows may begin with "Mr."
-pub fn rarest_lead<T>(part: Str, groups: Map<Text, List<T>>) -> Text {
-  leads_in(part).min_by(lead => groups.get(lead)?.size else 0) else panic("a text has a sentence")
+pub fn rarest_sentence<T>(part: Str, groups: Map<Text, List<T>>) -> Text {
+  bare_sentences(part).min_by(each => groups.get(each)?.size else 0)
+    else panic("a text has a sentence")
 }
 
 // True if the whole of `part` is, word for word, one or more of the text's sentences.
 pub fn has_sentences(text: Str, part: Str) -> Bool {
   claim never panics
-  claim if result { leads_in(text).has(lead_of(part)) }
+  claim if result { bare_sentences(text).has(first_bare_sentence(part)) }
 
   (seen, sought) = (visible(text), visible(part))
   if sought.is_empty() or not seen.contains(sought) { return false }

@@ -3,7 +3,7 @@
 // warning. A part is known by its words, whichever paragraph it was taken to continue.
 import ./paragraph { Paragraph, Wording }
 import ./piece { Address, Number, Piece, Withdrawal }
-import ./sentence { has_words, leads_in, rarest_lead }
+import ./sentence { has_substring, bare_sentences, rarest_sentence }
 import ./terms
 
 // A wording, and the position of its paragraph. Its sentences share one copy.
@@ -104,11 +104,11 @@ fn sources_of(
 ) -> List<Whole> {
   claim every whole in result {
     whole.wording.text != part.text
-      and has_words(whole.wording.text, part.text)
+      and has_substring(whole.wording.text, part.text)
       and any _, group in wholes { group.has(whole) }
   }
 
-  candidates = wholes.get(rarest_lead(part.text, wholes)) else return []
+  candidates = wholes.get(rarest_sentence(part.text, wholes)) else return []
 
   // An old paragraph may have come by these words itself, if the whole's still has them.
   is_new = (owner.earlier.first() else owner.latest).address == part.address
@@ -120,13 +120,13 @@ fn sources_of(
 fn Whole.has_part(self, part: Wording) -> Bool {
   @wording.address.piece < part.address.piece
     and @wording.text != part.text
-    and has_words(@wording.text, part.text)
+    and has_substring(@wording.text, part.text)
 }
 
 fn still_has(holder: Paragraph, part: Wording) -> Bool {
   holder.wording_after(part.address.piece) is some(kept)
     and kept.address != part.address
-    and has_words(kept.text, part.text)
+    and has_substring(kept.text, part.text)
 }
 
 fn withdrawn_wholes(paragraphs: [Paragraph], withdrawn: Map<Text, Number>) -> List<Whole> {
@@ -167,9 +167,9 @@ fn by_sentence(wholes: [Whole]) -> Map<Text, List<Whole>> {
 
   var groups = Map<Text, List<Whole>>()
   for whole in wholes {
-    leads = leads_in(whole.wording.text)
-    if leads.size < 2 { continue }
-    for lead in leads { groups.get_or_insert(lead, []).push(whole) }
+    sentences = bare_sentences(whole.wording.text)
+    if sentences.size < 2 { continue }
+    for bare in sentences { groups.get_or_insert(bare, []).push(whole) }
   }
 
   groups

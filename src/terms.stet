@@ -3,7 +3,7 @@
 // withdrawal.
 import ./paragraph { Paragraph, Wording }
 import ./piece { Address, Number, Piece, Target }
-import ./sentence { has_sentences, has_words }
+import ./sentence { has_sentences, has_substring }
 
 // True if a withdrawal names a place where this text was sent.
 pub spec fn is_withdrawn(pieces: [Piece], text: Text) -> Bool {
@@ -280,7 +280,7 @@ pub spec fn is_split_off(
     and any whole, by in withdrawn {
       (by == number or is_named_by(number, whole, pieces))
         and whole != text
-        and has_words(whole, text)
+        and has_substring(whole, text)
     }
 }
 
