@@ -3,7 +3,8 @@
 // since done to them.
 import ./paragraph { Paragraph, Status, Wording }
 import ./piece { Address, Number }
-import ./sentence { has_sentences, has_substring, bare_sentences, rarest_sentence }
+import ./placed { Index, Placed }
+import ./sentence { bare_sentences, has_sentences, has_substring }
 import ./story { Story }
 
 // `wordings` has those from when it took the words, until any replacement split them off again,
@@ -17,30 +18,18 @@ pub data Heir {
 
 pub fn Heir.text(self) -> Str { @wordings[@wordings.size - 1].text }
 
-// A wording, and the position of its paragraph. Its sentences share one copy.
-data Placed { wording: Frozen<Wording>, position: Size }
-
-// The wordings that a story's replacements brought. One map has each under all its sentences, to
-// find joins, and the other under its rarest, to find parts.
-pub type Moves { by_sentence: Map<Text, List<Placed>>, by_rarest: Map<Text, List<Placed>> }
+// The wordings that a story's replacements brought. `by_sentence` finds those that have a text, as
+// a join does. `by_rarest` has each under its rarest sentence alone, to find those that a text has.
+pub type Moves { by_sentence: Index, by_rarest: Map<Text, List<Placed>> }
 
 pub fn Moves.new(story: Story) -> Moves {
-  var placed = List<Placed>()
+  var replaced = List<Placed>()
   for position, each in story.paragraphs {
-    for wording in each.replaced_wordings() {
-      placed.push(Placed { wording: Frozen.of(wording), position })
-    }
+    for wording in each.replaced_wordings() { replaced.push(Placed.new(wording, position)) }
   }
 
-  var by_sentence = Map<Text, List<Placed>>(), by_rarest = Map<Text, List<Placed>>()
-  for each in placed {
-    for bare in bare_sentences(each.wording.text) { by_sentence.get_or_insert(bare, []).push(each) }
-  }
-
-  for each in placed {
-    by_rarest.get_or_insert(rarest_sentence(each.wording.text, by_sentence), []).push(each)
-  }
-
+  by_sentence = Index.new(replaced)
+  by_rarest = replaced.group_by(each => by_sentence.rarest_sentence(each.wording.text))
   Moves { by_sentence, by_rarest }
 }
 
@@ -88,10 +77,7 @@ fn Moves.trail_from(self, printed: Address, holder: Paragraph) -> Trail {
         continue
       }
 
-      // Words that the paragraph still has were repeated, and not moved.
-      is_kept =
-        holder.wording_after(address.piece) is some(kept) and has_substring(kept.text, words)
-      if not is_kept {
+      if not holder.still_has(words, after: address.piece) {
         trail.arrivals.add(address)
         trail.positions.add(found.position)
       }
@@ -109,10 +95,7 @@ fn Moves.trail_from(self, printed: Address, holder: Paragraph) -> Trail {
 // Returns each wording that's found, with the printed words that it has.
 fn Moves.find(self, search: Search, printed: Number) -> List<(Placed, Text)> {
   match search {
-    :joins(words) => sent_after(
-      printed,
-      @by_sentence.get(rarest_sentence(words, @by_sentence)) else [],
-    )
+    :joins(words) => sent_after(printed, @by_sentence.candidates_for(words))
       .filter(each => has_sentences(each.wording.text, words))
       .map(each => (each, words))
     :parts(words, whole) => Set.of(bare_sentences(whole))

@@ -1,5 +1,6 @@
 // A paragraph of a story, with every wording that it has had.
 import ./piece { Address, Number }
+import ./sentence { has_substring }
 
 pub type Origin = addition | replacement | correction
 
@@ -73,6 +74,12 @@ pub fn Paragraph.wording_after(self, number: Number) -> read Wording? {
   if @dropped_by is some(drop) and drop <= number { return none }
   if @latest.address.piece <= number { return @latest }
   @earlier.get(@earlier.partition_point(wording => wording.address.piece <= number) - 1)
+}
+
+// True if it had these words after this piece. If that piece gave them to another paragraph too, it
+// only repeated them, and didn't move them.
+pub fn Paragraph.still_has(self, words: Str, after: Number) -> Bool {
+  @wording_after(after) is some(kept) and has_substring(kept.text, words)
 }
 
 // True if no two of the paragraphs have an address in common.

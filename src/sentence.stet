@@ -154,13 +154,6 @@ pub fn bare_sentences(text: Str) -> List<Text> {
   openings_of(sentences_of(seen)).map(each => copy bare(each.text))
 }
 
-// `groups` has texts under each of their sentences. Returns the key of the smallest that has all
-// those with `part` as sentences. Its first wouldn't do, since a thousand rows may begin with "Mr."
-pub fn rarest_sentence<T>(part: Str, groups: Map<Text, List<T>>) -> Text {
-  bare_sentences(part).min_by(each => groups.get(each)?.size else 0)
-    else panic("a text has a sentence")
-}
-
 // True if the whole of `part` is, word for word, one or more of the text's sentences.
 pub fn has_sentences(text: Str, part: Str) -> Bool {
   claim never panics

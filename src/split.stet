@@ -1,13 +1,12 @@
 // A replacement may break a paragraph into several, of which one at most continues it. This finds
 // the others, so that withdrawing the paragraph leaves none of it behind, and correcting it gives a
 // warning. A part is known by its words, whichever paragraph it was taken to continue.
+// A whole is a wording that may have been split.
 import ./paragraph { Paragraph, Wording }
 import ./piece { Address, Number, Piece, Withdrawal }
-import ./sentence { has_substring, bare_sentences, rarest_sentence }
+import ./placed { Index, Placed }
+import ./sentence { has_substring }
 import ./terms
-
-// A wording, and the position of its paragraph. Its sentences share one copy.
-data Whole { wording: Frozen<Wording>, holder: Size }
 
 // Returns the texts that were split from withdrawn ones, and the piece that withdrew each.
 pub fn withdrawn_parts(
@@ -21,12 +20,12 @@ pub fn withdrawn_parts(
   }
 
   var parts = Map<Text, Number>()
-  wholes = by_sentence(withdrawn_wholes(paragraphs, withdrawn))
+  wholes = index_of(withdrawn_wholes(paragraphs, withdrawn))
   if wholes.is_empty() { return parts }
   withdrawals = pieces.filter_map(each => each.withdrawal())
-  for each in paragraphs {
+  for position, each in paragraphs {
     for part in each.replaced_wordings() {
-      for whole in sources_of(part, each, wholes, paragraphs) {
+      for whole in sources_of(part, position, wholes, paragraphs) {
         number =
           withdrawal_after(part.address.piece, whole.wording, withdrawn, withdrawals) else continue
         prove withdrawn.has(whole.wording.text) and terms.was_sent(pieces, whole.wording)
@@ -78,14 +77,14 @@ pub fn late_corrections(paragraphs: [Paragraph], pieces: [Piece]) -> List<Number
 }
 
 // Returns the first piece that moved a part of each whole into another paragraph, if one did.
-fn first_splits(candidates: [Whole], paragraphs: [Paragraph]) -> Map<Address, Number> {
+fn first_splits(candidates: [Placed], paragraphs: [Paragraph]) -> Map<Address, Number> {
   var splits = Map<Address, Number>()
-  wholes = by_sentence(candidates)
+  wholes = index_of(candidates)
   if wholes.is_empty() { return splits }
   for position, each in paragraphs {
     for part in each.replaced_wordings() {
-      for whole in sources_of(part, each, wholes, paragraphs) {
-        if whole.holder == position { continue }
+      for whole in sources_of(part, position, wholes, paragraphs) {
+        if whole.position == position { continue }
         edit first = splits.get_or_insert(whole.wording.address, part.address.piece)
         first = min(first, part.address.piece)
       }
@@ -95,50 +94,46 @@ fn first_splits(candidates: [Whole], paragraphs: [Paragraph]) -> Map<Address, Nu
   splits
 }
 
-// Returns the wholes from which this wording of `owner` was split.
+// Returns the wholes from which this wording of the paragraph at `position` was split.
 fn sources_of(
   part: Wording,
-  owner: Paragraph,
-  wholes: Map<Text, List<Whole>>,
+  position: Size,
+  wholes: Index,
   paragraphs: [Paragraph],
-) -> List<Whole> {
+) -> List<Placed> {
   claim every whole in result {
     whole.wording.text != part.text
       and has_substring(whole.wording.text, part.text)
-      and any _, group in wholes { group.has(whole) }
+      and wholes.has(whole)
   }
 
-  candidates = wholes.get(rarest_sentence(part.text, wholes)) else return []
+  owner = paragraphs[position]
+  sources = wholes.candidates_for(part.text).filter(whole => is_part_of(part, whole.wording))
+  if (owner.earlier.first() else owner.latest).address == part.address { return sources }
 
-  // An old paragraph may have come by these words itself, if the whole's still has them.
-  is_new = (owner.earlier.first() else owner.latest).address == part.address
-  candidates.filter(whole => {
-    whole.has_part(part) and (is_new or not still_has(paragraphs[whole.holder], part))
+  // An old paragraph may have come by these words itself, if the whole's paragraph still has them.
+  sources.filter(whole => {
+    whole.position == position
+      or not paragraphs[whole.position].still_has(part.text, after: part.address.piece)
   })
 }
 
-fn Whole.has_part(self, part: Wording) -> Bool {
-  @wording.address.piece < part.address.piece
-    and @wording.text != part.text
-    and has_substring(@wording.text, part.text)
+fn is_part_of(part: Wording, whole: Wording) -> Bool {
+  whole.address.piece < part.address.piece
+    and whole.text != part.text
+    and has_substring(whole.text, part.text)
 }
 
-fn still_has(holder: Paragraph, part: Wording) -> Bool {
-  holder.wording_after(part.address.piece) is some(kept)
-    and kept.address != part.address
-    and has_substring(kept.text, part.text)
-}
-
-fn withdrawn_wholes(paragraphs: [Paragraph], withdrawn: Map<Text, Number>) -> List<Whole> {
+fn withdrawn_wholes(paragraphs: [Paragraph], withdrawn: Map<Text, Number>) -> List<Placed> {
   claim every whole in result {
     withdrawn.has(whole.wording.text)
       and any each in paragraphs { each.history().has(whole.wording) }
   }
 
-  var wholes = List<Whole>()
-  for holder, each in paragraphs {
+  var wholes = List<Placed>()
+  for position, each in paragraphs {
     for wording in each.wordings() {
-      if withdrawn.has(wording.text) { wholes.push(Whole { wording: Frozen.of(wording), holder }) }
+      if withdrawn.has(wording.text) { wholes.push(Placed.new(wording, position)) }
     }
   }
 
@@ -148,29 +143,16 @@ fn withdrawn_wholes(paragraphs: [Paragraph], withdrawn: Map<Text, Number>) -> Li
 fn corrected_wholes(
   paragraphs: [Paragraph],
   corrections: Map<Address, List<Number>>,
-) -> List<Whole> {
-  var wholes = List<Whole>()
-  for holder, each in paragraphs {
+) -> List<Placed> {
+  var wholes = List<Placed>()
+  for position, each in paragraphs {
     wordings = each.wordings()
     named = wordings.find_where(wording => corrections.has(wording.address)) else continue
-    for wording in wordings[named..] { wholes.push(Whole { wording: Frozen.of(wording), holder }) }
+    for wording in wordings[named..] { wholes.push(Placed.new(wording, position)) }
   }
 
   wholes
 }
 
-// Leaves out those with one sentence, which can't be split.
-fn by_sentence(wholes: [Whole]) -> Map<Text, List<Whole>> {
-  claim every _, group in result {
-    every whole in group { wholes.has(whole) }
-  }
-
-  var groups = Map<Text, List<Whole>>()
-  for whole in wholes {
-    sentences = bare_sentences(whole.wording.text)
-    if sentences.size < 2 { continue }
-    for bare in sentences { groups.get_or_insert(bare, []).push(whole) }
-  }
-
-  groups
-}
+// A wording with one sentence can't be split.
+fn index_of(wholes: [Placed]) -> Index { Index.new(wholes, fewest_sentences: 2) }
