@@ -43,66 +43,64 @@ pub fn Moves.heirs_of(self, printed: Address, holder: Paragraph, story: Story) -
   heirs
 }
 
-// Where the printed words went.
-data Trail {
-  positions: Set<Size> = Set(),
-  // The wordings that brought some of them to another paragraph.
-  arrivals: Set<Address> = Set(),
-  // The parts of a join that have none of them.
-  others: Set<Address> = Set(),
-}
-
 // A search for what some printed words were joined to, or for the parts of a text that has them.
 // Single sentences aren't sought, since an abbreviation makes one that many paragraphs share.
 type Search = joins(words: Text) | parts(words: Text, whole: Text)
 
+// A wording that a search has found, and the printed words that it has. A part may have none.
+data Found { placed: Placed, words: Text }
+
+// Words that have moved may move again, so each search leads to others.
 fn Moves.trail_from(self, printed: Address, holder: Paragraph) -> Trail {
-  var trail = Trail {}, searches = Set<Search>(), waiting = List<Search>()
-
-  // The desk may have run the paragraph's corrections too.
-  for wording in holder.wordings() {
-    is_later = wording.address.piece > printed.piece
-    if wording.address == printed or (is_later and wording.origin is :correction) {
-      waiting.extend([:joins(wording.text), :parts(wording.text, wording.text)])
-    }
-  }
-
+  var trail = Trail {}, done = Set<Search>(), waiting = first_searches(printed, holder)
   while waiting.pop() is some(search) {
-    if searches.has(search) { continue }
-    searches.add(search)
-    for (found, words) in @find(search, printed.piece) {
-      address = found.wording.address
-      if words.is_empty() {
-        trail.others.add(address)
-        continue
-      }
-
-      if not holder.still_has(words, after: address.piece) {
-        trail.arrivals.add(address)
-        trail.positions.add(found.position)
-      }
-
-      waiting.extend([:joins(words), :parts(words, found.wording.text)])
-      if search is :parts(sought, _) {
-        waiting.extend(sentence.around(sought, words).map(rest => :joins(rest)))
-      }
+    if done.has(search) { continue }
+    done.add(search)
+    for found in @find(search, after: printed.piece) {
+      trail.record(found, holder)
+      waiting.append(next_searches(search, found))
     }
   }
 
   trail
 }
 
-// Returns each wording that's found, with the printed words that it has.
-fn Moves.find(self, search: Search, printed: Number) -> List<(Placed, Text)> {
+// The desk may have run the paragraph's corrections too, so their words count as printed.
+fn first_searches(printed: Address, holder: Paragraph) -> List<Search> {
+  var searches = List<Search>()
+  for wording in holder.wordings() {
+    is_later = wording.address.piece > printed.piece
+    if wording.address == printed or (is_later and wording.origin is :correction) {
+      searches.extend([:joins(wording.text), :parts(wording.text, wording.text)])
+    }
+  }
+
+  searches
+}
+
+fn next_searches(search: Search, found: Found) -> List<Search> {
+  words = found.words
+  if words.is_empty() { return [] }
+  var searches: List<Search> = [:joins(words), :parts(words, found.placed.wording.text)]
+
+  // The words that a part left behind may have been joined to another paragraph.
+  if search is :parts(sought, _) {
+    searches.extend(sentence.around(sought, words).map(rest => :joins(rest)))
+  }
+
+  searches
+}
+
+fn Moves.find(self, search: Search, after: Number) -> List<Found> {
   match search {
-    :joins(words) => sent_after(printed, @by_sentence.candidates_for(words))
+    :joins(words) => sent_after(after, @by_sentence.candidates_for(words))
       .filter(each => has_sentences(each.wording.text, words))
-      .map(each => (each, words))
+      .map(each => Found { placed: each, words })
     :parts(words, whole) => Set.of(bare_sentences(whole))
       .keys()
-      .flat_map(bare => sent_after(printed, @by_rarest.get(bare) else []))
+      .flat_map(bare => sent_after(after, @by_rarest.get(bare) else []))
       .filter(each => has_substring(whole, each.wording.text))
-      .map(each => (each, sentence.overlap(whole, words, each.wording.text)))
+      .map(each => Found { placed: each, words: sentence.overlap(whole, words, each.wording.text) })
   }
 }
 
@@ -110,26 +108,55 @@ fn sent_after(number: Number, group: [Placed]) -> List<Placed> {
   group.filter(each => each.wording.address.piece > number)
 }
 
+// Where the printed words went.
+data Trail {
+  // The wordings that brought some of them to another paragraph.
+  arrivals: Set<Address> = Set(),
+  // The positions of those paragraphs, which are the heirs.
+  positions: Set<Size> = Set(),
+  // The wordings that were split from a join, and have none of them.
+  leftovers: Set<Address> = Set(),
+}
+
+fn Trail.record(edit self, found: Found, holder: Paragraph) {
+  address = found.placed.wording.address
+  if found.words.is_empty() {
+    @leftovers.add(address)
+  } else if not holder.still_has(found.words, after: address.piece) {
+    @arrivals.add(address)
+    @positions.add(found.placed.position)
+  }
+}
+
+// Whether a paragraph has the printed words. The number is the piece that split them off again.
+type Stage = not_yet | carrying | lost(Number)
+
+// A paragraph that has the words goes on having them as it's reworded, unless it's a leftover.
+fn Trail.stage_at(self, address: Address, before: Stage) -> Stage {
+  if @arrivals.has(address) { return :carrying }
+  if before is :carrying and @leftovers.has(address) { :lost(address.piece) } else { before }
+}
+
 fn Trail.heir_in(self, paragraph: Paragraph, story: Story) -> Heir {
   var wordings = List<Wording>(), corrections = List<Wording>(), addresses = Set<Address>()
-  var left_at: Number? = none
+  var stage: Stage = :not_yet
   for wording in paragraph.wordings() {
-    is_named = story.corrected.get(wording.address.piece) is some(named) and addresses.has(named)
-    if is_named { corrections.push(wording) }
-    if is_named or @arrivals.has(wording.address) {
-      left_at = none
-    } else if wordings.is_empty() or left_at is not none {
-      continue
-    } else if @others.has(wording.address) {
-      left_at = wording.address.piece
-      continue
+    // A correction that names a wording with the printed words is about them, even once they've
+    // gone.
+    if story.corrected.get(wording.address.piece) is some(named) and addresses.has(named) {
+      corrections.push(wording)
+      stage = :carrying
+    } else {
+      stage = @stage_at(wording.address, stage)
     }
 
-    wordings.push(wording)
-    addresses.add(wording.address)
+    if stage is :carrying {
+      wordings.push(wording)
+      addresses.add(wording.address)
+    }
   }
 
-  status = if left_at is some(number) { :dropped(number) } else { paragraph.status }
+  status = if stage is :lost(number) { :dropped(number) } else { paragraph.status }
   Heir { wordings, status, corrections, withdrawn_by: withdrawal_of(paragraph, addresses, story) }
 }
 
