@@ -38,6 +38,22 @@ pub fn Piece.withdrawal(self) -> Withdrawal? {
   if @action is :withdraw(target) { Withdrawal { number: @number, target } } else { none }
 }
 
+// True if these are all the withdrawals among the pieces, and no others.
+pub spec fn are_withdrawals_of(withdrawals: [Withdrawal], pieces: [Piece]) -> Bool {
+  (every each in withdrawals {
+    any sent in pieces { sent.withdrawal() == each }
+  })
+    and every sent in pieces {
+      if sent.withdrawal() is some(each) { withdrawals.has(each) }
+    }
+}
+
+pub fn withdrawals_of(pieces: [Piece]) -> List<Withdrawal> {
+  claim are_withdrawals_of(result, pieces)
+
+  pieces.filter_map(each => each.withdrawal())
+}
+
 // Returns the earlier piece that this acts on.
 pub fn Action.named_piece(self) -> Number? {
   match self {

@@ -12,9 +12,11 @@ import ./terms
 pub fn withdrawn_parts(
   paragraphs: [Paragraph],
   withdrawn: Map<Text, Number>,
-  pieces: [Piece],
+  withdrawals: [Withdrawal],
+  pieces: ProofOnly<List<Piece>>,
 ) -> Map<Text, Number> {
   proved require terms.hold_what_was_sent(paragraphs, pieces)
+  proved require piece.are_withdrawals_of(withdrawals, pieces)
   claim every text, number in result {
     any each in paragraphs { terms.is_split_off(number, text, each, withdrawn, pieces) }
   }
@@ -22,7 +24,6 @@ pub fn withdrawn_parts(
   var parts = Map<Text, Number>()
   wholes = index_of(withdrawn_wholes(paragraphs, withdrawn))
   if wholes.is_empty() { return parts }
-  withdrawals = pieces.filter_map(each => each.withdrawal())
   for position, each in paragraphs {
     for part in each.replaced_wordings() {
       for whole in sources_of(part, position, wholes, paragraphs) {

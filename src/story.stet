@@ -196,9 +196,10 @@ fn from_ordered(pieces: [Piece]) -> Story {
   paragraphs = story.in_reading_order()
   spec drafted = paragraphs
   spec taken_out = story.taken_out
-  named = with_named_texts(story.taken_out, pieces)
+  withdrawals = piece.withdrawals_of(pieces)
+  named = with_named_texts(story.taken_out, withdrawals, pieces)
   spec unsplit = named
-  withdrawn = Withdrawn.new(with_split_texts(named, paragraphs, pieces))
+  withdrawn = Withdrawn.new(with_split_texts(named, paragraphs, withdrawals, proof_only(pieces)))
   after_split = split.late_corrections(paragraphs, pieces)
   shown = withhold(paragraphs, withdrawn)
 
@@ -213,7 +214,7 @@ fn from_ordered(pieces: [Piece]) -> Story {
     after_split,
     withdrawn,
     corrected: corrected_addresses(pieces),
-    withdrawals: pieces.filter_map(each => each.withdrawal()),
+    withdrawals,
   }
 }
 
@@ -305,7 +306,12 @@ fn withdraw_all(edit story: Draft, rivals: [Piece]) {
 
 // Adds every text that a withdrawal names. This goes by the pieces alone, so it covers disputed
 // pieces too, and doesn't rely on how paragraphs were matched up.
-fn with_named_texts(take withdrawn: Map<Text, Number>, pieces: [Piece]) -> Map<Text, Number> {
+fn with_named_texts(
+  take withdrawn: Map<Text, Number>,
+  withdrawals: [Withdrawal],
+  pieces: [Piece],
+) -> Map<Text, Number> {
+  proved require piece.are_withdrawals_of(withdrawals, pieces)
   claim every text: Text {
     if is_withdrawn(pieces, text) or (old withdrawn).has(text) { result.has(text) }
   }
@@ -314,7 +320,6 @@ fn with_named_texts(take withdrawn: Map<Text, Number>, pieces: [Piece]) -> Map<T
     (old withdrawn).get(text) == number or terms.is_named_by(number, text, pieces)
   }
 
-  withdrawals = pieces.filter_map(each => each.withdrawal())
   for at, sent in pieces {
     invariant every done in pieces[..at] { has_named_texts(withdrawn, done, pieces) }
 
@@ -365,9 +370,11 @@ fn add_named_texts(edit withdrawn: Map<Text, Number>, sent: Piece, withdrawals: 
 fn with_split_texts(
   take withdrawn: Map<Text, Number>,
   paragraphs: [Paragraph],
-  pieces: [Piece],
+  withdrawals: [Withdrawal],
+  pieces: ProofOnly<List<Piece>>,
 ) -> Map<Text, Number> {
   proved require terms.hold_what_was_sent(paragraphs, pieces)
+  proved require piece.are_withdrawals_of(withdrawals, pieces)
   claim every text, number in old withdrawn { result.get(text) == number }
   claim every text, number in result {
     (old withdrawn).get(text) == number or any each in paragraphs {
@@ -375,7 +382,7 @@ fn with_split_texts(
     }
   }
 
-  parts = split.withdrawn_parts(paragraphs, withdrawn, pieces)
+  parts = split.withdrawn_parts(paragraphs, withdrawn, withdrawals, pieces)
   for text, number in parts { _ = withdrawn.get_or_insert(text, number) }
   withdrawn
 }
