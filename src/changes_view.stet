@@ -26,7 +26,7 @@ pub fn show(found: Printing?, edition: Edition, dispatch: Dispatch) {
     ui.text("The story is incomplete, so there may be more.", style: look.caution)
   }
 
-  if look.says_check(dispatch.story) {
+  if dispatch.story.says_check() {
     ui.text("The story says CHECK, so there may be more.", style: look.caution)
   }
 
@@ -47,7 +47,7 @@ pub fn show(found: Printing?, edition: Edition, dispatch: Dispatch) {
 fn summary(printing: Printing, story: Story) -> Text {
   printed = "Version {printing.version} went to print."
   if printing.fixes.is_empty() {
-    return if look.says_check(story) {
+    return if story.says_check() {
       "{printed} No change has been found."
     } else {
       "{printed} All of it still stands."

@@ -2,7 +2,6 @@
 import ./feed { Dispatch, Feed }
 import ./fix { Fix, Gravity, Progress }
 import ./gist { Gist }
-import ./look
 import ./pause { Following }
 import ./printing { Printing }
 
@@ -64,7 +63,7 @@ fn rows_of(feed: Feed, printings: Map<Text, List<Printing>>) -> List<Row> {
       rows.append(each.fixes.map(owed => Row { name, position, owed }))
     }
 
-    if not story.is_complete() or look.says_check(story) {
+    if not story.is_complete() or story.says_check() {
       rows.push(Row { name, position, owed: none })
     }
   }

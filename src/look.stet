@@ -7,7 +7,6 @@ import ./bookmark { Change }
 import ./edition { Edition }
 import ./feed { Dispatch }
 import ./fix { Fix }
-import ./gaps
 import ./hold { Label }
 import ./paragraph { Status }
 import ./piece { Number }
@@ -21,8 +20,6 @@ pub const alarm = Style { color: :red, bold: true }
 pub const settled = Style { color: :green }
 pub const struck = Style { color: :red, strike: true }
 pub const added = Style { color: :green, underline: true }
-
-pub const earlier_version = "EARLIER VERSION, NOT CURRENT"
 
 // Lines longer than this are hard to read.
 const text_width = 90
@@ -128,44 +125,11 @@ pub fn fix_wordings(dispatch: Dispatch, owed: Fix) -> List<(Text, List<Run>)> {
   wordings
 }
 
-// Returns what makes the story incomplete, if anything does.
-pub fn incompleteness(story: Story) -> Text? {
-  if story.is_complete() { return none }
-  var faults = List<Text>()
-  if not story.missing.is_empty() { faults.push("missing piece {gaps.describe(story.missing)}") }
-  if not story.disputed.is_empty() {
-    faults.push("conflicting copies of piece {numbers(story.disputed)}")
-  }
-
-  "INCOMPLETE: {faults.join("; ")}"
-}
-
-// Returns each reason that the story has to say CHECK. Every screen goes by this.
-pub fn checks(story: Story) -> List<Text> {
-  causes = [
-    (story.strays, "names text that was never sent"),
-    (story.after_drop, "corrects or withdraws dropped text. A rewrite of it may still stand."),
-    (story.after_split, "corrects text that was split, so another part may still stand."),
-  ]
-  causes
-    .filter(((pieces, _)) => not pieces.is_empty())
-    .map(((pieces, fault)) => "piece {numbers(pieces)} {fault}")
-}
-
-// Returns the lines that go above a story's text, on the screen and in its copy.
-pub fn warnings(story: Story) -> List<Text> {
-  var lines = checks(story).map(reason => "CHECK: {reason}")
-  if incompleteness(story) is some(warning) { lines.insert(0, warning) }
-  lines
-}
-
-pub fn says_check(story: Story) -> Bool { not checks(story).is_empty() }
-
 // Returns the warnings that follow a story's name in a list.
 pub fn flags(story: Story) -> List<Run> {
   var runs = List<Run>()
-  if says_check(story) { runs.push(run("  CHECK", caution)) }
-  if incompleteness(story) is some(warning) { runs.push(run("  {warning}", caution)) }
+  if story.says_check() { runs.push(run("  CHECK", caution)) }
+  if story.incompleteness() is some(warning) { runs.push(run("  {warning}", caution)) }
   runs
 }
 
@@ -215,10 +179,8 @@ pub fn star(printings: [Printing], story: Story) -> Run? {
   printed = "★ {versions.join(", ")}"
   to_fix = printing.count_to_fix(printings)
   if to_fix > 0 { return run("{printed}, {to_fix} to fix", alarm) }
-  run(printed, if says_check(story) { caution } else { settled })
+  run(printed, if story.says_check() { caution } else { settled })
 }
-
-fn numbers(list: [Int]) -> Text { list.map(number => "{number}").join(", ") }
 
 // Shows each key and what it does. `ui.key_help` would leave out the widgets' own keys.
 pub fn key_help(keys: [(Str, Str)]) {

@@ -2,8 +2,7 @@
 import ./bookmark { Bookmark, Change, Printed }
 import ./feed { Dispatch }
 import ./fix
-import ./look
-import ./reading { Version }
+import ./reading { Version, earlier_version }
 import ./story { Story }
 
 // `heading` has an item for each line. `left_out` counts the version's paragraphs that it lacks.
@@ -34,8 +33,8 @@ pub fn PlainCopy.new(shown: Version, dispatch: Dispatch) -> PlainCopy {
   // A story has fewer versions than it had if a damaged line has since been removed.
   newest = max(dispatch.pieces.size, shown.number)
   var heading: List<Text> = ["{dispatch.name}, version {shown.number} of {newest}"]
-  if shown.number < newest { heading.push(look.earlier_version) }
-  heading.extend(look.warnings(shown.story))
+  if shown.number < newest { heading.push(earlier_version) }
+  heading.extend(shown.story.warnings())
   if left_out > 0 { heading.push(left_out_warning(left_out)) }
   PlainCopy { version: shown.number, heading, paragraphs, left_out }
 }

@@ -6,6 +6,8 @@ import ./pause { Following }
 import ./piece { Address }
 import ./story { Story }
 
+pub const earlier_version = "EARLIER VERSION, NOT CURRENT"
+
 pub type Page = text | wordings | changes
 
 // What a key does to the version that's shown.

@@ -1,5 +1,5 @@
 // Assembles a story from whichever of its pieces have arrived.
-part proofs/story
+part warnings, proofs/story
 
 import ./draft { Draft }
 import ./gaps { Gap }

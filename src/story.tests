@@ -1,4 +1,3 @@
-import ./look
 import ./piece { Target }
 import ./helpers { Move, Small, Word, add, correct, replacement, withdraw, withdraw_paragraph }
 
@@ -226,7 +225,7 @@ test "a correction says CHECK if its paragraph had been split in any way, and on
   first = add(1, parts.map(each => each.join(" ")))
   split = replacement(3, if is_for_story { none } else { 1 }, all_parts)
   named = Int(pick) % parts.size
-  checks = look.checks(Story.assemble([first, split, correct(4, 1, named + 1, "New.")]))
+  checks = Story.assemble([first, split, correct(4, 1, named + 1, "New.")]).checks()
   expect checks.any(
     check => check.starts_with("piece 4 ") and check.contains("part may still stand")
   ) == (parts[named].size > 1)
@@ -234,7 +233,7 @@ test "a correction says CHECK if its paragraph had been split in any way, and on
   // There's no doubt if it came before the split, or names one part.
   clear =
     each(correct(2, 1, named + 1, "New."), correct(4, 3, Int(pick) % all_parts.size + 1, "New."))
-  expect not look.says_check(Story.assemble([first, split, clear]))
+  expect not Story.assemble([first, split, clear]).says_check()
 }
 
 // A sentence that's in no other paragraph, though it may be very like another. The replacement of
@@ -291,10 +290,10 @@ test "a notice reaches every part, however many replacements made it and whateve
   // The story says CHECK if any of the old sentences outlasts the correction.
   corrected = sent + [correct(7, 1, 1, "New.")]
   if texts(corrected).any(text => text.starts_with("Item")) {
-    expect look.says_check(Story.assemble(corrected))
+    expect Story.assemble(corrected).says_check()
   }
 
-  if parts_after(3, 0, named).size == 1 { expect not look.says_check(Story.assemble(corrected)) }
+  if parts_after(3, 0, named).size == 1 { expect not Story.assemble(corrected).says_check() }
 }
 
 test "a paragraph that repeats withdrawn text loses its parts if it's withdrawn itself" {
@@ -341,7 +340,7 @@ test "a sentence of a withdrawn paragraph stands if it wasn't split from it" {
   shorter = each(replacement(3, 1, [sound]), replacement(3, none, [sound, both]))
   other = [add(1, ["{sound} Go home."]), add(2, [both]), shorter]
   expect texts(other + [withdraw(4, :piece(2))]) == [sound]
-  expect not look.says_check(Story.assemble(other + [correct(4, 2, 1, "New.")]))
+  expect not Story.assemble(other + [correct(4, 2, 1, "New.")]).says_check()
 
   // A heading only has some of its words.
   headed = replacement(2, none, ["Roads", both])

@@ -6,7 +6,7 @@ import ./feed { Dispatch }
 import ./look { run }
 import ./paragraph { Paragraph }
 import ./printing { Printing }
-import ./reading { Reading, Turn }
+import ./reading { Reading, Turn, earlier_version }
 import ./story { Story }
 
 // Every page of a story begins with this.
@@ -30,11 +30,11 @@ fn version_line(reading: Reading) {
   number = reading.shown.number
   arrival = look.source(reading.dispatch, reading.dispatch.pieces[number - 1].number)
   ui.label("version {number} of {reading.dispatch.pieces.size}, after {arrival}", style: look.muted)
-  if not reading.is_latest() { ui.text(look.earlier_version, style: look.alarm) }
+  if not reading.is_latest() { ui.text(earlier_version, style: look.alarm) }
 }
 
 fn warnings(story: Story) {
-  for warning in look.warnings(story) { ui.text(warning, style: look.caution) }
+  for warning in story.warnings() { ui.text(warning, style: look.caution) }
 }
 
 pub fn show(edit reading: Reading) -> Turn? {
