@@ -2,7 +2,7 @@
 import extra/term_ui as ui
 import ./edition { Edition }
 import ./feed { Dispatch }
-import ./fix { Fix }
+import ./fix_layout
 import ./look { run }
 import ./paragraph { Wording }
 import ./printing { Printing }
@@ -33,7 +33,7 @@ pub fn show(found: Printing?, edition: Edition, dispatch: Dispatch) {
   ui.label("")
   ui.scroll_list("changes", fixes.size + additions.size, index => {
     if index < fixes.size {
-      fix_item(fixes[index], dispatch)
+      fix_layout.show(fixes[index], dispatch)
     } else {
       addition_item(additions[index - fixes.size], dispatch)
     }
@@ -55,12 +55,6 @@ fn summary(printing: Printing, story: Story) -> Text {
   }
 
   "{printed} {printing.fixes.size.with_noun("paragraph has", "paragraphs have")} changed since."
-}
-
-fn fix_item(owed: Fix, dispatch: Dispatch) {
-  label = look.outdated_label(dispatch, owed.change, owed.printed)
-  ui.styled_text(look.fix_heading(owed) + label)
-  for (margin, runs) in look.fix_wordings(dispatch, owed) { look.beside(margin, runs) }
 }
 
 fn addition_item(wording: Wording, dispatch: Dispatch) {

@@ -5,6 +5,7 @@ import ./app { App }
 import ./bookmark_file { Request, Tick }
 import ./checklist { Checklist, Row, Step }
 import ./feed { Dispatch }
+import ./fix_layout
 import ./gist { Gist }
 import ./look { run }
 
@@ -113,14 +114,7 @@ fn item(lines: [List<Run>], scrolled: Size, room: Size) {
 // The list can't scroll within an item, so the text is wrapped here.
 fn lines_of(row: Row, dispatch: Dispatch, columns: Size) -> List<List<Run>> {
   owed = row.owed else return tui.wrap(doubt(dispatch), columns)
-  title = [run(row.name, look.title), run("  {owed.edition}  ")] + look.fix_heading(owed)
-  var lines = tui.wrap(title, columns)
-  lines.append(tui.wrap(look.outdated_label(dispatch, owed.change, owed.printed), columns))
-  for (margin, runs) in look.fix_wordings(dispatch, owed) {
-    lines.append(look.lines_beside(margin, runs, columns))
-  }
-
-  lines
+  fix_layout.lines_of(owed, dispatch, columns)
 }
 
 fn doubt(dispatch: Dispatch) -> List<Run> {

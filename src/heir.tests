@@ -1,12 +1,11 @@
 import ./bookmark { Bookmark }
 import ./bookmark_file { Entry }
-import ./feed { Feed }
 import ./fix { Fix }
+import ./fix_layout
 import ./gist { Gist }
 import ./helpers {
   add, correct, port_shut, replacement, six_died, vale, withdraw, withdraw_paragraph,
 }
-import ./look
 import ./piece { Piece }
 import ./printing { Printing }
 
@@ -26,10 +25,8 @@ fn last_fix(printed: List<Text>, later: [Piece], ticked_after: Size = 0) -> Fix?
 // Returns the lines of that fix, apart from the printed text.
 fn shown(printed: List<Text>, later: [Piece]) -> List<Text> {
   owed = last_fix(printed, later) else return []
-  dispatch = copy Feed.read(helpers.feed_of("QUAY", [add(1, printed)] + later)).dispatches[0]
-  labels = look.outdated_label(dispatch, owed.change, owed.printed).map(run => run.text)
-  labels.filter(text => text != "\n") + look.fix_wordings(dispatch, owed)[1..]
-    .map(((margin, runs)) => copy "{margin} {runs.map(run => run.text).join("")}".trim())
+  dispatch = helpers.dispatch_of([add(1, printed)] + later)
+  fix_layout.label_lines(owed, dispatch) + fix_layout.text_lines(owed, dispatch)[1..]
 }
 
 const pair: List<Text> = [port_shut, vale]

@@ -1,5 +1,6 @@
 // Short ways to write pieces in tests.
 import json
+import ./feed { Dispatch, Feed }
 import ./piece { Action, Address, Number, Piece, Target }
 
 pub fn add(number: Number, texts: List<Text>) -> Piece { Piece { number, action: :add(texts) } }
@@ -127,5 +128,8 @@ fn fields_of(action: Action) -> Text {
 fn place_of(address: Address) -> Text {
   "\"piece\":{address.piece},\"paragraph\":{address.paragraph}"
 }
+
+// Returns the story QUAY, as it's read from a feed of these pieces.
+pub fn dispatch_of(pieces: [Piece]) -> Dispatch { Feed.read(feed_of("QUAY", pieces)).dispatches[0] }
 
 pub const demo_feed: [u8] = embed "../demo/day.jsonl"

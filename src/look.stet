@@ -3,12 +3,8 @@ import diff
 import time
 import extra/term_ui as ui
 import extra/tui { Run, Style }
-import ./bookmark { Change }
 import ./edition { Edition }
 import ./feed { Dispatch }
-import ./fix { Fix }
-import ./hold { Label }
-import ./paragraph { Status }
 import ./piece { Number }
 import ./printing { Printing }
 import ./story { Story }
@@ -41,88 +37,6 @@ pub fn source(dispatch: Dispatch, number: Number) -> Text {
   if note.time is not none { phrase.add(" at {clock(note.time)}") }
   if not note.reason.is_empty() { phrase.add(": {note.reason}") }
   phrase
-}
-
-// Returns a line for each correction and each heir's withdrawal, and then one for whatever else has
-// become of the paragraph.
-pub fn change_label(dispatch: Dispatch, change: Change) -> List<Run> {
-  var lines = change.corrections()
-    .map(wording => run("CORRECTED by {source(dispatch, wording.address.piece)}", caution))
-  for number in change.withdrawals() { lines.push(spell_out(dispatch, :withdrawn(number))) }
-
-  match change.fate {
-    :revised(_) => if change.revisions.last() is some(last) and last.origin is :replacement {
-      lines.push(run("REWORDED by {source(dispatch, last.address.piece)}", caution))
-    }
-    :restored => lines.push(run("The printed wording is back.", caution))
-    :ended(status) => lines.extend(status_label(dispatch, status))
-    :moved => {}
-    :gone => lines.push(run("NO LONGER IN THE STORY", alarm))
-  }
-
-  lines.flat_map(line => [run("\n"), line])[1..]
-}
-
-// A current paragraph needs none.
-pub fn status_label(dispatch: Dispatch, status: Status) -> List<Run> {
-  match status {
-    :current => []
-    :dropped(number) => [run("DROPPED by {source(dispatch, number)}", caution)]
-    :withdrawn(number) => [spell_out(dispatch, :withdrawn(number))]
-    :held(number) => [spell_out(dispatch, :held(number))]
-  }
-}
-
-// Returns the labels that go above a text which no longer stands.
-pub fn outdated_label(dispatch: Dispatch, change: Change, text: Str) -> List<Run> {
-  var runs = change_label(dispatch, change)
-  if fix.old_wording_label(change.fate, text, dispatch.story) is some(label) {
-    runs.extend([run("\nOld wording ", alarm), spell_out(dispatch, label)])
-  }
-
-  runs
-}
-
-// Returns the label that this text needs wherever it's shown, if all or part of it is withdrawn.
-pub fn withheld_label(dispatch: Dispatch, text: Str) -> Run? {
-  spell_out(dispatch, try dispatch.story.withdrawn.label_for(text))
-}
-
-fn spell_out(dispatch: Dispatch, label: Label) -> Run {
-  match label {
-    :withdrawn(number) => run("WITHDRAWN by {source(dispatch, number)}", alarm)
-    :held(number) => run("HELD: has text WITHDRAWN by {source(dispatch, number)}", alarm)
-  }
-}
-
-pub fn fix_heading(owed: Fix) -> List<Run> {
-  number = run("Paragraph {owed.change.index + 1}  ")
-  match owed.progress {
-    :open => [number]
-    :done => [number, run("DONE  ", settled)]
-    :changed_again => [number, run("CHANGED AGAIN  ", alarm)]
-  }
-}
-
-// Returns the texts that go below a fix's labels, each with the word for its margin.
-pub fn fix_wordings(dispatch: Dispatch, owed: Fix) -> List<(Text, List<Run>)> {
-  (printed, offers) = (owed.printed, owed.offers)
-  now = offers.filter(each => each.is_current).map(each => each.text).join(" ")
-  was: List<Run> = if now.is_empty() {
-    [run(printed, struck)]
-  } else {
-    with_lost_words(printed, now)
-  }
-
-  var wordings: List<(Text, List<Run>)> = [("printed", was)]
-  for offer in offers {
-    if offer.label is some(label) { wordings.push(("", [spell_out(dispatch, label)])) }
-    wordings.push(
-      (if offer.is_current { "now" } else { "became" }, with_new_words(printed, offer.text))
-    )
-  }
-
-  wordings
 }
 
 // Returns the warnings that follow a story's name in a list.

@@ -2,11 +2,10 @@
 // corrects or withdraws one paragraph. It knows which sentences were printed where.
 import ./bookmark { Bookmark }
 import ./bookmark_file { Entry }
-import ./feed { Feed }
 import ./fix { Fix }
+import ./fix_layout
 import ./gist { Gist }
 import ./helpers { add, correct, replacement, withdraw_paragraph }
-import ./look
 import ./piece { Piece }
 import ./plain_copy { PlainCopy }
 import ./printing { Printing }
@@ -107,7 +106,7 @@ test "a notice opens an urgent fix for each printed paragraph that it has words 
 }
 
 fn check_notice(entry: Entry, printed: [List<Int>], pieces: [Piece], named: [Int], label: Str) {
-  dispatch = copy Feed.read(helpers.feed_of("QUAY", pieces)).dispatches[0]
+  dispatch = helpers.dispatch_of(pieces)
   var open = Reading.new(dispatch)
   open.show_version(1)
   saved = PlainCopy.new(open.shown, dispatch).paragraphs
@@ -125,12 +124,10 @@ fn check_notice(entry: Entry, printed: [List<Int>], pieces: [Piece], named: [Int
     owed = found else panic("there's no fix")
     expect owed.is_urgent()
     expect owed.progress == if entry.ticks.has(index) { :changed_again } else { :open }
-    labels = look.outdated_label(dispatch, owed.change, owed.printed)
-    expect labels.any(run => run.text.contains(label))
+    expect fix_layout.label_lines(owed, dispatch).any(line => line.contains(label))
 
     is_corrected = label.starts_with("CORRECTED")
-    wordings = look.fix_wordings(dispatch, owed).flat_map(((_, runs)) => runs)
-    expect wordings.map(run => run.text).join("").contains("Nobody died.") == is_corrected
+    expect fix_layout.text_lines(owed, dispatch).join("").contains("Nobody died.") == is_corrected
     expect saved.has(text_of(sentences)) == is_corrected
   }
 }

@@ -3,6 +3,7 @@ import extra/term_ui as ui
 import extra/tui { Run }
 import ./edition { Edition }
 import ./feed { Dispatch }
+import ./labels
 import ./look { run }
 import ./paragraph { Paragraph }
 import ./printing { Printing }
@@ -65,7 +66,7 @@ pub fn show(edit reading: Reading) -> Turn? {
 fn item(paragraph: Paragraph, reading: Reading) {
   runs = if reading.change_to(paragraph) is some(change) {
     text = paragraph.latest.text
-    look.outdated_label(reading.dispatch, change, text) + [run("\n"), run(text, look.struck)]
+    labels.of_outdated_text(reading.dispatch, change, text) + [run("\n"), run(text, look.struck)]
   } else {
     body(paragraph, reading.dispatch)
   }

@@ -1,5 +1,6 @@
 // One paragraph's wordings, the newest first.
 import extra/term_ui as ui
+import ./labels
 import ./look { run }
 import ./paragraph { Origin, Paragraph }
 import ./reading { Reading }
@@ -20,9 +21,9 @@ fn history(paragraph: Paragraph, reading: Reading) {
   // Only a paragraph that's current in the version that's shown can have changed since.
   change = reading.change_to(paragraph)
   heading = if change is some(found) {
-    look.change_label(reading.dispatch, found)
+    labels.of_change(reading.dispatch, found)
   } else {
-    look.status_label(reading.dispatch, paragraph.status)
+    labels.of_status(reading.dispatch, paragraph.status)
   }
 
   stands = paragraph.status is :current and change is none
@@ -36,7 +37,7 @@ fn history(paragraph: Paragraph, reading: Reading) {
     withheld = if is_withdrawn {
       run("WITHDRAWN", look.alarm)
     } else {
-      look.withheld_label(reading.dispatch, wording.text)
+      labels.of_text(reading.dispatch, wording.text)
     }
 
     label = if withheld is some(warning) {
