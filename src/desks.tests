@@ -4,7 +4,7 @@ import extra/tui { Frame }
 import ./app { App }
 import ./bookmark_file { Bookmarks, Request }
 import ./feed { Feed }
-import ./helpers { demo_feed }
+import ./helpers { add, arrest, demo_feed, feed_of, fire, six_hurt }
 import ./piece { Piece }
 import ./plain_copy { PlainCopy }
 import ./view
@@ -28,10 +28,17 @@ pub table Keystroke | bytes: Str {
   page_down         | "\x1b[6~"
 }
 
-pub data Desk { state: App, session: ui.Session, saved: Bookmarks = Bookmarks {} }
+// `contents` and `saved` stand in for the feed's file and the bookmarks'.
+pub data Desk {
+  state: App,
+  session: ui.Session,
+  contents: List<u8>,
+  saved: Bookmarks = Bookmarks {},
+}
 
 pub fn Desk.new(contents: [u8] = demo_feed, size: (Int, Int) = (100, 30)) -> Desk {
-  Desk { state: App.new(Feed.read(contents), Bookmarks {}, "MAIN"), session: ui.Session.new(size) }
+  state = App.new(Feed.read(contents), Bookmarks {}, "MAIN")
+  Desk { state, session: ui.Session.new(size), contents }
 }
 
 pub fn Desk.render(edit self) -> Frame {
@@ -56,13 +63,24 @@ pub fn Desk.press(edit self, keys: Str) -> Text {
 }
 
 // Returns a desk whose feed has one story.
-pub fn desk_with(pieces: [Piece]) -> Desk {
-  Desk.new(helpers.feed_of("QUAY", pieces), size: (80, 30))
+pub fn desk_with(pieces: [Piece]) -> Desk { Desk.new(feed_of("QUAY", pieces), size: (80, 30)) }
+
+// Returns a desk that has printed that story's flash, and is showing the fixes.
+pub fn printed_desk(paragraphs: [Text] = [fire, six_hurt, arrest]) -> Desk {
+  var desk = Desk.new(feed_of("QUAY", [add(1, paragraphs)]), size: (80, 24))
+  _ = desk.press("\rb{escape}{ctrl_t}")
+  desk
 }
 
-// Returns the screen once that story's file has these pieces.
-pub fn Desk.reread(edit self, pieces: [Piece]) -> Text {
-  @state.set_feed(Feed.read(helpers.feed_of("QUAY", pieces)))
+// Adds lines to the feed, and reads it again. The next keys are those that waited on that read.
+pub fn Desk.append(edit self, lines: [u8]) {
+  @contents.extend(lines)
+  @state.set_feed(Feed.read(@contents))
+}
+
+// Returns the screen once these pieces of that story have arrived too, and no key is waiting.
+pub fn Desk.receive(edit self, pieces: [Piece]) -> Text {
+  @append(feed_of("QUAY", pieces))
   @press("")
 }
 

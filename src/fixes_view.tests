@@ -1,12 +1,11 @@
 import ./bookmark_file { Bookmarks }
-import ./desks { Desk, Keystroke, ctrl_n, ctrl_t, down, escape, left, up }
+import ./desks { Desk, Keystroke, ctrl_n, ctrl_t, desk_with, down, escape, left, printed_desk, up }
 import ./edition { Edition }
 import ./feed { Feed }
 import ./helpers {
-  Move, Traffic, add, arrest, correct, demo_feed, fire, port_shut, replacement, six_died, six_hurt,
+  Move, Traffic, add, arrest, correct, feed_of, fire, port_shut, replacement, six_died, six_hurt,
   vale, withdraw_paragraph,
 }
-import ./piece { Piece }
 
 const home = "\x1b[H"
 
@@ -93,7 +92,7 @@ test "the fixes follow the feed, and the selection stays on its fix" {
   var desk = morning_desk()
   _ = desk.press("bank\r{ctrl_t}{down.repeat(4)}")
   killed = `{"story":"CENTRAL-BANK","number":4,"kind":"withdraw","time":"2027-01-08T08:00:00Z"}`
-  desk.state.set_feed(Feed.read(concat([demo_feed, killed])))
+  desk.append(killed)
   expect desk.press("").contains("7 open fixes, 7 urgent")
   expect desk.selection() == "CENTRAL-BANK  CITY  Paragraph 1"
   expect desk.items()[0] == "CENTRAL-BANK  CITY  Paragraph 1"
@@ -128,48 +127,31 @@ test "while the done ones are hidden, a tick moves on to the next fix" {
   expect desk.items() == morning_items[6..]
 }
 
-// Returns a desk that has printed a flash, and is showing the fixes.
-fn printed_flash() -> Desk {
-  var desk = Desk.new(helpers.feed_of("QUAY", [add(1, [fire, six_hurt, arrest])]), size: (80, 24))
-  _ = desk.press("\rb{escape}{ctrl_t}")
-  desk
-}
-
-// Returns the screen once this piece has arrived too.
-fn Desk.receive_piece(edit self, sent: Piece) -> Text {
-  @reread(@state.feed.dispatches[0].pieces + [sent])
-}
-
 test "a tick outlasts a replacement that carries its wording, but not a further change" {
-  var desk = printed_flash()
-  _ = desk.receive_piece(correct(2, 1, 2, "Two were hurt."))
+  var desk = printed_desk()
+  _ = desk.receive([correct(2, 1, 2, "Two were hurt.")])
   _ = desk.press(" ")
-  _ = desk.receive_piece(replacement(3, none, [
-    fire,
-    "Two were hurt.",
-    arrest,
-    "The quay is shut.",
-  ]))
+  _ = desk.receive([replacement(3, none, [fire, "Two were hurt.", arrest, "The quay is shut."])])
   expect desk.items() == ["QUAY  MAIN  Paragraph 2  DONE"]
 
-  corrected = desk.receive_piece(correct(4, 1, 2, "Three were hurt."))
+  corrected = desk.receive([correct(4, 1, 2, "Three were hurt.")])
   expect corrected.contains("1 open fix,") and corrected.contains("CHANGED AGAIN")
   expect corrected.contains("now Three were hurt.")
   expect desk.press(" ").contains("Paragraph 2  DONE")
 
-  withdrawn = desk.receive_piece(withdraw_paragraph(5, 1, 2))
+  withdrawn = desk.receive([withdraw_paragraph(5, 1, 2)])
   expect withdrawn.contains("1 open fix,") and withdrawn.contains("CHANGED AGAIN")
   expect withdrawn.contains("WITHDRAWN by piece 5")
   expect desk.press("\rc").contains("Paragraph 2  CHANGED AGAIN")
 }
 
 test "a dropped paragraph's fix opens again, as urgent, when the paragraph is withdrawn" {
-  var desk = printed_flash()
-  dropped = desk.receive_piece(replacement(2, none, [fire, six_hurt]))
+  var desk = printed_desk()
+  dropped = desk.receive([replacement(2, none, [fire, six_hurt])])
   expect dropped.contains("1 open fix, 0 urgent") and dropped.contains("DROPPED by piece 2")
   _ = desk.press(" ")
 
-  expect desk.receive_piece(withdraw_paragraph(3, 1, 3)).contains("1 open fix, 1 urgent, 1 story")
+  expect desk.receive([withdraw_paragraph(3, 1, 3)]).contains("1 open fix, 1 urgent, 1 story")
   expect desk.items() == ["QUAY  MAIN  Paragraph 3  CHANGED AGAIN", "QUAY  may have more  CHECK"]
   ticked = desk.press(" ")
   expect ticked.contains("0 open fixes") and ticked.contains("QUAY  may have more  CHECK")
@@ -177,10 +159,10 @@ test "a dropped paragraph's fix opens again, as urgent, when the paragraph is wi
 }
 
 test "a tick is refused if a colleague has meanwhile replaced or removed its bookmark" {
-  var desk = printed_flash(), colleague = printed_flash()
+  var desk = printed_desk(), colleague = printed_desk()
   shorter = replacement(2, none, [fire, six_hurt])
-  _ = desk.receive_piece(shorter)
-  _ = colleague.receive_piece(shorter)
+  _ = desk.receive([shorter])
+  _ = colleague.receive([shorter])
   _ = colleague.press(escape + each("b", "cx", "cx{left}b"))
   desk.saved = colleague.saved
   screen = desk.press(" ")
@@ -189,8 +171,8 @@ test "a tick is refused if a colleague has meanwhile replaced or removed its boo
 }
 
 test "a bookmark with an open urgent fix is neither replaced nor removed" {
-  var desk = printed_flash()
-  _ = desk.receive_piece(withdraw_paragraph(2, 1, 3))
+  var desk = printed_desk()
+  _ = desk.receive([withdraw_paragraph(2, 1, 3)])
   for keys in ["{escape}b", "cx"] {
     refused = desk.press(keys)
     expect refused.contains("Tick it off, or choose another edition.")
@@ -211,26 +193,19 @@ test "a bookmark with an open urgent fix is neither replaced nor removed" {
 }
 
 test "an open fix that isn't urgent doesn't keep its bookmark" {
-  var desk = printed_flash()
-  _ = desk.receive_piece(replacement(2, none, [fire, six_hurt]))
+  var desk = printed_desk()
+  _ = desk.receive([replacement(2, none, [fire, six_hurt])])
   expect desk.press("{escape}b").contains("Version 2 went to print. All of it still stands.")
-}
-
-// Returns a desk that has printed these paragraphs, and is showing the fixes.
-fn printed_desk(paragraphs: List<Text>) -> Desk {
-  var desk = Desk.new(helpers.feed_of("QUAY", [add(1, paragraphs)]), size: (80, 24))
-  _ = desk.press("\rb{escape}{ctrl_t}")
-  desk
 }
 
 const two_died = "Two people died."
 
 test "a fix stays urgent when the wire corrects it back, whether or not it was ticked" {
   var desk = printed_desk([two_died])
-  _ = desk.receive_piece(correct(2, 1, 1, six_died))
+  _ = desk.receive([correct(2, 1, 1, six_died)])
   is_ticked = each(true, false)
   if is_ticked { _ = desk.press(" ") }
-  back = desk.receive_piece(correct(3, 1, 1, two_died))
+  back = desk.receive([correct(3, 1, 1, two_died)])
   expect back.contains("1 open fix, 1 urgent") and back.contains("CHANGED AGAIN") == is_ticked
   expect back.contains("CORRECTED by piece 2") and back.contains("CORRECTED by piece 3")
   expect back.contains("The printed wording is back.")
@@ -240,35 +215,35 @@ test "a fix stays urgent when the wire corrects it back, whether or not it was t
 
 test "a correction to the same words is no fix" {
   var desk = printed_desk([two_died])
-  expect desk.receive_piece(correct(2, 1, 1, two_died)).contains("0 open fixes")
+  expect desk.receive([correct(2, 1, 1, two_died)]).contains("0 open fixes")
 }
 
 test "a correction to a printed sentence opens its fix, after a split has moved it" {
   var desk = printed_desk(["{port_shut} {six_died}"])
-  split = desk.receive_piece(replacement(2, none, [port_shut, six_died, "Roads are shut."]))
+  split = desk.receive([replacement(2, none, [port_shut, six_died, "Roads are shut."])])
   expect split.contains("REWORDED by piece 2")
   _ = desk.press(" ")
-  expect desk.receive_piece(correct(3, 2, 3, "Roads are open.")).contains("Paragraph 1  DONE")
+  expect desk.receive([correct(3, 2, 3, "Roads are open.")]).contains("Paragraph 1  DONE")
 
-  fixes = desk.receive_piece(correct(4, 2, 2, "Nobody died."))
+  fixes = desk.receive([correct(4, 2, 2, "Nobody died.")])
   expect fixes.contains("1 open fix, 1 urgent, 0 stories") and fixes.contains("CHANGED AGAIN")
   expect fixes.contains("CORRECTED by piece 4") and fixes.contains("now Nobody died.")
   refused = desk.press("\rcx")
   expect refused.contains("NOT SAVED: An urgent fix is open.") and not refused.contains("CHECK")
 
   expect desk.press("{ctrl_t} ").contains("Paragraph 1  DONE")
-  again = desk.receive_piece(correct(5, 4, 1, "One person died."))
+  again = desk.receive([correct(5, 4, 1, "One person died.")])
   expect again.contains("CHANGED AGAIN") and again.contains("now One person died.")
 }
 
 test "a correction opens the fix of a paragraph that was dropped and restored" {
   var desk = printed_desk([port_shut, six_died])
-  expect desk.receive_piece(replacement(2, none, [port_shut])).contains("DROPPED by piece 2")
+  expect desk.receive([replacement(2, none, [port_shut])]).contains("DROPPED by piece 2")
   _ = desk.press(" ")
-  _ = desk.receive_piece(replacement(3, none, [port_shut, six_died]))
+  _ = desk.receive([replacement(3, none, [port_shut, six_died])])
   expect not desk.press("").contains("Paragraph")
 
-  fixes = desk.receive_piece(correct(4, 3, 2, "Nobody died."))
+  fixes = desk.receive([correct(4, 3, 2, "Nobody died.")])
   expect fixes.contains("1 open fix, 1 urgent") and fixes.contains("Paragraph 2  CHANGED AGAIN")
   expect fixes.contains("CORRECTED by piece 4") and fixes.contains("now Nobody died.")
   expect not fixes.contains("DROPPED")
@@ -276,10 +251,10 @@ test "a correction opens the fix of a paragraph that was dropped and restored" {
 
 test "withdrawing a join opens the fixes of both its paragraphs, unless it names just one" {
   var desk = printed_desk([port_shut, vale])
-  _ = desk.receive_piece(replacement(2, none, ["{port_shut} {vale}"]))
+  _ = desk.receive([replacement(2, none, ["{port_shut} {vale}"])])
   expect desk.press(" {down} ").contains("0 open fixes")
   names_join = each(true, false)
-  fixes = desk.receive_piece(withdraw_paragraph(3, if names_join { 2 } else { 1 }, 1))
+  fixes = desk.receive([withdraw_paragraph(3, if names_join { 2 } else { 1 }, 1)])
   expect fixes.contains(if names_join { "2 open fixes, 2 urgent" } else { "1 open fix, 1 urgent" })
   expect fixes.count("WITHDRAWN by piece 3") == if names_join { 2 } else { 1 }
   expect desk.items() == [
@@ -293,18 +268,18 @@ test "withdrawing a join opens the fixes of both its paragraphs, unless it names
 
 test "once a withdrawn join is sent again, only the half that moved keeps its fix" {
   var desk = printed_desk([port_shut, vale])
-  _ = desk.receive_piece(replacement(2, none, ["{port_shut} {vale}"]))
-  _ = desk.receive_piece(withdraw_paragraph(3, 2, 1))
-  fixes = desk.receive_piece(replacement(4, none, [port_shut, vale]))
+  _ = desk.receive([replacement(2, none, ["{port_shut} {vale}"])])
+  _ = desk.receive([withdraw_paragraph(3, 2, 1)])
+  fixes = desk.receive([replacement(4, none, [port_shut, vale])])
   expect fixes.contains("1 open fix, 1 urgent") and desk.items() == ["QUAY  MAIN  Paragraph 2"]
   expect fixes.contains("WITHDRAWN by piece 3") and fixes.contains("The printed wording is back.")
 }
 
 test "correcting half of a printed join by its first address gives CHECK, and no fix" {
   joined = [add(1, [port_shut, six_died]), replacement(2, none, ["{port_shut} {six_died}"])]
-  var desk = desks.desk_with(joined)
+  var desk = desk_with(joined)
   _ = desk.press("\rb{ctrl_t}")
-  fixes = desk.reread(joined + [correct(3, 1, 2, "Nobody died.")])
+  fixes = desk.receive([correct(3, 1, 2, "Nobody died.")])
   expect fixes.contains("0 open fixes, 0 urgent, 1 story that may have more")
   expect desk.items() == ["QUAY  may have more  CHECK"]
 }
@@ -317,7 +292,7 @@ test "all of a fix can be read, however tall it is, on the way to the next" {
   count = each(80, 90, 100, 400)
   (printed, now) = (long_text("old", count), long_text("new", count + each(0, 10)))
   pieces = [add(1, [printed, fire]), correct(2, 1, 1, now), correct(3, 1, 2, "It's out.")]
-  var desk = Desk.new(helpers.feed_of("QUAY", pieces), size: (80, 24))
+  var desk = Desk.new(feed_of("QUAY", pieces), size: (80, 24))
   top = desk.press("\r{left}{left}b{ctrl_t}")
 
   (forward, back) = each((down, up), ("\x1b[6~", "\x1b[5~"))
@@ -333,28 +308,27 @@ test "all of a fix can be read, however tall it is, on the way to the next" {
 }
 
 test "a tall fix keeps its heading as it scrolls, and returns to its labels if it changes" {
-  var desk = printed_flash()
-  top = desk.receive_piece(correct(2, 1, 2, long_text("new", 400)))
+  var desk = printed_desk()
+  top = desk.receive([correct(2, 1, 2, long_text("new", 400))])
   expect top.contains("more lines") and desk.press("{down}{down}{up}{up}") == top
   ticked = desk.press("{down.repeat(99)} ")
   expect ticked.contains("Paragraph 2  DONE") and ticked.contains("new399x")
-  changed = desk.receive_piece(correct(3, 1, 2, long_text("newer", 400)))
+  changed = desk.receive([correct(3, 1, 2, long_text("newer", 400))])
   expect changed.contains("CHANGED AGAIN") and changed.contains("CORRECTED by piece 3")
 }
 
 test "a feed's control characters never reach the terminal from a fix" {
-  var desk = printed_flash()
-  screen = desk.receive_piece(correct(2, 1, 2, "\x1b[2J\u{202e} ".repeat(40)))
+  var desk = printed_desk()
+  screen = desk.receive([correct(2, 1, 2, "\x1b[2J\u{202e} ".repeat(40))])
   expect screen.count("[2J") == 40
   expect not screen.contains("\x1b") and not screen.contains("\u{202e}")
 }
 
 test "keys that were waiting when the feed changed tick only what had been on the screen" {
-  var desk = printed_flash()
-  _ = desk.receive_piece(correct(2, 1, 2, "Two were hurt."))
+  var desk = printed_desk()
+  _ = desk.receive([correct(2, 1, 2, "Two were hurt.")])
   unseen = [correct(3, 1, 2, "Three were hurt."), withdraw_paragraph(4, 1, 3)]
-  pieces = desk.state.feed.dispatches[0].pieces + unseen
-  desk.state.set_feed(Feed.read(helpers.feed_of("QUAY", pieces)))
+  desk.append(feed_of("QUAY", unseen))
   _ = desk.render()
   desk.session.advance(each(0s, 600ms))  // how long the feed took to read
   _ = desk.press(each(" ", "\t  "))
@@ -362,12 +336,11 @@ test "keys that were waiting when the feed changed tick only what had been on th
 }
 
 test "keys that were waiting move among the fixes that had been on the screen" {
-  var desk = printed_flash()
-  _ = desk.receive_piece(correct(2, 1, 2, "Two were hurt."))
-  _ = desk.receive_piece(correct(3, 1, 3, "Nobody was arrested."))
-  pieces = desk.state.feed.dispatches[0].pieces
+  var desk = printed_desk()
+  _ = desk.receive([correct(2, 1, 2, "Two were hurt.")])
+  _ = desk.receive([correct(3, 1, 3, "Nobody was arrested.")])
   unseen = [withdraw_paragraph(4, 1, 3), withdraw_paragraph(5, 1, 1)]
-  desk.state.set_feed(Feed.read(helpers.feed_of("QUAY", pieces + unseen)))
+  desk.append(feed_of("QUAY", unseen))
   expect desk.render().text().contains("3 open fixes")
 
   // Paragraph 2 was the first, and is now the last.
@@ -376,37 +349,35 @@ test "keys that were waiting move among the fixes that had been on the screen" {
 }
 
 test "a Page Down that was waiting reaches the end of a list that has since lost a row" {
-  var desk = printed_flash()
-  _ = desk.receive_piece(helpers.withdraw(3, :story))
-  pieces = desk.state.feed.dispatches[0].pieces + [helpers.withdraw(2, :story)]
-  desk.state.set_feed(Feed.read(helpers.feed_of("QUAY", pieces)))
+  var desk = printed_desk()
+  _ = desk.receive([helpers.withdraw(3, :story)])
+  desk.append(feed_of("QUAY", [helpers.withdraw(2, :story)]))
 
   // The last row was the story that may have more, which can't be ticked.
   expect desk.press("{Keystroke.page_down.bytes} ").contains("3 open fixes")
 }
 
 test "a Space that was waiting ticks nothing new, though the read closed a paragraph's wordings" {
-  var desk = printed_flash()
-  _ = desk.receive_piece(correct(2, 1, 1, "It began in a shed."))
+  var desk = printed_desk()
+  _ = desk.receive([correct(2, 1, 1, "It began in a shed.")])
   _ = desk.press("\r\r")
   expect desk.state.reading?.live.page == :wordings
-  pieces = desk.state.feed.dispatches[0].pieces + [add(1, ["A rival flash."]), add(2, [fire])]
-  desk.state.set_feed(Feed.read(helpers.feed_of("QUAY", pieces)))
+  desk.append(feed_of("QUAY", [add(1, ["A rival flash."]), add(2, [fire])]))
   expect desk.state.reading?.live.page == :text
   expect desk.press("{escape} ").contains("Paragraph 1  CHANGED AGAIN")
 }
 
 test "keys that wait on my own bookmark find its fixes in the list" {
-  var desk = printed_flash()
-  _ = desk.receive_piece(correct(2, 1, 2, "Two were hurt."))
+  var desk = printed_desk()
+  _ = desk.receive([correct(2, 1, 2, "Two were hurt.")])
   _ = desk.press("{ctrl_n}web\r" + each("\r", escape))
   _ = desk.press("{left}b{ctrl_t}{down} ")
   expect desk.items() == ["QUAY  MAIN  Paragraph 2", "QUAY  WEB  Paragraph 2  DONE"]
 }
 
 test "keys that wait on my own save don't tick a colleague's fix that it brought" {
-  var desk = printed_flash(), colleague = printed_flash()
-  _ = desk.receive_piece(correct(2, 1, 2, "Two were hurt."))
+  var desk = printed_desk(), colleague = printed_desk()
+  _ = desk.receive([correct(2, 1, 2, "Two were hurt.")])
   _ = colleague.press("{ctrl_n}city\r{escape}b")
   desk.saved = colleague.saved
   _ = desk.press(" {escape}{ctrl_t} ")
@@ -473,7 +444,7 @@ test "the fixes are what they should be after any three pieces that act on each 
 
 // Does the jobs, and then ticks the first fix after each of a few more pieces.
 fn check_jobs(traffic: Traffic, jobs: [Job]) {
-  lines = helpers.feed_of("TREES", helpers.arrivals(traffic)).replace("cedar", "cedar. ash")
+  lines = feed_of("TREES", helpers.arrivals(traffic)).replace("cedar", "cedar. ash")
   var desk = Desk.new(lines.cut('\n').0, size: (80, 200)), arrived = 1
   var ticks = Map<(Text, Int), OnScreen>()
   var fixes = read_fixes(desk.press("{ctrl_n}city\r\rb{escape}{ctrl_t}"))
@@ -582,15 +553,16 @@ test "keys that wait on a read make the ticks that they would have made just bef
 ) {
   set_time_limit(120s)
   pieces = helpers.arrivals(traffic)
+  seen = 1 + Int(already) % pieces.size
   var saves = List<Bookmarks>()
   for is_late in [false, true] {
-    var desk = desks.desk_with(pieces[..1])
+    var desk = desk_with(pieces[..1])
     _ = desk.press("\rb{escape}{ctrl_t}")
-    _ = desk.reread(pieces[..1 + Int(already) % pieces.size])
+    _ = desk.receive(pieces[1..seen])
     _ = desk.press(bytes_of(before))
     if is_late {
       page = desk.state.reading?.live.page
-      desk.state.set_feed(Feed.read(helpers.feed_of("QUAY", pieces)))
+      desk.append(feed_of("QUAY", pieces[seen..]))
 
       // A paragraph's wordings close if it goes, so it takes one Esc fewer to reach the fixes.
       if desk.state.reading?.live.page != page { return }

@@ -1,9 +1,9 @@
 import ./bookmark_file { Bookmarks }
-import ./desks { Desk, desk_with, down, escape, left, right, up }
+import ./desks { Desk, desk_with, down, escape, left, printed_desk, right, up }
 import ./feed { Dispatch, Feed }
 import ./helpers {
-  Traffic, Word, add, arrest, correct, demo_feed, fire, port_shut, replacement, six_died, withdraw,
-  withdraw_paragraph,
+  Traffic, Word, add, arrest, correct, demo_feed, feed_of, fire, port_shut, replacement, six_died,
+  withdraw, withdraw_paragraph,
 }
 import ./paragraph { Paragraph, Wording }
 import ./piece { Piece }
@@ -33,7 +33,7 @@ test "withdrawn text can't be found" {
 }
 
 test "withdrawn text can't be found after a replacement has split its paragraph" {
-  var desk = Desk.new(helpers.feed_of("FIRE", [
+  var desk = Desk.new(feed_of("FIRE", [
     add(1, ["Two died. A watchman has been arrested.", "Roads are shut."]),
     replacement(2, none, ["Two died.", "A watchman has been arrested.", "Roads are shut."]),
     withdraw_paragraph(3, 1, 1),
@@ -143,26 +143,18 @@ test "bookmarking the printed version lists what has since been corrected or wit
   expect screen.contains("new The fire was under control") and not screen.contains("Ferries")
 }
 
-// Returns the changes since a first version of "two hurt" and "roads shut".
-fn changes_after(later: [Piece]) -> Text {
-  var desk = Desk.new(helpers.feed_of("QUAKE", [add(1, ["two hurt", "roads shut"])]))
-  _ = desk.press("\rb")
-  desk.state.set_feed(
-    Feed.read(helpers.feed_of("QUAKE", [add(1, ["two hurt", "roads shut"])] + later))
-  )
-  desk.press("")
-}
-
 test "a correction is still called one after a replacement has carried it" {
-  screen = changes_after([
-    correct(2, 1, 1, "none hurt"),
-    replacement(3, none, ["none hurt", "roads shut"]),
-  ])
+  var desk = printed_desk(["two hurt", "roads shut"])
+  _ = desk.press("{escape}c")
+  screen =
+    desk.receive([correct(2, 1, 1, "none hurt"), replacement(3, none, ["none hurt", "roads shut"])])
   expect screen.contains("Paragraph 1  CORRECTED by piece 2") and not screen.contains("REWORDED")
 }
 
 test "a correction is still shown after a replacement has dropped its paragraph" {
-  screen = changes_after([correct(2, 1, 1, "none hurt"), replacement(3, none, ["roads shut"])])
+  var desk = printed_desk(["two hurt", "roads shut"])
+  _ = desk.press("{escape}c")
+  screen = desk.receive([correct(2, 1, 1, "none hurt"), replacement(3, none, ["roads shut"])])
   expect screen.contains("CORRECTED by piece 2") and screen.contains("DROPPED by piece 3")
   expect screen.contains("became none hurt")
 }
@@ -184,38 +176,36 @@ test "a story with no bookmark says how to make one" {
   expect screen_after("\rcx").contains("This story has no bookmark in MAIN.")
 }
 
-fn Desk.receive(edit self, line: Str) -> Text {
-  @state.set_feed(Feed.read(concat([demo_feed, line])))
-  @render().text()
-}
-
 const bank_killed =
   `{"story":"CENTRAL-BANK","number":4,"kind":"withdraw","time":"2027-01-08T08:00:00Z"}`
 
 test "a withdrawal reaches a story that's open" {
   var desk = Desk.new()
   expect desk.press("bank\r").contains("The crown rose")
-  screen = desk.receive(bank_killed)
+  desk.append(bank_killed)
+  screen = desk.press("")
   expect screen.contains("A new version has arrived.") and not screen.contains("The crown rose")
 }
 
 test "an earlier version stays open as the feed grows, and is marked afresh" {
   var desk = Desk.new()
   _ = desk.press("bank\r{left}")
-  screen = desk.receive(bank_killed)
+  desk.append(bank_killed)
+  screen = desk.press("")
   expect screen.contains("version 2 of 4") and screen.contains("WITHDRAWN by piece 4")
 }
 
 test "the list of changes grows with the feed" {
   var desk = Desk.new()
   _ = desk.press("bank\rb")
-  expect desk.receive(bank_killed).contains("3 paragraphs have changed")
+  desk.append(bank_killed)
+  expect desk.press("").contains("3 paragraphs have changed")
 }
 
 test "the selection stays on its story when the list is reordered" {
   var desk = Desk.new()
   _ = desk.press(down)
-  _ = desk.receive(bank_killed)
+  desk.append(bank_killed)
   expect ui.highlighted_text(desk.render()).contains("RAIL-STRIKE")
 }
 
@@ -223,7 +213,8 @@ test "a story that leaves the feed is closed" {
   // Only a story with no readable piece can leave.
   var desk = desk_with([Piece { number: 1, action: :unreadable }])
   _ = desk.press("\r\r")
-  expect desk.reread([]).contains("QUAY is no longer in the feed.")
+  desk.state.set_feed(Feed.read([]))
+  expect desk.press("").contains("QUAY is no longer in the feed.")
 }
 
 const lead = "The central bank held its main rate at 3.25 percent on Friday, and signalled no cut before summer."
@@ -281,11 +272,9 @@ fn Desk.finds(edit self, typed: Str) -> Bool {
 }
 
 test "withdrawn text that's sent again in a longer paragraph is held, until that's corrected" {
-  flash = add(1, [fire, arrest])
-  joined = [flash, withdraw_paragraph(2, 1, 2), replacement(3, none, ["{fire} {arrest}"])]
-  var desk = desk_with([flash])
+  var desk = desk_with([add(1, [fire, arrest])])
   _ = desk.press("\rb")
-  changes = desk.reread(joined)
+  changes = desk.receive([withdraw_paragraph(2, 1, 2), replacement(3, none, ["{fire} {arrest}"])])
   expect desk.open_text().is_empty()
   expect changes.contains("Paragraph 1  HELD: has text WITHDRAWN by piece 2")
   expect changes.contains("Paragraph 2  WITHDRAWN by piece 2")
@@ -293,7 +282,7 @@ test "withdrawn text that's sent again in a longer paragraph is held, until that
   expect story.contains("[Held: has text withdrawn by piece 2]") and not story.contains("paint")
   expect not desk.finds("vale") and not desk.finds("paint")
 
-  _ = desk.reread(joined + [correct(4, 3, 1, fire)])
+  _ = desk.receive([correct(4, 3, 1, fire)])
   corrected = desk.press("{escape}\rc")
   expect desk.open_text() == [fire]
   expect corrected.contains("Paragraph 2") and not corrected.contains("HELD")
@@ -331,12 +320,12 @@ test "a printed rewrite of withdrawn text says CHECK in the list and among its c
   printed = [add(1, [fire, arrest]), replacement(2, none, [fire, custody])]
   var desk = desk_with(printed)
   _ = desk.press("\rb")
-  changes = desk.reread(printed + [withdraw_paragraph(3, 1, 2)])
+  changes = desk.receive([withdraw_paragraph(3, 1, 2)])
   expect desk.open_text() == [fire, custody]
   expect changes.contains("there may be more") and not changes.contains("All of it still stands")
   expect desk.row().contains("CHECK") and not desk.has_green_star()
 
-  _ = desk.reread(printed + [withdraw_paragraph(3, 1, 2), add(5, ["The quay is shut."])])
+  _ = desk.receive([add(5, ["The quay is shut."])])
   expect desk.row().contains("CHECK  INCOMPLETE: missing piece 4")
 }
 
@@ -400,7 +389,7 @@ test "a new correction stands after a mistaken one was withdrawn" {
   mistaken = [flash, correct(2, 1, 2, sixty)]
   var desk = desk_with([flash])
   _ = desk.press("\rb")
-  changes = desk.reread(mistaken[..] + [withdraw(3, :piece(2)), correct(4, 1, 2, seven)])
+  changes = desk.receive(mistaken[1..] + [withdraw(3, :piece(2)), correct(4, 1, 2, seven)])
   expect desk.open_text() == [fire, seven]
   expect changes.contains("Paragraph 2  CORRECTED") and changes.contains("now {seven}")
   expect desk.press("{escape}{down}\r").contains("CURRENT  Correction, piece 4")
@@ -418,7 +407,7 @@ test "a new correction stands after a mistaken one was withdrawn" {
 
 test "a withdrawal is obeyed though its reason can't be read" {
   reason = each("7", `{"code":"KILL"}`)
-  lines = helpers.feed_of("QUAY", [add(1, [fire, helpers.six_hurt, arrest])])
+  lines = feed_of("QUAY", [add(1, [fire, helpers.six_hurt, arrest])])
     + `{"story":"QUAY","number":2,"kind":"withdraw","piece":1,"paragraph":3,"reason":`
     + "{reason}}"
   var desk = Desk.new(lines, size: (80, 24))
@@ -429,8 +418,8 @@ test "a withdrawal is obeyed though its reason can't be read" {
 
 test "damaged lines are warned of on every screen, and Ctrl-R lists them" {
   var desk = Desk.new()
-  line = `{"story":"HARBOUR-FIRE","number":7,"kind":"correct","text":"x"}`
-  expect desk.receive(line).contains("1 line of the feed couldn't be read")
+  desk.append(`{"story":"HARBOUR-FIRE","number":7,"kind":"correct","text":"x"}`)
+  expect desk.render().text().contains("1 line of the feed couldn't be read")
   story = desk.press("\r")
   expect story.contains("couldn't be read") and story.contains("INCOMPLETE: missing piece 7")
   expect desk.press("\x12").contains(`Line 14  a correction needs "piece" and "paragraph"`)
@@ -528,9 +517,9 @@ fn named_texts(pieces: [Piece]) -> List<Text> {
 // Visits every page of every version of a story in which each text has its own first word. The
 // story is already open when its later pieces arrive.
 fn check_every_page(pieces: [Piece]) {
-  var desk = Desk.new(helpers.feed_of("TREES", pieces[..1]), size: (100, 80))
+  var desk = Desk.new(feed_of("TREES", pieces[..1]), size: (100, 80))
   _ = desk.press("\r")
-  desk.state.set_feed(Feed.read(helpers.feed_of("TREES", pieces)))
+  desk.append(feed_of("TREES", pieces[1..]))
   dispatch = copy desk.state.feed.dispatches[0]
 
   // The story adds the later wordings of the paragraphs that were named.
@@ -579,8 +568,7 @@ test "in generated feeds, withdrawn text is on no page but directly below its la
 
 // Gives two of the words a second sentence, which is another of them.
 fn with_joins(pieces: [Piece]) -> List<Piece> {
-  lines =
-    helpers.feed_of("TREES", pieces).replace("cedar", "cedar. ash").replace("elm", "elm. birch")
+  lines = feed_of("TREES", pieces).replace("cedar", "cedar. ash").replace("elm", "elm. birch")
   Feed.read(lines).dispatches[0].pieces
 }
 
@@ -603,7 +591,7 @@ fn stripped_by_hand(screen: Str) -> List<Text> {
 }
 
 fn check_every_copy(pieces: [Piece]) {
-  var desk = Desk.new(helpers.feed_of("TREES", pieces), size: (200, 120))
+  var desk = Desk.new(feed_of("TREES", pieces), size: (200, 120))
   var screen = desk.press("\r")
   for _ in 0..desk.state.feed.dispatches[0].pieces.size {
     open = desk.state.reading?.live else panic("the story has closed")
@@ -703,7 +691,7 @@ test "so it does if its text is sent again after the whole story was withdrawn" 
 }
 
 fn check_named_pieces(traffic: Traffic) {
-  var desk = Desk.new(helpers.feed_of("TREES", helpers.arrivals(traffic)), size: (100, 120))
+  var desk = Desk.new(feed_of("TREES", helpers.arrivals(traffic)), size: (100, 120))
   dispatch = copy desk.state.feed.dispatches[0]
   _ = desk.press("\r")
   for number in reverse 1..=dispatch.pieces.size {
@@ -753,7 +741,7 @@ test "the list and each page of a story name its missing and disputed pieces" (t
     if copies.size > 1 { disputed.push(number) }
   }
 
-  var desk = Desk.new(helpers.feed_of("TREES", pieces), size: (200, 60))
+  var desk = Desk.new(feed_of("TREES", pieces), size: (200, 60))
   after_drop = desk.state.feed.dispatches[0].story.after_drop
   for keys in ["", "\r", "\r", "{escape}b"] {
     screen = desk.press(keys)
@@ -773,7 +761,7 @@ test "whatever a story says CHECK for, so do its row, its star and its changes" 
 ) {
   set_time_limit(120s)
   name = "QUAY" + "-".repeat(Int(name_size))
-  var desk = Desk.new(helpers.feed_of(name, helpers.arrivals(traffic)), size: (80, 24))
+  var desk = Desk.new(feed_of(name, helpers.arrivals(traffic)), size: (80, 24))
   newest = desk.press("\r")
   (says_check, is_incomplete) = (newest.contains("CHECK"), newest.contains("INCOMPLETE"))
 
@@ -874,17 +862,14 @@ test "keys that wait on a read bookmark what they would have just before it" (
 ) {
   set_time_limit(120s)
   pieces = helpers.arrivals(traffic)
-  seen = pieces[..1 + Int(already) % pieces.size]
+  seen = 1 + Int(already) % pieces.size
   var saves = List<Bookmarks>()
   for is_late in [false, true] {
     var desk = desk_with(pieces[..1])
     _ = desk.press("\rb{escape}{desks.ctrl_n}web\r")
-    _ = desk.reread(seen)
+    _ = desk.receive(pieces[1..seen])
     _ = desk.press(before.map(each => each.keys).join(""))
-    if is_late {
-      desk.state.set_feed(Feed.read(helpers.feed_of("QUAY", pieces)))
-    }
-
+    if is_late { desk.append(feed_of("QUAY", pieces[seen..])) }
     _ = desk.press(waiting.map(each => each.keys).join("") + "b")
     saves.push(desk.saved)
   }
@@ -894,7 +879,7 @@ test "keys that wait on a read bookmark what they would have just before it" (
 
 test "a b that waits on a read doesn't bookmark a story that came with it" {
   var desk = Desk.new([])
-  desk.state.set_feed(Feed.read(helpers.feed_of("QUAY", [add(1, [fire])])))
+  desk.append(feed_of("QUAY", [add(1, [fire])]))
   expect desk.press("\rb").contains("NOT SAVED: This story arrived while the screen was paused.")
   expect desk.saved.stories.is_empty()
   expect desk.press("b").contains("Version 1 went to print.")
