@@ -15,18 +15,36 @@ pub const left = "\x1b[D"
 pub const right = "\x1b[C"
 pub const escape = "\x1b"
 pub const ctrl_n = "\x0e"
+pub const ctrl_r = "\x12"
 pub const ctrl_t = "\x14"
 
-// The keys that move or tick in the list of fixes.
-pub table Keystroke | bytes: Str {
-  space             | " "
-  up                | up
-  down              | down
-  home              | "\x1b[H"
-  end               | "\x1b[F"
-  page_up           | "\x1b[5~"
-  page_down         | "\x1b[6~"
+// What generated tests press. Each draws on all of these, or names the ones that it's about.
+pub table Key | bytes: Str {
+  space       | " "
+  up          | up
+  down        | down
+  home        | "\x1b[H"
+  end         | "\x1b[F"
+  page_up     | "\x1b[5~"
+  page_down   | "\x1b[6~"
+  tab         | "\t"
+  enter       | "\r"
+  escape      | escape
+  fixes       | ctrl_t
+  left        | left
+  right       | right
+  bookmark    | "b"
+  changes     | "c"
+  remove      | "x"
+  newest      | "n"
+  save_copy   | "s"
+  damage      | ctrl_r
+  edition     | ctrl_n
+  search      | "night"
 }
+
+// The keys that move or tick in the list of fixes.
+pub type ListKey = Key where it is :space | :up | :down | :home | :end | :page_up | :page_down
 
 // `contents` and `saved` stand in for the feed's file and the bookmarks'.
 pub data Desk {

@@ -1,8 +1,8 @@
-import ./desks { Desk, ctrl_n, escape, left }
+import ./desks { Desk, ctrl_n, ctrl_r, escape, left }
 
 test "a name that's typed over a story sets the edition, and does nothing else" {
   var desk = Desk.new(size: (80, 24))
-  before = desk.press(each("", "bank", "\r{left}", "\r\r", "\x12"))
+  before = desk.press(each("", "bank", "\r{left}", "\r\r", ctrl_r))
   expect desk.press("{ctrl_n}bbq-x2\r") == before.replace("edition MAIN", "edition BBQ-X2")
   expect desk.state.edition == "BBQ-X2"
   expect desk.saved.stories.is_empty() and not desk.session.has_quit()

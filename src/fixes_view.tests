@@ -1,13 +1,13 @@
 import ./bookmark_file { Bookmarks }
-import ./desks { Desk, Keystroke, ctrl_n, ctrl_t, desk_with, down, escape, left, printed_desk, up }
+import ./desks {
+  Desk, Key, ListKey, ctrl_n, ctrl_r, ctrl_t, desk_with, down, escape, left, printed_desk, up,
+}
 import ./edition { Edition }
 import ./feed { Feed }
 import ./helpers {
   Move, Traffic, add, arrest, correct, feed_of, fire, port_shut, replacement, six_died, six_hurt,
   vale, withdraw_paragraph,
 }
-
-const home = "\x1b[H"
 
 // Bookmarks the version that's so many before the newest, and returns to the whole list.
 fn Desk.print(edit self, search: Str, steps_back: Size) {
@@ -34,13 +34,13 @@ fn Desk.selection(edit self) -> Text { ui.highlighted_text(@render()).cut('\n').
 // Returns the first line of each item, going down from the top.
 fn Desk.items(edit self) -> List<Text> {
   var items = List<Text>()
-  _ = @press(home)
+  _ = @press(Key.home.bytes)
   while items.last() != @selection() {
     items.push(@selection())
     _ = @press(down)
   }
 
-  _ = @press(home)
+  _ = @press(Key.home.bytes)
   items
 }
 
@@ -85,7 +85,7 @@ test "Enter opens a fix's story at its newest version, and Esc goes back the way
 
 test "Ctrl-T works while an edition is asked for, and among the damaged lines" {
   var desk = morning_desk()
-  expect desk.press(each(ctrl_n, "\x12") + ctrl_t).contains("6 open fixes")
+  expect desk.press(each(ctrl_n, ctrl_r) + ctrl_t).contains("6 open fixes")
 }
 
 test "the fixes follow the feed, and the selection stays on its fix" {
@@ -118,7 +118,7 @@ test "a ticked fix keeps its place, and is no longer counted anywhere" {
 
   _ = desk.press("{ctrl_t}\t")
   expect desk.items() == expected.filter(line => not line.contains("DONE"))
-  expect desk.press("\t{home} ").contains("5 open fixes, 3 urgent")
+  expect desk.press("\t{Key.home.bytes} ").contains("5 open fixes, 3 urgent")
 }
 
 test "while the done ones are hidden, a tick moves on to the next fix" {
@@ -295,7 +295,7 @@ test "all of a fix can be read, however tall it is, on the way to the next" {
   var desk = Desk.new(feed_of("QUAY", pieces), size: (80, 24))
   top = desk.press("\r{left}{left}b{ctrl_t}")
 
-  (forward, back) = each((down, up), ("\x1b[6~", "\x1b[5~"))
+  (forward, back) = each((down, up), (Key.page_down.bytes, Key.page_up.bytes))
   var seen = copy top, presses = 0
   while desk.selection() == "QUAY  MAIN  Paragraph 1" {
     seen.add(desk.press(forward))
@@ -344,7 +344,7 @@ test "keys that were waiting move among the fixes that had been on the screen" {
   expect desk.render().text().contains("3 open fixes")
 
   // Paragraph 2 was the first, and is now the last.
-  _ = desk.press(each(down, Keystroke.page_down.bytes, Keystroke.end.bytes) + " ")
+  _ = desk.press(each(down, Key.page_down.bytes, Key.end.bytes) + " ")
   expect desk.selection() == "QUAY  MAIN  Paragraph 3  CHANGED AGAIN"
 }
 
@@ -354,7 +354,7 @@ test "a Page Down that was waiting reaches the end of a list that has since lost
   desk.append(feed_of("QUAY", [helpers.withdraw(2, :story)]))
 
   // The last row was the story that may have more, which can't be ticked.
-  expect desk.press("{Keystroke.page_down.bytes} ").contains("3 open fixes")
+  expect desk.press("{Key.page_down.bytes} ").contains("3 open fixes")
 }
 
 test "a Space that was waiting ticks nothing new, though the read closed a paragraph's wordings" {
@@ -472,7 +472,7 @@ fn check_jobs(traffic: Traffic, jobs: [Job]) {
       :tick(_) | :tick_first => {
         if fixes.is_empty() { continue }
         at = if job is :tick(pick) { Int(pick) % fixes.size } else { 0 }
-        _ = desk.press("{home}{down.repeat(at)} ")
+        _ = desk.press("{Key.home.bytes}{down.repeat(at)} ")
         touched = fixes[at].edition
         place = (fixes[at].edition, fixes[at].paragraph)
         if fixes[at].mark == "DONE" {
@@ -527,23 +527,12 @@ fn Desk.expect_same_as_changes(edit self, fixes: [OnScreen]) {
   }
 }
 
-type Press = key(Keystroke) | tab | enter | escape | ctrl_t
-type Typing = List<Press> where it.size <= 6
+// These also hide the done fixes, and leave the list or return to it.
+type FixesKey = Key where ListKey.of(it) is not none or it is :tab | :enter | :escape | :fixes
 
-fn bytes_of(typing: Typing) -> Text {
-  var bytes = ""
-  for press in typing {
-    bytes.add(match press {
-      :key(key) => key.bytes
-      :tab => "\t"
-      :enter => "\r"
-      :escape => escape
-      :ctrl_t => ctrl_t
-    })
-  }
+type Typing = List<FixesKey> where it.size <= 6
 
-  bytes
-}
+fn bytes_of(typing: Typing) -> Text { typing.map(key => key.bytes).join("") }
 
 test "keys that wait on a read make the ticks that they would have made just before it" (
   traffic: Traffic,

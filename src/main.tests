@@ -4,7 +4,7 @@ import extra/tui
 import server/scenarios {
   HostProcess, becomes_true, read_file, run_command, start_command, write_file,
 }
-import ./desks { Keystroke, ctrl_t, down, escape, left }
+import ./desks { ListKey, ctrl_n, ctrl_r, ctrl_t, down, escape, left }
 import ./helpers {
   Traffic, add, arrest, correct, demo_feed, feed_of, fire, port_shut, replacement, roads_shut,
   six_died, six_hurt, vale, withdraw_paragraph,
@@ -504,10 +504,10 @@ type SyncTime = Int where 1 <= it <= 15
 // What can happen while the list of fixes is open.
 type Happening =
   | wait(ms: Gap)
-  | key(Keystroke)
+  | key(ListKey)
   | space_held
   | piece
-  | slow_piece(Keystroke?)
+  | slow_piece(ListKey?)
   | colleague_ticks
   | colleague_prints
 
@@ -561,7 +561,7 @@ type Repeat = Int where 10 <= it <= 200
 type LongSyncTime = Int where 1 <= it <= 400
 
 test "whatever keys keep coming, and however slow the disk, a withdrawal shows in three seconds" (
-  keys: [Keystroke; 3],
+  keys: [ListKey; 3],
   repeat: Repeat,
   sync_time: LongSyncTime,
   lead: Gap,
@@ -718,7 +718,7 @@ test "s saves nothing from the other screens" with scenarios {
   with_desk(() => {
     program = start()
     press(program, "harbour\r", "s save as copy")
-    program.type_text(each("\r", "c", ctrl_t, desks.ctrl_n, "\x12") + "s")
+    program.type_text(each("\r", "c", ctrl_t, ctrl_n, ctrl_r) + "s")
     scenarios.wait(1s)
     expect read_file("copy.txt") is none and not screen(program).contains("save as copy")
   })

@@ -1,5 +1,7 @@
 import ./bookmark_file { Bookmarks }
-import ./desks { Desk, desk_with, down, escape, left, printed_desk, right, up }
+import ./desks {
+  Desk, Key, ctrl_n, ctrl_r, ctrl_t, desk_with, down, escape, left, printed_desk, right, up,
+}
 import ./feed { Dispatch, Feed }
 import ./helpers {
   Traffic, Word, add, arrest, correct, demo_feed, feed_of, fire, port_shut, replacement, six_died,
@@ -163,7 +165,7 @@ test "the list says how much there is to fix, until the bookmark is moved or rem
   marked = "\r{left.repeat(3)}b{escape}"
   expect screen_after("{marked}{escape}").contains("HARBOUR-FIRE  ★ MAIN version 3, 2 to fix")
 
-  ticked = "{marked}{desks.ctrl_t} {down} {escape}"
+  ticked = "{marked}{ctrl_t} {down} {escape}"
   expect screen_after("{ticked}nb").contains("Version 6 went to print. All of it still stands.")
   expect not screen_after("{ticked}cx{escape}").contains("★")
 }
@@ -422,7 +424,7 @@ test "damaged lines are warned of on every screen, and Ctrl-R lists them" {
   expect desk.render().text().contains("1 line of the feed couldn't be read")
   story = desk.press("\r")
   expect story.contains("couldn't be read") and story.contains("INCOMPLETE: missing piece 7")
-  expect desk.press("\x12").contains(`Line 14  a correction needs "piece" and "paragraph"`)
+  expect desk.press(ctrl_r).contains(`Line 14  a correction needs "piece" and "paragraph"`)
   expect desk.press(escape).contains("Ferries")
 }
 
@@ -432,37 +434,16 @@ test "Tab lists only the stories that went to print" {
   expect screen.contains("1 of 4 stories, printed only  1 printed story to fix")
   expect screen_after("{marked}\t\t").contains("4 of 4 stories")
 
-  ticked = "{marked}{desks.ctrl_t} {down} {escape}"
+  ticked = "{marked}{ctrl_t} {down} {escape}"
   expect screen_after("{ticked}\t\rcx{escape}").contains("No story matches.")
 }
 
-table Stroke | keys: Str {
-  enter      | "\r"
-  back       | "\x1b"
-  tab        | "\t"
-  up         | "\x1b[A"
-  down       | "\x1b[B"
-  page_down  | "\x1b[6~"
-  left       | "\x1b[D"
-  right      | "\x1b[C"
-  bookmark   | "b"
-  changes    | "c"
-  remove     | "x"
-  newest     | "n"
-  save_copy  | "s"
-  damage     | "\x12"
-  edition    | "\x0e"
-  fixes      | "\x14"
-  tick       | " "
-  search     | "night"
-}
-
 // `feed` replaces the file with that many of the demo's lines, so it both grows and shrinks.
-type Step = press(Stroke) | feed(u8)
+type Step = press(Key) | feed(u8)
 
 fn Desk.take_step(edit self, step: Step) -> Text {
   match step {
-    :press(stroke) => @press(stroke.keys)
+    :press(key) => @press(key.bytes)
     :feed(count) => {
       lines = demo_feed.split('\n').map(line => copy line)
       @state.set_feed(Feed.read(lines.first_items(Int(count) % lines.size).join("\n")))
@@ -471,12 +452,10 @@ fn Desk.take_step(edit self, step: Step) -> Text {
   }
 }
 
-test "whatever is pressed, withdrawn text is only ever shown under its label" (
-  strokes: List<Stroke>,
-) {
+test "whatever is pressed, withdrawn text is only ever shown under its label" (keys: List<Key>) {
   var desk = Desk.new(size: (200, 60))
-  for stroke in strokes.first_items(40) {
-    screen = desk.press(stroke.keys)
+  for key in keys.first_items(40) {
+    screen = desk.press(key.bytes)
     if screen.contains("watchman") or screen.contains("Transport minister") {
       expect desk.state.reading is not none or desk.state.checklist is not none
       expect screen.contains("WITHDRAWN by")
@@ -545,7 +524,7 @@ fn check_every_page(pieces: [Piece]) {
     changes = desk.press("b")
     expect changes.contains("Version {number} went to print.")
     expect_labels(changes, withdrawn)
-    expect_labels(desk.press(desks.ctrl_t), withdrawn)
+    expect_labels(desk.press(ctrl_t), withdrawn)
     _ = desk.press("{escape}{escape}{left}")
   }
 
@@ -819,7 +798,7 @@ test "each file is followed if it has every piece so far, and otherwise every sc
 
     desk.state.set_feed(file)
     expect desk.state.feed.dispatches == expected.dispatches
-    for keys in [escape.repeat(5), "\r", "\r", "{escape}c", "\x14", "\x12", "\x0e"] {
+    for keys in [escape.repeat(5), "\r", "\r", "{escape}c", ctrl_t, ctrl_r, ctrl_n] {
       screen = desk.press(keys)
       for phrase in [
         "has lost pieces",
@@ -848,8 +827,8 @@ table Choice    | keys: Text {
   forward       | right
   newest        | "n"
   reopen        | escape.repeat(3) + "\r"
-  open_from_fix | desks.ctrl_t + "\r"
-  visit_fixes   | desks.ctrl_t + escape
+  open_from_fix | ctrl_t + "\r"
+  visit_fixes   | ctrl_t + escape
 }
 
 type Choices = List<Choice> where it.size <= 4
@@ -866,7 +845,7 @@ test "keys that wait on a read bookmark what they would have just before it" (
   var saves = List<Bookmarks>()
   for is_late in [false, true] {
     var desk = desk_with(pieces[..1])
-    _ = desk.press("\rb{escape}{desks.ctrl_n}web\r")
+    _ = desk.press("\rb{escape}{ctrl_n}web\r")
     _ = desk.receive(pieces[1..seen])
     _ = desk.press(before.map(each => each.keys).join(""))
     if is_late { desk.append(feed_of("QUAY", pieces[seen..])) }
