@@ -44,7 +44,11 @@ pub table Key | bytes: Str {
 }
 
 // The keys that move or tick in the list of fixes.
-pub type ListKey = Key where it is :space | :up | :down | :home | :end | :page_up | :page_down
+pub const list_keys: List<Key> = [:space, :up, :down, :home, :end, :page_up, :page_down]
+
+// Returns the bytes of the key that a generated number picks. A type with a `where` wouldn't do,
+// since a long list of its keys is seldom drawn.
+pub fn pick_key(keys: [Key], pick: u8) -> Str { keys[Int(pick) % keys.size].bytes }
 
 // `contents` and `saved` stand in for the feed's file and the bookmarks'.
 pub data Desk {

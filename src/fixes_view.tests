@@ -1,6 +1,7 @@
 import ./bookmark_file { Bookmarks }
 import ./desks {
-  Desk, Key, ListKey, ctrl_n, ctrl_r, ctrl_t, desk_with, down, escape, left, printed_desk, up,
+  Desk, Key, ctrl_n, ctrl_r, ctrl_t, desk_with, down, escape, left, list_keys, pick_key,
+  printed_desk, up,
 }
 import ./edition { Edition }
 import ./feed { Feed }
@@ -527,12 +528,12 @@ fn Desk.expect_same_as_changes(edit self, fixes: [OnScreen]) {
   }
 }
 
-// These also hide the done fixes, and leave the list or return to it.
-type FixesKey = Key where ListKey.of(it) is not none or it is :tab | :enter | :escape | :fixes
+// The first four hide the done fixes, and leave the list or return to it.
+const fixes_keys: List<Key> = [Key.tab, :enter, :escape, :fixes] + list_keys
 
-type Typing = List<FixesKey> where it.size <= 6
+type Typing = List<u8> where it.size <= 6
 
-fn bytes_of(typing: Typing) -> Text { typing.map(key => key.bytes).join("") }
+fn bytes_of(typing: Typing) -> Text { typing.map(pick => pick_key(fixes_keys, pick)).join("") }
 
 test "keys that wait on a read make the ticks that they would have made just before it" (
   traffic: Traffic,

@@ -4,7 +4,7 @@ import extra/tui
 import server/scenarios {
   HostProcess, becomes_true, read_file, run_command, start_command, write_file,
 }
-import ./desks { ListKey, ctrl_n, ctrl_r, ctrl_t, down, escape, left }
+import ./desks { ctrl_n, ctrl_r, ctrl_t, down, escape, left, list_keys, pick_key }
 import ./helpers {
   Traffic, add, arrest, correct, demo_feed, feed_of, fire, port_shut, replacement, roads_shut,
   six_died, six_hurt, vale, withdraw_paragraph,
@@ -504,10 +504,10 @@ type SyncTime = Int where 1 <= it <= 15
 // What can happen while the list of fixes is open.
 type Happening =
   | wait(ms: Gap)
-  | key(ListKey)
+  | key(pick: u8)
   | space_held
   | piece
-  | slow_piece(ListKey?)
+  | slow_piece(pick: u8?)
   | colleague_ticks
   | colleague_prints
 
@@ -529,11 +529,11 @@ test "whatever happens, the list of fixes soon shows what a desk that's just sta
     for happening in shift {
       match happening {
         :wait(ms) => scenarios.wait(1ms * ms)
-        :key(key) => mine.type_text(key.bytes)
+        :key(pick) => mine.type_text(pick_key(list_keys, pick))
         :space_held => hold_space(mine, 1s)
         :piece => if unsent.pop() is some(sent) { send(sent) }
-        :slow_piece(key) => {
-          keys = if key is some(typed) { typed.bytes } else { "" }
+        :slow_piece(pick) => {
+          keys = if pick is some(typed) { pick_key(list_keys, typed) } else { "" }
           if unsent.pop() is some(sent) { type_during_read(mine, [sent], keys) }
           scenarios.set_disk_fault(:slow(1ms * sync_time), optional: true)
         }
@@ -561,7 +561,7 @@ type Repeat = Int where 10 <= it <= 200
 type LongSyncTime = Int where 1 <= it <= 400
 
 test "whatever keys keep coming, and however slow the disk, a withdrawal shows in three seconds" (
-  keys: [ListKey; 3],
+  picks: [u8; 3],
   repeat: Repeat,
   sync_time: LongSyncTime,
   lead: Gap,
@@ -573,7 +573,7 @@ test "whatever keys keep coming, and however slow the disk, a withdrawal shows i
     sent_at = 5 * lead / repeat
     for at in 0..sent_at + 3000 / repeat {
       if at == sent_at { send(withdraw_paragraph(3, 1, 3)) }
-      program.type_text(keys[at % 3].bytes)
+      program.type_text(pick_key(list_keys, picks[at % 3]))
       scenarios.wait(1ms * repeat)
     }
 
