@@ -1,30 +1,14 @@
-import ./bookmark { Bookmark }
-import ./bookmark_file { Entry }
-import ./fix { Fix }
 import ./fix_layout
-import ./gist { Gist }
 import ./helpers {
   add, correct, port_shut, replacement, six_died, vale, withdraw, withdraw_paragraph,
 }
 import ./piece { Piece }
-import ./printing { Printing }
+import ./printing { fixes_after }
 
-// Returns the fix to the last printed paragraph, once it has been ticked after so many later
-// pieces.
-fn last_fix(printed: List<Text>, later: [Piece], ticked_after: Size = 0) -> Fix? {
-  flash = add(1, printed)
-  var entry = Entry { mark: Bookmark.new(Story.assemble([flash]), 1) }
-  for owed in Printing.new("MAIN", entry, Story.assemble([flash] + later[..ticked_after])).fixes {
-    entry.ticks[owed.change.index] = Gist.new(owed)
-  }
-
-  fixes = Printing.new("MAIN", entry, Story.assemble([flash] + later)).fixes
-  fixes.first_where(owed => owed.change.index == printed.size - 1)
-}
-
-// Returns the lines of that fix, apart from the printed text.
+// Returns the lines of the fix to the last printed paragraph, apart from the printed text.
 fn shown(printed: List<Text>, later: [Piece]) -> List<Text> {
-  owed = last_fix(printed, later) else return []
+  fixes = fixes_after(printed, later)
+  owed = fixes.first_where(each => each.change.index == printed.size - 1) else return []
   dispatch = helpers.dispatch_of([add(1, printed)] + later)
   fix_layout.label_lines(owed, dispatch) + fix_layout.text_lines(owed, dispatch)[1..]
 }
@@ -105,12 +89,12 @@ test "a tick outlasts a replacement that carries a corrected part, but not one t
   ticked = [split, correct(3, 2, 2, "Two people died.")]
   toll = each("Two people died.", "Ten people died.")
   later = ticked[..] + [replacement(4, none, [port_shut, toll, vale])]
-  expect last_fix(whole, later, ticked_after: 2)?.is_open() == (toll != "Two people died.")
+  expect fixes_after(whole, later, ticked_after: 2)[0].is_open() == (toll != "Two people died.")
 }
 
 test "each part's withdrawal opens the fix again" {
   later = [split, withdraw_paragraph(3, 2, 2), withdraw_paragraph(4, 2, 3)]
-  expect last_fix(whole, later, ticked_after: 2)?.progress == :changed_again
+  expect fixes_after(whole, later, ticked_after: 2)[0].progress == :changed_again
   expect shown(whole, later)[..2] == ["WITHDRAWN by piece 3", "WITHDRAWN by piece 4"]
 }
 
@@ -120,6 +104,6 @@ test "the words of a correction are followed too, since the desk may have run it
     replacement(3, none, [port_shut, six_died]),
     correct(4, 3, 2, "Nobody died."),
   ]
-  expect last_fix(["{port_shut} Two people died."], later, ticked_after: 2)?.progress
+  expect fixes_after(["{port_shut} Two people died."], later, ticked_after: 2)[0].progress
     == :changed_again
 }

@@ -1,14 +1,11 @@
 // A model of a wire that moves sentences among paragraphs without changing a word, and then
 // corrects or withdraws one paragraph. It knows which sentences were printed where.
-import ./bookmark { Bookmark }
-import ./bookmark_file { Entry }
 import ./fix { Fix }
 import ./fix_layout
-import ./gist { Gist }
 import ./helpers { add, correct, replacement, withdraw_paragraph }
-import ./piece { Piece }
+import ./piece { Address, Piece }
 import ./plain_copy { PlainCopy }
-import ./printing { Printing }
+import ./printing { fixes_after }
 import ./reading { Reading }
 import ./story { Story }
 
@@ -63,14 +60,10 @@ fn Wire.reflow(edit self, step: Reflow, pick: u8) {
   @pieces.push(replacement(@pieces.size + 1, none, @texts()))
 }
 
-fn fixes_of(entry: Entry, pieces: [Piece]) -> List<Fix> {
-  Printing.new("MAIN", entry, Story.assemble(pieces)).fixes
-}
-
 // True if the desk has taken the printed paragraph to go on as one with any of these sentences.
-fn has_become(mark: Bookmark, index: Size, sentences: [Int], story: Story) -> Bool {
+fn has_become(index: Size, sentences: [Int], story: Story) -> Bool {
   story.paragraphs.any(each => {
-    each.wordings()[0].address == mark.paragraphs[index].address
+    each.wordings()[0].address == Address { piece: 1, paragraph: index + 1 }
       and each.wordings()
         .any(wording => sentences.any(one => wording.text.contains(text_of([one]))))
   })
@@ -85,14 +78,11 @@ test "a notice opens an urgent fix for each printed paragraph that it has words 
   for at, length in lengths { wire.write(at, length) }
   printed = copy wire.paragraphs
   wire.pieces.push(add(1, wire.texts()))
-  var entry = Entry { mark: Bookmark.new(Story.assemble(wire.pieces), 1) }
   for (step, pick) in steps { wire.reflow(step, pick) }
 
   // Moving words is never urgent.
-  for owed in fixes_of(entry, wire.pieces) {
-    expect not owed.is_urgent()
-    entry.ticks[owed.change.index] = Gist.new(owed)
-  }
+  ticked = fixes_after(wire.pieces[0].action.texts(), wire.pieces[1..])
+  expect ticked.all(owed => not owed.is_urgent())
 
   (last, number) = (wire.pieces.size, wire.pieces.size + 1)
   for at, named in wire.paragraphs {
@@ -100,21 +90,22 @@ test "a notice opens an urgent fix for each printed paragraph that it has words 
       ("CORRECTED", correct(number, last, at + 1, "Nobody died.")),
       ("WITHDRAWN", withdraw_paragraph(number, last, at + 1)),
     ] {
-      check_notice(entry, printed, wire.pieces + [notice], named, "{label} by piece {number}")
+      check_notice(ticked, printed, wire.pieces + [notice], named, "{label} by piece {number}")
     }
   }
 }
 
-fn check_notice(entry: Entry, printed: [List<Int>], pieces: [Piece], named: [Int], label: Str) {
+// `ticked` has the fixes from just before the notice, which is the last piece.
+fn check_notice(ticked: [Fix], printed: [List<Int>], pieces: [Piece], named: [Int], label: Str) {
   dispatch = helpers.dispatch_of(pieces)
   var open = Reading.new(dispatch)
   open.show_version(1)
   saved = PlainCopy.new(open.shown, dispatch).paragraphs
-  fixes = fixes_of(entry, pieces)
+  fixes = fixes_after(pieces[0].action.texts(), pieces[1..], ticked_after: pieces.size - 2)
   for index, sentences in printed {
     found = fixes.first_where(each => each.change.index == index)
     if not sentences.any(each => named.has(each)) {
-      if not has_become(entry.mark, index, named, dispatch.story) {
+      if not has_become(index, named, dispatch.story) {
         expect found?.is_urgent() != true and saved.has(text_of(sentences))
       }
 
@@ -123,7 +114,8 @@ fn check_notice(entry: Entry, printed: [List<Int>], pieces: [Piece], named: [Int
 
     owed = found else panic("there's no fix")
     expect owed.is_urgent()
-    expect owed.progress == if entry.ticks.has(index) { :changed_again } else { :open }
+    was_ticked = ticked.any(each => each.change.index == index)
+    expect owed.progress == if was_ticked { :changed_again } else { :open }
     expect fix_layout.label_lines(owed, dispatch).any(line => line.contains(label))
 
     is_corrected = label.starts_with("CORRECTED")

@@ -178,12 +178,11 @@ test "a withdrawal follows its paragraph through a rewording" {
 type Breaks = List<Bool> where 1 <= it.size <= 6
 type Layout = List<Breaks> where 1 <= it.size <= 4
 
-// Returns a paragraph in the parts that these breaks make. No other paragraph has its words.
-fn parts_of(paragraph: Size, breaks: [Bool]) -> List<Text> {
+// Returns a paragraph's parts, from its sentences and whether it's broken before each.
+fn parts_of(sentences: [(Text, Bool)]) -> List<Text> {
   var parts = List<Text>()
-  for index, is_break in breaks {
-    sentence = "Topic{paragraph}x{index} detail{paragraph}x{index}."
-    if index == 0 or is_break {
+  for (sentence, is_break) in sentences {
+    if parts.is_empty() or is_break {
       parts.push(sentence)
     } else {
       parts[parts.size - 1] += " {sentence}"
@@ -193,12 +192,19 @@ fn parts_of(paragraph: Size, breaks: [Bool]) -> List<Text> {
   parts
 }
 
+// Returns the parts of each paragraph. No two sentences have a word in common.
+fn unlike_paragraphs(layout: Layout) -> List<List<Text>> {
+  List.filled_by(layout.size, paragraph => parts_of(List.filled_by(layout[paragraph].size, at => {
+    ("Topic{paragraph}x{at} detail{paragraph}x{at}.", layout[paragraph][at])
+  })))
+}
+
 test "a withdrawal takes out all the parts that its paragraph was split into, and no others" (
   layout: Layout,
   pick: u8,
   is_for_story: Bool,
 ) {
-  parts = List.filled_by(layout.size, index => parts_of(index, layout[index]))
+  parts = unlike_paragraphs(layout)
   sent = [
     add(1, parts.map(each => each.join(" "))),
     replacement(2, if is_for_story { none } else { 1 }, parts.flat_map(each => each)),
@@ -220,7 +226,7 @@ test "a correction says CHECK if its paragraph had been split in any way, and on
   pick: u8,
   is_for_story: Bool,
 ) {
-  parts = List.filled_by(layout.size, index => parts_of(index, layout[index]))
+  parts = unlike_paragraphs(layout)
   all_parts = parts.flat_map(each => each)
   first = add(1, parts.map(each => each.join(" ")))
   split = replacement(3, if is_for_story { none } else { 1 }, all_parts)
@@ -245,19 +251,12 @@ type Clauses = List<Clause> where 1 <= it.size <= 4
 type Splitting = List<Clauses> where 1 <= it.size <= 3
 
 // Returns a paragraph in the parts that it has after this many replacements.
-fn parts_after(round: Int, paragraph: Size, clauses: [Clause]) -> List<Text> {
-  var parts = List<Text>()
-  for index, clause in clauses {
+fn alike_paragraph(round: Int, paragraph: Size, clauses: [Clause]) -> List<Text> {
+  parts_of(List.filled_by(clauses.size, at => {
+    clause = clauses[at]
     padding = if clause.is_long { " in the old harbour town" } else { "" }
-    sentence = "Item{paragraph}x{index} was {clause.likeness.name}{padding}."
-    if index == 0 or clause.round <= round {
-      parts.push(sentence)
-    } else {
-      parts[parts.size - 1] += " {sentence}"
-    }
-  }
-
-  parts
+    ("Item{paragraph}x{at} was {clause.likeness.name}{padding}.", clause.round <= round)
+  }))
 }
 
 // `cut` has the paragraphs that the replacements leave out, which a part may be taken to continue.
@@ -267,14 +266,14 @@ test "a notice reaches every part, however many replacements made it and whateve
   is_corrected_first: Bool,
   is_for_story: Bool,
 ) {
-  whole = parts_after(0, 0, named)[0]
+  whole = alike_paragraph(0, 0, named)[0]
   others = cut else []
   flash = [if is_corrected_first { "Wrong." } else { whole }]
-    + List.filled_by(others.size, index => parts_after(0, index + 1, others[index])[0])
+    + List.filled_by(others.size, index => alike_paragraph(0, index + 1, others[index])[0])
   var sent: List<Piece> = [add(1, flash), add(2, ["Roads are shut."])]
   if is_corrected_first { sent.push(correct(3, 1, 1, whole)) }
   for round in 1..=3 {
-    parts = parts_after(round, 0, named)
+    parts = alike_paragraph(round, 0, named)
     sent.push(
       if is_for_story {
         replacement(3 + round, none, parts + ["Roads are shut."])
@@ -293,7 +292,7 @@ test "a notice reaches every part, however many replacements made it and whateve
     expect Story.assemble(corrected).says_check()
   }
 
-  if parts_after(3, 0, named).size == 1 { expect not Story.assemble(corrected).says_check() }
+  if alike_paragraph(3, 0, named).size == 1 { expect not Story.assemble(corrected).says_check() }
 }
 
 test "a paragraph that repeats withdrawn text loses its parts if it's withdrawn itself" {
