@@ -123,3 +123,19 @@ pub fn Desk.forget_bookmarks(edit self) {
   @saved = Bookmarks {}
   @state.set_bookmarks(@saved)
 }
+
+// Returns the first line of what's selected.
+pub fn Desk.selection(edit self) -> Text { ui.highlighted_text(@render()).cut('\n').0.trim() }
+
+// Returns the first line of each item, going down from the top.
+pub fn Desk.items(edit self) -> List<Text> {
+  var items = List<Text>()
+  _ = @press(Key.home.bytes)
+  while items.last() != @selection() {
+    items.push(@selection())
+    _ = @press(down)
+  }
+
+  _ = @press(Key.home.bytes)
+  items
+}

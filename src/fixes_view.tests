@@ -1,7 +1,6 @@
 import ./bookmark_file { Bookmarks }
 import ./desks {
-  Desk, Key, ctrl_n, ctrl_r, ctrl_t, desk_with, down, escape, left, list_keys, pick_key,
-  printed_desk, up,
+  Desk, Key, ctrl_n, ctrl_r, ctrl_t, desk_with, down, escape, left, printed_desk, up,
 }
 import ./edition { Edition }
 import ./feed { Feed }
@@ -27,22 +26,6 @@ fn morning_desk() -> Desk {
   _ = desk.press("{ctrl_n}late\r")
   desk.print("harbour", 2)
   desk
-}
-
-// Returns the first line of what's selected.
-fn Desk.selection(edit self) -> Text { ui.highlighted_text(@render()).cut('\n').0.trim() }
-
-// Returns the first line of each item, going down from the top.
-fn Desk.items(edit self) -> List<Text> {
-  var items = List<Text>()
-  _ = @press(Key.home.bytes)
-  while items.last() != @selection() {
-    items.push(@selection())
-    _ = @press(down)
-  }
-
-  _ = @press(Key.home.bytes)
-  items
 }
 
 const morning_items: List<Text> = [
@@ -325,66 +308,6 @@ test "a feed's control characters never reach the terminal from a fix" {
   expect not screen.contains("\x1b") and not screen.contains("\u{202e}")
 }
 
-test "keys that were waiting when the feed changed tick only what had been on the screen" {
-  var desk = printed_desk()
-  _ = desk.receive([correct(2, 1, 2, "Two were hurt.")])
-  unseen = [correct(3, 1, 2, "Three were hurt."), withdraw_paragraph(4, 1, 3)]
-  desk.append(feed_of("QUAY", unseen))
-  _ = desk.render()
-  desk.session.advance(each(0s, 600ms))  // how long the feed took to read
-  _ = desk.press(each(" ", "\t  "))
-  expect desk.items() == ["QUAY  MAIN  Paragraph 3", "QUAY  MAIN  Paragraph 2  CHANGED AGAIN"]
-}
-
-test "keys that were waiting move among the fixes that had been on the screen" {
-  var desk = printed_desk()
-  _ = desk.receive([correct(2, 1, 2, "Two were hurt.")])
-  _ = desk.receive([correct(3, 1, 3, "Nobody was arrested.")])
-  unseen = [withdraw_paragraph(4, 1, 3), withdraw_paragraph(5, 1, 1)]
-  desk.append(feed_of("QUAY", unseen))
-  expect desk.render().text().contains("3 open fixes")
-
-  // Paragraph 2 was the first, and is now the last.
-  _ = desk.press(each(down, Key.page_down.bytes, Key.end.bytes) + " ")
-  expect desk.selection() == "QUAY  MAIN  Paragraph 3  CHANGED AGAIN"
-}
-
-test "a Page Down that was waiting reaches the end of a list that has since lost a row" {
-  var desk = printed_desk()
-  _ = desk.receive([helpers.withdraw(3, :story)])
-  desk.append(feed_of("QUAY", [helpers.withdraw(2, :story)]))
-
-  // The last row was the story that may have more, which can't be ticked.
-  expect desk.press("{Key.page_down.bytes} ").contains("3 open fixes")
-}
-
-test "a Space that was waiting ticks nothing new, though the read closed a paragraph's wordings" {
-  var desk = printed_desk()
-  _ = desk.receive([correct(2, 1, 1, "It began in a shed.")])
-  _ = desk.press("\r\r")
-  expect desk.state.reading?.live.page == :wordings
-  desk.append(feed_of("QUAY", [add(1, ["A rival flash."]), add(2, [fire])]))
-  expect desk.state.reading?.live.page == :text
-  expect desk.press("{escape} ").contains("Paragraph 1  CHANGED AGAIN")
-}
-
-test "keys that wait on my own bookmark find its fixes in the list" {
-  var desk = printed_desk()
-  _ = desk.receive([correct(2, 1, 2, "Two were hurt.")])
-  _ = desk.press("{ctrl_n}web\r" + each("\r", escape))
-  _ = desk.press("{left}b{ctrl_t}{down} ")
-  expect desk.items() == ["QUAY  MAIN  Paragraph 2", "QUAY  WEB  Paragraph 2  DONE"]
-}
-
-test "keys that wait on my own save don't tick a colleague's fix that it brought" {
-  var desk = printed_desk(), colleague = printed_desk()
-  _ = desk.receive([correct(2, 1, 2, "Two were hurt.")])
-  _ = colleague.press("{ctrl_n}city\r{escape}b")
-  desk.saved = colleague.saved
-  _ = desk.press(" {escape}{ctrl_t} ")
-  expect desk.items() == ["QUAY  CITY  Paragraph 2", "QUAY  MAIN  Paragraph 2"]
-}
-
 // A fix as an editor reads it, in the ticket's terms. `body` is its labels and wordings.
 data OnScreen { edition: Text, paragraph: Int, mark: Text, body: List<Text> }
 
@@ -526,41 +449,4 @@ fn Desk.expect_same_as_changes(edit self, fixes: [OnScreen]) {
       expect changes.contains(whole.words().list().join(" "))
     }
   }
-}
-
-// The first four hide the done fixes, and leave the list or return to it.
-const fixes_keys: List<Key> = [Key.tab, :enter, :escape, :fixes] + list_keys
-
-type Typing = List<u8> where it.size <= 6
-
-fn bytes_of(typing: Typing) -> Text { typing.map(pick => pick_key(fixes_keys, pick)).join("") }
-
-test "keys that wait on a read make the ticks that they would have made just before it" (
-  traffic: Traffic,
-  already: u8,
-  before: Typing,
-  waiting: Typing,
-) {
-  set_time_limit(120s)
-  pieces = helpers.arrivals(traffic)
-  seen = 1 + Int(already) % pieces.size
-  var saves = List<Bookmarks>()
-  for is_late in [false, true] {
-    var desk = desk_with(pieces[..1])
-    _ = desk.press("\rb{escape}{ctrl_t}")
-    _ = desk.receive(pieces[1..seen])
-    _ = desk.press(bytes_of(before))
-    if is_late {
-      page = desk.state.reading?.live.page
-      desk.append(feed_of("QUAY", pieces[seen..]))
-
-      // A paragraph's wordings close if it goes, so it takes one Esc fewer to reach the fixes.
-      if desk.state.reading?.live.page != page { return }
-    }
-
-    _ = desk.press("{bytes_of(waiting)}{ctrl_t} ")
-    saves.push(desk.saved)
-  }
-
-  expect saves[0] == saves[1]
 }

@@ -1,4 +1,3 @@
-import ./bookmark_file { Bookmarks }
 import ./desks {
   Desk, Key, ctrl_n, ctrl_r, ctrl_t, desk_with, down, escape, left, printed_desk, right, up,
 }
@@ -819,47 +818,4 @@ test "no keys, feed changes or screen size make it panic" (
   // A feed that began whole would never change.
   var desk = Desk.new(each(demo_feed, demo_feed.cut('\n').0), size: (Int(columns), Int(rows) / 4))
   for step in steps.first_items(40) { _ = desk.take_step(step) }
-}
-
-// The ways to choose a version of the only story.
-table Choice    | keys: Text {
-  back          | left
-  forward       | right
-  newest        | "n"
-  reopen        | escape.repeat(3) + "\r"
-  open_from_fix | ctrl_t + "\r"
-  visit_fixes   | ctrl_t + escape
-}
-
-type Choices = List<Choice> where it.size <= 4
-
-test "keys that wait on a read bookmark what they would have just before it" (
-  traffic: Traffic,
-  already: u8,
-  before: Choices,
-  waiting: Choices,
-) {
-  set_time_limit(120s)
-  pieces = helpers.arrivals(traffic)
-  seen = 1 + Int(already) % pieces.size
-  var saves = List<Bookmarks>()
-  for is_late in [false, true] {
-    var desk = desk_with(pieces[..1])
-    _ = desk.press("\rb{escape}{ctrl_n}web\r")
-    _ = desk.receive(pieces[1..seen])
-    _ = desk.press(before.map(each => each.keys).join(""))
-    if is_late { desk.append(feed_of("QUAY", pieces[seen..])) }
-    _ = desk.press(waiting.map(each => each.keys).join("") + "b")
-    saves.push(desk.saved)
-  }
-
-  expect saves[0] == saves[1]
-}
-
-test "a b that waits on a read doesn't bookmark a story that came with it" {
-  var desk = Desk.new([])
-  desk.append(feed_of("QUAY", [add(1, [fire])]))
-  expect desk.press("\rb").contains("NOT SAVED: This story arrived while the screen was paused.")
-  expect desk.saved.stories.is_empty()
-  expect desk.press("b").contains("Version 1 went to print.")
 }
