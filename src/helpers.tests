@@ -133,3 +133,28 @@ fn place_of(address: Address) -> Text {
 pub fn dispatch_of(pieces: [Piece]) -> Dispatch { Feed.read(feed_of("QUAY", pieces)).dispatches[0] }
 
 pub const demo_feed: [u8] = embed "../demo/day.jsonl"
+
+// Returns the texts that withdrawals name, going by the pieces alone.
+pub fn named_texts(pieces: [Piece]) -> List<Text> {
+  var named = List<Text>()
+  for sent in pieces {
+    for index, text in sent.action.texts() {
+      is_named = pieces.any(notice => match notice.action {
+        :withdraw(:story) => sent.number < notice.number
+        :withdraw(:piece(number)) => number == sent.number
+        :withdraw(:paragraph(at)) => at.piece == sent.number and at.paragraph == index + 1
+        else => false
+      })
+
+      if is_named { named.push(text) }
+    }
+  }
+
+  named
+}
+
+// Gives two of the words a second sentence, which is another of them.
+pub fn with_joins(pieces: [Piece]) -> List<Piece> {
+  lines = feed_of("TREES", pieces).replace("cedar", "cedar. ash").replace("elm", "elm. birch")
+  Feed.read(lines).dispatches[0].pieces
+}

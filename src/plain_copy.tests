@@ -1,14 +1,13 @@
-import ./feed { Feed }
+import ./desks { Desk, left }
 import ./helpers {
-  add, arrest, correct, fire, port_shut, replacement, roads_shut, six_died, six_hurt, vale,
-  withdraw_paragraph,
+  Traffic, add, arrest, correct, feed_of, fire, named_texts, port_shut, replacement, roads_shut,
+  six_died, six_hurt, vale, with_joins, withdraw_paragraph,
 }
 import ./piece { Piece }
 import ./reading { Reading }
 
 fn copy_of(pieces: [Piece], version: Int) -> PlainCopy {
-  feed = Feed.read(helpers.feed_of("QUAY", pieces))
-  var open = Reading.new(feed.dispatches[0])
+  var open = Reading.new(helpers.dispatch_of(pieces))
   open.show_version(version)
   PlainCopy.new(open.shown, open.dispatch)
 }
@@ -127,4 +126,45 @@ test "a longer sentence after a dateline is saved, as it was sent" {
   added: Text = each(brother, brother.replace("\u{ad}", ""))
   pieces = [add(1, [port_shut, vale]), withdraw_paragraph(2, 1, 2), add(3, [added])]
   expect copy_of(pieces, 3).paragraphs == [port_shut, added]
+}
+
+// Returns what an editor would take from the screen by hand, if each text fits on one row.
+fn stripped_by_hand(screen: Str) -> List<Text> {
+  var texts = List<Text>()
+  for item in screen.cut_text("Enter wordings").0.split('#').list()[1..] {
+    rows = (item.cut(' ').1 else "").trim().lines()
+    text = rows[rows.size - 1].trim()
+    if item.contains("WITHDRAWN") or text.starts_with("[") { continue }
+    texts.push(text.trim_suffix(" [corrected]").trim_suffix(" [reworded]"))
+  }
+
+  texts
+}
+
+fn check_every_copy(pieces: [Piece]) {
+  var desk = Desk.new(feed_of("TREES", pieces), size: (200, 120))
+  var screen = desk.press("\r")
+  for _ in 0..desk.state.feed.dispatches[0].pieces.size {
+    open = desk.state.reading?.live else panic("the story has closed")
+    made = PlainCopy.new(open.shown, open.dispatch)
+    expect made.paragraphs == stripped_by_hand(screen)
+    for text in named_texts(pieces) {
+      expect not made.paragraphs.any(each => each == text or each.split_text(". ").has(text))
+    }
+
+    for warning in ["EARLIER VERSION", "INCOMPLETE", "CHECK"] {
+      expect made.heading.filter(line => line.contains(warning))
+        == screen.lines().filter(row => row.contains(warning)).map(row => copy row.trim())
+    }
+
+    screen = desk.press(left)
+  }
+}
+
+test "each version's copy has the screen's text and warnings, and nothing that's withdrawn" (
+  traffic: Traffic,
+) {
+  set_time_limit(120s)
+  pieces = helpers.arrivals(traffic)
+  check_every_copy(each(pieces, with_joins(pieces)))
 }

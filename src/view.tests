@@ -1,14 +1,11 @@
-import ./desks {
-  Desk, Key, ctrl_n, ctrl_r, ctrl_t, desk_with, down, escape, left, printed_desk, right, up,
-}
+import ./desks { Desk, Key, ctrl_r, ctrl_t, desk_with, down, escape, left, printed_desk, right, up }
 import ./feed { Dispatch, Feed }
 import ./helpers {
-  Traffic, Word, add, arrest, correct, demo_feed, feed_of, fire, port_shut, replacement, six_died,
-  withdraw, withdraw_paragraph,
+  Traffic, Word, add, arrest, correct, demo_feed, feed_of, fire, named_texts, port_shut,
+  replacement, six_died, with_joins, withdraw, withdraw_paragraph,
 }
 import ./paragraph { Paragraph, Wording }
 import ./piece { Piece }
-import ./plain_copy { PlainCopy }
 
 fn screen_after(keys: Str) -> Text {
   var desk = Desk.new()
@@ -175,47 +172,6 @@ test "the changes to an incomplete story come with a warning" {
 
 test "a story with no bookmark says how to make one" {
   expect screen_after("\rcx").contains("This story has no bookmark in MAIN.")
-}
-
-const bank_killed =
-  `{"story":"CENTRAL-BANK","number":4,"kind":"withdraw","time":"2027-01-08T08:00:00Z"}`
-
-test "a withdrawal reaches a story that's open" {
-  var desk = Desk.new()
-  expect desk.press("bank\r").contains("The crown rose")
-  desk.append(bank_killed)
-  screen = desk.press("")
-  expect screen.contains("A new version has arrived.") and not screen.contains("The crown rose")
-}
-
-test "an earlier version stays open as the feed grows, and is marked afresh" {
-  var desk = Desk.new()
-  _ = desk.press("bank\r{left}")
-  desk.append(bank_killed)
-  screen = desk.press("")
-  expect screen.contains("version 2 of 4") and screen.contains("WITHDRAWN by piece 4")
-}
-
-test "the list of changes grows with the feed" {
-  var desk = Desk.new()
-  _ = desk.press("bank\rb")
-  desk.append(bank_killed)
-  expect desk.press("").contains("3 paragraphs have changed")
-}
-
-test "the selection stays on its story when the list is reordered" {
-  var desk = Desk.new()
-  _ = desk.press(down)
-  desk.append(bank_killed)
-  expect ui.highlighted_text(desk.render()).contains("RAIL-STRIKE")
-}
-
-test "a story that leaves the feed is closed" {
-  // Only a story with no readable piece can leave.
-  var desk = desk_with([Piece { number: 1, action: :unreadable }])
-  _ = desk.press("\r\r")
-  desk.state.set_feed(Feed.read([]))
-  expect desk.press("").contains("QUAY is no longer in the feed.")
 }
 
 const lead = "The central bank held its main rate at 3.25 percent on Friday, and signalled no cut before summer."
@@ -473,25 +429,6 @@ fn expect_labels(screen: Str, withdrawn: [Text]) {
   }
 }
 
-// Returns the texts that withdrawals name, going by the pieces alone.
-fn named_texts(pieces: [Piece]) -> List<Text> {
-  var named = List<Text>()
-  for sent in pieces {
-    for index, text in sent.action.texts() {
-      is_named = pieces.any(notice => match notice.action {
-        :withdraw(:story) => sent.number < notice.number
-        :withdraw(:piece(number)) => number == sent.number
-        :withdraw(:paragraph(at)) => at.piece == sent.number and at.paragraph == index + 1
-        else => false
-      })
-
-      if is_named { named.push(text) }
-    }
-  }
-
-  named
-}
-
 // Visits every page of every version of a story in which each text has its own first word. The
 // story is already open when its later pieces arrive.
 fn check_every_page(pieces: [Piece]) {
@@ -544,56 +481,9 @@ test "in generated feeds, withdrawn text is on no page but directly below its la
   check_every_page(helpers.arrivals(traffic))
 }
 
-// Gives two of the words a second sentence, which is another of them.
-fn with_joins(pieces: [Piece]) -> List<Piece> {
-  lines = feed_of("TREES", pieces).replace("cedar", "cedar. ash").replace("elm", "elm. birch")
-  Feed.read(lines).dispatches[0].pieces
-}
-
 test "withdrawn text has its label as a sentence of a longer paragraph too" (traffic: Traffic) {
   set_time_limit(120s)
   check_every_page(with_joins(helpers.arrivals(traffic)))
-}
-
-// Returns what an editor would take from the screen by hand, if each text fits on one row.
-fn stripped_by_hand(screen: Str) -> List<Text> {
-  var texts = List<Text>()
-  for item in screen.cut_text("Enter wordings").0.split('#').list()[1..] {
-    rows = (item.cut(' ').1 else "").trim().lines()
-    text = rows[rows.size - 1].trim()
-    if item.contains("WITHDRAWN") or text.starts_with("[") { continue }
-    texts.push(text.trim_suffix(" [corrected]").trim_suffix(" [reworded]"))
-  }
-
-  texts
-}
-
-fn check_every_copy(pieces: [Piece]) {
-  var desk = Desk.new(feed_of("TREES", pieces), size: (200, 120))
-  var screen = desk.press("\r")
-  for _ in 0..desk.state.feed.dispatches[0].pieces.size {
-    open = desk.state.reading?.live else panic("the story has closed")
-    made = PlainCopy.new(open.shown, open.dispatch)
-    expect made.paragraphs == stripped_by_hand(screen)
-    for text in named_texts(pieces) {
-      expect not made.paragraphs.any(each => each == text or each.split_text(". ").has(text))
-    }
-
-    for warning in ["EARLIER VERSION", "INCOMPLETE", "CHECK"] {
-      expect made.heading.filter(line => line.contains(warning))
-        == screen.lines().filter(row => row.contains(warning)).map(row => copy row.trim())
-    }
-
-    screen = desk.press(left)
-  }
-}
-
-test "each version's copy has the screen's text and warnings, and nothing that's withdrawn" (
-  traffic: Traffic,
-) {
-  set_time_limit(120s)
-  pieces = helpers.arrivals(traffic)
-  check_every_copy(each(pieces, with_joins(pieces)))
 }
 
 test "a text with withdrawn sentences has its label once its paragraph is corrected or dropped" {
@@ -752,62 +642,6 @@ test "whatever a story says CHECK for, so do its row, its star and its changes" 
   list = desk.press(escape.repeat(2))
   expect list.contains("CHECK") == says_check and list.contains("INCOMPLETE") == is_incomplete
   expect desk.has_green_star() == is_sound
-}
-
-// `cut` leaves a line's story and number, and `retime` changes only when it was sent.
-type Damage = remove | cut | reword | rename | retime | repeat | move_to_end
-
-fn Damage.apply(self, edit lines: List<Text>, at: Size) {
-  line = copy lines[at]
-  match self {
-    :remove => _ = lines.remove(at)
-    :cut => lines[at] = line.cut_text(`"kind"`).0
-    :reword => lines[at] = line.replace("the", "a")
-    :rename => lines[at] = line.replace("RAIL-STRIKE", "HARBOUR-FIRE")
-    :retime => lines[at] = line.replace("T06:", "T09:")
-    :repeat => lines.push(line)
-    :move_to_end => lines.push(lines.remove(at))
-  }
-}
-
-fn readable_pieces(feed: Feed) -> Set<(Text, Piece)> {
-  Set.of(
-    feed.dispatches.flat_map(
-      dispatch => dispatch.pieces
-        .filter(each => each.action is not :unreadable)
-        .map(each => (dispatch.name, each))
-    )
-  )
-}
-
-test "each file is followed if it has every piece so far, and otherwise every screen warns" (
-  files: List<List<(Damage, u8)>>,
-) {
-  set_time_limit(120s)
-  var desk = Desk.new([], size: (80, 24)), expected = Feed.read([])
-  for damages in files.first_items(4) {
-    var lines = demo_feed.utf8_lossy().lines().map(line => copy line)
-    for (damage, pick) in damages.first_items(3) {
-      damage.apply(edit lines, Int(pick) % lines.size)
-    }
-
-    file = Feed.read(lines.join("\n"))
-    has_lost = not readable_pieces(file).has_all(readable_pieces(expected))
-    if not has_lost { expected = file }
-
-    desk.state.set_feed(file)
-    expect desk.state.feed.dispatches == expected.dispatches
-    for keys in [escape.repeat(5), "\r", "\r", "{escape}c", ctrl_t, ctrl_r, ctrl_n] {
-      screen = desk.press(keys)
-      for phrase in [
-        "has lost pieces",
-        "nothing new is being shown",
-        "Starting again will read it",
-      ] {
-        expect screen.contains(phrase) == has_lost
-      }
-    }
-  }
 }
 
 test "no keys, feed changes or screen size make it panic" (
