@@ -139,3 +139,23 @@ pub fn Desk.items(edit self) -> List<Text> {
   _ = @press(Key.home.bytes)
   items
 }
+
+pub fn screen_after(keys: Str) -> Text {
+  var desk = Desk.new()
+  desk.press(keys)
+}
+
+pub fn Desk.open_text(self) -> List<Text> {
+  open = @state.reading?.live else panic("no story is open")
+  open.shown.story.current().map(wording => wording.text)
+}
+
+pub fn Desk.finds(edit self, typed: Str) -> Bool {
+  @press(escape.repeat(3) + typed).contains("1 of 1 story")
+}
+
+// Returns the line of the list that has the story's name.
+pub fn Desk.row(edit self) -> Text {
+  screen = @press(escape.repeat(3))
+  screen.lines().first_where(row => row.contains("QUAY")) else panic("the story isn't listed")
+}

@@ -2,6 +2,7 @@
 import json
 import ./feed { Dispatch, Feed }
 import ./piece { Action, Address, Number, Piece, Target }
+import ./story { Story }
 
 pub fn add(number: Number, texts: List<Text>) -> Piece { Piece { number, action: :add(texts) } }
 
@@ -157,4 +158,9 @@ pub fn named_texts(pieces: [Piece]) -> List<Text> {
 pub fn with_joins(pieces: [Piece]) -> List<Piece> {
   lines = feed_of("TREES", pieces).replace("cedar", "cedar. ash").replace("elm", "elm. birch")
   Feed.read(lines).dispatches[0].pieces
+}
+
+// Returns the text of the story that these pieces make, as it stands.
+pub fn texts(pieces: [Piece]) -> List<Text> {
+  Story.assemble(pieces).current().map(wording => wording.text)
 }

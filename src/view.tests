@@ -1,4 +1,6 @@
-import ./desks { Desk, Key, ctrl_r, ctrl_t, desk_with, down, escape, left, printed_desk, right, up }
+import ./desks {
+  Desk, Key, ctrl_r, ctrl_t, desk_with, down, escape, left, printed_desk, right, screen_after, up,
+}
 import ./feed { Dispatch, Feed }
 import ./helpers {
   Traffic, Word, add, arrest, correct, demo_feed, feed_of, fire, named_texts, port_shut,
@@ -6,11 +8,6 @@ import ./helpers {
 }
 import ./paragraph { Paragraph, Wording }
 import ./piece { Piece }
-
-fn screen_after(keys: Str) -> Text {
-  var desk = Desk.new()
-  desk.press(keys)
-}
 
 test "the list shows each story's lead as it now stands" {
   screen = screen_after("")
@@ -28,17 +25,6 @@ test "typing narrows the list, and Esc clears it" {
 
 test "withdrawn text can't be found" {
   expect screen_after(each("watchman", "transport")).contains("No story matches.")
-}
-
-test "withdrawn text can't be found after a replacement has split its paragraph" {
-  var desk = Desk.new(feed_of("FIRE", [
-    add(1, ["Two died. A watchman has been arrested.", "Roads are shut."]),
-    replacement(2, none, ["Two died.", "A watchman has been arrested.", "Roads are shut."]),
-    withdraw_paragraph(3, 1, 1),
-  ]))
-  list = desk.press("")
-  expect list.contains("Roads are shut.") and not list.contains("Two died.")
-  expect desk.press("died").contains("No story matches.")
 }
 
 test "the arrows move the selection while the search box has the keys" {
@@ -183,11 +169,6 @@ const remark_withdrawn =
 
 const remark_corrected = `{"story":"CENTRAL-BANK","number":4,"kind":"correct","piece":2,"paragraph":2,"text":"The deputy governor said that inflation was easing."}`
 
-fn Desk.open_text(self) -> List<Text> {
-  open = @state.reading?.live else panic("no story is open")
-  open.shown.story.current().map(wording => wording.text)
-}
-
 test "a new paragraph isn't shown as a rewording of one that was dropped" {
   var desk = Desk.new()
   screen = desk.press("bank\r")
@@ -222,10 +203,6 @@ test "correcting a dropped paragraph leaves the new one, and says CHECK" {
   expect desk.press("deputy").contains("No story matches.")
   expect desk.press("{escape}crown\r").contains(bank_check)
   expect desk.open_text() == [lead, crown, board]
-}
-
-fn Desk.finds(edit self, typed: Str) -> Bool {
-  @press(escape.repeat(3) + typed).contains("1 of 1 story")
 }
 
 test "withdrawn text that's sent again in a longer paragraph is held, until that's corrected" {
@@ -266,12 +243,6 @@ test "a paragraph is held for whole sentences, and not for a quotation inside on
   expect desk.open_text() == [fire, denial]
 }
 
-// Returns the line of the list that has the story's name.
-fn Desk.row(edit self) -> Text {
-  screen = @press(escape.repeat(3))
-  screen.lines().first_where(row => row.contains("QUAY")) else panic("the story isn't listed")
-}
-
 test "a printed rewrite of withdrawn text says CHECK in the list and among its changes" {
   custody = "A local man is in custody."
   printed = [add(1, [fire, arrest]), replacement(2, none, [fire, custody])]
@@ -284,60 +255,6 @@ test "a printed rewrite of withdrawn text says CHECK in the list and among its c
 
   _ = desk.receive([add(5, ["The quay is shut."])])
   expect desk.row().contains("CHECK  INCOMPLETE: missing piece 4")
-}
-
-test "correcting a paragraph that was split says CHECK, unless it names one part" {
-  (six, two) = ("Six were hurt.", "Two were hurt.")
-  split = [add(1, ["{fire} {six}"]), replacement(2, none, [fire, six])]
-  var desk = desk_with(split + [correct(3, 1, 1, "{fire} {two}")])
-  story = desk.press("\r")
-  expect desk.open_text() == ["{fire} {two}", six]
-  expect story.contains("CHECK: piece 3") and story.contains("part may still stand")
-  expect desk.row().contains("CHECK")
-
-  desk = desk_with(split + [correct(3, 2, 2, two)])
-  expect not desk.row().contains("CHECK") and not desk.press("\r").contains("CHECK")
-  expect desk.open_text() == [fire, two]
-}
-
-const watchman = "Police have arrested the night watchman."
-
-test "no part of a withdrawn paragraph stands after two replacements have split it" {
-  var desk = desk_with([
-    add(1, ["{port_shut} {watchman} He is 54."]),
-    replacement(2, none, [port_shut, "{watchman} He is 54."]),
-    replacement(3, none, [port_shut, watchman, "He is 54."]),
-    each(withdraw_paragraph(4, 1, 1), withdraw(4, :piece(1))),
-  ])
-  _ = desk.press("\r")
-  expect desk.open_text().is_empty() and desk.plain_copy().paragraphs.is_empty()
-  expect not desk.finds("arrested")
-}
-
-test "a split part is withdrawn or checked, though it resembles another paragraph" {
-  shut = "Fire shut the port on Friday."
-  split = [
-    add(1, ["{shut} {watchman}", "Police have searched the night watchman's hut."]),
-    replacement(2, none, [shut, watchman]),
-  ]
-  var desk = desk_with(split + [withdraw_paragraph(3, 1, 1)])
-  _ = desk.press("\r")
-  expect desk.open_text().is_empty()
-
-  desk = desk_with(split + [correct(3, 1, 1, "{shut} Nobody has been arrested.")])
-  expect desk.press("\r").contains("CHECK: piece 3")
-  expect desk.plain_copy().heading.any(line => line.starts_with("CHECK: piece 3"))
-  expect desk.row().contains("CHECK")
-}
-
-test "correcting a split paragraph by an address from before its last correction says CHECK" {
-  var desk = desk_with([
-    add(1, ["{port_shut} Two people died."]),
-    correct(2, 1, 1, "{port_shut} Six people died."),
-    replacement(3, none, [port_shut, "Six people died."]),
-    correct(4, 1, 1, "{port_shut} Nobody died."),
-  ])
-  expect desk.press("\r").contains("CHECK: piece 4")
 }
 
 test "a new correction stands after a mistaken one was withdrawn" {
