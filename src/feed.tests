@@ -1,4 +1,5 @@
 import random
+import ./desks { Desk }
 import ./helpers { Traffic, add, demo_feed }
 
 const flash = `{"story":"A","number":1,"kind":"flash","paragraphs":["one"]}`
@@ -78,4 +79,15 @@ test "each story gets its own pieces, however the lines are mixed and repeated" 
     expect Set.of(dispatch.pieces) == Set.of(pieces) and dispatch.pieces.size == Set.of(pieces).size
     expect dispatch.story == Story.assemble(pieces)
   }
+}
+
+test "a withdrawal is obeyed though its reason can't be read" {
+  reason = each("7", `{"code":"KILL"}`)
+  lines = helpers.feed_of("QUAY", [add(1, [helpers.fire, helpers.six_hurt, helpers.arrest])])
+    + `{"story":"QUAY","number":2,"kind":"withdraw","piece":1,"paragraph":3,"reason":`
+    + "{reason}}"
+  var desk = Desk.new(lines, size: (80, 24))
+  screen = desk.press("\r")
+  expect desk.open_text() == [helpers.fire, helpers.six_hurt]
+  expect not screen.contains("INCOMPLETE") and not screen.contains("couldn't be read")
 }
