@@ -164,3 +164,15 @@ pub fn with_joins(pieces: [Piece]) -> List<Piece> {
 pub fn texts(pieces: [Piece]) -> List<Text> {
   Story.assemble(pieces).current().map(wording => wording.text)
 }
+
+// Returns the numbers in the phrase that follows `before`, such as "2, 5-7".
+pub fn numbers_after(before: Str, screen: Str) -> List<Int> {
+  (_, some(rest)) = screen.cut_text(before) else return []
+  var numbers = List<Int>()
+  for part in rest[..rest.skip(0, ascii_set("0123456789-, "))].split(',') {
+    ends = part.trim().split('-').filter_map(digits => digits.to_int())
+    for number in ends[0]..=ends[ends.size - 1] { numbers.push(number) }
+  }
+
+  numbers
+}
