@@ -119,6 +119,12 @@ fn App.refresh(edit self, take feed: Frozen<Feed>, take bookmarks: Frozen<Bookma
   @select(chosen)
 }
 
+fn App.begin_pause(edit self) {
+  @pause = Pause { feed: @feed, bookmarks: @bookmarks }
+  if edit @reading is some(open) { open.pause() }
+  if edit @checklist is some(list) { list.pause() }
+}
+
 // The notice warns an editor who is about to bookmark a version that they haven't read.
 fn App.update_reading(edit self) {
   claim every notice in old @notices { @notices.has(notice) }
@@ -132,12 +138,6 @@ fn App.update_reading(edit self) {
 
   if dispatch.pieces != open.dispatch.pieces { @notices.push_unique("A new version has arrived.") }
   open.update(dispatch)
-}
-
-fn App.begin_pause(edit self) {
-  @pause = Pause { feed: @feed, bookmarks: @bookmarks }
-  if edit @reading is some(open) { open.pause() }
-  if edit @checklist is some(list) { list.pause() }
 }
 
 pub fn App.is_paused(self) -> Bool { @pause is not none }

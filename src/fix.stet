@@ -45,6 +45,11 @@ pub fn Fix.new(edition: Edition, entry: Entry, change: Change, story: Story) -> 
       or is_withheld(entry.mark.paragraphs[change.index].text, story)
       or (change.fate is :revised(now) and is_withheld(now.text, story)))
 
+  // **A paragraph that has a new wording offers it.**
+  claim if change.fate is :revised(now) {
+    result.offers.first() is some(offer) and offer.text == now.text and offer.is_current
+  }
+
   // **A tick hides only what it records.**
   claim result.is_open()
     or (entry.ticks.get(change.index) is some(tick) and tick.records(change, result.printed))

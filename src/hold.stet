@@ -37,6 +37,8 @@ pub fn Withdrawn.new(take texts: Map<Text, Number>) -> Withdrawn {
 }
 
 pub fn Withdrawn.label_for(self, text: Str) -> Label? {
+  claim (result is not none) == (@texts.has(text) or terms.has_withdrawn_sentences(text, @texts))
+
   if @texts.get(text) is some(number) { return :withdrawn(number) }
   :held(try @find_in(text))
 }

@@ -19,8 +19,7 @@ pub fn Printing.new(edition: Edition, entry: Entry, story: Story) -> Printing {
     result.fixes[at] == Fix.new(edition, entry, change, story)
   }
 
-  // **All current text is accounted for.** It was printed, or is offered as a correction, or is
-  // new.
+  // **All current text is accounted for.** It was printed, or is offered in a fix, or is new.
   claim every each in story.paragraphs {
     each.status is not :current
       or entry.mark.has_text(each.latest.text)
