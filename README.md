@@ -1,45 +1,71 @@
 # Wire Story Reader
 
-Assembles a newswire's flashes, additions, corrections and withdrawals into current stories, and
-shows what has changed since the version that went to print. It runs full screen in a terminal.
+A newswire sends breaking news in numbered pieces, which add to, replace, correct or withdraw
+earlier ones, and may arrive out of order. This program is for the editor who has to keep up with
+them. It puts the pieces together into stories as they now stand. Once you've bookmarked the version
+that went to print, it lists each printed paragraph that has changed since. It runs full screen in a
+terminal.
+
+## Try it
+Build the program, and start it on the sample feed:
 
     stet build
     tmp/main demo/day.jsonl
 
-Type `fire` and press Enter to open that story. Press ← three times to reach the version that the
-desk had at 06:31, and `b` to bookmark it. Two of its paragraphs have changed since. Ctrl-T
-lists them as fixes, and Space ticks one off.
+1. Type `fire` and press Enter. The story HARBOUR-FIRE opens as it now stands, at version 6 of 6.
+2. Press ← three times to reach version 3, which is what the desk had at 06:31.
+3. Press `b` to bookmark it as the one that went to print. The screen then begins its list with:
 
-The feed is read again whenever its file changes. If the file loses pieces, the program keeps what
-it had and warns, so start it again for a new day's feed. Bookmarks and ticks are kept by story name
-in bookmarks.json, or in the file that `--bookmarks FILE` names. Editors can share one. If the wire
-reuses names from day to day, use a file for each day.
+       Version 3 went to print. 2 paragraphs have changed since.
 
-You work on one edition at a time, which is `MAIN` unless you start with `--edition NAME`. A story
-has one bookmark in each edition, and `b`, `c` and `x` act on yours.
+       Paragraph 1  CORRECTED by piece 3 at 06:24: Hospital updates the count
+       printed Fire breaks out at Port Ansel grain terminal, two people hurt.
+           now Fire breaks out at Port Ansel grain terminal, five people hurt.
+
+4. Press Ctrl-T to see those two paragraphs as a list of fixes, and Space to tick one off.
+5. Press Ctrl-Q to quit. Your bookmark and your tick are in bookmarks.json.
+
+The whole command is `tmp/main FEED [--bookmarks FILE] [--copy FILE] [--edition NAME]`.
+
+## The keys
+| Screen | Keys |
+|-|-|
+| Stories | Type to narrow them. ↑ ↓ move, Enter opens one, Tab lists only those printed in any edition, and Esc clears the search. |
+| A story | ↑ ↓ move, and Enter opens a paragraph's wordings. ← → step through the versions, and `n` goes to the newest. `b` bookmarks the version that's shown, `s` saves it as copy, and `c` lists the changes since the bookmark. |
+| Changes | `x` removes the bookmark. |
+| Fixes | ↑ ↓ move, and scroll through a fix that's taller than the screen. Space marks one DONE or opens it again, Tab hides or shows the done ones, and Enter opens its story. |
+| Anywhere | Esc goes back, Ctrl-T lists the fixes of all stories and editions, Ctrl-N changes edition, and Ctrl-R lists the lines that couldn't be read. Ctrl-Q quits, and so does `q` in a story. |
+
+## Reading a story
+Each piece that arrives makes a new version of its story. A story can have three kinds of warning:
+- It says **INCOMPLETE** if a piece is missing, or if two different pieces have one number.
+- It says **CHECK** if a correction or a withdrawal may not have reached the text that the wire
+  meant. That happens if the wire names text that it never sent, corrects or withdraws a paragraph
+  that a replacement had dropped, or corrects one that a replacement had split.
+- A paragraph is **held** if it has a withdrawn text as one or more of its sentences. The story says
+  `[Held: has text withdrawn by piece N]` in its place, until the wire sends it without that text.
+
+## Bookmarks and fixes
+You work on one edition of the paper at a time, which is `MAIN` unless you start with
+`--edition NAME`. A story has one bookmark in each edition, and `b`, `c` and `x` act on yours.
+Bookmarks and ticks are kept by story name in bookmarks.json, or in the file that `--bookmarks FILE`
+names. Several editors can share one file.
 
 A fix is a printed paragraph that has changed. It's urgent if it's labeled WITHDRAWN, HELD or
-CORRECTED. A fix that changes after it was ticked is open again, and says CHANGED AGAIN. One that
-was corrected stays, even if the wire goes back to the printed wording. A bookmark can't be replaced
-or removed while it has an open urgent fix. **That goes by your own copy of the feed, so it doesn't
-cover a piece that only a colleague's copy has. Desks that share bookmarks should follow one feed
-file.**
+CORRECTED. A bookmark can't be replaced or removed while it has an open urgent fix. A fix that
+changes after it was ticked is open again, and says CHANGED AGAIN. One that was corrected stays on
+the list, even if the wire goes back to the printed wording.
 
 A replacement may carry printed words into another paragraph, word for word, by splitting the
 printed one between its sentences, joining it to another or restoring it after a drop. If the wire
-corrects or withdraws that other paragraph, naming it through that replacement or a later piece, the
-printed paragraph's fix says so. **Words that moved in any other way may not be followed,** as when
-they're reworded as they move, or come back in an `add` or a `correct`. Nor are moves before print.
+then corrects or withdraws that other paragraph, naming it through that replacement or a later
+piece, the printed paragraph's fix says so.
 
-The list of fixes follows the feed and your colleagues' saves while it's open. A change shows within
-three seconds, plus the time that it takes to read the files. Each save of bookmarks or ticks can
-add up to five seconds to that, since it waits that long for a colleague's, with the screen paused.
-A Space that you type while the screen is paused ticks the fix as it was before the pause, and
-`b` bookmarks the version that you had then.
-
+## Saving copy
 On a story's text, `s` saves the version that's shown as plain copy, in copy.txt or the file that
 `--copy FILE` names. Each save replaces the last without asking, and doesn't bookmark the version.
-The file is UTF-8, and has a heading and then each paragraph on one line, with blank lines between:
+The file is UTF-8, and has a heading and then each paragraph on one line, with blank lines between.
+This is the sample feed's rail story:
 
     RAIL-STRIKE, version 2 of 2
     INCOMPLETE: missing piece 2
@@ -48,18 +74,24 @@ The file is UTF-8, and has a heading and then each paragraph on one line, with b
 
     The operator said that it would run one train in four, and urged people to work from home.
 
-**The heading runs to the first blank line.** Below the story and the version, it has a line for
-each warning: EARLIER VERSION, INCOMPLETE, CHECK and LEFT OUT. A copy of an earlier version leaves
-out the paragraphs that have since been withdrawn or held, and LEFT OUT says how many. If there's no
-paragraph to save, or the file can't be saved, the screen says NOT SAVED and the last copy stays.
+The heading runs to the first blank line. Below the story and the version, it has a line for each
+warning that the screen gives for that version: EARLIER VERSION, INCOMPLETE and CHECK. A copy of an
+earlier version leaves out the paragraphs that have since been withdrawn or held, and a last line,
+LEFT OUT, says how many. If there's no paragraph to save, or the file can't be saved, the screen
+says NOT SAVED and the last copy stays.
 
-| Screen | Keys |
-|-|-|
-| Stories | Type to narrow them. ↑ ↓ move, Enter opens, Tab lists only those printed in any edition, Esc clears the search. |
-| A story | ↑ ↓ move, Enter opens a paragraph's wordings, ← → step through the versions, `n` goes to the newest, `b` bookmarks the version that's shown, `c` lists the changes since the bookmark, `s` saves the version that's shown as copy. |
-| Changes | `x` removes the bookmark. |
-| Fixes | ↑ ↓ move, and scroll through a fix that's taller than the screen. Space marks one DONE or opens it again, Tab hides or shows the done ones, Enter opens its story. |
-| Anywhere | Esc goes back, Ctrl-T lists the fixes of all stories and editions, Ctrl-N changes edition, Ctrl-R lists lines that couldn't be read, Ctrl-Q quits. So does `q`, in a story. |
+## While the wire is running
+The feed and the bookmarks are read again whenever their files change, so the list of fixes follows
+the wire and your colleagues while it's open. A change shows within three seconds, plus the time
+that it takes to read the files. Each save of bookmarks or ticks can add up to five seconds, since
+it waits that long for a colleague's before it says NOT SAVED.
+
+The screen pauses while a file is read or saved. Keys that you type meanwhile act on what you had
+before the pause, so Space ticks the fix as it was then, and `b` and `s` take the version that you
+had then.
+
+If the feed's file loses pieces, the program keeps what it had and warns, so start it again for a
+new day's feed.
 
 ## The feed
 Each line is one piece, as a JSON object, in the order that it arrived:
@@ -80,22 +112,53 @@ text counts as no reason.
 | `withdraw` | optionally `piece`, and with it `paragraph` | Withdraws that paragraph or piece, or else the whole story so far. |
 
 A feed doesn't say which old paragraph a replacement's paragraph continues, so they're matched by
-their words. **A heavy rewrite counts as a new paragraph, which a correction or a withdrawal of the
-old one may not reach.** That's one with less than half its words in common with the old one, unless
-it alone replaces a piece or story with just one paragraph standing. If the wire then corrects or
-withdraws the old one, the story and its row in the list say CHECK. So they do if it corrects a
-paragraph that a replacement had split. **A split part that was also reworded gives no CHECK.**
+their words. NOTES.md has the rules for that, and for other awkward cases.
 
-A paragraph that has a withdrawn text as one or more of its sentences is held: the story says
-`[Held: has text withdrawn by piece N]` in its place, until the wire sends it without that text.
-**Withdrawn text that's quoted inside a longer sentence isn't caught.**
+## Limits
+**Withdrawn words can stay current.**
+- Withdrawn text isn't caught if it's sent again after a bullet, in capitals, without its last stop,
+  quoted inside a longer sentence, reworded in a new paragraph, or in another story. Nor is one
+  sentence of it that was moved into the next paragraph.
+- A heavy rewrite counts as a new paragraph, which a correction or a withdrawal of the old one may
+  not reach, though the story then says CHECK. That's one with less than half its words in common
+  with the old one, unless it alone replaces a piece or story with just one paragraph standing.
 
-NOTES.md has the rules for awkward cases.
+**Good text can be lost.**
+- A similar paragraph about someone else can be taken for a rewording. Withdrawing the old paragraph
+  then takes out the new one, with no CHECK.
+- If a replacement joins a sentence to a paragraph, and the wire corrects that paragraph by its
+  first place, the joined sentence is lost, with no CHECK.
+
+**Some changes give no warning.**
+- A missing last piece goes unnoticed, since a gap shows only once a later number has arrived.
+- A `replace` that names a split piece gives no CHECK. Nor does a correction to a paragraph whose
+  split part was also reworded.
+- A figure that's changed by a `replace` isn't an urgent fix.
+- Printed words may not be followed if they move in any way but a split, a join or a restore, as
+  when they're reworded as they move, or come back in an `add` or a `correct`.
+- Words that moved before print aren't followed back. If you print a join, and the wire corrects the
+  half that was dropped into it by its old place, the story says CHECK, but you have no fix.
+- The newest version's copy leaves out a held paragraph without saying so. Warnings about the feed
+  as a whole are only on the screen, and a piece that arrives after a save doesn't change the copy.
+
+**Files and names need some care.**
+- `b` and `x` go by your own copy of the feed, so they don't refuse for a piece that only a
+  colleague's copy has. Desks that share bookmarks should follow one feed file.
+- A bookmark file that's moved away counts as empty, with no warning.
+- Story names differ by case, so a withdrawal for `Fire` doesn't reach `FIRE`. If the wire reuses
+  names from day to day, use a bookmark file for each day.
+
+**Large feeds take time and memory.**
+- A feed of 30,000 pieces (25 MB) loads in about 0.6 s. The screen pauses for as long each time it's
+  read again, and memory peaks at about 350 MB. With 10,000 fixes listed, a tick takes about 0.2 s.
+- Long stories that are often reworded throughout are slower. One of 650 paragraphs that's replaced
+  200 times takes about 7 s to load, and replacing 5,000 similar paragraphs takes about 1.2 GB.
+- A paragraph that's taller than the screen can be read in full only among its wordings.
 
 ## What's proved
-The proofs start from the pieces that were read from the feed, and end at the data that the screens
-are given, or that's saved as copy. They don't rule out a crash. Three gaps are shared by several
-rules:
+Stet's compiler proves the rules below for every input. The proofs start from the pieces that were
+read from the feed, and end at the data that the screens are given, or that's saved as copy. They
+don't rule out a crash. Three gaps are shared by several rules:
 - **Only the whole of a withdrawn paragraph is proved to stay out** of the story, the search and the
   copy. Taking out the parts that it was split into is only tested.
 - **Following printed words into another paragraph is only tested.** The rules on fixes and copy are
@@ -142,12 +205,12 @@ rules:
 - It holds exactly the paragraphs that stood in the version that it's made from. Each is either on
   the list of changes or still in the story word for word. One that has had both a correction and a
   different wording since print is always on the list.
-- A change is called a correction, a withdrawal, a hold or a drop by what has happened to the
-  paragraph that had the printed wording, and a correction offers that paragraph's current text. It
-  has every correction to that paragraph since print. It says that the printed wording is back only
-  if the story has that text. Which piece is named for a rewording is only tested.
+- A change is a new wording, a withdrawal, a hold or a drop by what has happened to the paragraph
+  that had the printed wording, and the fix for a new wording offers that paragraph's current text.
+  A change has every correction to that paragraph since print. It says that the printed wording is
+  back only if the story has that text. Which piece is named for a rewording is only tested.
 - The new paragraphs are exactly the current ones that weren't printed in any wording. So all
-  current text was printed, or is offered as a correction, or is listed as new.
+  current text was printed, or is offered in a fix, or is listed as new.
 - The changes are worked out afresh whenever the feed or the bookmarks change.
 - Setting, removing or ticking one bookmark leaves those of other stories and editions alone, with
   their ticks. The program only confirms it after the save has succeeded. What the file then holds
@@ -181,30 +244,29 @@ rules:
   you named, and that it's replaced all at once, so that it never holds half a copy.
 
 ## What's only tested
-- The order of a story's paragraphs, which old paragraph a replacement's paragraph continues, and
-  when the story says CHECK. These are checked by examples, and against a model of the wire's
-  editor, who sends every kind of piece and may lose some. CHECK is also tried on generated feeds
-  with disputed pieces.
-- That a new correction does bring back a paragraph after a mistaken one was withdrawn.
-- That withdrawing a paragraph takes out the parts that replacements split from it, and that
-  correcting it says CHECK. Both are tried on generated splits, among paragraphs that are alike.
-- That a correction or a withdrawal reaches the fixes of the printed words that it covers, and no
-  others. That's checked against a model of a wire that splits, joins, drops and restores text.
-- Where a correction or a replacement for a missing piece is shown, and what a withdrawal takes out
-  if its paragraph never arrived.
-- Reading the feed and noticing that it has changed, finding an earlier version, and keeping the
-  open story up to date.
-- All that the screens draw. On generated feeds, every page of every version is checked for
+- Examples, and a model of the wire's editor who sends every kind of piece and may lose some, check
+  the order of a story's paragraphs, which old paragraph a replacement's paragraph continues, and
+  when the story says CHECK. CHECK is also tried on generated feeds with disputed pieces.
+- Tests check that a new correction brings back a paragraph after a mistaken one was withdrawn.
+- Generated splits, among paragraphs that are alike, check that withdrawing a paragraph takes out
+  the parts that were split from it, and that correcting it says CHECK.
+- A model of a wire that splits, joins, drops and restores text checks that a correction or a
+  withdrawal reaches the fixes of the printed words that it covers, and no others.
+- Examples check where a correction or a replacement for a missing piece is shown, and what a
+  withdrawal takes out if its paragraph never arrived.
+- Reading the feed, noticing that it has changed, finding an earlier version and keeping the open
+  story up to date are only tested.
+- So is all that the screens draw. On generated feeds, every page of every version is checked for
   withdrawn or held text that isn't directly below its label. The list and the newest version's
   pages are checked for the missing and disputed numbers, and the list and the changes for CHECK.
-- That a change reaches the list of fixes in time, with generated keys, pieces, slow disks and
-  colleagues' saves, and with a growing feed of 120,000 pieces. That keys which wait on a read make
-  the ticks and the bookmark that they would have made just before it.
-- Editions' names, and opening bookmarks from before there were editions.
-- Saving bookmarks and ticks, with several editors at once, a failing disk and a power cut.
-- Saving copy with two desks at once, a failing disk and a power cut, and refusing to save it over
-  the feed or the bookmarks. On generated feeds, each version's copy is checked against its screen.
-- Speed. A feed of 30,000 pieces (25 MB) loads in about 0.6 s. The screen pauses for as long each
-  time it's read again, and memory peaks at about 350 MB. With 10,000 fixes listed, a tick takes
-  about 0.2 s. Long stories that are often reworded throughout are slower: 650 paragraphs replaced
-  200 times take about 7 s to load.
+- Generated keys, pieces, slow disks and colleagues' saves check that a change reaches the list of
+  fixes in time, and so does a growing feed of 120,000 pieces. Other tests check that keys which
+  wait on a read make the ticks and the bookmark that they would have made just before it.
+- Examples check editions' names, and that the bookmark files of earlier programs still open.
+- Saving bookmarks, ticks and copy is tested with several desks at once, a failing disk and a power
+  cut. Examples check that copy isn't saved over the feed or the bookmarks. On generated feeds, each
+  version's copy is checked against its screen.
+- The times and the memory under Limits are only measured.
+
+`stet prove --thorough` checks the proofs, and `stet test --thorough --scripts` runs the tests.
+AGENTS.md says what each file is for.
