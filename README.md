@@ -136,8 +136,8 @@ their words. NOTES.md has the rules for that, and for other awkward cases.
 - A figure that's changed by a `replace` isn't an urgent fix.
 - Printed words may not be followed if they move in any way but a split, a join or a restore, as
   when they're reworded as they move, or come back in an `add` or a `correct`.
-- Words that moved before print aren't followed back. If you print a join, and the wire corrects the
-  half that was dropped into it by its old place, the story says CHECK, but you have no fix.
+- Words that moved before print aren't followed back. If you print two paragraphs as one, and the
+  wire corrects the shorter by its place from before the join, you get CHECK, but no fix.
 - The newest version's copy leaves out a held paragraph without saying so. Warnings about the feed
   as a whole are only on the screen, and a piece that arrives after a save doesn't change the copy.
 
