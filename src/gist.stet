@@ -55,7 +55,7 @@ pub spec fn Gist.records(self, change: Change, printed: Text) -> Bool {
   (every each in change.revisions { each.origin is not :correction or @has_correction(each) })
     and (every heir in change.heirs {
       (every each in heir.corrections { @has_correction(each) })
-        and if heir.withdrawn_by is some(number) { @names_withdrawal(number) }
+        and if heir.withdrawn_by is some(number) { @has_withdrawal(number) }
     })
     and match change.fate {
       :revised(now) => @outcome is :corrected and @wording == now.text
@@ -71,6 +71,12 @@ spec fn Gist.has_correction(self, wording: Wording) -> Bool {
   any seen in @corrections {
     seen.address == wording.address and seen.text == wording.text
   }
+}
+
+spec fn Gist.has_withdrawal(self, number: Number) -> Bool {
+  (any seen in @withdrawals { seen == number })
+    or (@outcome is :withheld(:withdrawn(seen)) and seen == number)
+    or (@printed_label is some(:held(seen)) and seen == number)
 }
 
 fn Gist.names_withdrawal(self, number: Number) -> Bool {
